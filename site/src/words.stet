@@ -1,0 +1,33 @@
+// How the page words dates, counts and names.
+import locale
+import time { Date }
+import ../../src/roles { Role }
+
+pub table role(of: Role) -> Str {
+  :waiting        => "Waiting for a role"
+  :builder        => "Builder"
+  :paleontologist => "Paleontologist"
+  :leader         => "Crew leader"
+  :manager        => "Construction manager"
+  :admin          => "Admin"
+}
+
+pub fn days(count: Int) -> Text { count.with_noun("day", "days") }
+
+// Leaves out the year if it's this one.
+pub fn date(day: Date, today: Date) -> Text {
+  locale.date(day, if day.year == today.year { :month_and_day } else { :medium })
+}
+
+pub fn weekday_and_date(day: Date, today: Date) -> Text {
+  "{locale.date(day, :short_weekday)}, {date(day, today)}"
+}
+
+pub fn countdown(day: Date, today: Date) -> Text {
+  match time.days_between(today, day) {
+    0 => "Today"
+    1 => "Tomorrow"
+    ahead if ahead > 0 => "In {days(ahead)}"
+    behind => "{days(-behind)} ago"
+  }
+}

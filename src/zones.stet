@@ -1,0 +1,79 @@
+// The site's zones, and the date on which the machines reach each.
+import calls { Edit, Seen }
+import time { Date }
+import unicode
+import server/backend { Now, Tx, User }
+import ./access
+import ./state { Name, State, Zone }
+
+// These limits keep the forecast quick, and catch a mistyped year.
+const max_zones = 100
+const max_days_ahead = 5 * 365
+
+pub data ZoneDetails { name: Name, arrival: Date }
+pub data ShownZone { key id: Text, details: ZoneDetails }
+pub data ZoneList { today: Date, zones: List<ShownZone> }
+
+fn shown(id: Str, zone: Zone) -> ShownZone {
+  ShownZone { id, details: ZoneDetails { name: zone.name, arrival: zone.arrival } }
+}
+
+// Lists the zones in the order that the machines reach them.
+export query list(user: User, db: State, now: Now) -> ZoneList {
+  zones = access.zones(db, user).map((id, zone) => shown(id, zone))
+  ZoneList { today: db.today(now), zones: zones.sorted_by(zone => zone.details.arrival) }
+}
+
+export mutation add(user: User, edit db: State, edit tx: Tx, details: ZoneDetails) -> Text {
+  access.permit(user, :manage_site)
+  if db.zones.size() >= max_zones {
+    fail calls.invalid("A site can have up to {max_zones} zones.")
+  }
+
+  id = tx.new_id()
+  check_name_is_free(db, id, details.name)
+  check_arrival(details.arrival, db.today(tx.now))
+  db.zones.insert(id, Zone { name: details.name, arrival: details.arrival })
+  id
+}
+
+export mutation update(
+  user: User,
+  edit db: State,
+  edit tx: Tx,
+  id: Text,
+  change: Edit<ZoneDetails>,
+) -> ZoneDetails {
+  saved = access.zone(db, user, id, :manage_site)
+  details = change.over(shown(id, saved).details)
+  check_name_is_free(db, id, details.name)
+  if details.arrival != saved.arrival { check_arrival(details.arrival, db.today(tx.now)) }
+  db.zones.put(id, Zone { name: details.name, arrival: details.arrival })
+  details
+}
+
+export mutation remove(user: User, edit db: State, seen: Seen<ShownZone>) {
+  id = seen.value.id
+  saved = access.zone(db, user, id, :manage_site)
+  seen.check_unchanged(shown(id, saved))
+  db.zones.remove(id)
+}
+
+fn check_name_is_free(db: State, id: Str, name: Str) {
+  wanted = unicode.name_key(name)
+  for row in db.zones.all() {
+    if row.key() != id and unicode.name_key(row.value().name) == wanted {
+      fail calls.invalid("Another zone has that name.", field: "name")
+    }
+  }
+}
+
+fn check_arrival(arrival: Date, today: Date) {
+  if arrival < today {
+    fail calls.invalid("That date has already passed.", field: "arrival")
+  }
+
+  if time.days_between(today, arrival) > max_days_ahead {
+    fail calls.invalid("That's over five years away. Check the year.", field: "arrival")
+  }
+}

@@ -1,0 +1,88 @@
+import test_tabs { css }
+import server/scenarios { TestClient, kill, start, wait }
+import ./main { play }
+import ./people { as_role }
+
+// Scenes begin on Monday, March 1.
+pub fn march(day: Int) -> Date { Date.of(2027, 3, day) else panic("March has no such day") }
+
+pub fn add_zone(manager: TestClient, name: Name, day: Int) -> Text {
+  manager.send(Server.zones.add(ZoneDetails { name, arrival: march(day) }))
+}
+
+pub fn zone_as_seen(member: TestClient, id: Str) -> ShownZone {
+  zones = member.send(Server.zones.list()).zones
+  zones.first_where(zone => zone.id == id) else panic("not listed")
+}
+
+pub fn move_date(member: TestClient, id: Str, day: Int) {
+  was = zone_as_seen(member, id).details
+  _ = member.send(Server.zones.update(id, Edit.of(was, ZoneDetails { ..was, arrival: march(day) })))
+}
+
+test "the manager adds zones, moves a date and removes a zone" with scenarios, test_tabs {
+  play(() => {
+    tab = as_role(:manager).open_tab("/zones")
+    for (name, day) in [("Ramp", "2027-03-12"), ("Pit", "2027-03-02")] {
+      tab.click("Add a zone")
+      tab.type("Name", name)
+      tab.type("Machines arrive", day)
+      tab.click("Add")
+    }
+
+    expect tab.texts(css(".zone h2")) == ["Pit", "Ramp"]
+    expect tab.texts(css(".zone .countdown")) == ["Tomorrow", "In 11 days"]
+
+    tab.click("Edit Pit")
+    tab.type("Machines arrive", "2027-03-15")
+    tab.click("Save")
+    expect tab.texts(css(".zone time")) == ["Fri, Mar 12", "Mon, Mar 15"]
+
+    tab.click("Remove Ramp")
+    tab.click("Remove")
+    expect tab.texts(css(".zone h2")) == ["Pit"]
+  })
+}
+
+test "a mistake in a zone is explained at its field" with scenarios, test_tabs {
+  play(() => {
+    manager = as_role(:manager)
+    _ = add_zone(manager, "Pit", 10)
+    (name, day, message) = each(
+      (" PIT", "2027-03-09", "Another zone has that name."),
+      ("Ramp", "2027-02-28", "That date has already passed."),
+      ("Ramp", "2072-03-09", "That's over five years away. Check the year."),
+    )
+
+    tab = manager.open_tab("/zones")
+    tab.click("Add a zone")
+    tab.type("Name", name)
+    tab.type("Machines arrive", day)
+    tab.click("Add")
+    expect tab.is_visible(message) and tab.value("Name") == name
+  })
+}
+
+test "nobody else is offered a way to move a date, or can move it" with scenarios, test_tabs {
+  play(() => {
+    pit = add_zone(as_role(:manager), "Pit", 10)
+    other = as_role(each(:builder, :paleontologist, :leader))
+    tab = other.open_tab("/zones")
+    expect tab.is_visible("Pit") and not tab.is_visible("Edit Pit")
+    expect move_date(other, pit, 20) fails e
+      and e.message == "Only the construction manager can do that."
+  })
+}
+
+test "a zone whose date has passed can be renamed, and outlasts a restart" with scenarios {
+  play(() => {
+    manager = as_role(:manager)
+    pit = add_zone(manager, "Pit", 1)
+    wait(25h)
+    was = zone_as_seen(manager, pit).details
+    _ = manager.send(Server.zones.update(pit, Edit.of(was, ZoneDetails { ..was, name: "Old pit" })))
+    kill()
+    start([])
+    expect zone_as_seen(manager, pit).details == ZoneDetails { name: "Old pit", arrival: march(1) }
+  })
+}
