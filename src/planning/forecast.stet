@@ -1,0 +1,68 @@
+// When the crew would work on each find, if it followed an order.
+import ./calendar { Calendar, Day, Span }
+import ./jobs { Job, Task, on_time, total_days }
+
+// `free_from` is the first day that isn't taken by work that has already begun.
+pub data Crew { calendar: Calendar, free_from: Day }
+
+pub data Slot { task: Task, span: Span }
+
+// This is the brief's rule. Work that ends on the day that the machines come is too late.
+pub fn is_in_time(last_day: Int, deadline: Int) -> Bool { last_day < deadline }
+
+pub fn Slot.is_saved(self) -> Bool { is_in_time(@span.last, @task.deadline) }
+
+pub spec fn Crew.job_for(self, task: Task) -> Job {
+  Job { task, room: @calendar.working_days(@free_from, task.deadline) }
+}
+
+// How many finds an order saves. `schedule` shows that this is what its dates say.
+pub spec fn Crew.saves(self, order: [Task]) -> Int {
+  on_time(order.map(task => @job_for(task))).size
+}
+
+pub fn Crew.schedule(self, order: [Task]) -> List<Slot> {
+  claim result.map(slot => slot.task) == order
+  claim result.count(slot => slot.span.last < slot.task.deadline) == @saves(order)
+
+  // Each find gets all of its days, and none of them is taken from work that began earlier.
+  claim every slot in result {
+    @calendar.working_days(slot.span.first, slot.span.last + 1) == slot.task.days
+  }
+
+  claim every slot in result { @free_from <= slot.span.first <= slot.span.last }
+  claim every i in 1..result.size { result[i - 1].span.last < result[i].span.first }
+
+  var slots = List<Slot>(), next_day = @free_from
+  spec all_jobs = order.map(task => @job_for(task))
+  for at, task in order {
+    invariant slots.size == at and @free_from <= next_day
+    invariant every slot in slots { slot.span.last < next_day }
+    invariant @calendar.working_days(@free_from, next_day) == total_days(all_jobs[..at])
+    invariant slots.count(slot => slot.span.last < slot.task.deadline)
+      == on_time(all_jobs[..at]).size
+
+    span = @calendar.span(next_day, task.days)
+    proof calendar.days_add_up(@calendar, next_day, span.first, span.last + 1)
+    proof calendar.days_add_up(@calendar, @free_from, next_day, span.last + 1)
+    proof ends_in_time_if_it_fits(self, span.last, task.deadline)
+    slots.push(Slot { task, span })
+    next_day = span.last + 1
+  }
+
+  slots
+}
+
+// Comparing dates gives the same answer as comparing counts of working days.
+proof fn ends_in_time_if_it_fits(crew: Crew, last: Day, deadline: Int) {
+  require crew.free_from <= last and crew.calendar.is_working(last)
+
+  spec needed = crew.calendar.working_days(crew.free_from, last + 1)
+  claim (last < deadline) == (needed <= crew.calendar.working_days(crew.free_from, deadline))
+
+  if last < deadline {
+    calendar.days_add_up(crew.calendar, crew.free_from, last + 1, deadline)
+  } else if crew.free_from <= deadline {
+    calendar.days_add_up(crew.calendar, crew.free_from, deadline, last)
+  }
+}

@@ -1,0 +1,21 @@
+import ./calendar { march, weekdays_only }
+
+pub fn task(id: Str, days: Int, deadline: Int) -> Task {
+  Task { id, days, deadline: march(deadline) }
+}
+
+pub fn crew_free_on(day: Int) -> Crew { Crew { calendar: weekdays_only(), free_from: march(day) } }
+
+test "work that ends on the zone's date is too late, and on the day before is in time" {
+  expect not crew_free_on(1).schedule([task("skull", 3, 3)])[0].is_saved()
+  expect crew_free_on(1).schedule([task("skull", 3, 4)])[0].is_saved()
+}
+
+test "a find that's too late still holds up those after it" {
+  slots = crew_free_on(4).schedule([task("skull", 3, 5), task("fern", 1, 9), task("jaw", 2, 12)])
+  expect slots.map(slot => slot.span.first) == [march(4), march(9), march(10)]
+  expect slots.map(slot => slot.span.last) == [march(8), march(9), march(11)]
+  expect slots.map(slot => slot.is_saved()) == [false, false, true]
+}
+
+expect crew_free_on(1).schedule([]).is_empty()
