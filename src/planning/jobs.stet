@@ -12,6 +12,8 @@ pub spec fn total_days(jobs: [Job]) -> Int { jobs.sum(job => job.task.days) }
 
 // The jobs that end in time, if all are done one after another in this order.
 pub spec fn on_time(order: [Job]) -> [Job] {
+  claim result.size <= order.size
+
   last = order.last() else return []
   earlier = on_time(order[..order.size - 1])
   if total_days(order) <= last.room { earlier + [last] } else { earlier }
