@@ -16,6 +16,12 @@ pub spec fn Crew.job_for(self, task: Task) -> Job {
   Job { task, room: @calendar.working_days(@free_from, task.deadline) }
 }
 
+pub fn Crew.jobs(self, order: [Task]) -> List<Job> {
+  claim result == order.map(task => @job_for(task))
+
+  order.map(task => Job { task, room: @calendar.count_working_days(@free_from, task.deadline) })
+}
+
 // How many finds an order saves. `schedule` shows that this is what its dates say.
 pub spec fn Crew.saves(self, order: [Task]) -> Int {
   on_time(order.map(task => @job_for(task))).size
