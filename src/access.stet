@@ -2,8 +2,9 @@
 // test the user themselves.
 import calls
 import server/backend { User }
+import server/private_rows
 import ./roles { Role }
-import ./state { State, Zone }
+import ./state { FieldNotes, Find, State, Zone }
 
 pub type Action = see_plan | manage_site | record_finds | lead_crew | manage_people
 
@@ -44,4 +45,20 @@ pub fn zones(db: State, user: User) -> Map<Text, Zone> {
 pub fn zone(db: State, user: User, id: Str, action: Action) -> Zone {
   permit(user, action)
   db.zones.get(id) else fail calls.not_found("That zone has been removed.")
+}
+
+pub fn find(db: State, user: User, id: Str, action: Action) -> Find {
+  permit(user, action)
+  db.finds.get(id) else fail calls.not_found("That find has been removed.")
+}
+
+// Returns none if the user may not read them. main.stet claims that nothing else can.
+pub fn field_notes(db: State, user: User, find_id: Str) -> FieldNotes? {
+  claim if result is not none {
+    user.role == Role.paleontologist.rank() or user.role == Role.leader.rank()
+  }
+
+  if not may(roles.with_rank(user.role), :record_finds) { return none }
+  stored = try db.field_notes.get(find_id)
+  stored.read(private_rows.read_as(state.notes_owner))
 }

@@ -2,8 +2,10 @@ import server/access_test { Customer }
 import server/scenarios { anonymous }
 import server/two_worlds
 import ./account { joined, signed_in }
+import ./finds { FindDetails, add_find, details }
 import ./main { play }
 import ./people { as_role, invited }
+import ./zones { add_zone }
 
 // Everyone works on the same plan, so this checks that each role is refused all that isn't listed
 // for it below. It finds each export by itself, including any that's added later.
@@ -27,8 +29,24 @@ test "only an admin can tell what a member's email address is" with scenarios {
   })
 }
 
+test "only the crew can tell what a find's field notes say" with scenarios {
+  set_time_limit(5m)
+  two_worlds.run(play, worlds => {
+    (manager, ann) = (as_role(:manager), as_role(:paleontologist))
+    skull = details("Skull", add_zone(manager, "Pit", 10), 3)
+    _ = worlds.secretly_either(
+      owner: ann,
+      outsiders: [manager, as_role(:builder), signed_in("admin"), joined("mal"), anonymous()],
+      () => ann.post_call(Server.finds.add(FindDetails { ..skull, notes: "North wall" })),
+      () => ann.post_call(Server.finds.add(FindDetails { ..skull, notes: "Under the old oak" })),
+    )
+  })
+}
+
 const for_anyone = "/_calls/account/* /_calls/reset/* /_calls/session /_calls/sign_out"
 const for_builders = "{for_anyone} /_calls/zones/list"
+const for_managers = "{for_builders} /_calls/zones/*"
+const for_paleontologists = "{for_builders} /_calls/finds/*"
 
 // This is called for each of two teams, on one server.
 fn set_up_users(name: Str) -> Customer {
@@ -36,15 +54,20 @@ fn set_up_users(name: Str) -> Customer {
   expect signed_out.post("/_calls/sign_out", "").status() == 204
   (manager, _) = invited("manager-{name}", :manager)
   (builder, _) = invited("builder-{name}", :builder)
+  (paleontologist, _) = invited("paleontologist-{name}", :paleontologist)
   (leaver, leaver_id) = invited("left-{name}", :manager)
+  zone_id = add_zone(manager, "Pit of {name}", 10)
+  _ = add_find(paleontologist, "Skull of {name}", zone_id, 3)
   Customer {
-    people: [manager, copy builder],
+    people: [copy manager, copy paleontologist, copy builder],
     staff: [copy admin],
     staff_only: ["/_calls/people/*"],
     refused: [
       (signed_out, "/_calls/account/me"),
       (newcomer, "/_calls/* except {for_anyone}"),
       (builder, "/_calls/* except {for_builders}"),
+      (manager, "/_calls/* except {for_managers}"),
+      (paleontologist, "/_calls/* except {for_paleontologists}"),
       (copy admin, "/_calls/* except {for_builders} /_calls/people/*"),
     ],
     leavers: [(leaver, admin.new_call(Server.people.set_disabled(leaver_id, true)))],

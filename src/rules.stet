@@ -11,8 +11,10 @@ pub State is saved_state.Stored {
 
   fn rules(before: State, after: State, edit tx: saved_state.Tx) {
     // A new table won't compile until it's listed here.
-    State { names, zones } = after
+    State { names, zones, finds, field_notes } = after
     is_manager = tx.role == Role.manager.rank()
+    is_leader = tx.role == Role.leader.rank()
+    is_in_crew = is_leader or tx.role == Role.paleontologist.rank()
 
     only_own_name = names.all_changes(before.names, (member_id, _, _) => member_id == tx.user_id)
     tx.guard_rule(
@@ -32,5 +34,33 @@ pub State is saved_state.Stored {
       zones.all_new_values(before.zones, zone => zone.arrival, arrival => arrival >= today),
     )
     proved require kept_dates
+
+    kept_finds = tx.keeps_rule(
+      "only the paleontologists and their leader change finds and field notes",
+      finds.all_changes(before.finds, (_, _, _) => is_in_crew)
+        and field_notes.all_changes(before.field_notes, (_, _, _) => is_in_crew),
+    )
+    proved require kept_finds
+
+    stays_put = finds.all_changes(before.finds, (_, old_find, new_find) => {
+      previous = old_find else return true
+      previous.stage is :waiting or new_find?.zone_id == previous.zone_id
+    })
+
+    kept_in_place = tx.keeps_rule("a find whose work has begun isn't moved or removed", stays_put)
+    proved require kept_in_place
+  }
+
+  // These are also tested on the saved rows when a new release starts.
+  fn invariants(before: State, after: State, edit checks: saved_state.Checks) {
+    State { zones, finds, .. } = after
+
+    has_zones = finds.all_new_values(before.finds, find => find.zone_id, id => zones.has(id))
+      and zones.all_changes(before.zones, (id, _, _) => {
+        zones.has(id) or finds.count_by(it => it.zone, id) == 0
+      })
+
+    kept_has_zones = checks.keeps_rule("every find's zone exists", has_zones)
+    proved require kept_has_zones
   }
 }

@@ -4,6 +4,7 @@ part rules
 
 import time { Date }
 import server/members
+import server/private_rows { Private }
 import server/saved_state
 import server/store
 import ./roles { Role }
@@ -18,11 +19,43 @@ pub type Name = Text
 // `arrival` is the day on which the machines reach the zone.
 pub data Zone { name: Name, arrival: Date }
 
+pub type WorkDays = Int where 1 <= it <= 250, "Enter a whole number of days, from 1 to 250."
+pub type FieldNotes = Text where it.char_count() <= 4_000, "Keep the notes to 4,000 characters."
+pub type Kind = bone | skull | shell | plant | fish | insect | track | other
+
+// The first and last day of some work.
+pub data Dates { first: Date, last: Date } where first <= last
+
+pub type Stage = waiting | started(since: Date) | lifted(dates: Dates)
+
+// `days` is all the work that it takes to lift, including any that's been done since it was
+// started.
+pub data Find {
+  name: Name,
+  kind: Kind,
+  zone_id: Text,
+  days: WorkDays,
+  stage: Stage = :waiting,
+  recorded_by: Text,
+  recorded_at: Moment,
+}
+
+pub data FindIndexes { zone: store.Index<Text> }
+
+pub FindIndexes is store.Indexes<Text, Find> {
+  fn add_keys(edit self, _id: Text, find: Find) { @zone.add(find.zone_id) }
+}
+
+// Field notes say just where a fossil lies, which a looter could use. The crew owns them all.
+pub const notes_owner = "crew"
+
 // Tables are by id unless they say otherwise.
 pub type State {
   // By user id. Show these to others, and not email addresses.
   pub names: store.Table<Text, UserName> = store.Table(),
   pub zones: store.Table<Text, Zone> = store.Table(),
+  pub finds: store.Table<Text, Find, store.InMemory, FindIndexes> = store.Table(),
+  pub field_notes: store.Table<Text, Private<FieldNotes>> = store.Table(),  // by the find's id
 }
 
 pub State is store.Tables

@@ -2,11 +2,27 @@
 // would notice if a rule were weakened or removed.
 import ./zones { march }
 
-// It's March 5, and the machines reach the pit on the 10th.
+// It's March 5. The pit has a fern that's waiting and a skull that's started, and the ramp is bare.
 fn sample_state() -> State {
   var sample = State {}
   sample.zones.insert("pit", Zone { name: "Pit", arrival: march(10) })
+  sample.zones.insert("ramp", Zone { name: "Ramp", arrival: march(12) })
+  put_find(edit sample, "fern", "pit", :waiting)
+  put_find(edit sample, "skull", "pit", :started(march(4)))
   sample
+}
+
+fn put_find(edit db: State, name: Name, zone_id: Str, stage: Stage) {
+  recorded_at = Moment.epoch()
+  db.finds.put(name, Find {
+    name,
+    kind: :bone,
+    zone_id,
+    days: 2,
+    stage,
+    recorded_by: "",
+    recorded_at,
+  })
 }
 
 fn is_allowed(role: Role, make_edit: fn(edit State)) -> Bool {
@@ -38,4 +54,22 @@ test "only the construction manager changes a zone or its date" {
 test "a zone is never given a date that has passed" {
   expect is_allowed(:manager, db => move_pit(edit db, 5))
   expect not is_allowed(:manager, db => move_pit(edit db, 4))
+}
+
+test "only the paleontologists and their leader change finds and field notes" {
+  crew: List<Role> = [:paleontologist, :leader]
+  expect who_may(db => put_find(edit db, each("fern", "new"), "ramp", :waiting)) == crew
+  expect who_may(db => db.finds.remove("fern")) == crew
+  expect who_may(db => db.field_notes.put("fern", Private(notes_owner, "By the oak"))) == crew
+}
+
+test "a find whose work has begun isn't moved or removed" {
+  expect who_may(db => put_find(edit db, "skull", "ramp", :started(march(4)))).is_empty()
+  expect who_may(db => db.finds.remove("skull")).is_empty()
+}
+
+test "every find's zone exists" {
+  expect who_may(db => put_find(edit db, "new", "nowhere", :waiting)).is_empty()
+  expect who_may(db => db.zones.remove("pit")).is_empty()
+  expect who_may(db => db.zones.remove("ramp")) == [:manager]
 }

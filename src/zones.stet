@@ -56,6 +56,10 @@ export mutation remove(user: User, edit db: State, seen: Seen<ShownZone>) {
   id = seen.value.id
   saved = access.zone(db, user, id, :manage_site)
   seen.check_unchanged(shown(id, saved))
+  if db.finds.count_by(it => it.zone, id) > 0 {
+    fail calls.invalid("{saved.name} has finds, so it can't be removed.")
+  }
+
   db.zones.remove(id)
 }
 
