@@ -47,6 +47,12 @@ pub fn zone(db: State, user: User, id: Str, action: Action) -> Zone {
   db.zones.get(id) else fail calls.not_found("That zone has been removed.")
 }
 
+// Every find, by id, in the order that they were recorded.
+pub fn finds(db: State, user: User) -> Map<Text, Find> {
+  permit(user, :see_plan)
+  db.finds.all().to_map()
+}
+
 pub fn find(db: State, user: User, id: Str, action: Action) -> Find {
   permit(user, action)
   db.finds.get(id) else fail calls.not_found("That find has been removed.")

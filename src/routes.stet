@@ -5,6 +5,7 @@ import ./account
 import ./account_mail
 import ./finds
 import ./people
+import ./plan
 import ./reset
 import ./state { database }
 import ./zones
@@ -21,6 +22,7 @@ pub fn add(edit router: backend.Router) {
   account.add_routes(edit router)
   finds.add_routes(edit router)
   people.add_routes(edit router)
+  plan.add_routes(edit router)
   reset.add_routes(edit router)
   zones.add_routes(edit router)
   backend.add_sign_out(edit router, database)

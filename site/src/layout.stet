@@ -48,6 +48,7 @@ pub view Shell(children: view()) in Layout {
     <header>
       <a class="brand" href="/"><Icon name={icons.bone}/>"Ahead of the Excavators"</a>
       <nav>
+        <Tab section="" href="/"><Icon name={icons.chart_gantt}/>"Plan"</Tab>
         <Tab section="zones" href="/zones"><Icon name={icons.land_plot}/>"Zones"</Tab>
       </nav>
       <AccountMenu me={@me}/>

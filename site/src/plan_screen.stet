@@ -1,11 +1,70 @@
-// The first screen.
-import ../../src/zones
+// The first screen, which says how the rescue stands and what the crew does next.
+import icons { Icon }
+import locale
+import ../../src/outlook { Outlook, Tally }
+import ../../src/plan
+import ./find_parts { FindTitle }
 import ./layout { Shell }
+import ./order_chart { OrderChart }
 
 view PlanScreen() at "/" in Shell {
-  live list = await Server.zones.list()
+  live current = await Server.plan.current()
 
   <title>"Rescue plan"</title>
-  <h1>"Rescue plan"</h1>
-  <a href="/zones">{@list.zones.size.with_noun("zone", "zones")}</a>
+  <header>
+    <hgroup><h1>"Rescue plan"</h1><p>{locale.date(@current.today, :full)}</p></hgroup>
+  </header>
+  if @current.zone_count == 0 {
+    <div class="empty">
+      <Icon name={icons.land_plot}/>
+      <h2>"Begin with the zones"</h2>
+      <p>
+        "The construction manager enters the date when machines will reach each part of the site."
+      </p>
+      <a class="button primary" href="/zones">"Go to the zones"</a>
+    </div>
+    return
+  }
+  <Figures tally={@current.tally}/>
+  if @current.queue.is_empty() and @current.in_hand is none {
+    <div class="empty">
+      <Icon name={icons.bone}/>
+      <h2>"No finds are waiting"</h2>
+      <p>"Each find that the paleontologists record joins the end of the crew's order."</p>
+      <a class="button" href="/finds">"Go to the finds"</a>
+    </div>
+  } else {
+    <OrderChart plan={@current}/>
+  }
+  if not @current.lost.is_empty() { <LostFinds finds={@current.lost}/> }
+}
+
+view Figures(tally: Tally) {
+  <dl class="stats">
+    <Figure label="Saved" count={tally.saved} hint="lifted in time"/>
+    <Figure label="On course" count={tally.in_time} hint="in this order"/>
+    <Figure
+      label="Too late"
+      count={tally.too_late}
+      hint="in this order"
+      class.alarming={tally.too_late > 0}
+    />
+    <Figure label="Lost" count={tally.lost} hint="machines came first"/>
+  </dl>
+}
+
+view Figure(label: Str, count: Int, hint: Str, ...div) {
+  <div ...><dt>{label}</dt><dd class="figure">{count}</dd><dd>{hint}</dd></div>
+}
+
+view LostFinds(finds: List<Outlook>) {
+  <section>
+    <h2>"Reached by the machines"</h2>
+    <p class="muted">
+      "These take none of the crew's time. They return if their zone's date is moved."
+    </p>
+    <ul class="lost">
+      for find in finds { <li><FindTitle find={find}/></li> }
+    </ul>
+  </section>
 }

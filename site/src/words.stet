@@ -2,6 +2,7 @@
 import locale
 import time { Date }
 import ../../src/roles { Role }
+import ../../src/state { Dates, Kind }
 
 pub table role(of: Role) -> Str {
   :waiting        => "Waiting for a role"
@@ -10,6 +11,17 @@ pub table role(of: Role) -> Str {
   :leader         => "Crew leader"
   :manager        => "Construction manager"
   :admin          => "Admin"
+}
+
+pub table kind(of: Kind) -> Str {
+  :bone   => "Bones"
+  :skull  => "Skull or teeth"
+  :shell  => "Shells"
+  :plant  => "Plants"
+  :fish   => "Fish"
+  :insect => "Insects"
+  :track  => "Tracks"
+  :other  => "Other"
 }
 
 pub fn days(count: Int) -> Text { count.with_noun("day", "days") }
@@ -21,6 +33,11 @@ pub fn date(day: Date, today: Date) -> Text {
 
 pub fn weekday_and_date(day: Date, today: Date) -> Text {
   "{locale.date(day, :short_weekday)}, {date(day, today)}"
+}
+
+pub fn dates(work: Dates?, today: Date) -> Text {
+  Dates { first, last } = work else return ""
+  if first == last { date(first, today) } else { "{date(first, today)} – {date(last, today)}" }
 }
 
 pub fn countdown(day: Date, today: Date) -> Text {

@@ -7,10 +7,8 @@ pub data Crew { calendar: Calendar, free_from: Day }
 
 pub data Slot { task: Task, span: Span }
 
-// This is the brief's rule. Work that ends on the day that the machines come is too late.
-pub fn is_in_time(last_day: Int, deadline: Int) -> Bool { last_day < deadline }
-
-pub fn Slot.is_saved(self) -> Bool { is_in_time(@span.last, @task.deadline) }
+// Work that ends on the day that the machines come is too late.
+pub fn Slot.is_saved(self) -> Bool { @span.last < @task.deadline }
 
 pub spec fn Crew.job_for(self, task: Task) -> Job {
   Job { task, room: @calendar.working_days(@free_from, task.deadline) }
@@ -29,7 +27,7 @@ pub spec fn Crew.saves(self, order: [Task]) -> Int {
 
 pub fn Crew.schedule(self, order: [Task]) -> List<Slot> {
   claim result.map(slot => slot.task) == order
-  claim result.count(slot => slot.span.last < slot.task.deadline) == @saves(order)
+  claim result.count(slot => slot.is_saved()) == @saves(order)
 
   // Each find gets all of its days, and none of them is taken from work that began earlier.
   claim every slot in result {
@@ -45,8 +43,7 @@ pub fn Crew.schedule(self, order: [Task]) -> List<Slot> {
     invariant slots.size == at and @free_from <= next_day
     invariant every slot in slots { slot.span.last < next_day }
     invariant @calendar.working_days(@free_from, next_day) == total_days(all_jobs[..at])
-    invariant slots.count(slot => slot.span.last < slot.task.deadline)
-      == on_time(all_jobs[..at]).size
+    invariant slots.count(slot => slot.is_saved()) == on_time(all_jobs[..at]).size
 
     span = @calendar.span(next_day, task.days)
     proof calendar.days_add_up(@calendar, next_day, span.first, span.last + 1)

@@ -1,0 +1,48 @@
+// The pieces that show a find, wherever it's listed.
+import icons { Icon }
+import time
+import ../../src/outlook { Outlook }
+import ../../src/state { Kind }
+import ./words
+
+pub view KindIcon(kind: Kind) {
+  <span class="kind kind-{kind.name}" role="img" aria-label={words.kind(kind)}>
+    match kind {
+      :bone => <Icon name={icons.bone}/>
+      :skull => <Icon name={icons.skull}/>
+      :shell => <Icon name={icons.shell}/>
+      :plant => <Icon name={icons.leaf}/>
+      :fish => <Icon name={icons.fish}/>
+      :insect => <Icon name={icons.bug}/>
+      :track => <Icon name={icons.paw_print}/>
+      :other => <Icon name={icons.gem}/>
+    }
+  </span>
+}
+
+pub view FindTitle(find: Outlook) {
+  <div class="find-title">
+    <KindIcon kind={find.kind}/>
+    <div>
+      <a class="find-name" href="/finds/{find.id}">{find.name}</a>
+      <small>"{find.zone} · {words.days(find.days)}"</small>
+    </div>
+  </div>
+}
+
+// Days to spare are working days. Lateness is in calendar days, as a request for more days is.
+pub view VerdictBadge(find: Outlook) {
+  match find.verdict {
+    :in_time if find.spare_days == 0 => <span class="badge warning verdict">
+      "No days to spare"
+    </span>
+    :in_time => <span class="badge success verdict">"{words.days(find.spare_days)} to spare"</span>
+    :too_late => {
+      days_late = time.days_between(find.arrival, find.work?.last else find.arrival) + 1
+      <span class="badge danger verdict">"{words.days(days_late)} too late"</span>
+    }
+    :saved => <span class="badge success verdict"><Icon name={icons.check}/>"Saved"</span>
+    :lifted_late => <span class="badge verdict">"Lifted late"</span>
+    :lost => <span class="badge verdict">"Lost"</span>
+  }
+}

@@ -1,0 +1,4 @@
+.figure { font-family: var(--font-heading); font-size: 2.25rem }
+.alarming .figure { color: var(--destructive) }
+.lost { display: grid; grid-template-columns: repeat(auto-fill, minmax(16rem, 1fr)); gap: 1rem; padding: 0; list-style: none; filter: grayscale(1) }
+.lost li { margin: 0 }

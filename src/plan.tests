@@ -1,0 +1,97 @@
+import test_tabs { BrowserTab, css }
+import server/scenarios { TestClient, becomes_true, wait }
+import ./finds { add_find }
+import ./main { play }
+import ./people { as_role }
+import ./zones { add_zone, move_date }
+
+// Today is Monday the 1st. The pit has 4 working days left, and the ramp has 7.
+//
+//     Skull  pit   4 days  1st to 4th    in time, with none to spare
+//     Fern   pit   2 days  5th to 8th    too late
+//     Jaw    pit   2 days  9th to 10th   too late
+//     Fish   ramp  3 days  11th to 15th  too late
+//
+// The best order gives up the skull for the other three.
+pub data Dig {
+  manager: TestClient,
+  leader: TestClient,
+  pit: Text,
+  ramp: Text,
+  skull: Text,
+  fern: Text,
+  jaw: Text,
+  fish: Text,
+}
+
+pub fn small_dig() -> Dig {
+  (manager, leader) = (as_role(:manager), as_role(:leader))
+  (pit, ramp) = (add_zone(manager, "Pit", 5), add_zone(manager, "Ramp", 10))
+  (skull, fern) = (add_find(leader, "Skull", pit, 4), add_find(leader, "Fern", pit, 2))
+  (jaw, fish) = (add_find(leader, "Jaw", pit, 2), add_find(leader, "Fish", ramp, 3))
+  Dig { manager, leader, pit, ramp, skull, fern, jaw, fish }
+}
+
+pub fn shown_order(tab: BrowserTab) -> List<Text> { tab.texts(css(".queue .find-name")) }
+pub fn shown_verdicts(tab: BrowserTab) -> List<Text> { tab.texts(css(".chart .verdict")) }
+pub fn shown_dates(tab: BrowserTab) -> List<Text> { tab.texts(css(".chart .dates")) }
+
+// Saved, on course, too late and lost.
+pub fn shown_tally(tab: BrowserTab) -> Text { tab.texts(css(".stats .figure")).join(" ") }
+
+test "the plan shows when each find is reached, and marks those that are too late"
+    with scenarios, test_tabs {
+  play(() => {
+    dig = small_dig()
+    tab = as_role(:builder).open_tab("/")
+    expect shown_order(tab) == ["Skull", "Fern", "Jaw", "Fish"]
+    expect shown_dates(tab)
+      == ["Mar 1 – Mar 4", "Mar 5 – Mar 8", "Mar 9 – Mar 10", "Mar 11 – Mar 15"]
+    expect shown_verdicts(tab)
+      == ["No days to spare", "4 days too late", "6 days too late", "6 days too late"]
+    expect shown_tally(tab) == "0 1 3 0"
+
+    move_date(dig.manager, dig.pit, 10)
+    expect becomes_true(10s, () => shown_tally(tab) == "0 2 2 0")
+    expect shown_verdicts(tab)
+      == ["3 days to spare", "1 day to spare", "1 day too late", "6 days too late"]
+  })
+}
+
+test "each bar covers its days, and the machines' mark is at its zone's date"
+    with scenarios, test_tabs {
+  play(() => {
+    tab = small_dig().leader.open_tab("/")
+
+    // The chart is 20 days wide, so a day is 5%.
+    fish = ".queue li:last-child"
+    expect tab.attribute(css("{fish} .bar"), "style") == "left: 50%; width: 25%;"
+    expect tab.attribute(css("{fish} .machines"), "style") == "left: 45%;"
+  })
+}
+
+test "a screen that's left open moves on at midnight, and drops what the machines reach"
+    with scenarios, test_tabs {
+  play(() => {
+    dig = small_dig()
+    move_date(dig.manager, dig.pit, 2)
+    tab = dig.leader.open_tab("/")
+    expect shown_tally(tab) == "0 0 4 0"
+    tab.hide()
+    wait(15h)
+    tab.show()
+    expect becomes_true(10s, () => shown_order(tab) == ["Fish"])
+    expect shown_dates(tab) == ["Mar 2 – Mar 4"] and shown_tally(tab) == "0 1 0 3"
+    expect tab.texts(css(".lost .find-name")) == ["Skull", "Fern", "Jaw"]
+  })
+}
+
+test "an empty plan says what to do first" with scenarios, test_tabs {
+  play(() => {
+    manager = as_role(:manager)
+    tab = manager.open_tab("/")
+    expect tab.is_visible("Begin with the zones")
+    _ = add_zone(manager, "Pit", 5)
+    expect becomes_true(10s, () => tab.is_visible("No finds are waiting"))
+  })
+}

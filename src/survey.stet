@@ -1,0 +1,87 @@
+// The site as it stands today, in the terms that planning/ works with.
+import time { Date }
+import server/backend { User }
+import ./access
+import ./planning/calendar { Calendar, Day, Span }
+import ./planning/forecast { Crew }
+import ./planning/jobs { Task }
+import ./state { Find, State, Zone }
+
+pub data Survey { today: Date, calendar: Calendar, zones: Map<Text, Zone>, finds: Map<Text, Find> }
+
+pub fn Survey.new(db: State, user: User, now: Moment) -> Survey {
+  Survey {
+    today: db.today(now),
+    calendar: Calendar { weekdays: [1, 2, 3, 4, 5] },
+    zones: access.zones(db, user),
+    finds: access.finds(db, user),
+  }
+}
+
+pub fn Survey.zone_of(self, find: Find) -> read Zone {
+  @zones.get(find.zone_id) else panic("every find's zone exists")
+}
+
+// The finds that are waiting and that the machines haven't reached, in the order they were
+// recorded.
+pub fn Survey.queue(self) -> List<Task> {
+  // No order has a find that has been started, so none can move it.
+  claim every task in result { @finds.get(task.id)?.stage == :waiting }
+
+  var tasks = List<Task>()
+  for id, find in @finds {
+    arrival = @zone_of(find).arrival
+    if find.stage is :waiting and @today < arrival {
+      tasks.push(Task { id, days: find.days, deadline: arrival.day_number() })
+    }
+  }
+
+  tasks
+}
+
+// The crew, and the first day that an order may use.
+pub fn Survey.crew(self) -> Crew {
+  claim result.free_from >= @today.day_number()
+
+  // No order is given a day that a find which has been started still needs.
+  claim every _, find in @finds {
+    if find.stage is :started(since) { @work_in_hand(since, find.days).last < result.free_from }
+  }
+
+  var free_from: Day = @first_unspent_day(@today)
+  for _, find in @finds {
+    if find.stage is :started(since) {
+      free_from = max(free_from, @work_in_hand(since, find.days).last + 1)
+    }
+  }
+
+  Crew { calendar: @calendar, free_from }
+}
+
+// The days that a started find's estimate gives it. They may all have passed.
+pub fn Survey.estimated_work(self, since: Date, days: Int) -> Span {
+  @calendar.span(@first_unspent_day(since), days)
+}
+
+// A find that has overrun its estimate is taken to need just one more working day.
+pub fn Survey.work_in_hand(self, since: Date, days: Int) -> Span {
+  last = max(@estimated_work(since, days).last, @calendar.next_working_day(@today.day_number()))
+  Span { first: since.day_number(), last }
+}
+
+// The day on which a find was lifted counts as spent on it, even if the next was begun that day.
+fn Survey.first_unspent_day(self, from: Date) -> Day {
+  claim result >= from.day_number()
+
+  last_lift = @last_lift() else return from.day_number()
+  max(from.day_number(), last_lift.day_number() + 1)
+}
+
+pub fn Survey.last_lift(self) -> Date? {
+  var latest: Date? = none
+  for _, find in @finds {
+    if find.stage is :lifted(dates) { latest = max(latest else dates.last, dates.last) }
+  }
+
+  latest
+}
