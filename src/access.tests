@@ -44,7 +44,9 @@ test "only the crew can tell what a find's field notes say" with scenarios {
 }
 
 const for_anyone = "/_calls/account/* /_calls/reset/* /_calls/session /_calls/sign_out"
-const for_builders = "{for_anyone} /_calls/zones/list /_calls/plan/current"
+const for_builders = """
+  {for_anyone} /_calls/zones/list /_calls/plan/current /_calls/finds/list /_calls/finds/one
+  """
 const for_managers = "{for_builders} /_calls/zones/*"
 const for_paleontologists = "{for_builders} /_calls/finds/*"
 

@@ -1,18 +1,55 @@
-// Recording finds, correcting them and removing them.
+// Listing finds, recording them, correcting them and removing them.
 import calls { Edit, Seen }
-import server/backend { Tx, User }
+import time { Date }
+import server/backend { Now, Tx, User }
 import server/private_rows { Private }
 import ./access
+import ./account
+import ./outlook { Outlook, outlooks }
 import ./state { FieldNotes, Find, Kind, Name, State, WorkDays }
+import ./survey { Survey }
 
 // This keeps the forecast quick.
 const max_finds = 1_000
 
 pub data FindDetails { name: Name, kind: Kind, zone_id: Text, days: WorkDays, notes: FieldNotes }
 pub data FindRecord { key id: Text, details: FindDetails }
+pub data ZoneChoice { key id: Text, name: Text }
+pub data FindList { today: Date, finds: List<Outlook>, zones: List<ZoneChoice> }
 
-// Only those who may read the field notes get a record.
-export query record(user: User, db: State, id: Text) -> FindRecord {
+// `record` is only for those who may read the field notes.
+pub data FindPage {
+  today: Date,
+  find: Outlook,
+  recorded_by: Text,
+  recorded_at: Moment,
+  record: FindRecord?,
+  zones: List<ZoneChoice>,
+}
+
+export query list(user: User, db: State, now: Now) -> FindList {
+  site = Survey(db, user, now)
+  FindList {
+    today: site.today,
+    finds: outlooks(site, site.queue()),
+    zones: site.zones.map((id, zone) => ZoneChoice { id, name: zone.name }),
+  }
+}
+
+export query one(user: User, db: State, now: Now, id: Text) -> FindPage {
+  saved = access.find(db, user, id, :see_plan)
+  FindList { today, finds, zones } = list(user, db, now)
+  FindPage {
+    today,
+    find: finds.first_where(find => find.id == id) else panic("every find is listed"),
+    recorded_by: account.name_of(db, saved.recorded_by),
+    recorded_at: saved.recorded_at,
+    record: if access.allowed(user).has(:record_finds) { record(user, db, id) } else { none },
+    zones,
+  }
+}
+
+fn record(user: User, db: State, id: Text) -> FindRecord {
   Find { name, kind, zone_id, days, .. } = access.find(db, user, id, :record_finds)
   notes = access.field_notes(db, user, id) else ""
   FindRecord { id, details: FindDetails { name, kind, zone_id, days, notes } }

@@ -1,6 +1,8 @@
+import test_tabs { css }
 import server/scenarios { TestClient, kill, start }
 import ./main { play }
 import ./people { as_role }
+import ./plan { small_dig }
 import ./zones { add_zone, zone_as_seen }
 
 pub fn details(name: Name, zone_id: Str, days: WorkDays) -> FindDetails {
@@ -11,15 +13,19 @@ pub fn add_find(member: TestClient, name: Name, zone_id: Str, days: WorkDays) ->
   member.send(Server.finds.add(details(name, zone_id, days)))
 }
 
+fn record_of(member: TestClient, id: Str) -> FindRecord {
+  member.send(Server.finds.one(id)).record else panic("they aren't in the crew")
+}
+
 pub fn change_find(member: TestClient, id: Str, change: fn(edit FindDetails)) {
-  was = member.send(Server.finds.record(id)).details
+  was = record_of(member, id).details
   var changed = copy was
   change(edit changed)
   _ = member.send(Server.finds.update(id, Edit.of(was, changed)))
 }
 
 pub fn remove_find(member: TestClient, id: Str) {
-  member.send(Server.finds.remove(Seen.of(member.send(Server.finds.record(id)))))
+  member.send(Server.finds.remove(Seen.of(record_of(member, id))))
 }
 
 test "a find is recorded once, even if it's sent again after the server is killed" with scenarios {
@@ -38,13 +44,13 @@ test "a screen that's out of date can't undo a correction, or remove its find" w
     (pit, ann, leader) =
       (add_zone(as_role(:manager), "Pit", 10), as_role(:paleontologist), as_role(:leader))
     id = add_find(ann, "Skull", pit, 3)
-    stale = ann.send(Server.finds.record(id))
+    stale = record_of(ann, id)
     change_find(leader, id, find => { find.days = 5 })
 
     renaming = Edit.of(stale.details, details("Jaw", pit, 3))
     expect ann.send(Server.finds.update(id, renaming)) fails e and e.code == "changed_elsewhere"
     expect ann.send(Server.finds.remove(Seen.of(stale))) fails e and e.code == "changed_elsewhere"
-    expect ann.send(Server.finds.record(id)).details == details("Skull", pit, 5)
+    expect record_of(ann, id).details == details("Skull", pit, 5)
   })
 }
 
@@ -59,5 +65,59 @@ test "a zone can't be removed while it has finds, or be given any afterward" wit
     remove_find(ann, id)
     manager.send(removing)
     expect add_find(ann, "Jaw", pit, 1) fails e and e.field == "zone_id"
+  })
+}
+
+// ## Through the page
+
+test "a paleontologist records a find, corrects it and removes it" with scenarios, test_tabs {
+  play(() => {
+    _ = add_zone(as_role(:manager), "Pit", 10)
+    tab = as_role(:paleontologist).open_tab("/finds")
+    tab.click("Record a find")
+    tab.type("Name", "Skull")
+    tab.type("Zone", "Pit")
+    tab.type("Working days to lift", each("0", "251"))
+    tab.click("Record")
+    expect tab.is_visible("Enter a whole number of days, from 1 to 250.")
+    tab.type("Working days to lift", "3")
+    tab.type("Field notes", "North wall")
+    tab.click("Record")
+
+    tab.click("Skull")
+    expect tab.is_visible("North wall") and tab.is_visible("Mar 1 – Mar 3")
+    tab.click("Edit")
+    tab.type("Working days to lift", "8")
+    tab.click("Save")
+    expect tab.texts(css(".stats dd")) == [
+      "Too late",
+      "1 day too late",
+      "Mar 1 – Mar 10",
+      "Estimated at 8 days",
+      "Wed, Mar 10",
+      "In 9 days",
+    ]
+
+    tab.click("Remove")
+    tab.click("Remove it")
+    expect tab.address() == "/finds" and tab.is_visible("No finds yet")
+  })
+}
+
+test "a builder sees every find's outlook, but no field notes or buttons"
+    with scenarios, test_tabs {
+  play(() => {
+    dig = small_dig()
+    change_find(dig.leader, dig.fish, find => { find.notes = "Under the oak" })
+    tab = as_role(:builder).open_tab("/finds")
+    expect tab.texts(css("tbody .row-link")) == ["Skull", "Fern", "Jaw", "Fish"]
+    expect tab.texts(css("tbody tr:last-child td"))
+      == ["Fish", "Ramp", "3", "Mar 15", "Mar 10", "6 days too late"]
+    expect not tab.is_visible("Record a find")
+
+    tab.click("Fish")
+    expect tab.is_visible("Recorded by leader on Mar 1, 2027")
+    expect not tab.is_visible("Under the oak") and not tab.is_visible("Edit")
+    expect dig.leader.open_tab("/finds/{dig.fish}", browser: "phone").is_visible("Under the oak")
   })
 }

@@ -3,6 +3,8 @@ import calls { CallError }
 import site
 import ./layout { Doorway }
 import ./account_screen
+import ./find_screen
+import ./finds_screen
 import ./people_screen
 import ./plan_screen
 import ./reset_screens

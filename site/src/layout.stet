@@ -49,6 +49,7 @@ pub view Shell(children: view()) in Layout {
       <a class="brand" href="/"><Icon name={icons.bone}/>"Ahead of the Excavators"</a>
       <nav>
         <Tab section="" href="/"><Icon name={icons.chart_gantt}/>"Plan"</Tab>
+        <Tab section="finds" href="/finds"><Icon name={icons.bone}/>"Finds"</Tab>
         <Tab section="zones" href="/zones"><Icon name={icons.land_plot}/>"Zones"</Tab>
       </nav>
       <AccountMenu me={@me}/>

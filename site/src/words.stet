@@ -1,6 +1,7 @@
 // How the page words dates, counts and names.
 import locale
 import time { Date }
+import ../../src/outlook { Verdict }
 import ../../src/roles { Role }
 import ../../src/state { Dates, Kind }
 
@@ -22,6 +23,14 @@ pub table kind(of: Kind) -> Str {
   :insect => "Insects"
   :track  => "Tracks"
   :other  => "Other"
+}
+
+pub table verdict(of: Verdict) -> Str {
+  :saved       => "Saved"
+  :in_time     => "On course"
+  :too_late    => "Too late"
+  :lifted_late => "Lifted late"
+  :lost        => "Lost"
 }
 
 pub fn days(count: Int) -> Text { count.with_noun("day", "days") }

@@ -1,0 +1,91 @@
+// One find.
+import calls
+import icons { Icon }
+import locale
+import router
+import time { Date }
+import widgets/dialog
+import ../../src/finds { FindRecord, ZoneChoice }
+import ../../src/outlook { Outlook }
+import ./find_forms { FindEditor }
+import ./find_parts { KindIcon, VerdictBadge }
+import ./layout { Shell }
+import ./words
+
+view FindScreen(id: Text) at "/finds/{id}" in Shell {
+  live page = await Server.finds.one(id)
+  live find = @page.find
+
+  <title>{@find.name}</title>
+  <header>
+    <hgroup>
+      <h1 class="row"><KindIcon kind={@find.kind}/>{@find.name}</h1>
+      <p>"Recorded by {@page.recorded_by} on {locale.moment_date(@page.recorded_at)}"</p>
+    </hgroup>
+    if @page.record is some(record) {
+      <RecordButtons record={record} zones={@page.zones} may_remove={@find.stage is :waiting}/>
+    }
+  </header>
+  <Facts find={@find} today={@page.today}/>
+  if @page.record is some(record) {
+    <section>
+      <h2>"Field notes"</h2>
+      <p class="notes">
+        if record.details.notes.is_blank() { "There are none yet." } else { {record.details.notes} }
+      </p>
+      <small class="row muted"><Icon name={icons.lock}/>"Only the crew can read these."</small>
+    </section>
+  }
+}
+
+view Facts(find: Outlook, today: Date) {
+  <dl class="stats">
+    <div>
+      <dt>"Outlook"</dt>
+      <dd>{words.verdict(find.verdict)}</dd>
+      if find.verdict is :in_time | :too_late { <dd><VerdictBadge find={find}/></dd> }
+    </div>
+    <div>
+      <dt>
+        match find.stage {
+          :waiting => "Work, as planned"
+          :started(_) => "Work, under way"
+          :lifted(_) => "Work, as done"
+        }
+      </dt>
+      <dd>
+        if find.work is none { "None" } else { {words.dates(find.work, today)} }
+      </dd>
+      <dd>"Estimated at {words.days(find.days)}"</dd>
+    </div>
+    <div>
+      <dt>"Machines reach {find.zone}"</dt>
+      <dd>{words.weekday_and_date(find.arrival, today)}</dd>
+      <dd>{words.countdown(find.arrival, today)}</dd>
+    </div>
+  </dl>
+}
+
+view RecordButtons(record: FindRecord, zones: List<ZoneChoice>, may_remove: Bool) {
+  live decision = calls.deciding_on(record)
+  var is_editing = false
+
+  fn remove() {
+    question = "Remove {record.details.name}?"
+    detail = "Its field notes go too. This can't be undone."
+    if await dialog.confirm(question, detail, accept: "Remove it", is_destructive: true) {
+      await Server.finds.remove(@decision.seen)
+      router.replace("/finds")
+    }
+  }
+
+  <div class="row">
+    if may_remove {
+      <button class="ghost" on.click={await remove()}>"Remove"</button>
+    }
+    <button on.click={@is_editing = true}><Icon name={icons.pencil}/>"Edit"</button>
+  </div>
+  if @is_editing {
+    <FindEditor record={record} zones={zones} on.close={@is_editing = false}/>
+  }
+}
