@@ -19,6 +19,11 @@ h1 { font-size: 2rem }
 .form-dialog > h2 { margin-block-end: 1rem }
 .short-form { max-width: 28rem }
 
+.advice { display: flex; flex-direction: column }
+.advice h2 { display: flex; align-items: center; gap: 0.5rem; font-size: 1.2rem }
+.advice h2 svg { flex: none; color: var(--primary-text) }
+.advice > footer { margin-top: auto }
+
 /* The way in has the strata of a trench's wall beside it. */
 .doorway { display: grid; grid-template-columns: repeat(auto-fit, minmax(min(24rem, 100%), 1fr)); min-height: 100dvh }
 .doorway > header {

@@ -49,6 +49,7 @@ const for_builders = """
   """
 const for_managers = "{for_builders} /_calls/zones/*"
 const for_paleontologists = "{for_builders} /_calls/finds/*"
+const for_leaders = "{for_paleontologists} /_calls/plan/*"
 
 // This is called for each of two teams, on one server.
 fn set_up_users(name: Str) -> Customer {
@@ -57,11 +58,12 @@ fn set_up_users(name: Str) -> Customer {
   (manager, _) = invited("manager-{name}", :manager)
   (builder, _) = invited("builder-{name}", :builder)
   (paleontologist, _) = invited("paleontologist-{name}", :paleontologist)
+  (leader, _) = invited("leader-{name}", :leader)
   (leaver, leaver_id) = invited("left-{name}", :manager)
   zone_id = add_zone(manager, "Pit of {name}", 10)
   _ = add_find(paleontologist, "Skull of {name}", zone_id, 3)
   Customer {
-    people: [copy manager, copy paleontologist, copy builder],
+    people: [copy manager, copy leader, copy paleontologist, copy builder],
     staff: [copy admin],
     staff_only: ["/_calls/people/*"],
     refused: [
@@ -70,6 +72,7 @@ fn set_up_users(name: Str) -> Customer {
       (builder, "/_calls/* except {for_builders}"),
       (manager, "/_calls/* except {for_managers}"),
       (paleontologist, "/_calls/* except {for_paleontologists}"),
+      (leader, "/_calls/* except {for_leaders}"),
       (copy admin, "/_calls/* except {for_builders} /_calls/people/*"),
     ],
     leavers: [(leaver, admin.new_call(Server.people.set_disabled(leaver_id, true)))],

@@ -42,6 +42,25 @@ pub fn Tally.new(finds: [Outlook]) -> Tally {
   }
 }
 
+// A find as it's named in a sentence or a short list.
+pub data Mention { key id: Text, name: Text, zone: Text }
+
+// The finds that another plan saves and this one doesn't, and the reverse.
+pub data Difference { gained: List<Mention>, given_up: List<Mention> }
+
+pub fn Difference.new(before: [Outlook], after: [Outlook]) -> Difference {
+  Difference { gained: only_safe_in(after, before), given_up: only_safe_in(before, after) }
+}
+
+fn only_safe_in(these: [Outlook], others: [Outlook]) -> List<Mention> {
+  also_safe = Set.of(others.filter(is_safe).map(find => find.id))
+  these
+    .filter(find => is_safe(find) and not also_safe.has(find.id))
+    .map(find => Mention { id: find.id, name: find.name, zone: find.zone })
+}
+
+pub fn is_safe(find: Outlook) -> Bool { find.verdict is :saved | :in_time }
+
 // Every find, with those in `order` first.
 pub fn outlooks(site: Survey, order: [Task]) -> List<Outlook> {
   slots = site.crew().schedule(order)

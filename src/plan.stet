@@ -1,14 +1,20 @@
 // The crew's order of work, and what comes of it.
+import calls { Seen }
 import time { Date }
 import server/backend { Now, User }
-import ./outlook { Outlook, Tally, outlooks }
+import ./access
+import ./outlook { Difference, Outlook, Tally, outlooks }
+import ./planning/suggestion { suggest }
 import ./state { State }
 import ./survey { Survey }
 
 // The chart is too tight to show single days beyond this.
 const days_to_shade = 120
 
-// `rest_days` are those ahead on which the crew doesn't work.
+pub data Suggestion { order: List<Text>, difference: Difference }
+
+// `suggestion` is none if no order saves more than the present one. `rest_days` are those ahead on
+// which the crew doesn't work.
 pub data Plan {
   today: Date,
   zone_count: Int,
@@ -16,20 +22,54 @@ pub data Plan {
   in_hand: Outlook?,
   queue: List<Outlook>,
   lost: List<Outlook>,
+  suggestion: Suggestion?,
+  suggested_queue: List<Outlook>,
   rest_days: List<Date>,
 }
 
 export query current(user: User, db: State, now: Now) -> Plan {
   site = Survey(db, user, now)
   finds = outlooks(site, site.queue())
+  suggested = outlooks(site, suggest(site.crew(), site.queue()))
   ahead = site.today.through(site.today.plus_days(days_to_shade) else site.today)
   Plan {
     today: site.today,
     zone_count: site.zones.size,
     tally: Tally(finds),
     in_hand: finds.first_where(find => find.stage is :started(_)),
-    queue: finds.filter(find => find.stage is :waiting and find.verdict is not :lost),
+    queue: finds.filter(is_queued),
     lost: finds.filter(find => find.verdict is :lost),
+    suggestion: if suggested == finds { none } else { Suggestion(finds, suggested) },
+    suggested_queue: if suggested == finds { [] } else { suggested.filter(is_queued) },
     rest_days: ahead.filter(day => not site.calendar.is_working(day.day_number())),
   }
+}
+
+fn is_queued(find: Outlook) -> Bool { find.stage is :waiting and find.verdict is not :lost }
+
+fn Suggestion.new(present: [Outlook], suggested: [Outlook]) -> Suggestion {
+  order = suggested.filter(is_queued).map(find => find.id)
+  Suggestion { order, difference: Difference(present, suggested) }
+}
+
+// Puts a find just before another, or else last. It goes by ids and not by places, so it does what
+// the leader meant even if their screen is behind.
+export mutation move(user: User, edit db: State, now: Now, id: Text, before: Text?) {
+  access.permit(user, :lead_crew)
+  var order = Survey(db, user, now).queue().map(task => task.id)
+  from = order.find(id) else fail calls.invalid("That find is no longer waiting.")
+  _ = order.remove(from)
+  to = if before is some(other) { order.find(other) } else { order.size }
+  order.insert(to else fail calls.invalid("The order has just changed. Try again."), id)
+  db.order = order
+}
+
+// The server works the suggestion out again, and the one that the leader saw is only compared.
+export mutation adopt(user: User, edit db: State, now: Now, seen: Seen<Suggestion>) {
+  access.permit(user, :lead_crew)
+  latest = current(user, db, now).suggestion
+    else fail calls.invalid("The present order now saves as many as any other.")
+
+  seen.check_unchanged(latest, message: "The suggestion has changed since you saw it. Look again.")
+  db.order = latest.order
 }

@@ -1,6 +1,7 @@
+import tasks
 import test_tabs { BrowserTab, css }
 import server/scenarios { TestClient, becomes_true, wait }
-import ./finds { add_find }
+import ./finds { add_find, change_find, remove_find }
 import ./main { play }
 import ./people { as_role }
 import ./zones { add_zone, move_date }
@@ -93,5 +94,108 @@ test "an empty plan says what to do first" with scenarios, test_tabs {
     expect tab.is_visible("Begin with the zones")
     _ = add_zone(manager, "Pit", 5)
     expect becomes_true(10s, () => tab.is_visible("No finds are waiting"))
+  })
+}
+
+// ## Changing the order
+
+pub fn order_of(member: TestClient) -> List<Text> {
+  member.send(Server.plan.current()).queue.map(find => find.name)
+}
+
+pub fn suggestion_for(member: TestClient) -> Seen<Suggestion> {
+  Seen.of(member.send(Server.plan.current()).suggestion else panic("there's no suggestion"))
+}
+
+test "the leader previews the suggestion, sees what it gives up, and adopts it"
+    with scenarios, test_tabs {
+  play(() => {
+    dig = small_dig()
+    tab = dig.leader.open_tab("/")
+    expect tab.is_visible("Another order saves 2 more finds")
+    expect tab.texts(css(".suggestion .gained dd")) == ["Fern", "Jaw", "Fish"]
+    expect tab.texts(css(".suggestion .given-up dd")) == ["Skull"]
+
+    tab.click("Preview it")
+    expect shown_order(tab) == ["Fern", "Jaw", "Fish", "Skull"]
+    expect shown_dates(tab)
+      == ["Mar 1 – Mar 2", "Mar 3 – Mar 4", "Mar 5 – Mar 9", "Mar 10 – Mar 15"]
+    expect order_of(dig.leader) == ["Skull", "Fern", "Jaw", "Fish"]
+
+    tab.click("Use this order")
+    expect shown_order(tab) == ["Fern", "Jaw", "Fish", "Skull"] and shown_tally(tab) == "0 3 1 0"
+    expect tab.count(css(".suggestion")) == 0 and tab.is_visible("Order of work")
+  })
+}
+
+test "the leader moves a find by the keys, and it goes back if that can't be saved"
+    with scenarios, test_tabs {
+  play(() => {
+    tab = small_dig().leader.open_tab("/")
+    move_first_down(tab)
+    expect shown_order(tab) == ["Fern", "Skull", "Jaw", "Fish"]
+    expect shown_verdicts(tab)[..2] == ["2 days to spare", "4 days too late"]
+
+    tab.set_network(:offline)
+    move_first_down(tab)
+    expect shown_order(tab) == ["Skull", "Fern", "Jaw", "Fish"]
+    wait(1m)
+    expect shown_order(tab) == ["Fern", "Skull", "Jaw", "Fish"]
+  })
+}
+
+fn move_first_down(tab: BrowserTab) {
+  tab.press_in(css(".queue li:first-child button"), "space")
+  tab.press("down")
+  tab.press("space")
+}
+
+test "a new find goes last, and a move beside one that has gone is refused" with scenarios {
+  play(() => {
+    dig = small_dig()
+    dig.leader.send(Server.plan.move(dig.skull, none))
+    _ = add_find(dig.leader, "Shell", dig.ramp, 1)
+    remove_find(dig.leader, dig.jaw)
+    expect dig.leader.send(Server.plan.move(dig.fish, dig.jaw)) fails e
+      and e.message == "The order has just changed. Try again."
+    expect dig.leader.send(Server.plan.move(dig.jaw, none)) fails e
+      and e.message == "That find is no longer waiting."
+    expect order_of(dig.leader) == ["Fern", "Fish", "Skull", "Shell"]
+  })
+}
+
+test "a suggestion isn't adopted if what it would rescue has changed" with scenarios {
+  play(() => {
+    dig = small_dig()
+    stale = suggestion_for(dig.leader)
+    change_find(dig.leader, dig.fish, find => { find.days = 4 })
+    expect dig.leader.send(Server.plan.adopt(stale)) fails e and e.code == "changed_elsewhere"
+    expect order_of(dig.leader) == ["Skull", "Fern", "Jaw", "Fish"]
+  })
+}
+
+test "nobody else is offered a way to change the order, or can change it"
+    with scenarios, test_tabs {
+  play(() => {
+    dig = small_dig()
+    other = as_role(:paleontologist)
+    tab = other.open_tab("/")
+    expect tab.is_visible("Preview it") and not tab.is_visible("Use this order")
+    expect tab.count(css(".queue button")) == 0
+    for member in [other, copy dig.manager] {
+      expect member.send(Server.plan.adopt(suggestion_for(member))) fails e and e.kind is :forbidden
+      expect member.send(Server.plan.move(dig.fish, dig.skull)) fails e and e.kind is :forbidden
+    }
+  })
+}
+
+test "two moves at the same moment are both kept" with scenarios {
+  play(() => {
+    dig = small_dig()
+    simulate(only: [], () => {
+      moves = [Server.plan.move(dig.fish, dig.fern), Server.plan.move(dig.skull, none)]
+      _ = tasks.map_index(2, i => dig.leader.post_call(moves[i]))
+      expect order_of(dig.leader) == ["Fish", "Fern", "Jaw", "Skull"]
+    })
   })
 }

@@ -11,7 +11,7 @@ pub State is saved_state.Stored {
 
   fn rules(before: State, after: State, edit tx: saved_state.Tx) {
     // A new table won't compile until it's listed here.
-    State { names, zones, finds, field_notes } = after
+    State { names, zones, finds, field_notes, order } = after
     is_manager = tx.role == Role.manager.rank()
     is_leader = tx.role == Role.leader.rank()
     is_in_crew = is_leader or tx.role == Role.paleontologist.rank()
@@ -49,6 +49,16 @@ pub State is saved_state.Stored {
 
     kept_in_place = tx.keeps_rule("a find whose work has begun isn't moved or removed", stays_put)
     proved require kept_in_place
+
+    is_reordered = order != before.order
+    kept_order = tx.keeps_rule("only the leader orders the work", is_leader or not is_reordered)
+    proved require kept_order
+
+    kept_working = tx.keeps_rule(
+      "a new order never stops, starts or changes a find",
+      not is_reordered or finds.all_changes(before.finds, (_, _, _) => false),
+    )
+    proved require kept_working
   }
 
   // These are also tested on the saved rows when a new release starts.

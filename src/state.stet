@@ -56,6 +56,10 @@ pub type State {
   pub zones: store.Table<Text, Zone> = store.Table(),
   pub finds: store.Table<Text, Find, store.InMemory, FindIndexes> = store.Table(),
   pub field_notes: store.Table<Text, Private<FieldNotes>> = store.Table(),  // by the find's id
+
+  // The ids of the finds, as the leader last ordered them. `Survey.queue` skips any that are no
+  // longer waiting and puts newer ones last, so nobody else has to change this.
+  pub order: List<Text> = [],
 }
 
 pub State is store.Tables

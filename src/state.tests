@@ -73,3 +73,12 @@ test "every find's zone exists" {
   expect who_may(db => db.zones.remove("pit")).is_empty()
   expect who_may(db => db.zones.remove("ramp")) == [:manager]
 }
+
+test "only the leader orders the work" { expect who_may(db => db.order.push("fern")) == [:leader] }
+
+test "a new order never stops, starts or changes a find" {
+  expect not is_allowed(:leader, db => {
+    db.order = ["fern", "skull"]
+    put_find(edit db, "skull", "pit", :waiting)
+  })
+}

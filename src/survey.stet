@@ -7,7 +7,13 @@ import ./planning/forecast { Crew }
 import ./planning/jobs { Task }
 import ./state { Find, State, Zone }
 
-pub data Survey { today: Date, calendar: Calendar, zones: Map<Text, Zone>, finds: Map<Text, Find> }
+pub data Survey {
+  today: Date,
+  calendar: Calendar,
+  zones: Map<Text, Zone>,
+  finds: Map<Text, Find>,
+  order: List<Text>,
+}
 
 pub fn Survey.new(db: State, user: User, now: Moment) -> Survey {
   Survey {
@@ -15,6 +21,7 @@ pub fn Survey.new(db: State, user: User, now: Moment) -> Survey {
     calendar: Calendar { weekdays: [1, 2, 3, 4, 5] },
     zones: access.zones(db, user),
     finds: access.finds(db, user),
+    order: db.order,
   }
 }
 
@@ -22,8 +29,7 @@ pub fn Survey.zone_of(self, find: Find) -> read Zone {
   @zones.get(find.zone_id) else panic("every find's zone exists")
 }
 
-// The finds that are waiting and that the machines haven't reached, in the order they were
-// recorded.
+// The finds that are waiting and that the machines haven't reached, in the leader's order.
 pub fn Survey.queue(self) -> List<Task> {
   // No order has a find that has been started, so none can move it.
   claim every task in result { @finds.get(task.id)?.stage == :waiting }
@@ -36,7 +42,9 @@ pub fn Survey.queue(self) -> List<Task> {
     }
   }
 
-  tasks
+  var places = Map<Text, Int>()
+  for place, id in @order { places[id] = place }
+  tasks.sorted_by(task => places.get(task.id) else @order.size)
 }
 
 // The crew, and the first day that an order may use.

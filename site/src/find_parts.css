@@ -5,3 +5,10 @@
 
 .kind { display: inline-grid; flex: none; place-items: center; width: 2.1rem; height: 2.1rem; border-radius: 50%; color: var(--primary-text); background: var(--selected) }
 .verdict { white-space: nowrap }
+
+.difference { display: grid; gap: 0.5rem; margin: 0 }
+.difference > div { display: flex; flex-wrap: wrap; align-items: baseline; gap: 0.3rem }
+.difference dt { min-width: 4.2rem; color: var(--muted-foreground); font-size: 0.85rem; font-weight: 400 }
+.difference dd { margin: 0; padding: 0.1rem 0.55rem; border-radius: var(--radius); font-size: 0.85rem; font-weight: 500; overflow-wrap: anywhere }
+.gained dd { color: var(--success); background: var(--success-soft) }
+.given-up dd { color: var(--destructive); background: var(--destructive-soft) }

@@ -1,7 +1,7 @@
 // The pieces that show a find, wherever it's listed.
 import icons { Icon }
 import time
-import ../../src/outlook { Outlook }
+import ../../src/outlook { Difference, Mention, Outlook }
 import ../../src/state { Kind }
 import ./words
 
@@ -45,4 +45,19 @@ pub view VerdictBadge(find: Outlook) {
     :lifted_late => <span class="badge verdict">"Lifted late"</span>
     :lost => <span class="badge verdict">"Lost"</span>
   }
+}
+
+pub view DifferenceList(difference: Difference) {
+  <dl class="difference">
+    <Mentions label="Rescues" finds={difference.gained} class="gained"/>
+    <Mentions label="Gives up" finds={difference.given_up} class="given-up"/>
+  </dl>
+}
+
+view Mentions(label: Str, finds: List<Mention>, ...div) {
+  if finds.is_empty() { return }
+  <div ...>
+    <dt>{label}</dt>
+    for find in finds { <dd title={find.zone}>{find.name}</dd> }
+  </div>
 }

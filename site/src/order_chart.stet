@@ -1,20 +1,67 @@
 // The crew's work from top to bottom, with the chart beside it.
+import extra/sortable { Sortable }
 import ../../src/outlook { Outlook }
 import ../../src/plan { Plan }
 import ./find_parts { FindTitle, VerdictBadge }
 import ./timeline { Axis, Legend, Scale, Track }
 import ./words
 
-pub view OrderChart(plan: Plan) {
+pub view OrderChart(plan: Plan, may_reorder: Bool, is_previewing: Bool) {
   live scale = Scale(plan.today, plan.queue, plan.rest_days)
 
-  <section class="chart">
-    <header><h2>"Order of work"</h2><Legend/></header>
-    <div class="heading"><Axis scale={@scale}/></div>
-    <ol class="queue">
-      for find in plan.queue { <li><WorkRow find={find} scale={@scale}/></li> }
-    </ol>
+  <section class="chart" class.previewing={is_previewing}>
+    <header>
+      <h2>
+        if is_previewing { "Suggested order" } else { "Order of work" }
+      </h2>
+      <Legend/>
+    </header>
+    <div class="heading">
+      <small class="muted">
+        if is_previewing {
+          "A preview. The crew isn't following this."
+        } else if may_reorder {
+          "Drag a find to change its place."
+        }
+      </small>
+      <Axis scale={@scale}/>
+    </div>
+    if may_reorder and not is_previewing {
+      <SortableQueue queue={plan.queue} scale={@scale}/>
+    } else {
+      <ol class="queue">
+        for find in if is_previewing { plan.suggested_queue } else { plan.queue } {
+          <li><WorkRow find={find} scale={@scale}/></li>
+        }
+      </ol>
+    }
   </section>
+}
+
+view SortableQueue(queue: List<Outlook>, scale: Scale) {
+  // A row stays where it was dropped, and gets its new dates when the server has replied.
+  live rows = {
+    var moved = copy queue
+    for call in Server.plan.move.pending { place(edit moved, call.args.id, call.args.before) }
+    moved
+  }
+
+  <Sortable
+    class="queue"
+    label="Order of work"
+    items={@rows}
+    id={find => find.id}
+    name={find => find.name}
+    on.move={Server.plan.move(value.id, value.before)}
+  >
+    view row(find) { <WorkRow find={find} scale={scale}/> }
+  </Sortable>
+}
+
+fn place(edit rows: List<Outlook>, id: Str, before: Text?) {
+  from = rows.find_where(row => row.id == id) else return
+  row = rows.remove(from)
+  rows.insert(rows.find_where(other => other.id == before) else rows.size, row)
 }
 
 view WorkRow(find: Outlook, scale: Scale) {

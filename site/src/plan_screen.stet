@@ -1,14 +1,26 @@
 // The first screen, which says how the rescue stands and what the crew does next.
 import icons { Icon }
 import locale
+import ../../src/account
 import ../../src/outlook { Outlook, Tally }
 import ../../src/plan
 import ./find_parts { FindTitle }
 import ./layout { Shell }
 import ./order_chart { OrderChart }
+import ./suggestion_card { SuggestionCard }
 
 view PlanScreen() at "/" in Shell {
   live current = await Server.plan.current()
+  live me = await Server.account.me()
+  live is_leader = @me.allowed.has(:lead_crew)
+  var is_previewing = false
+
+  // A preview ends with its suggestion, so that a later one doesn't take over the chart.
+  task end_preview {
+    run while @current.suggestion is none
+
+    @is_previewing = false
+  }
 
   <title>"Rescue plan"</title>
   <header>
@@ -26,6 +38,13 @@ view PlanScreen() at "/" in Shell {
     return
   }
   <Figures tally={@current.tally}/>
+  if @current.suggestion is some(suggestion) {
+    <SuggestionCard
+      suggestion={suggestion}
+      may_adopt={@is_leader}
+      is_previewing={edit @is_previewing}
+    />
+  }
   if @current.queue.is_empty() and @current.in_hand is none {
     <div class="empty">
       <Icon name={icons.bone}/>
@@ -34,7 +53,7 @@ view PlanScreen() at "/" in Shell {
       <a class="button" href="/finds">"Go to the finds"</a>
     </div>
   } else {
-    <OrderChart plan={@current}/>
+    <OrderChart plan={@current} may_reorder={@is_leader} is_previewing={@is_previewing}/>
   }
   if not @current.lost.is_empty() { <LostFinds finds={@current.lost}/> }
 }
