@@ -48,8 +48,8 @@ const for_builders = """
   {for_anyone} /_calls/zones/list /_calls/plan/current /_calls/finds/list /_calls/finds/one
   """
 const for_managers = "{for_builders} /_calls/zones/*"
-const for_paleontologists = "{for_builders} /_calls/finds/*"
-const for_leaders = "{for_paleontologists} /_calls/plan/*"
+const for_paleontologists = "{for_builders} /_calls/finds/* /_calls/work/finish"
+const for_leaders = "{for_paleontologists} /_calls/plan/* /_calls/work/*"
 
 // This is called for each of two teams, on one server.
 fn set_up_users(name: Str) -> Customer {

@@ -23,6 +23,7 @@ pub data FindPage {
   find: Outlook,
   recorded_by: Text,
   recorded_at: Moment,
+  is_crew_free: Bool,
   record: FindRecord?,
   zones: List<ZoneChoice>,
 }
@@ -44,6 +45,7 @@ export query one(user: User, db: State, now: Now, id: Text) -> FindPage {
     find: finds.first_where(find => find.id == id) else panic("every find is listed"),
     recorded_by: account.name_of(db, saved.recorded_by),
     recorded_at: saved.recorded_at,
+    is_crew_free: not finds.any(find => find.stage is :started(_)),
     record: if access.allowed(user).has(:record_finds) { record(user, db, id) } else { none },
     zones,
   }

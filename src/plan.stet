@@ -20,6 +20,7 @@ pub data Plan {
   zone_count: Int,
   tally: Tally,
   in_hand: Outlook?,
+  is_overrunning: Bool,
   queue: List<Outlook>,
   lost: List<Outlook>,
   suggestion: Suggestion?,
@@ -37,6 +38,7 @@ export query current(user: User, db: State, now: Now) -> Plan {
     zone_count: site.zones.size,
     tally: Tally(finds),
     in_hand: finds.first_where(find => find.stage is :started(_)),
+    is_overrunning: site.is_overrunning(),
     queue: finds.filter(is_queued),
     lost: finds.filter(find => find.verdict is :lost),
     suggestion: if suggested == finds { none } else { Suggestion(finds, suggested) },

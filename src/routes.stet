@@ -8,6 +8,7 @@ import ./people
 import ./plan
 import ./reset
 import ./state { database }
+import ./work
 import ./zones
 
 // To keep one user from filling the server, add `calls_per_tenant` (`stet doc OVERLOAD`).
@@ -24,6 +25,7 @@ pub fn add(edit router: backend.Router) {
   people.add_routes(edit router)
   plan.add_routes(edit router)
   reset.add_routes(edit router)
+  work.add_routes(edit router)
   zones.add_routes(edit router)
   backend.add_sign_out(edit router, database)
   router.background(() => account_mail.send_codes(database))

@@ -50,6 +50,14 @@ pub State is saved_state.Stored {
     kept_in_place = tx.keeps_rule("a find whose work has begun isn't moved or removed", stays_put)
     proved require kept_in_place
 
+    is_led = finds.all_changes(before.finds, (_, old_find, new_find) => {
+      (was, now) = (old_find?.stage else :waiting, new_find?.stage else :waiting)
+      is_leader or was == now or (was is :started(_) and now is :lifted(_))
+    })
+
+    kept_led = tx.keeps_rule("only the leader starts or stops work", is_led)
+    proved require kept_led
+
     is_reordered = order != before.order
     kept_order = tx.keeps_rule("only the leader orders the work", is_leader or not is_reordered)
     proved require kept_order
@@ -72,5 +80,13 @@ pub State is saved_state.Stored {
 
     kept_has_zones = checks.keeps_rule("every find's zone exists", has_zones)
     proved require kept_has_zones
+
+    one_at_a_time = finds.all_new_values(
+      before.finds,
+      find => find.stage is :started(_),
+      is_started => not is_started or finds.count_by(it => it.is_started, true) <= 1,
+    )
+    kept_one_at_a_time = checks.keeps_rule("the crew works on one find at a time", one_at_a_time)
+    proved require kept_one_at_a_time
   }
 }

@@ -40,10 +40,13 @@ pub data Find {
   recorded_at: Moment,
 }
 
-pub data FindIndexes { zone: store.Index<Text> }
+pub data FindIndexes { zone: store.Index<Text>, is_started: store.Index<Bool> }
 
 pub FindIndexes is store.Indexes<Text, Find> {
-  fn add_keys(edit self, _id: Text, find: Find) { @zone.add(find.zone_id) }
+  fn add_keys(edit self, _id: Text, find: Find) {
+    @zone.add(find.zone_id)
+    @is_started.add(find.stage is :started(_))
+  }
 }
 
 // Field notes say just where a fossil lies, which a looter could use. The crew owns them all.

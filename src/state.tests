@@ -82,3 +82,14 @@ test "a new order never stops, starts or changes a find" {
     put_find(edit db, "skull", "pit", :waiting)
   })
 }
+
+test "only the leader starts or stops work" {
+  lifted = Stage.lifted(Dates { first: march(4), last: march(5) })
+  expect who_may(db => put_find(edit db, "skull", "pit", :waiting)) == [:leader]
+  expect who_may(db => put_find(edit db, each("fern", "new"), "pit", lifted)) == [:leader]
+  expect who_may(db => put_find(edit db, "skull", "pit", lifted)) == [:paleontologist, :leader]
+}
+
+test "the crew works on one find at a time" {
+  expect who_may(db => put_find(edit db, "fern", "pit", :started(march(5)))).is_empty()
+}

@@ -67,7 +67,7 @@ pub fn Survey.crew(self) -> Crew {
 }
 
 // The days that a started find's estimate gives it. They may all have passed.
-pub fn Survey.estimated_work(self, since: Date, days: Int) -> Span {
+fn Survey.estimated_work(self, since: Date, days: Int) -> Span {
   @calendar.span(@first_unspent_day(since), days)
 }
 
@@ -75,6 +75,12 @@ pub fn Survey.estimated_work(self, since: Date, days: Int) -> Span {
 pub fn Survey.work_in_hand(self, since: Date, days: Int) -> Span {
   last = max(@estimated_work(since, days).last, @calendar.next_working_day(@today.day_number()))
   Span { first: since.day_number(), last }
+}
+
+pub fn Survey.is_overrunning(self) -> Bool {
+  @finds.any((_, find) => {
+    find.stage is :started(since) and @estimated_work(since, find.days).last < @today.day_number()
+  })
 }
 
 // The day on which a find was lifted counts as spent on it, even if the next was begun that day.

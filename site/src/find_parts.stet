@@ -25,7 +25,10 @@ pub view FindTitle(find: Outlook) {
     <KindIcon kind={find.kind}/>
     <div>
       <a class="find-name" href="/finds/{find.id}">{find.name}</a>
-      <small>"{find.zone} · {words.days(find.days)}"</small>
+      <small>
+        "{find.zone} · {words.days(find.days)}"
+        if find.stage is :started(_) { " · " <strong>"Started"</strong> }
+      </small>
     </div>
   </div>
 }

@@ -5,15 +5,18 @@ import locale
 import router
 import time { Date }
 import widgets/dialog
+import ../../src/account
 import ../../src/finds { FindRecord, ZoneChoice }
 import ../../src/outlook { Outlook }
 import ./find_forms { FindEditor }
 import ./find_parts { KindIcon, VerdictBadge }
 import ./layout { Shell }
 import ./words
+import ./work_buttons { WorkButtons }
 
 view FindScreen(id: Text) at "/finds/{id}" in Shell {
   live page = await Server.finds.one(id)
+  live me = await Server.account.me()
   live find = @page.find
 
   <title>{@find.name}</title>
@@ -23,7 +26,10 @@ view FindScreen(id: Text) at "/finds/{id}" in Shell {
       <p>"Recorded by {@page.recorded_by} on {locale.moment_date(@page.recorded_at)}"</p>
     </hgroup>
     if @page.record is some(record) {
-      <RecordButtons record={record} zones={@page.zones} may_remove={@find.stage is :waiting}/>
+      <div class="row">
+        <WorkButtons find={@find} today={@page.today} me={@me} is_crew_free={@page.is_crew_free}/>
+        <RecordButtons record={record} zones={@page.zones} may_remove={@find.stage is :waiting}/>
+      </div>
     }
   </header>
   <Facts find={@find} today={@page.today}/>
@@ -79,12 +85,10 @@ view RecordButtons(record: FindRecord, zones: List<ZoneChoice>, may_remove: Bool
     }
   }
 
-  <div class="row">
-    if may_remove {
-      <button class="ghost" on.click={await remove()}>"Remove"</button>
-    }
-    <button on.click={@is_editing = true}><Icon name={icons.pencil}/>"Edit"</button>
-  </div>
+  <button on.click={@is_editing = true}><Icon name={icons.pencil}/>"Edit"</button>
+  if may_remove {
+    <button class="ghost" on.click={await remove()}>"Remove"</button>
+  }
   if @is_editing {
     <FindEditor record={record} zones={zones} on.close={@is_editing = false}/>
   }

@@ -6,6 +6,10 @@
 .queue { gap: 0; margin: 0; padding: 0; list-style: none }
 .queue > :global(li) { margin: 0; padding: 0; border: 0; border-top: 1px solid var(--border); border-radius: 0; background: var(--background) }
 
+.in-hand { margin-block: 0; border-top: 1px solid var(--border); background: var(--selected) }
+.in-hand + * { margin-top: 0 }
+.beside-handles { padding-inline-start: 2.5rem }
+
 .work { display: grid; flex: 1; grid-template-columns: 1fr 9rem var(--track); align-items: center; gap: 0 0.75rem; min-width: 0; min-height: 3.5rem }
 .when { display: grid; justify-items: start; gap: 0.1rem }
 .dates { color: var(--muted-foreground) }

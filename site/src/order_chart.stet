@@ -7,7 +7,8 @@ import ./timeline { Axis, Legend, Scale, Track }
 import ./words
 
 pub view OrderChart(plan: Plan, may_reorder: Bool, is_previewing: Bool) {
-  live scale = Scale(plan.today, plan.queue, plan.rest_days)
+  live started: List<Outlook> = if plan.in_hand is some(find) { [find] } else { [] }
+  live scale = Scale(plan.today, @started + plan.queue, plan.rest_days)
 
   <section class="chart" class.previewing={is_previewing}>
     <header>
@@ -26,6 +27,11 @@ pub view OrderChart(plan: Plan, may_reorder: Bool, is_previewing: Bool) {
       </small>
       <Axis scale={@scale}/>
     </div>
+    for find in @started {
+      <div class="in-hand" class.beside-handles={may_reorder and not is_previewing}>
+        <WorkRow find={find} scale={@scale}/>
+      </div>
+    }
     if may_reorder and not is_previewing {
       <SortableQueue queue={plan.queue} scale={@scale}/>
     } else {

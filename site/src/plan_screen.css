@@ -2,3 +2,5 @@
 .alarming .figure { color: var(--destructive) }
 .lost { display: grid; grid-template-columns: repeat(auto-fill, minmax(16rem, 1fr)); gap: 1rem; padding: 0; list-style: none; filter: grayscale(1) }
 .lost li { margin: 0 }
+.cards { --gap: 1rem; --column-width: 18rem; align-items: stretch }
+.cards:empty { display: none }

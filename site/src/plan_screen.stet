@@ -4,6 +4,7 @@ import locale
 import ../../src/account
 import ../../src/outlook { Outlook, Tally }
 import ../../src/plan
+import ./crew_card { CrewCard }
 import ./find_parts { FindTitle }
 import ./layout { Shell }
 import ./order_chart { OrderChart }
@@ -38,13 +39,16 @@ view PlanScreen() at "/" in Shell {
     return
   }
   <Figures tally={@current.tally}/>
-  if @current.suggestion is some(suggestion) {
-    <SuggestionCard
-      suggestion={suggestion}
-      may_adopt={@is_leader}
-      is_previewing={edit @is_previewing}
-    />
-  }
+  <div class="columns cards">
+    <CrewCard plan={@current} me={@me}/>
+    if @current.suggestion is some(suggestion) {
+      <SuggestionCard
+        suggestion={suggestion}
+        may_adopt={@is_leader}
+        is_previewing={edit @is_previewing}
+      />
+    }
+  </div>
   if @current.queue.is_empty() and @current.in_hand is none {
     <div class="empty">
       <Icon name={icons.bone}/>

@@ -1,0 +1,101 @@
+// The buttons that start work on a find, finish it and put it back, and what each asks.
+import calls { Seen }
+import icons { Icon }
+import time { Date }
+import ../../src/account { Me }
+import ../../src/outlook { Outlook }
+import ../../src/work { Progress }
+import ./layout { Field, FormButtons, FormDialog }
+
+type Step = start | finish | put_back
+
+pub view WorkButtons(find: Outlook, today: Date, me: Me, is_crew_free: Bool) {
+  live decision = calls.deciding_on(Progress { id: find.id, stage: find.stage })
+  live is_leader = me.allowed.has(:lead_crew)
+  var asking: Step? = none
+
+  match find.stage {
+    :waiting => if @is_leader and is_crew_free {
+      <button on.click={@asking = :start}><Icon name={icons.pickaxe}/>"Start work"</button>
+    }
+    :started(_) => {
+      if me.allowed.has(:record_finds) {
+        <button on.click={@asking = :finish}><Icon name={icons.check}/>"Mark as lifted"</button>
+      }
+      if @is_leader {
+        <button class="ghost" on.click={@asking = :put_back}>"Stop work"</button>
+      }
+    }
+    :lifted(_) => if @is_leader {
+      <button class="ghost" on.click={@asking = :put_back}>"Reopen"</button>
+    }
+  }
+  match @asking {
+    some(:start) => <StartDialog
+      find={find}
+      today={today}
+      seen={@decision.seen}
+      on.close={@asking = none}
+    />
+    some(:finish) => <FinishDialog
+      find={find}
+      today={today}
+      seen={@decision.seen}
+      on.close={@asking = none}
+    />
+    some(:put_back) => <PutBackDialog find={find} seen={@decision.seen} on.close={@asking = none}/>
+    none => {}
+  }
+}
+
+view StartDialog(find: Outlook, today: Date, seen: Seen<Progress>, on.close) {
+  <FormDialog title="Start on {find.name}" on.close={on.close()}>
+    <form
+      on.submit={
+        await Server.work.start(seen, form)
+        on.close()
+      }
+    >
+      <Field label="First day of work" name="day" type="date" value={today} required/>
+      <p class="muted">
+        "From then on it stays at the top of every order, until it's lifted or you stop it."
+      </p>
+      <FormButtons submit="Start" on.cancel={on.close()}/>
+    </form>
+  </FormDialog>
+}
+
+view FinishDialog(find: Outlook, today: Date, seen: Seen<Progress>, on.close) {
+  <FormDialog title="{find.name} is lifted" on.close={on.close()}>
+    <form
+      on.submit={
+        await Server.work.finish(seen, form)
+        on.close()
+      }
+    >
+      <Field label="Last day of work" name="day" type="date" value={today} required/>
+      <p class="muted">"It counts as saved if that's before the machines reach {find.zone}."</p>
+      <FormButtons submit="Save" on.cancel={on.close()}/>
+    </form>
+  </FormDialog>
+}
+
+view PutBackDialog(find: Outlook, seen: Seen<Progress>, on.close) {
+  <FormDialog title="Put {find.name} back in the order" on.close={on.close()}>
+    <form
+      on.submit={
+        await Server.work.put_back(seen, form)
+        on.close()
+      }
+    >
+      <Field
+        label="Working days still needed"
+        name="days"
+        inputmode="numeric"
+        value={find.days}
+        required
+      />
+      <FormButtons submit="Put it back" on.cancel={on.close()}/>
+    </form>
+  </FormDialog>
+}

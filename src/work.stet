@@ -1,0 +1,68 @@
+// Starting work on a find, finishing it, and putting it back. Each can be recorded after the day,
+// since a crew in a trench doesn't always have a signal.
+import calls { Seen }
+import time { Date }
+import server/backend { Now, User }
+import ./access { Action }
+import ./state { Dates, Find, Stage, State, WorkDays }
+import ./survey { Survey }
+
+// This catches a mistyped year.
+const max_days_ago = 365
+
+// How far a find had got when someone pressed its button.
+pub data Progress { id: Text, stage: Stage }
+
+export mutation start(user: User, edit db: State, now: Now, seen: Seen<Progress>, day: Date) {
+  find = find_as_seen(db, user, seen, :lead_crew)
+  if find.stage is not :waiting { fail calls.invalid("Work on {find.name} has already begun.") }
+  if db.finds.count_by(it => it.is_started, true) > 0 {
+    fail calls.invalid("The crew is on another find. Mark that one as lifted, or stop it, first.")
+  }
+
+  check_first_day(Survey(db, user, now), find, day)
+  db.finds.put(seen.value.id, Find { ..find, stage: :started(day) })
+}
+
+export mutation finish(user: User, edit db: State, now: Now, seen: Seen<Progress>, day: Date) {
+  find = find_as_seen(db, user, seen, :record_finds)
+  :started(since) = find.stage else fail calls.invalid("The crew isn't working on {find.name}.")
+  if day > db.today(now) { fail wrong_day("That day hasn't come yet.") }
+  if day < since { fail wrong_day("That's before the work began.") }
+  db.finds.put(seen.value.id, Find { ..find, stage: :lifted(Dates { first: since, last: day }) })
+}
+
+// Stops work on a find, or reopens one that was marked as lifted. `days` is what it still needs.
+export mutation put_back(user: User, edit db: State, seen: Seen<Progress>, days: WorkDays) {
+  find = find_as_seen(db, user, seen, :lead_crew)
+  if find.stage is :waiting { fail calls.invalid("{find.name} is already waiting.") }
+  db.finds.put(seen.value.id, Find { ..find, days, stage: :waiting })
+}
+
+fn find_as_seen(db: State, user: User, seen: Seen<Progress>, action: Action) -> Find {
+  id = seen.value.id
+  find = access.find(db, user, id, action)
+  seen.check_unchanged(Progress { id, stage: find.stage })
+  find
+}
+
+fn check_first_day(site: Survey, find: Find, day: Date) {
+  // The crew is never sent into a zone that the machines have reached.
+  claim if succeeds { day < site.zone_of(find).arrival }
+
+  zone = site.zone_of(find)
+  if day > site.today { fail wrong_day("That day hasn't come yet.") }
+  if time.days_between(day, site.today) > max_days_ago {
+    fail wrong_day("That's over a year ago. Check the year.")
+  }
+
+  if day >= zone.arrival {
+    fail wrong_day("The machines had reached {zone.name} by then.")
+  }
+
+  if site.last_lift() is some(last) and day < last {
+    fail wrong_day("The crew was still on an earlier find then.")
+  }
+}
+
+fn wrong_day(message: Str) -> calls.CallError { calls.invalid(message, field: "day") }

@@ -1,0 +1,171 @@
+import tasks
+import test_tabs { css }
+import server/scenarios { TestClient, kill, wait }
+import ./finds { change_find, remove_find }
+import ./main { play }
+import ./people { as_role }
+import ./plan {
+  order_of, shown_dates, shown_order, shown_tally, shown_verdicts, small_dig, suggestion_for,
+}
+import ./zones { march }
+
+fn progress(member: TestClient, id: Str) -> Seen<Progress> {
+  Seen.of(Progress { id, stage: member.send(Server.finds.one(id)).find.stage })
+}
+
+pub fn start_find(member: TestClient, id: Str, day: Int) {
+  member.send(Server.work.start(progress(member, id), march(day)))
+}
+
+pub fn finish_find(member: TestClient, id: Str, day: Int) {
+  member.send(Server.work.finish(progress(member, id), march(day)))
+}
+
+// The server is down meanwhile, which makes the wait quick and tests a restart too.
+pub fn pass_days(count: Int) {
+  kill()
+  wait(24h * count)
+  scenarios.start([])
+}
+
+test "the leader starts the next find, and a paleontologist marks it as lifted"
+    with scenarios, test_tabs {
+  play(() => {
+    dig = small_dig()
+    tab = dig.leader.open_tab("/")
+    tab.click("Start work")
+    tab.click("Start")
+    expect tab.is_visible("The crew is on Skull") and shown_order(tab) == ["Fern", "Jaw", "Fish"]
+    tab.close()
+
+    pass_days(2)
+    ann = as_role(:paleontologist).open_tab("/")
+    expect not ann.is_visible("Stop work")
+    ann.click("Mark as lifted")
+    ann.click("Save")
+
+    // The skull took three days, not four, and the third is spent.
+    expect shown_tally(ann) == "1 0 3 0" and not ann.is_visible("Start work")
+    expect shown_dates(ann) == ["Mar 4 – Mar 5", "Mar 8 – Mar 9", "Mar 10 – Mar 12"]
+  })
+}
+
+test "no suggestion interrupts a started find, even one that's too late, but the leader can"
+    with scenarios, test_tabs {
+  play(() => {
+    dig = small_dig()
+    change_find(dig.leader, dig.skull, find => { find.days = 5 })
+    change_find(dig.leader, dig.fish, find => { find.days = 2 })
+    start_find(dig.leader, dig.skull, 1)
+
+    tab = dig.leader.open_tab("/")
+    expect tab.is_visible("Another order saves 1 more find")
+    tab.click("Use this order")
+    expect tab.is_visible("The crew is on Skull") and shown_order(tab) == ["Fish", "Fern", "Jaw"]
+    expect shown_dates(tab)[..2] == ["Mar 1 – Mar 5", "Mar 8 – Mar 9"]
+    expect shown_verdicts(tab)[..2] == ["1 day too late", "No days to spare"]
+    expect dig.leader.send(Server.plan.move(dig.fern, dig.skull)) fails e and e.kind is :invalid
+
+    tab.click("Stop work")
+    tab.type("Working days still needed", "4")
+    tab.click("Put it back")
+    expect shown_order(tab) == ["Fish", "Fern", "Jaw", "Skull"]
+    expect shown_dates(tab)[3] == "Mar 9 – Mar 12"
+  })
+}
+
+test "a suggestion from before a find was started can't be adopted" with scenarios {
+  play(() => {
+    dig = small_dig()
+    stale = suggestion_for(dig.leader)
+    start_find(dig.leader, dig.skull, 1)
+    expect dig.leader.send(Server.plan.adopt(stale)) fails e and e.code == "changed_elsewhere"
+  })
+}
+
+test "a find that's lifted on its zone's date isn't saved, and on the day before is"
+    with scenarios {
+  play(() => {
+    dig = small_dig()
+    start_find(dig.leader, dig.skull, 1)
+    pass_days(4)
+    (day, is_saved) = each((4, true), (5, false))
+    finish_find(dig.leader, dig.skull, day)
+    tally = dig.leader.send(Server.plan.current()).tally
+    expect (tally.saved, tally.lost) == if is_saved { (1, 2) } else { (0, 3) }
+  })
+}
+
+test "a find that overruns holds up the rest, a day at a time" with scenarios, test_tabs {
+  play(() => {
+    dig = small_dig()
+    start_find(dig.leader, dig.fern, 1)
+    pass_days(3)
+    tab = dig.leader.open_tab("/")
+    expect shown_dates(tab)[..2] == ["Mar 1 – Mar 4", "Mar 5 – Mar 10"]
+    expect tab.has_text(css(".crew"), "It has overrun its estimate")
+  })
+}
+
+test "a find that's begun on the day that another was lifted counts from the next" with scenarios {
+  play(() => {
+    dig = small_dig()
+    start_find(dig.leader, dig.fern, 1)
+    finish_find(dig.leader, dig.fern, 1)
+    start_find(dig.leader, dig.jaw, 1)
+    expect dig.leader.send(Server.plan.current()).in_hand?.work
+      == Dates { first: march(1), last: march(3) }
+  })
+}
+
+test "a day that can't be right is refused, with the reason" with scenarios {
+  play(() => {
+    dig = small_dig()
+    leader = copy dig.leader
+    expect start_find(leader, dig.fern, 2) fails e and e.message == "That day hasn't come yet."
+    pass_days(4)
+    expect start_find(leader, dig.fern, 5) fails e
+      and e.message == "The machines had reached Pit by then."
+
+    start_find(leader, dig.fern, 2)
+    expect finish_find(leader, dig.fern, 1) fails e and e.message == "That's before the work began."
+    expect finish_find(leader, dig.fern, 6) fails e and e.message == "That day hasn't come yet."
+    finish_find(leader, dig.fern, 4)
+    expect start_find(leader, dig.fish, 3) fails e
+      and e.message == "The crew was still on an earlier find then."
+  })
+}
+
+test "of four finds that are started at the same moment, just one is" with scenarios {
+  play(() => {
+    dig = small_dig()
+    starts = [dig.skull, dig.fern, dig.jaw, dig.fish].map(
+      id => Server.work.start(progress(dig.leader, id), march(1))
+    )
+    simulate(only: [], () => {
+      replies = tasks.map_index(starts.size, i => dig.leader.post_call(starts[i]))
+      expect replies.count(reply => reply.status() == 200) == 1 and order_of(dig.leader).size == 3
+    })
+  })
+}
+
+test "a started find can't be removed or moved to a later zone" with scenarios {
+  play(() => {
+    dig = small_dig()
+    start_find(dig.leader, dig.skull, 1)
+    expect remove_find(dig.leader, dig.skull) fails e
+      and e.message == "A find can't be removed once its work has begun."
+    expect change_find(dig.leader, dig.skull, find => { find.zone_id = dig.ramp }) fails e
+      and e.message == "A find can't change zones once its work has begun."
+  })
+}
+
+test "a stop that arrives after the find was lifted doesn't undo that" with scenarios {
+  play(() => {
+    dig = small_dig()
+    start_find(dig.leader, dig.skull, 1)
+    stopping = Server.work.put_back(progress(dig.leader, dig.skull), 2)
+    finish_find(as_role(:paleontologist), dig.skull, 1)
+    expect dig.leader.send(stopping) fails e and e.code == "changed_elsewhere"
+  })
+}
