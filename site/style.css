@@ -11,7 +11,7 @@
 
 h1 { font-size: 2rem }
 .brand { font-family: var(--font-heading); font-size: 1.15rem }
-.brand svg { color: var(--primary-text) }
+.brand svg { color: var(--on-machine); background: var(--machine) }
 .account { height: auto; text-align: start; line-height: 1.2 }
 .account small { display: block; color: var(--muted-foreground); font-weight: 400 }
 
@@ -22,7 +22,7 @@ h1 { font-size: 2rem }
 .advice { display: flex; flex-direction: column }
 .advice h2 { display: flex; align-items: center; gap: 0.5rem; font-size: 1.2rem }
 .advice h2 svg { flex: none; color: var(--primary-text) }
-.advice > footer { margin-top: auto }
+.advice > footer { justify-content: start; margin-top: auto }
 
 /* The way in has the strata of a trench's wall beside it. */
 .doorway { display: grid; grid-template-columns: repeat(auto-fit, minmax(min(24rem, 100%), 1fr)); min-height: 100dvh }

@@ -8,9 +8,10 @@ import ./words
 
 pub view OrderChart(plan: Plan, may_reorder: Bool, is_previewing: Bool) {
   live started: List<Outlook> = if plan.in_hand is some(find) { [find] } else { [] }
+  live is_sortable = may_reorder and not is_previewing
   live scale = Scale(plan.today, @started + plan.queue, plan.rest_days)
 
-  <section class="chart" class.previewing={is_previewing}>
+  <section class="chart" class.previewing={is_previewing} class.with-handles={@is_sortable}>
     <header>
       <h2>
         if is_previewing { "Suggested order" } else { "Order of work" }
@@ -28,11 +29,11 @@ pub view OrderChart(plan: Plan, may_reorder: Bool, is_previewing: Bool) {
       <Axis scale={@scale}/>
     </div>
     for find in @started {
-      <div class="in-hand" class.beside-handles={may_reorder and not is_previewing}>
+      <div class="in-hand">
         <WorkRow find={find} scale={@scale}/>
       </div>
     }
-    if may_reorder and not is_previewing {
+    if @is_sortable {
       <SortableQueue queue={plan.queue} scale={@scale}/>
     } else {
       <ol class="queue">
