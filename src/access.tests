@@ -46,8 +46,9 @@ test "only the crew can tell what a find's field notes say" with scenarios {
 const for_anyone = "/_calls/account/* /_calls/reset/* /_calls/session /_calls/sign_out"
 const for_builders = """
   {for_anyone} /_calls/zones/list /_calls/plan/current /_calls/finds/list /_calls/finds/one
+  /_calls/delays/explore /_calls/delays/tips
   """
-const for_managers = "{for_builders} /_calls/zones/*"
+const for_managers = "{for_builders} /_calls/zones/* /_calls/delays/impact"
 const for_paleontologists = "{for_builders} /_calls/finds/* /_calls/work/finish"
 const for_leaders = "{for_paleontologists} /_calls/plan/* /_calls/work/*"
 

@@ -3,6 +3,7 @@ import server/backend
 import server/http
 import ./account
 import ./account_mail
+import ./delays
 import ./finds
 import ./people
 import ./plan
@@ -21,6 +22,7 @@ pub fn config() -> http.Config {
 // A file's add_routes serves its queries and mutations.
 pub fn add(edit router: backend.Router) {
   account.add_routes(edit router)
+  delays.add_routes(edit router)
   finds.add_routes(edit router)
   people.add_routes(edit router)
   plan.add_routes(edit router)

@@ -7,6 +7,7 @@ import server/members
 import server/private_rows { Private }
 import server/saved_state
 import server/store
+import ../share/limits { max_extra_days }
 import ./roles { Role }
 
 // A form shows the message that follows each `where`.
@@ -48,6 +49,8 @@ pub FindIndexes is store.Indexes<Text, Find> {
     @is_started.add(find.stage is :started(_))
   }
 }
+
+pub type ExtraDays = Int where 1 <= it <= max_extra_days, "Ask for 1 to 21 days."
 
 // Field notes say just where a fossil lies, which a looter could use. The crew owns them all.
 pub const notes_owner = "crew"

@@ -4,7 +4,9 @@ import time { Date }
 import unicode
 import server/backend { Now, Tx, User }
 import ./access
+import ./outlook { Tally, outlooks }
 import ./state { Name, State, Zone }
+import ./survey { Survey }
 
 // These limits keep the forecast quick, and catch a mistyped year.
 const max_zones = 100
@@ -12,16 +14,23 @@ const max_days_ahead = 5 * 365
 
 pub data ZoneDetails { name: Name, arrival: Date }
 pub data ShownZone { key id: Text, details: ZoneDetails }
-pub data ZoneList { today: Date, zones: List<ShownZone> }
+pub data ListedZone { zone: ShownZone, tally: Tally }
+pub data ZoneList { today: Date, zones: List<ListedZone> }
 
-fn shown(id: Str, zone: Zone) -> ShownZone {
+pub fn shown(id: Str, zone: Zone) -> ShownZone {
   ShownZone { id, details: ZoneDetails { name: zone.name, arrival: zone.arrival } }
 }
 
 // Lists the zones in the order that the machines reach them.
 export query list(user: User, db: State, now: Now) -> ZoneList {
-  zones = access.zones(db, user).map((id, zone) => shown(id, zone))
-  ZoneList { today: db.today(now), zones: zones.sorted_by(zone => zone.details.arrival) }
+  site = Survey(db, user, now)
+  finds = outlooks(site, site.queue())
+  zones = site.zones.map((id, zone) => ListedZone {
+    zone: shown(id, zone),
+    tally: Tally(finds.filter(find => find.zone_id == id)),
+  })
+
+  ZoneList { today: site.today, zones: zones.sorted_by(it => it.zone.details.arrival) }
 }
 
 export mutation add(user: User, edit db: State, edit tx: Tx, details: ZoneDetails) -> Text {
@@ -73,11 +82,14 @@ fn check_name_is_free(db: State, id: Str, name: Str) {
 }
 
 fn check_arrival(arrival: Date, today: Date) {
-  if arrival < today {
-    fail calls.invalid("That date has already passed.", field: "arrival")
+  if arrival_problem(arrival, today) is some(why) { fail calls.invalid(why, field: "arrival") }
+}
+
+pub fn arrival_problem(arrival: Date, today: Date) -> Str? {
+  if arrival < today { return "That date has already passed." }
+  if time.days_between(today, arrival) > max_days_ahead {
+    return "That's over five years away. Check the year."
   }
 
-  if time.days_between(today, arrival) > max_days_ahead {
-    fail calls.invalid("That's over five years away. Check the year.", field: "arrival")
-  }
+  none
 }

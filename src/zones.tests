@@ -11,7 +11,7 @@ pub fn add_zone(manager: TestClient, name: Name, day: Int) -> Text {
 }
 
 pub fn zone_as_seen(member: TestClient, id: Str) -> ShownZone {
-  zones = member.send(Server.zones.list()).zones
+  zones = member.send(Server.zones.list()).zones.map(listed => listed.zone)
   zones.first_where(zone => zone.id == id) else panic("not listed")
 }
 

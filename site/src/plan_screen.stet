@@ -2,6 +2,7 @@
 import icons { Icon }
 import locale
 import ../../src/account
+import ../../src/delays
 import ../../src/outlook { Outlook, Tally }
 import ../../src/plan
 import ./crew_card { CrewCard }
@@ -9,9 +10,11 @@ import ./find_parts { FindTitle }
 import ./layout { Shell }
 import ./order_chart { OrderChart }
 import ./suggestion_card { SuggestionCard }
+import ./tips_card { TipsCard }
 
 view PlanScreen() at "/" in Shell {
   live current = await Server.plan.current()
+  live tips = await Server.delays.tips()
   live me = await Server.account.me()
   live is_leader = @me.allowed.has(:lead_crew)
   var is_previewing = false
@@ -48,6 +51,7 @@ view PlanScreen() at "/" in Shell {
         is_previewing={edit @is_previewing}
       />
     }
+    if not @tips.is_empty() { <TipsCard tips={@tips}/> }
   </div>
   if @current.queue.is_empty() and @current.in_hand is none {
     <div class="empty">

@@ -4,14 +4,15 @@ import icons { Icon }
 import widgets/toasts
 import ../../src/plan { Suggestion }
 import ./find_parts { DifferenceList }
+import ./words
 
 pub view SuggestionCard(suggestion: Suggestion, may_adopt: Bool, edit is_previewing: Bool) {
   live decision = calls.deciding_on(suggestion)
-  live gain = suggestion.difference.gained.size - suggestion.difference.given_up.size
+  live gain = words.gain(suggestion.difference)
 
   <article class="card stack advice suggestion">
     <h2>
-      <Icon name={icons.shuffle}/>"Another order saves {@gain.with_noun("more find", "more finds")}"
+      <Icon name={icons.shuffle}/>"Another order saves {words.more_finds(@gain)}"
     </h2>
     <DifferenceList difference={suggestion.difference}/>
     <footer class="row">

@@ -1,7 +1,7 @@
 // How the page words dates, counts and names.
 import locale
 import time { Date }
-import ../../src/outlook { Verdict }
+import ../../src/outlook { Difference, Verdict }
 import ../../src/roles { Role }
 import ../../src/state { Dates, Kind }
 
@@ -34,6 +34,19 @@ pub table verdict(of: Verdict) -> Str {
 }
 
 pub fn days(count: Int) -> Text { count.with_noun("day", "days") }
+
+pub fn more_days(count: Int) -> Text { count.with_noun("more day", "more days") }
+
+pub fn more_finds(count: Int) -> Text {
+  if count < 0 { return (-count).with_noun("fewer find", "fewer finds") }
+  if count == 0 { "no more finds" } else { count.with_noun("more find", "more finds") }
+}
+
+pub fn gain(difference: Difference) -> Int { difference.gained.size - difference.given_up.size }
+
+pub fn delay_saves(delay: Int, finds: Int) -> Text {
+  "{more_days(delay)} would save {more_finds(finds)}"
+}
 
 // Leaves out the year if it's this one.
 pub fn date(day: Date, today: Date) -> Text {

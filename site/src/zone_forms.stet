@@ -1,7 +1,13 @@
-// The manager's forms, which add a zone and change one.
+// The manager's forms and buttons, which add a zone, change one and remove one.
+import calls
 import editing { Draft }
+import icons { Icon }
+import widgets/dialog
+import ../../src/delays
 import ../../src/zones { ShownZone }
+import ./find_parts { DifferenceList }
 import ./layout { Field, FormButtons, FormDialog }
+import ./words
 
 pub view NewZoneDialog(on.close) {
   <FormDialog title="New zone" on.close={on.close()}>
@@ -19,8 +25,33 @@ pub view NewZoneDialog(on.close) {
   </FormDialog>
 }
 
-pub view ZoneEditor(zone: ShownZone, on.close) {
+pub view ZoneButtons(zone: ShownZone, may_remove: Bool) {
+  live name = zone.details.name
+  live decision = calls.deciding_on(zone)
+  var is_editing = false
+
+  <div class="row end">
+    <button class="small" aria-label="Edit {@name}" on.click={@is_editing = true}>"Edit"</button>
+    if may_remove {
+      <button
+        class="ghost icon small"
+        aria-label="Remove {@name}"
+        on.click={
+          if await dialog.confirm("Remove {@name}?", accept: "Remove", is_destructive: true) {
+            await Server.zones.remove(@decision.seen)
+          }
+        }
+      >
+        <Icon name={icons.trash}/>
+      </button>
+    }
+  </div>
+  if @is_editing { <ZoneEditor zone={zone} on.close={@is_editing = false}/> }
+}
+
+view ZoneEditor(zone: ShownZone, on.close) {
   var draft = Draft.of(zone.details)
+  live impact = Server.delays.impact(zone.id, @draft.arrival.value())
 
   <FormDialog title="Edit zone" on.close={on.close()}>
     <form
@@ -33,6 +64,12 @@ pub view ZoneEditor(zone: ShownZone, on.close) {
     >
       <Field label="Name" value={edit @draft.name} required/>
       <Field label="Machines arrive" type="date" value={edit @draft.arrival} required autofocus/>
+      if @impact is some(some(difference)) and words.gain(difference) != 0 {
+        <p role="status">
+          "At best, the crew could then save {words.more_finds(words.gain(difference))}."
+        </p>
+        <DifferenceList difference={difference}/>
+      }
       <FormButtons submit="Save" on.cancel={on.close()}/>
     </form>
   </FormDialog>

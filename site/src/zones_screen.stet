@@ -1,17 +1,18 @@
 // The zones, in the order that the machines reach them.
-import calls
 import icons { Icon }
 import time { Date }
-import widgets/dialog
 import ../../src/account { Me }
-import ../../src/zones { ShownZone }
+import ../../src/delays { Tip }
+import ../../src/outlook { Tally }
+import ../../src/zones { ListedZone }
 import ./layout { Shell }
 import ./words
-import ./zone_forms { NewZoneDialog, ZoneEditor }
+import ./zone_forms { NewZoneDialog, ZoneButtons }
 
 view ZonesScreen() at "/zones" in Shell {
   live me = await Server.account.me()
   live list = await Server.zones.list()
+  live tips = await Server.delays.tips()
   var is_adding = false
 
   <title>"Zones"</title>
@@ -32,45 +33,58 @@ view ZonesScreen() at "/zones" in Shell {
     </div>
   }
   <div class="zones">
-    for zone in @list.zones { <ZoneCard zone={zone} today={@list.today} me={@me}/> }
+    for listed in @list.zones key listed.zone.id {
+      tip = @tips.first_where(it => it.zone_id == listed.zone.id)
+      <ZoneCard listed={listed} tip={tip} today={@list.today} me={@me}/>
+    }
   </div>
   if @is_adding { <NewZoneDialog on.close={@is_adding = false}/> }
 }
 
-view ZoneCard(zone: ShownZone, today: Date, me: Me) {
-  live details = zone.details
+view ZoneCard(listed: ListedZone, tip: Tip?, today: Date, me: Me) {
+  live details = listed.zone.details
+  live total = listed.tally.saved + listed.tally.in_time + listed.tally.too_late + listed.tally.lost
 
   <article class="card stack zone" class.reached={@details.arrival <= today}>
     <header class="row">
-      <h2>{@details.name}</h2>
-      if me.allowed.has(:manage_site) { <ZoneButtons zone={zone}/> }
+      <h2><a href="/zones/{listed.zone.id}">{@details.name}</a></h2>
+      if me.allowed.has(:manage_site) {
+        <ZoneButtons zone={listed.zone} may_remove={@total == 0}/>
+      }
     </header>
     <p class="arrival">
       <Icon name={icons.tractor}/>
       <time>{words.weekday_and_date(@details.arrival, today)}</time>
       <span class="badge countdown">{words.countdown(@details.arrival, today)}</span>
     </p>
+    if @total == 0 {
+      <p class="muted">"No finds have been recorded."</p>
+    } else {
+      <Counts tally={listed.tally}/>
+    }
+    if tip is some(delay) {
+      <a class="tip" href="/zones/{delay.zone_id}">
+        <Icon name={icons.hourglass}/>
+        {words.delay_saves(delay.days, delay.gain)}
+      </a>
+    }
   </article>
 }
 
-view ZoneButtons(zone: ShownZone) {
-  live name = zone.details.name
-  live decision = calls.deciding_on(zone)
-  var is_editing = false
-
-  <div class="row end">
-    <button class="small" aria-label="Edit {@name}" on.click={@is_editing = true}>"Edit"</button>
-    <button
-      class="ghost icon small"
-      aria-label="Remove {@name}"
-      on.click={
-        if await dialog.confirm("Remove {@name}?", accept: "Remove", is_destructive: true) {
-          await Server.zones.remove(@decision.seen)
-        }
-      }
-    >
-      <Icon name={icons.trash}/>
-    </button>
+view Counts(tally: Tally) {
+  <div class="shares" aria-hidden="true">
+    <span class="safe" style.flex-grow="{tally.saved + tally.in_time}"></span>
+    <span class="late" style.flex-grow="{tally.too_late}"></span>
+    <span style.flex-grow="{tally.lost}"></span>
   </div>
-  if @is_editing { <ZoneEditor zone={zone} on.close={@is_editing = false}/> }
+  <p class="row counts">
+    if tally.saved > 0 { <span class="status success">"{tally.saved} saved "</span> }
+    if tally.in_time > 0 {
+      <span class="status success">"{tally.in_time} on course "</span>
+    }
+    if tally.too_late > 0 {
+      <span class="status danger">"{tally.too_late} too late "</span>
+    }
+    if tally.lost > 0 { <span class="status">"{tally.lost} lost"</span> }
+  </p>
 }

@@ -1,0 +1,17 @@
+h1 { overflow-wrap: anywhere }
+.gains { --height: 7rem; display: grid; grid-auto-flow: column; grid-auto-columns: minmax(2rem, 1fr); gap: 2px; overflow-x: auto }
+.gains.flat { --height: 0rem }
+.gains button { display: flex; flex-direction: column; align-items: stretch; justify-content: end; gap: 0.2rem; height: calc(var(--height) + 4rem); padding: 0.25rem; border-radius: var(--radius); text-align: center }
+.gains button:hover { background: var(--muted) }
+.gains button[aria-pressed=true] { background: color-mix(in srgb, var(--machine) 22%, transparent) }
+
+/* A delay that saves no more than the one before it is drawn paler, so the steps stand out. */
+.gain { color: var(--success); font-weight: 700 }
+.same .gain { color: var(--muted-foreground); font-weight: 400 }
+.column { height: calc(2px + var(--height) * var(--share)); border-radius: 3px 3px 0 0; background: var(--success-mark) }
+.same .column { opacity: 0.35 }
+.day { font-size: 0.8rem }
+[aria-pressed=true] .day { font-weight: 700 }
+.caption { display: block; margin-top: 0.25rem; text-align: center }
+
+.delay h3 { font-size: 1.2rem }

@@ -1,0 +1,104 @@
+// One zone, with what a delay of each length would save.
+import time { Date }
+import ../../share/limits { max_extra_days }
+import ../../src/account
+import ../../src/delays { Delay }
+import ../../src/outlook { Outlook }
+import ../../src/state { ExtraDays }
+import ./find_parts { DifferenceList, FindTitle, VerdictBadge }
+import ./layout { Shell }
+import ./words
+import ./zone_forms { ZoneButtons }
+
+view ZoneScreen(id: Text, edit days: ExtraDays? = none) at "/zones/{id}" in Shell {
+  live page = await Server.delays.explore(id, @days)
+  live me = await Server.account.me()
+  live details = @page.zone.details
+
+  <title>{@details.name}</title>
+  <header>
+    <hgroup>
+      <h1>{@details.name}</h1>
+      <p>
+        "Machines: {words.weekday_and_date(@details.arrival, @page.today)} · "
+        {words.countdown(@details.arrival, @page.today)}
+      </p>
+    </hgroup>
+    if @me.allowed.has(:manage_site) { <ZoneButtons zone={@page.zone} may_remove={false}/> }
+  </header>
+  if @page.delay is some(delay) {
+    <section>
+      <h2>"What would a delay save?"</h2>
+      <p class="muted">
+        if @page.gains.any(gain => gain > 0) {
+          "Extra finds across the site for each length of delay, with the crew in its best order either way."
+        } else {
+          "No delay of up to {max_extra_days} days would save more finds."
+        }
+      </p>
+      <GainsChart gains={@page.gains} chosen={delay.days} on.choose={@days = value}/>
+      <DelayCard delay={delay} today={@page.today}/>
+    </section>
+  } else {
+    <p class="alert">
+      "The machines have reached this zone. Only the construction manager can reopen it."
+    </p>
+  }
+  <ZoneFinds finds={@page.finds} today={@page.today}/>
+}
+
+view GainsChart(gains: List<Int>, chosen: Int, on.choose: ExtraDays) {
+  live most = max(1, gains.max() else 0)
+
+  <div
+    class="gains"
+    class.flat={gains.all(gain => gain == 0)}
+    role="group"
+    aria-label="Days of delay"
+  >
+    for i, gain in gains key i {
+      days = ExtraDays.of(i + 1) else continue
+      <button
+        class="plain"
+        class.same={gain == if i == 0 { 0 } else { gains[i - 1] }}
+        aria-pressed={days == chosen}
+        aria-label="{words.more_days(days)}: {words.more_finds(gain)}"
+        on.click={on.choose(days)}
+      >
+        <span class="gain">
+          if gain > 0 { "+{gain}" } else { "0" }
+        </span>
+        <span class="column" style.--share="{F64(gain) / F64(@most)}"></span>
+        <span class="day">{days}</span>
+      </button>
+    }
+  </div>
+  <small class="caption muted">"Calendar days of delay"</small>
+}
+
+view DelayCard(delay: Delay, today: Date) {
+  until = words.weekday_and_date(delay.until, today)
+  from = words.weekday_and_date(delay.from, today)
+
+  <div class="card stack delay">
+    <h3>{words.delay_saves(delay.days, words.gain(delay.difference))}</h3>
+    <p>"The machines would come on {until}, in place of {from}."</p>
+    if words.gain(delay.difference) > 0 { <DifferenceList difference={delay.difference}/> }
+  </div>
+}
+
+view ZoneFinds(finds: List<Outlook>, today: Date) {
+  <section>
+    <h2>"Finds here, in the present order"</h2>
+    if finds.is_empty() { <p class="muted">"None have been recorded."</p> }
+    <ul class="list zone-finds">
+      for find in finds.sorted_by(it => (it.work is none, it.work?.first else today)) {
+        <li>
+          <FindTitle find={find}/>
+          <span class="muted wide-only">{words.dates(find.work, today)}</span>
+          <VerdictBadge find={find}/>
+        </li>
+      }
+    </ul>
+  </section>
+}

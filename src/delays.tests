@@ -1,0 +1,81 @@
+import test_tabs { css }
+import server/scenarios
+
+import ./main { play }
+import ./people { as_role }
+import ./plan { small_dig }
+import ./work { pass_days, start_find }
+import ./zones { move_date }
+
+with scenarios, test_tabs
+
+// The small dig's best order saves all but the skull. Saving all four takes 11 working days, which
+// end on the 15th, so the pit has to wait until the 16th. No delay of the ramp alone helps.
+test "a zone's screen shows what each delay would save, beyond what reordering would" {
+  play(() => {
+    dig = small_dig()
+    tab = as_role(:builder).open_tab("/")
+    expect tab.texts(css(".tips li")) == ["Pit, 11 days later +1 find"]
+    tab.click(css(".tips a"))
+    expect tab.texts(css(".gains .gain"))
+      == List<Text>.filled(10, "0") + List<Text>.filled(11, "+1")
+    expect tab.is_visible("11 more days would save 1 more find")
+    expect tab.is_visible("The machines would come on Tue, Mar 16, in place of Fri, Mar 5.")
+    expect tab.texts(css(".gained dd")) == ["Skull"] and tab.count(css(".given-up")) == 0
+    expect tab.texts(css(".zone-finds .find-name")) == ["Skull", "Fern", "Jaw"]
+
+    tab.click("10 more days: no more finds")
+    expect tab.is_visible("10 more days would save no more finds")
+    expect tab.count(css(".gained")) == 0
+
+    tab.visit("/zones/{dig.ramp}")
+    expect tab.is_visible("No delay of up to 21 days would save more finds.")
+  })
+}
+
+test "a delay can rescue the find that the crew is on" {
+  play(() => {
+    dig = small_dig()
+    move_date(dig.manager, dig.pit, 4)
+    start_find(dig.leader, dig.skull, 1)
+    delay = dig.leader.send(Server.delays.explore(dig.pit, none)).delay else panic("it's ahead")
+    expect delay.days == 1 and delay.difference.gained.map(it => it.name) == ["Skull"]
+
+    // The fish takes until the 9th, and the other two until the 15th.
+    longer = dig.leader.send(Server.delays.explore(dig.pit, 12)).delay else panic("it's ahead")
+    expect longer.difference.gained.map(it => it.name).sorted() == ["Fern", "Jaw", "Skull"]
+  })
+}
+
+test "days can be explored on the morning that the machines are due, but not after" {
+  play(() => {
+    dig = small_dig()
+    pass_days(4)
+
+    // The fern and the jaw would end on the 10th, and be worth giving up the fish for.
+    expect dig.leader.send(Server.delays.tips()).map(tip => (tip.zone, tip.days)) == [("Pit", 6)]
+    pass_days(1)
+    expect dig.leader.send(Server.delays.tips()).map(tip => tip.zone) == ["Ramp"]
+    expect dig.leader.send(Server.delays.explore(dig.pit, 10)).delay is none
+  })
+}
+
+test "each zone's card counts its own finds" {
+  play(() => {
+    tab = small_dig().manager.open_tab("/zones")
+    expect tab.texts(css(".zone .counts")) == ["1 on course 2 too late", "1 too late"]
+    expect tab.texts(css(".zone .tip")) == ["11 more days would save 1 more find"]
+  })
+}
+
+test "the manager sees what a new date would cost before saving it" {
+  play(() => {
+    tab = small_dig().manager.open_tab("/zones")
+    tab.click("Edit Pit")
+    tab.type("Machines arrive", "2027-03-03")
+    expect tab.is_visible("At best, the crew could then save 1 fewer find.")
+    expect tab.texts(css("dialog .given-up dd")) == ["Jaw"]
+    tab.type("Machines arrive", "9999-03-03")
+    expect tab.count(css("dialog .given-up")) == 0
+  })
+}
