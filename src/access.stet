@@ -4,7 +4,7 @@ import calls
 import server/backend { User }
 import server/private_rows
 import ./roles { Role }
-import ./state { FieldNotes, Find, State, Zone }
+import ./state { Answer, FieldNotes, Find, Request, State, Zone }
 
 pub type Action = see_plan | manage_site | record_finds | lead_crew | manage_people
 
@@ -67,4 +67,19 @@ pub fn field_notes(db: State, user: User, find_id: Str) -> FieldNotes? {
   if not may(roles.with_rank(user.role), :record_finds) { return none }
   stored = try db.field_notes.get(find_id)
   stored.read(private_rows.read_as(state.notes_owner))
+}
+
+pub fn open_requests(db: State, user: User) -> List<Request> {
+  permit(user, :see_plan)
+  db.open_requests.all().values()
+}
+
+pub fn open_request(db: State, user: User, zone_id: Str, action: Action) -> Request {
+  permit(user, action)
+  db.open_requests.get(zone_id) else fail calls.invalid("That request has already been settled.")
+}
+
+pub fn latest_answers(db: State, user: User, count: Size) -> Map<Text, Answer> {
+  permit(user, :see_plan)
+  db.answers.all().reversed().limit(count).to_map()
 }

@@ -7,6 +7,7 @@ import ./delays
 import ./finds
 import ./people
 import ./plan
+import ./requests
 import ./reset
 import ./state { database }
 import ./work
@@ -26,6 +27,7 @@ pub fn add(edit router: backend.Router) {
   finds.add_routes(edit router)
   people.add_routes(edit router)
   plan.add_routes(edit router)
+  requests.add_routes(edit router)
   reset.add_routes(edit router)
   work.add_routes(edit router)
   zones.add_routes(edit router)

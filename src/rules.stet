@@ -11,16 +11,14 @@ pub State is saved_state.Stored {
 
   fn rules(before: State, after: State, edit tx: saved_state.Tx) {
     // A new table won't compile until it's listed here.
-    State { names, zones, finds, field_notes, order } = after
-    is_manager = tx.role == Role.manager.rank()
-    is_leader = tx.role == Role.leader.rank()
-    is_in_crew = is_leader or tx.role == Role.paleontologist.rank()
+    State { names, zones, finds, field_notes, open_requests, answers, order } = after
+    (is_manager, is_leader) = (has(tx, :manager), has(tx, :leader))
+    is_in_crew = is_leader or has(tx, :paleontologist)
 
     only_own_name = names.all_changes(before.names, (member_id, _, _) => member_id == tx.user_id)
-    tx.guard_rule(
-      "only an admin can set someone else's name",
-      only_own_name or tx.role == Role.admin.rank(),
-    )
+    tx.guard_rule("only an admin can set someone else's name", only_own_name or has(tx, :admin))
+
+    // ## Zones
 
     kept_zones = tx.keeps_rule(
       "only the construction manager changes a zone or its date",
@@ -34,6 +32,8 @@ pub State is saved_state.Stored {
       zones.all_new_values(before.zones, zone => zone.arrival, arrival => arrival >= today),
     )
     proved require kept_dates
+
+    // ## Finds
 
     kept_finds = tx.keeps_rule(
       "only the paleontologists and their leader change finds and field notes",
@@ -58,6 +58,8 @@ pub State is saved_state.Stored {
     kept_led = tx.keeps_rule("only the leader starts or stops work", is_led)
     proved require kept_led
 
+    // ## The order
+
     is_reordered = order != before.order
     kept_order = tx.keeps_rule("only the leader orders the work", is_leader or not is_reordered)
     proved require kept_order
@@ -67,11 +69,29 @@ pub State is saved_state.Stored {
       not is_reordered or finds.all_changes(before.finds, (_, _, _) => false),
     )
     proved require kept_working
+
+    // ## Requests
+
+    is_asked = open_requests.all_changes(before.open_requests, (_, was, now) => match (was, now) {
+      (none, some(request)) => is_leader and request.asked_by == tx.user_id
+      (some(_), none) => is_leader or is_manager
+      else => false
+    })
+
+    kept_asking = tx.keeps_rule("only the leader asks, and a request isn't edited", is_asked)
+    proved require kept_asking
+
+    is_settled_once = answers.all_changes(before.answers, (_, was, now) => {
+      was is none and now is some(answer) and is_fair_answer(before, after, tx, answer)
+    })
+
+    kept_answers = tx.keeps_rule("a request is settled once, by the right person", is_settled_once)
+    proved require kept_answers
   }
 
   // These are also tested on the saved rows when a new release starts.
   fn invariants(before: State, after: State, edit checks: saved_state.Checks) {
-    State { zones, finds, .. } = after
+    State { zones, finds, open_requests, .. } = after
 
     has_zones = finds.all_new_values(before.finds, find => find.zone_id, id => zones.has(id))
       and zones.all_changes(before.zones, (id, _, _) => {
@@ -88,5 +108,32 @@ pub State is saved_state.Stored {
     )
     kept_one_at_a_time = checks.keeps_rule("the crew works on one find at a time", one_at_a_time)
     proved require kept_one_at_a_time
+
+    is_current = open_requests.all_changes(before.open_requests, (id, _, _) => after.is_current(id))
+      and zones.all_changes(before.zones, (id, was, now) => {
+        was is none or was?.arrival == now?.arrival or after.is_current(id)
+      })
+
+    kept_current = checks.keeps_rule("an open request is about its zone's present date", is_current)
+    proved require kept_current
+  }
+}
+
+fn has(tx: saved_state.Tx, role: Role) -> Bool { tx.role == role.rank() }
+
+fn State.is_current(self, zone_id: Str) -> Bool {
+  request = @open_requests.get(zone_id) else return true
+  request.zone_id == zone_id and @zones.get(zone_id)?.arrival == request.from
+}
+
+// An answer has to close a request that was open, and a grant has to move its zone's date.
+fn is_fair_answer(before: State, after: State, tx: saved_state.Tx, answer: Answer) -> Bool {
+  zone_id = answer.request.zone_id
+  if before.open_requests.get(zone_id) != answer.request { return false }
+  if after.open_requests.has(zone_id) { return false }
+  match answer.outcome {
+    :withdrawn => has(tx, :leader)
+    :declined | :overtaken => has(tx, :manager)
+    :granted(until) => has(tx, :manager) and after.zones.get(zone_id)?.arrival == until
   }
 }

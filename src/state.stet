@@ -52,6 +52,33 @@ pub FindIndexes is store.Indexes<Text, Find> {
 
 pub type ExtraDays = Int where 1 <= it <= max_extra_days, "Ask for 1 to 21 days."
 
+pub type Note = Text where it.char_count() <= 500, "Keep it to 500 characters."
+
+// A request to move a zone's date. It keeps the names that the leader saw, so that it still makes
+// sense once the zone or its finds have changed.
+pub data Request {
+  zone_id: Text,
+  zone: Text,
+  from: Date,
+  until: Date,
+  reason: Note,
+  rescues: List<Text>,
+  gives_up: List<Text>,
+  asked_by: Text,
+  asked_at: Moment,
+}
+
+// A request is overtaken if the manager moves or removes its zone without answering it.
+pub type Outcome = granted(until: Date) | declined | withdrawn | overtaken
+
+pub data Answer {
+  request: Request,
+  outcome: Outcome,
+  note: Note,
+  settled_by: Text,
+  settled_at: Moment,
+}
+
 // Field notes say just where a fossil lies, which a looter could use. The crew owns them all.
 pub const notes_owner = "crew"
 
@@ -62,6 +89,8 @@ pub type State {
   pub zones: store.Table<Text, Zone> = store.Table(),
   pub finds: store.Table<Text, Find, store.InMemory, FindIndexes> = store.Table(),
   pub field_notes: store.Table<Text, Private<FieldNotes>> = store.Table(),  // by the find's id
+  pub open_requests: store.Table<Text, Request> = store.Table(),            // by the zone's id
+  pub answers: store.Table<Text, Answer> = store.Table(),
 
   // The ids of the finds, as the leader last ordered them. `Survey.queue` skips any that are no
   // longer waiting and puts newer ones last, so nobody else has to change this.

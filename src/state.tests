@@ -3,12 +3,15 @@
 import ./zones { march }
 
 // It's March 5. The pit has a fern that's waiting and a skull that's started, and the ramp is bare.
+// The leader has asked for two more days for the yard.
 fn sample_state() -> State {
   var sample = State {}
   sample.zones.insert("pit", Zone { name: "Pit", arrival: march(10) })
   sample.zones.insert("ramp", Zone { name: "Ramp", arrival: march(12) })
+  sample.zones.insert("yard", Zone { name: "Yard", arrival: march(20) })
   put_find(edit sample, "fern", "pit", :waiting)
   put_find(edit sample, "skull", "pit", :started(march(4)))
+  sample.open_requests.insert("yard", request_for("yard", 20))
   sample
 }
 
@@ -92,4 +95,56 @@ test "only the leader starts or stops work" {
 
 test "the crew works on one find at a time" {
   expect who_may(db => put_find(edit db, "fern", "pit", :started(march(5)))).is_empty()
+}
+
+fn request_for(zone_id: Str, from: Int) -> Request {
+  Request {
+    zone_id,
+    zone: "",
+    from: march(from),
+    until: march(from + 2),
+    reason: "",
+    rescues: [],
+    gives_up: [],
+    asked_by: "ann",
+    asked_at: Moment.epoch(),
+  }
+}
+
+fn settle(edit db: State, request: Request, outcome: Outcome) {
+  db.open_requests.remove(request.zone_id)
+  db.answers.put("1", Answer {
+    request,
+    outcome,
+    note: "",
+    settled_by: "ann",
+    settled_at: Moment.epoch(),
+  })
+}
+
+fn move_yard(edit db: State) {
+  db.zones.put("yard", Zone { name: "Yard", arrival: march(22) })
+}
+
+test "only the leader asks, and a request isn't edited" {
+  expect who_may(db => db.open_requests.put("pit", request_for("pit", 10))) == [:leader]
+  longer = Request { ..request_for("yard", 20), until: march(30) }
+  expect who_may(db => db.open_requests.put("yard", longer)).is_empty()
+}
+
+test "a request is settled once, by the right person" {
+  open = request_for("yard", 20)
+  expect who_may(db => settle(edit db, open, :withdrawn)) == [:leader]
+  expect who_may(db => settle(edit db, open, :declined)) == [:manager]
+  expect who_may(db => settle(edit db, request_for("pit", 10), :declined)).is_empty()
+  expect who_may(db => settle(edit db, open, :granted(march(22)))).is_empty()
+  expect is_allowed(:manager, db => {
+    move_yard(edit db)
+    settle(edit db, open, :granted(march(22)))
+  })
+}
+
+test "an open request is about its zone's present date" {
+  expect who_may(db => db.open_requests.put("pit", request_for("pit", 9))).is_empty()
+  expect who_may(db => move_yard(edit db)).is_empty()
 }

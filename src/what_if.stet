@@ -8,7 +8,14 @@ import ./planning/suggestion { suggest }
 import ./survey { Survey }
 
 pub fn difference(site: Survey, zone_id: Str, arrival: Date) -> Difference {
-  Difference(at_best(site), at_best(with_arrival(site, zone_id, arrival)))
+  change = Difference(at_best(site), at_best(with_arrival(site, zone_id, arrival)))
+
+  // Trading one find for another is no rescue.
+  if change.gained.size == change.given_up.size {
+    Difference { gained: [], given_up: [] }
+  } else {
+    change
+  }
 }
 
 // How many more finds each delay would save, from 1 day up to `max_days`.

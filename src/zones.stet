@@ -5,6 +5,7 @@ import unicode
 import server/backend { Now, Tx, User }
 import ./access
 import ./outlook { Tally, outlooks }
+import ./requests
 import ./state { Name, State, Zone }
 import ./survey { Survey }
 
@@ -56,12 +57,16 @@ export mutation update(
   saved = access.zone(db, user, id, :manage_site)
   details = change.over(shown(id, saved).details)
   check_name_is_free(db, id, details.name)
-  if details.arrival != saved.arrival { check_arrival(details.arrival, db.today(tx.now)) }
+  if details.arrival != saved.arrival {
+    check_arrival(details.arrival, db.today(tx.now))
+    requests.settle(edit db, edit tx, id, :overtaken, "")
+  }
+
   db.zones.put(id, Zone { name: details.name, arrival: details.arrival })
   details
 }
 
-export mutation remove(user: User, edit db: State, seen: Seen<ShownZone>) {
+export mutation remove(user: User, edit db: State, edit tx: Tx, seen: Seen<ShownZone>) {
   id = seen.value.id
   saved = access.zone(db, user, id, :manage_site)
   seen.check_unchanged(shown(id, saved))
@@ -69,6 +74,7 @@ export mutation remove(user: User, edit db: State, seen: Seen<ShownZone>) {
     fail calls.invalid("{saved.name} has finds, so it can't be removed.")
   }
 
+  requests.settle(edit db, edit tx, id, :overtaken, "")
   db.zones.remove(id)
 }
 

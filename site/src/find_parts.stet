@@ -51,6 +51,7 @@ pub view VerdictBadge(find: Outlook) {
 }
 
 pub view DifferenceList(difference: Difference) {
+  if difference.gained.is_empty() and difference.given_up.is_empty() { return }
   <dl class="difference">
     <Mentions label="Rescues" finds={difference.gained} class="gained"/>
     <Mentions label="Gives up" finds={difference.given_up} class="given-up"/>

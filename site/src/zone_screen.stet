@@ -83,7 +83,7 @@ view DelayCard(delay: Delay, today: Date) {
   <div class="card stack delay">
     <h3>{words.delay_saves(delay.days, words.gain(delay.difference))}</h3>
     <p>"The machines would come on {until}, in place of {from}."</p>
-    if words.gain(delay.difference) > 0 { <DifferenceList difference={delay.difference}/> }
+    <DifferenceList difference={delay.difference}/>
   </div>
 }
 

@@ -1,0 +1,179 @@
+// The leader's requests for more days, and the manager's answers.
+import calls { Seen }
+import time { Date }
+import server/backend { Now, Tx, User }
+import ./access { Action }
+import ./account
+import ./delays { Delay }
+import ./state { Answer, ExtraDays, Note, Outcome, Request, State, Zone }
+import ./survey { Survey }
+import ./what_if
+
+// `delay` is what it would rescue today, which may not be what it would have when it was asked for.
+// `gains` has how many more finds each number of days would save, from 1 up to all that were asked.
+pub data OpenRequest {
+  zone: Text,
+  asked_by: Text,
+  asked_at: Moment,
+  reason: Text,
+  delay: Delay,
+  gains: List<Int>,
+}
+
+// `rescues` and `gives_up` are as the leader saw them.
+pub data SettledRequest {
+  key id: Text,
+  zone: Text,
+  from: Date,
+  until: Date,
+  reason: Text,
+  asked_by: Text,
+  rescues: List<Text>,
+  gives_up: List<Text>,
+  outcome: Outcome,
+  note: Text,
+  settled_by: Text,
+  settled_at: Moment,
+}
+
+pub data RequestList { today: Date, open: List<OpenRequest>, settled: List<SettledRequest> }
+
+const settled_to_show = 100
+
+// Gives the most urgent open request first, and the latest settled one.
+export query list(user: User, db: State, now: Now) -> RequestList {
+  site = Survey(db, user, now)
+  open = access.open_requests(db, user).map(request => shown_open(db, site, request))
+  settled = access.latest_answers(db, user, settled_to_show)
+  RequestList {
+    today: site.today,
+    open: open.sorted_by(request => request.delay.from),
+    settled: settled.map((id, answer) => shown_settled(db, id, answer)),
+  }
+}
+
+fn shown_open(db: State, site: Survey, request: Request) -> OpenRequest {
+  zone = site.zones.get(request.zone_id) else panic("an open request's zone exists")
+  days = ExtraDays.of(time.days_between(request.from, request.until)) else panic("ask checks that")
+  OpenRequest {
+    zone: zone.name,
+    asked_by: account.name_of(db, request.asked_by),
+    asked_at: request.asked_at,
+    reason: request.reason,
+    delay: Delay(site, request.zone_id, zone, days),
+    gains: what_if.gains(site, request.zone_id, days),
+  }
+}
+
+fn shown_settled(db: State, id: Str, answer: Answer) -> SettledRequest {
+  Request { zone, from, until, reason, asked_by, rescues, gives_up, .. } = answer.request
+  SettledRequest {
+    id,
+    zone,
+    from,
+    until,
+    reason,
+    asked_by: account.name_of(db, asked_by),
+    rescues,
+    gives_up,
+    outcome: answer.outcome,
+    note: answer.note,
+    settled_by: account.name_of(db, answer.settled_by),
+    settled_at: answer.settled_at,
+  }
+}
+
+// The server works out what the days would rescue, and what the leader saw is only compared.
+export mutation ask(user: User, edit db: State, edit tx: Tx, seen: Seen<Delay>, reason: Note) {
+  zone_id = seen.value.zone_id
+  zone = access.zone(db, user, zone_id, :lead_crew)
+  site = Survey(db, user, tx.now)
+  if zone.arrival < site.today {
+    fail calls.invalid("The machines have already reached {zone.name}.")
+  }
+
+  if db.open_requests.has(zone_id) {
+    fail calls.invalid("A request for {zone.name} is already waiting for an answer.")
+  }
+
+  delay = Delay(site, zone_id, zone, seen.value.days)
+  seen.check_unchanged(delay, message: "The plan has changed since you saw this. Look again.")
+  request = Request {
+    zone_id,
+    zone: zone.name,
+    from: zone.arrival,
+    until: delay.until,
+    reason,
+    rescues: delay.difference.gained.map(find => find.name),
+    gives_up: delay.difference.given_up.map(find => find.name),
+    asked_by: user.id,
+    asked_at: tx.now,
+  }
+
+  db.open_requests.insert(zone_id, request)
+}
+
+// The manager may give fewer days than were asked for.
+export mutation grant(
+  user: User,
+  edit db: State,
+  edit tx: Tx,
+  seen: Seen<OpenRequest>,
+  days: ExtraDays,
+  note: Note,
+) {
+  request = request_as_seen(db, user, tx.now, seen, :manage_site)
+  zone = access.zone(db, user, request.zone_id, :manage_site)
+  until = what_if.later(request.from, days)
+  if until > request.until {
+    fail calls.invalid("That's more than was asked for.", field: "days")
+  }
+
+  if until < db.today(tx.now) {
+    fail calls.invalid("That date has already passed.", field: "days")
+  }
+
+  db.zones.put(request.zone_id, Zone { ..zone, arrival: until })
+  settle(edit db, edit tx, request.zone_id, :granted(until), note)
+}
+
+export mutation decline(
+  user: User,
+  edit db: State,
+  edit tx: Tx,
+  seen: Seen<OpenRequest>,
+  note: Note,
+) {
+  request = request_as_seen(db, user, tx.now, seen, :manage_site)
+  settle(edit db, edit tx, request.zone_id, :declined, note)
+}
+
+export mutation withdraw(user: User, edit db: State, edit tx: Tx, seen: Seen<OpenRequest>) {
+  request = request_as_seen(db, user, tx.now, seen, :lead_crew)
+  settle(edit db, edit tx, request.zone_id, :withdrawn, "")
+}
+
+fn request_as_seen(
+  db: State,
+  user: User,
+  now: Moment,
+  seen: Seen<OpenRequest>,
+  action: Action,
+) -> Request {
+  request = access.open_request(db, user, seen.value.delay.zone_id, action)
+  seen.check_unchanged(
+    shown_open(db, Survey(db, user, now), request),
+    message: "This request, or what it would rescue, has changed since you saw it. Look again.",
+  )
+
+  request
+}
+
+// Closes a zone's open request, if it has one.
+pub fn settle(edit db: State, edit tx: Tx, zone_id: Str, outcome: Outcome, note: Note) {
+  request = db.open_requests.get(zone_id) else return
+  if request.zone_id != zone_id { panic("a request is saved under its own zone") }
+  db.open_requests.remove(zone_id)
+  answer = Answer { request, outcome, note, settled_by: tx.user_id, settled_at: tx.now }
+  db.answers.insert(tx.new_id(), answer)
+}

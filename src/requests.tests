@@ -1,0 +1,144 @@
+import calls { Edit }
+import tasks
+import server/scenarios { TestClient }
+import ./finds { change_find }
+import ./main { play }
+import ./people { as_role }
+import ./plan { small_dig }
+import ./work { pass_days }
+import ./zones { ZoneDetails, add_zone, march, move_date, zone_as_seen }
+
+with scenarios
+
+fn delay_as_seen(member: TestClient, zone_id: Str, days: ExtraDays) -> Seen<Delay> {
+  Seen.of(member.send(Server.delays.explore(zone_id, days)).delay else panic("its date has passed"))
+}
+
+pub fn ask_for(member: TestClient, zone_id: Str, days: ExtraDays) {
+  member.send(Server.requests.ask(delay_as_seen(member, zone_id, days), "For the skull"))
+}
+
+pub fn first_open(member: TestClient) -> Seen<OpenRequest> {
+  Seen.of(member.send(Server.requests.list()).open[0])
+}
+
+fn outcomes(member: TestClient) -> List<Outcome> {
+  member.send(Server.requests.list()).settled.map(request => request.outcome)
+}
+
+fn arrival(member: TestClient, zone_id: Str) -> Date {
+  zone_as_seen(member, zone_id).details.arrival
+}
+
+test "asking moves nothing, and only the manager's grant does" {
+  play(() => {
+    dig = small_dig()
+    expect ask_for(as_role(:paleontologist), dig.pit, 11) fails e and e.kind is :forbidden
+    expect ask_for(dig.manager, dig.pit, 11) fails e and e.kind is :forbidden
+    ask_for(dig.leader, dig.pit, 11)
+    expect arrival(dig.leader, dig.pit) == march(5)
+
+    request = first_open(dig.leader)
+    expect dig.leader.send(Server.requests.grant(request, 11, "")) fails e and e.kind is :forbidden
+    expect dig.leader.send(Server.requests.decline(request, "")) fails e and e.kind is :forbidden
+    expect dig.manager.send(Server.requests.withdraw(request)) fails e and e.kind is :forbidden
+    expect dig.manager.send(Server.requests.grant(request, 12, "")) fails e
+      and e.message == "That's more than was asked for."
+
+    dig.manager.send(Server.requests.grant(request, 11, ""))
+    expect arrival(dig.leader, dig.pit) == march(16) and arrival(dig.leader, dig.ramp) == march(10)
+  })
+}
+
+test "the leader can't overstate a rescue, or ask twice for one zone" {
+  play(() => {
+    dig = small_dig()
+    inflated = Delay { ..delay_as_seen(dig.leader, dig.pit, 11).value, days: 1, until: march(6) }
+    expect dig.leader.send(Server.requests.ask(Seen.of(inflated), "")) fails e
+      and e.code == "changed_elsewhere"
+
+    ask_for(dig.leader, dig.pit, 1)
+    expect ask_for(dig.leader, dig.pit, 2) fails e
+      and e.message == "A request for Pit is already waiting for an answer."
+  })
+}
+
+test "the manager can't answer on figures that have changed" {
+  play(() => {
+    dig = small_dig()
+    ask_for(dig.leader, dig.pit, 11)
+    stale = first_open(dig.manager)
+    change_find(dig.leader, dig.skull, find => { find.days = 5 })
+    expect dig.manager.send(Server.requests.grant(stale, 11, "")) fails e
+      and e.code == "changed_elsewhere"
+    expect first_open(dig.manager).value.delay.difference.gained.is_empty()
+  })
+}
+
+test "of a grant, a refusal and a withdrawal at the same moment, just one counts" {
+  play(() => {
+    dig = small_dig()
+    ask_for(dig.leader, dig.pit, 11)
+    request = first_open(dig.manager)
+    simulate(only: [], () => {
+      replies = tasks.map_index(3, i => match i {
+        0 => dig.manager.post_call(Server.requests.grant(request, 11, ""))
+        1 => dig.manager.post_call(Server.requests.decline(request, ""))
+        else => dig.leader.post_call(Server.requests.withdraw(request))
+      })
+
+      expect replies.count(reply => reply.status() == 200) == 1 and outcomes(dig.leader).size == 1
+      expect arrival(dig.leader, dig.pit) == march(if replies[0].status() == 200 { 16 } else { 5 })
+    })
+  })
+}
+
+test "a grant moves the date once, even if the server crashes or its disk fails" {
+  set_time_limit(120s)
+  play(() => {
+    dig = small_dig()
+    ask_for(dig.leader, dig.pit, 11)
+    granting = Server.requests.grant(first_open(dig.manager), 3, "")
+    same_call = dig.manager.with_header("idempotency-key", "grant")
+    _ = simulate(() => same_call.post_call(granting))
+    same_call.send(granting)
+    expect arrival(dig.leader, dig.pit) == march(8) and outcomes(dig.leader) == [:granted(march(8))]
+  })
+}
+
+test "a request is closed if its zone's date is moved or the zone is removed, but not by a new name" {
+  play(() => {
+    dig = small_dig()
+    bare = add_zone(dig.manager, "Bare", 20)
+    for zone_id in [copy dig.pit, copy bare] { ask_for(dig.leader, zone_id, 2) }
+    was = zone_as_seen(dig.manager, dig.pit).details
+    _ = dig.manager.send(Server.zones.update(dig.pit, Edit.of(was, ZoneDetails {
+      ..was,
+      name: "Hole",
+    })))
+
+    stale = first_open(dig.manager)
+    expect stale.value.zone == "Hole"
+
+    move_date(dig.manager, dig.pit, 6)
+    dig.manager.send(Server.zones.remove(Seen.of(zone_as_seen(dig.manager, bare))))
+    expect outcomes(dig.leader) == [:overtaken, :overtaken]
+    expect dig.manager.send(Server.requests.grant(stale, 2, "")) fails e
+      and e.message == "That request has already been settled."
+  })
+}
+
+test "days that have passed can't be asked for or granted" {
+  play(() => {
+    dig = small_dig()
+    early = delay_as_seen(dig.leader, dig.pit, 4)
+    ask_for(dig.leader, dig.pit, 4)
+    pass_days(7)
+    expect dig.leader.send(Server.requests.ask(early, "")) fails e
+      and e.message == "The machines have already reached Pit."
+    expect dig.manager.send(Server.requests.grant(first_open(dig.manager), 2, "")) fails e
+      and e.message == "That date has already passed."
+    dig.manager.send(Server.requests.grant(first_open(dig.manager), 4, ""))
+    expect arrival(dig.leader, dig.pit) == march(9)
+  })
+}
