@@ -12,6 +12,7 @@
 h1 { font-size: 2rem }
 .brand { font-family: var(--font-heading); font-size: 1.15rem }
 .brand svg { color: var(--on-machine); background: var(--machine) }
+.waiting-count { color: var(--on-machine); background: var(--machine) }
 .account { height: auto; text-align: start; line-height: 1.2 }
 .account small { display: block; color: var(--muted-foreground); font-weight: 400 }
 

@@ -11,10 +11,17 @@ pub type UserName = state.UserName
 
 pub fn name_of(db: State, user_id: Str) -> Text { db.names.get(user_id) else "" }
 
-pub data Me { name: Text, role: Role, allowed: List<Action> }
+// What the page's frame shows, whichever screen is open.
+pub data Me { name: Text, role: Role, allowed: List<Action>, open_requests: Int }
 
 export query me(user: User, db: State) -> Me {
-  Me { name: name_of(db, user.id), role: roles.with_rank(user.role), allowed: access.allowed(user) }
+  allowed = access.allowed(user)
+  Me {
+    name: name_of(db, user.id),
+    role: roles.with_rank(user.role),
+    allowed,
+    open_requests: if allowed.has(:see_plan) { access.open_requests(db, user).size } else { 0 },
+  }
 }
 
 // The page calls this twice: the first call mails a code, and the second brings it. Without that, a

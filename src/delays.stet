@@ -37,7 +37,7 @@ export query explore(user: User, db: State, now: Now, zone_id: Text, days: Extra
   chosen = days else ((gains.find_where(gain => gain > 0) else 0) + 1)
   ZonePage {
     today: site.today,
-    zone: zones.shown(zone_id, zone),
+    zone: zones.shown(db, zone_id, zone),
     finds: outlooks(site, site.queue()).filter(find => find.zone_id == zone_id),
     gains,
     delay: if is_ahead { Delay(site, zone_id, zone, chosen) } else { none },

@@ -1,10 +1,11 @@
 import calls { Edit }
 import tasks
-import server/scenarios { TestClient }
+import test_tabs { css }
+import server/scenarios { TestClient, becomes_true, wait }
 import ./finds { change_find }
 import ./main { play }
 import ./people { as_role }
-import ./plan { small_dig }
+import ./plan { shown_tally, small_dig }
 import ./work { pass_days }
 import ./zones { ZoneDetails, add_zone, march, move_date, zone_as_seen }
 
@@ -140,5 +141,85 @@ test "days that have passed can't be asked for or granted" {
       and e.message == "That date has already passed."
     dig.manager.send(Server.requests.grant(first_open(dig.manager), 4, ""))
     expect arrival(dig.leader, dig.pit) == march(9)
+  })
+}
+
+// ## Through the page
+
+test "the leader asks, the manager grants, and the plan saves what was promised" with test_tabs {
+  play(() => {
+    dig = small_dig()
+    (leader, manager) = (dig.leader.open_tab("/zones/{dig.pit}"), dig.manager.open_tab("/"))
+    leader.type("Why it matters, if you like", "It's a new species.")
+    leader.click("Ask for 11 more days")
+    expect leader.is_visible("Withdraw") and not leader.is_visible("Grant…")
+
+    expect becomes_true(10s, () => manager.texts(css(".waiting-count")) == ["1"])
+    wait(1s)
+    manager.click("The crew leader is waiting for your answer.")
+    expect manager.is_visible("11 more days would save 1 more find")
+    expect manager.texts(css(".gained dd")) == ["Skull"]
+      and manager.is_visible("It's a new species.")
+
+    // The reply is lost, so the page sends the grant again.
+    manager.click("Grant…")
+    manager.set_network(:lost_reply(1))
+    manager.click("Move the date")
+    expect becomes_true(45s, () => manager.is_visible("Granted 11 days, to Mar 16"))
+    expect manager.is_visible("leader asked, to rescue Skull. “It's a new species.”")
+    expect outcomes(dig.leader).size == 1 and manager.count(css(".waiting-count")) == 0
+
+    leader.visit("/")
+    leader.click("Use this order")
+    expect shown_tally(leader) == "0 4 0 0"
+  })
+}
+
+test "the manager sees what fewer days would save, and gives those" with test_tabs {
+  play(() => {
+    dig = small_dig()
+    ask_for(dig.leader, dig.pit, 14)
+    tab = dig.manager.open_tab("/requests")
+    tab.click("Grant…")
+    expect tab.texts(css("option"))[9..11]
+      == ["10 days, to Mar 15: no more finds", "11 days, to Mar 16: 1 more find"]
+    tab.type("Days to give", "11")
+    tab.click("Move the date")
+    expect tab.is_visible("Pit: 14 more days") and tab.is_visible("Granted 11 days, to Mar 16")
+  })
+}
+
+test "a request is declined with a note, and another is withdrawn" with test_tabs {
+  play(() => {
+    dig = small_dig()
+    ask_for(dig.leader, dig.pit, 11)
+    manager = dig.manager.open_tab("/requests")
+    manager.click("Decline…")
+    manager.type("A note, if you like", "The crane is booked.")
+    manager.click("Decline")
+
+    ask_for(dig.leader, dig.pit, 2)
+    leader = dig.leader.open_tab("/requests")
+    expect leader.is_visible("2 more days would save no more finds")
+    leader.click("Withdraw")
+    leader.click("Withdraw it")
+    expect leader.texts(css(".settled .badge")) == ["Withdrawn", "Declined"]
+    expect leader.is_visible("manager, Mar 1, 2027: “The crane is booked.”")
+    expect arrival(dig.leader, dig.pit) == march(5)
+  })
+}
+
+test "a manager whose dialog is open is stopped once if the rescue changes" with test_tabs {
+  play(() => {
+    dig = small_dig()
+    ask_for(dig.leader, dig.pit, 11)
+    tab = dig.manager.open_tab("/requests")
+    tab.click("Grant…")
+    change_find(dig.leader, dig.skull, find => { find.days = 5 })
+    wait(5s)
+    tab.click("Move the date")
+    expect tab.has_text(css("body"), "has changed since") and outcomes(dig.leader).is_empty()
+    tab.click("Move the date")
+    expect outcomes(dig.leader) == [:granted(march(16))]
   })
 }

@@ -14,12 +14,13 @@ const max_zones = 100
 const max_days_ahead = 5 * 365
 
 pub data ZoneDetails { name: Name, arrival: Date }
-pub data ShownZone { key id: Text, details: ZoneDetails }
+pub data ShownZone { key id: Text, details: ZoneDetails, has_request: Bool }
 pub data ListedZone { zone: ShownZone, tally: Tally }
 pub data ZoneList { today: Date, zones: List<ListedZone> }
 
-pub fn shown(id: Str, zone: Zone) -> ShownZone {
-  ShownZone { id, details: ZoneDetails { name: zone.name, arrival: zone.arrival } }
+pub fn shown(db: State, id: Str, zone: Zone) -> ShownZone {
+  details = ZoneDetails { name: zone.name, arrival: zone.arrival }
+  ShownZone { id, details, has_request: db.open_requests.has(id) }
 }
 
 // Lists the zones in the order that the machines reach them.
@@ -27,7 +28,7 @@ export query list(user: User, db: State, now: Now) -> ZoneList {
   site = Survey(db, user, now)
   finds = outlooks(site, site.queue())
   zones = site.zones.map((id, zone) => ListedZone {
-    zone: shown(id, zone),
+    zone: shown(db, id, zone),
     tally: Tally(finds.filter(find => find.zone_id == id)),
   })
 
@@ -55,7 +56,7 @@ export mutation update(
   change: Edit<ZoneDetails>,
 ) -> ZoneDetails {
   saved = access.zone(db, user, id, :manage_site)
-  details = change.over(shown(id, saved).details)
+  details = change.over(shown(db, id, saved).details)
   check_name_is_free(db, id, details.name)
   if details.arrival != saved.arrival {
     check_arrival(details.arrival, db.today(tx.now))
@@ -69,7 +70,7 @@ export mutation update(
 export mutation remove(user: User, edit db: State, edit tx: Tx, seen: Seen<ShownZone>) {
   id = seen.value.id
   saved = access.zone(db, user, id, :manage_site)
-  seen.check_unchanged(shown(id, saved))
+  seen.check_unchanged(shown(db, id, saved))
   if db.finds.count_by(it => it.zone, id) > 0 {
     fail calls.invalid("{saved.name} has finds, so it can't be removed.")
   }

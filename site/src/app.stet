@@ -7,6 +7,7 @@ import ./find_screen
 import ./finds_screen
 import ./people_screen
 import ./plan_screen
+import ./requests_screen
 import ./reset_screens
 import ./sign_in { SignInForm }
 import ./zone_screen

@@ -51,6 +51,13 @@ pub view Shell(children: view()) in Layout {
         <Tab section="" href="/"><Icon name={icons.chart_gantt}/>"Plan"</Tab>
         <Tab section="finds" href="/finds"><Icon name={icons.bone}/>"Finds"</Tab>
         <Tab section="zones" href="/zones"><Icon name={icons.land_plot}/>"Zones"</Tab>
+        <Tab section="requests" href="/requests">
+          <Icon name={icons.hourglass}/>
+          "Requests"
+          if @me.open_requests > 0 {
+            " " <span class="badge waiting-count">{@me.open_requests}</span>
+          }
+        </Tab>
       </nav>
       <AccountMenu me={@me}/>
     </header>

@@ -41,6 +41,11 @@ view PlanScreen() at "/" in Shell {
     </div>
     return
   }
+  if @me.open_requests > 0 and @me.allowed.has(:manage_site) {
+    <p class="alert warning">
+      <a href="/requests">"The crew leader is waiting for your answer."</a>
+    </p>
+  }
   <Figures tally={@current.tally}/>
   <div class="columns cards">
     <CrewCard plan={@current} me={@me}/>

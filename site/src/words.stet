@@ -62,6 +62,11 @@ pub fn dates(work: Dates?, today: Date) -> Text {
   if first == last { date(first, today) } else { "{date(first, today)} – {date(last, today)}" }
 }
 
+pub fn moved_date(from: Date, until: Date, today: Date) -> Text {
+  (was, now) = (weekday_and_date(from, today), weekday_and_date(until, today))
+  "The machines would come on {now}, in place of {was}."
+}
+
 pub fn countdown(day: Date, today: Date) -> Text {
   match time.days_between(today, day) {
     0 => "Today"

@@ -64,6 +64,11 @@ view ZoneEditor(zone: ShownZone, on.close) {
     >
       <Field label="Name" value={edit @draft.name} required/>
       <Field label="Machines arrive" type="date" value={edit @draft.arrival} required autofocus/>
+      if zone.has_request {
+        <p class="alert warning">
+          "A new date closes the leader's request for this zone, unanswered."
+        </p>
+      }
       if @impact is some(some(difference)) and words.gain(difference) != 0 {
         <p role="status">
           "At best, the crew could then save {words.more_finds(words.gain(difference))}."

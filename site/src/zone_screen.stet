@@ -1,9 +1,12 @@
 // One zone, with what a delay of each length would save.
+import calls { Seen }
+import router
 import time { Date }
 import ../../share/limits { max_extra_days }
 import ../../src/account
 import ../../src/delays { Delay }
 import ../../src/outlook { Outlook }
+import ../../src/requests
 import ../../src/state { ExtraDays }
 import ./find_parts { DifferenceList, FindTitle, VerdictBadge }
 import ./layout { Shell }
@@ -26,6 +29,11 @@ view ZoneScreen(id: Text, edit days: ExtraDays? = none) at "/zones/{id}" in Shel
     </hgroup>
     if @me.allowed.has(:manage_site) { <ZoneButtons zone={@page.zone} may_remove={false}/> }
   </header>
+  if @page.zone.has_request {
+    <p class="alert warning">
+      <a href="/requests">"A request for more days is waiting for an answer."</a>
+    </p>
+  }
   if @page.delay is some(delay) {
     <section>
       <h2>"What would a delay save?"</h2>
@@ -37,7 +45,8 @@ view ZoneScreen(id: Text, edit days: ExtraDays? = none) at "/zones/{id}" in Shel
         }
       </p>
       <GainsChart gains={@page.gains} chosen={delay.days} on.choose={@days = value}/>
-      <DelayCard delay={delay} today={@page.today}/>
+      may_ask = @me.allowed.has(:lead_crew) and not @page.zone.has_request
+      <DelayCard delay={delay} today={@page.today} may_ask={may_ask}/>
     </section>
   } else {
     <p class="alert">
@@ -76,15 +85,30 @@ view GainsChart(gains: List<Int>, chosen: Int, on.choose: ExtraDays) {
   <small class="caption muted">"Calendar days of delay"</small>
 }
 
-view DelayCard(delay: Delay, today: Date) {
-  until = words.weekday_and_date(delay.until, today)
-  from = words.weekday_and_date(delay.from, today)
-
-  <div class="card stack delay">
-    <h3>{words.delay_saves(delay.days, words.gain(delay.difference))}</h3>
-    <p>"The machines would come on {until}, in place of {from}."</p>
-    <DifferenceList difference={delay.difference}/>
+view DelayCard(delay: Delay, today: Date, may_ask: Bool) {
+  <div class="card columns delay">
+    <div class="stack">
+      <h3>{words.delay_saves(delay.days, words.gain(delay.difference))}</h3>
+      <p>{words.moved_date(delay.from, delay.until, today)}</p>
+      <DifferenceList difference={delay.difference}/>
+    </div>
+    if may_ask { <AskForm delay={delay}/> }
   </div>
+}
+
+// The delay changes as the leader tries each length, so only the server checks what they saw.
+view AskForm(delay: Delay) {
+  <form
+    on.submit={
+      await Server.requests.ask(Seen.of(delay), form)
+      router.push("/requests")
+    }
+  >
+    <div>
+      <label>"Why it matters, if you like" <textarea name="reason" rows="2"></textarea></label>
+    </div>
+    <button class="primary">"Ask for {words.more_days(delay.days)}"</button>
+  </form>
 }
 
 view ZoneFinds(finds: List<Outlook>, today: Date) {

@@ -62,7 +62,11 @@ view ZoneCard(listed: ListedZone, tip: Tip?, today: Date, me: Me) {
     } else {
       <Counts tally={listed.tally}/>
     }
-    if tip is some(delay) {
+    if listed.zone.has_request {
+      <a class="tip" href="/requests">
+        <Icon name={icons.hourglass}/>"More days have been asked for"
+      </a>
+    } else if tip is some(delay) {
       <a class="tip" href="/zones/{delay.zone_id}">
         <Icon name={icons.hourglass}/>
         {words.delay_saves(delay.days, delay.gain)}

@@ -1,0 +1,105 @@
+// A request that's waiting, with the manager's buttons to answer it and the leader's to withdraw
+// it.
+import calls { Seen }
+import time { Date }
+import widgets/dialog
+import widgets/relative_time { RelativeTime }
+import widgets/toasts
+import ../../src/account { Me }
+import ../../src/requests { OpenRequest }
+import ./find_parts { DifferenceList }
+import ./layout { FormButtons, FormDialog }
+import ./words
+
+type Reply = grant | decline
+
+pub view RequestCard(request: OpenRequest, today: Date, me: Me) {
+  live delay = request.delay
+  live decision = calls.deciding_on(request)
+  var replying: Reply? = none
+
+  fn withdraw() {
+    if await dialog.confirm("Withdraw the request for {request.zone}?", accept: "Withdraw it") {
+      await Server.requests.withdraw(@decision.seen)
+    }
+  }
+
+  <article class="card stack request">
+    <hgroup>
+      <a href="/zones/{@delay.zone_id}">{request.zone}</a>
+      <h2>{words.delay_saves(@delay.days, words.gain(@delay.difference))}</h2>
+      <p>{words.moved_date(@delay.from, @delay.until, today)}</p>
+    </hgroup>
+    <DifferenceList difference={@delay.difference}/>
+    if not request.reason.is_blank() { <blockquote>{request.reason}</blockquote> }
+    if @delay.from < today {
+      <p class="alert warning">
+        "The zone's date has passed. These figures only hold if its finds are untouched."
+      </p>
+    }
+    <footer class="row">
+      <small class="muted">
+        "{request.asked_by} asked " <RelativeTime at={request.asked_at} is_past={true}/>
+      </small>
+      if me.allowed.has(:manage_site) {
+        <button on.click={@replying = :decline}>"Decline…"</button>
+        <button class="primary" on.click={@replying = :grant}>"Grant…"</button>
+      } else if me.allowed.has(:lead_crew) {
+        <button on.click={await withdraw()}>"Withdraw"</button>
+      }
+    </footer>
+    match @replying {
+      some(:grant) => <GrantDialog seen={@decision.seen} today={today} on.close={@replying = none}/>
+      some(:decline) => <DeclineDialog seen={@decision.seen} on.close={@replying = none}/>
+      none => {}
+    }
+  </article>
+}
+
+view GrantDialog(seen: Seen<OpenRequest>, today: Date, on.close) {
+  live request = seen.value
+
+  <FormDialog title="More days for {@request.zone}" on.close={on.close()}>
+    <form
+      on.submit={
+        await Server.requests.grant(seen, form)
+        toasts.show("The zone's date has been moved.", kind: :success)
+        on.close()
+      }
+    >
+      <div>
+        <label>
+          "Days to give"
+          <select name="days" value={@request.delay.days}>
+            for i, gain in @request.gains key i {
+              until = words.date(@request.delay.from.plus_days(i + 1) else continue, today)
+              <option value={i + 1}>
+                "{words.days(i + 1)}, to {until}: {words.more_finds(gain)}"
+              </option>
+            }
+          </select>
+        </label>
+      </div>
+      <NoteField/>
+      <FormButtons submit="Move the date" on.cancel={on.close()}/>
+    </form>
+  </FormDialog>
+}
+
+view DeclineDialog(seen: Seen<OpenRequest>, on.close) {
+  <FormDialog title="Keep the date for {seen.value.zone}" on.close={on.close()}>
+    <form
+      on.submit={
+        await Server.requests.decline(seen, form)
+        on.close()
+      }
+    >
+      <NoteField/>
+      <FormButtons submit="Decline" on.cancel={on.close()}/>
+    </form>
+  </FormDialog>
+}
+
+view NoteField() {
+  <div><label>"A note, if you like" <textarea name="note" rows="2"></textarea></label></div>
+}
