@@ -1,10 +1,11 @@
 // Who may see and do what. Queries and mutations get their rows from these functions, and don't
 // test the user themselves.
 import calls
+import time { Date }
 import server/backend { User }
 import server/private_rows
 import ./roles { Role }
-import ./state { Answer, FieldNotes, Find, Request, State, Zone }
+import ./state { Answer, FieldNotes, Find, Name, Request, State, Zone }
 
 pub type Action = see_plan | manage_site | record_finds | lead_crew | manage_people
 
@@ -34,6 +35,11 @@ pub fn allowed(user: User) -> List<Action> {
 
 pub fn permit(user: User, action: Action) {
   if not may(roles.with_rank(user.role), action) { fail calls.forbidden(refusal(action)) }
+}
+
+pub fn days_off(db: State, user: User) -> Map<Date, Name> {
+  permit(user, :see_plan)
+  db.days_off.all().to_map()
 }
 
 // Every zone, by id.

@@ -44,16 +44,24 @@ test "only the crew can tell what a find's field notes say" with scenarios {
 }
 
 const for_anyone = "/_calls/account/* /_calls/reset/* /_calls/session /_calls/sign_out"
+
 const for_builders = """
-  {for_anyone} /_calls/zones/list /_calls/plan/current /_calls/finds/list /_calls/finds/one
-  /_calls/delays/explore /_calls/delays/tips /_calls/requests/list
+  {for_anyone} /_calls/plan/current /_calls/zones/list /_calls/finds/list /_calls/finds/one
+  /_calls/delays/explore /_calls/delays/tips /_calls/requests/list /_calls/site_settings/current
   """
+
 const for_managers = """
-  {for_builders} /_calls/zones/* /_calls/delays/impact /_calls/requests/grant /_calls/requests/decline
+  {for_builders} /_calls/zones/* /_calls/delays/impact
+  /_calls/requests/grant /_calls/requests/decline
+  /_calls/site_settings/time_zones /_calls/site_settings/update_site
   """
+
 const for_paleontologists = "{for_builders} /_calls/finds/* /_calls/work/finish"
+
 const for_leaders = """
   {for_paleontologists} /_calls/plan/* /_calls/work/* /_calls/requests/ask /_calls/requests/withdraw
+  /_calls/site_settings/update_workweek
+  /_calls/site_settings/add_days_off /_calls/site_settings/remove_day_off
   """
 
 // This is called for each of two teams, on one server.

@@ -2,14 +2,13 @@
 import calls { Seen }
 import time { Date }
 import server/backend { Now, User }
+import ../share/limits { days_to_shade }
 import ./access
 import ./outlook { Difference, Outlook, Tally, outlooks }
 import ./planning/suggestion { suggest }
+import ./site_settings { Site, site_of }
 import ./state { State }
 import ./survey { Survey }
-
-// The chart is too tight to show single days beyond this.
-const days_to_shade = 120
 
 pub data Suggestion { order: List<Text>, difference: Difference }
 
@@ -17,6 +16,7 @@ pub data Suggestion { order: List<Text>, difference: Difference }
 // which the crew doesn't work.
 pub data Plan {
   today: Date,
+  site: Site,
   zone_count: Int,
   tally: Tally,
   in_hand: Outlook?,
@@ -35,6 +35,7 @@ export query current(user: User, db: State, now: Now) -> Plan {
   ahead = site.today.through(site.today.plus_days(days_to_shade) else site.today)
   Plan {
     today: site.today,
+    site: site_of(db),
     zone_count: site.zones.size,
     tally: Tally(finds),
     in_hand: finds.first_where(find => find.stage is :started(_)),

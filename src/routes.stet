@@ -9,6 +9,7 @@ import ./people
 import ./plan
 import ./requests
 import ./reset
+import ./site_settings
 import ./state { database }
 import ./work
 import ./zones
@@ -29,6 +30,7 @@ pub fn add(edit router: backend.Router) {
   plan.add_routes(edit router)
   requests.add_routes(edit router)
   reset.add_routes(edit router)
+  site_settings.add_routes(edit router)
   work.add_routes(edit router)
   zones.add_routes(edit router)
   backend.add_sign_out(edit router, database)

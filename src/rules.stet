@@ -11,12 +11,38 @@ pub State is saved_state.Stored {
 
   fn rules(before: State, after: State, edit tx: saved_state.Tx) {
     // A new table won't compile until it's listed here.
-    State { names, zones, finds, field_notes, open_requests, answers, order } = after
+    State {
+      names,
+      site_name,
+      time_zone,
+      workdays,
+      days_off,
+      zones,
+      finds,
+      field_notes,
+      open_requests,
+      answers,
+      order,
+    } = after
+
     (is_manager, is_leader) = (has(tx, :manager), has(tx, :leader))
     is_in_crew = is_leader or has(tx, :paleontologist)
 
     only_own_name = names.all_changes(before.names, (member_id, _, _) => member_id == tx.user_id)
     tx.guard_rule("only an admin can set someone else's name", only_own_name or has(tx, :admin))
+
+    kept_site = tx.keeps_rule(
+      "only the manager sets up the site",
+      is_manager or (site_name == before.site_name and time_zone == before.time_zone),
+    )
+    proved require kept_site
+
+    kept_calendar = tx.keeps_rule(
+      "only the leader keeps the crew's calendar",
+      (is_leader or workdays == before.workdays)
+        and days_off.all_changes(before.days_off, (_, _, _) => is_leader),
+    )
+    proved require kept_calendar
 
     // ## Zones
 

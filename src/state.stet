@@ -3,6 +3,7 @@
 part rules
 
 import time { Date }
+import tzdata
 import server/members
 import server/private_rows { Private }
 import server/saved_state
@@ -16,6 +17,9 @@ pub type UserName = Text
 
 pub type Name = Text
   where not it.is_blank() and it.char_count() <= 80, "Enter a name of up to 80 characters."
+
+pub type Weekday = Int where 1 <= it <= 7  // from Monday
+pub type Weekdays = List<Weekday> where 1 <= it.size <= 7, "Choose at least one day."
 
 // `arrival` is the day on which the machines reach the zone.
 pub data Zone { name: Name, arrival: Date }
@@ -86,6 +90,10 @@ pub const notes_owner = "crew"
 pub type State {
   // By user id. Show these to others, and not email addresses.
   pub names: store.Table<Text, UserName> = store.Table(),
+  pub site_name: Name? = none,
+  pub time_zone: Text? = none,  // Until it has one, the site's days are UTC's.
+  pub workdays: Weekdays = [1, 2, 3, 4, 5],
+  pub days_off: store.Table<Date, Name> = store.Table(),  // Each has its reason.
   pub zones: store.Table<Text, Zone> = store.Table(),
   pub finds: store.Table<Text, Find, store.InMemory, FindIndexes> = store.Table(),
   pub field_notes: store.Table<Text, Private<FieldNotes>> = store.Table(),  // by the find's id
@@ -99,7 +107,12 @@ pub type State {
 
 pub State is store.Tables
 
-pub fn State.today(self, now: Moment) -> Date { time.date(now) }
+pub fn State.today(self, now: Moment) -> Date {
+  name = @time_zone else return time.date(now)
+
+  // A later tzdata might drop the name, and the manager would need a working app to choose another.
+  tzdata.load(name)?.to_local(now).date else time.date(now)
+}
 
 pub const database = saved_state.Database<State>.new()
 

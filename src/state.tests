@@ -148,3 +148,12 @@ test "an open request is about its zone's present date" {
   expect who_may(db => db.open_requests.put("pit", request_for("pit", 9))).is_empty()
   expect who_may(db => move_yard(edit db)).is_empty()
 }
+
+test "only the manager sets up the site" {
+  expect who_may(db => { db.time_zone = "Asia/Tokyo" }) == [:manager]
+}
+
+test "only the leader keeps the crew's calendar" {
+  expect who_may(db => { db.workdays = [6, 7] }) == [:leader]
+  expect who_may(db => db.days_off.put(march(8), "Rain")) == [:leader]
+}

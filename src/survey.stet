@@ -16,9 +16,10 @@ pub data Survey {
 }
 
 pub fn Survey.new(db: State, user: User, now: Moment) -> Survey {
+  days_off = access.days_off(db, user).map((day, _) => Int(day.day_number()))
   Survey {
     today: db.today(now),
-    calendar: Calendar { weekdays: [1, 2, 3, 4, 5] },
+    calendar: Calendar { weekdays: db.workdays.map(day => Int(day)), days_off: Set.of(days_off) },
     zones: access.zones(db, user),
     finds: access.finds(db, user),
     order: db.order,

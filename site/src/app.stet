@@ -9,6 +9,7 @@ import ./people_screen
 import ./plan_screen
 import ./requests_screen
 import ./reset_screens
+import ./settings_screen
 import ./sign_in { SignInForm }
 import ./zone_screen
 import ./zones_screen

@@ -78,6 +78,7 @@ view AccountMenu(me: Me) {
       <span class="wide-only">{me.name}<small>{words.role(me.role)}</small></span>
     }
     if me.allowed.has(:manage_people) { <menus.MenuLink href="/people">"People"</menus.MenuLink> }
+    <menus.MenuLink href="/settings">"Site and calendar"</menus.MenuLink>
     <menus.MenuLink href="/account">"Change password"</menus.MenuLink>
     // This waits for unfinished saves itself, and holds even if the tab is closed meanwhile.
     <menus.MenuItem on.click={Server.sign_out("/")}>"Sign out"</menus.MenuItem>

@@ -28,8 +28,21 @@ view PlanScreen() at "/" in Shell {
 
   <title>"Rescue plan"</title>
   <header>
-    <hgroup><h1>"Rescue plan"</h1><p>{locale.date(@current.today, :full)}</p></hgroup>
+    <hgroup>
+      <h1>{@current.site.name else "Rescue plan"}</h1>
+      <p>{locale.date(@current.today, :full)}</p>
+    </hgroup>
+    <a class="button ghost wide-only" href="/settings">
+      <Icon name={icons.calendar_days}/>"Site and calendar"
+    </a>
   </header>
+  if @current.site.time_zone is none and @me.allowed.has(:manage_site) {
+    <p class="alert">
+      <a href="/settings">
+        "Choose the site's time zone, so that its days begin at the right hour."
+      </a>
+    </p>
+  }
   if @current.zone_count == 0 {
     <div class="empty">
       <Icon name={icons.land_plot}/>

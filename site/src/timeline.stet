@@ -1,6 +1,7 @@
 // The chart beside the order, with a bar for each find's work and a mark where the machines come.
 import icons { Icon }
 import time { Date }
+import ../../share/limits { days_to_shade }
 import ../../src/outlook { Outlook }
 import ./words
 
@@ -18,10 +19,8 @@ pub fn Scale.new(today: Date, finds: [Outlook], rest_days: [Date]) -> Scale {
   last_arrival = arrivals.filter(day => day <= work_ends + days_to_look_ahead).max() else 0
   days = max(least_days, max(work_ends, last_arrival) + 6)
 
-  // Shading only the first part of a long chart would suggest that the crew never rests after it.
   resting = rest_days.map(day => time.days_between(today, day))
-  is_covered = days <= (resting.last() else 0) + 7
-  Scale { today, days, rest_days: resting.filter(day => is_covered and day < days) }
+  Scale { today, days, rest_days: resting.filter(day => day < days <= days_to_shade) }
 }
 
 // How far across the chart a day begins, or with `plus: 1` ends.

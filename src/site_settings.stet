@@ -1,0 +1,86 @@
+// The site's name and time zone, which are the manager's, and the crew's calendar, which is the
+// leader's.
+import calls { Edit }
+import time { Date }
+import tzdata
+import server/backend { Now, User }
+import ./access
+import ./state { Name, State, Weekdays }
+
+// A day off can be added a while after it, as when rain held up a find that had been started.
+const max_days_ago = 30
+const max_days_ahead = 5 * 365
+const max_days_at_once = 31
+
+pub data Site { name: Name?, time_zone: Text? }
+pub data Workweek { days: Weekdays }
+pub data DayOff { day: Date, reason: Text }
+pub data Settings { today: Date, site: Site, workweek: Workweek, days_off: List<DayOff> }
+
+pub fn site_of(db: State) -> Site { Site { name: db.site_name, time_zone: db.time_zone } }
+
+export query current(user: User, db: State, now: Now) -> Settings {
+  today = db.today(now)
+  days_off = access.days_off(db, user).map((day, reason) => DayOff { day, reason })
+  Settings {
+    today,
+    site: site_of(db),
+    workweek: Workweek { days: db.workdays },
+    days_off: days_off.filter(it => time.days_between(it.day, today) <= max_days_ago),
+  }
+}
+
+export query time_zones(user: User) -> List<Text> {
+  access.permit(user, :manage_site)
+  tzdata.names()
+}
+
+export mutation update_site(user: User, edit db: State, change: Edit<Site>) -> Site {
+  access.permit(user, :manage_site)
+  site = change.over(site_of(db))
+  if site.time_zone is some(name) and tzdata.load(name) is none {
+    fail calls.invalid("Choose a time zone from the list.", field: "time_zone")
+  }
+
+  db.site_name = site.name
+  db.time_zone = site.time_zone
+  site
+}
+
+export mutation update_workweek(user: User, edit db: State, change: Edit<Workweek>) -> Workweek {
+  access.permit(user, :lead_crew)
+  workweek = change.over(Workweek { days: copy db.workdays })
+  db.workdays = workweek.days
+  workweek
+}
+
+// `last` is none for a single day.
+export mutation add_days_off(
+  user: User,
+  edit db: State,
+  now: Now,
+  first: Date,
+  last: Date?,
+  reason: Name,
+) {
+  access.permit(user, :lead_crew)
+  end = last else first
+  if not (-max_days_ago <= time.days_between(db.today(now), first) <= max_days_ahead) {
+    fail calls.invalid("Choose a day in the last month or the next five years.", field: "first")
+  }
+
+  if end < first {
+    fail calls.invalid("That's before the first day.", field: "last")
+  }
+
+  if time.days_between(first, end) >= max_days_at_once {
+    fail calls.invalid("Add up to {max_days_at_once} days at a time.", field: "last")
+  }
+
+  for day in first.through(end) { db.days_off.put(day, reason) }
+}
+
+export mutation remove_day_off(user: User, edit db: State, day: Date) {
+  access.permit(user, :lead_crew)
+  db.days_off.remove(day)
+}

@@ -1,0 +1,87 @@
+import test_tabs { css }
+import server/scenarios { TestClient, wait }
+import ./main { play }
+import ./plan { shown_dates, small_dig }
+import ./zones { add_zone, march }
+
+with scenarios, test_tabs
+
+fn set_time_zone(manager: TestClient, time_zone: Text) {
+  was = manager.send(Server.site_settings.current()).site
+  _ = manager.send(Server.site_settings.update_site(Edit.of(was, Site { ..was, time_zone })))
+}
+
+test "the forecast follows the crew's week and its days off" {
+  play(() => {
+    tab = small_dig().leader.open_tab("/settings")
+    tab.click("Saturday")
+    tab.click("Save the week")
+    tab.type("First day", "2027-03-02")
+    tab.type("Last day", "2027-03-03")
+    tab.type("Reason", "Storm")
+    tab.click("Add days off")
+    expect tab.texts(css(".days-off strong")) == ["Tue, Mar 2", "Wed, Mar 3"]
+    tab.click("Plan")
+    expect shown_dates(tab)[..2] == ["Mar 1 – Mar 6", "Mar 8 – Mar 9"]
+    expect (tab.attribute(css(".queue li:first-child .rest path"), "d") else "")
+      == "M1 0h1v1h-1zM2 0h1v1h-1zM6 0h1v1h-1zM13 0h1v1h-1z"
+
+    tab.visit("/settings")
+    tab.click("Work on Wed, Mar 3")
+    tab.click("Plan")
+    expect shown_dates(tab)[..2] == ["Mar 1 – Mar 5", "Mar 6 – Mar 8"]
+  })
+}
+
+test "a week with no working day is refused" {
+  play(() => {
+    tab = small_dig().leader.open_tab("/settings")
+    for day in ["Monday", "Tuesday", "Wednesday", "Thursday", "Friday"] { tab.click(day) }
+    tab.click("Save the week")
+    expect tab.has_text(css("body"), "Choose at least one day.")
+  })
+}
+
+test "days off that can't be meant are refused" {
+  play(() => {
+    leader = small_dig().leader
+    far_off = Date.of(9999, 1, 1) else never
+    (first, last, field) =
+      each((march(5), march(4), "last"), (march(5), far_off, "last"), (far_off, far_off, "first"))
+    expect leader.send(Server.site_settings.add_days_off(first, last, "Rest")) fails e
+      and e.field == field
+  })
+}
+
+test "today is the site's, and not the server's or the reader's" {
+  play(() => {
+    dig = small_dig()
+    expect set_time_zone(dig.manager, "Mars/Olympus") fails e and e.field == "time_zone"
+    tab = dig.manager.open_tab("/settings")
+    tab.type("Site's name", "Cliff Road")
+    tab.type("Time zone", "Pacific/Auckland")
+    tab.click("Save the site")
+    tab.close()
+
+    // At 11:00 UTC it's midnight in Auckland.
+    wait(2h)
+    plan = dig.leader.open_tab("/")
+    expect plan.is_visible("Cliff Road") and plan.has_text(css("hgroup"), "Tuesday, March 2, 2027")
+    expect shown_dates(plan)[0] == "Mar 2 – Mar 5"
+    expect add_zone(dig.manager, "Yard", 1) fails e and e.message == "That date has already passed."
+  })
+}
+
+test "each sees the other's settings, with no form to change them" {
+  play(() => {
+    dig = small_dig()
+    (leader, manager) = (dig.leader.open_tab("/settings"), dig.manager.open_tab("/settings"))
+    expect leader.is_visible("Days begin at midnight in UTC.")
+      and not leader.is_visible("Save the site")
+    expect manager.is_visible("The crew works on Monday, Tuesday, Wednesday, Thursday, and Friday.")
+    expect not manager.is_visible("Save the week") and not manager.is_visible("Add days off")
+    expect set_time_zone(dig.leader, "Asia/Tokyo") fails e and e.kind is :forbidden
+    expect dig.manager.send(Server.site_settings.remove_day_off(march(2))) fails e
+      and e.kind is :forbidden
+  })
+}
