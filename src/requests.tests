@@ -151,6 +151,8 @@ test "the leader asks, the manager grants, and the plan saves what was promised"
     dig = small_dig()
     (leader, manager) = (dig.leader.open_tab("/zones/{dig.pit}"), dig.manager.open_tab("/"))
     leader.type("Why it matters, if you like", "It's a new species.")
+    leader.click("3 more days: no more finds")
+    leader.click("11 more days: 1 more find")
     leader.click("Ask for 11 more days")
     expect leader.is_visible("Withdraw") and not leader.is_visible("Grant…")
 

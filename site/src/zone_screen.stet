@@ -1,5 +1,5 @@
 // One zone, with what a delay of each length would save.
-import calls { Seen }
+import calls
 import router
 import time { Date }
 import ../../share/limits { max_extra_days }
@@ -86,26 +86,30 @@ view GainsChart(gains: List<Int>, chosen: Int, on.choose: ExtraDays) {
 }
 
 view DelayCard(delay: Delay, today: Date, may_ask: Bool) {
+  var reason = ""
+
   <div class="card columns delay">
     <div class="stack">
       <h3>{words.delay_saves(delay.days, words.gain(delay.difference))}</h3>
       <p>{words.moved_date(delay.from, delay.until, today)}</p>
       <DifferenceList difference={delay.difference}/>
     </div>
-    if may_ask { <AskForm delay={delay}/> }
+    if may_ask { <AskForm key={delay.days} delay={delay} reason={edit @reason}/> }
   </div>
 }
 
-// The delay changes as the leader tries each length, so only the server checks what they saw.
-view AskForm(delay: Delay) {
+// This starts over for each length that the leader tries, so that only other people's changes stop it.
+view AskForm(delay: Delay, edit reason: Text) {
+  live decision = calls.deciding_on(delay)
+
   <form
     on.submit={
-      await Server.requests.ask(Seen.of(delay), form)
+      await Server.requests.ask(@decision.seen, form)
       router.push("/requests")
     }
   >
     <div>
-      <label>"Why it matters, if you like" <textarea name="reason" rows="2"></textarea></label>
+      <label>"Why it matters, if you like" <textarea name="reason" rows="2" value={edit @reason}></textarea></label>
     </div>
     <button class="primary">"Ask for {words.more_days(delay.days)}"</button>
   </form>
