@@ -4,8 +4,9 @@ import calls
 import time { Date }
 import server/backend { User }
 import server/private_rows
+import server/store
 import ./roles { Role }
-import ./state { Answer, FieldNotes, Find, Name, Request, State, Zone }
+import ./state { Answer, Entry, FieldNotes, Find, Name, Request, State, Zone }
 
 pub type Action = see_plan | manage_site | record_finds | lead_crew | manage_people
 
@@ -88,4 +89,11 @@ pub fn open_request(db: State, user: User, zone_id: Str, action: Action) -> Requ
 pub fn latest_answers(db: State, user: User, count: Size) -> Map<Text, Answer> {
   permit(user, :see_plan)
   db.answers.all().reversed().limit(count).to_map()
+}
+
+pub fn activity(db: State, user: User) -> store.Iter<Text, Entry> {
+  from db
+
+  permit(user, :see_plan)
+  db.activity.all()
 }

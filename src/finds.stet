@@ -5,8 +5,9 @@ import server/backend { Now, Tx, User }
 import server/private_rows { Private }
 import ./access
 import ./account
+import ./activity
 import ./outlook { Outlook, outlooks }
-import ./state { FieldNotes, Find, Kind, Name, State, WorkDays }
+import ./state { FieldNotes, Find, Kind, Name, State, WorkDays, Zone }
 import ./survey { Survey }
 
 // This keeps the forecast quick.
@@ -61,34 +62,44 @@ export mutation add(user: User, edit db: State, edit tx: Tx, details: FindDetail
   access.permit(user, :record_finds)
   if db.finds.size() >= max_finds { fail calls.invalid("A site can have up to 1,000 finds.") }
   FindDetails { name, kind, zone_id, days, notes } = details
-  check_zone_exists(db, zone_id)
+  zone = chosen_zone(db, zone_id)
 
   id = tx.new_id()
   db.finds.insert(id, Find { name, kind, zone_id, days, recorded_by: user.id, recorded_at: tx.now })
   db.field_notes.put(id, Private(state.notes_owner, notes))
+  activity.log(edit db, edit tx, :find_recorded(name, zone.name, days))
   id
 }
 
 export mutation update(
   user: User,
   edit db: State,
+  edit tx: Tx,
   id: Text,
   change: Edit<FindDetails>,
 ) -> FindDetails {
   saved = access.find(db, user, id, :record_finds)
   details = change.over(record(user, db, id).details)
   FindDetails { name, kind, zone_id, days, notes } = copy details
-  check_zone_exists(db, zone_id)
+  zone = chosen_zone(db, zone_id)
   if zone_id != saved.zone_id and saved.stage is not :waiting {
     fail calls.invalid("A find can't change zones once its work has begun.", field: "zone_id")
   }
 
   db.finds.put(id, Find { ..saved, name, kind, zone_id, days })
   db.field_notes.put(id, Private(state.notes_owner, notes))
+  if name != saved.name {
+    activity.log(edit db, edit tx, :find_renamed(saved.name, name))
+  }
+
+  if days != saved.days or zone_id != saved.zone_id {
+    activity.log(edit db, edit tx, :find_corrected(name, zone.name, days))
+  }
+
   details
 }
 
-export mutation remove(user: User, edit db: State, seen: Seen<FindRecord>) {
+export mutation remove(user: User, edit db: State, edit tx: Tx, seen: Seen<FindRecord>) {
   id = seen.value.id
   saved = access.find(db, user, id, :record_finds)
   if saved.stage is not :waiting {
@@ -98,10 +109,10 @@ export mutation remove(user: User, edit db: State, seen: Seen<FindRecord>) {
   seen.check_unchanged(record(user, db, id))
   db.finds.remove(id)
   db.field_notes.remove(id)
+  activity.log(edit db, edit tx, :find_removed(saved.name))
 }
 
-fn check_zone_exists(db: State, zone_id: Str) {
-  if not db.zones.has(zone_id) {
-    fail calls.invalid("That zone has been removed. Choose another.", field: "zone_id")
-  }
+fn chosen_zone(db: State, zone_id: Str) -> Zone {
+  db.zones.get(zone_id)
+    else fail calls.invalid("That zone has been removed. Choose another.", field: "zone_id")
 }

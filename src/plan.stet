@@ -1,9 +1,10 @@
 // The crew's order of work, and what comes of it.
 import calls { Seen }
 import time { Date }
-import server/backend { Now, User }
+import server/backend { Now, Tx, User }
 import ../share/limits { days_to_shade }
 import ./access
+import ./activity
 import ./outlook { Difference, Outlook, Tally, outlooks }
 import ./planning/suggestion { suggest }
 import ./site_settings { Site, site_of }
@@ -57,22 +58,27 @@ fn Suggestion.new(present: [Outlook], suggested: [Outlook]) -> Suggestion {
 
 // Puts a find just before another, or else last. It goes by ids and not by places, so it does what
 // the leader meant even if their screen is behind.
-export mutation move(user: User, edit db: State, now: Now, id: Text, before: Text?) {
-  access.permit(user, :lead_crew)
-  var order = Survey(db, user, now).queue().map(task => task.id)
+export mutation move(user: User, edit db: State, edit tx: Tx, id: Text, before: Text?) {
+  find = access.find(db, user, id, :lead_crew)
+  var order = Survey(db, user, tx.now).queue().map(task => task.id)
   from = order.find(id) else fail calls.invalid("That find is no longer waiting.")
   _ = order.remove(from)
-  to = if before is some(other) { order.find(other) } else { order.size }
-  order.insert(to else fail calls.invalid("The order has just changed. Try again."), id)
+  to = (if before is some(other) { order.find(other) } else { order.size })
+    else fail calls.invalid("The order has just changed. Try again.")
+
+  order.insert(to, id)
   db.order = order
+  activity.log(edit db, edit tx, :find_reordered(find.name, to + 1))
 }
 
 // The server works the suggestion out again, and the one that the leader saw is only compared.
-export mutation adopt(user: User, edit db: State, now: Now, seen: Seen<Suggestion>) {
+export mutation adopt(user: User, edit db: State, edit tx: Tx, seen: Seen<Suggestion>) {
   access.permit(user, :lead_crew)
-  latest = current(user, db, now).suggestion
+  latest = current(user, db, tx.now).suggestion
     else fail calls.invalid("The present order now saves as many as any other.")
 
   seen.check_unchanged(latest, message: "The suggestion has changed since you saw it. Look again.")
+  gain = latest.difference.gained.size - latest.difference.given_up.size
   db.order = latest.order
+  activity.log(edit db, edit tx, :suggestion_adopted(gain))
 }

@@ -159,7 +159,7 @@ test "a new find goes last, and a move beside one that has gone is refused" with
     expect dig.leader.send(Server.plan.move(dig.fish, dig.jaw)) fails e
       and e.message == "The order has just changed. Try again."
     expect dig.leader.send(Server.plan.move(dig.jaw, none)) fails e
-      and e.message == "That find is no longer waiting."
+      and e.message == "That find has been removed."
     expect order_of(dig.leader) == ["Fern", "Fish", "Skull", "Shell"]
   })
 }

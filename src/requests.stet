@@ -4,6 +4,7 @@ import time { Date }
 import server/backend { Now, Tx, User }
 import ./access { Action }
 import ./account
+import ./activity
 import ./delays { Delay }
 import ./state { Answer, ExtraDays, Note, Outcome, Request, State, Zone }
 import ./survey { Survey }
@@ -111,6 +112,7 @@ export mutation ask(user: User, edit db: State, edit tx: Tx, seen: Seen<Delay>, 
   }
 
   db.open_requests.insert(zone_id, request)
+  activity.log(edit db, edit tx, :days_asked(zone.name, delay.days))
 }
 
 // The manager may give fewer days than were asked for.
@@ -135,6 +137,7 @@ export mutation grant(
 
   db.zones.put(request.zone_id, Zone { ..zone, arrival: until })
   settle(edit db, edit tx, request.zone_id, :granted(until), note)
+  activity.log(edit db, edit tx, :date_moved(zone.name, zone.arrival, until))
 }
 
 export mutation decline(
@@ -146,11 +149,13 @@ export mutation decline(
 ) {
   request = request_as_seen(db, user, tx.now, seen, :manage_site)
   settle(edit db, edit tx, request.zone_id, :declined, note)
+  activity.log(edit db, edit tx, :request_declined(request.zone))
 }
 
 export mutation withdraw(user: User, edit db: State, edit tx: Tx, seen: Seen<OpenRequest>) {
   request = request_as_seen(db, user, tx.now, seen, :lead_crew)
   settle(edit db, edit tx, request.zone_id, :withdrawn, "")
+  activity.log(edit db, edit tx, :request_withdrawn(request.zone))
 }
 
 fn request_as_seen(

@@ -22,6 +22,7 @@ pub State is saved_state.Stored {
       field_notes,
       open_requests,
       answers,
+      activity,
       order,
     } = after
 
@@ -113,6 +114,15 @@ pub State is saved_state.Stored {
 
     kept_answers = tx.keeps_rule("a request is settled once, by the right person", is_settled_once)
     proved require kept_answers
+
+    // ## The activity log
+
+    only_grows = activity.all_changes(before.activity, (_, was, now) => {
+      was is none and now?.user_id == tx.user_id
+    })
+
+    kept_log = tx.keeps_rule("the log is only added to, in one's own name", only_grows)
+    proved require kept_log
   }
 
   // These are also tested on the saved rows when a new release starts.

@@ -3,8 +3,9 @@
 import calls { Edit }
 import time { Date }
 import tzdata
-import server/backend { Now, User }
+import server/backend { Now, Tx, User }
 import ./access
+import ./activity
 import ./state { Name, State, Weekdays }
 
 // A day off can be added a while after it, as when rain held up a find that had been started.
@@ -35,7 +36,7 @@ export query time_zones(user: User) -> List<Text> {
   tzdata.names()
 }
 
-export mutation update_site(user: User, edit db: State, change: Edit<Site>) -> Site {
+export mutation update_site(user: User, edit db: State, edit tx: Tx, change: Edit<Site>) -> Site {
   access.permit(user, :manage_site)
   site = change.over(site_of(db))
   if site.time_zone is some(name) and tzdata.load(name) is none {
@@ -44,13 +45,20 @@ export mutation update_site(user: User, edit db: State, change: Edit<Site>) -> S
 
   db.site_name = site.name
   db.time_zone = site.time_zone
+  activity.log(edit db, edit tx, :site_changed)
   site
 }
 
-export mutation update_workweek(user: User, edit db: State, change: Edit<Workweek>) -> Workweek {
+export mutation update_workweek(
+  user: User,
+  edit db: State,
+  edit tx: Tx,
+  change: Edit<Workweek>,
+) -> Workweek {
   access.permit(user, :lead_crew)
   workweek = change.over(Workweek { days: copy db.workdays })
   db.workdays = workweek.days
+  activity.log(edit db, edit tx, :calendar_changed)
   workweek
 }
 
@@ -58,14 +66,14 @@ export mutation update_workweek(user: User, edit db: State, change: Edit<Workwee
 export mutation add_days_off(
   user: User,
   edit db: State,
-  now: Now,
+  edit tx: Tx,
   first: Date,
   last: Date?,
   reason: Name,
 ) {
   access.permit(user, :lead_crew)
   end = last else first
-  if not (-max_days_ago <= time.days_between(db.today(now), first) <= max_days_ahead) {
+  if not (-max_days_ago <= time.days_between(db.today(tx.now), first) <= max_days_ahead) {
     fail calls.invalid("Choose a day in the last month or the next five years.", field: "first")
   }
 
@@ -78,9 +86,11 @@ export mutation add_days_off(
   }
 
   for day in first.through(end) { db.days_off.put(day, reason) }
+  activity.log(edit db, edit tx, :calendar_changed)
 }
 
-export mutation remove_day_off(user: User, edit db: State, day: Date) {
+export mutation remove_day_off(user: User, edit db: State, edit tx: Tx, day: Date) {
   access.permit(user, :lead_crew)
   db.days_off.remove(day)
+  activity.log(edit db, edit tx, :calendar_changed)
 }

@@ -83,6 +83,29 @@ pub data Answer {
   settled_at: Moment,
 }
 
+// Everyone on the site sees these. They keep names as they were at the time.
+pub type Event =
+  | zone_added(zone: Text, arrival: Date)
+  | zone_renamed(was: Text, now: Text)
+  | date_moved(zone: Text, from: Date, to: Date)
+  | zone_removed(zone: Text)
+  | find_recorded(find: Text, zone: Text, days: Int)
+  | find_renamed(was: Text, now: Text)
+  | find_corrected(find: Text, zone: Text, days: Int)
+  | find_removed(find: Text)
+  | find_reordered(find: Text, place: Int)
+  | suggestion_adopted(gain: Int)
+  | work_started(find: Text, day: Date)
+  | find_lifted(find: Text, day: Date)
+  | find_put_back(find: Text, days: Int)
+  | days_asked(zone: Text, days: Int)
+  | request_declined(zone: Text)
+  | request_withdrawn(zone: Text)
+  | site_changed
+  | calendar_changed
+
+pub data Entry { at: Moment, user_id: Text, event: Event }
+
 // Field notes say just where a fossil lies, which a looter could use. The crew owns them all.
 pub const notes_owner = "crew"
 
@@ -99,6 +122,7 @@ pub type State {
   pub field_notes: store.Table<Text, Private<FieldNotes>> = store.Table(),  // by the find's id
   pub open_requests: store.Table<Text, Request> = store.Table(),            // by the zone's id
   pub answers: store.Table<Text, Answer> = store.Table(),
+  pub activity: store.Table<Text, Entry> = store.Table(),
 
   // The ids of the finds, as the leader last ordered them. `Survey.queue` skips any that are no
   // longer waiting and puts newer ones last, so nobody else has to change this.

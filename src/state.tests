@@ -12,6 +12,7 @@ fn sample_state() -> State {
   put_find(edit sample, "fern", "pit", :waiting)
   put_find(edit sample, "skull", "pit", :started(march(4)))
   sample.open_requests.insert("yard", request_for("yard", 20))
+  sample.activity.insert("1", entry_by("ann"))
   sample
 }
 
@@ -156,4 +157,14 @@ test "only the manager sets up the site" {
 test "only the leader keeps the crew's calendar" {
   expect who_may(db => { db.workdays = [6, 7] }) == [:leader]
   expect who_may(db => db.days_off.put(march(8), "Rain")) == [:leader]
+}
+
+fn entry_by(user_id: Str) -> Entry { Entry { at: Moment.epoch(), user_id, event: :site_changed } }
+
+test "the log is only added to, in one's own name" {
+  expect is_allowed(:manager, db => db.activity.put("2", entry_by("ann")))
+  expect who_may(db => db.activity.put("2", entry_by("bo"))).is_empty()
+  expect who_may(db => db.activity.remove("1")).is_empty()
+  reworded = Entry { ..entry_by("ann"), event: :calendar_changed }
+  expect who_may(db => db.activity.put("1", reworded)).is_empty()
 }

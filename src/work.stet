@@ -2,8 +2,9 @@
 // since a crew in a trench doesn't always have a signal.
 import calls { Seen }
 import time { Date }
-import server/backend { Now, User }
+import server/backend { Tx, User }
 import ./access { Action }
+import ./activity
 import ./state { Dates, Find, Stage, State, WorkDays }
 import ./survey { Survey }
 
@@ -13,30 +14,39 @@ const max_days_ago = 365
 // How far a find had got when someone pressed its button.
 pub data Progress { id: Text, stage: Stage }
 
-export mutation start(user: User, edit db: State, now: Now, seen: Seen<Progress>, day: Date) {
+export mutation start(user: User, edit db: State, edit tx: Tx, seen: Seen<Progress>, day: Date) {
   find = find_as_seen(db, user, seen, :lead_crew)
   if find.stage is not :waiting { fail calls.invalid("Work on {find.name} has already begun.") }
   if db.finds.count_by(it => it.is_started, true) > 0 {
     fail calls.invalid("The crew is on another find. Mark that one as lifted, or stop it, first.")
   }
 
-  check_first_day(Survey(db, user, now), find, day)
+  check_first_day(Survey(db, user, tx.now), find, day)
   db.finds.put(seen.value.id, Find { ..find, stage: :started(day) })
+  activity.log(edit db, edit tx, :work_started(find.name, day))
 }
 
-export mutation finish(user: User, edit db: State, now: Now, seen: Seen<Progress>, day: Date) {
+export mutation finish(user: User, edit db: State, edit tx: Tx, seen: Seen<Progress>, day: Date) {
   find = find_as_seen(db, user, seen, :record_finds)
   :started(since) = find.stage else fail calls.invalid("The crew isn't working on {find.name}.")
-  if day > db.today(now) { fail wrong_day("That day hasn't come yet.") }
+  if day > db.today(tx.now) { fail wrong_day("That day hasn't come yet.") }
   if day < since { fail wrong_day("That's before the work began.") }
   db.finds.put(seen.value.id, Find { ..find, stage: :lifted(Dates { first: since, last: day }) })
+  activity.log(edit db, edit tx, :find_lifted(find.name, day))
 }
 
 // Stops work on a find, or reopens one that was marked as lifted. `days` is what it still needs.
-export mutation put_back(user: User, edit db: State, seen: Seen<Progress>, days: WorkDays) {
+export mutation put_back(
+  user: User,
+  edit db: State,
+  edit tx: Tx,
+  seen: Seen<Progress>,
+  days: WorkDays,
+) {
   find = find_as_seen(db, user, seen, :lead_crew)
   if find.stage is :waiting { fail calls.invalid("{find.name} is already waiting.") }
   db.finds.put(seen.value.id, Find { ..find, days, stage: :waiting })
+  activity.log(edit db, edit tx, :find_put_back(find.name, days))
 }
 
 fn find_as_seen(db: State, user: User, seen: Seen<Progress>, action: Action) -> Find {

@@ -64,6 +64,8 @@ test "no suggestion interrupts a started find, even one that's too late, but the
     expect tab.is_visible("The crew is on Skull") and shown_order(tab) == ["Fish", "Fern", "Jaw"]
     expect shown_dates(tab)[..2] == ["Mar 1 – Mar 5", "Mar 8 – Mar 9"]
     expect shown_verdicts(tab)[..2] == ["1 day too late", "No days to spare"]
+    expect dig.leader.send(Server.plan.move(dig.skull, none)) fails e
+      and e.message == "That find is no longer waiting."
     expect dig.leader.send(Server.plan.move(dig.fern, dig.skull)) fails e and e.kind is :invalid
 
     tab.click("Stop work")

@@ -4,6 +4,7 @@ import time { Date }
 import unicode
 import server/backend { Now, Tx, User }
 import ./access
+import ./activity
 import ./outlook { Tally, outlooks }
 import ./requests
 import ./state { Name, State, Zone }
@@ -45,6 +46,7 @@ export mutation add(user: User, edit db: State, edit tx: Tx, details: ZoneDetail
   check_name_is_free(db, id, details.name)
   check_arrival(details.arrival, db.today(tx.now))
   db.zones.insert(id, Zone { name: details.name, arrival: details.arrival })
+  activity.log(edit db, edit tx, :zone_added(details.name, details.arrival))
   id
 }
 
@@ -58,9 +60,14 @@ export mutation update(
   saved = access.zone(db, user, id, :manage_site)
   details = change.over(shown(db, id, saved).details)
   check_name_is_free(db, id, details.name)
+  if details.name != saved.name {
+    activity.log(edit db, edit tx, :zone_renamed(saved.name, details.name))
+  }
+
   if details.arrival != saved.arrival {
     check_arrival(details.arrival, db.today(tx.now))
     requests.settle(edit db, edit tx, id, :overtaken, "")
+    activity.log(edit db, edit tx, :date_moved(details.name, saved.arrival, details.arrival))
   }
 
   db.zones.put(id, Zone { name: details.name, arrival: details.arrival })
@@ -77,6 +84,7 @@ export mutation remove(user: User, edit db: State, edit tx: Tx, seen: Seen<Shown
 
   requests.settle(edit db, edit tx, id, :overtaken, "")
   db.zones.remove(id)
+  activity.log(edit db, edit tx, :zone_removed(saved.name))
 }
 
 fn check_name_is_free(db: State, id: Str, name: Str) {

@@ -3,6 +3,7 @@ import calls { CallError }
 import site
 import ./layout { Doorway }
 import ./account_screen
+import ./activity_screen
 import ./find_screen
 import ./finds_screen
 import ./people_screen

@@ -58,6 +58,7 @@ pub view Shell(children: view()) in Layout {
             " " <span class="badge waiting-count">{@me.open_requests}</span>
           }
         </Tab>
+        <Tab section="activity" href="/activity"><Icon name={icons.scroll_text}/>"Activity"</Tab>
       </nav>
       <AccountMenu me={@me}/>
     </header>

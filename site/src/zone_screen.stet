@@ -94,11 +94,14 @@ view DelayCard(delay: Delay, today: Date, may_ask: Bool) {
       <p>{words.moved_date(delay.from, delay.until, today)}</p>
       <DifferenceList difference={delay.difference}/>
     </div>
-    if may_ask { <AskForm key={delay.days} delay={delay} reason={edit @reason}/> }
+    if may_ask {
+      <AskForm key={delay.days} delay={delay} reason={edit @reason}/>
+    }
   </div>
 }
 
-// This starts over for each length that the leader tries, so that only other people's changes stop it.
+// This starts over for each length that the leader tries, so that only other people's changes stop
+// it.
 view AskForm(delay: Delay, edit reason: Text) {
   live decision = calls.deciding_on(delay)
 
@@ -109,7 +112,10 @@ view AskForm(delay: Delay, edit reason: Text) {
     }
   >
     <div>
-      <label>"Why it matters, if you like" <textarea name="reason" rows="2" value={edit @reason}></textarea></label>
+      <label>
+        "Why it matters, if you like"
+        <textarea name="reason" rows="2" value={edit @reason}></textarea>
+      </label>
     </div>
     <button class="primary">"Ask for {words.more_days(delay.days)}"</button>
   </form>

@@ -1,0 +1,48 @@
+import test_tabs { css }
+import server/scenarios
+import ./finds { change_find, remove_find }
+import ./main { play }
+import ./plan { small_dig, suggestion_for }
+import ./requests { ask_for, first_open }
+import ./work { finish_find, start_find }
+import ./zones { move_date }
+
+with scenarios, test_tabs
+
+test "the log says who did what, newest first, and leaves out field notes" {
+  play(() => {
+    dig = small_dig()
+    dig.leader.send(Server.plan.adopt(suggestion_for(dig.leader)))
+    dig.leader.send(Server.plan.move(dig.skull, dig.jaw))
+    change_find(dig.leader, dig.jaw, find => { find.days = 1 })
+    change_find(dig.leader, dig.jaw, find => { find.notes = "Under the oak" })
+    remove_find(dig.leader, dig.fish)
+    start_find(dig.leader, dig.fern, 1)
+    finish_find(dig.leader, dig.fern, 1)
+    ask_for(dig.leader, dig.pit, 4)
+    dig.manager.send(Server.requests.grant(first_open(dig.manager), 3, ""))
+
+    expect dig.manager.open_tab("/activity").texts(css(".sentence"))[..9] == [
+      "manager moved the date for Pit from Mar 5 to Mar 8.",
+      "leader asked for 4 more days for Pit.",
+      "leader marked Fern as lifted on Mar 1.",
+      "leader started the crew on Fern, from Mar 1.",
+      "leader removed the find Fish.",
+      "leader corrected Jaw, to 1 day in Pit.",
+      "leader moved Skull to place 2 in the order.",
+      "leader adopted the suggested order, to save 2 more finds.",
+      "leader recorded Fish in Ramp, at 3 days.",
+    ]
+  })
+}
+
+test "the older page starts where the first one ends" {
+  play(() => {
+    dig = small_dig()
+    for move in 0..45 { move_date(dig.manager, dig.pit, 6 + move % 2) }
+    tab = dig.leader.open_tab("/activity")
+    expect tab.count(css(".sentence")) == 50
+    tab.click("Older")
+    expect tab.texts(css(".sentence")) == ["manager added Pit, which the machines reach on Mar 5."]
+  })
+}
