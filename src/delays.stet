@@ -9,13 +9,29 @@ import ./what_if
 import ./zones { ShownZone }
 import ../share/limits { max_extra_days }
 
-// Moving a zone's date from `from` to `until`, and what that would rescue.
-pub data Delay { zone_id: Text, from: Date, days: ExtraDays, until: Date, difference: Difference }
+// Moving a zone's date from `from` to `until`, and what that would rescue in the best order. If
+// it would do something else in the present order, `as_ordered` says what.
+pub data Delay {
+  zone_id: Text,
+  from: Date,
+  days: ExtraDays,
+  until: Date,
+  difference: Difference,
+  as_ordered: Difference?,
+}
 
 pub fn Delay.new(site: Survey, zone_id: Str, zone: Zone, days: ExtraDays) -> Delay {
   until = what_if.later(zone.arrival, days)
   difference = what_if.difference(site, zone_id, until)
-  Delay { zone_id, from: zone.arrival, days, until, difference }
+  as_ordered = what_if.difference_as_ordered(site, zone_id, until)
+  Delay {
+    zone_id,
+    from: zone.arrival,
+    days,
+    until,
+    difference,
+    as_ordered: if as_ordered == difference { none } else { as_ordered },
+  }
 }
 
 // `gains` has how many more finds each delay would save, from 1 day on. It's empty and `delay` is

@@ -27,6 +27,7 @@ test "a zone's screen shows what each delay would save, beyond what reordering w
     tab.click("10 more days: no more finds")
     expect tab.is_visible("10 more days would save no more finds")
     expect tab.count(css(".gained")) == 0
+    expect tab.has_text(css(".as-ordered"), "present order, the delay would rescue Fern and Jaw.")
 
     tab.visit("/zones/{dig.ramp}")
     expect tab.is_visible("No delay of up to 21 days would save more finds.")

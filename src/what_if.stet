@@ -18,6 +18,12 @@ pub fn difference(site: Survey, zone_id: Str, arrival: Date) -> Difference {
   }
 }
 
+// The same if the crew keeps to its present order, which the leader may have reasons for.
+pub fn difference_as_ordered(site: Survey, zone_id: Str, arrival: Date) -> Difference {
+  changed = with_arrival(site, zone_id, arrival)
+  Difference(outlooks(site, site.queue()), outlooks(changed, changed.queue()))
+}
+
 // How many more finds each delay would save, from 1 day up to `max_days`.
 pub fn gains(site: Survey, zone_id: Str, max_days: Size) -> List<Int> {
   baseline = most_saved(site)

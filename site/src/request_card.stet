@@ -7,7 +7,7 @@ import widgets/relative_time { RelativeTime }
 import widgets/toasts
 import ../../src/account { Me }
 import ../../src/requests { OpenRequest }
-import ./find_parts { DifferenceList }
+import ./delay_effect { DelayEffect }
 import ./layout { FormButtons, FormDialog }
 import ./words
 
@@ -30,7 +30,7 @@ pub view RequestCard(request: OpenRequest, today: Date, me: Me) {
       <h2>{words.delay_saves(@delay.days, words.gain(@delay.difference))}</h2>
       <p>{words.moved_date(@delay.from, @delay.until, today)}</p>
     </hgroup>
-    <DifferenceList difference={@delay.difference}/>
+    <DelayEffect delay={@delay}/>
     if not request.reason.is_blank() { <blockquote>{request.reason}</blockquote> }
     if @delay.from < today {
       <p class="alert warning">

@@ -8,7 +8,8 @@ import ../../src/delays { Delay }
 import ../../src/outlook { Outlook }
 import ../../src/requests
 import ../../src/state { ExtraDays }
-import ./find_parts { DifferenceList, FindTitle, VerdictBadge }
+import ./delay_effect { DelayEffect }
+import ./find_parts { FindTitle, VerdictBadge }
 import ./layout { Shell }
 import ./words
 import ./zone_forms { ZoneButtons }
@@ -92,7 +93,7 @@ view DelayCard(delay: Delay, today: Date, may_ask: Bool) {
     <div class="stack">
       <h3>{words.delay_saves(delay.days, words.gain(delay.difference))}</h3>
       <p>{words.moved_date(delay.from, delay.until, today)}</p>
-      <DifferenceList difference={delay.difference}/>
+      <DelayEffect delay={delay}/>
     </div>
     if may_ask {
       <AskForm key={delay.days} delay={delay} reason={edit @reason}/>
