@@ -16,13 +16,21 @@ h1 { font-size: 2rem }
 .account { height: auto; text-align: start; line-height: 1.2 }
 .account small { display: block; color: var(--muted-foreground); font-weight: 400 }
 
+main > .alert { max-width: none }
+.refusal { width: min(28rem, 100% - 2rem); margin: 15vh auto }
+
+/* The bar has no room for every word on a tablet. */
+@media (width < 70rem) { .account .who { display: none } }
+@media (40rem <= width < 60rem) { .brand span { display: none } }
+
 .form-dialog { width: 30rem }
 .form-dialog > h2 { margin-block-end: 1rem }
 .short-form { max-width: 28rem }
 
 .advice { display: flex; flex-direction: column }
-.advice h2 { display: flex; align-items: center; gap: 0.5rem; font-size: 1.2rem }
-.advice h2 svg { flex: none; color: var(--primary-text) }
+.advice > p, .doorway > header p { margin-block: 0 }
+.advice h2 { display: flex; align-items: start; gap: 0.5rem; font-size: 1.1rem; overflow-wrap: anywhere }
+.advice h2 svg { flex: none; margin-top: 0.1rem; color: var(--primary-text) }
 .advice > footer { justify-content: start; margin-top: auto }
 
 /* The way in has the strata of a trench's wall beside it. */

@@ -65,7 +65,7 @@ test "each zone's card counts its own finds" {
   play(() => {
     tab = small_dig().manager.open_tab("/zones")
     expect tab.texts(css(".zone .counts")) == ["1 on course 2 too late", "1 too late"]
-    expect tab.texts(css(".zone .tip")) == ["11 more days would save 1 more find"]
+    expect tab.texts(css(".zone .tip")) == ["11 more days would save 1 more find", "Try a delay"]
   })
 }
 

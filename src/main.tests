@@ -67,12 +67,14 @@ pub fn busy_site() -> Team {
   Team { manager, leader, paleontologist }
 }
 
-test "every screen of a busy site fits a phone" with scenarios, test_tabs {
+test "every screen of a busy site fits a phone and a tablet" with scenarios, test_tabs {
   set_time_limit(120s)
   play(() => {
     tab = busy_site().leader.open_tab("/")
-    tab.resize(390, 800)
-    for screen in ["Finds", "Zones", "Plan"] {
+    tab.resize(each(390, 820), 800)
+    for screen in [
+      "Finds", "Ichthyosaur skull", "Zones", "Car park", "Requests", "Activity", "Plan",
+    ] {
       tab.click(screen)
       expect not tab.overflows_horizontally(css("html"))
     }

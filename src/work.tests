@@ -33,9 +33,11 @@ test "the leader starts the next find, and a paleontologist marks it as lifted"
   play(() => {
     dig = small_dig()
     tab = dig.leader.open_tab("/")
+    expect tab.is_visible("Next for the crew: Skull") and tab.is_visible("Then Fern, in Pit.")
     tab.click("Start work")
     tab.click("Start")
     expect tab.is_visible("The crew is on Skull") and shown_order(tab) == ["Fern", "Jaw", "Fish"]
+    expect tab.texts(css(".then")) == ["Then Fern, in Pit."]
     tab.close()
 
     pass_days(2)

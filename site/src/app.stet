@@ -1,7 +1,7 @@
 // The page. Each screen is a view with an address, in one of the files that's imported here.
 import calls { CallError }
 import site
-import ./layout { Doorway }
+import ./layout { Doorway, Layout }
 import ./account_screen
 import ./activity_screen
 import ./find_screen
@@ -19,16 +19,18 @@ const config = site.Config {}
 
 // This takes a screen's place if there's no such address, or if a query that the screen awaits is
 // refused.
-view ErrorPage(error: CallError) at else in Doorway {
+view ErrorPage(error: CallError) at else in Layout {
   // If a session has just ended, the layout is already offering a sign-in.
   if error.kind is :signed_out and not Server.session_ended {
-    <SignInForm/>
+    <Doorway><SignInForm/></Doorway>
   } else {
-    <div class="card stack sign-in">
+    <div class="card stack refusal">
       <h2>{error.message}</h2>
       <div class="row">
         <a class="button primary" href="/">"Go to the plan"</a>
-        <button on.click={Server.sign_out("/")}>"Sign out"</button>
+        if error.kind is :forbidden {
+          <button on.click={Server.sign_out("/")}>"Sign out"</button>
+        }
       </div>
     </div>
   }

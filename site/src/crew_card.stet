@@ -17,6 +17,9 @@ pub view CrewCard(plan: Plan, me: Me) {
       if is_free { "Next for the crew: {find.name}" } else { "The crew is on {find.name}" }
     </h2>
     <p class="row">"{find.zone}, {work}" <VerdictBadge find={find}/></p>
+    if plan.queue.get(if is_free { 1 } else { 0 }) is some(next) {
+      <p class="muted then">"Then {next.name}, in {next.zone}."</p>
+    }
     if plan.is_overrunning {
       <p class="warning">
         "It has overrun its estimate, so the plan allows it one more day at a time. "

@@ -10,7 +10,7 @@ import ./sign_in { SignInAgain }
 import ./words
 
 // Goes around every screen.
-view Layout(children: view()) {
+pub view Layout(children: view()) {
   // Shows what everyone else has done meanwhile, and moves the forecast on at midnight.
   task live { await Server.follow_changes() }
 
@@ -26,8 +26,8 @@ view Layout(children: view()) {
   if Server.session_ended { <title>"Sign in again"</title> }
 }
 
-// Goes around the screens that come before the plan, such as the sign-in form.
-pub view Doorway(children: view()) in Layout {
+// Goes around the forms that come before the plan, such as the sign-in form.
+pub view Doorway(children: view()) {
   <div class="doorway">
     <header>
       <Icon name={icons.bone}/>
@@ -46,7 +46,9 @@ pub view Shell(children: view()) in Layout {
 
   <div class="shell">
     <header>
-      <a class="brand" href="/"><Icon name={icons.bone}/>"Ahead of the Excavators"</a>
+      <a class="brand" href="/" aria-label="Ahead of the Excavators">
+        <Icon name={icons.bone}/><span>"Ahead of the Excavators"</span>
+      </a>
       <nav>
         <Tab section="" href="/"><Icon name={icons.chart_gantt}/>"Plan"</Tab>
         <Tab section="finds" href="/finds"><Icon name={icons.bone}/>"Finds"</Tab>
@@ -76,7 +78,7 @@ view AccountMenu(me: Me) {
   <menus.Menu class="ghost account" aria-label="Your account">
     view label() {
       <Avatar name={me.name}/>
-      <span class="wide-only">{me.name}<small>{words.role(me.role)}</small></span>
+      <span class="who">{me.name}<small>{words.role(me.role)}</small></span>
     }
     if me.allowed.has(:manage_people) { <menus.MenuLink href="/people">"People"</menus.MenuLink> }
     <menus.MenuLink href="/settings">"Site and calendar"</menus.MenuLink>

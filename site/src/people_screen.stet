@@ -31,7 +31,7 @@ view PersonRow(person: Person) {
     <div>{person.name}<small>{person.email}</small></div>
     if person.is_invited { <span class="badge">"Invited"</span> }
     if person.is_disabled { <span class="badge danger">"Disabled"</span> }
-    if person.may_change { <PersonMenu person={person}/> } else { {words.role(person.role)} }
+    if person.may_change { <PersonMenu person={person}/> } else { <button disabled>"You"</button> }
   </li>
 }
 

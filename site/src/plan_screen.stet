@@ -50,7 +50,11 @@ view PlanScreen() at "/" in Shell {
       <p>
         "The construction manager enters the date when machines will reach each part of the site."
       </p>
-      <a class="button primary" href="/zones">"Go to the zones"</a>
+      if @me.allowed.has(:manage_people) {
+        <a class="button primary" href="/people">"Invite the manager and the crew"</a>
+      } else {
+        <a class="button primary" href="/zones">"Go to the zones"</a>
+      }
     </div>
     return
   }

@@ -65,7 +65,7 @@ view SiteForm(site: Site) {
     }
   >
     <Field label="Site's name" value={edit @draft.name} autocomplete="off"/>
-    <div>
+    <div class="picker">
       <label for="time-zone">"Time zone"</label>
       <combobox.SelectField
         id="time-zone"

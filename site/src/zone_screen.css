@@ -14,4 +14,9 @@ h1 { overflow-wrap: anywhere }
 [aria-pressed=true] .day { font-weight: 700 }
 .caption { display: block; margin-top: 0.25rem; text-align: center }
 
+/* On a phone the days go in rows of a week. */
+@media (width < 48rem) {
+  .gains { --height: 1.5rem; grid-auto-flow: row; grid-template-columns: repeat(7, 1fr) }
+}
+
 .delay h3 { font-size: 1.2rem }

@@ -1,5 +1,6 @@
 .zones { display: grid; grid-template-columns: repeat(auto-fill, minmax(min(20rem, 100%), 1fr)); gap: 1rem }
-.zone { display: flex; flex-direction: column; border-top: 4px solid var(--machine) }
+.zone { display: flex; flex-direction: column; gap: 0.8rem; border-top: 4px solid var(--machine) }
+.zone > * { margin-block: 0 }
 .zone.reached { border-top-color: var(--border); background: var(--muted) }
 .zone > header { flex-wrap: nowrap; align-items: start }
 .zone > header > :global(.row) { --gap: 0.25rem; flex-wrap: nowrap }

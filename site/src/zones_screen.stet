@@ -71,6 +71,8 @@ view ZoneCard(listed: ListedZone, tip: Tip?, today: Date, me: Me) {
         <Icon name={icons.hourglass}/>
         {words.delay_saves(delay.days, delay.gain)}
       </a>
+    } else if listed.tally.too_late > 0 and today <= @details.arrival {
+      <a class="tip" href="/zones/{listed.zone.id}"><Icon name={icons.hourglass}/>"Try a delay"</a>
     }
   </article>
 }
