@@ -2,6 +2,7 @@
 import time { Date }
 import server/backend { Now, User }
 import ./access
+import ./gains { Gains }
 import ./outlook { Difference, Outlook, outlooks }
 import ./state { ExtraDays, State, Zone }
 import ./survey { Survey }
@@ -49,7 +50,12 @@ export query explore(user: User, db: State, now: Now, zone_id: Text, days: Extra
   zone = access.zone(db, user, zone_id, :see_plan)
   site = Survey(db, user, now)
   is_ahead = site.today <= zone.arrival
-  gains: List<Int> = if is_ahead { what_if.gains(site, zone_id, max_extra_days) } else { [] }
+  gains: List<Int> = if is_ahead {
+    Gains(site).of_each_delay(zone_id, zone.arrival, max_extra_days)
+  } else {
+    []
+  }
+
   chosen = days else ((gains.find_where(gain => gain > 0) else 0) + 1)
   ZonePage {
     today: site.today,
@@ -66,13 +72,12 @@ pub data Tip { key zone_id: Text, zone: Text, days: Int, gain: Int }
 // Gives the shortest delays first. Each is for its zone alone, so their gains don't add up.
 export query tips(user: User, db: State, now: Now) -> List<Tip> {
   site = Survey(db, user, now)
+  all_gains = Gains(site)
   var found = List<Tip>()
   for zone_id, zone in site.zones {
     if zone.arrival < site.today { continue }
-    gains = what_if.gains(site, zone_id, max_extra_days)
-    if gains.find_where(gain => gain > 0) is some(at) {
-      found.push(Tip { zone_id, zone: zone.name, days: at + 1, gain: gains[at] })
-    }
+    (days, gain) = all_gains.of_shortest_delay(zone_id, zone.arrival, max_extra_days) else continue
+    found.push(Tip { zone_id, zone: zone.name, days, gain })
   }
 
   found.sorted_by(tip => (tip.days, -tip.gain))

@@ -6,6 +6,7 @@ import ./access { Action }
 import ./account
 import ./activity
 import ./delays { Delay }
+import ./gains { Gains }
 import ./state { Answer, ExtraDays, Note, Outcome, Request, State, Zone }
 import ./survey { Survey }
 import ./what_if
@@ -62,7 +63,7 @@ fn shown_open(db: State, site: Survey, request: Request) -> OpenRequest {
     asked_at: request.asked_at,
     reason: request.reason,
     delay: Delay(site, request.zone_id, zone, days),
-    gains: what_if.gains(site, request.zone_id, days),
+    gains: Gains(site).of_each_delay(request.zone_id, request.from, days),
   }
 }
 

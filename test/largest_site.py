@@ -1,0 +1,131 @@
+#!/usr/bin/env python3
+"""Fills the built server with the largest site that it allows, and opens each screen's queries."""
+import datetime
+import json
+import os
+import re
+import subprocess
+import time
+import urllib.error
+import urllib.request
+import uuid
+
+URL = os.environ["URL"]
+PASSWORD = "a-long-test-password"
+ZONES, FINDS, DAYS_AHEAD = 100, 1000, 5 * 365
+SECONDS_ALLOWED = 5  # Each takes a small part of this, which leaves room for a busy machine.
+
+
+def wait_for(attempt):
+    for _ in range(300):
+        try:
+            if result := attempt():
+                return result
+        except urllib.error.URLError:
+            pass
+        time.sleep(0.1)
+    raise TimeoutError("the server took too long")
+
+
+class Client:
+    def __init__(self):
+        self.opener = urllib.request.build_opener(
+            urllib.request.HTTPCookieProcessor(), urllib.request.ProxyHandler({})
+        )
+
+    def call(self, export, **arguments):
+        headers = {"Content-Type": "application/json", "Idempotency-Key": str(uuid.uuid4()), "Origin": URL}
+        request = urllib.request.Request(f"{URL}/_calls/{export}", json.dumps(arguments).encode(), headers)
+        with self.opener.open(request, timeout=60) as reply:
+            return json.load(reply)
+
+    def timed(self, export, **arguments):
+        began = time.monotonic()
+        result = self.call(export, **arguments)
+        seconds = time.monotonic() - began
+        print(f"{export}: {seconds:.2f} s")
+        assert seconds < SECONDS_ALLOWED, f"{export} is too slow"
+        return result
+
+    def refusal(self, export, **arguments):
+        try:
+            self.call(export, **arguments)
+        except urllib.error.HTTPError as error:
+            return json.load(error)["message"]
+
+
+def signed_in(name):
+    client = Client()
+    client.call("account/sign_in", email=f"{name}@example.com", password=PASSWORD)
+    return client
+
+
+def mailed_codes():
+    with open("server.log") as log:
+        return re.findall(r"/reset#([\w.-]+)", log.read())
+
+
+def invited(admin, role):
+    earlier = len(mailed_codes())
+    admin.call("people/invite", name=role, email=f"{role}@example.com", role=role)
+    code = wait_for(lambda: mailed_codes()[earlier:])[0]
+    Client().call("reset/set_password", code=code, password=PASSWORD)
+    return signed_in(role)
+
+
+def fill(manager, leader):
+    """The dates go as far ahead as they may, and there's about half as much time as work."""
+    today = datetime.date.fromisoformat(leader.call("plan/current")["today"])
+
+    def zone(number):
+        arrival = today + datetime.timedelta(days=DAYS_AHEAD * (number % ZONES + 1) // ZONES)
+        return {"name": f"Zone {number}", "arrival": arrival.isoformat()}
+
+    zone_ids = [manager.call("zones/add", details=zone(number)) for number in range(ZONES)]
+    assert manager.refusal("zones/add", details=zone(ZONES)) == "A site can have up to 100 zones."
+
+    def find(number):
+        zone_id = zone_ids[number * 37 % ZONES]
+        days = 1 + number % 7 // 2
+        return {"name": f"Find {number}", "kind": "bone", "zone_id": zone_id, "days": days, "notes": ""}
+
+    for number in range(FINDS):
+        leader.call("finds/add", details=find(number))
+    assert leader.refusal("finds/add", details=find(FINDS)) == "A site can have up to 1,000 finds."
+    return zone_ids
+
+
+def check(manager, leader, zone_ids):
+    plan = leader.timed("plan/current")
+    assert len(plan["queue"]) == FINDS
+    difference = plan["suggestion"]["difference"]
+    promised = plan["tally"]["in_time"] + len(difference["gained"]) - len(difference["given_up"])
+    leader.timed("plan/adopt", seen=plan["suggestion"])
+    assert leader.timed("plan/current")["tally"]["in_time"] == promised
+
+    assert len(leader.timed("finds/list")["finds"]) == FINDS
+    assert len(leader.timed("zones/list")["zones"]) == ZONES
+    assert leader.timed("delays/tips")
+
+    delay = leader.timed("delays/explore", zone_id=zone_ids[-1], days=21)["delay"]
+    leader.timed("requests/ask", seen=delay, reason="")
+    [request] = manager.timed("requests/list")["open"]
+    manager.timed("requests/grant", seen=request, days=21, note="")
+    assert manager.call("requests/list")["settled"][0]["until"] == delay["until"]
+
+
+def main():
+    settings = {"ADMIN_EMAIL": "admin@example.com", "ADMIN_PASSWORD": PASSWORD, "SMTP": "log"}
+    with open("server.log", "w") as log:
+        server = subprocess.Popen([os.environ["PROGRAM"]], env=os.environ | settings, stdout=log, stderr=log)
+    try:
+        wait_for(lambda: Client().opener.open(f"{URL}/healthz"))
+        admin = signed_in("admin")
+        manager, leader = invited(admin, "manager"), invited(admin, "leader")
+        check(manager, leader, fill(manager, leader))
+    finally:
+        server.terminate()
+        server.wait()
+
+
+main()
