@@ -25,7 +25,7 @@ pub view NewFindDialog(zones: List<ZoneChoice>, on.close) {
   </FormDialog>
 }
 
-pub view FindEditor(record: FindRecord, zones: List<ZoneChoice>, on.close) {
+pub view FindEditor(record: FindRecord, zones: List<ZoneChoice>, is_started: Bool, on.close) {
   var draft = Draft.of(record.details)
 
   <FormDialog title="Edit find" on.close={on.close()}>
@@ -38,6 +38,9 @@ pub view FindEditor(record: FindRecord, zones: List<ZoneChoice>, on.close) {
       }
     >
       <FindFields draft={edit @draft} zones={zones}/>
+      if is_started {
+        <p class="muted">"Count all of its working days, including those already done."</p>
+      }
       <FormButtons submit="Save" on.cancel={on.close()}/>
     </form>
   </FormDialog>

@@ -8,6 +8,7 @@ import widgets/dialog
 import ../../src/account
 import ../../src/finds { FindRecord, ZoneChoice }
 import ../../src/outlook { Outlook }
+import ../../src/state { Stage }
 import ./find_forms { FindEditor }
 import ./find_parts { KindIcon, VerdictBadge }
 import ./layout { Shell }
@@ -28,7 +29,7 @@ view FindScreen(id: Text) at "/finds/{id}" in Shell {
     if @page.record is some(record) {
       <div class="row">
         <WorkButtons find={@find} today={@page.today} me={@me} is_crew_free={@page.is_crew_free}/>
-        <RecordButtons record={record} zones={@page.zones} may_remove={@find.stage is :waiting}/>
+        <RecordButtons record={record} zones={@page.zones} stage={@find.stage}/>
       </div>
     }
   </header>
@@ -72,7 +73,7 @@ view Facts(find: Outlook, today: Date) {
   </dl>
 }
 
-view RecordButtons(record: FindRecord, zones: List<ZoneChoice>, may_remove: Bool) {
+view RecordButtons(record: FindRecord, zones: List<ZoneChoice>, stage: Stage) {
   live decision = calls.deciding_on(record)
   var is_editing = false
 
@@ -86,10 +87,15 @@ view RecordButtons(record: FindRecord, zones: List<ZoneChoice>, may_remove: Bool
   }
 
   <button on.click={@is_editing = true}><Icon name={icons.pencil}/>"Edit"</button>
-  if may_remove {
+  if stage is :waiting {
     <button class="ghost" on.click={await remove()}>"Remove"</button>
   }
   if @is_editing {
-    <FindEditor record={record} zones={zones} on.close={@is_editing = false}/>
+    <FindEditor
+      record={record}
+      zones={zones}
+      is_started={stage is :started(_)}
+      on.close={@is_editing = false}
+    />
   }
 }
