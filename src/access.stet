@@ -35,6 +35,8 @@ pub fn allowed(user: User) -> List<Action> {
 }
 
 pub fn permit(user: User, action: Action) {
+  claim if user.role == Role.waiting.rank() { fails }
+
   if not may(roles.with_rank(user.role), action) { fail calls.forbidden(refusal(action)) }
 }
 

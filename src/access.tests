@@ -1,11 +1,14 @@
+import calls { Edit }
 import server/access_test { Customer }
-import server/scenarios { anonymous }
+import server/scenarios { TestClient, anonymous }
 import server/two_worlds
 import ./account { joined, signed_in }
 import ./finds { FindDetails, add_find, details }
 import ./main { play }
 import ./people { as_role, invited }
+import ./requests { ask_for, first_open }
 import ./zones { add_zone }
+import ./site_settings
 
 // Everyone works on the same plan, so this checks that each role is refused all that isn't listed
 // for it below. It finds each export by itself, including any that's added later.
@@ -22,10 +25,12 @@ test "only an admin can tell what a member's email address is" with scenarios {
     (admin, manager) = (signed_in("admin"), as_role(:manager))
     _ = worlds.secretly_either(
       owner: admin,
-      outsiders: [manager, anonymous()],
+      outsiders: [copy manager, anonymous()],
       () => admin.post_call(Server.people.invite("Ann", "ann@example.com", :builder)),
       () => admin.post_call(Server.people.invite("Ann", "amy@example.com", :builder)),
     )
+
+    make_matching_calls(manager, add_zone(manager, "Pit", 10))
   })
 }
 
@@ -36,11 +41,24 @@ test "only the crew can tell what a find's field notes say" with scenarios {
     skull = details("Skull", add_zone(manager, "Pit", 10), 3)
     _ = worlds.secretly_either(
       owner: ann,
-      outsiders: [manager, as_role(:builder), signed_in("admin"), joined("mal"), anonymous()],
+      outsiders: [copy manager, as_role(:builder), signed_in("admin"), joined("mal"), anonymous()],
       () => ann.post_call(Server.finds.add(FindDetails { ..skull, notes: "North wall" })),
       () => ann.post_call(Server.finds.add(FindDetails { ..skull, notes: "Under the old oak" })),
     )
+
+    make_matching_calls(manager, skull.zone_id)
   })
+}
+
+// The tests above can't make up these calls, which have to match what's saved.
+fn make_matching_calls(manager: TestClient, zone_id: Str) {
+  leader = as_role(:leader)
+  ask_for(leader, zone_id, 2)
+  manager.send(Server.requests.decline(first_open(manager), ""))
+  ask_for(leader, zone_id, 2)
+  manager.send(Server.requests.grant(first_open(manager), 2, ""))
+  week = leader.send(Server.site_settings.current()).workweek
+  _ = leader.send(Server.site_settings.update_workweek(Edit.of(week, week)))
 }
 
 const for_anyone = "/_calls/account/* /_calls/reset/* /_calls/session /_calls/sign_out"

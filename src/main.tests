@@ -80,3 +80,12 @@ test "every screen of a busy site fits a phone and a tablet" with scenarios, tes
     }
   })
 }
+
+test "no screen breaks, whatever is pressed or typed" with scenarios, test_tabs {
+  set_time_limit(120s)
+  play(() => {
+    team = busy_site()
+    member = if each(true, false) { team.leader } else { team.manager }
+    member.open_tab(each("/", "/zones")).run_random_steps(60)
+  })
+}

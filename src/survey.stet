@@ -35,6 +35,13 @@ pub fn Survey.queue(self) -> List<Task> {
   // No order has a find that has been started, so none can move it.
   claim every task in result { @finds.get(task.id)?.stage == :waiting }
 
+  // Nor is any left out that could still be saved, or given the wrong days or date.
+  claim every id, find in @finds {
+    if find.stage is :waiting and @zones.get(find.zone_id) is some(zone) and @today < zone.arrival {
+      result.has(Task { id, days: find.days, deadline: zone.arrival.day_number() })
+    }
+  }
+
   var tasks = List<Task>()
   for id, find in @finds {
     arrival = @zone_of(find).arrival
@@ -69,12 +76,24 @@ pub fn Survey.crew(self) -> Crew {
 
 // The days that a started find's estimate gives it. They may all have passed.
 fn Survey.estimated_work(self, since: Date, days: Int) -> Span {
-  @calendar.span(@first_unspent_day(since), days)
+  claim result.last >= since.day_number()
+  claim @calendar.working_days(since.day_number(), result.last + 1) >= days
+
+  from = @first_unspent_day(since)
+  span = @calendar.span(from, days)
+  proof calendar.days_add_up(@calendar, since.day_number(), from, span.last + 1)
+  span
 }
 
 // A find that has overrun its estimate is taken to need just one more working day.
 pub fn Survey.work_in_hand(self, since: Date, days: Int) -> Span {
-  last = max(@estimated_work(since, days).last, @calendar.next_working_day(@today.day_number()))
+  // It always keeps today, and all the days of its estimate.
+  claim result.last >= @today.day_number()
+  claim @calendar.working_days(since.day_number(), result.last + 1) >= days
+
+  estimated = @estimated_work(since, days)
+  last = max(estimated.last, @calendar.next_working_day(@today.day_number()))
+  proof calendar.days_add_up(@calendar, since.day_number(), estimated.last + 1, last + 1)
   Span { first: since.day_number(), last }
 }
 
