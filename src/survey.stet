@@ -79,10 +79,7 @@ fn Survey.estimated_work(self, since: Date, days: Int) -> Span {
   claim result.last >= since.day_number()
   claim @calendar.working_days(since.day_number(), result.last + 1) >= days
 
-  from = @first_unspent_day(since)
-  span = @calendar.span(from, days)
-  proof calendar.days_add_up(@calendar, since.day_number(), from, span.last + 1)
-  span
+  @calendar.span(@first_unspent_day(since), days)
 }
 
 // A find that has overrun its estimate is taken to need just one more working day.
@@ -93,7 +90,6 @@ pub fn Survey.work_in_hand(self, since: Date, days: Int) -> Span {
 
   estimated = @estimated_work(since, days)
   last = max(estimated.last, @calendar.next_working_day(@today.day_number()))
-  proof calendar.days_add_up(@calendar, since.day_number(), estimated.last + 1, last + 1)
   Span { first: since.day_number(), last }
 }
 

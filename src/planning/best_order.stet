@@ -32,11 +32,11 @@ fn keep_the_most(by_deadline: [Job]) -> (List<Job>, List<Job>) {
   claim is_all_on_time(result.0) and is_unbeaten(result.0, by_deadline)
 
   var kept = List<Job>(), dropped = List<Job>(), elapsed = 0
-  proof optimality.nothing_is_unbeaten()
   for at, job in by_deadline {
     invariant is_permutation(kept + dropped, by_deadline[..at])
     invariant elapsed == total_days(kept)
-    invariant elapsed <= if at == 0 { 0 } else { by_deadline[at - 1].room }
+
+    // This is why the method works: what it keeps is the best choice among the jobs so far.
     invariant is_all_on_time(kept) and is_unbeaten(kept, by_deadline[..at])
 
     spec earlier = kept

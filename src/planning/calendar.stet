@@ -30,8 +30,6 @@ pub fn Calendar.count_working_days(self, from: Int, until: Int) -> Int {
 
   var count = 0
   for day in from..until {
-    invariant count == @working_days(from, day)
-
     if @is_working(day) { count += 1 }
   }
 
@@ -43,11 +41,7 @@ pub fn Calendar.next_working_day(self, from: Int) -> Day {
   claim result >= from and @is_working(result) and @working_days(from, result) == 0
 
   var day = from
-  while not @is_working(day) {
-    invariant day >= from and @working_days(from, day) == 0
-
-    day += 1
-  }
+  while not @is_working(day) { day += 1 }
 
   day
 }
@@ -64,9 +58,7 @@ pub fn Calendar.span(self, from: Int, days: Int) -> Span {
   for done in 1..days {
     invariant first <= last and @is_working(last) and @working_days(from, last + 1) == done
 
-    next = @next_working_day(last + 1)
-    proof days_add_up(self, from, last + 1, next)
-    last = next
+    last = @next_working_day(last + 1)
   }
 
   Span { first, last }

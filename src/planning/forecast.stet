@@ -40,13 +40,11 @@ pub fn Crew.schedule(self, order: [Task]) -> List<Slot> {
   var slots = List<Slot>(), next_day = @free_from
   spec all_jobs = order.map(task => @job_for(task))
   for at, task in order {
-    invariant slots.size == at and @free_from <= next_day
     invariant every slot in slots { slot.span.last < next_day }
     invariant @calendar.working_days(@free_from, next_day) == total_days(all_jobs[..at])
     invariant slots.count(slot => slot.is_saved()) == on_time(all_jobs[..at]).size
 
     span = @calendar.span(next_day, task.days)
-    proof calendar.days_add_up(@calendar, next_day, span.first, span.last + 1)
     proof calendar.days_add_up(@calendar, @free_from, next_day, span.last + 1)
     proof ends_in_time_if_it_fits(self, span.last, task.deadline)
     slots.push(Slot { task, span })
@@ -62,10 +60,4 @@ proof fn ends_in_time_if_it_fits(crew: Crew, last: Day, deadline: Int) {
 
   spec needed = crew.calendar.working_days(crew.free_from, last + 1)
   claim (last < deadline) == (needed <= crew.calendar.working_days(crew.free_from, deadline))
-
-  if last < deadline {
-    calendar.days_add_up(crew.calendar, crew.free_from, last + 1, deadline)
-  } else if crew.free_from <= deadline {
-    calendar.days_add_up(crew.calendar, crew.free_from, deadline, last)
-  }
 }

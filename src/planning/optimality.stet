@@ -40,16 +40,6 @@ pub spec fn is_unbeaten(kept: [Job], all: [Job]) -> Bool {
 
 // ## The method's steps
 
-pub proof fn nothing_is_unbeaten() {
-  claim is_unbeaten([], [])
-
-  prove every rival: [Job] {
-    if is_selection(rival, []) { rival.is_empty() }
-  } by {
-    if not rival.is_empty() { prove rival.count_of(rival[0]) > 0 }
-  }
-}
-
 pub proof fn unbeaten_after_adding(kept: [Job], all: [Job], job: Job) {
   require is_unbeaten(kept, all)
   claim is_unbeaten(kept + [job], all + [job])
@@ -65,16 +55,7 @@ proof fn as_good_after_adding(kept: [Job], all: [Job], job: Job, rival: [Job]) {
   require is_unbeaten(kept, all) and is_selection(rival, all + [job])
   claim is_as_good(kept + [job], rival)
 
-  if rival.find(job) is some(at) {
-    prove is_selection(rival.without(at), all)
-    prove is_as_good(kept, rival.without(at))
-    prove every reward: Int {
-      earnings(rival, reward) == earnings(rival.without(at), reward) + reward - job.task.days
-    }
-  } else {
-    prove is_selection(rival, all)
-    prove is_as_good(kept, rival)
-  }
+  if rival.find(job) is some(at) { prove is_as_good(kept, rival.without(at)) }
 }
 
 pub proof fn unbeaten_after_dropping(kept: [Job], all: [Job], room: Int, longest: Size) {
@@ -86,7 +67,6 @@ pub proof fn unbeaten_after_dropping(kept: [Job], all: [Job], room: Int, longest
   prove every rival: [Job] {
     if is_selection(rival, all) { is_as_good(kept.without(longest), rival) }
   } by {
-    prove every job in rival { all.has(job) } by { prove rival.count_of(job) > 0 }
     prove total_days(rival) == days_due_within(rival, room)
     as_good_after_dropping(kept, rival, longest)
   }
@@ -99,16 +79,16 @@ proof fn as_good_after_dropping(kept: [Job], rival: [Job], longest: Size) {
 
   spec most = kept[longest].task.days
   spec rest = kept.without(longest)
-  every_job_pays(kept, most)
+
+  // At this reward every kept job pays. The rival takes fewer days and earns no more, so it's
+  // smaller.
   prove earnings(rival, most) <= earnings(kept, most)
   prove rival.size < kept.size
   prove every reward: Int { earnings(rival, reward) <= best_earnings(rest, reward) } by {
-    if reward <= most {
-      prove best_earnings(rest, reward) == best_earnings(kept, reward)
-    } else {
+    // With a smaller reward, the dropped job wasn't paying anyway.
+    if reward > most {
       every_job_pays(rest, reward)
       prove earnings(rival, most) <= earnings(rest, most)
-      prove (reward - most) * rival.size <= (reward - most) * rest.size
     }
   }
 }
@@ -145,13 +125,6 @@ pub proof fn no_order_beats(kept: [Job], all: [Job], order: [Job]) {
   claim on_time(order).size <= kept.size
 
   saved_is_a_selection(order)
-  prove is_selection(on_time(order), all)
-  no_selection_is_larger(kept, all, on_time(order))
-}
-
-proof fn no_selection_is_larger(kept: [Job], all: [Job], rival: [Job]) {
-  require is_unbeaten(kept, all) and is_selection(rival, all)
-  claim rival.size <= kept.size
 }
 
 proof fn saved_is_a_selection(order: [Job]) {

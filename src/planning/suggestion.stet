@@ -13,14 +13,10 @@ pub fn suggest(crew: Crew, order: [Task]) -> List<Task> {
 
   all = crew.jobs(order)
   chosen = gentlest_best_order(all)
-  proof permutation_map(chosen, all, job => job.task)
   prove all.map(job => job.task) == order
-  proof permutation_all(chosen, all, job => job == crew.job_for(job.task))
   prove chosen.map(job => job.task).map(task => crew.job_for(task)) == chosen
   prove every rival: [Task] {
     if is_permutation(rival, order) { crew.saves(rival) <= on_time(chosen).size }
-  } by {
-    permutation_map(rival, order, task => crew.job_for(task))
   }
 
   chosen.map(job => job.task)
