@@ -1,6 +1,7 @@
 import test_tabs { css }
 import server/scenarios
 
+import ./finds { change_find }
 import ./main { play }
 import ./people { as_role }
 import ./plan { small_dig }
@@ -19,6 +20,8 @@ test "a zone's screen shows what each delay would save, beyond what reordering w
     tab.click(css(".tips a"))
     expect tab.texts(css(".gains .gain"))
       == List<Text>.filled(10, "0") + List<Text>.filled(11, "+1")
+    expect tab.attribute(css(".gains button:nth-child(10) .column"), "style") == "--share: 0;"
+    expect tab.attribute(css(".gains button:nth-child(11) .column"), "style") == "--share: 1;"
     expect tab.is_visible("11 more days would save 1 more find")
     expect tab.is_visible("The machines would come on Tue, Mar 16, in place of Fri, Mar 5.")
     expect tab.texts(css(".gained dd")) == ["Skull"] and tab.count(css(".given-up")) == 0
@@ -31,6 +34,17 @@ test "a zone's screen shows what each delay would save, beyond what reordering w
 
     tab.visit("/zones/{dig.ramp}")
     expect tab.is_visible("No delay of up to 21 days would save more finds.")
+  })
+}
+
+test "the shortest delay that helps is offered first" {
+  play(() => {
+    dig = small_dig()
+
+    // After the fern and the jaw, the fish now ends on the 10th. Or the jaw does, after the fish.
+    change_find(dig.leader, dig.fish, find => { find.days = 4 })
+    expect dig.leader.open_tab("/").texts(css(".tips li"))
+      == ["Ramp, 1 day later +1 find", "Pit, 6 days later +1 find"]
   })
 }
 
@@ -65,6 +79,8 @@ test "each zone's card counts its own finds" {
   play(() => {
     tab = small_dig().manager.open_tab("/zones")
     expect tab.texts(css(".zone .counts")) == ["1 on course 2 too late", "1 too late"]
+    expect tab.attribute(css(".zone:first-child .safe"), "style") == "flex-grow: 1;"
+    expect tab.attribute(css(".zone:first-child .late"), "style") == "flex-grow: 2;"
     expect tab.texts(css(".zone .tip")) == ["11 more days would save 1 more find", "Try a delay"]
   })
 }

@@ -68,6 +68,9 @@ test "each bar covers its days, and the machines' mark is at its zone's date"
     fish = ".queue li:last-child"
     expect tab.attribute(css("{fish} .bar"), "style") == "left: 50%; width: 25%;"
     expect tab.attribute(css("{fish} .machines"), "style") == "left: 45%;"
+    expect tab.count(css(".bar.late")) == 3 and tab.count(css(".queue li:first-child .late")) == 0
+    expect tab.texts(css(".axis span")) == ["Today", "Mar 8", "Mar 15"]
+    expect tab.attribute(css(".axis span:last-child"), "style") == "left: 70%;"
   })
 }
 

@@ -173,3 +173,26 @@ test "a stop that arrives after the find was lifted doesn't undo that" with scen
     expect dig.leader.send(stopping) fails e and e.code == "changed_elsewhere"
   })
 }
+
+test "a find's own screen starts it out of turn once the crew is free, and reopens it"
+    with scenarios, test_tabs {
+  play(() => {
+    dig = small_dig()
+    start_find(dig.leader, dig.skull, 1)
+    tab = dig.leader.open_tab("/finds/{dig.fish}")
+    expect not tab.is_visible("Start work")
+    expect start_find(dig.leader, dig.fish, 1) fails e and e.message.contains("on another find")
+
+    finish_find(dig.leader, dig.skull, 1)
+    tab.reload()
+    tab.click("Start work")
+    tab.click("Start")
+    expect tab.is_visible("Work, under way")
+
+    tab.visit("/finds/{dig.skull}")
+    expect tab.is_visible("Saved")
+    tab.click("Reopen")
+    tab.click("Put it back")
+    expect order_of(dig.leader) == ["Skull", "Fern", "Jaw"]
+  })
+}
