@@ -27,3 +27,19 @@ The brief is silent on these. Each says what the app does today.
 8. Nobody adopts an order, asks for days or answers a request on figures that have changed since they saw them.
 9. Field notes, which say exactly where a fossil lies, are only for paleontologists and their leader.
 10. Nothing in the activity log is ever changed or removed.
+
+## Other rules
+- Work is counted in whole working days, Monday to Friday unless the leader changes that. Today counts as a whole one. Days to spare are working days, while lateness and delays are calendar days.
+- Today is the date in the site's time zone, which is UTC until the manager chooses one.
+- The day on which a find is lifted is spent. If the next is started that day, its estimate counts from the following one.
+- A started find's end is counted from its first day, by the calendar as it is now. Once that has passed, it's taken to end on the next working day, which may be today.
+- A start or a finish can be recorded late, with its real day. That can't be in the future or overlap an earlier lift by more than its last day, and a start has to be before the zone's date and within the last year.
+- The leader can start any waiting find, in or out of turn. Stopping one, or reopening one that was lifted, asks how many days it still needs.
+- A new find goes last in the order. So does one that returns to it, if the order has been changed since it left.
+- There's no suggestion while the present order saves the most. Between finds that are alike, it keeps the one that the leader put first.
+- A delay is credited only with what it saves beyond the best order, and trading one find for another counts as nothing. What it would do in the present order is shown too, if that differs.
+- The leader can ask for 1 to 21 days, up to and including the zone's date, even if they'd rescue nothing. A zone has one open request at a time.
+- The manager may grant fewer days than were asked for. A grant doesn't reorder the work. Moving or removing a zone closes its open request unanswered.
+- The requests screen shows the latest 100 that were settled.
+- Zones have different names, and dates up to five years ahead. A find takes 1 to 250 days.
+- Days off can be added for up to 31 days at a time, from 30 days ago to five years ahead.
