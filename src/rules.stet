@@ -85,6 +85,33 @@ pub State is saved_state.Stored {
     kept_led = tx.keeps_rule("only the leader starts or stops work", is_led)
     proved require kept_led
 
+    // These two settle the dates that decide whether a find counts as saved.
+    starts_fairly = finds.all_changes(before.finds, (_, was, now) => {
+      find = now else return true
+      :started(since) = find.stage else return true
+      was?.stage == find.stage
+        or (since <= today and zones.get(find.zone_id) is some(zone) and since < zone.arrival)
+    })
+
+    kept_starts = tx.keeps_rule("work starts by today, and before the machines come", starts_fairly)
+    proved require kept_starts
+
+    ends_fairly = finds.all_changes(before.finds, (_, was, now) => {
+      some(:lifted(dates)) = now?.stage else return true
+      was?.stage == now?.stage or (was?.stage == :started(dates.first) and dates.last <= today)
+    })
+
+    kept_lifts = tx.keeps_rule("a lift keeps its first day, and ends by today", ends_fairly)
+    proved require kept_lifts
+
+    follows_lifts = finds.all_changes(before.finds, (_, was, now) => {
+      some(:started(since)) = now?.stage else return true
+      was?.stage == now?.stage or before.has_no_lift_after(since)
+    })
+
+    kept_in_turn = tx.keeps_rule("work doesn't start before an earlier lift ended", follows_lifts)
+    proved require kept_in_turn
+
     // ## The order
 
     is_reordered = order != before.order
@@ -156,6 +183,11 @@ pub State is saved_state.Stored {
 }
 
 fn has(tx: saved_state.Tx, role: Role) -> Bool { tx.role == role.rank() }
+
+// This reads every find, but only when one is started.
+fn State.has_no_lift_after(self, day: Date) -> Bool {
+  @finds.all().to_map().all((_, find) => not (find.stage is :lifted(dates) and dates.last > day))
+}
 
 fn State.is_current(self, zone_id: Str) -> Bool {
   request = @open_requests.get(zone_id) else return true

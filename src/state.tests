@@ -2,18 +2,25 @@
 // would notice if a rule were weakened or removed.
 import ./zones { march }
 
-// It's March 5. The pit has a fern that's waiting and a skull that's started, and the ramp is bare.
-// The leader has asked for two more days for the yard.
+// It's March 5, and the machines reached the cut yesterday. The pit has a fern that's waiting and a
+// skull that's started, and the ramp is bare. A shell was lifted from the yard on the 2nd, and the
+// leader has asked for two more days there.
 fn sample_state() -> State {
   var sample = State {}
+  sample.zones.insert("cut", Zone { name: "Cut", arrival: march(4) })
   sample.zones.insert("pit", Zone { name: "Pit", arrival: march(10) })
   sample.zones.insert("ramp", Zone { name: "Ramp", arrival: march(12) })
   sample.zones.insert("yard", Zone { name: "Yard", arrival: march(20) })
   put_find(edit sample, "fern", "pit", :waiting)
   put_find(edit sample, "skull", "pit", :started(march(4)))
+  put_find(edit sample, "shell", "yard", lifted(1, 2))
   sample.open_requests.insert("yard", request_for("yard", 20))
   sample.activity.insert("1", entry_by("ann"))
   sample
+}
+
+fn lifted(first: Int, last: Int) -> Stage {
+  :lifted(Dates { first: march(first), last: march(last) })
 }
 
 fn put_find(edit db: State, name: Name, zone_id: Str, stage: Stage) {
@@ -88,10 +95,37 @@ test "a new order never stops, starts or changes a find" {
 }
 
 test "only the leader starts or stops work" {
-  lifted = Stage.lifted(Dates { first: march(4), last: march(5) })
   expect who_may(db => put_find(edit db, "skull", "pit", :waiting)) == [:leader]
-  expect who_may(db => put_find(edit db, each("fern", "new"), "pit", lifted)) == [:leader]
-  expect who_may(db => put_find(edit db, "skull", "pit", lifted)) == [:paleontologist, :leader]
+  expect who_may(db => put_find(edit db, "shell", "yard", :waiting)) == [:leader]
+  expect who_may(db => switch_to(edit db, each("fern", "new"), "pit", 5)) == [:leader]
+  expect who_may(db => put_find(edit db, "skull", "pit", lifted(4, 5)))
+    == [:paleontologist, :leader]
+}
+
+// Stops work on the skull, and starts another find.
+fn switch_to(edit db: State, name: Name, zone_id: Str, day: Int) {
+  put_find(edit db, "skull", "pit", :waiting)
+  put_find(edit db, name, zone_id, :started(march(day)))
+}
+
+test "work starts by today, and before the machines come" {
+  expect who_may(db => switch_to(edit db, "fern", "pit", 6)).is_empty()
+  expect who_may(db => put_find(edit db, "skull", "pit", :started(march(6)))).is_empty()
+  expect is_allowed(:leader, db => switch_to(edit db, "new", "cut", 3))
+  expect who_may(db => switch_to(edit db, "new", "cut", 4)).is_empty()
+}
+
+test "work doesn't start before an earlier lift ended" {
+  expect is_allowed(:leader, db => switch_to(edit db, "fern", "pit", 2))
+  expect who_may(db => switch_to(edit db, "fern", "pit", 1)).is_empty()
+}
+
+test "a lift keeps its first day, and ends by today" {
+  expect is_allowed(:leader, db => put_find(edit db, "skull", "pit", lifted(4, 4)))
+  wrong = each(lifted(3, 5), lifted(5, 5), lifted(3, 3), lifted(4, 6))
+  expect who_may(db => put_find(edit db, "skull", "pit", wrong)).is_empty()
+  expect who_may(db => put_find(edit db, each("fern", "new"), "pit", lifted(4, 5))).is_empty()
+  expect who_may(db => put_find(edit db, "shell", "yard", lifted(1, 1))).is_empty()
 }
 
 test "the crew works on one find at a time" {

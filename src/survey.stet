@@ -5,7 +5,7 @@ import ./access
 import ./planning/calendar { Calendar, Day, Span }
 import ./planning/forecast { Crew }
 import ./planning/jobs { Task }
-import ./state { Find, State, Zone }
+import ./state { Find, State, Weekday, Zone }
 
 pub data Survey {
   today: Date,
@@ -16,6 +16,26 @@ pub data Survey {
 }
 
 pub fn Survey.new(db: State, user: User, now: Moment) -> Survey {
+  // The planning is given just what's saved.
+  claim if succeeds { result.today == db.today(now) and result.order == db.order }
+  claim if succeeds {
+    every id: Text {
+      result.zones.get(id) == db.zones.row(id) and result.finds.get(id) == db.finds.row(id)
+    }
+  }
+
+  claim if succeeds {
+    every weekday: Weekday {
+      result.calendar.weekdays.has(weekday) == db.workdays.has(weekday)
+    }
+  }
+
+  claim if succeeds {
+    every day: Date {
+      result.calendar.days_off.has(day.day_number()) == (db.days_off.row(day) is not none)
+    }
+  }
+
   days_off = access.days_off(db, user).map((day, _) => Int(day.day_number()))
   Survey {
     today: db.today(now),
@@ -108,6 +128,14 @@ fn Survey.first_unspent_day(self, from: Date) -> Day {
 }
 
 pub fn Survey.last_lift(self) -> Date? {
+  claim every _, find in @finds {
+    if find.stage is :lifted(dates) { result is some(day) and dates.last <= day }
+  }
+
+  claim if result is some(day) {
+    any _, find in @finds { find.stage is :lifted(dates) and dates.last == day }
+  }
+
   var latest: Date? = none
   for _, find in @finds {
     if find.stage is :lifted(dates) { latest = max(latest else dates.last, dates.last) }
