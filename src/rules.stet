@@ -135,6 +135,22 @@ pub State is saved_state.Stored {
     kept_asking = tx.keeps_rule("only the leader asks, and a request isn't edited", is_asked)
     proved require kept_asking
 
+    is_in_range = open_requests.all_changes(before.open_requests, (_, _, now) => {
+      request = now else return true
+      today <= request.from
+        and 1 <= time.days_between(request.from, request.until) <= max_extra_days
+    })
+
+    kept_in_range = tx.keeps_rule("a request is for 1 to 21 days, and isn't late", is_in_range)
+    proved require kept_in_range
+
+    is_answered = open_requests.all_old_rows(before.open_requests, request => {
+      answers.total_change(before.answers, answer => Int(answer.request == request)) == 1
+    })
+
+    kept_answered = tx.keeps_rule("a request only closes with one answer", is_answered)
+    proved require kept_answered
+
     is_settled_once = answers.all_changes(before.answers, (_, was, now) => {
       was is none and now is some(answer) and is_fair_answer(before, after, tx, answer)
     })
@@ -194,14 +210,18 @@ fn State.is_current(self, zone_id: Str) -> Bool {
   request.zone_id == zone_id and @zones.get(zone_id)?.arrival == request.from
 }
 
-// An answer has to close a request that was open, and a grant has to move its zone's date.
+// An answer has to close a request that was open, and say truly what became of its zone's date.
 fn is_fair_answer(before: State, after: State, tx: saved_state.Tx, answer: Answer) -> Bool {
-  zone_id = answer.request.zone_id
-  if before.open_requests.get(zone_id) != answer.request { return false }
-  if after.open_requests.has(zone_id) { return false }
+  request = answer.request
+  if before.open_requests.get(request.zone_id) != request { return false }
+  if after.open_requests.has(request.zone_id) or answer.settled_by != tx.user_id { return false }
+  arrival = after.zones.get(request.zone_id)?.arrival
+  is_moved = arrival != before.zones.get(request.zone_id)?.arrival
   match answer.outcome {
     :withdrawn => has(tx, :leader)
-    :declined | :overtaken => has(tx, :manager)
-    :granted(until) => has(tx, :manager) and after.zones.get(zone_id)?.arrival == until
+    :declined => has(tx, :manager) and not is_moved
+    :overtaken => has(tx, :manager) and is_moved
+    :granted(until) =>
+      has(tx, :manager) and arrival == until and request.from < until <= request.until
   }
 }

@@ -4,7 +4,7 @@ import ./zones { march }
 
 // It's March 5, and the machines reached the cut yesterday. The pit has a fern that's waiting and a
 // skull that's started, and the ramp is bare. A shell was lifted from the yard on the 2nd, and the
-// leader has asked for two more days there.
+// leader has withdrawn a request for two more days there, and then asked again.
 fn sample_state() -> State {
   var sample = State {}
   sample.zones.insert("cut", Zone { name: "Cut", arrival: march(4) })
@@ -15,6 +15,7 @@ fn sample_state() -> State {
   put_find(edit sample, "skull", "pit", :started(march(4)))
   put_find(edit sample, "shell", "yard", lifted(1, 2))
   sample.open_requests.insert("yard", request_for("yard", 20))
+  sample.answers.insert("0", answer_to(request_for("yard", 20), :withdrawn))
   sample.activity.insert("1", entry_by("ann"))
   sample
 }
@@ -146,19 +147,25 @@ fn request_for(zone_id: Str, from: Int) -> Request {
   }
 }
 
-fn settle(edit db: State, request: Request, outcome: Outcome) {
-  db.open_requests.remove(request.zone_id)
-  db.answers.put("1", Answer {
-    request,
-    outcome,
-    note: "",
-    settled_by: "ann",
-    settled_at: Moment.epoch(),
-  })
+fn answer_to(request: Request, outcome: Outcome) -> Answer {
+  Answer { request, outcome, note: "", settled_by: "ann", settled_at: Moment.epoch() }
 }
 
-fn move_yard(edit db: State) {
-  db.zones.put("yard", Zone { name: "Yard", arrival: march(22) })
+fn settle(edit db: State, request: Request, outcome: Outcome) {
+  db.open_requests.remove(request.zone_id)
+  db.answers.put("1", answer_to(request, outcome))
+}
+
+fn move_yard(edit db: State, day: Int) {
+  db.zones.put("yard", Zone { name: "Yard", arrival: march(day) })
+}
+
+// Who may move the yard's date to `day`, and close its request with this outcome.
+fn who_may_settle(day: Int, outcome: Outcome) -> List<Role> {
+  who_may(db => {
+    move_yard(edit db, day)
+    settle(edit db, request_for("yard", 20), outcome)
+  })
 }
 
 test "only the leader asks, and a request isn't edited" {
@@ -173,15 +180,55 @@ test "a request is settled once, by the right person" {
   expect who_may(db => settle(edit db, open, :declined)) == [:manager]
   expect who_may(db => settle(edit db, request_for("pit", 10), :declined)).is_empty()
   expect who_may(db => settle(edit db, open, :granted(march(22)))).is_empty()
-  expect is_allowed(:manager, db => {
-    move_yard(edit db)
-    settle(edit db, open, :granted(march(22)))
-  })
+  expect who_may_settle(22, :granted(march(22))) == [:manager]
+  expect who_may(db => {
+    settle(edit db, open, :declined)
+    db.answers.put("1", Answer { ..answer_to(open, :declined), settled_by: "bo" })
+  }).is_empty()
+}
+
+test "a grant is for at least a day, and no more than was asked for" {
+  days = [19, 20, 21, 22, 23].filter(day => who_may_settle(day, :granted(march(day))) == [:manager])
+  expect days == [21, 22]
+}
+
+test "an answer says truly what became of the date" {
+  expect who_may_settle(21, :granted(march(22))).is_empty()
+  expect who_may_settle(21, :declined).is_empty()
+  expect who_may_settle(20, :overtaken).is_empty()
+  expect who_may_settle(each(19, 30), :overtaken) == [:manager]
+}
+
+test "a request only closes with one answer" {
+  expect who_may(db => db.open_requests.remove("yard")).is_empty()
+  expect who_may(db => {
+    settle(edit db, request_for("yard", 20), :declined)
+    db.answers.put("2", answer_to(request_for("yard", 20), :declined))
+  }).is_empty()
+}
+
+test "an answer is never changed or removed" {
+  expect who_may(db => db.answers.remove("0")).is_empty()
+  expect who_may(db => {
+    db.open_requests.remove("yard")
+    db.answers.put("0", answer_to(request_for("yard", 20), :declined))
+  }).is_empty()
+}
+
+fn may_ask_for(days: Int) -> Bool {
+  request = Request { ..request_for("pit", 10), until: march(10).plus_days(days) else never }
+  is_allowed(:leader, db => db.open_requests.put("pit", request))
+}
+
+test "a request is for 1 to 21 days, and isn't late" {
+  expect may_ask_for(each(1, 21))
+  expect not may_ask_for(each(-1, 0, 22))
+  expect who_may(db => db.open_requests.put("cut", request_for("cut", 4))).is_empty()
 }
 
 test "an open request is about its zone's present date" {
   expect who_may(db => db.open_requests.put("pit", request_for("pit", 9))).is_empty()
-  expect who_may(db => move_yard(edit db)).is_empty()
+  expect who_may(db => move_yard(edit db, 22)).is_empty()
 }
 
 test "only the manager sets up the site" {
