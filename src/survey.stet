@@ -50,16 +50,39 @@ pub fn Survey.zone_of(self, find: Find) -> read Zone {
   @zones.get(find.zone_id) else panic("every find's zone exists")
 }
 
+// Whether this is a find that's waiting and that the machines haven't reached, with its own days
+// and its zone's date.
+pub spec fn Survey.is_task(self, task: Task) -> Bool {
+  find = @finds.get(task.id) else return false
+  zone = @zones.get(find.zone_id) else return false
+  find.stage is :waiting
+    and @today < zone.arrival
+    and task.days == find.days
+    and task.deadline == zone.arrival.day_number()
+}
+
+// Whether the crew could be given this order. It has no find that has been started, so no order
+// can move one.
+pub spec fn Survey.is_workable(self, order: [Task]) -> Bool {
+  order.all_distinct(task => task.id) and every task in order { @is_task(task) }
+}
+
+// Where the leader put a find. One that they haven't placed comes after all that they have.
+pub spec fn Survey.place_of(self, id: Str) -> Int { @order.find(id) else @order.size }
+
 // The finds that are waiting and that the machines haven't reached, in the leader's order.
 pub fn Survey.queue(self) -> List<Task> {
-  // No order has a find that has been started, so none can move it.
-  claim every task in result { @finds.get(task.id)?.stage == :waiting }
+  claim @is_workable(result)
 
-  // Nor is any left out that could still be saved, or given the wrong days or date.
+  // None is left out that could still be saved.
   claim every id, find in @finds {
     if find.stage is :waiting and @zones.get(find.zone_id) is some(zone) and @today < zone.arrival {
       result.has(Task { id, days: find.days, deadline: zone.arrival.day_number() })
     }
+  }
+
+  claim every j in 0..result.size {
+    every i in 0..j { @place_of(result[i].id) <= @place_of(result[j].id) }
   }
 
   var tasks = List<Task>()
@@ -70,18 +93,34 @@ pub fn Survey.queue(self) -> List<Task> {
     }
   }
 
-  var places = Map<Text, Int>()
-  for place, id in @order { places[id] = place }
+  places = @places()
   tasks.sorted_by(task => places.get(task.id) else @order.size)
+}
+
+fn Survey.places(self) -> Map<Text, Int> {
+  claim every id: Text { result.get(id) == @order.find(id) }
+
+  var places = Map<Text, Int>()
+  for place, id in @order {
+    if not places.has(id) { places[id] = place }
+  }
+
+  places
 }
 
 // The crew, and the first day that an order may use.
 pub fn Survey.crew(self) -> Crew {
-  claim result.free_from >= @today.day_number()
+  claim identical(result.calendar, @calendar)
 
-  // No order is given a day that a find which has been started still needs.
+  // No order is given a day that has been spent, or that a started find still needs.
+  claim result.free_from >= @first_unspent_day(@today)
   claim every _, find in @finds {
     if find.stage is :started(since) { @work_in_hand(since, find.days).last < result.free_from }
+  }
+
+  // Nor is the crew kept a day longer than that.
+  claim result.free_from == @first_unspent_day(@today) or any _, find in @finds {
+    find.stage is :started(since) and @work_in_hand(since, find.days).last + 1 == result.free_from
   }
 
   var free_from: Day = @first_unspent_day(@today)
@@ -96,14 +135,23 @@ pub fn Survey.crew(self) -> Crew {
 
 // The days that a started find's estimate gives it. They may all have passed.
 fn Survey.estimated_work(self, since: Date, days: Int) -> Span {
-  claim result.last >= since.day_number()
-  claim @calendar.working_days(since.day_number(), result.last + 1) >= days
+  claim @calendar.is_working(result.last)
+  claim @calendar.working_days(@first_unspent_day(since), result.last + 1) == days
 
   @calendar.span(@first_unspent_day(since), days)
 }
 
-// A find that has overrun its estimate is taken to need just one more working day.
+// Whether a started find would be done before `day`. It needs all the days of its estimate, and if
+// it has overrun that, just one more working day.
+pub spec fn Survey.is_done_before(self, since: Date, days: Int, day: Int) -> Bool {
+  @calendar.working_days(@first_unspent_day(since), day) >= days
+    and @calendar.working_days(@today.day_number(), day) >= 1
+}
+
 pub fn Survey.work_in_hand(self, since: Date, days: Int) -> Span {
+  claim result.first == since.day_number()
+  claim every day: Day { (result.last < day) == @is_done_before(since, days, day) }
+
   // It always keeps today, and all the days of its estimate.
   claim result.last >= @today.day_number()
   claim @calendar.working_days(since.day_number(), result.last + 1) >= days
@@ -120,8 +168,15 @@ pub fn Survey.is_overrunning(self) -> Bool {
 }
 
 // The day on which a find was lifted counts as spent on it, even if the next was begun that day.
-fn Survey.first_unspent_day(self, from: Date) -> Day {
+pub fn Survey.first_unspent_day(self, from: Date) -> Day {
   claim result >= from.day_number()
+  claim every _, find in @finds {
+    if find.stage is :lifted(dates) { dates.last.day_number() < result }
+  }
+
+  claim result == from.day_number() or any _, find in @finds {
+    find.stage is :lifted(dates) and dates.last.day_number() + 1 == result
+  }
 
   last_lift = @last_lift() else return from.day_number()
   max(from.day_number(), last_lift.day_number() + 1)
