@@ -1,8 +1,9 @@
 // What has become of each find, or will if the crew follows an order.
 import time { Date }
 import ./planning/calendar { Span }
+import ./planning/forecast { Crew }
 import ./planning/jobs { Task }
-import ./state { Dates, Kind, Stage }
+import ./state { Dates, Find, Kind, Stage }
 import ./survey { Survey }
 
 pub type Verdict =
@@ -61,20 +62,123 @@ fn only_safe_in(these: [Outlook], others: [Outlook]) -> List<Mention> {
 
 pub fn is_safe(find: Outlook) -> Bool { find.verdict is :saved | :in_time }
 
+// Whether the crew is still to begin it, and has a turn for it.
+pub fn is_queued(find: Outlook) -> Bool { find.stage is :waiting and find.verdict is not :lost }
+
+// Whether all that's shown of a find is true, apart from when a waiting one is reached.
+pub spec fn is_true_to(site: Survey, shown: Outlook) -> Bool {
+  find = site.finds.get(shown.id) else return false
+  (shown.name, shown.kind, shown.days) == (find.name, find.kind, find.days)
+    and (shown.zone_id, shown.stage) == (find.zone_id, find.stage)
+    and site.zones.get(find.zone_id) is some(zone)
+    and (shown.zone, shown.arrival) == (zone.name, zone.arrival)
+    and has_true_verdict(shown)
+    and has_true_days(site, shown)
+}
+
+// A find counts as saved just when all of its work ends before its zone's date.
+spec fn has_true_verdict(shown: Outlook) -> Bool {
+  work = shown.work else return shown.verdict is :lost
+  (is_lifted, is_in_time) = (shown.stage is :lifted(_), work.last < shown.arrival)
+  match shown.verdict {
+    :saved => is_lifted and is_in_time
+    :lifted_late => is_lifted and not is_in_time
+    :in_time => not is_lifted and is_in_time
+    :too_late => not is_lifted and not is_in_time
+    :lost => false
+  }
+}
+
+spec fn has_true_days(site: Survey, shown: Outlook) -> Bool {
+  work = shown.work else return shown.stage is :waiting
+  last = work.last.day_number()
+  shown.spare_days == site.calendar.working_days(last + 1, shown.arrival.day_number())
+    and match shown.stage {
+      :waiting => true
+      :started(since) => work.first == since and site.is_done_on(since, shown.days, last)
+      :lifted(dates) => work == dates
+    }
+}
+
+// Whether this lists every find once, and truly.
+pub spec fn shows_all(site: Survey, shown: [Outlook]) -> Bool {
+  shown.all_distinct(find => find.id)
+    and (every find in shown { is_true_to(site, find) })
+    and every id, _ in site.finds {
+      any find in shown { find.id == id }
+    }
+}
+
+// Whether this lists just the finds of `order`, each with the days of its turn.
+pub spec fn shows_order(crew: Crew, order: [Task], shown: [Outlook]) -> Bool {
+  shown.size == order.size and every i, find in shown {
+    find.id == order[i].id
+      and find.work is some(work)
+      and crew.is_turn(order[..i + 1], work.first.day_number(), work.last.day_number())
+  }
+}
+
 // Every find, with those in `order` first.
 pub fn outlooks(site: Survey, order: [Task]) -> List<Outlook> {
-  slots = site.crew().schedule(order)
-  var all = slots.map(slot => outlook(site, slot.task.id, dates_of(slot.span)))
+  proved require site.is_workable(order)
+  claim shows_all(site, result)
+  claim shows_order(site.crew(), order, result.filter(is_queued))
+  claim result.filter(is_queued).count(is_safe) == site.crew().saves(order)
+  claim result.count(is_safe) == site.crew().saves(order) + site.begun_in_time()
+
+  queued = in_order(site, order)
+  others = outside(site, order)
+  prove (queued + others).filter(is_queued) == queued
+  queued + others
+}
+
+fn in_order(site: Survey, order: [Task]) -> List<Outlook> {
+  proved require site.is_workable(order)
+  claim shows_order(site.crew(), order, result)
+  claim every find in result { is_true_to(site, find) and is_queued(find) }
+  claim result.count(is_safe) == site.crew().saves(order)
+
+  site.crew().schedule(order).map(slot => outlook(site, slot.task.id, dates_of(slot.span)))
+}
+
+// The finds that have been begun, and the waiting ones that `order` leaves out.
+fn outside(site: Survey, order: [Task]) -> List<Outlook> {
+  proved require site.is_workable(order)
+  claim result.all_distinct(find => find.id)
+  claim every find in result { is_true_to(site, find) and not is_queued(find) }
+  claim every find in result { not order.any(task => task.id == find.id) }
+  claim every id, _ in site.finds {
+    order.any(task => task.id == id) or result.any(find => find.id == id)
+  }
+
+  claim result.count(is_safe) == site.begun_in_time()
+
+  var all = List<Outlook>()
   ordered = Set.of(order.map(task => task.id))
   for id, find in site.finds {
-    match find.stage {
-      :waiting => if not ordered.has(id) { all.push(outlook(site, id, none)) }
-      :started(since) => all.push(outlook(site, id, dates_of(site.work_in_hand(since, find.days))))
-      :lifted(dates) => all.push(outlook(site, id, dates))
+    invariant all.all_distinct(it => it.id)
+    invariant every it in all { is_true_to(site, it) and not is_queued(it) }
+    invariant every it in all { not _rest.has(it.id) and not ordered.has(it.id) }
+    invariant every other, _ in site.finds {
+      _rest.has(other) or ordered.has(other) or any it in all { it.id == other }
     }
+
+    if not ordered.has(id) { all.push(unordered(site, id, find)) }
   }
 
   all
+}
+
+fn unordered(site: Survey, id: Str, find: Find) -> Outlook {
+  proved require site.finds.get(id) == find
+  claim result.id == id and is_true_to(site, result) and not is_queued(result)
+  claim is_safe(result) == site.is_begun_in_time(find)
+
+  match find.stage {
+    :waiting => outlook(site, id, none)
+    :started(since) => outlook(site, id, dates_of(site.work_in_hand(since, find.days)))
+    :lifted(dates) => outlook(site, id, dates)
+  }
 }
 
 fn outlook(site: Survey, id: Str, work: Dates?) -> Outlook {

@@ -5,7 +5,7 @@ import server/backend { Now, Tx, User }
 import ../share/limits { days_to_shade }
 import ./access
 import ./activity
-import ./outlook { Difference, Outlook, Tally, outlooks }
+import ./outlook { Difference, Outlook, Tally, is_queued, outlooks }
 import ./planning/suggestion { suggest }
 import ./site_settings { Site, site_of }
 import ./state { State }
@@ -48,8 +48,6 @@ export query current(user: User, db: State, now: Now) -> Plan {
     rest_days: ahead.filter(day => not site.calendar.is_working(day.day_number())),
   }
 }
-
-fn is_queued(find: Outlook) -> Bool { find.stage is :waiting and find.verdict is not :lost }
 
 fn Suggestion.new(present: [Outlook], suggested: [Outlook]) -> Suggestion {
   order = suggested.filter(is_queued).map(find => find.id)

@@ -158,6 +158,22 @@ pub State is saved_state.Stored {
     kept_answers = tx.keeps_rule("a request is settled once, by the right person", is_settled_once)
     proved require kept_answers
 
+    kept_truth = tx.keeps_rule(
+      "an answer says truly what became of the date",
+      answers.all_changes(before.answers, (_, _, now) => {
+        now is some(answer) and is_true_answer(before, after, answer)
+      }),
+    )
+    proved require kept_truth
+
+    is_within_request = answers.all_changes(before.answers, (_, _, now) => {
+      some(Answer { request, outcome: :granted(until), .. }) = now else return true
+      request.from < until <= request.until
+    })
+
+    kept_grants = tx.keeps_rule("a grant gives 1 day up to all that were asked", is_within_request)
+    proved require kept_grants
+
     // ## The activity log
 
     only_grows = activity.all_changes(before.activity, (_, was, now) => {
@@ -210,18 +226,20 @@ fn State.is_current(self, zone_id: Str) -> Bool {
   request.zone_id == zone_id and @zones.get(zone_id)?.arrival == request.from
 }
 
-// An answer has to close a request that was open, and say truly what became of its zone's date.
+// An answer has to close a request that was open.
 fn is_fair_answer(before: State, after: State, tx: saved_state.Tx, answer: Answer) -> Bool {
-  request = answer.request
-  if before.open_requests.get(request.zone_id) != request { return false }
-  if after.open_requests.has(request.zone_id) or answer.settled_by != tx.user_id { return false }
-  arrival = after.zones.get(request.zone_id)?.arrival
-  is_moved = arrival != before.zones.get(request.zone_id)?.arrival
+  zone_id = answer.request.zone_id
+  if before.open_requests.get(zone_id) != answer.request { return false }
+  if after.open_requests.has(zone_id) or answer.settled_by != tx.user_id { return false }
+  has(tx, if answer.outcome is :withdrawn { :leader } else { :manager })
+}
+
+fn is_true_answer(before: State, after: State, answer: Answer) -> Bool {
+  zone_id = answer.request.zone_id
+  (was, now) = (before.zones.get(zone_id)?.arrival, after.zones.get(zone_id)?.arrival)
   match answer.outcome {
-    :withdrawn => has(tx, :leader)
-    :declined => has(tx, :manager) and not is_moved
-    :overtaken => has(tx, :manager) and is_moved
-    :granted(until) =>
-      has(tx, :manager) and arrival == until and request.from < until <= request.until
+    :withdrawn | :declined => now == was
+    :overtaken => now != was
+    :granted(until) => now == until
   }
 }

@@ -187,7 +187,7 @@ test "a request is settled once, by the right person" {
   }).is_empty()
 }
 
-test "a grant is for at least a day, and no more than was asked for" {
+test "a grant gives 1 day up to all that were asked" {
   days = [19, 20, 21, 22, 23].filter(day => who_may_settle(day, :granted(march(day))) == [:manager])
   expect days == [21, 22]
 }

@@ -148,6 +148,25 @@ pub spec fn Survey.is_done_before(self, since: Date, days: Int, day: Int) -> Boo
     and @calendar.working_days(@today.day_number(), day) >= 1
 }
 
+pub spec fn Survey.is_done_on(self, since: Date, days: Int, day: Int) -> Bool {
+  @is_done_before(since, days, day + 1) and not @is_done_before(since, days, day)
+}
+
+// Whether a find has been begun, and its work ends before its zone's date.
+pub spec fn Survey.is_begun_in_time(self, find: Find) -> Bool {
+  zone = @zones.get(find.zone_id) else return false
+  match find.stage {
+    :waiting => false
+    :started(since) => @is_done_before(since, find.days, zone.arrival.day_number())
+    :lifted(dates) => dates.last < zone.arrival
+  }
+}
+
+// How many finds are saved whatever the order.
+pub spec fn Survey.begun_in_time(self) -> Int {
+  @finds.values().count(find => @is_begun_in_time(find))
+}
+
 pub fn Survey.work_in_hand(self, since: Date, days: Int) -> Span {
   claim result.first == since.day_number()
   claim every day: Day { (result.last < day) == @is_done_before(since, days, day) }

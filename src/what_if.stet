@@ -23,6 +23,8 @@ pub fn difference_as_ordered(site: Survey, zone_id: Str, arrival: Date) -> Diffe
 }
 
 pub fn later(day: Date, days: Int) -> Date {
+  claim result.day_number() == day.day_number() + days
+
   day.plus_days(days) else panic("a zone's date is within five years")
 }
 

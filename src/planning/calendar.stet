@@ -1,4 +1,5 @@
 // Which days the crew works.
+import time { Date }
 
 // A count from January 1, 1970, as `Date.day_number` gives it. The range is far wider than a
 // Date's, and only keeps sums from overflowing.
@@ -68,4 +69,10 @@ pub proof fn days_add_up(calendar: Calendar, from: Int, middle: Int, until: Int)
   require from <= middle <= until
   claim calendar.working_days(from, until)
     == calendar.working_days(from, middle) + calendar.working_days(middle, until)
+}
+
+// Every other claim about days rests on `is_working`, so this checks it against the date library.
+pub proof fn works_on_its_weekdays(calendar: Calendar, date: Date) {
+  claim calendar.is_working(date.day_number())
+    == (calendar.weekdays.has(date.weekday()) and not calendar.days_off.has(date.day_number()))
 }

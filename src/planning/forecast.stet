@@ -25,9 +25,21 @@ pub spec fn Crew.saves(self, order: [Task]) -> Int {
   on_time(order.map(task => @job_for(task))).size
 }
 
+// Whether these are just the days of the last task in `order`, if the crew is never idle.
+pub spec fn Crew.is_turn(self, order: [Task], first: Int, last: Int) -> Bool {
+  task = order.last() else return false
+  days = order.sum(it => it.days)
+  @free_from <= first <= last
+    and @calendar.is_working(first)
+    and @calendar.is_working(last)
+    and @calendar.working_days(@free_from, first) == days - task.days
+    and @calendar.working_days(@free_from, last + 1) == days
+}
+
 pub fn Crew.schedule(self, order: [Task]) -> List<Slot> {
   claim result.map(slot => slot.task) == order
   claim result.count(slot => slot.is_saved()) == @saves(order)
+  claim every i, slot in result { @is_turn(order[..i + 1], slot.span.first, slot.span.last) }
 
   // Each find gets all of its days, and none of them is taken from work that began earlier.
   claim every slot in result {
@@ -45,6 +57,7 @@ pub fn Crew.schedule(self, order: [Task]) -> List<Slot> {
     invariant slots.count(slot => slot.is_saved()) == on_time(all_jobs[..at]).size
 
     span = @calendar.span(next_day, task.days)
+    proof calendar.days_add_up(@calendar, @free_from, next_day, span.first)
     proof calendar.days_add_up(@calendar, @free_from, next_day, span.last + 1)
     proof ends_in_time_if_it_fits(self, span.last, task.deadline)
     slots.push(Slot { task, span })
