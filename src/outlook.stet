@@ -34,6 +34,7 @@ pub data Tally { saved: Int, in_time: Int, too_late: Int, lost: Int }
 
 pub fn Tally.new(finds: [Outlook]) -> Tally {
   claim result.saved + result.in_time + result.too_late + result.lost == finds.size
+  claim result.saved + result.in_time == finds.count(is_safe)
 
   Tally {
     saved: finds.count(find => find.verdict is :saved),
@@ -49,15 +50,54 @@ pub data Mention { key id: Text, name: Text, zone: Text }
 // The finds that another plan saves and this one doesn't, and the reverse.
 pub data Difference { gained: List<Mention>, given_up: List<Mention> }
 
+// How many more finds the other plan saves.
+pub fn Difference.gain(self) -> Int { @gained.size - @given_up.size }
+
 pub fn Difference.new(before: [Outlook], after: [Outlook]) -> Difference {
+  proved require before.all_distinct(find => find.id) and after.all_distinct(find => find.id)
+  claim names_only_safe_in(result.gained, after, before)
+  claim names_only_safe_in(result.given_up, before, after)
+  claim result.gain() == after.count(is_safe) - before.count(is_safe)
+
+  proof safe_in_both(before, after)
+  proof safe_in_both(after, before)
   Difference { gained: only_safe_in(after, before), given_up: only_safe_in(before, after) }
 }
 
+spec fn is_safe_in(finds: [Outlook], id: Str) -> Bool {
+  any find in finds { find.id == id and is_safe(find) }
+}
+
+pub spec fn names_only_safe_in(named: [Mention], these: [Outlook], others: [Outlook]) -> Bool {
+  named
+    == these
+      .filter(find => is_safe(find) and not is_safe_in(others, find.id))
+      .map(find => Mention { id: find.id, name: find.name, zone: find.zone })
+}
+
 fn only_safe_in(these: [Outlook], others: [Outlook]) -> List<Mention> {
+  claim names_only_safe_in(result, these, others)
+  claim result.size
+    == these.count(is_safe) - these.count(find => is_safe(find) and is_safe_in(others, find.id))
+
   also_safe = Set.of(others.filter(is_safe).map(find => find.id))
+  prove every find in these { also_safe.has(find.id) == is_safe_in(others, find.id) }
+  prove these.filter(find => is_safe(find) and not also_safe.has(find.id))
+    == these.filter(find => is_safe(find) and not is_safe_in(others, find.id))
   these
     .filter(find => is_safe(find) and not also_safe.has(find.id))
     .map(find => Mention { id: find.id, name: find.name, zone: find.zone })
+}
+
+// The finds that two plans both save are as many, whichever list they're counted in.
+proof fn safe_in_both(these: [Outlook], others: [Outlook]) {
+  require these.all_distinct(find => find.id)
+
+  spec here = these.filter(find => is_safe(find) and is_safe_in(others, find.id))
+  spec there = others.filter(find => is_safe(find) and is_safe_in(these, find.id))
+  claim here.size <= there.size
+
+  pigeonhole(here, find => find.id, there.map(find => find.id))
 }
 
 pub fn is_safe(find: Outlook) -> Bool { find.verdict is :saved | :in_time }
@@ -123,6 +163,7 @@ pub fn outlooks(site: Survey, order: [Task]) -> List<Outlook> {
   proved require site.is_workable(order)
   claim shows_all(site, result)
   claim shows_order(site.crew(), order, result.filter(is_queued))
+  claim every find in result { is_queued(find) or not order.any(task => task.id == find.id) }
   claim result.filter(is_queued).count(is_safe) == site.crew().saves(order)
   claim result.count(is_safe) == site.crew().saves(order) + site.begun_in_time()
 

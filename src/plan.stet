@@ -5,7 +5,10 @@ import server/backend { Now, Tx, User }
 import ../share/limits { days_to_shade }
 import ./access
 import ./activity
-import ./outlook { Difference, Outlook, Tally, is_queued, outlooks }
+import ./outlook {
+  Difference, Outlook, Tally, is_queued, is_safe, is_true_to, outlooks, shows_order,
+}
+import ./planning/jobs { Task }
 import ./planning/suggestion { suggest }
 import ./site_settings { Site, site_of }
 import ./state { State }
@@ -30,26 +33,93 @@ pub data Plan {
 }
 
 export query current(user: User, db: State, now: Now) -> Plan {
-  site = Survey(db, user, now)
-  finds = outlooks(site, site.queue())
-  suggested = outlooks(site, suggest(site.crew(), site.queue()))
+  claim if succeeds { shows_present_order(Survey(db, user, now), result) }
+  claim if succeeds { shows_best_order(Survey(db, user, now), result) }
+
+  Plan(Survey(db, user, now), site_of(db))
+}
+
+// Each find that isn't lifted is shown once, with its own days, and the figures add up.
+spec fn shows_present_order(site: Survey, plan: Plan) -> Bool {
+  shows_order(site.crew(), site.queue(), plan.queue)
+    and (plan.queue + plan.lost).all_distinct(find => find.id)
+    and (every find in plan.queue + plan.lost { is_true_to(site, find) and find.stage is :waiting })
+    and (every find in plan.lost { find.arrival <= site.today })
+    and (every id, find in site.finds {
+      match find.stage {
+        :waiting => any shown in plan.queue + plan.lost { shown.id == id }
+        :started(_) => plan.in_hand is not none
+        :lifted(_) => true
+      }
+    })
+    and (if plan.in_hand is some(find) { is_true_to(site, find) and find.stage is :started(_) })
+    and plan.tally.saved + plan.tally.in_time == site.begun_in_time() + plan.queue.count(is_safe)
+}
+
+// No order saves more than the one that's suggested, or than the present one if none is.
+spec fn shows_best_order(site: Survey, plan: Plan) -> Bool {
+  (crew, queue) = (site.crew(), site.queue())
+  best = suggest(crew, queue)
+  shown = if plan.suggestion is none { plan.queue } else { plan.suggested_queue }
+  shows_order(crew, best, shown)
+    and (every find in shown { is_true_to(site, find) })
+    and (every rival: [Task] {
+      if is_permutation(rival, queue) { crew.saves(rival) <= shown.count(is_safe) }
+    })
+    and if plan.suggestion is some(suggestion) {
+      suggestion.order == best.map(task => task.id)
+        and 0 < suggestion.difference.gain() == shown.count(is_safe) - plan.queue.count(is_safe)
+    }
+}
+
+fn Plan.new(site: Survey, take settings: Site) -> Plan {
+  claim shows_present_order(site, result)
+  claim shows_best_order(site, result)
+
+  queue = site.queue()
+  best = suggest(site.crew(), queue)
+  (finds, suggested) = (outlooks(site, queue), outlooks(site, best))
+  spec waiting = finds.filter(is_queued) + finds.filter(find => find.verdict is :lost)
+  prove waiting.all_distinct(find => find.id)
+  prove every find in waiting { is_true_to(site, find) and find.stage is :waiting }
+  prove every find in finds {
+    if find.verdict is :lost { find.arrival <= site.today }
+  }
+
+  prove every find in suggested.filter(is_queued) { is_true_to(site, find) }
+  prove every find in finds.filter(is_queued) { is_true_to(site, find) }
+  prove every id, find in site.finds {
+    if find.stage is :waiting {
+      any shown in waiting { shown.id == id }
+    }
+  }
+
+  prove every _, find in site.finds {
+    if find.stage is :started(_) { finds.any(it => it.stage is :started(_)) }
+  }
+
+  prove suggested.filter(is_queued).map(find => find.id) == best.map(task => task.id)
   ahead = site.today.through(site.today.plus_days(days_to_shade) else site.today)
   Plan {
     today: site.today,
-    site: site_of(db),
+    site: settings,
     zone_count: site.zones.size,
     tally: Tally(finds),
     in_hand: finds.first_where(find => find.stage is :started(_)),
     is_overrunning: site.is_overrunning(),
     queue: finds.filter(is_queued),
     lost: finds.filter(find => find.verdict is :lost),
-    suggestion: if suggested == finds { none } else { Suggestion(finds, suggested) },
-    suggested_queue: if suggested == finds { [] } else { suggested.filter(is_queued) },
+    suggestion: if best == queue { none } else { Suggestion(finds, suggested) },
+    suggested_queue: if best == queue { [] } else { suggested.filter(is_queued) },
     rest_days: ahead.filter(day => not site.calendar.is_working(day.day_number())),
   }
 }
 
 fn Suggestion.new(present: [Outlook], suggested: [Outlook]) -> Suggestion {
+  proved require present.all_distinct(find => find.id) and suggested.all_distinct(find => find.id)
+  claim result.order == suggested.filter(is_queued).map(find => find.id)
+  claim result.difference.gain() == suggested.count(is_safe) - present.count(is_safe)
+
   order = suggested.filter(is_queued).map(find => find.id)
   Suggestion { order, difference: Difference(present, suggested) }
 }
@@ -76,7 +146,7 @@ export mutation adopt(user: User, edit db: State, edit tx: Tx, seen: Seen<Sugges
     else fail calls.invalid("The present order now saves as many as any other.")
 
   seen.check_unchanged(latest, message: "The suggestion has changed since you saw it. Look again.")
-  gain = latest.difference.gained.size - latest.difference.given_up.size
+  gain = latest.difference.gain()
   db.order = latest.order
   activity.log(edit db, edit tx, :suggestion_adopted(gain))
 }

@@ -11,6 +11,9 @@ pub fn suggest(crew: Crew, order: [Task]) -> List<Task> {
     if is_permutation(rival, order) { crew.saves(rival) <= crew.saves(result) }
   }
 
+  // The leader is only overruled to save more.
+  claim result == order or crew.saves(result) > crew.saves(order)
+
   all = crew.jobs(order)
   chosen = gentlest_best_order(all)
   prove all.map(job => job.task) == order
@@ -27,6 +30,8 @@ fn gentlest_best_order(order: [Job]) -> List<Job> {
   claim every rival: [Job] {
     if is_permutation(rival, order) { on_time(rival).size <= on_time(result).size }
   }
+
+  claim result == order or on_time(result).size > on_time(order).size
 
   best = best_order(order)
   most = saved_by(best).size
