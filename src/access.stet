@@ -36,6 +36,8 @@ pub fn allowed(user: User) -> List<Action> {
 
 pub fn permit(user: User, action: Action) {
   claim if user.role == Role.waiting.rank() { fails }
+  claim if action is :manage_site { succeeds == (user.role == Role.manager.rank()) }
+  claim if action is :lead_crew { succeeds == (user.role == Role.leader.rank()) }
 
   if not may(roles.with_rank(user.role), action) { fail calls.forbidden(refusal(action)) }
 }

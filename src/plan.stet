@@ -78,14 +78,12 @@ fn Plan.new(site: Survey, take settings: Site) -> Plan {
 
   queue = site.queue()
   best = suggest(site.crew(), queue)
+  proof survey.reordering_loses_nothing(site, queue, best)
   (finds, suggested) = (outlooks(site, queue), outlooks(site, best))
+  proof lost_are_reached(site, queue, finds)
   spec waiting = finds.filter(is_queued) + finds.filter(find => find.verdict is :lost)
   prove waiting.all_distinct(find => find.id)
   prove every find in waiting { is_true_to(site, find) and find.stage is :waiting }
-  prove every find in finds {
-    if find.verdict is :lost { find.arrival <= site.today }
-  }
-
   prove every find in suggested.filter(is_queued) { is_true_to(site, find) }
   prove every find in finds.filter(is_queued) { is_true_to(site, find) }
   prove every id, find in site.finds {
@@ -127,26 +125,82 @@ fn Suggestion.new(present: [Outlook], suggested: [Outlook]) -> Suggestion {
 // Puts a find just before another, or else last. It goes by ids and not by places, so it does what
 // the leader meant even if their screen is behind.
 export mutation move(user: User, edit db: State, edit tx: Tx, id: Text, before: Text?) {
+  // The others keep their order.
+  spec was = Survey(old db, user, (old tx).now).queue().map(task => task.id)
+  claim if succeeds { is_moved(was, db.order, id, before) }
+
   find = access.find(db, user, id, :lead_crew)
   var order = Survey(db, user, tx.now).queue().map(task => task.id)
+  to = move_before(edit order, id, before)
+  db.order = order
+  activity.log(edit db, edit tx, :find_reordered(find.name, to + 1))
+}
+
+spec fn is_moved(was: [Text], now: [Text], id: Str, before: Text?) -> Bool {
+  from = was.find(id) else return false
+  any to in 0..now.size {
+    now[to] == id and now.get(to + 1) == before and now.without(to) == was.without(from)
+  }
+}
+
+// Returns its new place.
+fn move_before(edit order: List<Text>, id: Str, before: Text?) -> Size {
+  claim if succeeds { is_moved(old order, order, id, before) }
+
   from = order.find(id) else fail calls.invalid("That find is no longer waiting.")
   _ = order.remove(from)
   to = (if before is some(other) { order.find(other) } else { order.size })
     else fail calls.invalid("The order has just changed. Try again.")
 
+  spec rest = order
   order.insert(to, id)
-  db.order = order
-  activity.log(edit db, edit tx, :find_reordered(find.name, to + 1))
+  prove order[to] == id and order.get(to + 1) == before and order.without(to) == rest
+  to
 }
 
 // The server works the suggestion out again, and the one that the leader saw is only compared.
 export mutation adopt(user: User, edit db: State, edit tx: Tx, seen: Seen<Suggestion>) {
+  // What's adopted is what the leader saw, and is still the suggestion.
+  claim if succeeds { current(user, old db, (old tx).now).suggestion == seen.value }
+  claim if succeeds { db.order == seen.value.order }
+
+  // The crew then follows it, and no order saves more.
+  claim if succeeds and Survey(db, user, (old tx).now) returns site and site.crew() returns crew {
+    if site.queue() returns queue {
+      queue.map(task => task.id) == db.order and crew.is_best(queue)
+    }
+  }
+
   access.permit(user, :lead_crew)
   latest = current(user, db, tx.now).suggestion
     else fail calls.invalid("The present order now saves as many as any other.")
 
   seen.check_unchanged(latest, message: "The suggestion has changed since you saw it. Look again.")
   gain = latest.difference.gain()
+  spec was = Survey(db, user, tx.now)
+  spec best = suggest(was.crew(), was.queue())
+  proof survey.reordering_loses_nothing(was, was.queue(), best)
+  prove was.crew().is_best(best)
   db.order = latest.order
   activity.log(edit db, edit tx, :suggestion_adopted(gain))
+  proof adopting_is_best(was, Survey(db, user, (old tx).now), best)
+}
+
+proof fn adopting_is_best(was: Survey, site: Survey, best: [Task]) {
+  require identical(site.finds, was.finds) and identical(site.zones, was.zones)
+  require site.today == was.today and site.order == best.map(task => task.id)
+  require was.is_workable(best) and was.is_complete(best)
+  claim every queue: [Task] {
+    if site.is_queue(queue) { queue == best }
+  } by {
+    survey.follows_saved_order(site, best, queue)
+  }
+}
+
+proof fn lost_are_reached(site: Survey, queue: [Task], finds: [Outlook]) {
+  require site.is_complete(queue) and every find in finds { is_true_to(site, find) }
+  require every find in finds { is_queued(find) or not queue.any(task => task.id == find.id) }
+  claim every find in finds {
+    if find.verdict is :lost { find.stage is :waiting and find.arrival <= site.today }
+  }
 }

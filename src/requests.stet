@@ -87,6 +87,19 @@ fn shown_settled(db: State, id: Str, answer: Answer) -> SettledRequest {
 
 // The server works out what the days would rescue, and what the leader saw is only compared.
 export mutation ask(user: User, edit db: State, edit tx: Tx, seen: Seen<Delay>, reason: Note) {
+  // The request is for what the leader saw, and that's what the days would rescue now.
+  spec shown = seen.value
+  claim if succeeds {
+    (old db).zones.row(shown.zone_id) is some(zone)
+      and shown == Delay(Survey(old db, user, (old tx).now), shown.zone_id, zone, shown.days)
+  }
+
+  claim if succeeds {
+    db.open_requests.row(shown.zone_id) is some(saved)
+      and (saved.from, saved.until) == (shown.from, shown.until)
+      and saved.rescues == shown.difference.gained.map(find => find.name)
+  }
+
   zone_id = seen.value.zone_id
   zone = access.zone(db, user, zone_id, :lead_crew)
   site = Survey(db, user, tx.now)
@@ -125,6 +138,16 @@ export mutation grant(
   days: ExtraDays,
   note: Note,
 ) {
+  claim if succeeds {
+    is_up_to_date(seen.value, old db, Survey(old db, user, (old tx).now))
+  }
+
+  claim if succeeds {
+    (old db).open_requests.row(seen.value.delay.zone_id) is some(asked)
+      and db.zones.row(asked.zone_id) is some(moved)
+      and time.days_between(asked.from, moved.arrival) == days
+  }
+
   request = request_as_seen(db, user, tx.now, seen, :manage_site)
   zone = access.zone(db, user, request.zone_id, :manage_site)
   until = what_if.later(request.from, days)
@@ -148,6 +171,10 @@ export mutation decline(
   seen: Seen<OpenRequest>,
   note: Note,
 ) {
+  claim if succeeds {
+    is_up_to_date(seen.value, old db, Survey(old db, user, (old tx).now))
+  }
+
   request = request_as_seen(db, user, tx.now, seen, :manage_site)
   settle(edit db, edit tx, request.zone_id, :declined, note)
   activity.log(edit db, edit tx, :request_declined(request.zone))
@@ -159,6 +186,12 @@ export mutation withdraw(user: User, edit db: State, edit tx: Tx, seen: Seen<Ope
   activity.log(edit db, edit tx, :request_withdrawn(request.zone))
 }
 
+// Whether a request is open, and would be shown just like this now.
+spec fn is_up_to_date(shown: OpenRequest, db: State, site: Survey) -> Bool {
+  db.open_requests.row(shown.delay.zone_id) is some(request)
+    and shown == shown_open(db, site, request)
+}
+
 fn request_as_seen(
   db: State,
   user: User,
@@ -166,6 +199,8 @@ fn request_as_seen(
   seen: Seen<OpenRequest>,
   action: Action,
 ) -> Request {
+  claim if succeeds { db.open_requests.row(seen.value.delay.zone_id) == result }
+
   request = access.open_request(db, user, seen.value.delay.zone_id, action)
   seen.check_unchanged(
     shown_open(db, Survey(db, user, now), request),

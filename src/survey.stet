@@ -70,20 +70,25 @@ pub spec fn Survey.is_workable(self, order: [Task]) -> Bool {
 // Where the leader put a find. One that they haven't placed comes after all that they have.
 pub spec fn Survey.place_of(self, id: Str) -> Int { @order.find(id) else @order.size }
 
-// The finds that are waiting and that the machines haven't reached, in the leader's order.
-pub fn Survey.queue(self) -> List<Task> {
-  claim @is_workable(result)
-
-  // None is left out that could still be saved.
-  claim every id, find in @finds {
+// Whether this leaves out no find that could still be saved.
+pub spec fn Survey.is_complete(self, order: [Task]) -> Bool {
+  every id, find in @finds {
     if find.stage is :waiting and @zones.get(find.zone_id) is some(zone) and @today < zone.arrival {
-      result.has(Task { id, days: find.days, deadline: zone.arrival.day_number() })
+      order.has(Task { id, days: find.days, deadline: zone.arrival.day_number() })
     }
   }
+}
 
-  claim every j in 0..result.size {
-    every i in 0..j { @place_of(result[i].id) <= @place_of(result[j].id) }
+// Whether this is the queue, whoever worked it out.
+pub spec fn Survey.is_queue(self, order: [Task]) -> Bool {
+  @is_workable(order) and @is_complete(order) and every j in 0..order.size {
+    every i in 0..j { @place_of(order[i].id) <= @place_of(order[j].id) }
   }
+}
+
+// The finds that are waiting and that the machines haven't reached, in the leader's order.
+pub fn Survey.queue(self) -> List<Task> {
+  claim @is_queue(result)
 
   var tasks = List<Task>()
   for id, find in @finds {
@@ -216,4 +221,30 @@ pub fn Survey.last_lift(self) -> Date? {
   }
 
   latest
+}
+
+// Any two orders of all the waiting finds have the same tasks.
+pub proof fn has_same_tasks(site: Survey, one: [Task], other: [Task]) {
+  require site.is_workable(one) and site.is_complete(one)
+  require site.is_workable(other) and site.is_complete(other)
+  claim is_permutation(one, other)
+
+  prove every task in one { other.has(task) }
+  prove every task in other { one.has(task) }
+}
+
+pub proof fn reordering_loses_nothing(site: Survey, queue: [Task], other: [Task]) {
+  require site.is_workable(queue) and site.is_complete(queue) and is_permutation(other, queue)
+  claim site.is_workable(other) and site.is_complete(other)
+}
+
+// Once an order of all the waiting finds has been saved, it's the queue.
+pub proof fn follows_saved_order(site: Survey, saved: [Task], queue: [Task]) {
+  require site.is_workable(saved) and site.is_complete(saved) and site.is_queue(queue)
+  require site.order == saved.map(task => task.id)
+  claim queue == saved
+
+  has_same_tasks(site, queue, saved)
+  prove every i, task in saved { site.place_of(task.id) == i }
+  permutation_sorted(queue, saved, (a, b) => site.place_of(a.id) < site.place_of(b.id))
 }

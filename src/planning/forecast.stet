@@ -25,6 +25,13 @@ pub spec fn Crew.saves(self, order: [Task]) -> Int {
   on_time(order.map(task => @job_for(task))).size
 }
 
+// Whether no other order of the same tasks saves more.
+pub spec fn Crew.is_best(self, order: [Task]) -> Bool {
+  every rival: [Task] {
+    if is_permutation(rival, order) { @saves(rival) <= @saves(order) }
+  }
+}
+
 // Whether these are just the days of the last task in `order`, if the crew is never idle.
 pub spec fn Crew.is_turn(self, order: [Task], first: Int, last: Int) -> Bool {
   task = order.last() else return false
