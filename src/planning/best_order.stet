@@ -1,5 +1,6 @@
 // Finds an order that saves as many finds as any order can. optimality.stet has the proof.
 import ./jobs { Job, on_time, total_days }
+import ./most_saved { most_on_time }
 import ./optimality { is_all_on_time, is_unbeaten }
 
 // The jobs that can be saved come first, by their deadlines, and then the rest.
@@ -8,6 +9,8 @@ pub fn best_order(all: [Job]) -> List<Job> {
   claim every rival: [Job] {
     if is_permutation(rival, all) { on_time(rival).size <= on_time(result).size }
   }
+
+  claim on_time(result).size == most_on_time(all)
 
   by_deadline = all.sorted_by(job => job.room)
   (kept, dropped) = keep_the_most(by_deadline)
@@ -18,6 +21,7 @@ pub fn best_order(all: [Job]) -> List<Job> {
     optimality.no_order_beats(kept, by_deadline, rival)
   }
 
+  proof most_saved.best_saves_the_most(all, kept + dropped)
   kept + dropped
 }
 

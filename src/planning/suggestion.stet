@@ -3,6 +3,7 @@
 import ./best_order { best_order }
 import ./forecast { Crew }
 import ./jobs { Job, Task, on_time, saved_by }
+import ./most_saved { most_on_time }
 
 // Only finds that are waiting are passed in, so a suggestion can't touch work that has begun.
 pub fn suggest(crew: Crew, order: [Task]) -> List<Task> {
@@ -10,6 +11,8 @@ pub fn suggest(crew: Crew, order: [Task]) -> List<Task> {
   claim every rival: [Task] {
     if is_permutation(rival, order) { crew.saves(rival) <= crew.saves(result) }
   }
+
+  claim crew.saves(result) == most_on_time(order.map(task => crew.job_for(task)))
 
   // The leader is only overruled to save more.
   claim result == order or crew.saves(result) > crew.saves(order)
@@ -22,6 +25,7 @@ pub fn suggest(crew: Crew, order: [Task]) -> List<Task> {
     if is_permutation(rival, order) { crew.saves(rival) <= on_time(chosen).size }
   }
 
+  proof most_saved.best_saves_the_most(all, chosen)
   chosen.map(job => job.task)
 }
 
