@@ -55,8 +55,7 @@ pub fn Difference.gain(self) -> Int { @gained.size - @given_up.size }
 
 pub fn Difference.new(before: [Outlook], after: [Outlook]) -> Difference {
   proved require before.all_distinct(find => find.id) and after.all_distinct(find => find.id)
-  claim names_only_safe_in(result.gained, after, before)
-  claim names_only_safe_in(result.given_up, before, after)
+  claim result.is_between(before, after)
   claim result.gain() == after.count(is_safe) - before.count(is_safe)
 
   proof safe_in_both(before, after)
@@ -68,7 +67,11 @@ spec fn is_safe_in(finds: [Outlook], id: Str) -> Bool {
   any find in finds { find.id == id and is_safe(find) }
 }
 
-pub spec fn names_only_safe_in(named: [Mention], these: [Outlook], others: [Outlook]) -> Bool {
+pub spec fn Difference.is_between(self, before: [Outlook], after: [Outlook]) -> Bool {
+  names_only_safe_in(@gained, after, before) and names_only_safe_in(@given_up, before, after)
+}
+
+spec fn names_only_safe_in(named: [Mention], these: [Outlook], others: [Outlook]) -> Bool {
   named
     == these
       .filter(find => is_safe(find) and not is_safe_in(others, find.id))

@@ -89,6 +89,7 @@ pub spec fn Survey.is_queue(self, order: [Task]) -> Bool {
 // The finds that are waiting and that the machines haven't reached, in the leader's order.
 pub fn Survey.queue(self) -> List<Task> {
   claim @is_queue(result)
+  claim every _, find in @finds { @zones.has(find.zone_id) }
 
   var tasks = List<Task>()
   for id, find in @finds {
@@ -157,14 +158,17 @@ pub spec fn Survey.is_done_on(self, since: Date, days: Int, day: Int) -> Bool {
   @is_done_before(since, days, day + 1) and not @is_done_before(since, days, day)
 }
 
-// Whether a find has been begun, and its work ends before its zone's date.
-pub spec fn Survey.is_begun_in_time(self, find: Find) -> Bool {
-  zone = @zones.get(find.zone_id) else return false
+// Whether a find has been begun, and its work ends before `day`.
+pub spec fn Survey.ends_before(self, find: Find, day: Int) -> Bool {
   match find.stage {
     :waiting => false
-    :started(since) => @is_done_before(since, find.days, zone.arrival.day_number())
-    :lifted(dates) => dates.last < zone.arrival
+    :started(since) => @is_done_before(since, find.days, day)
+    :lifted(dates) => dates.last.day_number() < day
   }
+}
+
+pub spec fn Survey.is_begun_in_time(self, find: Find) -> Bool {
+  @zones.get(find.zone_id) is some(zone) and @ends_before(find, zone.arrival.day_number())
 }
 
 // How many finds are saved whatever the order.

@@ -1,12 +1,37 @@
 // What another date for a zone would save. Both sides of each comparison are in their best order,
 // so a delay gets no credit for a find that reordering alone would save.
 import time { Date }
-import ./outlook { Difference, Outlook, outlooks }
+import ./outlook { Difference, Outlook, is_safe, outlooks, shows_all }
+import ./planning/forecast { Crew }
 import ./planning/suggestion { suggest }
+import ./state { Zone }
 import ./survey { Survey }
+import ./true_gain { NewDate, begun_in_time, deadline, most_at, gain_of, waiting_jobs }
 
 pub fn difference(site: Survey, zone_id: Str, arrival: Date) -> Difference {
-  change = Difference(at_best(site), at_best(with_arrival(site, zone_id, arrival)))
+  require site.zones.has(zone_id)
+  spec moved = NewDate { zone_id, day: arrival.day_number() }
+  claim result.gain() == gain_of(site, site.crew(), moved)
+
+  // The finds that it names are those that one best plan saves and the other doesn't.
+  claim if result.gain() == 0 {
+    result.gained.is_empty()
+  } else {
+    result.is_between(at_best(site), at_best(with_arrival(site, zone_id, arrival)))
+  }
+
+  // Nobody is told that waiting would cost more finds than it saves.
+  claim if site.zones.get(zone_id) is some(zone) and zone.arrival <= arrival { result.gain() >= 0 }
+
+  changed = with_arrival(site, zone_id, arrival)
+  change = Difference(at_best(site), at_best(changed))
+  prove identical(changed.crew(), site.crew())
+  proof moving_is_as_defined(site, changed, site.crew(), moved)
+  prove if site.zones.get(zone_id) is some(zone) and zone.arrival <= arrival {
+    change.gain() >= 0
+  } by {
+    true_gain.later_saves_no_fewer(site, site.crew(), none, moved)
+  }
 
   // Trading one find for another is no rescue.
   if change.gained.size == change.given_up.size {
@@ -18,8 +43,15 @@ pub fn difference(site: Survey, zone_id: Str, arrival: Date) -> Difference {
 
 // The same if the crew keeps to its present order, which the leader may have reasons for.
 pub fn difference_as_ordered(site: Survey, zone_id: Str, arrival: Date) -> Difference {
+  claim result.gain()
+    == saved_as_ordered(with_arrival(site, zone_id, arrival)) - saved_as_ordered(site)
+
   changed = with_arrival(site, zone_id, arrival)
   Difference(outlooks(site, site.queue()), outlooks(changed, changed.queue()))
+}
+
+spec fn saved_as_ordered(site: Survey) -> Int {
+  site.begun_in_time() + site.crew().saves(site.queue())
 }
 
 pub fn later(day: Date, days: Int) -> Date {
@@ -28,10 +60,41 @@ pub fn later(day: Date, days: Int) -> Date {
   day.plus_days(days) else panic("a zone's date is within five years")
 }
 
-fn at_best(site: Survey) -> List<Outlook> { outlooks(site, suggest(site.crew(), site.queue())) }
+fn at_best(site: Survey) -> List<Outlook> {
+  claim shows_all(site, result) and result.count(is_safe) == most_at(site, site.crew(), none)
+
+  (crew, queue) = (site.crew(), site.queue())
+  best = suggest(crew, queue)
+  proof survey.reordering_loses_nothing(site, queue, best)
+  proof true_gain.queue_is_enough(site, crew, queue)
+  outlooks(site, best)
+}
 
 fn with_arrival(site: Survey, zone_id: Str, arrival: Date) -> Survey {
+  claim identical(result, Survey { ..site, zones: result.zones })
+  claim every id: Text {
+    result.zones.get(id)
+      == site.zones.get(id).map(zone => if id == zone_id { Zone { ..zone, arrival } } else { zone })
+  }
+
   var changed = copy site
   if edit changed.zones.get(zone_id) is some(zone) { zone.arrival = arrival }
   changed
+}
+
+proof fn moving_is_as_defined(site: Survey, changed: Survey, crew: Crew, moved: NewDate) {
+  require identical(changed, Survey { ..site, zones: changed.zones })
+  require every _, find in site.finds {
+    deadline(changed, find, none) == deadline(site, find, moved)
+  }
+
+  claim most_at(changed, crew, none) == most_at(site, crew, moved)
+
+  prove waiting_jobs(changed, crew, none) == waiting_jobs(site, crew, moved)
+  prove every find in site.finds.values() {
+    changed.ends_before(find, deadline(changed, find, none))
+      == site.ends_before(find, deadline(site, find, moved))
+  }
+
+  prove begun_in_time(changed, none) == begun_in_time(site, moved)
 }
