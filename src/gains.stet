@@ -1,61 +1,154 @@
 // How many more finds a delay would save. This gives the counts that what_if.stet's lists add up
 // to, but is quick enough to try every length of delay for every zone.
 import time { Date }
-import ./outlook { Outlook, outlooks }
 import ./planning/best_order { best_order }
+import ./planning/calendar { Day }
 import ./planning/forecast { Crew }
 import ./planning/jobs { Job, Task, saved_by }
+import ./planning/most_saved { most_on_time }
+import ./state { ExtraDays, Find }
 import ./survey { Survey }
+import ./true_gain {
+  NewDate, begun_in_time, deadline, delay_gain, is_shortest_delay, most_at, waiting_jobs,
+}
 import ./what_if { later }
 
-// What doesn't depend on the delay. `waiting` has each job with its zone's id, and includes those
-// that the machines have reached, which have no room until their date is moved.
-pub type Gains { crew: Crew, waiting: List<(Text, Job)>, begun: List<Outlook>, baseline: Int }
+// Only the count matters, so the jobs go without ids, which makes them quick to copy.
+data Pending { zone_id: Text, job: Job }
 
-pub fn Gains.new(site: Survey) -> Gains {
-  crew = site.crew()
-  finds = outlooks(site, [])
-  waiting = finds.filter(find => find.stage is :waiting)
+// A find that has been started or lifted, and the last day of its work.
+data Underway { zone_id: Text, last: Day, deadline: Day }
 
-  // Only the count matters, so the jobs go without ids, which makes them quick to copy.
-  jobs = crew.jobs(waiting.map(find => Task {
-    id: "",
-    days: find.days,
-    deadline: find.arrival.day_number(),
-  }))
+// What doesn't depend on the delay. `waiting` includes the finds that the machines have reached,
+// which have no room until their date is moved.
+pub type Gains {
+  pub readonly site: ProofOnly<Survey>,
+  pub readonly crew: Crew,
+  waiting: List<Pending>,
+  begun: List<Underway>,
+  baseline: Int,
+}
+  claim are_waiting(@waiting, @site, @crew) and are_begun(@begun, @site)
+  claim @baseline == most_at(@site, @crew, none)
 
-  Gains {
-    crew,
-    waiting: List.filled_by(jobs.size, i => (waiting[i].zone_id, jobs[i])),
-    begun: finds.filter(find => find.stage is not :waiting),
-    baseline: saved_by(best_order(jobs)).size,
+spec fn are_waiting(waiting: [Pending], site: Survey, crew: Crew) -> Bool {
+  waiting == site.finds.entry_list().filter(it => it.value.stage is :waiting).map(it => Pending {
+    zone_id: it.value.zone_id,
+    job: crew.job_for(Task {
+      id: "",
+      days: it.value.days,
+      deadline: deadline(site, it.value, none),
+    }),
+  })
+}
+
+spec fn are_begun(begun: [Underway], site: Survey) -> Bool {
+  every moved: NewDate? {
+    begun.count(find => find.is_in_time(moved)) == begun_in_time(site, moved)
   }
 }
 
+fn Underway.is_in_time(self, moved: NewDate?) -> Bool {
+  @last < if moved is some(date) and date.zone_id == @zone_id { date.day } else { @deadline }
+}
+
+pub fn Gains.new(site: Survey) -> Gains {
+  claim identical(result.site, site) and identical(result.crew, site.crew())
+
+  crew = site.crew()
+  (waiting, begun) = (pending(site, crew), underway(site))
+  jobs = waiting.map(find => find.job)
+  proof ids_are_ignored(jobs, waiting_jobs(site, crew, none))
+  baseline = saved_by(best_order(jobs)).size + begun.count(find => find.is_in_time(none))
+  Gains { site: proof_only(site), crew, waiting, begun, baseline }
+}
+
+fn pending(site: Survey, crew: Crew) -> List<Pending> {
+  claim are_waiting(result, site, crew)
+
+  var waiting = List<Pending>()
+  for _, find in site.finds {
+    if find.stage is not :waiting { continue }
+    task = Task { id: "", days: find.days, deadline: site.zone_of(find).arrival.day_number() }
+    room = crew.calendar.count_working_days(crew.free_from, task.deadline)
+    waiting.push(Pending { zone_id: find.zone_id, job: Job { task, room } })
+  }
+
+  waiting
+}
+
+fn underway(site: Survey) -> List<Underway> {
+  claim are_begun(result, site)
+
+  var begun = List<Underway>()
+  finds = site.finds.values()
+  for at, find in finds {
+    invariant every moved: NewDate? {
+      begun.count(it => it.is_in_time(moved))
+        == finds[..at].count(it => site.ends_before(it, deadline(site, it, moved)))
+    }
+
+    last: Day = match find.stage {
+      :waiting => continue
+      :started(since) => site.work_in_hand(since, find.days).last
+      :lifted(dates) => dates.last.day_number()
+    }
+
+    arrival = site.zone_of(find).arrival
+    begun.push(Underway { zone_id: find.zone_id, last, deadline: arrival.day_number() })
+  }
+
+  begun
+}
+
 // One for each delay from 1 day up to `max_days`. `arrival` is the zone's present date.
-pub fn Gains.of_each_delay(self, zone_id: Str, arrival: Date, max_days: Size) -> List<Int> {
+pub fn Gains.of_each_delay(self, zone_id: Str, arrival: Date, max_days: ExtraDays) -> List<Int> {
+  claim result.size == max_days
+  claim every days in 1..=max_days {
+    result[days - 1] == delay_gain(@site, @crew, zone_id, arrival, days)
+  }
+
   List.filled_by(max_days, i => @of_delay(zone_id, arrival, i + 1))
 }
 
 // The fewest days that save anything more, and how many more they save.
-pub fn Gains.of_shortest_delay(self, zone_id: Str, arrival: Date, max_days: Size) -> (Int, Int)? {
-  if @of_delay(zone_id, arrival, max_days) == 0 { return none }
+pub fn Gains.of_shortest_delay(
+  self,
+  zone_id: Str,
+  arrival: Date,
+  max_days: ExtraDays,
+) -> (Int, Int)? {
+  claim (result is none)
+    == every days in 1..=max_days { delay_gain(@site, @crew, zone_id, arrival, days) <= 0 }
+  claim if result is some((days, gain)) {
+    days <= max_days and is_shortest_delay(@site, @crew, zone_id, arrival, days, gain)
+  }
+
+  proof true_gain.longer_gains_no_less(@site, @crew, zone_id, arrival)
+  if @of_delay(zone_id, arrival, max_days) <= 0 { return none }
 
   // A longer delay never saves fewer, so this can search by halves.
-  days = List
-      .filled_by(max_days, i => i + 1)
-      .partition_point(tried => @of_delay(zone_id, arrival, tried) == 0)
-    + 1
+  days = Int(max_days).partition_point(i => @of_delay(zone_id, arrival, i + 1) <= 0) + 1
   (days, @of_delay(zone_id, arrival, days))
 }
 
-fn Gains.of_delay(self, zone_id: Str, arrival: Date, days: Int) -> Int {
-  until = later(arrival, days)
-  room = @crew.calendar.count_working_days(@crew.free_from, until.day_number())
-  jobs = @waiting.map(((zone, job)) => if zone == zone_id { Job { ..job, room } } else { job })
-  finished_in_time = @begun.count(find => {
-    find.zone_id == zone_id and find.work is some(work) and arrival <= work.last < until
-  })
+fn Gains.of_delay(self, zone_id: Str, arrival: Date, days: ExtraDays) -> Int {
+  claim result == delay_gain(@site, @crew, zone_id, arrival, days)
 
-  saved_by(best_order(jobs)).size - @baseline + finished_in_time
+  moved = NewDate { zone_id, day: later(arrival, days).day_number() }
+  room = @crew.calendar.count_working_days(@crew.free_from, moved.day)
+  jobs = @waiting.map(it => if it.zone_id == zone_id { Job { ..it.job, room } } else { it.job })
+  proof ids_are_ignored(jobs, waiting_jobs(@site, @crew, moved))
+  saved_by(best_order(jobs)).size + @begun.count(find => find.is_in_time(moved)) - @baseline
+}
+
+proof fn ids_are_ignored(jobs: [Job], others: [Job]) {
+  require jobs.size == others.size and every i, job in jobs {
+    job.task.days == others[i].task.days and job.room == others[i].room
+  }
+
+  claim most_on_time(jobs) == most_on_time(others)
+
+  most_saved.more_room_saves_no_fewer(jobs, others)
+  most_saved.more_room_saves_no_fewer(others, jobs)
 }

@@ -4,6 +4,7 @@ import ./planning/calendar { Calendar }
 import ./planning/suggestion { suggest }
 import ./state { Dates, Find, Stage, Zone }
 import ./zones { march }
+import ./outlook { outlooks }
 
 type Small = Int where 0 <= it <= 11
 type Which = Int where 0 <= it <= 1

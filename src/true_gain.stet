@@ -1,10 +1,12 @@
 // What another date for a zone would really save, defined by trying every order. gains.stet and
-// what_if.stet are each proved to give this, and share no code with it. Nothing here is built.
+// what_if.stet are each proved to give this, and call none of it. Nothing here is built.
+import time { Date }
+import ../share/limits { max_extra_days }
 import ./planning/calendar { Day }
 import ./planning/forecast { Crew }
 import ./planning/jobs { Job, Task }
 import ./planning/most_saved { most_on_time }
-import ./state { Find }
+import ./state { ExtraDays, Find }
 import ./survey { Survey }
 
 pub data NewDate { zone_id: Text, day: Day }
@@ -12,6 +14,18 @@ pub data NewDate { zone_id: Text, day: Day }
 // How many more finds the best order would save, with the new date than without.
 pub spec fn gain_of(site: Survey, crew: Crew, moved: NewDate) -> Int {
   most_at(site, crew, moved) - most_at(site, crew, none)
+}
+
+// The same for a date that's this many days after `arrival`.
+pub spec fn delay_gain(site: Survey, crew: Crew, zone_id: Str, arrival: Date, days: ExtraDays) -> Int {
+  gain_of(site, crew, NewDate { zone_id, day: arrival.day_number() + days })
+}
+
+// Whether this delay saves `gain` more finds, and no shorter one saves any.
+pub spec fn is_shortest_delay(site: Survey, crew: Crew, zone_id: Str, arrival: Date, days: Int, gain: Int) -> Bool {
+  1 <= days <= max_extra_days
+    and 0 < gain == delay_gain(site, crew, zone_id, arrival, days)
+    and every fewer in 1..days { delay_gain(site, crew, zone_id, arrival, fewer) <= 0 }
 }
 
 pub spec fn most_at(site: Survey, crew: Crew, moved: NewDate?) -> Int {
@@ -59,6 +73,17 @@ pub proof fn later_saves_no_fewer(site: Survey, crew: Crew, sooner: NewDate?, la
     waiting_jobs(site, crew, later),
     waiting_jobs(site, crew, sooner),
   )
+}
+
+pub proof fn longer_gains_no_less(site: Survey, crew: Crew, zone_id: Str, arrival: Date) {
+  claim every days: ExtraDays {
+    every fewer in 1..days {
+      delay_gain(site, crew, zone_id, arrival, fewer) <= delay_gain(site, crew, zone_id, arrival, days)
+    }
+  } by {
+    spec sooner = NewDate { zone_id, day: arrival.day_number() + fewer }
+    later_saves_no_fewer(site, crew, sooner, NewDate { zone_id, day: arrival.day_number() + days })
+  }
 }
 
 // Ordering the queue is enough, since the finds that it leaves out can't be saved.
