@@ -4,8 +4,10 @@ import server/backend { Now, User }
 import ./access
 import ./gains { Gains }
 import ./outlook { Difference, Outlook, outlooks }
+import ./planning/forecast { Crew }
 import ./state { ExtraDays, State, Zone }
 import ./survey { Survey }
+import ./true_gain { NewDate, are_true_gains, delay_gain, gain_of, is_shortest_delay }
 import ./what_if
 import ./zones { ShownZone }
 import ../share/limits { max_extra_days }
@@ -21,7 +23,16 @@ pub data Delay {
   as_ordered: Difference?,
 }
 
+// Whether its dates are the zone's, and its lists add up to what it would really save.
+pub spec fn Delay.is_true(self, site: Survey, crew: Crew, zone_id: Str, zone: Zone) -> Bool {
+  (@zone_id, @from) == (zone_id, zone.arrival)
+    and time.days_between(@from, @until) == @days
+    and @difference.gain() == delay_gain(site, crew, zone_id, zone.arrival, @days)
+}
+
 pub fn Delay.new(site: Survey, zone_id: Str, zone: Zone, days: ExtraDays) -> Delay {
+  claim result.is_true(site, site.crew(), zone_id, zone) and result.days == days
+
   until = what_if.later(zone.arrival, days)
   difference = what_if.difference(site, zone_id, until)
   as_ordered = what_if.difference_as_ordered(site, zone_id, until)
@@ -47,6 +58,17 @@ pub data ZonePage {
 
 // With no `days`, this shows the shortest delay that helps.
 export query explore(user: User, db: State, now: Now, zone_id: Text, days: ExtraDays?) -> ZonePage {
+  claim if succeeds and Survey(db, user, now) returns site and site.crew() returns crew {
+    site.zones.get(zone_id) is some(zone)
+      and if site.today <= zone.arrival {
+        are_true_gains(site, crew, zone_id, zone.arrival, result.gains)
+          and result.gains.size == max_extra_days
+          and result.delay is some(delay)
+          and delay.is_true(site, crew, zone_id, zone)
+          and (days is none or days == delay.days)
+      }
+  }
+
   zone = access.zone(db, user, zone_id, :see_plan)
   site = Survey(db, user, now)
   is_ahead = site.today <= zone.arrival
@@ -71,10 +93,21 @@ pub data Tip { key zone_id: Text, zone: Text, days: Int, gain: Int }
 
 // Gives the shortest delays first. Each is for its zone alone, so their gains don't add up.
 export query tips(user: User, db: State, now: Now) -> List<Tip> {
+  claim if succeeds and Survey(db, user, now) returns site and site.crew() returns crew {
+    (every tip in result { is_true_tip(site, crew, tip) }) and every zone_id, zone in site.zones {
+      has_tip_if_any_helps(site, crew, zone_id, zone, result)
+    }
+  }
+
   site = Survey(db, user, now)
   all_gains = Gains(site)
   var found = List<Tip>()
   for zone_id, zone in site.zones {
+    invariant every tip in found { is_true_tip(site, all_gains.crew, tip) }
+    invariant every id, done in site.zones {
+      _rest.has(id) or has_tip_if_any_helps(site, all_gains.crew, id, done, found)
+    }
+
     if zone.arrival < site.today { continue }
     (days, gain) = all_gains.of_shortest_delay(zone_id, zone.arrival, max_extra_days) else continue
     found.push(Tip { zone_id, zone: zone.name, days, gain })
@@ -83,8 +116,32 @@ export query tips(user: User, db: State, now: Now) -> List<Tip> {
   found.sorted_by(tip => (tip.days, -tip.gain))
 }
 
+spec fn is_true_tip(site: Survey, crew: Crew, tip: Tip) -> Bool {
+  zone = site.zones.get(tip.zone_id) else return false
+  tip.zone == zone.name
+    and site.today <= zone.arrival
+    and is_shortest_delay(site, crew, tip.zone_id, zone.arrival, tip.days, tip.gain)
+}
+
+spec fn has_tip_if_any_helps(
+  site: Survey,
+  crew: Crew,
+  zone_id: Str,
+  zone: Zone,
+  shown: [Tip],
+) -> Bool {
+  zone.arrival < site.today
+    or shown.any(tip => tip.zone_id == zone_id)
+    or every days in 1..=max_extra_days { delay_gain(site, crew, zone_id, zone.arrival, days) <= 0 }
+}
+
 // What the manager's form shows while they choose a date. It's none for one that would be refused.
 export query impact(user: User, db: State, now: Now, zone_id: Text, arrival: Date?) -> Difference? {
+  claim if succeeds and result is some(change) and Survey(db, user, now) returns site {
+    arrival is some(date)
+      and change.gain() == gain_of(site, site.crew(), NewDate { zone_id, day: date.day_number() })
+  }
+
   _ = access.zone(db, user, zone_id, :manage_site)
   day = try arrival
   if zones.arrival_problem(day, db.today(now)) is not none { return none }

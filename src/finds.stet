@@ -6,7 +6,7 @@ import server/private_rows { Private }
 import ./access
 import ./account
 import ./activity
-import ./outlook { Outlook, outlooks }
+import ./outlook { Outlook, is_queued, outlooks, shows_all, shows_order }
 import ./state { FieldNotes, Find, Kind, Name, State, WorkDays, Zone }
 import ./survey { Survey }
 
@@ -30,6 +30,11 @@ pub data FindPage {
 }
 
 export query list(user: User, db: State, now: Now) -> FindList {
+  claim if succeeds and Survey(db, user, now) returns site {
+    shows_all(site, result.finds)
+      and shows_order(site.crew(), site.queue(), result.finds.filter(is_queued))
+  }
+
   site = Survey(db, user, now)
   FindList {
     today: site.today,

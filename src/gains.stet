@@ -9,7 +9,8 @@ import ./planning/most_saved { most_on_time }
 import ./state { ExtraDays, Find }
 import ./survey { Survey }
 import ./true_gain {
-  NewDate, begun_in_time, deadline, delay_gain, is_shortest_delay, most_at, waiting_jobs,
+  NewDate, are_true_gains, begun_in_time, deadline, delay_gain, is_shortest_delay, most_at,
+  waiting_jobs,
 }
 import ./what_if { later }
 
@@ -103,10 +104,7 @@ fn underway(site: Survey) -> List<Underway> {
 
 // One for each delay from 1 day up to `max_days`. `arrival` is the zone's present date.
 pub fn Gains.of_each_delay(self, zone_id: Str, arrival: Date, max_days: ExtraDays) -> List<Int> {
-  claim result.size == max_days
-  claim every days in 1..=max_days {
-    result[days - 1] == delay_gain(@site, @crew, zone_id, arrival, days)
-  }
+  claim result.size == max_days and are_true_gains(@site, @crew, zone_id, arrival, result)
 
   List.filled_by(max_days, i => @of_delay(zone_id, arrival, i + 1))
 }

@@ -7,8 +7,10 @@ import ./account
 import ./activity
 import ./delays { Delay }
 import ./gains { Gains }
+import ./planning/forecast { Crew }
 import ./state { Answer, ExtraDays, Note, Outcome, Request, State, Zone }
 import ./survey { Survey }
+import ./true_gain { are_true_gains }
 import ./what_if
 
 // `delay` is what it would rescue today, which may not be what it would have when it was asked for.
@@ -44,6 +46,14 @@ const settled_to_show = 100
 
 // Gives the most urgent open request first, and the latest settled one.
 export query list(user: User, db: State, now: Now) -> RequestList {
+  claim if succeeds and Survey(db, user, now) returns site and site.crew() returns crew {
+    every shown in result.open {
+      any request in db.open_requests.entries().map(it => it.1) {
+        is_true_request(site, crew, request, shown)
+      }
+    }
+  }
+
   site = Survey(db, user, now)
   open = access.open_requests(db, user).map(request => shown_open(db, site, request))
   settled = access.latest_answers(db, user, settled_to_show)
@@ -54,7 +64,17 @@ export query list(user: User, db: State, now: Now) -> RequestList {
   }
 }
 
+// Whether it's shown with the days that were asked for, and what those and fewer would really save.
+spec fn is_true_request(site: Survey, crew: Crew, request: Request, shown: OpenRequest) -> Bool {
+  site.zones.get(request.zone_id) is some(zone)
+    and shown.delay.is_true(site, crew, request.zone_id, zone)
+    and shown.gains.size == shown.delay.days == time.days_between(request.from, request.until)
+    and are_true_gains(site, crew, request.zone_id, request.from, shown.gains)
+}
+
 fn shown_open(db: State, site: Survey, request: Request) -> OpenRequest {
+  claim is_true_request(site, site.crew(), request, result)
+
   zone = site.zones.get(request.zone_id) else panic("an open request's zone exists")
   days = ExtraDays.of(time.days_between(request.from, request.until)) else panic("ask checks that")
   OpenRequest {

@@ -17,12 +17,37 @@ pub spec fn gain_of(site: Survey, crew: Crew, moved: NewDate) -> Int {
 }
 
 // The same for a date that's this many days after `arrival`.
-pub spec fn delay_gain(site: Survey, crew: Crew, zone_id: Str, arrival: Date, days: ExtraDays) -> Int {
+pub spec fn delay_gain(
+  site: Survey,
+  crew: Crew,
+  zone_id: Str,
+  arrival: Date,
+  days: ExtraDays,
+) -> Int {
   gain_of(site, crew, NewDate { zone_id, day: arrival.day_number() + days })
 }
 
+// Whether these are the gains of each delay, from 1 day on.
+pub spec fn are_true_gains(
+  site: Survey,
+  crew: Crew,
+  zone_id: Str,
+  arrival: Date,
+  gains: [Int],
+) -> Bool {
+  gains.size <= max_extra_days
+    and every i, gain in gains { gain == delay_gain(site, crew, zone_id, arrival, i + 1) }
+}
+
 // Whether this delay saves `gain` more finds, and no shorter one saves any.
-pub spec fn is_shortest_delay(site: Survey, crew: Crew, zone_id: Str, arrival: Date, days: Int, gain: Int) -> Bool {
+pub spec fn is_shortest_delay(
+  site: Survey,
+  crew: Crew,
+  zone_id: Str,
+  arrival: Date,
+  days: Int,
+  gain: Int,
+) -> Bool {
   1 <= days <= max_extra_days
     and 0 < gain == delay_gain(site, crew, zone_id, arrival, days)
     and every fewer in 1..days { delay_gain(site, crew, zone_id, arrival, fewer) <= 0 }
@@ -78,7 +103,8 @@ pub proof fn later_saves_no_fewer(site: Survey, crew: Crew, sooner: NewDate?, la
 pub proof fn longer_gains_no_less(site: Survey, crew: Crew, zone_id: Str, arrival: Date) {
   claim every days: ExtraDays {
     every fewer in 1..days {
-      delay_gain(site, crew, zone_id, arrival, fewer) <= delay_gain(site, crew, zone_id, arrival, days)
+      delay_gain(site, crew, zone_id, arrival, fewer)
+        <= delay_gain(site, crew, zone_id, arrival, days)
     }
   } by {
     spec sooner = NewDate { zone_id, day: arrival.day_number() + fewer }
