@@ -76,7 +76,7 @@ pub fn field_notes(db: State, user: User, find_id: Str) -> FieldNotes? {
   }
 
   if not may(roles.with_rank(user.role), :record_finds) { return none }
-  stored = try db.field_notes.get(find_id)
+  stored = try db.notes_on(find_id)
   stored.read(private_rows.read_as(state.notes_owner))
 }
 

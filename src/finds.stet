@@ -2,7 +2,6 @@
 import calls { Edit, Seen }
 import time { Date }
 import server/backend { Now, Tx, User }
-import server/private_rows { Private }
 import ./access
 import ./account
 import ./activity
@@ -71,7 +70,7 @@ export mutation add(user: User, edit db: State, edit tx: Tx, details: FindDetail
 
   id = tx.new_id()
   db.finds.insert(id, Find { name, kind, zone_id, days, recorded_by: user.id, recorded_at: tx.now })
-  db.field_notes.put(id, Private(state.notes_owner, notes))
+  db.save_notes(id, notes)
   activity.log(edit db, edit tx, :find_recorded(name, zone.name, days))
   id
 }
@@ -92,7 +91,7 @@ export mutation update(
   }
 
   db.finds.put(id, Find { ..saved, name, kind, zone_id, days })
-  db.field_notes.put(id, Private(state.notes_owner, notes))
+  db.save_notes(id, notes)
   if name != saved.name {
     activity.log(edit db, edit tx, :find_renamed(saved.name, name))
   }
@@ -113,7 +112,7 @@ export mutation remove(user: User, edit db: State, edit tx: Tx, seen: Seen<FindR
 
   seen.check_unchanged(record(user, db, id))
   db.finds.remove(id)
-  db.field_notes.remove(id)
+  db.remove_notes(id)
   activity.log(edit db, edit tx, :find_removed(saved.name))
 }
 

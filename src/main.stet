@@ -13,13 +13,18 @@ import server/http
 import server/private_rows
 import server/saved_state
 import ./access
+import ./finds
 import ./people
 import ./privacy
 import ./routes
 import ./state { database }
 
-// Only access.field_notes can look inside a saved note. This doesn't cover a copy of its text.
+// Only access.field_notes can look inside a saved note, or tell that there is one. What it reads
+// only reaches these three exports, and privacy.stet proves that they don't give it away.
 claim never uses private_rows.read_as except [access.field_notes]
+claim never uses state.State.notes_on except [access.field_notes]
+claim never uses access.field_notes except [finds.one, finds.update, finds.remove]
+claim never uses state.State.save_notes except [finds.add, finds.update]
 
 fn main() {
   system.private_file_modes()  // so that this machine's other users can't read what it saves

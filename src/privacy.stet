@@ -1,27 +1,35 @@
 // Proves that nobody outside the crew can learn anything about the field notes. Nothing calls this
-// code. Each function makes a call twice, with different notes, and claims that the two agree.
+// code. Each function makes a call twice, with different notes, and claims that the two agree. The
+// claims in main.stet keep the notes from any export that isn't listed here.
+import calls { Edit, Seen }
 import time { Date }
-import server/backend { Now, User }
-import server/private_rows { Private }
-import server/store
+import server/backend { Now, Tx, User }
 import ./account { Me }
 import ./activity { ActivityPage }
-import ./delays { Tip, ZonePage }
-import ./finds { FindList, FindPage }
+import ./delays { Delay, Tip, ZonePage }
+import ./finds { FindDetails, FindList, FindPage, FindRecord }
 import ./outlook { Difference }
-import ./plan { Plan }
-import ./requests { RequestList }
+import ./plan { Plan, Suggestion }
+import ./requests { OpenRequest, RequestList }
 import ./roles { Role }
-import ./site_settings { Settings }
-import ./state { ExtraDays, FieldNotes, State }
-import ./zones { ZoneList }
-
-pub type Notes = store.Table<Text, Private<FieldNotes>>
+import ./site_settings { Settings, Site, Workweek }
+import ./state { ExtraDays, FieldNotes, Name, Note, State, WorkDays }
+import ./work { Progress }
+import ./zones { ShownZone, ZoneDetails, ZoneList }
 
 // This doesn't ask access.stet, or a slip there would change the rule along with the code.
 fn is_in_crew(user: User) -> Bool {
   user.role == Role.paleontologist.rank() or user.role == Role.leader.rank()
 }
+
+// A refusal could give a note away too, so those are compared as well.
+type Outcome<T, E> = replied(T) | refused(E)
+
+fn outcome<T, E>(call: fn() -> T fails E) -> Outcome<T, E> {
+  :replied(call() catch refusal { return :refused(refusal) })
+}
+
+// ## Queries
 
 // Every query that's given the saved data, with its arguments. Add a case for each new one.
 pub type Query =
@@ -66,25 +74,152 @@ fn reply_to(query: Query, user: User, db: State, now: Now) -> Reply {
   }
 }
 
-type Outcome<T, E> = replied(T) | refused(E)
-
-fn outcome<T, E>(call: fn() -> T fails E) -> Outcome<T, E> {
-  :replied(call() catch refusal { return :refused(refusal) })
-}
-
-// Replacing all the notes makes no difference to any reply or refusal.
 pub fn no_query_depends_on_notes(
   query: Query,
   user: User,
-  edit db: State,
+  db: State,
+  other_db: State,
   now: Now,
-  take other_notes: Notes,
 ) -> ProofOnly<Bool> fails nothing {
+  proved require db.differs_only_in_notes(other_db)
   claim result
 
   if is_in_crew(user) { return proof_only(true) }
   first = outcome(() => reply_to(query, user, db, now))
-  db.field_notes = other_notes
-  second = outcome(() => reply_to(query, user, db, now))
+  second = outcome(() => reply_to(query, user, other_db, now))
   proof_only(identical(first, second))
+}
+
+// ## Mutations
+
+// Every mutation of the site's data, with its arguments. Add a case for each new one.
+pub type Mutation =
+  | add_find(FindDetails)
+  | update_find(id: Text, change: Edit<FindDetails>)
+  | remove_find(Seen<FindRecord>)
+  | move(id: Text, before: Text?)
+  | adopt(Seen<Suggestion>)
+  | ask(seen: Seen<Delay>, reason: Note)
+  | grant(seen: Seen<OpenRequest>, days: ExtraDays, note: Note)
+  | decline(seen: Seen<OpenRequest>, note: Note)
+  | withdraw(Seen<OpenRequest>)
+  | update_site(Edit<Site>)
+  | update_workweek(Edit<Workweek>)
+  | add_days_off(first: Date, last: Date?, reason: Name)
+  | remove_day_off(Date)
+  | start(seen: Seen<Progress>, day: Date)
+  | finish(seen: Seen<Progress>, day: Date)
+  | put_back(seen: Seen<Progress>, days: WorkDays)
+  | add_zone(ZoneDetails)
+  | update_zone(id: Text, change: Edit<ZoneDetails>)
+  | remove_zone(Seen<ShownZone>)
+
+type Receipt = id(Text) | find(FindDetails) | site(Site) | week(Workweek) | zone(ZoneDetails)
+
+fn make(mutation: Mutation, user: User, edit db: State, edit tx: Tx) -> Receipt? {
+  match mutation {
+    :add_find(details) => return :id(finds.add(user, edit db, edit tx, details))
+    :update_find(id, change) => return :find(finds.update(user, edit db, edit tx, id, change))
+    :remove_find(seen) => finds.remove(user, edit db, edit tx, seen)
+    :move(id, before) => plan.move(user, edit db, edit tx, id, before)
+    :adopt(seen) => plan.adopt(user, edit db, edit tx, seen)
+    :ask(seen, reason) => requests.ask(user, edit db, edit tx, seen, reason)
+    :grant(seen, days, note) => requests.grant(user, edit db, edit tx, seen, days, note)
+    :decline(seen, note) => requests.decline(user, edit db, edit tx, seen, note)
+    :withdraw(seen) => requests.withdraw(user, edit db, edit tx, seen)
+    :update_site(change) => return :site(site_settings.update_site(user, edit db, edit tx, change))
+    :update_workweek(change) =>
+      return :week(site_settings.update_workweek(user, edit db, edit tx, change))
+    :add_days_off(first, last, reason) =>
+      site_settings.add_days_off(user, edit db, edit tx, first, last, reason)
+    :remove_day_off(day) => site_settings.remove_day_off(user, edit db, edit tx, day)
+    :start(seen, day) => work.start(user, edit db, edit tx, seen, day)
+    :finish(seen, day) => work.finish(user, edit db, edit tx, seen, day)
+    :put_back(seen, days) => work.put_back(user, edit db, edit tx, seen, days)
+    :add_zone(details) => return :id(zones.add(user, edit db, edit tx, details))
+    :update_zone(id, change) => return :zone(zones.update(user, edit db, edit tx, id, change))
+    :remove_zone(seen) => zones.remove(user, edit db, edit tx, seen)
+  }
+
+  none
+}
+
+pub fn no_mutation_depends_on_notes(
+  mutation: Mutation,
+  user: User,
+  edit db: State,
+  edit other_db: State,
+  edit tx: Tx,
+  edit other_tx: Tx,
+) -> ProofOnly<Bool> fails nothing {
+  proved require db.differs_only_in_notes(other_db) and identical(tx, other_tx)
+  claim result
+
+  if is_in_crew(user) { return proof_only(true) }
+  first = outcome(() => make(mutation, user, edit db, edit tx))
+  second = outcome(() => make(mutation, user, edit other_db, edit other_tx))
+  prove identical(first, second) by { cases mutation }
+  proof_only(identical(first, second))
+}
+
+// ## Copies
+//
+// The mutations that handle notes save nothing about them elsewhere, such as in the log.
+
+pub fn recording_copies_no_notes(
+  user: User,
+  edit db: State,
+  edit other_db: State,
+  edit tx: Tx,
+  edit other_tx: Tx,
+  details: FindDetails,
+  other_notes: FieldNotes,
+) -> ProofOnly<Bool> fails nothing {
+  proved require db.differs_only_in_notes(other_db) and identical(tx, other_tx)
+  claim result
+
+  other = FindDetails { ..details, notes: other_notes }
+  _ = finds.add(user, edit db, edit tx, details) catch _ { return proof_only(true) }
+  _ = finds.add(user, edit other_db, edit other_tx, other) catch _ { return proof_only(true) }
+  proof_only(db.differs_only_in_notes(other_db))
+}
+
+pub fn correcting_copies_no_notes(
+  user: User,
+  edit db: State,
+  edit other_db: State,
+  edit tx: Tx,
+  edit other_tx: Tx,
+  id: Text,
+  change: Edit<FindDetails>,
+  other_change: Edit<FindDetails>,
+) -> ProofOnly<Bool> fails nothing {
+  proved require db.differs_only_in_notes(other_db) and identical(tx, other_tx)
+  claim result
+
+  first = finds.update(user, edit db, edit tx, id, change) catch _ { return proof_only(true) }
+  second = finds.update(user, edit other_db, edit other_tx, id, other_change) catch _ {
+    return proof_only(true)
+  }
+
+  if first != FindDetails { ..second, notes: first.notes } { return proof_only(true) }
+  proof_only(db.differs_only_in_notes(other_db))
+}
+
+pub fn removing_copies_no_notes(
+  user: User,
+  edit db: State,
+  edit other_db: State,
+  edit tx: Tx,
+  edit other_tx: Tx,
+  seen: Seen<FindRecord>,
+  other_seen: Seen<FindRecord>,
+) -> ProofOnly<Bool> fails nothing {
+  proved require db.differs_only_in_notes(other_db) and identical(tx, other_tx)
+  claim result
+
+  if seen.value.id != other_seen.value.id { return proof_only(true) }
+  finds.remove(user, edit db, edit tx, seen) catch _ { return proof_only(true) }
+  finds.remove(user, edit other_db, edit other_tx, other_seen) catch _ { return proof_only(true) }
+  proof_only(db.differs_only_in_notes(other_db))
 }

@@ -85,8 +85,12 @@ export mutation add_days_off(
     fail calls.invalid("Add up to {max_days_at_once} days at a time.", field: "last")
   }
 
-  for day in first.through(end) { db.days_off.put(day, reason) }
+  take_off(edit db, first.through(end), reason)
   activity.log(edit db, edit tx, :calendar_changed)
+}
+
+fn take_off(edit db: State, days: [Date], reason: Name) {
+  for day in days { db.days_off.put(day, reason) }
 }
 
 export mutation remove_day_off(user: User, edit db: State, edit tx: Tx, day: Date) {

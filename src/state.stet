@@ -119,8 +119,8 @@ pub type State {
   pub days_off: store.Table<Date, Name> = store.Table(),  // Each has its reason.
   pub zones: store.Table<Text, Zone> = store.Table(),
   pub finds: store.Table<Text, Find, store.InMemory, FindIndexes> = store.Table(),
-  pub field_notes: store.Table<Text, Private<FieldNotes>> = store.Table(),  // by the find's id
-  pub open_requests: store.Table<Text, Request> = store.Table(),            // by the zone's id
+  field_notes: store.Table<Text, Private<FieldNotes>> = store.Table(),  // by the find's id
+  pub open_requests: store.Table<Text, Request> = store.Table(),        // by the zone's id
   pub answers: store.Table<Text, Answer> = store.Table(),
   pub activity: store.Table<Text, Entry> = store.Table(),
 
@@ -130,6 +130,19 @@ pub type State {
 }
 
 pub State is store.Tables
+
+// The table of notes is private, so these are the only ways to it. main.stet limits their callers.
+pub fn State.notes_on(self, find_id: Str) -> Private<FieldNotes>? { @field_notes.get(find_id) }
+
+pub fn State.save_notes(edit self, find_id: Str, take notes: FieldNotes) {
+  @field_notes.put(find_id, Private(notes_owner, notes))
+}
+
+pub fn State.remove_notes(edit self, find_id: Str) { @field_notes.remove(find_id) }
+
+pub spec fn State.differs_only_in_notes(self, other: State) -> Bool {
+  identical(self, State { ..other, field_notes: @field_notes })
+}
 
 pub fn State.today(self, now: Moment) -> Date {
   name = @time_zone else return time.date(now)
