@@ -182,11 +182,24 @@ pub State is saved_state.Stored {
 
     kept_log = tx.keeps_rule("the log is only added to, in one's own name", only_grows)
     proved require kept_log
+
+    is_plan_unchanged = not is_reordered
+      and (site_name, time_zone, workdays) == (before.site_name, before.time_zone, before.workdays)
+      and days_off.all_changes(before.days_off, (_, _, _) => false)
+      and zones.all_changes(before.zones, (_, _, _) => false)
+      and open_requests.all_changes(before.open_requests, (_, _, _) => false)
+      and finds.all_changes(before.finds, (_, was, now) => is_same_work(was, now))
+
+    kept_logging = tx.keeps_rule(
+      "a change to the plan is logged",
+      is_plan_unchanged or activity.size() > before.activity.size(),
+    )
+    proved require kept_logging
   }
 
   // These are also tested on the saved rows when a new release starts.
   fn invariants(before: State, after: State, edit checks: saved_state.Checks) {
-    State { zones, finds, open_requests, .. } = after
+    State { zones, finds, field_notes, open_requests, .. } = after
 
     has_zones = finds.all_new_values(before.finds, find => find.zone_id, id => zones.has(id))
       and zones.all_changes(before.zones, (id, _, _) => {
@@ -195,6 +208,13 @@ pub State is saved_state.Stored {
 
     kept_has_zones = checks.keeps_rule("every find's zone exists", has_zones)
     proved require kept_has_zones
+
+    notes_have_finds = field_notes.all_changes(before.field_notes, (id, _, _) => {
+      finds.has(id) or not field_notes.has(id)
+    }) and finds.all_changes(before.finds, (id, _, _) => finds.has(id) or not field_notes.has(id))
+
+    kept_notes = checks.keeps_rule("field notes don't outlast their find", notes_have_finds)
+    proved require kept_notes
 
     one_at_a_time = finds.all_new_values(
       before.finds,
@@ -215,6 +235,11 @@ pub State is saved_state.Stored {
 }
 
 fn has(tx: saved_state.Tx, role: Role) -> Bool { tx.role == role.rank() }
+
+// A find's kind doesn't affect the plan.
+fn is_same_work(was: Find?, now: Find?) -> Bool {
+  was is some(previous) and now is some(find) and previous == Find { ..find, kind: previous.kind }
+}
 
 // This reads every find, but only when one is started.
 fn State.has_no_lift_after(self, day: Date) -> Bool {

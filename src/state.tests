@@ -3,8 +3,9 @@
 import ./zones { march }
 
 // It's March 5, and the machines reached the cut yesterday. The pit has a fern that's waiting and a
-// skull that's started, and the ramp is bare. A shell was lifted from the yard on the 2nd, and the
-// leader has withdrawn a request for two more days there, and then asked again.
+// skull that's started, and the ramp is bare. The yard has a tooth with field notes, and a shell
+// that was lifted on the 2nd. The leader has withdrawn a request for two more days there, and then
+// asked again.
 fn sample_state() -> State {
   var sample = State {}
   sample.zones.insert("cut", Zone { name: "Cut", arrival: march(4) })
@@ -14,6 +15,8 @@ fn sample_state() -> State {
   put_find(edit sample, "fern", "pit", :waiting)
   put_find(edit sample, "skull", "pit", :started(march(4)))
   put_find(edit sample, "shell", "yard", lifted(1, 2))
+  put_find(edit sample, "tooth", "yard", :waiting)
+  sample.save_notes("tooth", "By the gate")
   sample.open_requests.insert("yard", request_for("yard", 20))
   sample.answers.insert("0", answer_to(request_for("yard", 20), :withdrawn))
   sample.activity.insert("1", entry_by("ann"))
@@ -37,7 +40,15 @@ fn put_find(edit db: State, name: Name, zone_id: Str, stage: Stage) {
   })
 }
 
+// The edit is logged, so that only the rule that's being tried can refuse it.
 fn is_allowed(role: Role, make_edit: fn(edit State)) -> Bool {
+  is_allowed_unlogged(role, db => {
+    db.activity.put("9", entry_by("ann"))
+    make_edit(edit db)
+  })
+}
+
+fn is_allowed_unlogged(role: Role, make_edit: fn(edit State)) -> Bool {
   before = sample_state()
   var after = copy before, tx = saved_state.fake_tx("ann", march(5).start_of_day(), role.rank())
   make_edit(edit after)
@@ -78,6 +89,15 @@ test "only the paleontologists and their leader change finds and field notes" {
 test "a find whose work has begun isn't moved or removed" {
   expect who_may(db => put_find(edit db, "skull", "ramp", :started(march(4)))).is_empty()
   expect who_may(db => db.finds.remove("skull")).is_empty()
+}
+
+test "field notes don't outlast their find" {
+  expect who_may(db => db.finds.remove("tooth")).is_empty()
+  expect who_may(db => db.save_notes("nothing", "By the oak")).is_empty()
+  expect is_allowed(:leader, db => {
+    db.finds.remove("tooth")
+    db.remove_notes("tooth")
+  })
 }
 
 test "every find's zone exists" {
@@ -248,4 +268,20 @@ test "the log is only added to, in one's own name" {
   expect who_may(db => db.activity.remove("1")).is_empty()
   reworded = Entry { ..entry_by("ann"), event: :calendar_changed }
   expect who_may(db => db.activity.put("1", reworded)).is_empty()
+}
+
+fn needs_logging(role: Role, make_edit: fn(edit State)) -> Bool {
+  is_allowed(role, make_edit) and not is_allowed_unlogged(role, make_edit)
+}
+
+test "a change to the plan is logged" {
+  expect needs_logging(:manager, db => move_pit(edit db, 11))
+  expect needs_logging(:manager, db => { db.time_zone = "Asia/Tokyo" })
+  expect needs_logging(:manager, db => settle(edit db, request_for("yard", 20), :declined))
+  expect needs_logging(:leader, db => db.order.push("fern"))
+  expect needs_logging(:leader, db => { db.workdays = [6, 7] })
+  expect needs_logging(:leader, db => db.days_off.put(march(8), "Rain"))
+  expect needs_logging(:leader, db => put_find(edit db, each("fern", "new"), "ramp", :waiting))
+  expect needs_logging(:leader, db => put_find(edit db, "skull", "pit", lifted(4, 5)))
+  expect is_allowed_unlogged(:leader, db => db.save_notes("tooth", "By the oak"))
 }
