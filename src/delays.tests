@@ -62,6 +62,21 @@ test "a delay can rescue the find that the crew is on" {
   })
 }
 
+test "what a delay does in the present order is only given if that differs" {
+  play(() => {
+    dig = small_dig()
+    move_date(dig.manager, dig.pit, 4)
+    start_find(dig.leader, dig.skull, 1)
+    same = dig.leader.send(Server.delays.explore(dig.pit, 1)).delay else panic("it's ahead")
+    expect same.difference.gain() == 1 and same.as_ordered is none
+
+    // At best the fern would only take the fish's place, but the fish is now late anyway.
+    other = dig.leader.send(Server.delays.explore(dig.pit, 5)).delay else panic("it's ahead")
+    expect other.difference.gain() == 1
+    expect other.as_ordered?.gained.map(it => it.name) == ["Fern", "Skull"]
+  })
+}
+
 test "days can be explored on the morning that the machines are due, but not after" {
   play(() => {
     dig = small_dig()

@@ -201,6 +201,10 @@ export mutation decline(
 }
 
 export mutation withdraw(user: User, edit db: State, edit tx: Tx, seen: Seen<OpenRequest>) {
+  claim if succeeds {
+    is_up_to_date(seen.value, old db, Survey(old db, user, (old tx).now))
+  }
+
   request = request_as_seen(db, user, tx.now, seen, :lead_crew)
   settle(edit db, edit tx, request.zone_id, :withdrawn, "")
   activity.log(edit db, edit tx, :request_withdrawn(request.zone))

@@ -144,6 +144,21 @@ test "days that have passed can't be asked for or granted" {
   })
 }
 
+test "the latest 100 settled requests are listed" {
+  set_time_limit(120s)
+  play(() => {
+    (manager, leader) = (as_role(:manager), as_role(:leader))
+    pit = add_zone(manager, "Pit", 10)
+    for number in 1..=101 {
+      ask_for(leader, pit, 1)
+      manager.send(Server.requests.decline(first_open(manager), "{number}"))
+    }
+
+    expect leader.send(Server.requests.list()).settled.map(request => request.note)
+      == List.filled_by(100, i => "{101 - i}")
+  })
+}
+
 // ## Through the page
 
 test "the leader asks, the manager grants, and the plan saves what was promised" with test_tabs {

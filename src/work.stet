@@ -14,7 +14,16 @@ const max_days_ago = 365
 // How far a find had got when someone pressed its button.
 pub data Progress { id: Text, stage: Stage }
 
+// Whether the find was still as it was seen, and is the only one that has gone on to a new stage.
+spec fn goes_on_from(seen: Progress, before: State, after: State, stage: Stage) -> Bool {
+  before.finds.row(seen.id)?.stage == seen.stage
+    and after.finds.row(seen.id)?.stage == stage
+    and after.finds.differs_only_at(before.finds, seen.id)
+}
+
 export mutation start(user: User, edit db: State, edit tx: Tx, seen: Seen<Progress>, day: Date) {
+  claim if succeeds { goes_on_from(seen.value, old db, db, :started(day)) }
+
   find = find_as_seen(db, user, seen, :lead_crew)
   if find.stage is not :waiting { fail calls.invalid("Work on {find.name} has already begun.") }
   if db.finds.count_by(it => it.is_started, true) > 0 {
@@ -27,6 +36,12 @@ export mutation start(user: User, edit db: State, edit tx: Tx, seen: Seen<Progre
 }
 
 export mutation finish(user: User, edit db: State, edit tx: Tx, seen: Seen<Progress>, day: Date) {
+  claim if succeeds {
+    seen.value.stage is :started(first)
+      and first <= day
+      and goes_on_from(seen.value, old db, db, :lifted(Dates { first, last: day }))
+  }
+
   find = find_as_seen(db, user, seen, :record_finds)
   :started(since) = find.stage else fail calls.invalid("The crew isn't working on {find.name}.")
   if day > db.today(tx.now) { fail wrong_day("That day hasn't come yet.") }
@@ -43,6 +58,9 @@ export mutation put_back(
   seen: Seen<Progress>,
   days: WorkDays,
 ) {
+  claim if succeeds { goes_on_from(seen.value, old db, db, :waiting) }
+  claim if succeeds { db.finds.row(seen.value.id)?.days == days }
+
   find = find_as_seen(db, user, seen, :lead_crew)
   if find.stage is :waiting { fail calls.invalid("{find.name} is already waiting.") }
   db.finds.put(seen.value.id, Find { ..find, days, stage: :waiting })

@@ -7,6 +7,7 @@ import ./people { as_role }
 import ./plan {
   order_of, shown_dates, shown_order, shown_tally, shown_verdicts, small_dig, suggestion_for,
 }
+import ./what_if { later }
 import ./zones { march }
 
 fn progress(member: TestClient, id: Str) -> Seen<Progress> {
@@ -111,6 +112,17 @@ test "a find that overruns holds up the rest, a day at a time" with scenarios, t
   })
 }
 
+test "a find isn't overrunning until the last day of its estimate has passed" with scenarios {
+  play(() => {
+    dig = small_dig()
+    start_find(dig.leader, dig.fern, 1)
+    pass_days(1)
+    expect not dig.leader.send(Server.plan.current()).is_overrunning
+    pass_days(1)
+    expect dig.leader.send(Server.plan.current()).is_overrunning
+  })
+}
+
 test "a find that's begun on the day that another was lifted counts from the next" with scenarios {
   play(() => {
     dig = small_dig()
@@ -137,6 +149,36 @@ test "a day that can't be right is refused, with the reason" with scenarios {
     finish_find(leader, dig.fern, 4)
     expect start_find(leader, dig.fish, 3) fails e
       and e.message == "The crew was still on an earlier find then."
+  })
+}
+
+test "a start can be recorded up to 365 days late" with scenarios {
+  play(() => {
+    dig = small_dig()
+    seen = progress(dig.leader, dig.fern)
+    expect dig.leader.send(Server.work.start(seen, later(march(1), -366))) fails e
+      and e.message == "That's over a year ago. Check the year."
+    expect dig.leader.send(Server.work.start(seen, later(march(1), -365))) succeeds
+  })
+}
+
+test "a start and an adopted order at the same moment leave the find started" with scenarios {
+  play(() => {
+    dig = small_dig()
+    starting = Server.work.start(progress(dig.leader, dig.skull), march(1))
+    adopting = Server.plan.adopt(suggestion_for(dig.leader))
+    simulate(only: [], () => {
+      replies = tasks.map_index(2, i => {
+        if i == 0 { dig.leader.post_call(starting) } else { dig.leader.post_call(adopting) }
+      })
+
+      plan = dig.leader.send(Server.plan.current())
+      expect replies[0].status() == 200
+      expect replies[1].status() == 200 or replies[1].contains("changed_elsewhere")
+      expect plan.in_hand?.work == Dates { first: march(1), last: march(4) }
+      expect plan.queue.map(find => find.name) == ["Fern", "Jaw", "Fish"]
+      expect plan.queue[0].work == Dates { first: march(5), last: march(8) }
+    })
   })
 }
 

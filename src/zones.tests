@@ -2,6 +2,7 @@ import test_tabs { css }
 import server/scenarios { TestClient, kill, start, wait }
 import ./main { play }
 import ./people { as_role }
+import ./what_if { later }
 
 // Scenes begin on Monday, March 1.
 pub fn march(day: Int) -> Date { Date.of(2027, 3, day) else panic("March has no such day") }
@@ -42,6 +43,12 @@ test "the manager adds zones, moves a date and removes a zone" with scenarios, t
     tab.click("Remove")
     expect tab.texts(css(".zone h2")) == ["Pit"]
   })
+}
+
+test "a date may be from today to five years of 365 days ahead" {
+  today = march(1)
+  expect arrival_problem(later(today, each(0, 1825)), today) is none
+  expect arrival_problem(later(today, each(-1, 1826)), today) is not none
 }
 
 test "a mistake in a zone is explained at its field" with scenarios, test_tabs {
