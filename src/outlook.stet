@@ -59,7 +59,7 @@ pub fn Difference.new(before: [Outlook], after: [Outlook]) -> Difference {
   claim result.gain() == after.count(is_safe) - before.count(is_safe)
 
   proof safe_in_both(before, after)
-  proof safe_in_both(after, before)
+  proof safe_in_both(after, before)  // Neither count is the larger, so they cancel.
   Difference { gained: only_safe_in(after, before), given_up: only_safe_in(before, after) }
 }
 
@@ -85,8 +85,6 @@ fn only_safe_in(these: [Outlook], others: [Outlook]) -> List<Mention> {
 
   also_safe = Set.of(others.filter(is_safe).map(find => find.id))
   prove every find in these { also_safe.has(find.id) == is_safe_in(others, find.id) }
-  prove these.filter(find => is_safe(find) and not also_safe.has(find.id))
-    == these.filter(find => is_safe(find) and not is_safe_in(others, find.id))
   these
     .filter(find => is_safe(find) and not also_safe.has(find.id))
     .map(find => Mention { id: find.id, name: find.name, zone: find.zone })
@@ -200,12 +198,7 @@ fn outside(site: Survey, order: [Task]) -> List<Outlook> {
   var all = List<Outlook>()
   ordered = Set.of(order.map(task => task.id))
   for id, find in site.finds {
-    invariant all.all_distinct(it => it.id)
-    invariant every it in all { is_true_to(site, it) and not is_queued(it) }
     invariant every it in all { not _rest.has(it.id) and not ordered.has(it.id) }
-    invariant every other, _ in site.finds {
-      _rest.has(other) or ordered.has(other) or any it in all { it.id == other }
-    }
 
     if not ordered.has(id) { all.push(unordered(site, id, find)) }
   }

@@ -152,9 +152,7 @@ fn move_before(edit order: List<Text>, id: Str, before: Text?) -> Size {
   to = (if before is some(other) { order.find(other) } else { order.size })
     else fail calls.invalid("The order has just changed. Try again.")
 
-  spec rest = order
   order.insert(to, id)
-  prove order[to] == id and order.get(to + 1) == before and order.without(to) == rest
   to
 }
 

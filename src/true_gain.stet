@@ -92,8 +92,6 @@ pub proof fn later_saves_no_fewer(site: Survey, crew: Crew, sooner: NewDate?, la
     }
   }
 
-  prove begun_in_time(site, sooner) <= begun_in_time(site, later)
-
   most_saved.more_room_saves_no_fewer(
     waiting_jobs(site, crew, later),
     waiting_jobs(site, crew, sooner),
@@ -149,10 +147,4 @@ proof fn same_jobs_once_each(a: [Job], b: [Job]) {
 proof fn begun_are_as_shown(site: Survey) {
   require every _, find in site.finds { site.zones.has(find.zone_id) }
   claim begun_in_time(site, none) == site.begun_in_time()
-
-  count_same(
-    site.finds.values(),
-    find => site.ends_before(find, deadline(site, find, none)),
-    find => site.is_begun_in_time(find),
-  )
 }

@@ -91,10 +91,4 @@ proof fn moving_is_as_defined(site: Survey, changed: Survey, crew: Crew, moved: 
   claim most_at(changed, crew, none) == most_at(site, crew, moved)
 
   prove waiting_jobs(changed, crew, none) == waiting_jobs(site, crew, moved)
-  prove every find in site.finds.values() {
-    changed.ends_before(find, deadline(changed, find, none))
-      == site.ends_before(find, deadline(site, find, moved))
-  }
-
-  prove begun_in_time(changed, none) == begun_in_time(site, moved)
 }

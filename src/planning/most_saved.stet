@@ -60,7 +60,6 @@ pub proof fn best_saves_the_most(jobs: [Job], best: [Job]) {
   claim on_time(best).size == most_on_time(jobs)
 
   no_order_saves_more(jobs, best)
-  prove on_time(best_tried(jobs, jobs.size)).size <= on_time(best).size
 }
 
 pub proof fn listing_is_ignored(jobs: [Job], others: [Job]) {

@@ -80,9 +80,10 @@ proof fn as_good_after_dropping(kept: [Job], rival: [Job], longest: Size) {
   spec most = kept[longest].task.days
   spec rest = kept.without(longest)
 
-  // At this reward every kept job pays. The rival takes fewer days and earns no more, so it's
-  // smaller.
+  // At this reward every kept job pays.
   prove earnings(rival, most) <= earnings(kept, most)
+
+  // The rival takes fewer days and earns no more, so it's smaller.
   prove rival.size < kept.size
   prove every reward: Int { earnings(rival, reward) <= best_earnings(rest, reward) } by {
     // With a smaller reward, the dropped job wasn't paying anyway.
