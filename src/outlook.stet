@@ -150,6 +150,13 @@ pub spec fn shows_all(site: Survey, shown: [Outlook]) -> Bool {
     }
 }
 
+// Nobody is told to give up on a find that the machines haven't reached.
+pub spec fn are_only_lost_if_reached(site: Survey, shown: [Outlook]) -> Bool {
+  every find in shown {
+    if find.verdict is :lost { find.stage is :waiting and find.arrival <= site.today }
+  }
+}
+
 // Whether this lists just the finds of `order`, each with the days of its turn.
 pub spec fn shows_order(crew: Crew, order: [Task], shown: [Outlook]) -> Bool {
   shown.size == order.size and every i, find in shown {
@@ -161,17 +168,24 @@ pub spec fn shows_order(crew: Crew, order: [Task], shown: [Outlook]) -> Bool {
 
 // Every find, with those in `order` first.
 pub fn outlooks(site: Survey, order: [Task]) -> List<Outlook> {
-  proved require site.is_workable(order)
+  proved require site.is_workable(order) and site.is_complete(order)
   claim shows_all(site, result)
   claim shows_order(site.crew(), order, result.filter(is_queued))
-  claim every find in result { is_queued(find) or not order.any(task => task.id == find.id) }
+  claim are_only_lost_if_reached(site, result)
   claim result.filter(is_queued).count(is_safe) == site.crew().saves(order)
   claim result.count(is_safe) == site.crew().saves(order) + site.begun_in_time()
 
   queued = in_order(site, order)
   others = outside(site, order)
   prove (queued + others).filter(is_queued) == queued
+  proof left_out_are_reached(site, order, others)
   queued + others
+}
+
+proof fn left_out_are_reached(site: Survey, order: [Task], others: [Outlook]) {
+  require site.is_complete(order) and every find in others { is_true_to(site, find) }
+  require every find in others { not order.any(task => task.id == find.id) }
+  claim are_only_lost_if_reached(site, others)
 }
 
 fn in_order(site: Survey, order: [Task]) -> List<Outlook> {

@@ -6,8 +6,10 @@ import ../share/limits { days_to_shade }
 import ./access
 import ./activity
 import ./outlook {
-  Difference, Outlook, Tally, is_queued, is_safe, is_true_to, outlooks, shows_order,
+  Difference, Outlook, Tally, are_only_lost_if_reached, is_queued, is_safe, is_true_to, outlooks,
+  shows_all, shows_order,
 }
+import ./planning/forecast { Crew }
 import ./planning/jobs { Task }
 import ./planning/suggestion { suggest }
 import ./site_settings { Site, site_of }
@@ -42,18 +44,23 @@ export query current(user: User, db: State, now: Now) -> Plan {
 // Each find that isn't lifted is shown once, with its own days, and the figures add up.
 spec fn shows_present_order(site: Survey, plan: Plan) -> Bool {
   shows_order(site.crew(), site.queue(), plan.queue)
-    and (plan.queue + plan.lost).all_distinct(find => find.id)
-    and (every find in plan.queue + plan.lost { is_true_to(site, find) and find.stage is :waiting })
+    and shows_waiting(site, plan.queue + plan.lost)
     and (every find in plan.lost { find.arrival <= site.today })
-    and (every id, find in site.finds {
-      match find.stage {
-        :waiting => any shown in plan.queue + plan.lost { shown.id == id }
-        :started(_) => plan.in_hand is not none
-        :lifted(_) => true
-      }
-    })
-    and (if plan.in_hand is some(find) { is_true_to(site, find) and find.stage is :started(_) })
+    and shows_in_hand(site, plan.in_hand)
     and plan.tally.saved + plan.tally.in_time == site.begun_in_time() + plan.queue.count(is_safe)
+}
+
+spec fn shows_waiting(site: Survey, shown: [Outlook]) -> Bool {
+  shown.all_distinct(find => find.id)
+    and (every find in shown { is_true_to(site, find) and find.stage is :waiting })
+    and every id, find in site.finds {
+      if find.stage is :waiting { shown.any(it => it.id == id) }
+    }
+}
+
+spec fn shows_in_hand(site: Survey, shown: Outlook?) -> Bool {
+  find = shown else return every _, it in site.finds { it.stage is not :started(_) }
+  is_true_to(site, find) and find.stage is :started(_)
 }
 
 // No order saves more than the one that's suggested, or than the present one if none is.
@@ -80,23 +87,8 @@ fn Plan.new(site: Survey, take settings: Site) -> Plan {
   best = suggest(site.crew(), queue)
   proof survey.reordering_loses_nothing(site, queue, best)
   (finds, suggested) = (outlooks(site, queue), outlooks(site, best))
-  proof lost_are_reached(site, queue, finds)
-  spec waiting = finds.filter(is_queued) + finds.filter(find => find.verdict is :lost)
-  prove waiting.all_distinct(find => find.id)
-  prove every find in waiting { is_true_to(site, find) and find.stage is :waiting }
-  prove every find in suggested.filter(is_queued) { is_true_to(site, find) }
-  prove every find in finds.filter(is_queued) { is_true_to(site, find) }
-  prove every id, find in site.finds {
-    if find.stage is :waiting {
-      any shown in waiting { shown.id == id }
-    }
-  }
-
-  prove every _, find in site.finds {
-    if find.stage is :started(_) { finds.any(it => it.stage is :started(_)) }
-  }
-
-  prove suggested.filter(is_queued).map(find => find.id) == best.map(task => task.id)
+  proof sorting_out_loses_nothing(site, finds)
+  proof queue_is_as_ordered(site, site.crew(), best, suggested)
   ahead = site.today.through(site.today.plus_days(days_to_shade) else site.today)
   Plan {
     today: site.today,
@@ -113,9 +105,33 @@ fn Plan.new(site: Survey, take settings: Site) -> Plan {
   }
 }
 
+proof fn sorting_out_loses_nothing(site: Survey, finds: [Outlook]) {
+  require shows_all(site, finds) and are_only_lost_if_reached(site, finds)
+
+  spec (queue, lost) = (finds.filter(is_queued), finds.filter(find => find.verdict is :lost))
+  claim shows_waiting(site, queue + lost)
+  claim every find in lost { find.arrival <= site.today }
+  claim every find in queue { is_true_to(site, find) }
+  claim every _, find in site.finds {
+    if find.stage is :started(_) { finds.any(it => it.stage is :started(_)) }
+  }
+
+  prove (queue + lost).all_distinct(find => find.id)
+}
+
+proof fn queue_is_as_ordered(site: Survey, crew: Crew, order: [Task], finds: [Outlook]) {
+  spec queue = finds.filter(is_queued)
+
+  require shows_all(site, finds) and shows_order(crew, order, queue)
+
+  claim every find in queue { is_true_to(site, find) }
+  claim queue.map(find => find.id) == order.map(task => task.id)
+}
+
 fn Suggestion.new(present: [Outlook], suggested: [Outlook]) -> Suggestion {
   proved require present.all_distinct(find => find.id) and suggested.all_distinct(find => find.id)
   claim result.order == suggested.filter(is_queued).map(find => find.id)
+  claim result.difference.is_between(present, suggested)
   claim result.difference.gain() == suggested.count(is_safe) - present.count(is_safe)
 
   order = suggested.filter(is_queued).map(find => find.id)
@@ -192,13 +208,5 @@ proof fn adopting_is_best(was: Survey, site: Survey, best: [Task]) {
     if site.is_queue(queue) { queue == best }
   } by {
     survey.follows_saved_order(site, best, queue)
-  }
-}
-
-proof fn lost_are_reached(site: Survey, queue: [Task], finds: [Outlook]) {
-  require site.is_complete(queue) and every find in finds { is_true_to(site, find) }
-  require every find in finds { is_queued(find) or not queue.any(task => task.id == find.id) }
-  claim every find in finds {
-    if find.verdict is :lost { find.stage is :waiting and find.arrival <= site.today }
   }
 }

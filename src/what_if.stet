@@ -6,7 +6,7 @@ import ./planning/forecast { Crew }
 import ./planning/suggestion { suggest }
 import ./state { Zone }
 import ./survey { Survey }
-import ./true_gain { NewDate, begun_in_time, deadline, most_at, gain_of, waiting_jobs }
+import ./true_gain { NewDate, begun_in_time, deadline, gain_of, most_at, waiting_jobs }
 
 pub fn difference(site: Survey, zone_id: Str, arrival: Date) -> Difference {
   require site.zones.has(zone_id)
