@@ -21,12 +21,12 @@ The brief is silent on these. Each says what the app does today.
 2. Only the construction manager sets or moves a zone's date, and never to a day that has passed. Asking for days moves nothing.
 3. Only the leader orders the work. No order saves more finds than the suggested one.
 4. No order, suggested or not, interrupts a find that the crew has started. Only the leader can stop that work.
-5. The crew works on one find at a time.
+5. The crew works on one find at a time. A lifted find keeps the day on which it was started, and work is never recorded for a day that hasn't come.
 6. A find that has been started or lifted stays in its zone, and can't be removed. A zone that has finds can't be removed.
-7. Only the leader asks for days or withdraws a request, and only the manager answers. A request is settled once.
+7. Only the leader asks for days or withdraws a request, and only the manager answers. A request is settled once, and never vanishes without an outcome. A grant gives at least a day, and no more than was asked for.
 8. Nobody adopts an order, asks for days or answers a request on figures that have changed since they saw them.
-9. Field notes, which say exactly where a fossil lies, are only for paleontologists and their leader.
-10. Nothing in the activity log is ever changed or removed.
+9. Field notes, which say exactly where a fossil lies, are only for paleontologists and their leader. They're removed with their find.
+10. Every change to the plan is in the activity log, and nothing there is ever changed or removed.
 
 ## Other rules
 - Work is counted in whole working days, Monday to Friday unless the leader changes that. Today counts as a whole one. Days to spare are working days, while lateness and delays are calendar days.

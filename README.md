@@ -21,29 +21,51 @@ For every mutation, including any that's added later (src/rules.stet):
 - Only the construction manager changes a zone or its date, and never to a day that has passed.
 - Only the crew changes finds. Only its leader orders the work, starts or stops it, or changes the calendar.
 - A change of order never stops, starts or changes a find. One find is worked on at a time, and one whose work has begun isn't moved or removed.
-- Only the leader asks for days, and only the manager grants or declines. A request is answered at most once, and a grant moves its zone's date.
-- The activity log is only added to. That each change is logged is only tested, for the main ones.
+- Work starts by today, before its zone's date, and not before an earlier lift ended. Only a started find is lifted. It keeps its first day and ends by today, and those dates stay until it's reopened.
+- Only the leader asks, and for 1 to 21 days. A request only closes with one answer, which never changes. Only the manager grants or declines, and a grant moves the date by at least a day and no more than was asked.
+- Every change to the plan adds to the activity log, which is only added to. What an entry says is only tested, for the main ones.
+- Field notes are removed with their find.
 
-For any finds, dates and calendar (src/planning, src/survey.stet and src/outlook.stet):
-- No order of the waiting finds saves more than the suggested one, which has each of them once.
-- An order has no find that has been started, and is given none of the days that such a find still needs. It leaves out no waiting find that the machines haven't reached.
-- The forecast gives each find all of its working days, one find after another.
-- A find is called saved or on course just when its last day is before its zone's date.
+For what the server sends, whatever the finds, dates and calendar (src/plan.stet, delays.stet and requests.stet):
+- The plan lists each waiting find once, with its own days and date, and shows the one that's started. The list of finds has every find once. A find is only called lost if the machines have reached it.
+- The queue is in the leader's order, with finds that they haven't placed last. Each find gets just its working days, from the first day that the crew is free, with no idle day. A started find is in no order, and keeps the days that it still needs.
+- A find is called saved or on course just when its last day is before its zone's date, and the plan's total of the two is right.
+- No order saves more than the suggested one, or than the present one if there's no suggestion. A suggestion saves more, by as many as it says. Once it's adopted, it's the queue.
+- What a delay or a new date is said to save at best is the most that any order saves with it, less the most without it. The finds that it's said to rescue, less those that it gives up, come to the same number, and a longer delay never saves fewer. A zone whose date hasn't passed gets a tip just when a delay of up to 21 days would help, and the tip is for the shortest.
+- Adopting, asking, answering and withdrawing only go through if the figures that were seen are still the server's. Starting, finishing and stopping only do if the find is still at the stage that was seen.
 
-The compiler also checks that one function alone can open a field note, and it's proved to do so only for the crew.
+For the field notes (src/privacy.stet):
+- For anyone outside the crew, no reply or refusal depends on them. That covers each query and mutation about the site.
+- Recording, correcting or removing a find saves nothing about its notes anywhere else, such as in the log.
+- The compiler checks that notes are only read through the exports that show, correct and remove a find. So the exports for accounts can't read them, and a later one could only do so by calling one of those three.
+
+Where the proofs stop:
+- They say nothing of a call that panics, or of how long a call takes. They take Stet's store and sign-in on trust, including that a caller has the role that they were given.
+- A server that refused every call would pass them. That valid calls are accepted is tested.
+- The rules about changes don't cover rows that an earlier release saved. A new release only checks that each find has its zone, each note its find and each open request its zone's date, and that at most one find is started.
+- What a crew member copies out of a note, say into a find's name, isn't covered. Nor is a later mutation for the crew that calls one of those three exports and saves what it's given.
+
+## What's checked as it runs
+- Only an admin sets someone else's name. A change that broke that rule wouldn't be saved.
 
 ## What's only tested
-- Joining those parts into the plan that's shown, working out the site's date and which weekday a day is, and the count of what a delay saves. The counts are compared with a slow model that tries every order.
-- That the suggestion gives up none of the finds that the leader's order saves, if it can.
-- Who can read what. That includes field notes and email addresses not leaking by some other route.
-- That a decision on an old screen is refused, and what happens with calls at the same moment, lost replies and crashes.
+- Working out the site's date from its time zone.
+- That the suggestion gives up none of the finds that the leader's order saves, if it can, and that finds which the leader hasn't placed are in the order that they were recorded.
+- How the counts divide between saved, on course, too late and lost, each zone's counts, and which finds a zone's or a find's own screen picks out.
+- The mark on a find that has overrun, the shading of days off, which requests are listed, which delay a zone's screen opens on, and what a delay is shown to do in the present order.
+- The limits in NOTES.md on names, numbers of zones and finds, and how far off a day may be.
+- Who can read what, apart from field notes. That includes email addresses not leaking by some other route.
+- That an edit on an old screen is refused, and what happens with calls at the same moment, lost replies and crashes.
 - Everything on the page.
 - The largest site, of 100 zones and 1,000 finds, on the built server.
+
+The forecast, the suggestion and each delay are also compared with a slow model that shares no code with them or their claims.
 
 ## Finding your way
 - src/state.stet has the saved data, src/rules.stet its rules, and src/access.stet who may see and do what.
 - src/planning/ is the scheduling, with no server in it. best_order.stet is Moore and Hodgson's method, and optimality.stet is its proof.
 - src/survey.stet, outlook.stet, what_if.stet and gains.stet apply that to the site. Most other files in src/ export what a screen in site/src/ calls.
+- src/planning/most_saved.stet, src/true_gain.stet and src/privacy.stet are only for proofs. The first two define what a delay truly saves.
 - `busy_site` in src/main.tests fills a site for screenshots.
 
 The page uses Stet's look, data table, sortable list, dialogs, menus, toasts and combobox. The order of work isn't a data table, since its rows are dragged, and people, requests and activity are plain lists. The tooltips widget was left out, since nothing that matters is shown only on hover. Stet has no part for charts, so both are drawn here.
