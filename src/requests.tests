@@ -240,3 +240,18 @@ test "a manager whose dialog is open is stopped once if the rescue changes" with
     expect outcomes(dig.leader) == [:granted(march(16))]
   })
 }
+
+test "a leader who was offered 11 days doesn't ask for 6 without being told" with test_tabs {
+  play(() => {
+    dig = small_dig()
+    tab = dig.leader.open_tab("/zones/{dig.pit}")
+    expect tab.is_visible("Ask for 11 more days")
+    change_find(as_role(:paleontologist), dig.fish, find => { find.days = 4 })
+    wait(5s)
+    tab.click("Ask for 6 more days")
+    expect dig.leader.send(Server.requests.list()).open.is_empty()
+    expect tab.has_text(css("body"), "has changed since")
+    tab.click("Ask for 6 more days")
+    expect first_open(dig.leader).value.delay.days == 6
+  })
+}
