@@ -255,3 +255,41 @@ test "a leader who was offered 11 days doesn't ask for 6 without being told" wit
     expect first_open(dig.leader).value.delay.days == 6
   })
 }
+
+// Each way to decide on the figures: the screen, what's pressed first, and the presses that decide.
+fn ways_to_decide(pit: Str) -> List<(Text, List<Text>, List<Text>)> {
+  ask = css(".delay button")
+  [
+    ("/", [], ["Use this order"]),
+    ("/", ["Preview it"], ["Use this order"]),
+    ("/zones/{pit}", [], [copy ask]),
+    ("/zones/{pit}?days=8", [], [copy ask]),
+    ("/zones/{pit}", ["8 more days: no more finds"], [ask]),
+    ("/requests", ["Withdraw"], ["Withdraw it"]),
+    ("/requests", [], ["Withdraw", "Withdraw it"]),
+    ("/requests", ["Grant…"], ["Move the date"]),
+    ("/requests", [], ["Grant…", "Move the date"]),
+    ("/requests", ["Decline…"], ["Decline"]),
+    ("/requests", [], ["Decline…", "Decline"]),
+  ]
+}
+
+test "no button decides on figures that someone else has just changed" with test_tabs {
+  set_time_limit(120s)
+  play(() => {
+    (dig, ann) = (small_dig(), as_role(:paleontologist))
+    ways = ways_to_decide(dig.pit)
+    (screen, before, after) = ways[each(0..ways.size)]
+    if screen == "/requests" { ask_for(dig.leader, dig.pit, 8) }
+    is_answer = after.has("Move the date") or after.has("Decline")
+    tab = (if is_answer { copy dig.manager } else { copy dig.leader }).open_tab(screen)
+    for button in before { tab.click(button) }
+
+    change_find(ann, dig.fish, find => { find.days = 4 })
+    wait(5s)
+    logged = ann.send(Server.activity.list(none))
+    for button in after { tab.click(button) }
+    expect tab.has_text(css("body"), "has changed since")
+    expect ann.send(Server.activity.list(none)) == logged
+  })
+}
