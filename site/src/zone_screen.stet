@@ -47,7 +47,7 @@ view ZoneScreen(id: Text, edit days: ExtraDays? = none) at "/zones/{id}" in Shel
       </p>
       <GainsChart gains={@page.gains} chosen={delay.days} on.choose={@days = value}/>
       may_ask = @me.allowed.has(:lead_crew) and not @page.zone.has_request
-      <DelayCard delay={delay} today={@page.today} may_ask={may_ask}/>
+      <DelayCard delay={delay} today={@page.today} may_ask={may_ask} is_chosen={@days is not none}/>
     </section>
   } else {
     <p class="alert">
@@ -86,7 +86,8 @@ view GainsChart(gains: List<Int>, chosen: Int, on.choose: ExtraDays) {
   <small class="caption muted">"Calendar days of delay"</small>
 }
 
-view DelayCard(delay: Delay, today: Date, may_ask: Bool) {
+// Until a length `is_chosen`, the server picks one, which other people's changes can alter.
+view DelayCard(delay: Delay, today: Date, may_ask: Bool, is_chosen: Bool) {
   var reason = ""
 
   <div class="card columns delay">
@@ -96,7 +97,11 @@ view DelayCard(delay: Delay, today: Date, may_ask: Bool) {
       <DelayEffect delay={delay}/>
     </div>
     if may_ask {
-      <AskForm key={delay.days} delay={delay} reason={edit @reason}/>
+      <AskForm
+        key={if is_chosen { Int(delay.days) } else { 0 }}
+        delay={delay}
+        reason={edit @reason}
+      />
     }
   </div>
 }
