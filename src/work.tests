@@ -216,6 +216,27 @@ test "a stop that arrives after the find was lifted doesn't undo that" with scen
   })
 }
 
+test "stopping work doesn't overwrite an estimate that has just been corrected"
+    with scenarios, test_tabs {
+  play(() => {
+    dig = small_dig()
+    start_find(dig.leader, dig.skull, 1)
+    tab = dig.leader.open_tab("/")
+    tab.click("Stop work")
+    tab.type("Working days still needed", "3")
+    change_find(as_role(:paleontologist), dig.skull, find => { find.days = 20 })
+    wait(5s)
+    tab.click("Put it back")
+    expect dig.leader.send(Server.finds.one(dig.skull)).find.days == 20
+    expect tab.has_text(css("dialog"), "has changed since")
+    expect tab.is_visible("Its whole estimate is 20 days.")
+
+    tab.type("Working days still needed", "19")
+    tab.click("Put it back")
+    expect dig.leader.send(Server.finds.one(dig.skull)).find.days == 19
+  })
+}
+
 test "a find's own screen starts it out of turn once the crew is free, and reopens it"
     with scenarios, test_tabs {
   play(() => {
