@@ -216,6 +216,33 @@ test "a stop that arrives after the find was lifted doesn't undo that" with scen
   })
 }
 
+test "each step of the work is refused just if the find's days or zone have changed unseen"
+    with scenarios {
+  play(() => {
+    dig = small_dig()
+    step = each("start", "finish", "stop", "reopen")
+    if step != "start" { start_find(dig.leader, dig.skull, 1) }
+    if step == "reopen" { finish_find(dig.leader, dig.skull, 1) }
+    seen = progress(dig.leader, dig.skull)
+    part = if step == "start" { each("days", "zone", "notes") } else { each("days", "notes") }
+    change_find(dig.leader, dig.skull, find => {
+      match part {
+        "days" => find.days = 20
+        "zone" => find.zone_id = dig.ramp
+        else => find.notes = "By the oak"
+      }
+    })
+
+    reply = match step {
+      "start" => dig.leader.post_call(Server.work.start(seen, march(1)))
+      "finish" => dig.leader.post_call(Server.work.finish(seen, march(1)))
+      else => dig.leader.post_call(Server.work.put_back(seen, 3))
+    }
+
+    expect if part == "notes" { reply.status() == 200 } else { reply.contains("changed_elsewhere") }
+  })
+}
+
 test "stopping work doesn't overwrite an estimate that has just been corrected"
     with scenarios, test_tabs {
   play(() => {
