@@ -24,7 +24,7 @@ The brief is silent on these. Each says what the app does today.
 5. The crew works on one find at a time. A lifted find keeps the day on which it was started, and work is never recorded for a day that hasn't come.
 6. A find that has been started or lifted stays in its zone, and can't be removed. A zone that has finds can't be removed.
 7. Only the leader asks for days or withdraws a request, and only the manager answers. A request is settled once, and never vanishes without an outcome. A grant gives at least a day, and no more than was asked for.
-8. Nobody adopts an order, asks for days or answers a request on figures that have changed since they saw them.
+8. Nobody adopts an order, starts, finishes or stops a find, asks for days or answers a request on figures that have changed since they saw them.
 9. Field notes, which say exactly where a fossil lies, are only for paleontologists and their leader. They're removed with their find.
 10. Every change to the plan is in the activity log, and nothing there is ever changed or removed.
 

@@ -32,7 +32,7 @@ For what the server sends, whatever the finds, dates and calendar (src/plan.stet
 - A find is called saved or on course just when its last day is before its zone's date, and the plan's total of the two is right.
 - No order saves more than the suggested one, or than the present one if there's no suggestion. A suggestion saves more, by as many as it says. Once it's adopted, it's the queue.
 - What a delay or a new date is said to save at best is the most that any order saves with it, less the most without it. The finds that it's said to rescue, less those that it gives up, come to the same number, and a longer delay never saves fewer. A zone whose date hasn't passed gets a tip just when a delay of up to 21 days would help, and the tip is for the shortest.
-- Adopting, asking, answering and withdrawing only go through if the figures that were seen are still the server's. Starting, finishing and stopping only do if the find is still at the stage that was seen.
+- Adopting, asking, answering and withdrawing only go through if the figures that were seen are still the server's. Starting, finishing and stopping only do if the find still has the zone, days and stage that were seen.
 
 For the field notes (src/privacy.stet):
 - For anyone outside the crew, no reply or refusal depends on them. That covers each query and mutation about the site.

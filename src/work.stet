@@ -11,18 +11,22 @@ import ./survey { Survey }
 // This catches a mistyped year.
 const max_days_ago = 365
 
-// How far a find had got when someone pressed its button.
-pub data Progress { id: Text, stage: Stage }
+// What a find's work was, and how far it had got, when someone pressed its button.
+pub data Progress { id: Text, zone_id: Text, days: Int, stage: Stage }
 
 // Whether the find was still as it was seen, and is the only one that has gone on to a new stage.
-spec fn goes_on_from(seen: Progress, before: State, after: State, stage: Stage) -> Bool {
-  before.finds.row(seen.id)?.stage == seen.stage
-    and after.finds.row(seen.id)?.stage == stage
+spec fn goes_on_from(seen: Progress, before: State, after: State, stage: Stage, days: Int) -> Bool {
+  before.finds.row(seen.id) is some(was)
+    and (was.zone_id, Int(was.days), was.stage) == (seen.zone_id, seen.days, seen.stage)
+    and after.finds.row(seen.id) is some(now)
+    and (now.zone_id, Int(now.days), now.stage) == (seen.zone_id, days, stage)
     and after.finds.differs_only_at(before.finds, seen.id)
 }
 
 export mutation start(user: User, edit db: State, edit tx: Tx, seen: Seen<Progress>, day: Date) {
-  claim if succeeds { goes_on_from(seen.value, old db, db, :started(day)) }
+  claim if succeeds {
+    goes_on_from(seen.value, old db, db, :started(day), seen.value.days)
+  }
 
   find = find_as_seen(db, user, seen, :lead_crew)
   if find.stage is not :waiting { fail calls.invalid("Work on {find.name} has already begun.") }
@@ -39,7 +43,7 @@ export mutation finish(user: User, edit db: State, edit tx: Tx, seen: Seen<Progr
   claim if succeeds {
     seen.value.stage is :started(first)
       and first <= day
-      and goes_on_from(seen.value, old db, db, :lifted(Dates { first, last: day }))
+      and goes_on_from(seen.value, old db, db, :lifted(Dates { first, last: day }), seen.value.days)
   }
 
   find = find_as_seen(db, user, seen, :record_finds)
@@ -58,8 +62,7 @@ export mutation put_back(
   seen: Seen<Progress>,
   days: WorkDays,
 ) {
-  claim if succeeds { goes_on_from(seen.value, old db, db, :waiting) }
-  claim if succeeds { db.finds.row(seen.value.id)?.days == days }
+  claim if succeeds { goes_on_from(seen.value, old db, db, :waiting, days) }
 
   find = find_as_seen(db, user, seen, :lead_crew)
   if find.stage is :waiting { fail calls.invalid("{find.name} is already waiting.") }
@@ -70,7 +73,7 @@ export mutation put_back(
 fn find_as_seen(db: State, user: User, seen: Seen<Progress>, action: Action) -> Find {
   id = seen.value.id
   find = access.find(db, user, id, action)
-  seen.check_unchanged(Progress { id, stage: find.stage })
+  seen.check_unchanged(Progress { id, zone_id: find.zone_id, days: find.days, stage: find.stage })
   find
 }
 

@@ -11,7 +11,8 @@ import ./what_if { later }
 import ./zones { march }
 
 fn progress(member: TestClient, id: Str) -> Seen<Progress> {
-  Seen.of(Progress { id, stage: member.send(Server.finds.one(id)).find.stage })
+  find = member.send(Server.finds.one(id)).find
+  Seen.of(Progress { id, zone_id: find.zone_id, days: find.days, stage: find.stage })
 }
 
 pub fn start_find(member: TestClient, id: Str, day: Int) {

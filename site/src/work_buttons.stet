@@ -6,11 +6,18 @@ import ../../src/account { Me }
 import ../../src/outlook { Outlook }
 import ../../src/work { Progress }
 import ./layout { Field, FormButtons, FormDialog }
+import ./words
 
 type Step = start | finish | put_back
 
 pub view WorkButtons(find: Outlook, today: Date, me: Me, is_crew_free: Bool) {
-  live decision = calls.deciding_on(Progress { id: find.id, stage: find.stage })
+  live decision = calls.deciding_on(Progress {
+    id: find.id,
+    zone_id: find.zone_id,
+    days: find.days,
+    stage: find.stage,
+  })
+
   live is_leader = me.allowed.has(:lead_crew)
   var asking: Step? = none
 
@@ -95,6 +102,7 @@ view PutBackDialog(find: Outlook, seen: Seen<Progress>, on.close) {
         value={find.days}
         required
       />
+      <p class="muted">"Its whole estimate is {words.days(find.days)}."</p>
       <FormButtons submit="Put it back" on.cancel={on.close()}/>
     </form>
   </FormDialog>
