@@ -1,8 +1,10 @@
 import test_tabs { css }
 import server/scenarios { TestClient, wait }
+import ./finds { change_find }
 import ./main { play }
 import ./plan { shown_dates, small_dig }
-import ./zones { add_zone, march }
+import ./work { pass_days, start_find }
+import ./zones { add_zone, march, move_date }
 
 with scenarios, test_tabs
 
@@ -30,6 +32,26 @@ test "the forecast follows the crew's week and its days off" {
     tab.click("Work on Wed, Mar 3")
     tab.click("Plan")
     expect shown_dates(tab)[..2] == ["Mar 1 – Mar 5", "Mar 6 – Mar 8"]
+  })
+}
+
+fn set_week(leader: TestClient, days: Weekdays) {
+  was = leader.send(Server.site_settings.current()).workweek
+  _ = leader.send(Server.site_settings.update_workweek(Edit.of(was, Workweek { days })))
+}
+
+test "working weekends from now on doesn't count last weekend as worked" {
+  play(() => {
+    dig = small_dig()
+    move_date(dig.manager, dig.pit, 10)
+    change_find(dig.leader, dig.skull, find => { find.days = 8 })
+    start_find(dig.leader, dig.skull, 1)
+
+    // By Monday the 8th it has had five days, and needs three more.
+    pass_days(7)
+    set_week(dig.leader, [1, 2, 3, 4, 5, 6, 7])
+    skull = dig.leader.send(Server.finds.one(dig.skull)).find
+    expect skull.work?.last == march(10) and skull.verdict is :too_late
   })
 }
 
