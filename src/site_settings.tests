@@ -3,6 +3,7 @@ import server/scenarios { TestClient, wait }
 import ./finds { change_find }
 import ./main { play }
 import ./plan { shown_dates, small_dig }
+import ./what_if { later }
 import ./work { pass_days, start_find }
 import ./zones { add_zone, march, move_date }
 
@@ -52,6 +53,40 @@ test "working weekends from now on doesn't count last weekend as worked" {
     set_week(dig.leader, [1, 2, 3, 4, 5, 6, 7])
     skull = dig.leader.send(Server.finds.one(dig.skull)).find
     expect skull.work?.last == march(10) and skull.verdict is :too_late
+  })
+}
+
+// Each waits some days, which may be none, and then sets the week.
+type Pause = Int where 0 <= it <= 8
+type WeekChanges = List<(Pause, Weekdays)> where it.size <= 3
+
+test "each day of a started find goes by the week that the crew had then" (changes: WeekChanges) {
+  set_time_limit(120s)
+  play(() => {
+    dig = small_dig()
+    change_find(dig.leader, dig.skull, find => { find.days = 30 })
+    start_find(dig.leader, dig.skull, 1)
+
+    // Days count from 0 for Monday the 1st.
+    var week: Weekdays = [1, 2, 3, 4, 5]
+    var day = 0, worked = 0
+    for (pause, next_week) in changes {
+      for _ in 0..pause {
+        worked += Int(week.has(day % 7 + 1))
+        day += 1
+      }
+
+      pass_days(pause)
+      set_week(dig.leader, next_week)
+      week = next_week
+    }
+
+    while worked < 30 {
+      worked += Int(week.has(day % 7 + 1))
+      day += 1
+    }
+
+    expect dig.leader.send(Server.finds.one(dig.skull)).find.work?.last == later(march(1), day - 1)
   })
 }
 
