@@ -29,10 +29,10 @@ The brief is silent on these. Each says what the app does today.
 10. Every change to the plan is in the activity log, and nothing there is ever changed or removed.
 
 ## Other rules
-- Work is counted in whole working days, Monday to Friday unless the leader changes that. Today counts as a whole one. Days to spare are working days, while lateness and delays are calendar days.
+- Work is counted in whole working days, Monday to Friday unless the leader changes that. A new week applies from the day it's saved, and earlier days keep the week that they had. Today counts as a whole day. Days to spare are working days, while lateness and delays are calendar days.
 - Today is the date in the site's time zone, which is UTC until the manager chooses one.
 - The day on which a find is lifted is spent. If the next is started that day, its estimate counts from the following one.
-- A started find's end is counted from its first day, by the calendar as it is now. Once that has passed, it's taken to end on the next working day, which may be today.
+- A started find's end is counted from its first day, skipping any day off, even one that was added afterward. Once that has passed, it's taken to end on the next working day, which may be today.
 - A start or a finish can be recorded late, with its real day. That can't be in the future or overlap an earlier lift by more than its last day, and a start has to be before the zone's date and within the last year.
 - The leader can start any waiting find, in or out of turn. Stopping one, or reopening one that was lifted, asks how many days it still needs.
 - A new find goes last in the order. So does one that returns to it, if the order has been changed since it left.

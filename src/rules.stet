@@ -16,6 +16,7 @@ pub State is saved_state.Stored {
       site_name,
       time_zone,
       workdays,
+      past_weeks,
       days_off,
       zones,
       finds,
@@ -38,9 +39,10 @@ pub State is saved_state.Stored {
     )
     proved require kept_site
 
+    has_same_weeks = workdays == before.workdays and past_weeks == before.past_weeks
     kept_calendar = tx.keeps_rule(
       "only the leader keeps the crew's calendar",
-      (is_leader or workdays == before.workdays)
+      (is_leader or has_same_weeks)
         and days_off.all_changes(before.days_off, (_, _, _) => is_leader),
     )
     proved require kept_calendar
@@ -184,7 +186,8 @@ pub State is saved_state.Stored {
     proved require kept_log
 
     is_plan_unchanged = not is_reordered
-      and (site_name, time_zone, workdays) == (before.site_name, before.time_zone, before.workdays)
+      and (site_name, time_zone) == (before.site_name, before.time_zone)
+      and has_same_weeks
       and days_off.all_changes(before.days_off, (_, _, _) => false)
       and zones.all_changes(before.zones, (_, _, _) => false)
       and open_requests.all_changes(before.open_requests, (_, _, _) => false)

@@ -57,7 +57,7 @@ export mutation update_workweek(
 ) -> Workweek {
   access.permit(user, :lead_crew)
   workweek = change.over(Workweek { days: copy db.workdays })
-  db.workdays = workweek.days
+  db.change_week(db.today(tx.now), workweek.days)
   activity.log(edit db, edit tx, :calendar_changed)
   workweek
 }

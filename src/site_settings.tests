@@ -50,6 +50,7 @@ test "working weekends from now on doesn't count last weekend as worked" {
 
     // By Monday the 8th it has had five days, and needs three more.
     pass_days(7)
+    if each(false, true) { set_week(dig.leader, [1, 2, 3, 4, 5, 6]) }
     set_week(dig.leader, [1, 2, 3, 4, 5, 6, 7])
     skull = dig.leader.send(Server.finds.one(dig.skull)).find
     expect skull.work?.last == march(10) and skull.verdict is :too_late

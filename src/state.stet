@@ -9,6 +9,7 @@ import server/private_rows { Private }
 import server/saved_state
 import server/store
 import ../share/limits { max_extra_days }
+import ./planning/calendar { PastWeek }
 import ./roles { Role }
 
 // A form shows the message that follows each `where`.
@@ -115,7 +116,8 @@ pub type State {
   pub names: store.Table<Text, UserName> = store.Table(),
   pub site_name: Name? = none,
   pub time_zone: Text? = none,  // Until it has one, the site's days are UTC's.
-  pub workdays: Weekdays = [1, 2, 3, 4, 5],
+  pub readonly workdays: Weekdays = [1, 2, 3, 4, 5],
+  pub readonly past_weeks: List<PastWeek> = [],  // at most one for each day, and the oldest first
   pub days_off: store.Table<Date, Name> = store.Table(),  // Each has its reason.
   pub zones: store.Table<Text, Zone> = store.Table(),
   pub finds: store.Table<Text, Find, store.InMemory, FindIndexes> = store.Table(),
@@ -142,6 +144,19 @@ pub fn State.remove_notes(edit self, find_id: Str) { @field_notes.remove(find_id
 
 pub spec fn State.differs_only_in_notes(self, other: State) -> Bool {
   identical(self, State { ..other, field_notes: @field_notes })
+}
+
+// The only way to change the crew's week. Earlier days keep theirs, or else a started find would be
+// credited with days that nobody worked.
+pub fn State.change_week(edit self, today: Date, days: Weekdays) {
+  claim @workdays == days
+
+  until = today.day_number()
+  if days != @workdays and @past_weeks.all(week => week.until < until) {
+    @past_weeks.push(PastWeek { weekdays: @workdays.map(day => Int(day)), until })
+  }
+
+  @workdays = days
 }
 
 pub fn State.today(self, now: Moment) -> Date {

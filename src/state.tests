@@ -257,6 +257,7 @@ test "only the manager sets up the site" {
 
 test "only the leader keeps the crew's calendar" {
   expect who_may(db => { db.workdays = [6, 7] }) == [:leader]
+  expect who_may(db => db.past_weeks.push(PastWeek { weekdays: [6], until: 0 })) == [:leader]
   expect who_may(db => db.days_off.put(march(8), "Rain")) == [:leader]
 }
 

@@ -24,6 +24,7 @@ pub fn Survey.new(db: State, user: User, now: Moment) -> Survey {
     }
   }
 
+  claim if succeeds { result.calendar.past_weeks == db.past_weeks }
   claim if succeeds {
     every weekday: Weekday {
       result.calendar.weekdays.has(weekday) == db.workdays.has(weekday)
@@ -39,7 +40,11 @@ pub fn Survey.new(db: State, user: User, now: Moment) -> Survey {
   days_off = access.days_off(db, user).map((day, _) => Int(day.day_number()))
   Survey {
     today: db.today(now),
-    calendar: Calendar { weekdays: db.workdays.map(day => Int(day)), days_off: Set.of(days_off) },
+    calendar: Calendar {
+      weekdays: db.workdays.map(day => Int(day)),
+      past_weeks: db.past_weeks,
+      days_off: Set.of(days_off),
+    },
     zones: access.zones(db, user),
     finds: access.finds(db, user),
     order: db.order,

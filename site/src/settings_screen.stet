@@ -103,6 +103,7 @@ view WeekForm(workweek: Workweek) {
         </label>
       }
     </fieldset>
+    <small class="muted">"A new week counts from today."</small>
     <div><button>"Save the week"</button></div>
   </form>
 }

@@ -5,16 +5,33 @@ import time { Date }
 // Date's, and only keeps sums from overflowing.
 pub type Day = Int where -1_000_000_000 <= it <= 1_000_000_000
 
-// `weekdays` go from 1 for Monday to 7 for Sunday.
-pub data Calendar { weekdays: List<Int>, days_off: Set<Int> = Set() }
-  where weekdays.any(weekday => 1 <= weekday <= 7)
+// A week that the crew used to work, up to the day before `until`.
+pub data PastWeek { weekdays: List<Int>, until: Day }
+
+// `weekdays` go from 1 for Monday to 7 for Sunday. `past_weeks` has the oldest first.
+pub data Calendar {
+  weekdays: List<Int>,
+  past_weeks: List<PastWeek> = [],
+  days_off: Set<Int> = Set(),
+} where weekdays.any(weekday => 1 <= weekday <= 7)
 
 // The first and last day of some work.
 pub data Span { first: Day, last: Day }
 
 pub fn Calendar.is_working(self, day: Int) -> Bool {
   weekday = (day.floor_mod(7) + 3) % 7 + 1  // Day 0 was a Thursday.
-  @weekdays.has(weekday) and not @days_off.has(day)
+  @week_on(day).has(weekday) and not @days_off.has(day)
+}
+
+fn Calendar.week_on(self, day: Int) -> [Int] {
+  // Nearly every day that's asked about is after the last change, and needs no search.
+  if @past_weeks.last() is some(latest) and day < latest.until {
+    if @past_weeks.find_where(week => day < week.until) is some(at) {
+      return @past_weeks[at].weekdays
+    }
+  }
+
+  @weekdays
 }
 
 // How many working days there are from `from` up to the day before `until`.
@@ -73,6 +90,11 @@ pub proof fn days_add_up(calendar: Calendar, from: Int, middle: Int, until: Int)
 
 // Every other claim about days rests on `is_working`, so this checks it against the date library.
 pub proof fn works_on_its_weekdays(calendar: Calendar, date: Date) {
-  claim calendar.is_working(date.day_number())
-    == (calendar.weekdays.has(date.weekday()) and not calendar.days_off.has(date.day_number()))
+  require every week in calendar.past_weeks {
+    calendar.past_weeks.last() is some(latest) and week.until <= latest.until
+  }
+
+  spec day = date.day_number()
+  spec week = calendar.past_weeks.first_where(it => day < it.until)?.weekdays else calendar.weekdays
+  claim calendar.is_working(day) == (week.has(date.weekday()) and not calendar.days_off.has(day))
 }

@@ -21,6 +21,14 @@ test "work skips weekends and days off" {
   expect calendar.span(march(5), 2) == Span { first: march(5), last: march(9) }
 }
 
+test "each day has the week that was in force" {
+  var calendar = weekdays_only()
+  calendar.past_weeks.push(PastWeek { weekdays: [1, 2, 3], until: march(3) })
+  calendar.past_weeks.push(PastWeek { weekdays: [6, 7], until: march(7) })
+  expect List.filled_by(9, i => i + 1).filter(day => calendar.is_working(march(day)))
+    == [1, 2, 6, 8, 9]
+}
+
 test "the day that the machines come isn't counted" {
   expect weekdays_only().count_working_days(march(1), march(9)) == 6
   expect weekdays_only().count_working_days(march(9), each(march(9), march(1))) == 0
