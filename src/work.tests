@@ -54,6 +54,28 @@ test "the leader starts the next find, and a paleontologist marks it as lifted"
   })
 }
 
+test "a crew that follows the plan saves just what it said" with scenarios, test_tabs {
+  play(() => {
+    dig = small_dig()
+    foretold = dig.leader.send(Server.plan.current()).tally
+    start_find(dig.leader, dig.skull, 1)
+    pass_days(3)
+    finish_find(dig.leader, dig.skull, 4)
+    tab = dig.leader.open_tab("/")
+    next = tab.texts(css(".crew h2"))
+    tab.close()
+
+    // The machines are now in the pit, so the fish is all that the crew can go on to.
+    pass_days(1)
+    expect order_of(dig.leader) == ["Fish"]
+    start_find(dig.leader, dig.fish, 5)
+    pass_days(4)
+    finish_find(dig.leader, dig.fish, 9)
+    expect dig.leader.send(Server.plan.current()).tally.saved == foretold.in_time
+    expect next == ["Next for the crew: Fish"]
+  })
+}
+
 test "no suggestion interrupts a started find, even one that's too late, but the leader can"
     with scenarios, test_tabs {
   play(() => {
