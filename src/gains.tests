@@ -121,3 +121,29 @@ test "each delay gains what the model says, in the counts and in the lists of na
       == case.saves(case.waiting, i + 1) - case.saves(case.waiting, 0)
   }
 }
+
+fn date_of(day: Int) -> Date { later(march(1), day - 1) }
+
+// Each morning that it's free, the crew takes whichever find is then at the head of the queue.
+test "the forecast comes true, if the crew keeps to the order and its estimates" (case: Case) {
+  var site = case.survey()
+  foretold = outlooks(site, site.queue())
+  var free_from = today
+  for find in foretold.filter(it => it.stage is not :waiting) {
+    free_from = max(today, time.days_between(march(1), find.work?.last else never) + 2)
+  }
+
+  var worked = Map<Text, Dates>()
+  loop {
+    site.today = date_of(case.last_day(free_from, 1))
+    task = site.queue().first() else break
+    last = case.last_day(free_from, task.days)
+    worked[task.id] = Dates { first: site.today, last: date_of(last) }
+    site.finds.retain((id, _) => id != task.id)
+    free_from = last + 1
+  }
+
+  for find in foretold.filter(it => it.stage is :waiting) {
+    expect find.work == worked.get(find.id)
+  }
+}

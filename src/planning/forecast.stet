@@ -48,6 +48,9 @@ pub fn Crew.schedule(self, order: [Task]) -> List<Slot> {
   claim result.count(slot => slot.is_saved()) == @saves(order)
   claim every i, slot in result { @is_turn(order[..i + 1], slot.span.first, slot.span.last) }
 
+  // The crew is never sent into a zone that the machines have reached.
+  claim every slot in result { slot.span.first < slot.task.deadline }
+
   // Each find gets all of its days, and none of them is taken from work that began earlier.
   claim every slot in result {
     @calendar.working_days(slot.span.first, slot.span.last + 1) == slot.task.days
