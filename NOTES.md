@@ -2,7 +2,7 @@
 
 ## Open questions
 The brief is silent on these. Each says what the app does today.
-- **Does a find that's too late still take the crew's time?** Yes. The forecast follows the leader's order as written, so a late find delays those after it, and the suggestion moves it to the end. Only a find whose zone the machines have already reached drops out.
+- **Does a find that's too late still take the crew's time?** Yes, if the crew can begin it before its zone's date. It then gets all of its days, even those after the machines have come, and delays the finds behind it. The alternative is to have the crew leave it on that date, or never begin it.
 - **May the date of a zone that the machines have reached be moved?** Yes, since only the manager knows whether they really came. Its finds then return to the order, and one that was lifted late may come to count as saved.
 - **Do some finds matter more?** Not to the suggestion, which counts each as one. It names any find that it would give up, and the leader is free to ignore it.
 - **Is there more than one site?** No. A server has one site and one crew.
@@ -35,7 +35,8 @@ The brief is silent on these. Each says what the app does today.
 - A started find's end is counted from its first day, skipping any day off, even one that was added afterward. Once that has passed, it's taken to end on the next working day, which may be today.
 - A start or a finish can be recorded late, with its real day. That can't be in the future or overlap an earlier lift by more than its last day, and a start has to be before the zone's date and within the last year.
 - The leader can start any waiting find, in or out of turn. Stopping one, or reopening one that was lifted, asks how many days it still needs.
-- A new find goes last in the order. So does one that returns to it, if the order has been changed since it left.
+- A find whose turn would come on or after its zone's date is "too late to start". It keeps its place in the order, and gets no days.
+- A new find goes last in the order. One that returns to it goes behind all that the leader has placed, if the order has been changed since it left.
 - There's no suggestion while the present order saves the most. Between finds that are alike, it keeps the one that the leader put first.
 - A delay is credited only with what it saves beyond the best order, and trading one find for another counts as nothing. What it would do in the present order is shown too, if that differs.
 - The leader can ask for 1 to 21 days, up to and including the zone's date, even if they'd rescue nothing. A zone has one open request at a time.

@@ -30,7 +30,7 @@ test "the log says who did what, newest first, and leaves out field notes" {
       "leader removed the find Fish.",
       "leader corrected Jaw, to 1 day in Pit.",
       "leader moved Skull to place 2 in the order.",
-      "leader adopted the suggested order, to save 2 more finds.",
+      "leader adopted the suggested order, to save 1 more find.",
       "leader recorded Fish in Ramp, at 3 days.",
     ]
   })

@@ -30,7 +30,10 @@ test "a zone's screen shows what each delay would save, beyond what reordering w
     tab.click("10 more days: no more finds")
     expect tab.is_visible("10 more days would save no more finds")
     expect tab.count(css(".gained")) == 0
-    expect tab.has_text(css(".as-ordered"), "present order, the delay would rescue Fern and Jaw.")
+    expect tab.has_text(
+      css(".as-ordered"),
+      "present order, the delay would rescue Fern and Jaw and give up Fish.",
+    )
 
     tab.visit("/zones/{dig.ramp}")
     expect tab.is_visible("No delay of up to 21 days would save more finds.")
@@ -70,10 +73,16 @@ test "what a delay does in the present order is only given if that differs" {
     same = dig.leader.send(Server.delays.explore(dig.pit, 1)).delay else panic("it's ahead")
     expect same.difference.gain() == 1 and same.as_ordered is none
 
-    // At best the fern would only take the fish's place, but the fish is now late anyway.
-    other = dig.leader.send(Server.delays.explore(dig.pit, 5)).delay else panic("it's ahead")
+    // In the present order the crew would now begin the fern, in vain, and that costs it the fish.
+    other = dig.leader.send(Server.delays.explore(dig.pit, 4)).delay else panic("it's ahead")
     expect other.difference.gain() == 1
-    expect other.as_ordered?.gained.map(it => it.name) == ["Fern", "Skull"]
+    expect other.as_ordered?.gained.map(it => it.name) == ["Skull"]
+    expect other.as_ordered?.given_up.map(it => it.name) == ["Fish"]
+
+    // With a day more it saves the fern in the fish's place, and no order does better.
+    traded = dig.leader.send(Server.delays.explore(dig.pit, 5)).delay else panic("it's ahead")
+    expect traded.difference.gain() == 1 and traded.as_ordered is none
+    expect traded.difference.gained.map(it => it.name) == ["Fern", "Skull"]
   })
 }
 
@@ -92,11 +101,17 @@ test "days can be explored on the morning that the machines are due, but not aft
 
 test "each zone's card counts its own finds" {
   play(() => {
-    tab = small_dig().manager.open_tab("/zones")
-    expect tab.texts(css(".zone .counts")) == ["1 on course 2 too late", "1 too late"]
+    dig = small_dig()
+    tab = dig.manager.open_tab("/zones")
+    expect tab.texts(css(".zone .counts")) == ["1 on course 2 too late", "1 on course"]
     expect tab.attribute(css(".zone:first-child .safe"), "style") == "flex-grow: 1;"
     expect tab.attribute(css(".zone:first-child .late"), "style") == "flex-grow: 2;"
-    expect tab.texts(css(".zone .tip")) == ["11 more days would save 1 more find", "Try a delay"]
+    expect tab.texts(css(".zone .tip")) == ["11 more days would save 1 more find"]
+
+    change_find(dig.leader, dig.fish, find => { find.days = 50 })
+    tab.reload()
+    expect tab.texts(css(".zone .counts")) == ["1 on course 2 too late", "1 too late"]
+    expect tab.texts(css(".zone .tip")) == ["6 more days would save 1 more find", "Try a delay"]
   })
 }
 

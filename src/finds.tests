@@ -110,9 +110,11 @@ test "a builder sees every find's outlook, but no field notes or buttons"
     dig = small_dig()
     change_find(dig.leader, dig.fish, find => { find.notes = "Under the oak" })
     tab = as_role(:builder).open_tab("/finds")
-    expect tab.texts(css("tbody .row-link")) == ["Skull", "Fern", "Jaw", "Fish"]
+    expect tab.texts(css("tbody .row-link")) == ["Skull", "Fish", "Fern", "Jaw"]
+    expect tab.texts(css("tbody tr:nth-child(2) td"))
+      == ["Fish", "Ramp", "3", "Mar 9", "Mar 10", "No days to spare"]
     expect tab.texts(css("tbody tr:last-child td"))
-      == ["Fish", "Ramp", "3", "Mar 15", "Mar 10", "6 days too late"]
+      == ["Jaw", "Pit", "2", "—", "Mar 5", "Too late to start"]
     expect not tab.is_visible("Record a find")
 
     tab.click("Fish")

@@ -45,7 +45,7 @@ fn Case.saves(self, order: [(Which, Effort)], delay: Int) -> Int {
 
   var saved = if @begun is not :nothing and last < arrivals[0] { 1 } else { 0 }
   for (zone, days) in order {
-    if arrivals[zone] <= today { continue }
+    if arrivals[zone] <= @last_day(max(today, last + 1), 1) { continue }
     last = @last_day(max(today, last + 1), days)
     if last < arrivals[zone] { saved += 1 }
   }

@@ -13,8 +13,8 @@ pub type Verdict =
   | lifted_late  // It was lifted on its zone's date, or after.
   | lost         // The machines have reached it, and the crew hasn't.
 
-// `work` is none for a find that's lost. `spare_days` are the working days that are left between
-// the end of its work and `arrival`.
+// `work` is none if the machines reach a find before the crew does. `spare_days` are the working
+// days that are left between the end of its work and `arrival`.
 pub data Outlook {
   key id: Text,
   name: Text,
@@ -103,7 +103,7 @@ proof fn safe_in_both(these: [Outlook], others: [Outlook]) {
 
 pub fn is_safe(find: Outlook) -> Bool { find.verdict is :saved | :in_time }
 
-// Whether the crew is still to begin it, and has a turn for it.
+// Whether it's waiting, and still has a place in the order.
 pub fn is_queued(find: Outlook) -> Bool { find.stage is :waiting and find.verdict is not :lost }
 
 // Whether all that's shown of a find is true, apart from when a waiting one is reached.
@@ -113,13 +113,16 @@ pub spec fn is_true_to(site: Survey, shown: Outlook) -> Bool {
     and (shown.zone_id, shown.stage) == (find.zone_id, find.stage)
     and site.zones.get(find.zone_id) is some(zone)
     and (shown.zone, shown.arrival) == (zone.name, zone.arrival)
-    and has_true_verdict(shown)
+    and has_true_verdict(shown, site.today)
     and has_true_days(site, shown)
 }
 
 // A find counts as saved just when all of its work ends before its zone's date.
-spec fn has_true_verdict(shown: Outlook) -> Bool {
-  work = shown.work else return shown.verdict is :lost
+spec fn has_true_verdict(shown: Outlook, today: Date) -> Bool {
+  work = shown.work else {
+    return if shown.arrival <= today { shown.verdict is :lost } else { shown.verdict is :too_late }
+  }
+
   (is_lifted, is_in_time) = (shown.stage is :lifted(_), work.last < shown.arrival)
   match shown.verdict {
     :saved => is_lifted and is_in_time
@@ -157,12 +160,13 @@ pub spec fn are_only_lost_if_reached(site: Survey, shown: [Outlook]) -> Bool {
   }
 }
 
-// Whether this lists just the finds of `order`, each with the days of its turn.
+// Whether this lists just the finds of `order`, each with the days of its turn if it's reached.
 pub spec fn shows_order(crew: Crew, order: [Task], shown: [Outlook]) -> Bool {
   shown.size == order.size and every i, find in shown {
-    find.id == order[i].id
-      and find.work is some(work)
-      and crew.is_turn(order[..i + 1], work.first.day_number(), work.last.day_number())
+    find.id == order[i].id and match find.work {
+      some(work) => crew.is_turn(order[..i + 1], work.first.day_number(), work.last.day_number())
+      none => not crew.reaches(order[..i + 1])
+    }
   }
 }
 
@@ -178,14 +182,7 @@ pub fn outlooks(site: Survey, order: [Task]) -> List<Outlook> {
   queued = in_order(site, order)
   others = outside(site, order)
   prove (queued + others).filter(is_queued) == queued
-  proof left_out_are_reached(site, order, others)
   queued + others
-}
-
-proof fn left_out_are_reached(site: Survey, order: [Task], others: [Outlook]) {
-  require site.is_complete(order) and every find in others { is_true_to(site, find) }
-  require every find in others { not order.any(task => task.id == find.id) }
-  claim are_only_lost_if_reached(site, others)
 }
 
 fn in_order(site: Survey, order: [Task]) -> List<Outlook> {
@@ -194,12 +191,12 @@ fn in_order(site: Survey, order: [Task]) -> List<Outlook> {
   claim every find in result { is_true_to(site, find) and is_queued(find) }
   claim result.count(is_safe) == site.crew().saves(order)
 
-  site.crew().schedule(order).map(slot => outlook(site, slot.task.id, dates_of(slot.span)))
+  site.crew().schedule(order).map(slot => outlook(site, slot.task.id, slot.span.map(dates_of)))
 }
 
 // The finds that have been begun, and the waiting ones that `order` leaves out.
 fn outside(site: Survey, order: [Task]) -> List<Outlook> {
-  proved require site.is_workable(order)
+  proved require site.is_workable(order) and site.is_complete(order)
   claim result.all_distinct(find => find.id)
   claim every find in result { is_true_to(site, find) and not is_queued(find) }
   claim every find in result { not order.any(task => task.id == find.id) }
@@ -222,6 +219,10 @@ fn outside(site: Survey, order: [Task]) -> List<Outlook> {
 
 fn unordered(site: Survey, id: Str, find: Find) -> Outlook {
   proved require site.finds.get(id) == find
+  proved require if find.stage is :waiting and site.zones.get(find.zone_id) is some(zone) {
+    zone.arrival <= site.today
+  }
+
   claim result.id == id and is_true_to(site, result) and not is_queued(result)
   claim is_safe(result) == site.is_begun_in_time(find)
 
@@ -252,7 +253,7 @@ fn outlook(site: Survey, id: Str, work: Dates?) -> Outlook {
     arrival: zone.arrival,
     stage: find.stage,
     work,
-    verdict: verdict(find.stage, work, zone.arrival),
+    verdict: verdict(find.stage, work, zone.arrival, site.today),
     spare_days: if work is some(dates) {
       site.calendar.count_working_days(dates.last.day_number() + 1, zone.arrival.day_number())
     } else {
@@ -261,8 +262,8 @@ fn outlook(site: Survey, id: Str, work: Dates?) -> Outlook {
   }
 }
 
-fn verdict(stage: Stage, work: Dates?, arrival: Date) -> Verdict {
-  dates = work else return :lost
+fn verdict(stage: Stage, work: Dates?, arrival: Date, today: Date) -> Verdict {
+  dates = work else return if arrival <= today { :lost } else { :too_late }
   match (stage is :lifted(_), dates.last < arrival) {
     (true, true) => :saved
     (true, false) => :lifted_late

@@ -9,9 +9,9 @@ import ./zones { add_zone, move_date }
 // Today is Monday the 1st. The pit has 4 working days left, and the ramp has 7.
 //
 //     Skull  pit   4 days  1st to 4th    in time, with none to spare
-//     Fern   pit   2 days  5th to 8th    too late
-//     Jaw    pit   2 days  9th to 10th   too late
-//     Fish   ramp  3 days  11th to 15th  too late
+//     Fern   pit   2 days                too late to start
+//     Jaw    pit   2 days                too late to start
+//     Fish   ramp  3 days  5th to 9th    in time, with none to spare
 //
 // The best order gives up the skull for the other three.
 pub data Dig {
@@ -46,29 +46,33 @@ test "the plan shows when each find is reached, and marks those that are too lat
     dig = small_dig()
     tab = as_role(:builder).open_tab("/")
     expect shown_order(tab) == ["Skull", "Fern", "Jaw", "Fish"]
-    expect shown_dates(tab)
-      == ["Mar 1 – Mar 4", "Mar 5 – Mar 8", "Mar 9 – Mar 10", "Mar 11 – Mar 15"]
+    expect shown_dates(tab) == ["Mar 1 – Mar 4", "", "", "Mar 5 – Mar 9"]
     expect shown_verdicts(tab)
-      == ["No days to spare", "4 days too late", "6 days too late", "6 days too late"]
-    expect shown_tally(tab) == "0 1 3 0"
+      == ["No days to spare", "Too late to start", "Too late to start", "No days to spare"]
+    expect shown_tally(tab) == "0 2 2 0" and tab.count(css(".bar")) == 2
 
     move_date(dig.manager, dig.pit, 10)
-    expect becomes_true(10s, () => shown_tally(tab) == "0 2 2 0")
+    expect becomes_true(10s, () => shown_dates(tab)[1] == "Mar 5 – Mar 8")
+    expect shown_tally(tab) == "0 2 2 0"
     expect shown_verdicts(tab)
-      == ["3 days to spare", "1 day to spare", "1 day too late", "6 days too late"]
+      == ["3 days to spare", "1 day to spare", "1 day too late", "Too late to start"]
   })
 }
 
 test "each bar covers its days, and the machines' mark is at its zone's date"
     with scenarios, test_tabs {
   play(() => {
-    tab = small_dig().leader.open_tab("/")
+    dig = small_dig()
+    move_date(dig.manager, dig.pit, 8)
+    move_date(dig.manager, dig.ramp, 12)
+    change_find(dig.leader, dig.fern, find => { find.days = 4 })
+    tab = dig.leader.open_tab("/")
 
     // The chart is 20 days wide, so a day is 5%.
     fish = ".queue li:last-child"
     expect tab.attribute(css("{fish} .bar"), "style") == "left: 50%; width: 25%;"
-    expect tab.attribute(css("{fish} .machines"), "style") == "left: 45%;"
-    expect tab.count(css(".bar.late")) == 3 and tab.count(css(".queue li:first-child .late")) == 0
+    expect tab.attribute(css("{fish} .machines"), "style") == "left: 55%;"
+    expect tab.count(css(".bar.late")) == 2 and tab.count(css(".queue li:first-child .late")) == 0
     expect tab.texts(css(".axis span")) == ["Today", "Mar 8", "Mar 15"]
     expect tab.attribute(css(".axis span:last-child"), "style") == "left: 70%;"
   })
@@ -80,7 +84,7 @@ test "a screen that's left open moves on at midnight, and drops what the machine
     dig = small_dig()
     move_date(dig.manager, dig.pit, 2)
     tab = dig.leader.open_tab("/")
-    expect shown_tally(tab) == "0 0 4 0"
+    expect shown_tally(tab) == "0 1 3 0"
     tab.hide()
     wait(15h)
     tab.show()
@@ -115,14 +119,13 @@ test "the leader previews the suggestion, sees what it gives up, and adopts it"
   play(() => {
     dig = small_dig()
     tab = dig.leader.open_tab("/")
-    expect tab.is_visible("Another order saves 2 more finds")
-    expect tab.texts(css(".suggestion .gained dd")) == ["Fern", "Jaw", "Fish"]
+    expect tab.is_visible("Another order saves 1 more find")
+    expect tab.texts(css(".suggestion .gained dd")) == ["Fern", "Jaw"]
     expect tab.texts(css(".suggestion .given-up dd")) == ["Skull"]
 
     tab.click("Preview it")
     expect shown_order(tab) == ["Fern", "Jaw", "Fish", "Skull"]
-    expect shown_dates(tab)
-      == ["Mar 1 – Mar 2", "Mar 3 – Mar 4", "Mar 5 – Mar 9", "Mar 10 – Mar 15"]
+    expect shown_dates(tab) == ["Mar 1 – Mar 2", "Mar 3 – Mar 4", "Mar 5 – Mar 9", ""]
     expect order_of(dig.leader) == ["Skull", "Fern", "Jaw", "Fish"]
 
     tab.click("Use this order")

@@ -25,14 +25,14 @@ test "the forecast follows the crew's week and its days off" {
     tab.click("Add days off")
     expect tab.texts(css(".days-off strong")) == ["Tue, Mar 2", "Wed, Mar 3"]
     tab.click("Plan")
-    expect shown_dates(tab)[..2] == ["Mar 1 – Mar 6", "Mar 8 – Mar 9"]
+    expect shown_dates(tab) == ["Mar 1 – Mar 6", "", "", "Mar 8 – Mar 10"]
     expect (tab.attribute(css(".queue li:first-child .rest path"), "d") else "")
       == "M1 0h1v1h-1zM2 0h1v1h-1zM6 0h1v1h-1zM13 0h1v1h-1z"
 
     tab.visit("/settings")
     tab.click("Work on Wed, Mar 3")
     tab.click("Plan")
-    expect shown_dates(tab)[..2] == ["Mar 1 – Mar 5", "Mar 6 – Mar 8"]
+    expect shown_dates(tab) == ["Mar 1 – Mar 5", "", "", "Mar 6 – Mar 9"]
   })
 }
 

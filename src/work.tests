@@ -8,7 +8,7 @@ import ./plan {
   order_of, shown_dates, shown_order, shown_tally, shown_verdicts, small_dig, suggestion_for,
 }
 import ./what_if { later }
-import ./zones { march }
+import ./zones { march, move_date }
 
 fn progress(member: TestClient, id: Str) -> Seen<Progress> {
   find = member.send(Server.finds.one(id)).find
@@ -35,11 +35,11 @@ test "the leader starts the next find, and a paleontologist marks it as lifted"
   play(() => {
     dig = small_dig()
     tab = dig.leader.open_tab("/")
-    expect tab.is_visible("Next for the crew: Skull") and tab.is_visible("Then Fern, in Pit.")
+    expect tab.is_visible("Next for the crew: Skull") and tab.is_visible("Then Fish, in Ramp.")
     tab.click("Start work")
     tab.click("Start")
     expect tab.is_visible("The crew is on Skull") and shown_order(tab) == ["Fern", "Jaw", "Fish"]
-    expect tab.texts(css(".then")) == ["Then Fern, in Pit."]
+    expect tab.texts(css(".then")) == ["Then Fish, in Ramp."]
     tab.close()
 
     pass_days(2)
@@ -50,7 +50,7 @@ test "the leader starts the next find, and a paleontologist marks it as lifted"
 
     // The skull took three days, not four, and the third is spent.
     expect shown_tally(ann) == "1 0 3 0" and not ann.is_visible("Start work")
-    expect shown_dates(ann) == ["Mar 4 – Mar 5", "Mar 8 – Mar 9", "Mar 10 – Mar 12"]
+    expect shown_dates(ann) == ["Mar 4 – Mar 5", "", "Mar 8 – Mar 10"]
   })
 }
 
@@ -82,6 +82,11 @@ test "no suggestion interrupts a started find, even one that's too late, but the
     dig = small_dig()
     change_find(dig.leader, dig.skull, find => { find.days = 5 })
     change_find(dig.leader, dig.fish, find => { find.days = 2 })
+    change_find(dig.leader, dig.fern, find => {
+      find.zone_id = dig.ramp
+      find.days = 3
+    })
+
     start_find(dig.leader, dig.skull, 1)
 
     tab = dig.leader.open_tab("/")
@@ -98,13 +103,16 @@ test "no suggestion interrupts a started find, even one that's too late, but the
     tab.type("Working days still needed", "4")
     tab.click("Put it back")
     expect shown_order(tab) == ["Fish", "Fern", "Jaw", "Skull"]
-    expect shown_dates(tab)[3] == "Mar 9 – Mar 12"
+    move_date(dig.manager, dig.pit, 20)
+    tab.reload()
+    expect shown_dates(tab)[3] == "Mar 10 – Mar 15"
   })
 }
 
 test "a suggestion from before a find was started can't be adopted" with scenarios {
   play(() => {
     dig = small_dig()
+    move_date(dig.manager, dig.pit, 8)
     stale = suggestion_for(dig.leader)
     start_find(dig.leader, dig.skull, 1)
     expect dig.leader.send(Server.plan.adopt(stale)) fails e and e.code == "changed_elsewhere"
@@ -130,7 +138,7 @@ test "a find that overruns holds up the rest, a day at a time" with scenarios, t
     start_find(dig.leader, dig.fern, 1)
     pass_days(3)
     tab = dig.leader.open_tab("/")
-    expect shown_dates(tab)[..2] == ["Mar 1 – Mar 4", "Mar 5 – Mar 10"]
+    expect shown_dates(tab) == ["Mar 1 – Mar 4", "", "", "Mar 5 – Mar 9"]
     expect tab.has_text(css(".crew"), "It has overrun its estimate")
   })
 }
@@ -188,6 +196,7 @@ test "a start can be recorded up to 365 days late" with scenarios {
 test "a start and an adopted order at the same moment leave the find started" with scenarios {
   play(() => {
     dig = small_dig()
+    move_date(dig.manager, dig.pit, 8)
     starting = Server.work.start(progress(dig.leader, dig.skull), march(1))
     adopting = Server.plan.adopt(suggestion_for(dig.leader))
     simulate(only: [], () => {

@@ -7,7 +7,8 @@ import ./words
 import ./work_buttons { WorkButtons }
 
 pub view CrewCard(plan: Plan, me: Me) {
-  find = (if plan.in_hand is none { plan.queue.first() } else { plan.in_hand }) else return
+  ahead = plan.queue.filter(it => it.work is not none)
+  find = (if plan.in_hand is none { ahead.first() } else { plan.in_hand }) else return
   is_free = plan.in_hand is none
   work = words.dates(find.work, plan.today)
 
@@ -17,7 +18,7 @@ pub view CrewCard(plan: Plan, me: Me) {
       if is_free { "Next for the crew: {find.name}" } else { "The crew is on {find.name}" }
     </h2>
     <p class="row">"{find.zone}, {work}" <VerdictBadge find={find}/></p>
-    if plan.queue.get(if is_free { 1 } else { 0 }) is some(next) {
+    if ahead.get(if is_free { 1 } else { 0 }) is some(next) {
       <p class="muted then">"Then {next.name}, in {next.zone}."</p>
     }
     if plan.is_overrunning {

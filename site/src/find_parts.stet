@@ -40,9 +40,11 @@ pub view VerdictBadge(find: Outlook) {
       "No days to spare"
     </span>
     :in_time => <span class="badge success verdict">"{words.days(find.spare_days)} to spare"</span>
-    :too_late => {
-      days_late = time.days_between(find.arrival, find.work?.last else find.arrival) + 1
+    :too_late => if find.work is some(work) {
+      days_late = time.days_between(find.arrival, work.last) + 1
       <span class="badge danger verdict">"{words.days(days_late)} too late"</span>
+    } else {
+      <span class="badge danger verdict">"Too late to start"</span>
     }
     :saved => <span class="badge success verdict"><Icon name={icons.check}/>"Saved"</span>
     :lifted_late => <span class="badge verdict">"Lifted late"</span>

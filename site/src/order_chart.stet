@@ -9,7 +9,8 @@ import ./words
 pub view OrderChart(plan: Plan, may_reorder: Bool, is_previewing: Bool) {
   live started: List<Outlook> = if plan.in_hand is some(find) { [find] } else { [] }
   live is_sortable = may_reorder and not is_previewing
-  live scale = Scale(plan.today, @started + plan.queue, plan.rest_days)
+  live queue = if is_previewing { plan.suggested_queue } else { plan.queue }
+  live scale = Scale(plan.today, @started + @queue, plan.rest_days)
 
   <section class="chart" class.previewing={is_previewing} class.with-handles={@is_sortable}>
     <header>
@@ -37,7 +38,7 @@ pub view OrderChart(plan: Plan, may_reorder: Bool, is_previewing: Bool) {
       <SortableQueue queue={plan.queue} scale={@scale}/>
     } else {
       <ol class="queue">
-        for find in if is_previewing { plan.suggested_queue } else { plan.queue } {
+        for find in @queue {
           <li><WorkRow find={find} scale={@scale}/></li>
         }
       </ol>

@@ -1,5 +1,5 @@
 // Finds an order that saves as many finds as any order can. optimality.stet has the proof.
-import ./jobs { Job, on_time, total_days }
+import ./jobs { Job, saved_in, total_days }
 import ./most_saved { most_on_time }
 import ./optimality { is_all_on_time, is_unbeaten }
 
@@ -7,16 +7,16 @@ import ./optimality { is_all_on_time, is_unbeaten }
 pub fn best_order(all: [Job]) -> List<Job> {
   claim is_permutation(result, all)
   claim every rival: [Job] {
-    if is_permutation(rival, all) { on_time(rival).size <= on_time(result).size }
+    if is_permutation(rival, all) { saved_in(rival).size <= saved_in(result).size }
   }
 
-  claim on_time(result).size == most_on_time(all)
+  claim saved_in(result).size == most_on_time(all)
 
   by_deadline = all.sorted_by(job => job.room)
   (kept, dropped) = keep_the_most(by_deadline)
   proof optimality.all_are_saved(kept, dropped)
   prove every rival: [Job] {
-    if is_permutation(rival, all) { on_time(rival).size <= kept.size }
+    if is_permutation(rival, all) { saved_in(rival).size <= kept.size }
   } by {
     optimality.no_order_beats(kept, by_deadline, rival)
   }

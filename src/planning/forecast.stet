@@ -1,14 +1,16 @@
 // When the crew would work on each find, if it followed an order.
 import ./calendar { Calendar, Day, Span }
-import ./jobs { Job, Task, on_time, total_days }
+import ./jobs { Job, Task, days_spent, saved_in }
 
 // `free_from` is the first day that isn't taken by work that has already begun.
 pub data Crew { calendar: Calendar, free_from: Day }
 
-pub data Slot { task: Task, span: Span }
+// `span` is none if the machines reach the find before its turn, since the crew can't then start
+// it.
+pub data Slot { task: Task, span: Span? }
 
 // Work that ends on the day that the machines come is too late.
-pub fn Slot.is_saved(self) -> Bool { @span.last < @task.deadline }
+pub fn Slot.is_saved(self) -> Bool { @span is some(work) and work.last < @task.deadline }
 
 pub spec fn Crew.job_for(self, task: Task) -> Job {
   Job { task, room: @calendar.working_days(@free_from, task.deadline) }
@@ -22,7 +24,7 @@ pub fn Crew.jobs(self, order: [Task]) -> List<Job> {
 
 // How many finds an order saves. `schedule` shows that this is what its dates say.
 pub spec fn Crew.saves(self, order: [Task]) -> Int {
-  on_time(order.map(task => @job_for(task))).size
+  saved_in(order.map(task => @job_for(task))).size
 }
 
 // Whether no other order of the same tasks saves more.
@@ -32,43 +34,82 @@ pub spec fn Crew.is_best(self, order: [Task]) -> Bool {
   }
 }
 
+// How many working days go by before the last task in `order` has its turn.
+spec fn Crew.days_before_turn(self, order: [Task]) -> Int {
+  if order.is_empty() { return 0 }
+  days_spent(order[..order.size - 1].map(task => @job_for(task)))
+}
+
+// Whether the last task in `order` has its turn before the machines come.
+pub spec fn Crew.reaches(self, order: [Task]) -> Bool {
+  order.last() is some(task) and @days_before_turn(order) < @job_for(task).room
+}
+
 // Whether these are just the days of the last task in `order`, if the crew is never idle.
 pub spec fn Crew.is_turn(self, order: [Task], first: Int, last: Int) -> Bool {
   task = order.last() else return false
-  days = order.sum(it => it.days)
+  days = @days_before_turn(order)
   @free_from <= first <= last
+    and first < task.deadline
     and @calendar.is_working(first)
     and @calendar.is_working(last)
-    and @calendar.working_days(@free_from, first) == days - task.days
-    and @calendar.working_days(@free_from, last + 1) == days
+    and @calendar.working_days(@free_from, first) == days
+    and @calendar.working_days(@free_from, last + 1) == days + task.days
 }
 
 pub fn Crew.schedule(self, order: [Task]) -> List<Slot> {
   claim result.map(slot => slot.task) == order
   claim result.count(slot => slot.is_saved()) == @saves(order)
-  claim every i, slot in result { @is_turn(order[..i + 1], slot.span.first, slot.span.last) }
+  claim every i, slot in result {
+    match slot.span {
+      some(work) => @is_turn(order[..i + 1], work.first, work.last)
+      none => not @reaches(order[..i + 1])
+    }
+  }
 
   // The crew is never sent into a zone that the machines have reached.
-  claim every slot in result { slot.span.first < slot.task.deadline }
+  claim every slot in result {
+    if slot.span is some(work) { work.first < slot.task.deadline }
+  }
 
   // Each find gets all of its days, and none of them is taken from work that began earlier.
   claim every slot in result {
-    @calendar.working_days(slot.span.first, slot.span.last + 1) == slot.task.days
+    if slot.span is some(work) {
+      @calendar.working_days(work.first, work.last + 1) == slot.task.days
+    }
   }
 
-  claim every slot in result { @free_from <= slot.span.first <= slot.span.last }
-  claim every i in 1..result.size { result[i - 1].span.last < result[i].span.first }
+  claim every slot in result {
+    if slot.span is some(work) { @free_from <= work.first <= work.last }
+  }
+
+  claim every j, slot in result {
+    every i in 0..j {
+      if result[i].span is some(earlier) and slot.span is some(work) { earlier.last < work.first }
+    }
+  }
 
   var slots = List<Slot>(), next_day = @free_from
   spec all_jobs = order.map(task => @job_for(task))
   for at, task in order {
-    invariant every slot in slots { slot.span.last < next_day }
-    invariant @calendar.working_days(@free_from, next_day) == total_days(all_jobs[..at])
-    invariant slots.count(slot => slot.is_saved()) == on_time(all_jobs[..at]).size
+    invariant every slot in slots {
+      if slot.span is some(work) { work.last < next_day }
+    }
 
-    span = @calendar.span(next_day, task.days)
-    proof calendar.days_add_up(@calendar, @free_from, next_day, span.first)
-    proof calendar.days_add_up(@calendar, @free_from, next_day, span.last + 1)
+    invariant @calendar.working_days(@free_from, next_day) == days_spent(all_jobs[..at])
+    invariant slots.count(slot => slot.is_saved()) == saved_in(all_jobs[..at]).size
+
+    first = @calendar.next_working_day(next_day)
+    prove @days_before_turn(order[..at + 1]) == days_spent(all_jobs[..at])
+    proof calendar.days_add_up(@calendar, @free_from, next_day, first)
+    proof ends_in_time_if_it_fits(self, first, task.deadline)
+    if first >= task.deadline {
+      slots.push(Slot { task, span: none })
+      continue
+    }
+
+    span = @calendar.span(first, task.days)
+    proof calendar.days_add_up(@calendar, @free_from, first, span.last + 1)
     proof ends_in_time_if_it_fits(self, span.last, task.deadline)
     slots.push(Slot { task, span })
     next_day = span.last + 1

@@ -11,10 +11,10 @@ test "work that ends on the zone's date is too late, and on the day before is in
   expect crew_free_on(1).schedule([task("skull", 3, 4)])[0].is_saved()
 }
 
-test "a find that's too late still holds up those after it" {
+test "a find that's too late holds up those after it, unless it's too late even to start" {
   slots = crew_free_on(4).schedule([task("skull", 3, 5), task("fern", 1, 9), task("jaw", 2, 12)])
-  expect slots.map(slot => slot.span.first) == [march(4), march(9), march(10)]
-  expect slots.map(slot => slot.span.last) == [march(8), march(9), march(11)]
+  expect slots.map(slot => slot.span?.first) == [march(4), none, march(9)]
+  expect slots.map(slot => slot.span?.last) == [march(8), none, march(10)]
   expect slots.map(slot => slot.is_saved()) == [false, false, true]
 }
 

@@ -10,7 +10,8 @@ pub data Job { task: Task, room: Int } where room >= 0
 
 pub spec fn total_days(jobs: [Job]) -> Int { jobs.sum(job => job.task.days) }
 
-// The jobs that end in time, if all are done one after another in this order.
+// The jobs that would end in time, if even those that the machines had reached were done in turn.
+// It's simpler than `saved_in`, and best_order.stet proves that the two have the same maximum.
 pub spec fn on_time(order: [Job]) -> [Job] {
   claim result.size <= order.size
 
@@ -19,13 +20,33 @@ pub spec fn on_time(order: [Job]) -> [Job] {
   if total_days(order) <= last.room { earlier + [last] } else { earlier }
 }
 
+// The days that the crew spends on an order. It passes over a job that the machines reach first.
+pub spec fn days_spent(order: [Job]) -> Int {
+  claim 0 <= result <= total_days(order)
+
+  last = order.last() else return 0
+  earlier = days_spent(order[..order.size - 1])
+  if earlier < last.room { earlier + last.task.days } else { earlier }
+}
+
+// The jobs that end in time, if the crew follows this order.
+pub spec fn saved_in(order: [Job]) -> [Job] {
+  claim on_time(order).size <= result.size <= order.size
+
+  last = order.last() else return []
+  earlier = order[..order.size - 1]
+  is_in_time = days_spent(earlier) + last.task.days <= last.room
+  if is_in_time { saved_in(earlier) + [last] } else { saved_in(earlier) }
+}
+
 pub fn saved_by(order: [Job]) -> List<Job> {
-  claim result == on_time(order)
+  claim result == saved_in(order)
 
   var saved = List<Job>(), elapsed = 0
   for at, job in order {
-    invariant elapsed == total_days(order[..at]) and saved == on_time(order[..at])
+    invariant elapsed == days_spent(order[..at]) and saved == saved_in(order[..at])
 
+    if elapsed >= job.room { continue }
     elapsed += job.task.days
     if elapsed <= job.room { saved.push(job) }
   }

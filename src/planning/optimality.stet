@@ -5,7 +5,7 @@
 // keeps its jobs such that, whatever the reward, no selection earns more than the paying ones among
 // them do. So when the kept jobs overrun, any selection that fits takes fewer days and must have
 // fewer jobs.
-import ./jobs { Job, on_time, total_days }
+import ./jobs { Job, days_spent, on_time, saved_in, total_days }
 
 pub spec fn is_all_on_time(order: [Job]) -> Bool {
   every i in 0..order.size { total_days(order[..i + 1]) <= order[i].room }
@@ -123,14 +123,14 @@ pub proof fn all_are_saved(kept: [Job], dropped: [Job]) {
 
 pub proof fn no_order_beats(kept: [Job], all: [Job], order: [Job]) {
   require is_unbeaten(kept, all) and is_permutation(order, all)
-  claim on_time(order).size <= kept.size
+  claim saved_in(order).size <= kept.size
 
   saved_is_a_selection(order)
 }
 
 proof fn saved_is_a_selection(order: [Job]) {
-  claim is_selection(on_time(order), order)
-  claim every room: Int { days_due_within(on_time(order), room) <= total_days(order) }
+  claim is_selection(saved_in(order), order)
+  claim every room: Int { days_due_within(saved_in(order), room) <= days_spent(order) }
 
   if not order.is_empty() { saved_is_a_selection(order[..order.size - 1]) }
 }

@@ -2,7 +2,7 @@
 // overrules the leader as little as it can.
 import ./best_order { best_order }
 import ./forecast { Crew }
-import ./jobs { Job, Task, on_time, saved_by }
+import ./jobs { Job, Task, saved_in, saved_by }
 import ./most_saved { most_on_time }
 
 // Only finds that are waiting are passed in, so a suggestion can't touch work that has begun.
@@ -22,20 +22,20 @@ pub fn suggest(crew: Crew, order: [Task]) -> List<Task> {
   prove all.map(job => job.task) == order
   prove chosen.map(job => job.task).map(task => crew.job_for(task)) == chosen
   prove every rival: [Task] {
-    if is_permutation(rival, order) { crew.saves(rival) <= on_time(chosen).size }
+    if is_permutation(rival, order) { crew.saves(rival) <= saved_in(chosen).size }
   }
 
-  proof most_saved.best_saves_the_most(all, chosen)
   chosen.map(job => job.task)
 }
 
 fn gentlest_best_order(order: [Job]) -> List<Job> {
   claim is_permutation(result, order)
   claim every rival: [Job] {
-    if is_permutation(rival, order) { on_time(rival).size <= on_time(result).size }
+    if is_permutation(rival, order) { saved_in(rival).size <= saved_in(result).size }
   }
 
-  claim result == order or on_time(result).size > on_time(order).size
+  claim saved_in(result).size == most_on_time(order)
+  claim result == order or saved_in(result).size > saved_in(order).size
 
   best = best_order(order)
   most = saved_by(best).size
