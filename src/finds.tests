@@ -104,6 +104,20 @@ test "a paleontologist records a find, corrects it and removes it" with scenario
   })
 }
 
+test "a click beside a form doesn't throw away what was typed" with scenarios, test_tabs {
+  play(() => {
+    tab = small_dig().leader.open_tab("/finds")
+    tab.click("Record a find")
+    tab.type("Field notes", "North wall")
+    tab.point_at(css("dialog"), -20.0, 20.0)
+    tab.pointer_down()
+    tab.pointer_up()
+    expect tab.is_visible("New find") and tab.value("Field notes") == "North wall"
+    tab.press("escape")
+    expect not tab.is_visible("New find")
+  })
+}
+
 test "a builder sees every find's outlook, but no field notes or buttons"
     with scenarios, test_tabs {
   play(() => {
