@@ -92,11 +92,12 @@ view AccountMenu(me: Me) {
 // the div.
 pub view Field(label: Str, ...input) {<div><label>{label} <input .../></label></div>}
 
+// A plain Dialog would close at a stray click outside it, and lose what had been typed.
 pub view FormDialog(title: Str, on.close, children: view()) {
-  <dialog.Dialog class="form-dialog" aria-label={title} on.close={on.close()}>
+  <dialog.AlertDialog class="form-dialog" aria-label={title} on.close={on.close()}>
     <h2>{title}</h2>
     children()
-  </dialog.Dialog>
+  </dialog.AlertDialog>
 }
 
 pub view FormButtons(submit: Str, on.cancel) {
