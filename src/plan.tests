@@ -134,6 +134,18 @@ test "the leader previews the suggestion, sees what it gives up, and adopts it"
   })
 }
 
+test "a suggestion tells apart finds of the same name, with no need to hover"
+    with scenarios, test_tabs {
+  play(() => {
+    dig = small_dig()
+    move_date(dig.manager, dig.pit, 8)
+    change_find(dig.leader, dig.fish, find => { find.name = "Skull" })
+    tab = dig.leader.open_tab("/")
+    expect tab.texts(css(".gained dd")) == ["Fern (Pit)", "Jaw (Pit)", "Skull (Ramp)"]
+    expect tab.texts(css(".given-up dd")) == ["Skull (Pit)"]
+  })
+}
+
 test "the leader moves a find by the keys, and it goes back if that can't be saved"
     with scenarios, test_tabs {
   play(() => {
