@@ -67,16 +67,30 @@ pub fn busy_site() -> Team {
   Team { manager, leader, paleontologist }
 }
 
+// The links to follow, in turn, to see each screen of the busy site.
+const screens: [Str] = [
+  "Finds", "Ichthyosaur skull", "Zones", "Car park", "Requests", "Activity", "Plan",
+]
+
 test "every screen of a busy site fits a phone and a tablet" with scenarios, test_tabs {
   set_time_limit(120s)
   play(() => {
     tab = busy_site().leader.open_tab("/")
     tab.resize(each(390, 820), 800)
-    for screen in [
-      "Finds", "Ichthyosaur skull", "Zones", "Car park", "Requests", "Activity", "Plan",
-    ] {
+    for screen in screens {
       tab.click(screen)
       expect not tab.overflows_horizontally(css("html"))
+    }
+  })
+}
+
+// The chart's mark for the machines is let off, since its row links to a screen with that date.
+test "no screen has anything that only shows on hover" with scenarios, test_tabs {
+  play(() => {
+    tab = busy_site().leader.open_tab("/")
+    for screen in screens {
+      tab.click(screen)
+      expect tab.texts(css("main [title]")).size == tab.texts(css(".machines [title]")).size
     }
   })
 }
