@@ -24,7 +24,7 @@ test "a zone's screen shows what each delay would save, beyond what reordering w
     expect tab.attribute(css(".gains button:nth-child(11) .column"), "style") == "--share: 1;"
     expect tab.is_visible("11 more days would save 1 more find")
     expect tab.is_visible("The machines would come on Tue, Mar 16, in place of Fri, Mar 5.")
-    expect tab.texts(css(".gained dd")) == ["Skull"] and tab.count(css(".given-up")) == 0
+    expect tab.texts(css(".gained dd")) == ["Skull (Pit)"] and tab.count(css(".given-up")) == 0
     expect tab.texts(css(".zone-finds .find-name")) == ["Skull", "Fern", "Jaw"]
 
     tab.click("10 more days: no more finds")
@@ -121,7 +121,7 @@ test "the manager sees what a new date would cost before saving it" {
     tab.click("Edit Pit")
     tab.type("Machines arrive", "2027-03-03")
     expect tab.is_visible("At best, the crew could then save 1 fewer find.")
-    expect tab.texts(css("dialog .given-up dd")) == ["Jaw"]
+    expect tab.texts(css("dialog .given-up dd")) == ["Jaw (Pit)"]
     tab.type("Machines arrive", "9999-03-03")
     expect tab.count(css("dialog .given-up")) == 0
   })

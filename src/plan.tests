@@ -120,8 +120,8 @@ test "the leader previews the suggestion, sees what it gives up, and adopts it"
     dig = small_dig()
     tab = dig.leader.open_tab("/")
     expect tab.is_visible("Another order saves 1 more find")
-    expect tab.texts(css(".suggestion .gained dd")) == ["Fern", "Jaw"]
-    expect tab.texts(css(".suggestion .given-up dd")) == ["Skull"]
+    expect tab.texts(css(".suggestion .gained dd")) == ["Fern (Pit)", "Jaw (Pit)"]
+    expect tab.texts(css(".suggestion .given-up dd")) == ["Skull (Pit)"]
 
     tab.click("Preview it")
     expect shown_order(tab) == ["Fern", "Jaw", "Fish", "Skull"]

@@ -175,7 +175,7 @@ test "the leader asks, the manager grants, and the plan saves what was promised"
     wait(1s)
     manager.click("The crew leader is waiting for your answer.")
     expect manager.is_visible("11 more days would save 1 more find")
-    expect manager.texts(css(".gained dd")) == ["Skull"]
+    expect manager.texts(css(".gained dd")) == ["Skull (Pit)"]
       and manager.is_visible("It's a new species.")
 
     // The reply is lost, so the page sends the grant again.

@@ -64,6 +64,6 @@ view Mentions(label: Str, finds: List<Mention>, ...div) {
   if finds.is_empty() { return }
   <div ...>
     <dt>{label}</dt>
-    for find in finds { <dd title={find.zone}>{find.name}</dd> }
+    for find in finds { <dd>"{find.name} " <small>"({find.zone})"</small></dd> }
   </div>
 }
