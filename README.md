@@ -37,13 +37,13 @@ For what the server sends, whatever the finds, dates and calendar (src/plan.stet
 For the field notes (src/privacy.stet):
 - For anyone outside the crew, no reply or refusal depends on them. That covers each query and mutation about the site.
 - Recording, correcting or removing a find saves nothing about its notes anywhere else, such as in the log.
-- The compiler checks that notes are only read through the exports that show, correct and remove a find. So the exports for accounts can't read them, and a later one could only do so by calling one of those three.
+- The compiler checks that notes are only read through the exports that show, correct and remove a find. No code outside src/finds.stet can call the two that return them.
 
 Where the proofs stop:
 - They say nothing of a call that panics, or of how long a call takes. They take Stet's store and sign-in on trust, including that a caller has the role that they were given.
 - A server that refused every call would pass them. That valid calls are accepted is tested.
 - The rules about changes don't cover rows that an earlier release saved. A new release only checks that each find has its zone, each note its find and each open request its zone's date, and that at most one find is started.
-- What a crew member copies out of a note, say into a find's name, isn't covered. Nor is a later mutation for the crew that calls one of those three exports and saves what it's given.
+- What a crew member copies out of a note, say into a find's name, isn't covered. Nor is a later mutation in src/finds.stet itself that calls one of those exports and saves what it's given.
 
 ## What's checked as it runs
 - Only an admin sets someone else's name. A change that broke that rule wouldn't be saved.

@@ -26,6 +26,10 @@ claim never uses state.State.notes_on except [access.field_notes]
 claim never uses access.field_notes except [finds.one, finds.update, finds.remove]
 claim never uses state.State.save_notes except [finds.add, finds.update]
 
+// Nor can other code get a note by calling one of the two that return it.
+claim never uses finds.one except [finds.add_routes]
+claim never uses finds.update except [finds.add_routes]
+
 fn main() {
   system.private_file_modes()  // so that this machine's other users can't read what it saves
   host = settings.host("HOST") else "127.0.0.1"
