@@ -1,9 +1,10 @@
 import calls { Edit }
+import test_tabs
 import server/access_test { Customer }
-import server/scenarios { TestClient, anonymous }
+import server/scenarios { TestClient, anonymous, wait }
 import server/two_worlds
 import ./account { joined, signed_in }
-import ./finds { FindDetails, add_find, details }
+import ./finds { FindDetails, add_find, change_find, details }
 import ./main { play }
 import ./people { as_role, invited }
 import ./requests { ask_for, first_open }
@@ -50,7 +51,31 @@ test "only the crew can tell what a find's field notes say" with scenarios {
   })
 }
 
-// The tests above can't make up these calls, which have to match what's saved.
+test "someone who leaves the crew is sent no more notes, even on a screen that's open"
+    with scenarios, test_tabs {
+  play(() => {
+    (admin, leader) = (signed_in("admin"), as_role(:leader))
+    (ann, ann_id) = invited("ann", :paleontologist)
+    skull = add_find(ann, "Skull", add_zone(as_role(:manager), "Pit", 10), 3)
+    tab = ann.open_tab("/finds/{skull}")
+    change_find(leader, skull, find => { find.notes = "North wall" })
+    wait(5s)
+    expect tab.is_visible("North wall") and tab.received_text().contains("North wall")
+
+    if each(true, false) {
+      admin.send(Server.people.set_disabled(ann_id, true))
+    } else {
+      admin.send(Server.people.set_role(ann_id, :builder))
+    }
+
+    change_find(leader, skull, find => { find.notes = "Under the oak" })
+    wait(1m)
+    expect not tab.received_text().contains("Under the oak") and not tab.is_visible("North wall")
+    expect not ann.post_call(Server.finds.one(skull)).contains("Under the oak")
+  })
+}
+
+// `two_worlds` can't make up these calls, which have to match what's saved.
 fn make_matching_calls(manager: TestClient, zone_id: Str) {
   leader = as_role(:leader)
   ask_for(leader, zone_id, 2)
@@ -92,6 +117,8 @@ fn set_up_users(name: Str) -> Customer {
   (paleontologist, _) = invited("paleontologist-{name}", :paleontologist)
   (leader, _) = invited("leader-{name}", :leader)
   (leaver, leaver_id) = invited("left-{name}", :manager)
+  (disabled, disabled_id) = invited("disabled-{name}", :leader)
+  admin.send(Server.people.set_disabled(disabled_id, true))
   zone_id = add_zone(manager, "Pit of {name}", 10)
   _ = add_find(paleontologist, "Skull of {name}", zone_id, 3)
   Customer {
@@ -100,6 +127,7 @@ fn set_up_users(name: Str) -> Customer {
     staff_only: ["/_calls/people/*"],
     refused: [
       (signed_out, "/_calls/account/me"),
+      (disabled, "/_calls/* except {for_anyone}"),
       (newcomer, "/_calls/* except {for_anyone}"),
       (builder, "/_calls/* except {for_builders}"),
       (manager, "/_calls/* except {for_managers}"),
