@@ -32,6 +32,11 @@ pub spec fn Delay.is_true(self, site: Survey, crew: Crew, zone_id: Str, zone: Zo
 
 pub fn Delay.new(site: Survey, zone_id: Str, zone: Zone, days: ExtraDays) -> Delay {
   claim result.is_true(site, site.crew(), zone_id, zone) and result.days == days
+  claim result.difference == what_if.difference(site, zone_id, result.until)
+
+  // A find that the delay would cost in the present order is never left unsaid.
+  claim (result.as_ordered else result.difference)
+    == what_if.difference_as_ordered(site, zone_id, result.until)
 
   until = what_if.later(zone.arrival, days)
   difference = what_if.difference(site, zone_id, until)

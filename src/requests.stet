@@ -118,6 +118,7 @@ export mutation ask(user: User, edit db: State, edit tx: Tx, seen: Seen<Delay>, 
     db.open_requests.row(shown.zone_id) is some(saved)
       and (saved.from, saved.until) == (shown.from, shown.until)
       and saved.rescues == shown.difference.gained.map(find => find.name)
+      and saved.gives_up == shown.difference.given_up.map(find => find.name)
   }
 
   zone_id = seen.value.zone_id

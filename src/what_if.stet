@@ -45,6 +45,9 @@ pub fn difference(site: Survey, zone_id: Str, arrival: Date) -> Difference {
 pub fn difference_as_ordered(site: Survey, zone_id: Str, arrival: Date) -> Difference {
   claim result.gain()
     == saved_as_ordered(with_arrival(site, zone_id, arrival)) - saved_as_ordered(site)
+  claim if with_arrival(site, zone_id, arrival) returns after {
+    result.is_between(outlooks(site, site.queue()), outlooks(after, after.queue()))
+  }
 
   changed = with_arrival(site, zone_id, arrival)
   Difference(outlooks(site, site.queue()), outlooks(changed, changed.queue()))
