@@ -18,7 +18,8 @@ pub data Calendar {
 // The first and last day of some work.
 pub data Span { first: Day, last: Day }
 
-pub fn Calendar.is_working(self, day: Int) -> Bool {
+// A large site spends most of its time here.
+pub inline fn Calendar.is_working(self, day: Int) -> Bool {
   weekday = (day.floor_mod(7) + 3) % 7 + 1  // Day 0 was a Thursday.
   @week_on(day).has(weekday) and not @days_off.has(day)
 }
