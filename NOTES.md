@@ -4,6 +4,11 @@
 The brief is silent on these. Each says what the app does today.
 - **Does a find that's too late still take the crew's time?** Yes, if the crew can begin it before its zone's date. It then gets all of its days, even those after the machines have come, and delays the finds behind it. The alternative is to have the crew leave it on that date, or never begin it.
 - **May the date of a zone that the machines have reached be moved?** Yes, since only the manager knows whether they really came. Its finds then return to the order, and one that was lifted late may come to count as saved.
+- **Should a delay be credited with a find that's already out of the ground?** It is. If one is lifted on its zone's date, the app says that one more day would rescue it, so the manager may hold the machines for nothing. The alternative is to settle a find's verdict when it's lifted.
+- **Should a lift's days be correctable?** They aren't. Reopening forgets them, and they can't be entered again once a later find has been lifted, so a find that was saved may stay lost. A find that was begun on its last day then gains that day too. The alternative is a form for both days of a lift, which only refuses an overlap.
+- **Should the manager be warned of what a date costs in the present order?** Only a request's card says so, for all the days that were asked. Editing a date, or granting fewer days, shows just the effect on the best order. So a find that was on course can become too late, until the leader reorders.
+- **Is the admin trusted with dates and field notes?** In effect, yes. They can give any role to a second account of their own, and changes of role aren't in the activity log. The alternative is to log those, or have a second person agree.
+- **When is today used up?** At midnight. So in the evening, a find with no days to spare is still on course, though nobody has started it. The alternative is an hour at which the crew's day ends.
 - **Do some finds matter more?** Not to the suggestion, which counts each as one. It names any find that it would give up, and the leader is free to ignore it.
 - **Is there more than one site?** No. A server has one site and one crew.
 
@@ -17,12 +22,12 @@ The brief is silent on these. Each says what the app does today.
 | Crew leader | The same as a paleontologist | All that a paleontologist does. Orders, starts and stops the work, keeps the crew's calendar, asks for more days |
 | Admin | What a builder sees, and email addresses | Invites people, gives roles, disables accounts |
 
-1. A find counts as saved only if all its work ends before its zone's date. Ending on that date is too late.
+1. A find counts as saved only if all its work ends before its zone's date. Ending on that date is too late, and no work begins, or is planned to, from that date on.
 2. Only the construction manager sets or moves a zone's date, and never to a day that has passed. Asking for days moves nothing.
 3. Only the leader orders the work. No order saves more finds than the suggested one.
 4. No order, suggested or not, interrupts a find that the crew has started. Only the leader can stop that work.
 5. The crew works on one find at a time. A lifted find keeps the day on which it was started, and work is never recorded for a day that hasn't come.
-6. A find that has been started or lifted stays in its zone, and can't be removed. A zone that has finds can't be removed.
+6. While a find is started or lifted, it stays in its zone and can't be removed. A zone that has finds can't be removed.
 7. Only the leader asks for days or withdraws a request, and only the manager answers. A request is settled once, and never vanishes without an outcome. A grant gives at least a day, and no more than was asked for.
 8. Nobody adopts an order, starts, finishes or stops a find, asks for days or answers a request on figures that have changed since they saw them.
 9. Field notes, which say exactly where a fossil lies, are only for paleontologists and their leader. They're removed with their find.

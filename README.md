@@ -20,7 +20,7 @@ An admin can't move a date, or change their own role. But they could give any ro
 For every mutation, including any that's added later (src/rules.stet):
 - Only the construction manager changes a zone or its date, and never to a day that has passed.
 - Only the crew changes finds. Only its leader orders the work, starts or stops it, or changes the calendar.
-- A change of order never stops, starts or changes a find. One find is worked on at a time, and one whose work has begun isn't moved or removed.
+- A change of order never stops, starts or changes a find. One find is worked on at a time, and one that's started or lifted isn't moved or removed, unless the leader first stops or reopens it.
 - Work starts by today, before its zone's date, and not before an earlier lift ended. Only a started find is lifted. It keeps its first day and ends by today, and those dates stay until it's reopened.
 - Only the leader asks, and for 1 to 21 days. A request only closes with one answer, which never changes. Only the manager grants or declines, and a grant moves the date by at least a day and no more than was asked.
 - Every change to the plan adds to the activity log, which is only added to. What an entry says is only tested, for the main ones.
@@ -31,7 +31,8 @@ For what the server sends, whatever the finds, dates and calendar (src/plan.stet
 - The queue is in the leader's order, with finds that they haven't placed last. A find is passed over just when its turn wouldn't come before its zone's date. Each of the others gets just its working days, from the first day that the crew is free, with no idle day. A started find is in no order, and keeps the days that it still needs.
 - A find is called saved or on course just when its last day is before its zone's date, and the plan's total of the two is right.
 - No order saves more than the suggested one, or than the present one if there's no suggestion. A suggestion saves more, by as many as it says. Once it's adopted, it's the queue.
-- What a delay or a new date is said to save at best is the most that any order saves with it, less the most without it. The finds that it's said to rescue, less those that it gives up, come to the same number, and a longer delay never saves fewer. A zone whose date hasn't passed gets a tip just when a delay of up to 21 days would help, and the tip is for the shortest.
+- What a delay or a new date is said to save at best is the most that any order saves with it, less the most without it. The finds that it's said to rescue, less those that it gives up, come to the same number, and at best a longer delay never saves fewer. A zone whose date hasn't passed gets a tip just when a delay of up to 21 days would help, and the tip is for the shortest.
+- The function that works out a delay names just the finds that it rescues and gives up in the present order, and in the suggested one if it gains anything there. A request keeps the names that the leader saw for the suggested one.
 - Adopting, asking, answering and withdrawing only go through if the figures that were seen are still the server's. Starting, finishing and stopping only do if the find still has the zone, days and stage that were seen.
 
 For the field notes (src/privacy.stet):
@@ -49,17 +50,17 @@ Where the proofs stop:
 - Only an admin sets someone else's name. A change that broke that rule wouldn't be saved.
 
 ## What's only tested
-- Working out the site's date from its time zone.
+- Working out the site's date from its time zone, and that a new working week leaves earlier days as they were.
 - That the suggestion gives up none of the finds that the leader's order saves, if it can, and that finds which the leader hasn't placed are in the order that they were recorded.
 - How the counts divide between saved, on course, too late and lost, each zone's counts, and which finds a zone's or a find's own screen picks out.
-- The mark on a find that has overrun, the shading of days off, which requests are listed, which delay a zone's screen opens on, and what a delay is shown to do in the present order.
+- The mark on a find that has overrun, the shading of days off, which requests are listed, and which delay a zone's screen opens on.
 - The limits in NOTES.md on names, numbers of zones and finds, and how far off a day may be.
 - Who can read what, apart from field notes. That includes email addresses not leaking by some other route.
 - That an edit on an old screen is refused, and what happens with calls at the same moment, lost replies and crashes.
-- Everything on the page.
-- The largest site, of 100 zones and 1,000 finds, on the built server.
+- Everything on the page, including that a press is stopped once if its figures have changed on the screen.
+- The largest site, of 100 zones and 1,000 finds, on the built server, with one open request. With 100 open at once, listing them takes about 3 seconds, which was measured by hand.
 
-The forecast, the suggestion and each delay are also compared with a slow model that shares no code with them or their claims.
+The forecast, the suggestion and each delay are also compared with a slow model that shares no code with them or their claims. Another test follows each forecast a find at a time, and checks that it comes true.
 
 ## Finding your way
 - src/state.stet has the saved data, src/rules.stet its rules, and src/access.stet who may see and do what.
