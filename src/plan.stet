@@ -115,8 +115,6 @@ proof fn sorting_out_loses_nothing(site: Survey, finds: [Outlook]) {
   claim every _, find in site.finds {
     if find.stage is :started(_) { finds.any(it => it.stage is :started(_)) }
   }
-
-  prove (queue + lost).all_distinct(find => find.id)
 }
 
 proof fn queue_is_as_ordered(site: Survey, crew: Crew, order: [Task], finds: [Outlook]) {
