@@ -111,6 +111,7 @@ pub fn Crew.schedule(self, order: [Task]) -> List<Slot> {
     span = @calendar.span(first, task.days)
     proof calendar.days_add_up(@calendar, @free_from, first, span.last + 1)
     proof ends_in_time_if_it_fits(self, span.last, task.deadline)
+    prove @is_turn(order[..at + 1], span.first, span.last)  // This saves a long search.
     slots.push(Slot { task, span })
     next_day = span.last + 1
   }
