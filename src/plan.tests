@@ -4,6 +4,8 @@ import server/scenarios { TestClient, becomes_true, wait }
 import ./finds { add_find, change_find, remove_find }
 import ./main { play }
 import ./people { as_role }
+import ./site_settings { set_week }
+import ./work { pass_days }
 import ./zones { add_zone, move_date }
 
 // Today is Monday the 1st. The pit has 4 working days left, and the ramp has 7.
@@ -33,6 +35,18 @@ pub fn small_dig() -> Dig {
   Dig { manager, leader, pit, ramp, skull, fern, jaw, fish }
 }
 
+// A site with two zones and no finds yet, whose crew has always worked seven days a week.
+pub data Cutting { manager: TestClient, leader: TestClient, ramp: Text, cut: Text }
+
+// Takes each zone's date, as a day of March.
+pub fn on_march_10(ramp: Int, cut: Int) -> Cutting {
+  (manager, leader) = (as_role(:manager), as_role(:leader))
+  set_week(leader, [1, 2, 3, 4, 5, 6, 7])
+  (ramp_id, cut_id) = (add_zone(manager, "Ramp", ramp), add_zone(manager, "Cut", cut))
+  pass_days(9)
+  Cutting { manager, leader, ramp: ramp_id, cut: cut_id }
+}
+
 pub fn shown_order(tab: BrowserTab) -> List<Text> { tab.texts(css(".queue .find-name")) }
 pub fn shown_verdicts(tab: BrowserTab) -> List<Text> { tab.texts(css(".chart .verdict")) }
 pub fn shown_dates(tab: BrowserTab) -> List<Text> { tab.texts(css(".chart .dates")) }
@@ -56,6 +70,27 @@ test "the plan shows when each find is reached, and marks those that are too lat
     expect shown_tally(tab) == "0 2 2 0"
     expect shown_verdicts(tab)
       == ["3 days to spare", "1 day to spare", "1 day too late", "Too late to start"]
+  })
+}
+
+test "a find that can't end in time gets no days, unless the leader starts it anyway"
+    with scenarios, test_tabs {
+  play(() => {
+    site = on_march_10(13, 18)
+    skeleton = add_find(site.leader, "Skeleton", site.ramp, 10)
+    _ = add_find(site.leader, "Rib", site.cut, 2)
+    tab = site.leader.open_tab("/")
+    expect tab.texts(css(".crew h2")) == ["Next for the crew: Rib"]
+    expect shown_order(tab) == ["Skeleton", "Rib"] and shown_dates(tab) == ["", "Mar 10 – Mar 11"]
+    expect shown_verdicts(tab) == ["7 days too late", "6 days to spare"]
+    expect tab.count(css(".suggestion")) == 0
+
+    tab.visit("/finds/{skeleton}")
+    tab.click("Start work")
+    tab.click("Start")
+    tab.visit("/")
+    expect shown_dates(tab) == ["Mar 10 – Mar 19", ""]
+    expect shown_verdicts(tab) == ["7 days too late", "Too late to start"]
   })
 }
 

@@ -36,7 +36,7 @@ test "the forecast follows the crew's week and its days off" {
   })
 }
 
-fn set_week(leader: TestClient, days: Weekdays) {
+pub fn set_week(leader: TestClient, days: Weekdays) {
   was = leader.send(Server.site_settings.current()).workweek
   _ = leader.send(Server.site_settings.update_workweek(Edit.of(was, Workweek { days })))
 }
