@@ -45,9 +45,10 @@ fn Case.saves(self, order: [(Which, Effort)], delay: Int) -> Int {
 
   var saved = if @begun is not :nothing and last < arrivals[0] { 1 } else { 0 }
   for (zone, days) in order {
-    if arrivals[zone] <= @last_day(max(today, last + 1), 1) { continue }
-    last = @last_day(max(today, last + 1), days)
-    if last < arrivals[zone] { saved += 1 }
+    would_end = @last_day(max(today, last + 1), days)
+    if would_end >= arrivals[zone] { continue }
+    last = would_end
+    saved += 1
   }
 
   saved
@@ -124,7 +125,7 @@ test "each delay gains what the model says, in the counts and in the lists of na
 
 fn date_of(day: Int) -> Date { later(march(1), day - 1) }
 
-// Each morning that it's free, the crew takes whichever find is then at the head of the queue.
+// Each morning that it's free, the crew takes the first find in the queue that it can still save.
 test "the forecast comes true, if the crew keeps to the order and its estimates" (case: Case) {
   var site = case.survey()
   foretold = outlooks(site, site.queue())
@@ -136,7 +137,10 @@ test "the forecast comes true, if the crew keeps to the order and its estimates"
   var worked = Map<Text, Dates>()
   loop {
     site.today = date_of(case.last_day(free_from, 1))
-    task = site.queue().first() else break
+    task = site.queue().first_where(it => {
+      date_of(case.last_day(free_from, it.days)).day_number() < it.deadline
+    }) else break
+
     last = case.last_day(free_from, task.days)
     worked[task.id] = Dates { first: site.today, last: date_of(last) }
     site.finds.retain((id, _) => id != task.id)

@@ -138,7 +138,7 @@ spec fn has_true_days(site: Survey, shown: Outlook) -> Bool {
   last = work.last.day_number()
   shown.spare_days == site.calendar.working_days(last + 1, shown.arrival.day_number())
     and match shown.stage {
-      :waiting => true
+      :waiting => work.last < shown.arrival
       :started(since) => work.first == since and site.is_done_on(since, shown.days, last)
       :lifted(dates) => work == dates
     }

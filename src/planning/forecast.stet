@@ -67,9 +67,9 @@ pub fn Crew.schedule(self, order: [Task]) -> List<Slot> {
     }
   }
 
-  // The crew is never sent into a zone that the machines have reached.
+  // The crew is given no day in a zone that the machines have reached.
   claim every slot in result {
-    if slot.span is some(work) { work.first < slot.task.deadline }
+    if slot.span is some(work) { work.last < slot.task.deadline }
   }
 
   // Each find gets all of its days, and none of them is taken from work that began earlier.
