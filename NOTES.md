@@ -2,7 +2,6 @@
 
 ## Open questions
 The brief is silent on these. Each says what the app does today.
-- **Does a find that's too late still take the crew's time?** Yes, if the crew can begin it before its zone's date. It then gets all of its days, even those after the machines have come, and delays the finds behind it. The alternative is to have the crew leave it on that date, or never begin it.
 - **May the date of a zone that the machines have reached be moved?** Yes, since only the manager knows whether they really came. Its finds then return to the order, and one that was lifted late may come to count as saved.
 - **Should a delay be credited with a find that's already out of the ground?** It is. If one is lifted on its zone's date, the app says that one more day would rescue it, so the manager may hold the machines for nothing. The alternative is to settle a find's verdict when it's lifted.
 - **Should a lift's days be correctable?** They aren't. Reopening forgets them, and they can't be entered again once a later find has been lifted, so a find that was saved may stay lost. A find that was begun on its last day then gains that day too. The alternative is a form for both days of a lift, which only refuses an overlap.
@@ -22,7 +21,7 @@ The brief is silent on these. Each says what the app does today.
 | Crew leader | The same as a paleontologist | All that a paleontologist does. Orders, starts and stops the work, keeps the crew's calendar, asks for more days |
 | Admin | What a builder sees, and email addresses | Invites people, gives roles, disables accounts |
 
-1. A find counts as saved only if all its work ends before its zone's date. Ending on that date is too late, and no work begins, or is planned to, from that date on.
+1. A find counts as saved only if all its work ends before its zone's date. Ending on that date is too late, and no work begins from that date on. No waiting find is given a day on or after it.
 2. Only the construction manager sets or moves a zone's date, and never to a day that has passed. Asking for days moves nothing.
 3. Only the leader orders the work. No order saves more finds than the suggested one.
 4. No order, suggested or not, interrupts a find that the crew has started. Only the leader can stop that work.
@@ -39,8 +38,8 @@ The brief is silent on these. Each says what the app does today.
 - The day on which a find is lifted is spent. If the next is started that day, its estimate counts from the following one.
 - A started find's end is counted from its first day, skipping any day off, even one that was added afterward. Once that has passed, it's taken to end on the next working day, which may be today.
 - A start or a finish can be recorded late, with its real day. That can't be in the future or overlap an earlier lift by more than its last day, and a start has to be before the zone's date and within the last year.
-- The leader can start any waiting find, in or out of turn. Stopping one, or reopening one that was lifted, asks how many days it still needs.
-- A find whose turn would come on or after its zone's date is "too late to start". It keeps its place in the order, and gets no days.
+- The leader can start any waiting find before its zone's date, in or out of turn, and it then keeps all its days, however late. Stopping one, or reopening one that was lifted, asks how many days it still needs.
+- A waiting find gets days only if, begun at its turn, it would end before its zone's date. Otherwise it keeps its place, takes none of the crew's time and is never named as next. It says how many days too late it would be, or "too late to start" if its turn would come on or after that date.
 - A new find goes last in the order. One that returns to it goes behind all that the leader has placed, if the order has been changed since it left.
 - There's no suggestion while the present order saves the most. Between finds that are alike, it keeps the one that the leader put first.
 - A delay is credited only with what it saves beyond the best order, and trading one find for another counts as nothing. What it would do in the present order is shown too, if that differs.

@@ -1,11 +1,11 @@
 import test_tabs { css }
 import server/scenarios
 
-import ./finds { change_find }
+import ./finds { add_find, change_find }
 import ./main { play }
 import ./people { as_role }
-import ./plan { small_dig }
-import ./work { pass_days, start_find }
+import ./plan { on_march_10, small_dig }
+import ./work { finish_find, pass_days, start_find }
 import ./zones { move_date }
 
 with scenarios, test_tabs
@@ -73,13 +73,13 @@ test "what a delay does in the present order is only given if that differs" {
     same = dig.leader.send(Server.delays.explore(dig.pit, 1)).delay else panic("it's ahead")
     expect same.difference.gain() == 1 and same.as_ordered is none
 
-    // In the present order the crew would now begin the fern, in vain, and that costs it the fish.
-    other = dig.leader.send(Server.delays.explore(dig.pit, 4)).delay else panic("it's ahead")
-    expect other.difference.gain() == 1
-    expect other.as_ordered?.gained.map(it => it.name) == ["Skull"]
+    // There's now time for everything, but in the present order the fish's turn comes too late.
+    other = dig.leader.send(Server.delays.explore(dig.pit, 12)).delay else panic("it's ahead")
+    expect other.difference.gain() == 3
+    expect other.as_ordered?.gained.map(it => it.name) == ["Fern", "Jaw", "Skull"]
     expect other.as_ordered?.given_up.map(it => it.name) == ["Fish"]
 
-    // With a day more it saves the fern in the fish's place, and no order does better.
+    // With five days it saves the fern in the fish's place, and no order does better.
     traded = dig.leader.send(Server.delays.explore(dig.pit, 5)).delay else panic("it's ahead")
     expect traded.difference.gain() == 1 and traded.as_ordered is none
     expect traded.difference.gained.map(it => it.name) == ["Fern", "Skull"]
@@ -96,6 +96,23 @@ test "days can be explored on the morning that the machines are due, but not aft
     pass_days(1)
     expect dig.leader.send(Server.delays.tips()).map(tip => tip.zone) == ["Ramp"]
     expect dig.leader.send(Server.delays.explore(dig.pit, 10)).delay is none
+  })
+}
+
+test "a zone's screen lists the work that has begun, and then every waiting find in its place" {
+  play(() => {
+    site = on_march_10(15, 18)
+    _ = add_find(site.leader, "Skeleton", site.ramp, 10)
+    _ = add_find(site.leader, "Rib", site.ramp, 2)
+    (skull, jaw) =
+      (add_find(site.leader, "Skull", site.ramp, 3), add_find(site.leader, "Jaw", site.ramp, 1))
+    start_find(site.leader, jaw, 7)
+    finish_find(site.leader, jaw, 7)
+    start_find(site.leader, skull, 8)
+    tab = site.leader.open_tab("/zones/{site.ramp}")
+    expect tab.texts(css(".zone-finds .find-name")) == ["Jaw", "Skull", "Skeleton", "Rib"]
+    expect tab.texts(css(".zone-finds .verdict"))
+      == ["Saved", "4 days to spare", "6 days too late", "2 days to spare"]
   })
 }
 

@@ -89,14 +89,8 @@ test "a paleontologist records a find, corrects it and removes it" with scenario
     tab.click("Edit")
     tab.type("Working days to lift", "8")
     tab.click("Save")
-    expect tab.texts(css(".stats dd")) == [
-      "Too late",
-      "1 day too late",
-      "Mar 1 – Mar 10",
-      "Estimated at 8 days",
-      "Wed, Mar 10",
-      "In 9 days",
-    ]
+    expect tab.texts(css(".stats dd"))
+      == ["Too late", "1 day too late", "None", "Estimated at 8 days", "Wed, Mar 10", "In 9 days"]
 
     tab.click("Remove")
     tab.click("Remove it")

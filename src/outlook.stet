@@ -13,8 +13,9 @@ pub type Verdict =
   | lifted_late  // It was lifted on its zone's date, or after.
   | lost         // The machines have reached it, and the crew hasn't.
 
-// `work` is none if the machines reach a find before the crew does. `spare_days` are the working
-// days that are left between the end of its work and `arrival`.
+// `work` is none for a waiting find that wouldn't end in time. If it could still be begun at its
+// turn, `missed` has the days that it would have taken. `spare_days` are the working days that are
+// left between the end of its work and `arrival`.
 pub data Outlook {
   key id: Text,
   name: Text,
@@ -25,6 +26,7 @@ pub data Outlook {
   arrival: Date,
   stage: Stage,
   work: Dates?,
+  missed: Dates?,
   verdict: Verdict,
   spare_days: Int,
 }
@@ -134,9 +136,13 @@ spec fn has_true_verdict(shown: Outlook, today: Date) -> Bool {
 }
 
 spec fn has_true_days(site: Survey, shown: Outlook) -> Bool {
-  work = shown.work else return shown.stage is :waiting
+  work = shown.work else {
+    return shown.stage is :waiting and if shown.missed is some(turn) { turn.last >= shown.arrival }
+  }
+
   last = work.last.day_number()
-  shown.spare_days == site.calendar.working_days(last + 1, shown.arrival.day_number())
+  shown.missed is none
+    and shown.spare_days == site.calendar.working_days(last + 1, shown.arrival.day_number())
     and match shown.stage {
       :waiting => work.last < shown.arrival
       :started(since) => work.first == since and site.is_done_on(since, shown.days, last)
@@ -163,8 +169,8 @@ pub spec fn are_only_lost_if_reached(site: Survey, shown: [Outlook]) -> Bool {
 // Whether this lists just the finds of `order`, each with the days of its turn if it's reached.
 pub spec fn shows_order(crew: Crew, order: [Task], shown: [Outlook]) -> Bool {
   shown.size == order.size and every i, find in shown {
-    find.id == order[i].id and match find.work {
-      some(work) => crew.is_turn(order[..i + 1], work.first.day_number(), work.last.day_number())
+    find.id == order[i].id and match find.work else find.missed {
+      some(turn) => crew.is_turn(order[..i + 1], turn.first.day_number(), turn.last.day_number())
       none => not crew.reaches(order[..i + 1])
     }
   }
@@ -191,7 +197,9 @@ fn in_order(site: Survey, order: [Task]) -> List<Outlook> {
   claim every find in result { is_true_to(site, find) and is_queued(find) }
   claim result.count(is_safe) == site.crew().saves(order)
 
-  site.crew().schedule(order).map(slot => outlook(site, slot.task.id, slot.span.map(dates_of)))
+  site.crew().schedule(order).map(slot => {
+    outlook(site, slot.task.id, slot.span.map(dates_of), missed: slot.missed.map(dates_of))
+  })
 }
 
 // The finds that have been begun, and the waiting ones that `order` leaves out.
@@ -233,11 +241,11 @@ fn unordered(site: Survey, id: Str, find: Find) -> Outlook {
   }
 }
 
-fn outlook(site: Survey, id: Str, work: Dates?) -> Outlook {
+fn outlook(site: Survey, id: Str, work: Dates?, missed: Dates? = none) -> Outlook {
   // A find counts as saved just when all of its work ends before its zone's date.
   claim site.finds.get(id) is some(saved)
     and site.zones.get(saved.zone_id)?.arrival == result.arrival
-  claim result.work == work
+  claim result.work == work and result.missed == missed
   claim (result.verdict is :saved | :in_time) == (work is some(days) and days.last < result.arrival)
   claim if result.verdict is :saved { site.finds.get(id)?.stage is some(:lifted(_)) }
 
@@ -253,6 +261,7 @@ fn outlook(site: Survey, id: Str, work: Dates?) -> Outlook {
     arrival: zone.arrival,
     stage: find.stage,
     work,
+    missed,
     verdict: verdict(find.stage, work, zone.arrival, site.today),
     spare_days: if work is some(dates) {
       site.calendar.count_working_days(dates.last.day_number() + 1, zone.arrival.day_number())

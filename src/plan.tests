@@ -5,7 +5,7 @@ import ./finds { add_find, change_find, remove_find }
 import ./main { play }
 import ./people { as_role }
 import ./site_settings { set_week }
-import ./work { pass_days }
+import ./work { pass_days, start_find }
 import ./zones { add_zone, move_date }
 
 // Today is Monday the 1st. The pit has 4 working days left, and the ramp has 7.
@@ -69,7 +69,7 @@ test "the plan shows when each find is reached, and marks those that are too lat
     expect becomes_true(10s, () => shown_dates(tab)[1] == "Mar 5 – Mar 8")
     expect shown_tally(tab) == "0 2 2 0"
     expect shown_verdicts(tab)
-      == ["3 days to spare", "1 day to spare", "1 day too late", "Too late to start"]
+      == ["3 days to spare", "1 day to spare", "1 day too late", "2 days too late"]
   })
 }
 
@@ -98,16 +98,16 @@ test "each bar covers its days, and the machines' mark is at its zone's date"
     with scenarios, test_tabs {
   play(() => {
     dig = small_dig()
-    move_date(dig.manager, dig.pit, 8)
-    move_date(dig.manager, dig.ramp, 12)
-    change_find(dig.leader, dig.fern, find => { find.days = 4 })
+    move_date(dig.manager, dig.pit, 4)
+    move_date(dig.manager, dig.ramp, 15)
+    start_find(dig.leader, dig.skull, 1)
     tab = dig.leader.open_tab("/")
 
     // The chart is 20 days wide, so a day is 5%.
     fish = ".queue li:last-child"
-    expect tab.attribute(css("{fish} .bar"), "style") == "left: 50%; width: 25%;"
-    expect tab.attribute(css("{fish} .machines"), "style") == "left: 55%;"
-    expect tab.count(css(".bar.late")) == 2 and tab.count(css(".queue li:first-child .late")) == 0
+    expect tab.attribute(css("{fish} .bar"), "style") == "left: 20%; width: 25%;"
+    expect tab.attribute(css("{fish} .machines"), "style") == "left: 70%;"
+    expect tab.count(css(".in-hand .bar.late")) == 1 and tab.count(css(".queue .late")) == 0
     expect tab.texts(css(".axis span")) == ["Today", "Mar 8", "Mar 15"]
     expect tab.attribute(css(".axis span:last-child"), "style") == "left: 70%;"
   })
@@ -174,6 +174,7 @@ test "a suggestion tells apart finds of the same name, with no need to hover"
   play(() => {
     dig = small_dig()
     move_date(dig.manager, dig.pit, 8)
+    change_find(dig.leader, dig.skull, find => { find.days = 5 })
     change_find(dig.leader, dig.fish, find => { find.name = "Skull" })
     tab = dig.leader.open_tab("/")
     expect tab.texts(css(".gained dd")) == ["Fern (Pit)", "Jaw (Pit)", "Skull (Ramp)"]

@@ -16,7 +16,10 @@ fn set_time_zone(manager: TestClient, time_zone: Text) {
 
 test "the forecast follows the crew's week and its days off" {
   play(() => {
-    tab = small_dig().leader.open_tab("/settings")
+    dig = small_dig()
+    move_date(dig.manager, dig.pit, 8)
+    move_date(dig.manager, dig.ramp, 11)
+    tab = dig.leader.open_tab("/settings")
     tab.click("Saturday")
     tab.click("Save the week")
     tab.type("First day", "2027-03-02")
@@ -125,7 +128,7 @@ test "today is the site's, and not the server's or the reader's" {
     wait(2h)
     plan = dig.leader.open_tab("/")
     expect plan.is_visible("Cliff Road") and plan.has_text(css("hgroup"), "Tuesday, March 2, 2027")
-    expect shown_dates(plan)[0] == "Mar 2 – Mar 5"
+    expect shown_dates(plan) == ["", "Mar 2 – Mar 3", "", "Mar 4 – Mar 8"]
     expect add_zone(dig.manager, "Yard", 1) fails e and e.message == "That date has already passed."
   })
 }

@@ -5,10 +5,10 @@ import ./finds { change_find, remove_find }
 import ./main { play }
 import ./people { as_role }
 import ./plan {
-  order_of, shown_dates, shown_order, shown_tally, shown_verdicts, small_dig, suggestion_for,
+  Dig, order_of, shown_dates, shown_order, shown_tally, shown_verdicts, small_dig, suggestion_for,
 }
 import ./what_if { later }
-import ./zones { march, move_date }
+import ./zones { add_zone, march, move_date }
 
 fn progress(member: TestClient, id: Str) -> Seen<Progress> {
   find = member.send(Server.finds.one(id)).find
@@ -49,8 +49,8 @@ test "the leader starts the next find, and a paleontologist marks it as lifted"
     ann.click("Save")
 
     // The skull took three days, not four, and the third is spent.
-    expect shown_tally(ann) == "1 0 3 0" and not ann.is_visible("Start work")
-    expect shown_dates(ann) == ["Mar 4 – Mar 5", "", "Mar 8 – Mar 10"]
+    expect shown_tally(ann) == "1 1 2 0" and not ann.is_visible("Start work")
+    expect shown_dates(ann) == ["", "", "Mar 4 – Mar 8"]
   })
 }
 
@@ -82,8 +82,9 @@ test "no suggestion interrupts a started find, even one that's too late, but the
     dig = small_dig()
     change_find(dig.leader, dig.skull, find => { find.days = 5 })
     change_find(dig.leader, dig.fish, find => { find.days = 2 })
+    yard = add_zone(dig.manager, "Yard", 15)
     change_find(dig.leader, dig.fern, find => {
-      find.zone_id = dig.ramp
+      find.zone_id = yard
       find.days = 3
     })
 
@@ -109,10 +110,18 @@ test "no suggestion interrupts a started find, even one that's too late, but the
   })
 }
 
+// The suggestion is to take the fish before the fern, whether or not the skull has been started.
+fn dig_with_urgent_fish() -> Dig {
+  dig = small_dig()
+  move_date(dig.manager, dig.pit, 10)
+  move_date(dig.manager, dig.ramp, 8)
+  change_find(dig.leader, dig.fish, find => { find.days = 1 })
+  dig
+}
+
 test "a suggestion from before a find was started can't be adopted" with scenarios {
   play(() => {
-    dig = small_dig()
-    move_date(dig.manager, dig.pit, 8)
+    dig = dig_with_urgent_fish()
     stale = suggestion_for(dig.leader)
     start_find(dig.leader, dig.skull, 1)
     expect dig.leader.send(Server.plan.adopt(stale)) fails e and e.code == "changed_elsewhere"
@@ -195,8 +204,7 @@ test "a start can be recorded up to 365 days late" with scenarios {
 
 test "a start and an adopted order at the same moment leave the find started" with scenarios {
   play(() => {
-    dig = small_dig()
-    move_date(dig.manager, dig.pit, 8)
+    dig = dig_with_urgent_fish()
     starting = Server.work.start(progress(dig.leader, dig.skull), march(1))
     adopting = Server.plan.adopt(suggestion_for(dig.leader))
     simulate(only: [], () => {
@@ -208,8 +216,13 @@ test "a start and an adopted order at the same moment leave the find started" wi
       expect replies[0].status() == 200
       expect replies[1].status() == 200 or replies[1].contains("changed_elsewhere")
       expect plan.in_hand?.work == Dates { first: march(1), last: march(4) }
-      expect plan.queue.map(find => find.name) == ["Fern", "Jaw", "Fish"]
-      expect plan.queue[0].work == Dates { first: march(5), last: march(8) }
+      if replies[1].status() == 200 {
+        expect plan.queue.map(find => find.name) == ["Fish", "Fern", "Jaw"]
+        expect plan.queue[0].work == Dates { first: march(5), last: march(5) }
+      } else {
+        expect plan.queue.map(find => find.name) == ["Fern", "Jaw", "Fish"]
+        expect plan.queue[0].work == Dates { first: march(5), last: march(8) }
+      }
     })
   })
 }

@@ -40,7 +40,7 @@ pub view VerdictBadge(find: Outlook) {
       "No days to spare"
     </span>
     :in_time => <span class="badge success verdict">"{words.days(find.spare_days)} to spare"</span>
-    :too_late => if find.work is some(work) {
+    :too_late => if (find.work else find.missed) is some(work) {
       days_late = time.days_between(find.arrival, work.last) + 1
       <span class="badge danger verdict">"{words.days(days_late)} too late"</span>
     } else {

@@ -132,7 +132,7 @@ view ZoneFinds(finds: List<Outlook>, today: Date) {
     <h2>"Finds here, in the present order"</h2>
     if finds.is_empty() { <p class="muted">"None have been recorded."</p> }
     <ul class="list zone-finds">
-      for find in finds.sorted_by(it => (it.work is none, it.work?.first else today)) {
+      for find in finds.sorted_by(it => place(it, today)) {
         <li>
           <FindTitle find={find}/>
           <span class="muted wide-only">{words.dates(find.work, today)}</span>
@@ -141,4 +141,9 @@ view ZoneFinds(finds: List<Outlook>, today: Date) {
       }
     </ul>
   </section>
+}
+
+// Work that has begun goes first, by its days. The rest keep their places, even if they get none.
+fn place(find: Outlook, today: Date) -> (Bool, Date) {
+  if find.stage is :waiting { (true, today) } else { (false, find.work?.first else today) }
 }

@@ -5,9 +5,9 @@ import ./jobs { Job, Task, days_spent, saved_in }
 // `free_from` is the first day that isn't taken by work that has already begun.
 pub data Crew { calendar: Calendar, free_from: Day }
 
-// `span` is none if the machines reach the find before its turn, since the crew can't then start
-// it.
-pub data Slot { task: Task, span: Span? }
+// `span` is the days that a find is given, which is none unless it would end in time. If it could
+// still be begun at its turn, `missed` then has the days that it would have taken.
+pub data Slot { task: Task, span: Span? = none, missed: Span? = none }
 
 // Work that ends on the day that the machines come is too late.
 pub fn Slot.is_saved(self) -> Bool { @span is some(work) and work.last < @task.deadline }
@@ -61,10 +61,14 @@ pub fn Crew.schedule(self, order: [Task]) -> List<Slot> {
   claim result.map(slot => slot.task) == order
   claim result.count(slot => slot.is_saved()) == @saves(order)
   claim every i, slot in result {
-    match slot.span {
-      some(work) => @is_turn(order[..i + 1], work.first, work.last)
+    match slot.span else slot.missed {
+      some(turn) => @is_turn(order[..i + 1], turn.first, turn.last)
       none => not @reaches(order[..i + 1])
     }
+  }
+
+  claim every slot in result {
+    if slot.missed is some(turn) { slot.span is none and turn.last >= slot.task.deadline }
   }
 
   // The crew is given no day in a zone that the machines have reached.
@@ -104,7 +108,7 @@ pub fn Crew.schedule(self, order: [Task]) -> List<Slot> {
     proof calendar.days_add_up(@calendar, @free_from, next_day, first)
     proof ends_in_time_if_it_fits(self, first, task.deadline)
     if first >= task.deadline {
-      slots.push(Slot { task, span: none })
+      slots.push(Slot { task })
       continue
     }
 
@@ -112,6 +116,11 @@ pub fn Crew.schedule(self, order: [Task]) -> List<Slot> {
     proof calendar.days_add_up(@calendar, @free_from, first, span.last + 1)
     proof ends_in_time_if_it_fits(self, span.last, task.deadline)
     prove @is_turn(order[..at + 1], span.first, span.last)  // This saves a long search.
+    if span.last >= task.deadline {
+      slots.push(Slot { task, missed: span })
+      continue
+    }
+
     slots.push(Slot { task, span })
     next_day = span.last + 1
   }

@@ -11,11 +11,11 @@ test "work that ends on the zone's date is too late, and on the day before is in
   expect crew_free_on(1).schedule([task("skull", 3, 4)])[0].is_saved()
 }
 
-test "a find that's too late holds up those after it, unless it's too late even to start" {
-  slots = crew_free_on(4).schedule([task("skull", 3, 5), task("fern", 1, 9), task("jaw", 2, 12)])
-  expect slots.map(slot => slot.span?.first) == [march(4), none, march(9)]
-  expect slots.map(slot => slot.span?.last) == [march(8), none, march(10)]
-  expect slots.map(slot => slot.is_saved()) == [false, false, true]
+test "a find that's too late holds up nothing, and has the days that it missed if it could start" {
+  slots = crew_free_on(4).schedule([task("skull", 3, 5), task("jaw", 2, 12), task("fern", 1, 8)])
+  expect slots.map(slot => slot.span) == [none, Span { first: march(4), last: march(5) }, none]
+  expect slots.map(slot => slot.missed) == [Span { first: march(4), last: march(8) }, none, none]
+  expect slots.map(slot => slot.is_saved()) == [false, true, false]
 }
 
 expect crew_free_on(1).schedule([]).is_empty()

@@ -10,7 +10,7 @@ pub data Job { task: Task, room: Int } where room >= 0
 
 pub spec fn total_days(jobs: [Job]) -> Int { jobs.sum(job => job.task.days) }
 
-// The jobs that would end in time, if even those that the machines had reached were done in turn.
+// The jobs that would end in time, if even those that can't were done in turn.
 // It's simpler than `saved_in`, and best_order.stet proves that the two have the same maximum.
 pub spec fn on_time(order: [Job]) -> [Job] {
   claim result.size <= order.size
@@ -20,13 +20,13 @@ pub spec fn on_time(order: [Job]) -> [Job] {
   if total_days(order) <= last.room { earlier + [last] } else { earlier }
 }
 
-// The days that the crew spends on an order. It passes over a job that the machines reach first.
+// The days that the crew spends on an order. It passes over a job that wouldn't end in time.
 pub spec fn days_spent(order: [Job]) -> Int {
   claim 0 <= result <= total_days(order)
 
   last = order.last() else return 0
   earlier = days_spent(order[..order.size - 1])
-  if earlier < last.room { earlier + last.task.days } else { earlier }
+  if earlier + last.task.days <= last.room { earlier + last.task.days } else { earlier }
 }
 
 // The jobs that end in time, if the crew follows this order.
@@ -46,9 +46,9 @@ pub fn saved_by(order: [Job]) -> List<Job> {
   for at, job in order {
     invariant elapsed == days_spent(order[..at]) and saved == saved_in(order[..at])
 
-    if elapsed >= job.room { continue }
+    if elapsed + job.task.days > job.room { continue }
     elapsed += job.task.days
-    if elapsed <= job.room { saved.push(job) }
+    saved.push(job)
   }
 
   saved
