@@ -4,7 +4,8 @@ import server/scenarios
 import ./finds { add_find, change_find }
 import ./main { play }
 import ./people { as_role }
-import ./plan { on_march_10, small_dig }
+import ./plan { Cutting, on_march_10, small_dig }
+import ./requests { ask_for, first_open }
 import ./work { finish_find, pass_days, start_find }
 import ./zones { move_date }
 
@@ -141,5 +142,76 @@ test "the manager sees what a new date would cost before saving it" {
     expect tab.texts(css("dialog .given-up dd")) == ["Jaw (Pit)"]
     tab.type("Machines arrive", "9999-03-03")
     expect tab.count(css("dialog .given-up")) == 0
+  })
+}
+
+// ## Finds that are out of the ground
+
+// The jaw is started on the 8th, and lifted today.
+fn lift_jaw(site: Cutting) -> Text {
+  jaw = add_find(site.leader, "Jaw", site.ramp, 2)
+  start_find(site.leader, jaw, 8)
+  finish_find(site.leader, jaw, 10)
+  jaw
+}
+
+test "no delay rescues a find that was lifted late, though its verdict follows the date" {
+  play(() => {
+    site = on_march_10(10, 20)
+    jaw = lift_jaw(site)
+    expect site.leader.open_tab("/finds/{jaw}").is_visible("Lifted late")
+    expect site.leader.send(Server.delays.tips()).is_empty()
+    for days in 1..=21 {
+      page = site.leader.send(Server.delays.explore(site.ramp, ExtraDays.of(days)))
+      delay = page.delay else panic("it's ahead")
+      expect page.gains[days - 1] == 0
+      expect delay.difference.gained.is_empty() and delay.as_ordered is none
+    }
+
+    tab = site.manager.open_tab("/zones")
+    tab.click("Edit Ramp")
+    tab.type("Machines arrive", "2027-03-11")
+    expect tab.count(css("dialog [role=status]")) == 0 and not tab.has_text(css("dialog"), "Jaw")
+    tab.click("Save")
+    expect site.leader.send(Server.finds.one(jaw)).find.verdict is :saved
+  })
+}
+
+test "a delay is only for the finds that are still in the ground" {
+  play(() => {
+    site = on_march_10(10, 20)
+    _ = lift_jaw(site)
+    _ = add_find(site.leader, "Tooth", site.ramp, 2)
+    tab = site.leader.open_tab("/")
+    expect tab.texts(css(".tips li")) == ["Ramp, 3 days later +1 find"]
+    tab.click(css(".tips a"))
+    expect tab.texts(css(".gained dd")) == ["Tooth (Ramp)"]
+  })
+}
+
+test "an earlier date isn't blamed for a find that has been lifted" {
+  play(() => {
+    site = on_march_10(15, 20)
+    _ = lift_jaw(site)
+    tab = site.manager.open_tab("/zones")
+    tab.click("Edit Ramp")
+    tab.type("Machines arrive", "2027-03-10")
+    expect tab.count(css("dialog [role=status]")) == 0 and not tab.has_text(css("dialog"), "Jaw")
+  })
+}
+
+test "an open request stops naming a find once it's lifted, and a settled one keeps the name" {
+  play(() => {
+    site = on_march_10(10, 20)
+    jaw = add_find(site.leader, "Jaw", site.ramp, 2)
+    start_find(site.leader, jaw, 8)
+    ask_for(site.leader, site.ramp, 1)
+    expect first_open(site.manager).value.delay.difference.gained.map(it => it.name) == ["Jaw"]
+
+    finish_find(site.leader, jaw, 10)
+    open = first_open(site.manager)
+    expect open.value.delay.difference.gained.is_empty() and open.value.gains == [0]
+    site.manager.send(Server.requests.decline(open, ""))
+    expect site.manager.send(Server.requests.list()).settled[0].rescues == ["Jaw"]
   })
 }
