@@ -34,7 +34,8 @@ fn Case.last_day(self, from: Int, days: Int) -> Int {
   day
 }
 
-// How many finds this order saves, if the first zone's date is `delay` days later.
+// How many of the finds that are still in the ground this order saves, if the first zone's date is
+// `delay` days later.
 fn Case.saves(self, order: [(Which, Effort)], delay: Int) -> Int {
   arrivals = [@arrival(0) + delay, @arrival(1)]
   var last: Int = match @begun {
@@ -43,7 +44,7 @@ fn Case.saves(self, order: [(Which, Effort)], delay: Int) -> Int {
     :lifted(ago) => today - ago
   }
 
-  var saved = if @begun is not :nothing and last < arrivals[0] { 1 } else { 0 }
+  var saved = if @begun is :started(_, _) and last < arrivals[0] { 1 } else { 0 }
   for (zone, days) in order {
     would_end = @last_day(max(today, last + 1), days)
     if would_end >= arrivals[zone] { continue }
@@ -101,9 +102,11 @@ fn find_in(zone: Int, days: Effort, stage: Stage) -> Find {
 
 test "the present order and the suggested one save what the model says" (case: Case) {
   site = case.survey()
-  expect outlooks(site, site.queue()).count(outlook.is_safe) == case.saves(case.waiting, 0)
+  lifted_in_time = Int(case.begun is :lifted(ago) and today - ago < case.arrival(0))
+  expect outlooks(site, site.queue()).count(outlook.is_safe)
+    == lifted_in_time + case.saves(case.waiting, 0)
   suggested = outlooks(site, suggest(site.crew(), site.queue()))
-  expect suggested.count(outlook.is_safe) == case.most_saved([], case.waiting, 0)
+  expect suggested.count(outlook.is_safe) == lifted_in_time + case.most_saved([], case.waiting, 0)
 }
 
 test "each delay gains what the model says, in the counts and in the lists of names" (case: Case) {
@@ -121,6 +124,16 @@ test "each delay gains what the model says, in the counts and in the lists of na
     expect as_ordered.gained.size - as_ordered.given_up.size
       == case.saves(case.waiting, i + 1) - case.saves(case.waiting, 0)
   }
+}
+
+test "no date, sooner or later, names a find that has been lifted" (case: Case, days_ahead: Small) {
+  (site, arrival) = (case.survey(), march(today + days_ahead))
+  changes = [
+    what_if.difference(site, "0", arrival),
+    what_if.difference_as_ordered(site, "0", arrival),
+  ]
+  named = changes.flat_map(change => change.gained + change.given_up)
+  expect case.begun is not :lifted(_) or named.all(find => find.id != "begun")
 }
 
 fn date_of(day: Int) -> Date { later(march(1), day - 1) }

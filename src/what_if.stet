@@ -12,6 +12,7 @@ pub fn difference(site: Survey, zone_id: Str, arrival: Date) -> Difference {
   require site.zones.has(zone_id)
   spec moved = NewDate { zone_id, day: arrival.day_number() }
   claim result.gain() == gain_of(site, site.crew(), moved)
+  claim names_no_lifted_find(site, result)
 
   // The finds that it names are those that one best plan saves and the other doesn't.
   claim if result.gain() == 0 {
@@ -45,12 +46,20 @@ pub fn difference(site: Survey, zone_id: Str, arrival: Date) -> Difference {
 pub fn difference_as_ordered(site: Survey, zone_id: Str, arrival: Date) -> Difference {
   claim result.gain()
     == saved_as_ordered(with_arrival(site, zone_id, arrival)) - saved_as_ordered(site)
+  claim names_no_lifted_find(site, result)
   claim if with_arrival(site, zone_id, arrival) returns after {
     result.is_between(outlooks(site, site.queue()), outlooks(after, after.queue()))
   }
 
   changed = with_arrival(site, zone_id, arrival)
   Difference(outlooks(site, site.queue()), outlooks(changed, changed.queue()))
+}
+
+// The machines are never held, or hurried, for a find that's out of the ground.
+pub spec fn names_no_lifted_find(site: Survey, change: Difference) -> Bool {
+  every named in change.gained + change.given_up {
+    site.finds.get(named.id) is some(find) and find.stage is not :lifted(_)
+  }
 }
 
 spec fn saved_as_ordered(site: Survey) -> Int {
