@@ -3,7 +3,6 @@
 ## Open questions
 The brief is silent on these. Each says what the app does today.
 - **May the date of a zone that the machines have reached be moved?** Yes, since only the manager knows whether they really came. Its finds then return to the order, and one that was lifted late may come to count as saved.
-- **Should a delay be credited with a find that's already out of the ground?** It is. If one is lifted on its zone's date, the app says that one more day would rescue it, so the manager may hold the machines for nothing. The alternative is to settle a find's verdict when it's lifted.
 - **Should a lift's days be correctable?** They aren't. Reopening forgets them, and they can't be entered again once a later find has been lifted, so a find that was saved may stay lost. A find that was begun on its last day then gains that day too. The alternative is a form for both days of a lift, which only refuses an overlap.
 - **Should the manager be warned of what a date costs in the present order?** Only a request's card says so, for all the days that were asked. Editing a date, or granting fewer days, shows just the effect on the best order. So a find that was on course can become too late, until the leader reorders.
 - **Is the admin trusted with dates and field notes?** In effect, yes. They can give any role to a second account of their own, and changes of role aren't in the activity log. The alternative is to log those, or have a second person agree.
@@ -31,10 +30,12 @@ The brief is silent on these. Each says what the app does today.
 8. Nobody adopts an order, starts, finishes or stops a find, asks for days or answers a request on figures that have changed since they saw them.
 9. Field notes, which say exactly where a fossil lies, are only for paleontologists and their leader. They're removed with their find.
 10. Every change to the plan is in the activity log, and nothing there is ever changed or removed.
+11. No delay or new date is credited or blamed for a find that has been lifted. A started find still counts.
 
 ## Other rules
 - Work is counted in whole working days, Monday to Friday unless the leader changes that. A new week applies from the day it's saved, and earlier days keep the week that they had. Today counts as a whole day. Days to spare are working days, while lateness and delays are calendar days.
 - Today is the date in the site's time zone, which is UTC until the manager chooses one.
+- A lifted find's verdict follows its zone's date, so one that was lifted late counts as saved if that's moved past its last day.
 - The day on which a find is lifted is spent. If the next is started that day, its estimate counts from the following one.
 - A started find's end is counted from its first day, skipping any day off, even one that was added afterward. Once that has passed, it's taken to end on the next working day, which may be today.
 - A start or a finish can be recorded late, with its real day. That can't be in the future or overlap an earlier lift by more than its last day, and a start has to be before the zone's date and within the last year.
@@ -45,6 +46,6 @@ The brief is silent on these. Each says what the app does today.
 - A delay is credited only with what it saves beyond the best order, and trading one find for another counts as nothing. What it would do in the present order is shown too, if that differs.
 - The leader can ask for 1 to 21 days, up to and including the zone's date, even if they'd rescue nothing. A zone has one open request at a time.
 - The manager may grant fewer days than were asked for. A grant doesn't reorder the work. Moving or removing a zone closes its open request unanswered.
-- The requests screen shows the latest 100 that were settled.
+- The requests screen shows the latest 100 that were settled. Each keeps the names that the leader saw, even of finds that have since been lifted.
 - Zones have different names, and dates up to five years ahead. A find takes 1 to 250 days.
 - Days off can be added for up to 31 days at a time, from 30 days ago to five years ahead.

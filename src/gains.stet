@@ -9,7 +9,7 @@ import ./planning/most_saved { most_on_time }
 import ./state { ExtraDays, Find }
 import ./survey { Survey }
 import ./true_gain {
-  NewDate, are_true_gains, begun_in_time, deadline, delay_gain, is_shortest_delay, most_at,
+  NewDate, are_true_gains, deadline, delay_gain, is_shortest_delay, most_at, started_in_time,
   waiting_jobs,
 }
 import ./what_if { later }
@@ -17,7 +17,7 @@ import ./what_if { later }
 // Only the count matters, so the jobs go without ids, which makes them quick to copy.
 data Pending { zone_id: Text, job: Job }
 
-// A find that has been started or lifted, and the last day of its work.
+// A find that the crew is on, and the last day of its work.
 data Underway { zone_id: Text, last: Day, deadline: Day }
 
 // What doesn't depend on the delay. `waiting` includes the finds that the machines have reached,
@@ -26,10 +26,10 @@ pub type Gains {
   pub readonly site: ProofOnly<Survey>,
   pub readonly crew: Crew,
   waiting: List<Pending>,
-  begun: List<Underway>,
+  started: List<Underway>,
   baseline: Int,
 }
-  claim are_waiting(@waiting, @site, @crew) and are_begun(@begun, @site)
+  claim are_waiting(@waiting, @site, @crew) and are_started(@started, @site)
   claim @baseline == most_at(@site, @crew, none)
 
 spec fn are_waiting(waiting: [Pending], site: Survey, crew: Crew) -> Bool {
@@ -43,9 +43,9 @@ spec fn are_waiting(waiting: [Pending], site: Survey, crew: Crew) -> Bool {
   })
 }
 
-spec fn are_begun(begun: [Underway], site: Survey) -> Bool {
+spec fn are_started(started: [Underway], site: Survey) -> Bool {
   every moved: NewDate? {
-    begun.count(find => find.is_in_time(moved)) == begun_in_time(site, moved)
+    started.count(find => find.is_in_time(moved)) == started_in_time(site, moved)
   }
 }
 
@@ -57,11 +57,11 @@ pub fn Gains.new(site: Survey) -> Gains {
   claim identical(result.site, site) and identical(result.crew, site.crew())
 
   crew = site.crew()
-  (waiting, begun) = (pending(site, crew), underway(site))
+  (waiting, started) = (pending(site, crew), underway(site))
   jobs = waiting.map(find => find.job)
   proof ids_are_ignored(jobs, waiting_jobs(site, crew, none))
-  baseline = saved_by(best_order(jobs)).size + begun.count(find => find.is_in_time(none))
-  Gains { site: proof_only(site), crew, waiting, begun, baseline }
+  baseline = saved_by(best_order(jobs)).size + started.count(find => find.is_in_time(none))
+  Gains { site: proof_only(site), crew, waiting, started, baseline }
 }
 
 fn pending(site: Survey, crew: Crew) -> List<Pending> {
@@ -79,27 +79,24 @@ fn pending(site: Survey, crew: Crew) -> List<Pending> {
 }
 
 fn underway(site: Survey) -> List<Underway> {
-  claim are_begun(result, site)
+  claim are_started(result, site)
 
-  var begun = List<Underway>()
+  var started = List<Underway>()
   finds = site.finds.values()
   for at, find in finds {
     invariant every moved: NewDate? {
-      begun.count(it => it.is_in_time(moved))
-        == finds[..at].count(it => site.ends_before(it, deadline(site, it, moved)))
+      started.count(it => it.is_in_time(moved)) == finds[..at].count(it => {
+        it.stage is :started(_) and site.ends_before(it, deadline(site, it, moved))
+      })
     }
 
-    last: Day = match find.stage {
-      :waiting => continue
-      :started(since) => site.work_in_hand(since, find.days).last
-      :lifted(dates) => dates.last.day_number()
-    }
-
+    :started(since) = find.stage else continue
+    last = site.work_in_hand(since, find.days).last
     arrival = site.zone_of(find).arrival
-    begun.push(Underway { zone_id: find.zone_id, last, deadline: arrival.day_number() })
+    started.push(Underway { zone_id: find.zone_id, last, deadline: arrival.day_number() })
   }
 
-  begun
+  started
 }
 
 // One for each delay from 1 day up to `max_days`. `arrival` is the zone's present date.
@@ -137,7 +134,7 @@ fn Gains.of_delay(self, zone_id: Str, arrival: Date, days: ExtraDays) -> Int {
   room = @crew.calendar.count_working_days(@crew.free_from, moved.day)
   jobs = @waiting.map(it => if it.zone_id == zone_id { Job { ..it.job, room } } else { it.job })
   proof ids_are_ignored(jobs, waiting_jobs(@site, @crew, moved))
-  saved_by(best_order(jobs)).size + @begun.count(find => find.is_in_time(moved)) - @baseline
+  saved_by(best_order(jobs)).size + @started.count(find => find.is_in_time(moved)) - @baseline
 }
 
 proof fn ids_are_ignored(jobs: [Job], others: [Job]) {

@@ -49,7 +49,8 @@ pub fn Tally.new(finds: [Outlook]) -> Tally {
 // A find as it's named in a sentence or a short list.
 pub data Mention { key id: Text, name: Text, zone: Text }
 
-// The finds that another plan saves and this one doesn't, and the reverse.
+// The finds that another plan saves and this one doesn't, and the reverse. One that has been lifted
+// is in neither list, even if its verdict would change, since no plan can help it or harm it.
 pub data Difference { gained: List<Mention>, given_up: List<Mention> }
 
 // How many more finds the other plan saves.
@@ -58,52 +59,59 @@ pub fn Difference.gain(self) -> Int { @gained.size - @given_up.size }
 pub fn Difference.new(before: [Outlook], after: [Outlook]) -> Difference {
   proved require before.all_distinct(find => find.id) and after.all_distinct(find => find.id)
   claim result.is_between(before, after)
-  claim result.gain() == after.count(is_safe) - before.count(is_safe)
+  claim result.gain() == after.count(is_on_course) - before.count(is_on_course)
 
-  proof safe_in_both(before, after)
-  proof safe_in_both(after, before)  // Neither count is the larger, so they cancel.
-  Difference { gained: only_safe_in(after, before), given_up: only_safe_in(before, after) }
+  proof on_course_in_both(before, after)
+  proof on_course_in_both(after, before)  // Neither count is the larger, so they cancel.
+  Difference {
+    gained: only_on_course_in(after, before),
+    given_up: only_on_course_in(before, after),
+  }
 }
 
-spec fn is_safe_in(finds: [Outlook], id: Str) -> Bool {
-  any find in finds { find.id == id and is_safe(find) }
+spec fn is_on_course_in(finds: [Outlook], id: Str) -> Bool {
+  any find in finds { find.id == id and is_on_course(find) }
 }
 
 pub spec fn Difference.is_between(self, before: [Outlook], after: [Outlook]) -> Bool {
-  names_only_safe_in(@gained, after, before) and names_only_safe_in(@given_up, before, after)
+  names_only_on_course_in(@gained, after, before)
+    and names_only_on_course_in(@given_up, before, after)
 }
 
-spec fn names_only_safe_in(named: [Mention], these: [Outlook], others: [Outlook]) -> Bool {
+spec fn names_only_on_course_in(named: [Mention], these: [Outlook], others: [Outlook]) -> Bool {
   named
     == these
-      .filter(find => is_safe(find) and not is_safe_in(others, find.id))
+      .filter(find => is_on_course(find) and not is_on_course_in(others, find.id))
       .map(find => Mention { id: find.id, name: find.name, zone: find.zone })
 }
 
-fn only_safe_in(these: [Outlook], others: [Outlook]) -> List<Mention> {
-  claim names_only_safe_in(result, these, others)
+fn only_on_course_in(these: [Outlook], others: [Outlook]) -> List<Mention> {
+  claim names_only_on_course_in(result, these, others)
   claim result.size
-    == these.count(is_safe) - these.count(find => is_safe(find) and is_safe_in(others, find.id))
+    == these.count(is_on_course)
+      - these.count(find => is_on_course(find) and is_on_course_in(others, find.id))
 
-  also_safe = Set.of(others.filter(is_safe).map(find => find.id))
-  prove every find in these { also_safe.has(find.id) == is_safe_in(others, find.id) }
+  also_saved = Set.of(others.filter(is_on_course).map(find => find.id))
+  prove every find in these { also_saved.has(find.id) == is_on_course_in(others, find.id) }
   these
-    .filter(find => is_safe(find) and not also_safe.has(find.id))
+    .filter(find => is_on_course(find) and not also_saved.has(find.id))
     .map(find => Mention { id: find.id, name: find.name, zone: find.zone })
 }
 
 // The finds that two plans both save are as many, whichever list they're counted in.
-proof fn safe_in_both(these: [Outlook], others: [Outlook]) {
+proof fn on_course_in_both(these: [Outlook], others: [Outlook]) {
   require these.all_distinct(find => find.id)
 
-  spec here = these.filter(find => is_safe(find) and is_safe_in(others, find.id))
-  spec there = others.filter(find => is_safe(find) and is_safe_in(these, find.id))
+  spec here = these.filter(find => is_on_course(find) and is_on_course_in(others, find.id))
+  spec there = others.filter(find => is_on_course(find) and is_on_course_in(these, find.id))
   claim here.size <= there.size
 
   pigeonhole(here, find => find.id, there.map(find => find.id))
 }
 
 pub fn is_safe(find: Outlook) -> Bool { find.verdict is :saved | :in_time }
+
+pub fn is_on_course(find: Outlook) -> Bool { find.verdict is :in_time }
 
 // Whether it's waiting, and still has a place in the order.
 pub fn is_queued(find: Outlook) -> Bool { find.stage is :waiting and find.verdict is not :lost }
@@ -184,6 +192,7 @@ pub fn outlooks(site: Survey, order: [Task]) -> List<Outlook> {
   claim are_only_lost_if_reached(site, result)
   claim result.filter(is_queued).count(is_safe) == site.crew().saves(order)
   claim result.count(is_safe) == site.crew().saves(order) + site.begun_in_time()
+  claim result.count(is_on_course) == site.crew().saves(order) + site.started_in_time()
 
   queued = in_order(site, order)
   others = outside(site, order)
@@ -195,7 +204,7 @@ fn in_order(site: Survey, order: [Task]) -> List<Outlook> {
   proved require site.is_workable(order)
   claim shows_order(site.crew(), order, result)
   claim every find in result { is_true_to(site, find) and is_queued(find) }
-  claim result.count(is_safe) == site.crew().saves(order)
+  claim result.count(is_safe) == result.count(is_on_course) == site.crew().saves(order)
 
   site.crew().schedule(order).map(slot => {
     outlook(site, slot.task.id, slot.span.map(dates_of), missed: slot.missed.map(dates_of))
@@ -213,6 +222,7 @@ fn outside(site: Survey, order: [Task]) -> List<Outlook> {
   }
 
   claim result.count(is_safe) == site.begun_in_time()
+  claim result.count(is_on_course) == site.started_in_time()
 
   var all = List<Outlook>()
   ordered = Set.of(order.map(task => task.id))

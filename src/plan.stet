@@ -6,8 +6,8 @@ import ../share/limits { days_to_shade }
 import ./access
 import ./activity
 import ./outlook {
-  Difference, Outlook, Tally, are_only_lost_if_reached, is_queued, is_safe, is_true_to, outlooks,
-  shows_all, shows_order,
+  Difference, Outlook, Tally, are_only_lost_if_reached, is_on_course, is_queued, is_safe,
+  is_true_to, outlooks, shows_all, shows_order,
 }
 import ./planning/forecast { Crew }
 import ./planning/jobs { Task }
@@ -130,7 +130,7 @@ fn Suggestion.new(present: [Outlook], suggested: [Outlook]) -> Suggestion {
   proved require present.all_distinct(find => find.id) and suggested.all_distinct(find => find.id)
   claim result.order == suggested.filter(is_queued).map(find => find.id)
   claim result.difference.is_between(present, suggested)
-  claim result.difference.gain() == suggested.count(is_safe) - present.count(is_safe)
+  claim result.difference.gain() == suggested.count(is_on_course) - present.count(is_on_course)
 
   order = suggested.filter(is_queued).map(find => find.id)
   Suggestion { order, difference: Difference(present, suggested) }

@@ -181,6 +181,11 @@ pub spec fn Survey.begun_in_time(self) -> Int {
   @finds.values().count(find => @is_begun_in_time(find))
 }
 
+// How many of those are still in the ground.
+pub spec fn Survey.started_in_time(self) -> Int {
+  @finds.values().count(find => find.stage is :started(_) and @is_begun_in_time(find))
+}
+
 pub fn Survey.work_in_hand(self, since: Date, days: Int) -> Span {
   claim result.first == since.day_number()
   claim every day: Day { (result.last < day) == @is_done_before(since, days, day) }

@@ -53,8 +53,9 @@ pub spec fn is_shortest_delay(
     and every fewer in 1..days { delay_gain(site, crew, zone_id, arrival, fewer) <= 0 }
 }
 
+// A find that has been lifted isn't counted, since no date can help it or harm it.
 pub spec fn most_at(site: Survey, crew: Crew, moved: NewDate?) -> Int {
-  begun_in_time(site, moved) + most_on_time(waiting_jobs(site, crew, moved))
+  started_in_time(site, moved) + most_on_time(waiting_jobs(site, crew, moved))
 }
 
 pub spec fn deadline(site: Survey, find: Find, moved: NewDate?) -> Day {
@@ -63,8 +64,10 @@ pub spec fn deadline(site: Survey, find: Find, moved: NewDate?) -> Day {
   zone.arrival.day_number()
 }
 
-pub spec fn begun_in_time(site: Survey, moved: NewDate?) -> Int {
-  site.finds.values().count(find => site.ends_before(find, deadline(site, find, moved)))
+pub spec fn started_in_time(site: Survey, moved: NewDate?) -> Int {
+  site.finds.values().count(find => {
+    find.stage is :started(_) and site.ends_before(find, deadline(site, find, moved))
+  })
 }
 
 // This includes the finds that the machines have reached, which have no room.
@@ -116,7 +119,7 @@ pub proof fn queue_is_enough(site: Survey, crew: Crew, queue: [Task]) {
   require crew.free_from >= site.today.day_number()
   require every _, find in site.finds { site.zones.has(find.zone_id) }
   claim most_at(site, crew, none)
-    == site.begun_in_time() + most_on_time(queue.map(task => crew.job_for(task)))
+    == site.started_in_time() + most_on_time(queue.map(task => crew.job_for(task)))
 
   spec all = waiting_jobs(site, crew, none)
   spec queued = queue.map(task => crew.job_for(task))
@@ -135,7 +138,7 @@ pub proof fn queue_is_enough(site: Survey, crew: Crew, queue: [Task]) {
   most_saved.hopeless_jobs_are_ignored(all)
   most_saved.hopeless_jobs_are_ignored(queued)
   most_saved.listing_is_ignored(a, b)
-  begun_are_as_shown(site)
+  started_are_as_shown(site)
 }
 
 proof fn same_jobs_once_each(a: [Job], b: [Job]) {
@@ -144,7 +147,7 @@ proof fn same_jobs_once_each(a: [Job], b: [Job]) {
   claim is_permutation(a, b)
 }
 
-proof fn begun_are_as_shown(site: Survey) {
+proof fn started_are_as_shown(site: Survey) {
   require every _, find in site.finds { site.zones.has(find.zone_id) }
-  claim begun_in_time(site, none) == site.begun_in_time()
+  claim started_in_time(site, none) == site.started_in_time()
 }

@@ -1,12 +1,12 @@
 // What another date for a zone would save. Both sides of each comparison are in their best order,
 // so a delay gets no credit for a find that reordering alone would save.
 import time { Date }
-import ./outlook { Difference, Outlook, is_safe, outlooks, shows_all }
+import ./outlook { Difference, Outlook, is_on_course, outlooks, shows_all }
 import ./planning/forecast { Crew }
 import ./planning/suggestion { suggest }
 import ./state { Zone }
 import ./survey { Survey }
-import ./true_gain { NewDate, begun_in_time, deadline, gain_of, most_at, waiting_jobs }
+import ./true_gain { NewDate, deadline, gain_of, most_at, waiting_jobs }
 
 pub fn difference(site: Survey, zone_id: Str, arrival: Date) -> Difference {
   require site.zones.has(zone_id)
@@ -63,7 +63,7 @@ pub spec fn names_no_lifted_find(site: Survey, change: Difference) -> Bool {
 }
 
 spec fn saved_as_ordered(site: Survey) -> Int {
-  site.begun_in_time() + site.crew().saves(site.queue())
+  site.started_in_time() + site.crew().saves(site.queue())
 }
 
 pub fn later(day: Date, days: Int) -> Date {
@@ -73,7 +73,7 @@ pub fn later(day: Date, days: Int) -> Date {
 }
 
 fn at_best(site: Survey) -> List<Outlook> {
-  claim shows_all(site, result) and result.count(is_safe) == most_at(site, site.crew(), none)
+  claim shows_all(site, result) and result.count(is_on_course) == most_at(site, site.crew(), none)
 
   (crew, queue) = (site.crew(), site.queue())
   best = suggest(crew, queue)
