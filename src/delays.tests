@@ -7,7 +7,7 @@ import ./people { as_role }
 import ./plan { Cutting, on_march_10, small_dig }
 import ./requests { ask_for, first_open }
 import ./work { finish_find, pass_days, start_find }
-import ./zones { move_date }
+import ./zones { march, move_date, zone_as_seen }
 
 with scenarios, test_tabs
 
@@ -213,5 +213,55 @@ test "an open request stops naming a find once it's lifted, and a settled one ke
     expect open.value.delay.difference.gained.is_empty() and open.value.gains == [0]
     site.manager.send(Server.requests.decline(open, ""))
     expect site.manager.send(Server.requests.list()).settled[0].rescues == ["Jaw"]
+  })
+}
+
+// ## What the manager's choice does in the present order
+
+const as_many_at_best =
+  "At best, the crew could then save no more finds, and would lose nothing overall."
+
+test "the date form warns of a find that only the present order would give up" {
+  play(() => {
+    site = on_march_10(20, 20)
+    _ = add_find(site.leader, "Jaw", site.ramp, 4)
+    _ = add_find(site.leader, "Rib", site.cut, 2)
+    tab = site.manager.open_tab("/zones")
+    tab.click("Edit Cut")
+    tab.type("Machines arrive", "2027-03-15")
+    expect tab.texts(css("dialog .as-ordered .given-up dd")) == ["Rib (Cut)"]
+    expect tab.is_visible(as_many_at_best) and tab.count(css("dialog dd")) == 1
+
+    tab.type("Machines arrive", "2027-03-16")
+    expect not tab.is_visible(as_many_at_best) and tab.count(css("dialog .as-ordered")) == 0
+
+    day = each(15, 16)
+    tab.type("Machines arrive", "2027-03-{day}")
+    tab.click("Save")
+    expect zone_as_seen(site.manager, site.cut).details.arrival == march(day)
+  })
+}
+
+test "granting fewer days warns of a trade in the present order" {
+  play(() => {
+    site = on_march_10(13, 16)
+    _ = add_find(site.leader, "Skeleton", site.ramp, 6)
+    _ = add_find(site.leader, "Rib", site.cut, 2)
+    ask_for(site.leader, site.ramp, 5)
+    tab = site.manager.open_tab("/requests")
+    expect tab.texts(css(".gained dd")) == ["Skeleton (Ramp)"]
+
+    tab.click("Grant…")
+    tab.type("Days to give", "3")
+    expect tab.texts(css("dialog .as-ordered .gained dd")) == ["Skeleton (Ramp)"]
+    expect tab.texts(css("dialog .as-ordered .given-up dd")) == ["Rib (Cut)"]
+    expect tab.is_visible(as_many_at_best) and tab.count(css("dialog dd")) == 2
+
+    tab.type("Days to give", "2")
+    expect tab.count(css("dialog .as-ordered")) == 0 and tab.count(css("dialog dd")) == 0
+
+    tab.type("Days to give", "3")
+    tab.click("Move the date")
+    expect zone_as_seen(site.manager, site.ramp).details.arrival == march(16)
   })
 }
