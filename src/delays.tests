@@ -1,5 +1,5 @@
-import test_tabs { css }
-import server/scenarios
+import test_tabs { BrowserTab, css }
+import server/scenarios { TestClient }
 
 import ./finds { add_find, change_find }
 import ./main { play }
@@ -263,5 +263,55 @@ test "granting fewer days warns of a trade in the present order" {
     tab.type("Days to give", "3")
     tab.click("Move the date")
     expect zone_as_seen(site.manager, site.ramp).details.arrival == march(16)
+  })
+}
+
+type DayOfMarch = Int where 10 <= it <= 20
+type Effort = Int where 1 <= it <= 5
+type FewFinds = List<(Bool, Effort)> where 2 <= it.size <= 4
+
+fn on_course(member: TestClient) -> List<Text> {
+  finds = member.send(Server.finds.list()).finds.filter(find => find.verdict is :in_time)
+  finds.map(find => "{find.name} ({find.zone})").sorted()
+}
+
+// The names that the open form gives as rescued, and as given up.
+fn named_in(tab: BrowserTab, part: Str) -> (List<Text>, List<Text>) {
+  (gained, given_up) = (css("dialog {part} .gained dd"), css("dialog {part} .given-up dd"))
+  (tab.texts(gained).sorted(), tab.texts(given_up).sorted())
+}
+
+test "whichever way the manager moves a date, the form has named just the finds that it changes" (
+  dates: (DayOfMarch, DayOfMarch),
+  finds: FewFinds,
+  chosen: DayOfMarch,
+) {
+  set_time_limit(120s)
+  play(() => {
+    site = on_march_10(dates.0, dates.1)
+    for i, (is_in_ramp, days) in finds {
+      _ = add_find(site.leader, "Find {i}", if is_in_ramp { site.ramp } else { site.cut }, days)
+    }
+
+    is_grant = chosen > dates.0 and each(true, false)
+    if is_grant { ask_for(site.leader, site.ramp, 12) }
+    tab = site.manager.open_tab(if is_grant { "/requests" } else { "/zones" })
+    if is_grant {
+      tab.click("Grant…")
+      tab.type("Days to give", "{chosen - dates.0}")
+    } else {
+      tab.click("Edit Ramp")
+      tab.type("Machines arrive", "{march(chosen)}")
+    }
+
+    is_warned = tab.count(css("dialog .as-ordered")) > 0
+    said = named_in(tab, if is_warned { ".as-ordered" } else { "" })
+    expect not is_warned or said != named_in(tab, ".at-best")
+
+    before = on_course(site.manager)
+    tab.click(if is_grant { "Move the date" } else { "Save" })
+    after = on_course(site.manager)
+    expect zone_as_seen(site.manager, site.ramp).details.arrival == march(chosen)
+    expect said == (after.filter(it => not before.has(it)), before.filter(it => not after.has(it)))
   })
 }
