@@ -4,7 +4,6 @@
 The brief is silent on these. Each says what the app does today.
 - **May the date of a zone that the machines have reached be moved?** Yes, since only the manager knows whether they really came. Its finds then return to the order, and one that was lifted late may come to count as saved.
 - **Should a lift's days be correctable?** They aren't. Reopening forgets them, and they can't be entered again once a later find has been lifted, so a find that was saved may stay lost. A find that was begun on its last day then gains that day too. The alternative is a form for both days of a lift, which only refuses an overlap.
-- **Should the manager be warned of what a date costs in the present order?** Only a request's card says so, for all the days that were asked. Editing a date, or granting fewer days, shows just the effect on the best order. So a find that was on course can become too late, until the leader reorders.
 - **Is the admin trusted with dates and field notes?** In effect, yes. They can give any role to a second account of their own, and changes of role aren't in the activity log. The alternative is to log those, or have a second person agree.
 - **When is today used up?** At midnight. So in the evening, a find with no days to spare is still on course, though nobody has started it. The alternative is an hour at which the crew's day ends.
 - **Do some finds matter more?** Not to the suggestion, which counts each as one. It names any find that it would give up, and the leader is free to ignore it.
@@ -44,6 +43,7 @@ The brief is silent on these. Each says what the app does today.
 - A new find goes last in the order. One that returns to it goes behind all that the leader has placed, if the order has been changed since it left.
 - There's no suggestion while the present order saves the most. Between finds that are alike, it keeps the one that the leader put first.
 - A delay is credited only with what it saves beyond the best order, and trading one find for another counts as nothing. What it would do in the present order is shown too, if that differs.
+- While the manager chooses a date, or how many days to grant, the form names the finds that this rescues and gives up at best, and in the present order if those aren't the same finds. Each has its zone. No choice is refused for what it costs.
 - The leader can ask for 1 to 21 days, up to and including the zone's date, even if they'd rescue nothing. A zone has one open request at a time.
 - The manager may grant fewer days than were asked for. A grant doesn't reorder the work. Moving or removing a zone closes its open request unanswered.
 - The requests screen shows the latest 100 that were settled. Each keeps the names that the leader saw, even of finds that have since been lifted.

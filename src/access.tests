@@ -95,7 +95,7 @@ const for_builders = """
   """
 
 const for_managers = """
-  {for_builders} /_calls/zones/* /_calls/delays/impact
+  {for_builders} /_calls/zones/* /_calls/delays/impact /_calls/delays/preview
   /_calls/requests/grant /_calls/requests/decline
   /_calls/site_settings/time_zones /_calls/site_settings/update_site
   """

@@ -8,7 +8,7 @@ import ./planning/forecast { Crew }
 import ./state { ExtraDays, State, Zone }
 import ./survey { Survey }
 import ./true_gain { NewDate, are_true_gains, delay_gain, gain_of, is_shortest_delay }
-import ./what_if
+import ./what_if { Impact }
 import ./zones { ShownZone }
 import ../share/limits { max_extra_days }
 
@@ -32,23 +32,13 @@ pub spec fn Delay.is_true(self, site: Survey, crew: Crew, zone_id: Str, zone: Zo
 
 pub fn Delay.new(site: Survey, zone_id: Str, zone: Zone, days: ExtraDays) -> Delay {
   claim result.is_true(site, site.crew(), zone_id, zone) and result.days == days
-  claim result.difference == what_if.difference(site, zone_id, result.until)
-
-  // A find that the delay would cost in the present order is never left unsaid.
-  claim (result.as_ordered else result.difference)
-    == what_if.difference_as_ordered(site, zone_id, result.until)
+  claim Impact { difference: result.difference, as_ordered: result.as_ordered }.is_true(
+    site, zone_id, result.until,
+  )
 
   until = what_if.later(zone.arrival, days)
-  difference = what_if.difference(site, zone_id, until)
-  as_ordered = what_if.difference_as_ordered(site, zone_id, until)
-  Delay {
-    zone_id,
-    from: zone.arrival,
-    days,
-    until,
-    difference,
-    as_ordered: if as_ordered == difference { none } else { as_ordered },
-  }
+  Impact { difference, as_ordered } = Impact(site, zone_id, until)
+  Delay { zone_id, from: zone.arrival, days, until, difference, as_ordered }
 }
 
 // `gains` has how many more finds each delay would save, from 1 day on. It's empty and `delay` is
@@ -141,14 +131,26 @@ spec fn has_tip_if_any_helps(
 }
 
 // What the manager's form shows while they choose a date. It's none for one that would be refused.
-export query impact(user: User, db: State, now: Now, zone_id: Text, arrival: Date?) -> Difference? {
+export query impact(user: User, db: State, now: Now, zone_id: Text, arrival: Date?) -> Impact? {
   claim if succeeds and result is some(change) and Survey(db, user, now) returns site {
     arrival is some(date)
-      and change.gain() == gain_of(site, site.crew(), NewDate { zone_id, day: date.day_number() })
+      and change.is_true(site, zone_id, date)
+      and change.difference.gain()
+        == gain_of(site, site.crew(), NewDate { zone_id, day: date.day_number() })
   }
 
   _ = access.zone(db, user, zone_id, :manage_site)
   day = try arrival
   if zones.arrival_problem(day, db.today(now)) is not none { return none }
-  what_if.difference(Survey(db, user, now), zone_id, day)
+  Impact(Survey(db, user, now), zone_id, day)
+}
+
+// What the manager's form shows while they choose how many days to grant.
+export query preview(user: User, db: State, now: Now, zone_id: Text, days: ExtraDays) -> Delay {
+  claim if succeeds and Survey(db, user, now) returns site {
+    site.zones.get(zone_id) is some(zone) and result == Delay(site, zone_id, zone, days)
+  }
+
+  zone = access.zone(db, user, zone_id, :manage_site)
+  Delay(Survey(db, user, now), zone_id, zone, days)
 }

@@ -3,6 +3,7 @@ import server/scenarios { TestClient }
 
 import ./finds { add_find, change_find }
 import ./main { play }
+import ./outlook { Mention }
 import ./people { as_role }
 import ./plan { Cutting, on_march_10, small_dig }
 import ./requests { ask_for, first_open }
@@ -139,7 +140,8 @@ test "the manager sees what a new date would cost before saving it" {
     tab.click("Edit Pit")
     tab.type("Machines arrive", "2027-03-03")
     expect tab.is_visible("At best, the crew could then save 1 fewer find.")
-    expect tab.texts(css("dialog .given-up dd")) == ["Jaw (Pit)"]
+    expect named_in(tab, ".at-best") == ([], ["Jaw (Pit)"])
+    expect named_in(tab, ".as-ordered") == (["Fern (Pit)"], ["Skull (Pit)"])
     tab.type("Machines arrive", "9999-03-03")
     expect tab.count(css("dialog .given-up")) == 0
   })
@@ -264,6 +266,32 @@ test "granting fewer days warns of a trade in the present order" {
     tab.click("Move the date")
     expect zone_as_seen(site.manager, site.ramp).details.arrival == march(16)
   })
+}
+
+test "a date that only helps in another order says that it does nothing in this one" {
+  play(() => {
+    site = on_march_10(11, 20)
+    _ = add_find(site.leader, "Jaw", site.cut, 4)
+    _ = add_find(site.leader, "Rib", site.ramp, 2)
+    ask_for(site.leader, site.ramp, 5)
+
+    // The days can still be granted once the zone's date has passed.
+    pass_days(each(0, 2))
+    tab = site.manager.open_tab("/requests")
+    tab.click("Grant…")
+    tab.type("Days to give", "3")
+    expect named_in(tab, ".at-best") == (["Rib (Ramp)"], [])
+    expect tab.is_visible("In the crew's present order, it rescues nothing and gives up nothing.")
+  })
+}
+
+test "the same finds are no cause for a warning, in whatever order they're listed" {
+  (jaw, rib) =
+    (Mention { id: "1", name: "Jaw", zone: "Ramp" }, Mention { id: "2", name: "Rib", zone: "Cut" })
+  loss = Difference { gained: [], given_up: [jaw, rib] }
+  expect loss.names_same_finds(Difference { gained: [], given_up: [rib, jaw] })
+  expect not loss.names_same_finds(Difference { gained: [], given_up: [rib] })
+  expect not loss.names_same_finds(Difference { gained: [jaw, rib], given_up: [] })
 }
 
 type DayOfMarch = Int where 10 <= it <= 20

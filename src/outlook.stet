@@ -56,6 +56,16 @@ pub data Difference { gained: List<Mention>, given_up: List<Mention> }
 // How many more finds the other plan saves.
 pub fn Difference.gain(self) -> Int { @gained.size - @given_up.size }
 
+// Each plan lists the finds in its own order, which says nothing about what it saves.
+pub fn Difference.names_same_finds(self, other: Difference) -> Bool {
+  claim if result {
+    is_permutation(@gained, other.gained) and is_permutation(@given_up, other.given_up)
+  }
+
+  @gained.sorted_by(find => find.id[..]) == other.gained.sorted_by(find => find.id[..])
+    and @given_up.sorted_by(find => find.id[..]) == other.given_up.sorted_by(find => find.id[..])
+}
+
 pub fn Difference.new(before: [Outlook], after: [Outlook]) -> Difference {
   proved require before.all_distinct(find => find.id) and after.all_distinct(find => find.id)
   claim result.is_between(before, after)

@@ -8,12 +8,12 @@ import ./account { Me }
 import ./activity { ActivityPage }
 import ./delays { Delay, Tip, ZonePage }
 import ./finds { FindDetails, FindList, FindPage, FindRecord }
-import ./outlook { Difference }
 import ./plan { Plan, Suggestion }
 import ./requests { OpenRequest, RequestList }
 import ./roles { Role }
 import ./site_settings { Settings, Site, Workweek }
 import ./state { ExtraDays, FieldNotes, Name, Note, State, WorkDays }
+import ./what_if { Impact }
 import ./work { Progress }
 import ./zones { ShownZone, ZoneDetails, ZoneList }
 
@@ -38,6 +38,7 @@ pub type Query =
   | explore(zone_id: Text, days: ExtraDays?)
   | tips
   | impact(zone_id: Text, arrival: Date?)
+  | preview(zone_id: Text, days: ExtraDays)
   | finds
   | find(id: Text)
   | plan
@@ -50,7 +51,8 @@ type Reply =
   | activity(ActivityPage)
   | explore(ZonePage)
   | tips(List<Tip>)
-  | impact(Difference?)
+  | impact(Impact?)
+  | preview(Delay)
   | finds(FindList)
   | find(FindPage)
   | plan(Plan)
@@ -65,6 +67,7 @@ fn reply_to(query: Query, user: User, db: State, now: Now) -> Reply {
     :explore(zone_id, days) => :explore(delays.explore(user, db, now, zone_id, days))
     :tips => :tips(delays.tips(user, db, now))
     :impact(zone_id, arrival) => :impact(delays.impact(user, db, now, zone_id, arrival))
+    :preview(zone_id, days) => :preview(delays.preview(user, db, now, zone_id, days))
     :finds => :finds(finds.list(user, db, now))
     :find(id) => :find(finds.one(user, db, now, id))
     :plan => :plan(plan.current(user, db, now))

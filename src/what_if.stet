@@ -8,6 +8,31 @@ import ./state { Zone }
 import ./survey { Survey }
 import ./true_gain { NewDate, deadline, gain_of, most_at, waiting_jobs }
 
+// What a date would rescue and give up in the best order. If it would do something else in the
+// present order, `as_ordered` says what.
+pub data Impact { difference: Difference, as_ordered: Difference? }
+
+pub fn Impact.new(site: Survey, zone_id: Str, arrival: Date) -> Impact {
+  require site.zones.has(zone_id)
+  claim result.is_true(site, zone_id, arrival)
+
+  best = difference(site, zone_id, arrival)
+  present = difference_as_ordered(site, zone_id, arrival)
+  Impact {
+    difference: best,
+    as_ordered: if present.names_same_finds(best) { none } else { present },
+  }
+}
+
+// A find that the date would cost in the present order is never left unsaid.
+pub spec fn Impact.is_true(self, site: Survey, zone_id: Str, arrival: Date) -> Bool {
+  (said, present) = (@as_ordered else @difference, difference_as_ordered(site, zone_id, arrival))
+  site.zones.has(zone_id)
+    and @difference == difference(site, zone_id, arrival)
+    and is_permutation(said.gained, present.gained)
+    and is_permutation(said.given_up, present.given_up)
+}
+
 pub fn difference(site: Survey, zone_id: Str, arrival: Date) -> Difference {
   require site.zones.has(zone_id)
   spec moved = NewDate { zone_id, day: arrival.day_number() }
@@ -56,7 +81,7 @@ pub fn difference_as_ordered(site: Survey, zone_id: Str, arrival: Date) -> Diffe
 }
 
 // The machines are never held, or hurried, for a find that's out of the ground.
-pub spec fn names_no_lifted_find(site: Survey, change: Difference) -> Bool {
+spec fn names_no_lifted_find(site: Survey, change: Difference) -> Bool {
   every named in change.gained + change.given_up {
     site.finds.get(named.id) is some(find) and find.stage is not :lifted(_)
   }

@@ -1,7 +1,9 @@
 // What a delay would rescue, as the leader sees it when asking and the manager when answering.
 import locale
 import ../../src/delays { Delay }
+import ../../src/outlook { Difference }
 import ./find_parts { DifferenceList }
+import ./words
 
 pub view DelayEffect(delay: Delay) {
   <DifferenceList difference={delay.difference}/>
@@ -15,4 +17,32 @@ pub view DelayEffect(delay: Delay) {
       "."
     </p>
   }
+}
+
+// What the date that the manager is choosing would do, if it would do anything in either order.
+pub view ChoiceEffect(at_best: Difference, as_ordered: Difference?) {
+  gain = words.gain(at_best)
+
+  if gain == 0 and as_ordered is none { return }
+
+  <div class="stack choice-effect" role="status">
+    <div class="stack at-best">
+      <p>
+        "At best, the crew could then save {words.more_finds(gain)}"
+        if gain == 0 { ", and would lose nothing overall" }
+        "."
+      </p>
+      <DifferenceList difference={at_best}/>
+    </div>
+    if as_ordered is some(change) {
+      <div class="stack as-ordered">
+        if change.gained.is_empty() and change.given_up.is_empty() {
+          <p>"In the crew's present order, it rescues nothing and gives up nothing."</p>
+        } else {
+          <p>"In the crew's present order, it:"</p>
+          <DifferenceList difference={change}/>
+        }
+      </div>
+    }
+  </div>
 }

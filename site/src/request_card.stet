@@ -6,8 +6,9 @@ import widgets/dialog
 import widgets/relative_time { RelativeTime }
 import widgets/toasts
 import ../../src/account { Me }
+import ../../src/delays
 import ../../src/requests { OpenRequest }
-import ./delay_effect { DelayEffect }
+import ./delay_effect { ChoiceEffect, DelayEffect }
 import ./layout { FormButtons, FormDialog }
 import ./words
 
@@ -57,7 +58,9 @@ pub view RequestCard(request: OpenRequest, today: Date, me: Me) {
 }
 
 view GrantDialog(seen: Seen<OpenRequest>, today: Date, on.close) {
+  var days = seen.value.delay.days
   live request = seen.value
+  live preview = Server.delays.preview(@request.delay.zone_id, @days)
 
   <FormDialog title="More days for {@request.zone}" on.close={on.close()}>
     <form
@@ -70,7 +73,7 @@ view GrantDialog(seen: Seen<OpenRequest>, today: Date, on.close) {
       <div>
         <label>
           "Days to give"
-          <select name="days" value={@request.delay.days}>
+          <select name="days" value={edit @days}>
             for i, gain in @request.gains key i {
               until = words.date(@request.delay.from.plus_days(i + 1) else continue, today)
               <option value={i + 1}>
@@ -80,6 +83,9 @@ view GrantDialog(seen: Seen<OpenRequest>, today: Date, on.close) {
           </select>
         </label>
       </div>
+      if @preview is some(delay) {
+        <ChoiceEffect at_best={delay.difference} as_ordered={delay.as_ordered}/>
+      }
       <NoteField/>
       <FormButtons submit="Move the date" on.cancel={on.close()}/>
     </form>

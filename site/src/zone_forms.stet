@@ -5,9 +5,8 @@ import icons { Icon }
 import widgets/dialog
 import ../../src/delays
 import ../../src/zones { ShownZone }
-import ./find_parts { DifferenceList }
+import ./delay_effect { ChoiceEffect }
 import ./layout { Field, FormButtons, FormDialog }
-import ./words
 
 pub view NewZoneDialog(on.close) {
   <FormDialog title="New zone" on.close={on.close()}>
@@ -69,11 +68,8 @@ view ZoneEditor(zone: ShownZone, on.close) {
           "A new date closes the leader's request for this zone, unanswered."
         </p>
       }
-      if @impact is some(some(difference)) and words.gain(difference) != 0 {
-        <p role="status">
-          "At best, the crew could then save {words.more_finds(words.gain(difference))}."
-        </p>
-        <DifferenceList difference={difference}/>
+      if @impact is some(some(effect)) {
+        <ChoiceEffect at_best={effect.difference} as_ordered={effect.as_ordered}/>
       }
       <FormButtons submit="Save" on.cancel={on.close()}/>
     </form>
