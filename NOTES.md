@@ -43,7 +43,7 @@ The brief is silent on these. Each says what the app does today.
 - A new find goes last in the order. One that returns to it goes behind all that the leader has placed, if the order has been changed since it left.
 - There's no suggestion while the present order saves the most. Between finds that are alike, it keeps the one that the leader put first.
 - A delay is credited only with what it saves beyond the best order, and trading one find for another counts as nothing. What it would do in the present order is shown too, if that differs.
-- While the manager chooses a date, or how many days to grant, the form names the finds that this rescues and gives up at best, and in the present order if those aren't the same finds. Each has its zone. No choice is refused for what it costs.
+- While the manager chooses a date, or how many days to grant, the form names the finds that this rescues and gives up at best, and in the present order if those aren't the same finds. Each has its zone. No choice is refused for what it costs, but by rule 8 a grant is stopped once if that has changed since it was shown.
 - The leader can ask for 1 to 21 days, up to and including the zone's date, even if they'd rescue nothing. A zone has one open request at a time.
 - The manager may grant fewer days than were asked for. A grant doesn't reorder the work. Moving or removing a zone closes its open request unanswered.
 - The requests screen shows the latest 100 that were settled. Each keeps the names that the leader saw, even of finds that have since been lifted.

@@ -33,7 +33,7 @@ For what the server sends, whatever the finds, dates and calendar (src/plan.stet
 - No order saves more than the suggested one, or than the present one if there's no suggestion. A suggestion saves more, by as many as it says. Once it's adopted, it's the queue.
 - What a delay or a new date is said to save at best is the most that any order saves with it, less the most without it, of the finds that haven't been lifted. No lifted find is named, in the best order or the present one. The finds that it's said to rescue, less those that it gives up, come to the same number, and at best a longer delay never saves fewer. A zone whose date hasn't passed gets a tip just when a delay of up to 21 days would help, and the tip is for the shortest.
 - The function that works out a delay, or what the manager's forms show, names just the finds that it rescues and gives up in the present order, and in the suggested one if it gains anything there. A request keeps the names that the leader saw for the suggested one.
-- Adopting, asking, answering and withdrawing only go through if the figures that were seen are still the server's. Starting, finishing and stopping only do if the find still has the zone, days and stage that were seen.
+- Adopting, asking, answering and withdrawing only go through if the figures that were seen are still the server's. For a grant, that includes what the days that are given would do. Starting, finishing and stopping only do if the find still has the zone, days and stage that were seen.
 
 For the field notes (src/privacy.stet):
 - For anyone outside the crew, no reply or refusal depends on them. That covers each query and mutation about the site.

@@ -7,7 +7,7 @@ import ./account { joined, signed_in }
 import ./finds { FindDetails, add_find, change_find, details }
 import ./main { play }
 import ./people { as_role, invited }
-import ./requests { ask_for, first_open }
+import ./requests { ask_for, first_open, grant_first }
 import ./zones { add_zone }
 import ./site_settings
 
@@ -81,7 +81,7 @@ fn make_matching_calls(manager: TestClient, zone_id: Str) {
   ask_for(leader, zone_id, 2)
   manager.send(Server.requests.decline(first_open(manager), ""))
   ask_for(leader, zone_id, 2)
-  manager.send(Server.requests.grant(first_open(manager), 2, ""))
+  grant_first(manager, 2)
   week = leader.send(Server.site_settings.current()).workweek
   _ = leader.send(Server.site_settings.update_workweek(Edit.of(week, week)))
 }

@@ -3,7 +3,7 @@ import server/scenarios
 import ./finds { change_find, remove_find }
 import ./main { play }
 import ./plan { small_dig, suggestion_for }
-import ./requests { ask_for, first_open }
+import ./requests { ask_for, grant_first }
 import ./work { finish_find, start_find }
 import ./zones { move_date }
 
@@ -20,7 +20,7 @@ test "the log says who did what, newest first, and leaves out field notes" {
     start_find(dig.leader, dig.fern, 1)
     finish_find(dig.leader, dig.fern, 1)
     ask_for(dig.leader, dig.pit, 4)
-    dig.manager.send(Server.requests.grant(first_open(dig.manager), 3, ""))
+    grant_first(dig.manager, 3)
 
     expect dig.manager.open_tab("/activity").texts(css(".sentence"))[..9] == [
       "manager moved the date for Pit from Mar 5 to Mar 8.",

@@ -103,7 +103,7 @@ pub type Mutation =
   | move(id: Text, before: Text?)
   | adopt(Seen<Suggestion>)
   | ask(seen: Seen<Delay>, reason: Note)
-  | grant(seen: Seen<OpenRequest>, days: ExtraDays, note: Note)
+  | grant(seen: Seen<OpenRequest>, given: Seen<Delay>, note: Note)
   | decline(seen: Seen<OpenRequest>, note: Note)
   | withdraw(Seen<OpenRequest>)
   | update_site(Edit<Site>)
@@ -127,7 +127,7 @@ fn make(mutation: Mutation, user: User, edit db: State, edit tx: Tx) -> Receipt?
     :move(id, before) => plan.move(user, edit db, edit tx, id, before)
     :adopt(seen) => plan.adopt(user, edit db, edit tx, seen)
     :ask(seen, reason) => requests.ask(user, edit db, edit tx, seen, reason)
-    :grant(seen, days, note) => requests.grant(user, edit db, edit tx, seen, days, note)
+    :grant(seen, given, note) => requests.grant(user, edit db, edit tx, seen, given, note)
     :decline(seen, note) => requests.decline(user, edit db, edit tx, seen, note)
     :withdraw(seen) => requests.withdraw(user, edit db, edit tx, seen)
     :update_site(change) => return :site(site_settings.update_site(user, edit db, edit tx, change))

@@ -150,13 +150,13 @@ export mutation ask(user: User, edit db: State, edit tx: Tx, seen: Seen<Delay>, 
   activity.log(edit db, edit tx, :days_asked(zone.name, delay.days))
 }
 
-// The manager may give fewer days than were asked for.
+// The manager may give fewer days than were asked for. `given` is what they were shown of those.
 export mutation grant(
   user: User,
   edit db: State,
   edit tx: Tx,
   seen: Seen<OpenRequest>,
-  days: ExtraDays,
+  given: Seen<Delay>,
   note: Note,
 ) {
   claim if succeeds {
@@ -166,12 +166,20 @@ export mutation grant(
   claim if succeeds {
     (old db).open_requests.row(seen.value.delay.zone_id) is some(asked)
       and db.zones.row(asked.zone_id) is some(moved)
-      and time.days_between(asked.from, moved.arrival) == days
+      and time.days_between(asked.from, moved.arrival) == given.value.days
+  }
+
+  // What they saw of those days is what they'd do now.
+  spec shown = given.value
+  claim if succeeds {
+    shown.zone_id == seen.value.delay.zone_id
+      and (old db).zones.row(shown.zone_id) is some(zone)
+      and shown == Delay(Survey(old db, user, (old tx).now), shown.zone_id, zone, shown.days)
   }
 
   request = request_as_seen(db, user, tx.now, seen, :manage_site)
   zone = access.zone(db, user, request.zone_id, :manage_site)
-  until = what_if.later(request.from, days)
+  until = what_if.later(request.from, given.value.days)
   if until > request.until {
     fail calls.invalid("That's more than was asked for.", field: "days")
   }
@@ -179,6 +187,11 @@ export mutation grant(
   if until < db.today(tx.now) {
     fail calls.invalid("That date has already passed.", field: "days")
   }
+
+  given.check_unchanged(
+    Delay(Survey(db, user, tx.now), request.zone_id, zone, given.value.days),
+    message: "What these days would do has changed since you saw it. Look again.",
+  )
 
   db.zones.put(request.zone_id, Zone { ..zone, arrival: until })
   settle(edit db, edit tx, request.zone_id, :granted(until), note)

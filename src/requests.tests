@@ -2,10 +2,10 @@ import calls { Edit }
 import tasks
 import test_tabs { css }
 import server/scenarios { TestClient, becomes_true, wait }
-import ./finds { change_find }
+import ./finds { add_find, change_find }
 import ./main { play }
 import ./people { as_role }
-import ./plan { shown_tally, small_dig }
+import ./plan { on_march_10, shown_tally, small_dig }
 import ./work { pass_days }
 import ./zones { ZoneDetails, add_zone, march, move_date, zone_as_seen }
 
@@ -21,6 +21,18 @@ pub fn ask_for(member: TestClient, zone_id: Str, days: ExtraDays) {
 
 pub fn first_open(member: TestClient) -> Seen<OpenRequest> {
   Seen.of(member.send(Server.requests.list()).open[0])
+}
+
+// What the manager's form shows for that many days.
+pub fn preview(manager: TestClient, zone_id: Str, days: ExtraDays) -> Seen<Delay> {
+  Seen.of(manager.send(Server.delays.preview(zone_id, days)))
+}
+
+pub fn grant_first(manager: TestClient, days: ExtraDays) {
+  request = first_open(manager)
+  manager.send(
+    Server.requests.grant(request, preview(manager, request.value.delay.zone_id, days), "")
+  )
 }
 
 fn outcomes(member: TestClient) -> List<Outcome> {
@@ -40,13 +52,13 @@ test "asking moves nothing, and only the manager's grant does" {
     expect arrival(dig.leader, dig.pit) == march(5)
 
     request = first_open(dig.leader)
-    expect dig.leader.send(Server.requests.grant(request, 11, "")) fails e and e.kind is :forbidden
+    granting = Server.requests.grant(request, preview(dig.manager, dig.pit, 11), "")
+    expect dig.leader.send(granting) fails e and e.kind is :forbidden
     expect dig.leader.send(Server.requests.decline(request, "")) fails e and e.kind is :forbidden
     expect dig.manager.send(Server.requests.withdraw(request)) fails e and e.kind is :forbidden
-    expect dig.manager.send(Server.requests.grant(request, 12, "")) fails e
-      and e.message == "That's more than was asked for."
+    expect grant_first(dig.manager, 12) fails e and e.message == "That's more than was asked for."
 
-    dig.manager.send(Server.requests.grant(request, 11, ""))
+    dig.manager.send(granting)
     expect arrival(dig.leader, dig.pit) == march(16) and arrival(dig.leader, dig.ramp) == march(10)
   })
 }
@@ -70,8 +82,9 @@ test "the manager can't answer on figures that have changed" {
     ask_for(dig.leader, dig.pit, 11)
     stale = first_open(dig.manager)
     change_find(dig.leader, dig.skull, find => { find.days = 5 })
-    expect dig.manager.send(Server.requests.grant(stale, 11, "")) fails e
-      and e.code == "changed_elsewhere"
+    expect dig.manager.send(
+      Server.requests.grant(stale, preview(dig.manager, dig.pit, 11), "")
+    ) fails e and e.code == "changed_elsewhere"
     expect first_open(dig.manager).value.delay.difference.gained.is_empty()
   })
 }
@@ -80,10 +93,10 @@ test "of a grant, a refusal and a withdrawal at the same moment, just one counts
   play(() => {
     dig = small_dig()
     ask_for(dig.leader, dig.pit, 11)
-    request = first_open(dig.manager)
+    (request, given) = (first_open(dig.manager), preview(dig.manager, dig.pit, 11))
     simulate(only: [], () => {
       replies = tasks.map_index(3, i => match i {
-        0 => dig.manager.post_call(Server.requests.grant(request, 11, ""))
+        0 => dig.manager.post_call(Server.requests.grant(request, given, ""))
         1 => dig.manager.post_call(Server.requests.decline(request, ""))
         else => dig.leader.post_call(Server.requests.withdraw(request))
       })
@@ -99,7 +112,7 @@ test "a grant moves the date once, even if the server crashes or its disk fails"
   play(() => {
     dig = small_dig()
     ask_for(dig.leader, dig.pit, 11)
-    granting = Server.requests.grant(first_open(dig.manager), 3, "")
+    granting = Server.requests.grant(first_open(dig.manager), preview(dig.manager, dig.pit, 3), "")
     same_call = dig.manager.with_header("idempotency-key", "grant")
     _ = simulate(() => same_call.post_call(granting))
     same_call.send(granting)
@@ -124,8 +137,9 @@ test "a request is closed if its zone's date is moved or the zone is removed, bu
     move_date(dig.manager, dig.pit, 6)
     dig.manager.send(Server.zones.remove(Seen.of(zone_as_seen(dig.manager, bare))))
     expect outcomes(dig.leader) == [:overtaken, :overtaken]
-    expect dig.manager.send(Server.requests.grant(stale, 2, "")) fails e
-      and e.message == "That request has already been settled."
+    expect dig.manager.send(
+      Server.requests.grant(stale, preview(dig.manager, dig.pit, 2), "")
+    ) fails e and e.message == "That request has already been settled."
   })
 }
 
@@ -137,9 +151,8 @@ test "days that have passed can't be asked for or granted" {
     pass_days(7)
     expect dig.leader.send(Server.requests.ask(early, "")) fails e
       and e.message == "The machines have already reached Pit."
-    expect dig.manager.send(Server.requests.grant(first_open(dig.manager), 2, "")) fails e
-      and e.message == "That date has already passed."
-    dig.manager.send(Server.requests.grant(first_open(dig.manager), 4, ""))
+    expect grant_first(dig.manager, 2) fails e and e.message == "That date has already passed."
+    grant_first(dig.manager, 4)
     expect arrival(dig.leader, dig.pit) == march(9)
   })
 }
@@ -238,6 +251,53 @@ test "a manager whose dialog is open is stopped once if the rescue changes" with
     expect tab.has_text(css("body"), "has changed since") and outcomes(dig.leader).is_empty()
     tab.click("Move the date")
     expect outcomes(dig.leader) == [:granted(march(16))]
+  })
+}
+
+test "a manager is stopped once if just the warning about fewer days changes" with test_tabs {
+  play(() => {
+    site = on_march_10(13, 20)
+    rib = add_find(site.leader, "Rib", site.ramp, 2)
+    _ = add_find(site.leader, "Skeleton", site.ramp, 6)
+    ask_for(site.leader, site.ramp, 5)
+    (request, stale) = (first_open(site.manager), preview(site.manager, site.ramp, 3))
+    tab = site.manager.open_tab("/requests")
+    tab.click("Grant…")
+    tab.type("A note, if you like", "The crane is booked.")
+    tab.type("Days to give", "3")
+    expect tab.count(css("dialog .as-ordered")) == 0
+
+    // Five days save both in either order, but three would now cost the rib.
+    site.leader.send(Server.plan.move(rib, none))
+    expect first_open(site.manager).value == request.value
+    expect site.manager.send(Server.requests.grant(request, stale, "")) fails e
+      and e.code == "changed_elsewhere"
+
+    wait(5s)
+    tab.click("Move the date")
+    expect tab.has_text(css("body"), "has changed since") and outcomes(site.leader).is_empty()
+    expect tab.texts(css("dialog .as-ordered .given-up dd")) == ["Rib (Ramp)"]
+    tab.click("Move the date")
+    expect outcomes(site.leader) == [:granted(march(16))]
+    expect site.leader.send(Server.requests.list()).settled[0].note == "The crane is booked."
+  })
+}
+
+test "days can't be granted until their warning has come, or if their date has passed"
+    with test_tabs {
+  play(() => {
+    dig = small_dig()
+    ask_for(dig.leader, dig.pit, 4)
+    pass_days(7)
+    tab = dig.manager.open_tab("/requests")
+    tab.click("Grant…")
+    tab.set_network(:late_request(5s), only: "preview")
+    tab.type("Days to give", "2")
+    expect tab.is_disabled("Move the date")
+    tab.set_network(:ok)
+    wait(10s)
+    tab.click("Move the date")
+    expect tab.has_text(css("dialog"), "That date has already passed.")
   })
 }
 

@@ -108,9 +108,11 @@ def check(manager, leader, zone_ids):
     assert leader.timed("delays/tips")
 
     delay = leader.timed("delays/explore", zone_id=zone_ids[-1], days=21)["delay"]
+    assert manager.timed("delays/impact", zone_id=zone_ids[-1], arrival=plan["today"])["difference"]["given_up"]
     leader.timed("requests/ask", seen=delay, reason="")
     [request] = manager.timed("requests/list")["open"]
-    manager.timed("requests/grant", seen=request, days=21, note="")
+    given = manager.timed("delays/preview", zone_id=zone_ids[-1], days=21)
+    manager.timed("requests/grant", seen=request, given=given, note="")
     assert manager.call("requests/list")["settled"][0]["until"] == delay["until"]
 
 

@@ -6,7 +6,7 @@ import widgets/dialog
 import widgets/relative_time { RelativeTime }
 import widgets/toasts
 import ../../src/account { Me }
-import ../../src/delays
+import ../../src/delays { Delay }
 import ../../src/requests { OpenRequest }
 import ./delay_effect { ChoiceEffect, DelayEffect }
 import ./layout { FormButtons, FormDialog }
@@ -59,37 +59,57 @@ pub view RequestCard(request: OpenRequest, today: Date, me: Me) {
 
 view GrantDialog(seen: Seen<OpenRequest>, today: Date, on.close) {
   var days = seen.value.delay.days
+  var note = ""
   live request = seen.value
   live preview = Server.delays.preview(@request.delay.zone_id, @days)
 
   <FormDialog title="More days for {@request.zone}" on.close={on.close()}>
-    <form
-      on.submit={
-        await Server.requests.grant(seen, form)
-        toasts.show("The zone's date has been moved.", kind: :success)
-        on.close()
-      }
-    >
-      <div>
-        <label>
-          "Days to give"
-          <select name="days" value={edit @days}>
-            for i, gain in @request.gains key i {
-              until = words.date(@request.delay.from.plus_days(i + 1) else continue, today)
-              <option value={i + 1}>
-                "{words.days(i + 1)}, to {until}: {words.more_finds(gain)}"
-              </option>
-            }
-          </select>
-        </label>
-      </div>
+    <div class="stack">
+      <label>
+        "Days to give"
+        <select value={edit @days}>
+          for i, gain in @request.gains key i {
+            until = words.date(@request.delay.from.plus_days(i + 1) else continue, today)
+            <option value={i + 1}>
+              "{words.days(i + 1)}, to {until}: {words.more_finds(gain)}"
+            </option>
+          }
+        </select>
+      </label>
       if @preview is some(delay) {
-        <ChoiceEffect at_best={delay.difference} as_ordered={delay.as_ordered}/>
+        <GrantForm
+          key={delay.days}
+          seen={seen}
+          delay={delay}
+          note={edit @note}
+          on.close={on.close()}
+        />
+      } else {
+        <form aria-busy="true">
+          <NoteField value={edit @note}/>
+          <FormButtons submit="Move the date" is_ready={false} on.cancel={on.close()}/>
+        </form>
       }
-      <NoteField/>
-      <FormButtons submit="Move the date" on.cancel={on.close()}/>
-    </form>
+    </div>
   </FormDialog>
+}
+
+// This starts over for each length that the manager tries, so that only other people's changes stop
+// it.
+view GrantForm(seen: Seen<OpenRequest>, delay: Delay, edit note: Text, on.close) {
+  live decision = calls.deciding_on(delay)
+
+  <form
+    on.submit={
+      await Server.requests.grant(seen, @decision.seen, form)
+      toasts.show("The zone's date has been moved.", kind: :success)
+      on.close()
+    }
+  >
+    <ChoiceEffect at_best={delay.difference} as_ordered={delay.as_ordered}/>
+    <NoteField value={edit @note}/>
+    <FormButtons submit="Move the date" on.cancel={on.close()}/>
+  </form>
 }
 
 view DeclineDialog(seen: Seen<OpenRequest>, on.close) {
@@ -106,6 +126,6 @@ view DeclineDialog(seen: Seen<OpenRequest>, on.close) {
   </FormDialog>
 }
 
-view NoteField() {
-  <div><label>"A note, if you like" <textarea name="note" rows="2"></textarea></label></div>
+view NoteField(...textarea) {
+  <div><label>"A note, if you like" <textarea name="note" rows="2" ...></textarea></label></div>
 }
