@@ -1,12 +1,14 @@
 import tasks
-import test_tabs { css }
+import test_tabs { BrowserTab, css }
 import server/scenarios { TestClient, kill, wait }
-import ./finds { change_find, remove_find }
+import ./finds { add_find, change_find, remove_find }
 import ./main { play }
 import ./people { as_role }
 import ./plan {
-  Dig, order_of, shown_dates, shown_order, shown_tally, shown_verdicts, small_dig, suggestion_for,
+  Dig, on_march_10, order_of, shown_dates, shown_order, shown_tally, shown_verdicts, small_dig,
+  suggestion_for,
 }
+import ./state { Name }
 import ./what_if { later }
 import ./zones { add_zone, march, move_date }
 
@@ -329,5 +331,71 @@ test "a find's own screen starts it out of turn once the crew is free, and reope
     tab.click("Reopen")
     tab.click("Put it back")
     expect order_of(dig.leader) == ["Skull", "Fern", "Jaw"]
+  })
+}
+
+// ## Both days of a lift
+
+// Records a find of two days, and starts and finishes it.
+fn add_lifted(leader: TestClient, name: Name, zone_id: Str, first: Int, last: Int) -> Text {
+  id = add_find(leader, name, zone_id, 2)
+  start_find(leader, id, first)
+  finish_find(leader, id, last)
+  id
+}
+
+fn save_days(tab: BrowserTab, first: Int, last: Int) {
+  tab.type("First day of work", "{march(first)}")
+  tab.type("Last day of work", "{march(last)}")
+  tab.click("Save")
+}
+
+test "a find that's reopened by mistake after a later lift gets its days back"
+    with scenarios, test_tabs {
+  play(() => {
+    site = on_march_10(10, 19)
+    jaw = add_lifted(site.leader, "Jaw", site.ramp, 6, 7)
+    _ = add_lifted(site.leader, "Rib", site.cut, 8, 9)
+    tab = site.leader.open_tab("/finds/{jaw}")
+    tab.click("Reopen")
+    tab.click("Put it back")
+    expect tab.is_visible("Lost")
+
+    tab.click("Record a lift")
+    save_days(tab, 6, 9)
+    expect tab.is_visible("Those days overlap the work on Rib.")
+    save_days(tab, 7, 6)
+    expect tab.is_visible("That's before the work began.")
+    save_days(tab, 10, 10)
+    expect tab.is_visible("The machines had reached Ramp by then.")
+    save_days(tab, 6, 8)
+    expect tab.texts(css(".stats dd"))[..3] == ["Saved", "Mar 6 – Mar 8", "Estimated at 2 days"]
+  })
+}
+
+test "a mistyped day is put right, and the forecast and the log follow" with scenarios, test_tabs {
+  play(() => {
+    site = on_march_10(10, 19)
+    jaw = add_lifted(site.leader, "Jaw", site.ramp, 8, 10)
+    _ = add_find(site.leader, "Rib", site.cut, 2)
+    plan = site.manager.open_tab("/")
+    tab = site.leader.open_tab("/finds/{jaw}")
+    second = site.leader.open_tab("/finds/{jaw}", browser: "phone")
+    expect tab.is_visible("Lifted late") and shown_dates(plan) == ["Mar 11 – Mar 12"]
+
+    second.click("Correct its days")
+    tab.click("Correct its days")
+    expect tab.value("First day of work") == "2027-03-08"
+    expect tab.value("Last day of work") == "2027-03-10"
+    save_days(tab, 8, 9)
+    wait(5s)
+    expect tab.is_visible("Saved") and shown_dates(plan) == ["Mar 10 – Mar 11"]
+
+    save_days(second, 7, 10)
+    expect second.has_text(css("dialog"), "has changed since")
+    expect second.has_text(css("dialog"), "It's recorded as Mar 8 – Mar 9.")
+    plan.click("Activity")
+    expect plan.texts(css(".sentence"))[0]
+      == "leader corrected the lift of Jaw to Mar 8 – Mar 9, in place of Mar 8 – Mar 10."
   })
 }
