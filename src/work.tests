@@ -399,3 +399,55 @@ test "a mistyped day is put right, and the forecast and the log follow" with sce
       == "leader corrected the lift of Jaw to Mar 8 – Mar 9, in place of Mar 8 – Mar 10."
   })
 }
+
+// Whether the crew could have done both, going through the diary a day at a time. Work that's still
+// under way has no last day.
+fn can_do_both(first: Int, last: Int, other_first: Int, other_last: Int?) -> Bool {
+  for day in first..=last {
+    is_shared = other_first <= day <= (other_last else day)
+    is_handover = (day == last and day == other_first) or (day == first and other_last == day)
+    if is_shared and not is_handover { return false }
+  }
+
+  true
+}
+
+test "a find can be given any days that could be true, and no others" with scenarios, test_tabs {
+  set_time_limit(120s)
+  play(() => {
+    // The crew is either on the skull, or else the machines came two days ago.
+    (is_crew_busy, arrival) = each((true, 20), (false, 8))
+    site = on_march_10(arrival, 20)
+    jaw = add_lifted(site.leader, "Jaw", site.ramp, 2, 2)
+    _ = add_lifted(site.leader, "Rib", site.cut, 3, 5)
+    _ = add_lifted(site.leader, "Tooth", site.cut, 7, 7)
+    if is_crew_busy {
+      start_find(site.leader, add_find(site.leader, "Skull", site.cut, 1), 9)
+    }
+
+    (first, is_reopened) = (each(2..=10), each(false, true))
+    for last in first - 1..=11 {
+      if is_reopened and progress(site.leader, jaw).value.stage is not :waiting {
+        site.leader.send(Server.work.put_back(progress(site.leader, jaw), 2))
+      }
+
+      was = progress(site.leader, jaw).value
+      tab = site.leader.open_tab("/finds/{jaw}")
+      tab.click(if is_reopened { "Record a lift" } else { "Correct its days" })
+      save_days(tab, first, last)
+      tab.close()
+
+      could_be_true = first <= last <= 10
+        and first < arrival
+        and can_do_both(first, last, 3, 5)
+        and can_do_both(first, last, 7, 7)
+        and (not is_crew_busy or can_do_both(first, last, 9, none))
+      expect progress(site.leader, jaw).value
+        == if could_be_true {
+          Progress { ..was, stage: :lifted(Dates { first: march(first), last: march(last) }) }
+        } else {
+          was
+        }
+    }
+  })
+}
