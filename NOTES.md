@@ -3,7 +3,6 @@
 ## Open questions
 The brief is silent on these. Each says what the app does today.
 - **May the date of a zone that the machines have reached be moved?** Yes, since only the manager knows whether they really came. Its finds then return to the order, and one that was lifted late may come to count as saved.
-- **Should a lift's days be correctable?** They aren't. Reopening forgets them, and they can't be entered again once a later find has been lifted, so a find that was saved may stay lost. A find that was begun on its last day then gains that day too. The alternative is a form for both days of a lift, which only refuses an overlap.
 - **Is the admin trusted with dates and field notes?** In effect, yes. They can give any role to a second account of their own, and changes of role aren't in the activity log. The alternative is to log those, or have a second person agree.
 - **When is today used up?** At midnight. So in the evening, a find with no days to spare is still on course, though nobody has started it. The alternative is an hour at which the crew's day ends.
 - **Do some finds matter more?** Not to the suggestion, which counts each as one. It names any find that it would give up, and the leader is free to ignore it.
@@ -16,17 +15,17 @@ The brief is silent on these. Each says what the app does today.
 | Builder | The plan, zones, finds, requests and activity | Nothing |
 | Construction manager | The same | Sets up the site and its zones, moves dates, answers requests |
 | Paleontologist | The same, and the field notes | Records, corrects and removes finds, and marks them lifted |
-| Crew leader | The same as a paleontologist | All that a paleontologist does. Orders, starts and stops the work, keeps the crew's calendar, asks for more days |
+| Crew leader | The same as a paleontologist | All that a paleontologist does. Orders, starts and stops the work, enters or corrects a lift's days, keeps the crew's calendar, asks for more days |
 | Admin | What a builder sees, and email addresses | Invites people, gives roles, disables accounts |
 
 1. A find counts as saved only if all its work ends before its zone's date. Ending on that date is too late, and no work begins from that date on. No waiting find is given a day on or after it.
 2. Only the construction manager sets or moves a zone's date, and never to a day that has passed. Asking for days moves nothing.
 3. Only the leader orders the work. No order saves more finds than the suggested one.
 4. No order, suggested or not, interrupts a find that the crew has started. Only the leader can stop that work.
-5. The crew works on one find at a time. A lifted find keeps the day on which it was started, and work is never recorded for a day that hasn't come.
+5. The crew works on one find at a time. Two pieces of work share only a day on which one ends and the other begins, and none is recorded for a day that hasn't come. Marking a find as lifted keeps the day on which it was started, and only the leader changes a lift's days.
 6. While a find is started or lifted, it stays in its zone and can't be removed. A zone that has finds can't be removed.
 7. Only the leader asks for days or withdraws a request, and only the manager answers. A request is settled once, and never vanishes without an outcome. A grant gives at least a day, and no more than was asked for.
-8. Nobody adopts an order, starts, finishes or stops a find, asks for days or answers a request on figures that have changed since they saw them.
+8. Nobody adopts an order, starts, finishes or stops a find, enters a lift's days, asks for days or answers a request on figures that have changed since they saw them.
 9. Field notes, which say exactly where a fossil lies, are only for paleontologists and their leader. They're removed with their find.
 10. Every change to the plan is in the activity log, and nothing there is ever changed or removed.
 11. No delay or new date is credited or blamed for a find that has been lifted. A started find still counts.
@@ -38,6 +37,7 @@ The brief is silent on these. Each says what the app does today.
 - The day on which a find is lifted is spent. If the next is started that day, its estimate counts from the following one.
 - A started find's end is counted from its first day, skipping any day off, even one that was added afterward. Once that has passed, it's taken to end on the next working day, which may be today.
 - A start or a finish can be recorded late, with its real day. That can't be in the future or overlap an earlier lift by more than its last day, and a start has to be before the zone's date and within the last year.
+- The leader can enter both days of a lift, for a find that's lifted, waiting or lost, but not for the started one. The first has to be before the zone's date and within the last 365 days, and the started find has every day from its own first on. The estimate and zone stay as they are. The activity log gives the days, and any that they replace.
 - The leader can start any waiting find before its zone's date, in or out of turn, and it then keeps all its days, however late. Stopping one, or reopening one that was lifted, asks how many days it still needs.
 - A waiting find gets days only if, begun at its turn, it would end before its zone's date. Otherwise it keeps its place, takes none of the crew's time and is never named as next. It says how many days too late it would be, or "too late to start" if its turn would come on or after that date.
 - A new find goes last in the order. One that returns to it goes behind all that the leader has placed, if the order has been changed since it left.

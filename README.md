@@ -19,9 +19,9 @@ An admin can't move a date, or change their own role. But they could give any ro
 ## What's proved
 For every mutation, including any that's added later (src/rules.stet):
 - Only the construction manager changes a zone or its date, and never to a day that has passed.
-- Only the crew changes finds. Only its leader orders the work, starts or stops it, or changes the calendar.
+- Only the crew changes finds. Only its leader orders the work, starts or stops it, changes a lift's days, or changes the calendar.
 - A change of order never stops, starts or changes a find. One find is worked on at a time, and one that's started or lifted isn't moved or removed, unless the leader first stops or reopens it.
-- Work starts by today, before its zone's date, and not before an earlier lift ended. Only a started find is lifted. It keeps its first day and ends by today, and those dates stay until it's reopened.
+- Work starts by today, before its zone's date, and not before an earlier lift ended. A lift ends by today. A started find keeps its first day when it's lifted, and any other days that are entered begin before the zone's date and overlap no other work by more than a shared end day.
 - Only the leader asks, and for 1 to 21 days. A request only closes with one answer, which never changes. Only the manager grants or declines, and a grant moves the date by at least a day and no more than was asked.
 - Every change to the plan adds to the activity log, which is only added to. What an entry says is only tested, for the main ones.
 - Field notes are removed with their find.
@@ -33,7 +33,7 @@ For what the server sends, whatever the finds, dates and calendar (src/plan.stet
 - No order saves more than the suggested one, or than the present one if there's no suggestion. A suggestion saves more, by as many as it says. Once it's adopted, it's the queue.
 - What a delay or a new date is said to save at best is the most that any order saves with it, less the most without it, of the finds that haven't been lifted. No lifted find is named, in the best order or the present one. The finds that it's said to rescue, less those that it gives up, come to the same number, and at best a longer delay never saves fewer. A zone whose date hasn't passed gets a tip just when a delay of up to 21 days would help, and the tip is for the shortest.
 - The function that works out a delay, or what the manager's forms show, names just the finds that it rescues and gives up in the present order, and in the suggested one if it gains anything there. A request keeps the names that the leader saw for the suggested one.
-- Adopting, asking, answering and withdrawing only go through if the figures that were seen are still the server's. For a grant, that includes what the days that are given would do. Starting, finishing and stopping only do if the find still has the zone, days and stage that were seen.
+- Adopting, asking, answering and withdrawing only go through if the figures that were seen are still the server's. For a grant, that includes what the days that are given would do. Starting, finishing, stopping and entering a lift's days only do if the find still has the zone, estimate, stage and recorded days that were seen. Entering them changes no other find, nor that one's zone or estimate.
 
 For the field notes (src/privacy.stet):
 - For anyone outside the crew, no reply or refusal depends on them. That covers each query and mutation about the site.

@@ -113,6 +113,7 @@ pub type Mutation =
   | start(seen: Seen<Progress>, day: Date)
   | finish(seen: Seen<Progress>, day: Date)
   | put_back(seen: Seen<Progress>, days: WorkDays)
+  | record_lift(seen: Seen<Progress>, first: Date, last: Date)
   | add_zone(ZoneDetails)
   | update_zone(id: Text, change: Edit<ZoneDetails>)
   | remove_zone(Seen<ShownZone>)
@@ -139,6 +140,7 @@ fn make(mutation: Mutation, user: User, edit db: State, edit tx: Tx) -> Receipt?
     :start(seen, day) => work.start(user, edit db, edit tx, seen, day)
     :finish(seen, day) => work.finish(user, edit db, edit tx, seen, day)
     :put_back(seen, days) => work.put_back(user, edit db, edit tx, seen, days)
+    :record_lift(seen, first, last) => work.record_lift(user, edit db, edit tx, seen, first, last)
     :add_zone(details) => return :id(zones.add(user, edit db, edit tx, details))
     :update_zone(id, change) => return :zone(zones.update(user, edit db, edit tx, id, change))
     :remove_zone(seen) => zones.remove(user, edit db, edit tx, seen)

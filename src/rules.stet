@@ -84,7 +84,7 @@ pub State is saved_state.Stored {
       is_leader or was == now or (was is :started(_) and now is :lifted(_))
     })
 
-    kept_led = tx.keeps_rule("only the leader starts or stops work", is_led)
+    kept_led = tx.keeps_rule("only the leader starts or stops work, or changes its days", is_led)
     proved require kept_led
 
     // These two settle the dates that decide whether a find counts as saved.
@@ -99,11 +99,22 @@ pub State is saved_state.Stored {
     proved require kept_starts
 
     ends_fairly = finds.all_changes(before.finds, (_, was, now) => {
-      some(:lifted(dates)) = now?.stage else return true
-      was?.stage == now?.stage or (was?.stage == :started(dates.first) and dates.last <= today)
+      find = now else return true
+      :lifted(dates) = find.stage else return true
+      previous = was else return false
+      if previous.stage == find.stage { return true }
+      dates.last <= today
+        and if previous.stage is :started(since) {
+          dates.first == since
+        } else {
+          zones.get(find.zone_id) is some(zone) and dates.first < zone.arrival
+        }
     })
 
-    kept_lifts = tx.keeps_rule("a lift keeps its first day, and ends by today", ends_fairly)
+    kept_lifts = tx.keeps_rule(
+      "a lift ends by today, and begins when it was started or else before the machines come",
+      ends_fairly,
+    )
     proved require kept_lifts
 
     follows_lifts = finds.all_changes(before.finds, (_, was, now) => {
@@ -113,6 +124,15 @@ pub State is saved_state.Stored {
 
     kept_in_turn = tx.keeps_rule("work doesn't start before an earlier lift ended", follows_lifts)
     proved require kept_in_turn
+
+    // A started find already has every day from its first on, so finishing it takes no more.
+    takes_free_days = finds.all_changes(before.finds, (id, was, now) => {
+      some(:lifted(dates)) = now?.stage else return true
+      was?.stage == now?.stage or was?.stage is some(:started(_)) or after.has_room_for(id, dates)
+    })
+
+    kept_apart = tx.keeps_rule("a lift doesn't overlap other work", takes_free_days)
+    proved require kept_apart
 
     // ## The order
 
@@ -247,6 +267,23 @@ fn is_same_work(was: Find?, now: Find?) -> Bool {
 // This reads every find, but only when one is started.
 fn State.has_no_lift_after(self, day: Date) -> Bool {
   @finds.all().to_map().all((_, find) => not (find.stage is :lifted(dates) and dates.last > day))
+}
+
+// This reads every find too, but only when both days of a lift are entered.
+fn State.has_room_for(self, id: Str, dates: Dates) -> Bool {
+  @finds.all()
+    .to_map()
+    .all((other_id, find) => other_id == id or are_apart(:lifted(dates), find.stage))
+}
+
+// Whether one piece of work had ended by the day that the other began.
+fn are_apart(one: Stage, other: Stage) -> Bool {
+  match (one, other) {
+    (:waiting, _) | (_, :waiting) => true
+    (:started(_), :started(_)) => false
+    (:started(since), :lifted(dates)) | (:lifted(dates), :started(since)) => dates.last <= since
+    (:lifted(these), :lifted(those)) => these.last <= those.first or those.last <= these.first
+  }
 }
 
 fn State.is_current(self, zone_id: Str) -> Bool {

@@ -104,6 +104,7 @@ pub type Event =
   | request_withdrawn(zone: Text)
   | site_changed
   | calendar_changed
+  | lift_recorded(find: Text, dates: Dates, replaced: Dates?)
 
 pub data Entry { at: Moment, user_id: Text, event: Event }
 

@@ -141,12 +141,39 @@ test "work doesn't start before an earlier lift ended" {
   expect who_may(db => switch_to(edit db, "fern", "pit", 1)).is_empty()
 }
 
-test "a lift keeps its first day, and ends by today" {
+test "a started find's lift keeps its first day, and ends by today" {
   expect is_allowed(:leader, db => put_find(edit db, "skull", "pit", lifted(4, 4)))
   wrong = each(lifted(3, 5), lifted(5, 5), lifted(3, 3), lifted(4, 6))
   expect who_may(db => put_find(edit db, "skull", "pit", wrong)).is_empty()
-  expect who_may(db => put_find(edit db, each("fern", "new"), "pit", lifted(4, 5))).is_empty()
-  expect who_may(db => put_find(edit db, "shell", "yard", lifted(1, 1))).is_empty()
+}
+
+test "only the leader enters both days of a lift, and only for a find that has been recorded" {
+  expect who_may(db => put_find(edit db, "shell", "yard", lifted(1, 1))) == [:leader]
+  expect who_may(db => put_find(edit db, "fern", "pit", lifted(2, 4))) == [:leader]
+  expect who_may(db => put_find(edit db, "new", "pit", lifted(2, 4))).is_empty()
+}
+
+// Stops work on the skull, and enters the days of the fern's lift.
+fn may_enter(zone_id: Str, first: Int, last: Int) -> Bool {
+  is_allowed(:leader, db => {
+    put_find(edit db, "skull", "pit", :waiting)
+    put_find(edit db, "fern", zone_id, lifted(first, last))
+  })
+}
+
+test "a lift that's entered ends by today, and begins before the machines come" {
+  expect may_enter("pit", 4, 5) and not may_enter("pit", 4, 6)
+  expect may_enter("cut", 3, 5) and not may_enter("cut", 4, 5)
+}
+
+test "a lift doesn't overlap other work" {
+  wrong = each(lifted(1, 2), lifted(1, 3), lifted(4, 5), lifted(5, 5))
+  expect who_may(db => put_find(edit db, "fern", "pit", wrong)).is_empty()
+  expect who_may(db => put_find(edit db, "shell", "yard", lifted(1, 5))).is_empty()
+  expect who_may(db => {
+    put_find(edit db, each("fern", "shell"), "yard", lifted(2, 4))
+    put_find(edit db, "tooth", "yard", lifted(3, 3))
+  }).is_empty()
 }
 
 test "the crew works on one find at a time" {

@@ -1,5 +1,5 @@
-// Starting work on a find, finishing it, and putting it back. Each can be recorded after the day,
-// since a crew in a trench doesn't always have a signal.
+// Starting work on a find, finishing it, putting it back, and entering both days of a lift. Each
+// can be recorded after the day, since a crew in a trench doesn't always have a signal.
 import calls { Seen }
 import time { Date }
 import server/backend { Tx, User }
@@ -34,7 +34,12 @@ export mutation start(user: User, edit db: State, edit tx: Tx, seen: Seen<Progre
     fail calls.invalid("The crew is on another find. Mark that one as lifted, or stop it, first.")
   }
 
-  check_first_day(Survey(db, user, tx.now), find, day)
+  site = Survey(db, user, tx.now)
+  check_first_day(site, find, day, "day")
+  if site.last_lift() is some(last) and day < last {
+    fail wrong_day("The crew was still on an earlier find then.")
+  }
+
   db.finds.put(seen.value.id, Find { ..find, stage: :started(day) })
   activity.log(edit db, edit tx, :work_started(find.name, day))
 }
@@ -70,6 +75,40 @@ export mutation put_back(
   activity.log(edit db, edit tx, :find_put_back(find.name, days))
 }
 
+// Corrects a lifted find's days, or records the lift of one that's waiting or lost.
+export mutation record_lift(
+  user: User,
+  edit db: State,
+  edit tx: Tx,
+  seen: Seen<Progress>,
+  first: Date,
+  last: Date,
+) {
+  claim if succeeds {
+    first <= last
+      and goes_on_from(seen.value, old db, db, :lifted(Dates { first, last }), seen.value.days)
+  }
+
+  find = find_as_seen(db, user, seen, :lead_crew)
+  replaced: Dates? = match find.stage {
+    :waiting => none
+    :started(_) => fail calls.invalid("The crew is on {find.name}. Mark it as lifted, or stop it.")
+    :lifted(dates) => dates
+  }
+
+  site = Survey(db, user, tx.now)
+  if last < first {
+    fail wrong_day("That's before the work began.", field: "last")
+  }
+
+  if last > site.today { fail wrong_day("That day hasn't come yet.", field: "last") }
+  check_first_day(site, find, first, "first")
+  dates = Dates { first, last }
+  check_days_are_free(site, seen.value.id, dates)
+  db.finds.put(seen.value.id, Find { ..find, stage: :lifted(dates) })
+  activity.log(edit db, edit tx, :lift_recorded(find.name, dates, replaced))
+}
+
 fn find_as_seen(db: State, user: User, seen: Seen<Progress>, action: Action) -> Find {
   id = seen.value.id
   find = access.find(db, user, id, action)
@@ -77,23 +116,36 @@ fn find_as_seen(db: State, user: User, seen: Seen<Progress>, action: Action) -> 
   find
 }
 
-fn check_first_day(site: Survey, find: Find, day: Date) {
+fn check_first_day(site: Survey, find: Find, day: Date, field: Str) {
   // The crew is never sent into a zone that the machines have reached.
   claim if succeeds { day < site.zone_of(find).arrival }
 
   zone = site.zone_of(find)
-  if day > site.today { fail wrong_day("That day hasn't come yet.") }
+  if day > site.today { fail wrong_day("That day hasn't come yet.", field: field) }
   if time.days_between(day, site.today) > max_days_ago {
-    fail wrong_day("That's over a year ago. Check the year.")
+    fail wrong_day("That's over a year ago. Check the year.", field: field)
   }
 
   if day >= zone.arrival {
-    fail wrong_day("The machines had reached {zone.name} by then.")
-  }
-
-  if site.last_lift() is some(last) and day < last {
-    fail wrong_day("The crew was still on an earlier find then.")
+    fail wrong_day("The machines had reached {zone.name} by then.", field: field)
   }
 }
 
-fn wrong_day(message: Str) -> calls.CallError { calls.invalid(message, field: "day") }
+// Two pieces of work may share only a day on which one ends and the other begins.
+fn check_days_are_free(site: Survey, id: Str, dates: Dates) {
+  for other_id, other in site.finds {
+    overlaps = match other.stage {
+      :waiting => false
+      :started(since) => since < dates.last
+      :lifted(taken) => taken.first < dates.last and dates.first < taken.last
+    }
+
+    if overlaps and other_id != id {
+      fail calls.invalid("Those days overlap the work on {other.name}.")
+    }
+  }
+}
+
+fn wrong_day(message: Str, field: Str = "day") -> calls.CallError {
+  calls.invalid(message, field: field)
+}

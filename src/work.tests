@@ -267,11 +267,12 @@ test "each step of the work is refused just if the find's days or zone have chan
     with scenarios {
   play(() => {
     dig = small_dig()
-    step = each("start", "finish", "stop", "reopen")
-    if step != "start" { start_find(dig.leader, dig.skull, 1) }
-    if step == "reopen" { finish_find(dig.leader, dig.skull, 1) }
+    step = each("start", "finish", "stop", "reopen", "record", "correct")
+    is_waiting = step == "start" or step == "record"
+    if not is_waiting { start_find(dig.leader, dig.skull, 1) }
+    if step == "reopen" or step == "correct" { finish_find(dig.leader, dig.skull, 1) }
     seen = progress(dig.leader, dig.skull)
-    part = if step == "start" { each("days", "zone", "notes") } else { each("days", "notes") }
+    part = if is_waiting { each("days", "zone", "notes") } else { each("days", "notes") }
     change_find(dig.leader, dig.skull, find => {
       match part {
         "days" => find.days = 20
@@ -283,6 +284,8 @@ test "each step of the work is refused just if the find's days or zone have chan
     reply = match step {
       "start" => dig.leader.post_call(Server.work.start(seen, march(1)))
       "finish" => dig.leader.post_call(Server.work.finish(seen, march(1)))
+      "record" | "correct" =>
+        dig.leader.post_call(Server.work.record_lift(seen, march(1), march(1)))
       else => dig.leader.post_call(Server.work.put_back(seen, 3))
     }
 
@@ -400,6 +403,98 @@ test "a mistyped day is put right, and the forecast and the log follow" with sce
   })
 }
 
+fn record_days(member: TestClient, id: Str, first: Int, last: Int) {
+  member.send(Server.work.record_lift(progress(member, id), march(first), march(last)))
+}
+
+test "nobody but the leader is offered the form, or can enter a lift's days"
+    with scenarios, test_tabs {
+  play(() => {
+    site = on_march_10(10, 19)
+    jaw = if each(true, false) {
+      add_lifted(site.leader, "Jaw", site.ramp, 6, 7)
+    } else {
+      add_find(site.leader, "Jaw", site.ramp, 2)
+    }
+
+    ann = as_role(:paleontologist)
+    tab = ann.open_tab("/finds/{jaw}")
+    expect tab.is_visible("Edit")
+    expect not tab.is_visible("Record a lift") and not tab.is_visible("Correct its days")
+    expect record_days(ann, jaw, 6, 8) fails e and e.message == "Only the crew leader can do that."
+  })
+}
+
+test "a lift may end on the day that the started find began, which then loses that day"
+    with scenarios, test_tabs {
+  play(() => {
+    site = on_march_10(20, 20)
+    leader = copy site.leader
+    (skull, jaw) = (add_find(leader, "Skull", site.ramp, 5), add_find(leader, "Jaw", site.ramp, 2))
+    start_find(leader, skull, 8)
+    expect record_days(leader, jaw, each(7, 9), 9) fails e
+      and e.message == "Those days overlap the work on Skull."
+    expect record_days(leader, skull, 8, each(7, 9)) fails e
+      and e.message == "The crew is on Skull. Mark it as lifted, or stop it."
+    expect leader.send(Server.plan.current()).in_hand?.work?.last == march(12)
+
+    record_days(leader, jaw, 7, 8)
+    expect leader.send(Server.finds.one(jaw)).find.verdict is :saved
+    expect leader.send(Server.plan.current()).in_hand?.work
+      == Dates { first: march(8), last: march(13) }
+    expect leader.open_tab("/activity").texts(css(".sentence"))[0]
+      == "leader recorded the lift of Jaw, on Mar 7 – Mar 8."
+  })
+}
+
+test "a lift's days can be from 365 days ago up to today" with scenarios {
+  play(() => {
+    dig = small_dig()
+    (seen, today) = (progress(dig.leader, dig.fern), march(1))
+    expect dig.leader.send(Server.work.record_lift(seen, later(today, -366), today)) fails e
+      and (e.field, e.message) == ("first", "That's over a year ago. Check the year.")
+    expect dig.leader.send(Server.work.record_lift(seen, today, march(2))) fails e
+      and (e.field, e.message) == ("last", "That day hasn't come yet.")
+    expect dig.leader.send(Server.work.record_lift(seen, later(today, -365), today)) succeeds
+  })
+}
+
+test "a lift's days aren't entered over a stage or days that weren't seen" with scenarios {
+  play(() => {
+    site = on_march_10(20, 20)
+    jaw = add_lifted(site.leader, "Jaw", site.ramp, 8, 10)
+    stale = Server.work.record_lift(progress(site.leader, jaw), march(7), march(10))
+    if each(true, false) {
+      record_days(site.leader, jaw, 8, 9)
+    } else {
+      site.leader.send(Server.work.put_back(progress(site.leader, jaw), 2))
+    }
+
+    expect site.leader.send(stale) fails e and e.code == "changed_elsewhere"
+  })
+}
+
+test "of two lifts and a start on the same days at the same moment, just one is recorded"
+    with scenarios {
+  play(() => {
+    dig = small_dig()
+    pass_days(3)
+    lifts = [dig.fern, dig.jaw].map(id => {
+      Server.work.record_lift(progress(dig.leader, id), march(1), march(3))
+    })
+
+    starting = Server.work.start(progress(dig.leader, dig.skull), march(2))
+    simulate(only: [], () => {
+      replies = tasks.map_index(3, i => {
+        if i < 2 { dig.leader.post_call(lifts[i]) } else { dig.leader.post_call(starting) }
+      })
+
+      expect replies.map(reply => reply.status()).sorted() == [200, 400, 400]
+      expect order_of(dig.leader).size == 3
+    })
+  })
+}
+
 // Whether the crew could have done both, going through the diary a day at a time. Work that's still
 // under way has no last day.
 fn can_do_both(first: Int, last: Int, other_first: Int, other_last: Int?) -> Bool {
@@ -426,16 +521,17 @@ test "a find can be given any days that could be true, and no others" with scena
     }
 
     (first, is_reopened) = (each(2..=10), each(false, true))
+    tab = site.leader.open_tab("/finds/{jaw}")
     for last in first - 1..=11 {
-      if is_reopened and progress(site.leader, jaw).value.stage is not :waiting {
-        site.leader.send(Server.work.put_back(progress(site.leader, jaw), 2))
+      if is_reopened and tab.is_visible("Reopen") {
+        tab.click("Reopen")
+        tab.click("Put it back")
       }
 
       was = progress(site.leader, jaw).value
-      tab = site.leader.open_tab("/finds/{jaw}")
       tab.click(if is_reopened { "Record a lift" } else { "Correct its days" })
       save_days(tab, first, last)
-      tab.close()
+      if tab.is_visible("Cancel") { tab.click("Cancel") }
 
       could_be_true = first <= last <= 10
         and first < arrival

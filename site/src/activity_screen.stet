@@ -55,6 +55,12 @@ fn describe(event: Event, today: Date) -> Text {
     :suggestion_adopted(gain) => "adopted the suggested order, to save {words.more_finds(gain)}"
     :work_started(find, day) => "started the crew on {find}, from {words.date(day, today)}"
     :find_lifted(find, day) => "marked {find} as lifted on {words.date(day, today)}"
+    :lift_recorded(find, dates, none) =>
+      "recorded the lift of {find}, on {words.dates(dates, today)}"
+    :lift_recorded(find, dates, some(replaced)) => {
+      (now, was) = (words.dates(dates, today), words.dates(replaced, today))
+      "corrected the lift of {find} to {now}, in place of {was}"
+    }
     :find_put_back(find, days) => "put {find} back in the order, with {words.days(days)} to go"
     :days_asked(zone, days) => "asked for {words.more_days(days)} for {zone}"
     :request_declined(zone) => "declined the request for {zone}"

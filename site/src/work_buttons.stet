@@ -1,4 +1,5 @@
-// The buttons that start work on a find, finish it and put it back, and what each asks.
+// The buttons that start work on a find, finish it, put it back and enter its days, and what each
+// asks.
 import calls { Seen }
 import icons { Icon }
 import time { Date }
@@ -8,7 +9,7 @@ import ../../src/work { Progress }
 import ./layout { Field, FormButtons, FormDialog }
 import ./words
 
-type Step = start | finish | put_back
+type Step = start | finish | put_back | record_lift
 
 pub view WorkButtons(find: Outlook, today: Date, me: Me, is_crew_free: Bool) {
   live decision = calls.deciding_on(Progress {
@@ -22,8 +23,11 @@ pub view WorkButtons(find: Outlook, today: Date, me: Me, is_crew_free: Bool) {
   var asking: Step? = none
 
   match find.stage {
-    :waiting => if @is_leader and is_crew_free {
-      <button on.click={@asking = :start}><Icon name={icons.pickaxe}/>"Start work"</button>
+    :waiting => if @is_leader {
+      if is_crew_free {
+        <button on.click={@asking = :start}><Icon name={icons.pickaxe}/>"Start work"</button>
+      }
+      <button class="ghost" on.click={@asking = :record_lift}>"Record a lift"</button>
     }
     :started(_) => {
       if me.allowed.has(:record_finds) {
@@ -34,6 +38,7 @@ pub view WorkButtons(find: Outlook, today: Date, me: Me, is_crew_free: Bool) {
       }
     }
     :lifted(_) => if @is_leader {
+      <button class="ghost" on.click={@asking = :record_lift}>"Correct its days"</button>
       <button class="ghost" on.click={@asking = :put_back}>"Reopen"</button>
     }
   }
@@ -51,6 +56,12 @@ pub view WorkButtons(find: Outlook, today: Date, me: Me, is_crew_free: Bool) {
       on.close={@asking = none}
     />
     some(:put_back) => <PutBackDialog find={find} seen={@decision.seen} on.close={@asking = none}/>
+    some(:record_lift) => <LiftDialog
+      find={find}
+      today={today}
+      seen={@decision.seen}
+      on.close={@asking = none}
+    />
     none => {}
   }
 }
@@ -82,6 +93,27 @@ view FinishDialog(find: Outlook, today: Date, seen: Seen<Progress>, on.close) {
     >
       <Field label="Last day of work" name="day" type="date" value={today} required/>
       <p class="muted">"It counts as saved if that's before the machines reach {find.zone}."</p>
+      <FormButtons submit="Save" on.cancel={on.close()}/>
+    </form>
+  </FormDialog>
+}
+
+view LiftDialog(find: Outlook, today: Date, seen: Seen<Progress>, on.close) {
+  live recorded = if find.stage is :lifted(dates) { some(dates) } else { none }
+
+  <FormDialog title="When {find.name} was lifted" on.close={on.close()}>
+    <form
+      on.submit={
+        await Server.work.record_lift(seen, form)
+        on.close()
+      }
+    >
+      <Field label="First day of work" name="first" type="date" value={@recorded?.first} required/>
+      <Field label="Last day of work" name="last" type="date" value={@recorded?.last} required/>
+      <p class="muted">
+        if @recorded is some(dates) { "It's recorded as {words.dates(dates, today)}. " }
+        "It counts as saved if its last day is before the machines reach {find.zone}."
+      </p>
       <FormButtons submit="Save" on.cancel={on.close()}/>
     </form>
   </FormDialog>
