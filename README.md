@@ -21,7 +21,8 @@ For every mutation, including any that's added later (src/rules.stet):
 - Only the construction manager changes a zone or its date, and never to a day that has passed.
 - Only the crew changes finds. Only its leader orders the work, starts or stops it, changes a lift's days, or changes the calendar.
 - A change of order never stops, starts or changes a find. One find is worked on at a time, and one that's started or lifted isn't moved or removed, unless the leader first stops or reopens it.
-- Work starts by today, before its zone's date, and not before an earlier lift ended. A lift ends by today. A started find keeps its first day when it's lifted, and any other days that are entered begin before the zone's date and overlap no other work by more than a shared end day.
+- Work starts by today, before its zone's date, and not before an earlier lift ended. A lift ends by today. A started find keeps its first day when it's lifted, and any other days that are entered begin before the zone's date.
+- Recorded work never overlaps, apart from a day on which one piece ends and another begins.
 - Only the leader asks, and for 1 to 21 days. A request only closes with one answer, which never changes. Only the manager grants or declines, and a grant moves the date by at least a day and no more than was asked.
 - Every change to the plan adds to the activity log, which is only added to. What an entry says is only tested, for the main ones.
 - Field notes are removed with their find.

@@ -134,6 +134,11 @@ pub State is saved_state.Stored {
     kept_apart = tx.keeps_rule("a lift doesn't overlap other work", takes_free_days)
     proved require kept_apart
 
+    // So however work comes to be recorded, the crew is never in two places at once.
+    if not tx.skips_proof {
+      proved require if before.has_no_overlap() { after.has_no_overlap() }
+    }
+
     // ## The order
 
     is_reordered = order != before.order
@@ -275,6 +280,18 @@ fn State.has_room_for(self, id: Str, dates: Dates) -> Bool {
     .to_map()
     .all((other_id, find) => other_id == id or are_apart(:lifted(dates), find.stage))
 }
+
+spec fn State.has_no_overlap(self) -> Bool {
+  every id: Text {
+    every other_id: Text {
+      if id != other_id and @finds.row(id) is some(find) and @finds.row(other_id) is some(other) {
+        are_apart(find.stage, other.stage)
+      }
+    }
+  }
+}
+
+pub proof fn a_new_site_has_no_overlap() { claim State {}.has_no_overlap() }
 
 // Whether one piece of work had ended by the day that the other began.
 fn are_apart(one: Stage, other: Stage) -> Bool {
