@@ -1,12 +1,7 @@
 # Notes
 
 ## Open questions
-The brief is silent on these. Each says what the app does today.
-- **May the date of a zone that the machines have reached be moved?** Yes, since only the manager knows whether they really came. Its finds then return to the order, and one that was lifted late may come to count as saved.
-- **Is the admin trusted with dates and field notes?** In effect, yes. They can give any role to a second account of their own, and changes of role aren't in the activity log. The alternative is to log those, or have a second person agree.
-- **When is today used up?** At midnight. So in the evening, a find with no days to spare is still on course, though nobody has started it. The alternative is an hour at which the crew's day ends.
-- **Do some finds matter more?** Not to the suggestion, which counts each as one. It names any find that it would give up, and the leader is free to ignore it.
-- **Is there more than one site?** No. A server has one site and one crew.
+There are none.
 
 ## Rules that always hold
 | Who | Sees | Does |
@@ -31,8 +26,11 @@ The brief is silent on these. Each says what the app does today.
 11. No delay or new date is credited or blamed for a find that has been lifted. A started find still counts.
 
 ## Other rules
-- Work is counted in whole working days, Monday to Friday unless the leader changes that. A new week applies from the day it's saved, and earlier days keep the week that they had. Today counts as a whole day. Days to spare are working days, while lateness and delays are calendar days.
-- Today is the date in the site's time zone, which is UTC until the manager chooses one.
+- A server has one site and one crew.
+- The admin is trusted. They can give any role to a second account of their own, and changes of role aren't in the activity log.
+- Work is counted in whole working days, Monday to Friday unless the leader changes that. A new week applies from the day it's saved, and earlier days keep the week that they had. Days to spare are working days, while lateness and delays are calendar days.
+- Today is the date in the site's time zone, which is UTC until the manager chooses one. It counts as a whole day until midnight, so in the evening a find with no days to spare is still on course.
+- The manager may move a date that has passed, since only they know whether the machines really came. The zone's waiting finds then return to the order.
 - A lifted find's verdict follows its zone's date, so one that was lifted late counts as saved if that's moved past its last day.
 - The day on which a find is lifted is spent. If the next is started that day, its estimate counts from the following one.
 - A started find's end is counted from its first day, skipping any day off, even one that was added afterward. Once that has passed, it's taken to end on the next working day, which may be today.
@@ -41,6 +39,7 @@ The brief is silent on these. Each says what the app does today.
 - The leader can start any waiting find before its zone's date, in or out of turn, and it then keeps all its days, however late. Stopping one, or reopening one that was lifted, asks how many days it still needs.
 - A waiting find gets days only if, begun at its turn, it would end before its zone's date. Otherwise it keeps its place, takes none of the crew's time and is never named as next. It says how many days too late it would be, or "too late to start" if its turn would come on or after that date.
 - A new find goes last in the order. One that returns to it goes behind all that the leader has placed, if the order has been changed since it left.
+- The suggestion counts each find as one. It names any that it would give up, and the leader is free to ignore it.
 - There's no suggestion while the present order saves the most. Between finds that are alike, it keeps the one that the leader put first.
 - A delay is credited only with what it saves beyond the best order, and trading one find for another counts as nothing. What it would do in the present order is shown too, if that differs.
 - While the manager chooses a date, or how many days to grant, the form names the finds that this rescues and gives up at best, and in the present order if those aren't the same finds. Each has its zone. No choice is refused for what it costs, but by rule 8 a grant is stopped once if that has changed since it was shown.
