@@ -32,8 +32,8 @@ For what the server sends, whatever the finds, dates and calendar (src/plan.stet
 - The queue is in the leader's order, with finds that they haven't placed last. A find is passed over just when, begun at its turn, it wouldn't end before its zone's date, so none is given a day on or after that. If it could still be begun, it's sent with the days that it would have taken. Each of the others gets just its working days, from the first day that the crew is free, with no idle day. A started find is in no order, and keeps the days that it still needs.
 - A find is called saved or on course just when its last day is before its zone's date, and the plan's total of the two is right.
 - No order saves more than the suggested one, or than the present one if there's no suggestion. A suggestion saves more, by as many as it says. Once it's adopted, it's the queue.
-- What a delay or a new date is said to save at best is the most that any order saves with it, less the most without it, of the finds that haven't been lifted. No lifted find is named, in the best order or the present one. The finds that it's said to rescue, less those that it gives up, come to the same number, and at best a longer delay never saves fewer. A zone whose date hasn't passed gets a tip just when a delay of up to 21 days would help, and the tip is for the shortest.
-- The function that works out a delay, or what the manager's forms show, names just the finds that it rescues and gives up in the present order, and in the suggested one if it gains anything there. A request keeps the names that the leader saw for the suggested one.
+- What a delay or a new date is said to save at best is the most that any order saves with it, less the most without it, of the finds that haven't been lifted. The finds that it's said to rescue, less those that it gives up, come to the same number, and at best a longer delay never saves fewer. A zone whose date hasn't passed gets a tip just when a delay of up to 21 days would help, and the tip is for the shortest.
+- The function that works out a delay, or what the manager's forms show, names just the finds that it rescues and gives up in the present order, and in the suggested one if that saves more or fewer. It never names a lifted find. A request keeps the names that the leader saw for the suggested one.
 - Adopting, asking, answering and withdrawing only go through if the figures that were seen are still the server's. For a grant, that includes what the days that are given would do. Starting, finishing, stopping and entering a lift's days only do if the find still has the zone, estimate, stage and recorded days that were seen. Entering them changes no other find, nor that one's zone or estimate.
 
 For the field notes (src/privacy.stet):
@@ -44,7 +44,7 @@ For the field notes (src/privacy.stet):
 Where the proofs stop:
 - They say nothing of a call that panics, or of how long a call takes. They take Stet's store and sign-in on trust, including that a caller has the role that they were given.
 - A server that refused every call would pass them. That valid calls are accepted is tested.
-- The rules about changes don't cover rows that an earlier release saved. A new release only checks that each find has its zone, each note its find and each open request its zone's date, and that at most one find is started.
+- The rules about changes don't cover rows that an earlier release saved, and the proof that work never overlaps takes it that those don't. A new release only checks that each find has its zone, each note its find and each open request its zone's date, and that at most one find is started.
 - What a crew member copies out of a note, say into a find's name, isn't covered. Nor is a later mutation in src/finds.stet itself that calls one of those exports and saves what it's given.
 
 ## What's checked as it runs
@@ -54,11 +54,12 @@ Where the proofs stop:
 - Working out the site's date from its time zone, and that a new working week leaves earlier days as they were.
 - That the suggestion gives up none of the finds that the leader's order saves, if it can, and that finds which the leader hasn't placed are in the order that they were recorded.
 - How the counts divide between saved, on course, too late and lost, each zone's counts, and which finds a zone's or a find's own screen picks out.
+- That the present order is only mentioned if it names other finds than the best one does, and that the date form gets an answer for every date that can be saved.
 - The mark on a find that has overrun, the shading of days off, which requests are listed, and which delay a zone's screen opens on.
 - The limits in NOTES.md on names, numbers of zones and finds, and how far off a day may be.
 - Who can read what, apart from field notes. That includes email addresses not leaking by some other route.
 - That an edit on an old screen is refused, and what happens with calls at the same moment, lost replies and crashes.
-- Everything on the page, including that a press is stopped once if its figures have changed on the screen.
+- Everything on the page, including which find is named as next, how many days too late one is said to be, and that a press is stopped once if its figures have changed on the screen.
 - The largest site, of 100 zones and 1,000 finds, on the built server, with one open request. With 100 open at once, listing them takes about 3 seconds, which was measured by hand.
 
 The forecast, the suggestion and each delay are also compared with a slow model that shares no code with them or their claims. Another test follows each forecast a find at a time, and checks that it comes true.

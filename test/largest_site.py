@@ -115,6 +115,10 @@ def check(manager, leader, zone_ids):
     manager.timed("requests/grant", seen=request, given=given, note="")
     assert manager.call("requests/list")["settled"][0]["until"] == delay["until"]
 
+    seen = {field: plan["queue"][0][field] for field in ("id", "zone_id", "days", "stage")}
+    leader.timed("work/record_lift", seen=seen, first=plan["today"], last=plan["today"])
+    assert leader.call("plan/current")["tally"]["saved"] == 1
+
 
 def main():
     settings = {"ADMIN_EMAIL": "admin@example.com", "ADMIN_PASSWORD": PASSWORD, "SMTP": "log"}
