@@ -6,6 +6,7 @@ import server/two_worlds
 import ./account { joined, signed_in }
 import ./finds { FindDetails, add_find, change_find, details }
 import ./main { play }
+import ./must_save { list_finds }
 import ./people { as_role, invited }
 import ./requests { ask_for, first_open, grant_first }
 import ./zones { add_zone }
@@ -104,7 +105,7 @@ const for_paleontologists = "{for_builders} /_calls/finds/* /_calls/work/finish"
 
 const for_leaders = """
   {for_paleontologists} /_calls/plan/* /_calls/work/* /_calls/requests/ask /_calls/requests/withdraw
-  /_calls/site_settings/update_workweek
+  /_calls/must_save/* /_calls/site_settings/update_workweek
   /_calls/site_settings/add_days_off /_calls/site_settings/remove_day_off
   """
 
@@ -121,6 +122,10 @@ fn set_up_users(name: Str) -> Customer {
   admin.send(Server.people.set_disabled(disabled_id, true))
   zone_id = add_zone(manager, "Pit of {name}", 10)
   _ = add_find(paleontologist, "Skull of {name}", zone_id, 3)
+  (jaw, rib) =
+    (add_find(leader, "Jaw of {name}", zone_id, 1), add_find(leader, "Rib of {name}", zone_id, 1))
+  list_finds(leader, [jaw, rib])
+  leader.send(Server.must_save.move(rib, jaw))
   Customer {
     people: [copy manager, copy leader, copy paleontologist, copy builder],
     staff: [copy admin],

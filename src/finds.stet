@@ -110,6 +110,10 @@ export mutation remove(user: User, edit db: State, edit tx: Tx, seen: Seen<FindR
     fail calls.invalid("A find can't be removed once its work has begun.")
   }
 
+  if db.must_save.has(id) {
+    fail calls.invalid("{saved.name} is on the must-save list, so it can't be removed.")
+  }
+
   seen.check_unchanged(record(user, db, id))
   db.finds.remove(id)
   db.remove_notes(id)

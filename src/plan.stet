@@ -150,7 +150,7 @@ export mutation move(user: User, edit db: State, edit tx: Tx, id: Text, before: 
   activity.log(edit db, edit tx, :find_reordered(find.name, to + 1))
 }
 
-spec fn is_moved(was: [Text], now: [Text], id: Str, before: Text?) -> Bool {
+pub spec fn is_moved(was: [Text], now: [Text], id: Str, before: Text?) -> Bool {
   from = was.find(id) else return false
   any to in 0..now.size {
     now[to] == id and now.get(to + 1) == before and now.without(to) == was.without(from)
@@ -158,7 +158,7 @@ spec fn is_moved(was: [Text], now: [Text], id: Str, before: Text?) -> Bool {
 }
 
 // Returns its new place.
-fn move_before(edit order: List<Text>, id: Str, before: Text?) -> Size {
+pub fn move_before(edit order: List<Text>, id: Str, before: Text?) -> Size {
   claim if succeeds { is_moved(old order, order, id, before) }
 
   from = order.find(id) else fail calls.invalid("That find is no longer waiting.")

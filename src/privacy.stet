@@ -8,6 +8,7 @@ import ./account { Me }
 import ./activity { ActivityPage }
 import ./delays { Delay, Tip, ZonePage }
 import ./finds { FindDetails, FindList, FindPage, FindRecord }
+import ./must_save
 import ./plan { Plan, Suggestion }
 import ./requests { OpenRequest, RequestList }
 import ./roles { Role }
@@ -102,6 +103,9 @@ pub type Mutation =
   | remove_find(Seen<FindRecord>)
   | move(id: Text, before: Text?)
   | adopt(Seen<Suggestion>)
+  | list_find(Text)
+  | rank_find(id: Text, before: Text?)
+  | unlist_find(Text)
   | ask(seen: Seen<Delay>, reason: Note)
   | grant(seen: Seen<OpenRequest>, given: Seen<Delay>, note: Note)
   | decline(seen: Seen<OpenRequest>, note: Note)
@@ -127,6 +131,9 @@ fn make(mutation: Mutation, user: User, edit db: State, edit tx: Tx) -> Receipt?
     :remove_find(seen) => finds.remove(user, edit db, edit tx, seen)
     :move(id, before) => plan.move(user, edit db, edit tx, id, before)
     :adopt(seen) => plan.adopt(user, edit db, edit tx, seen)
+    :list_find(id) => must_save.add(user, edit db, edit tx, id)
+    :rank_find(id, before) => must_save.move(user, edit db, edit tx, id, before)
+    :unlist_find(id) => must_save.remove(user, edit db, edit tx, id)
     :ask(seen, reason) => requests.ask(user, edit db, edit tx, seen, reason)
     :grant(seen, given, note) => requests.grant(user, edit db, edit tx, seen, given, note)
     :decline(seen, note) => requests.decline(user, edit db, edit tx, seen, note)

@@ -6,6 +6,7 @@ import ./account_mail
 import ./activity
 import ./delays
 import ./finds
+import ./must_save
 import ./people
 import ./plan
 import ./requests
@@ -28,6 +29,7 @@ pub fn add(edit router: backend.Router) {
   activity.add_routes(edit router)
   delays.add_routes(edit router)
   finds.add_routes(edit router)
+  must_save.add_routes(edit router)
   people.add_routes(edit router)
   plan.add_routes(edit router)
   requests.add_routes(edit router)

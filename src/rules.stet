@@ -25,6 +25,7 @@ pub State is saved_state.Stored {
       answers,
       activity,
       order,
+      must_save,
     } = after
 
     (is_manager, is_leader) = (has(tx, :manager), has(tx, :leader))
@@ -151,6 +152,23 @@ pub State is saved_state.Stored {
     )
     proved require kept_working
 
+    // ## The must-save list
+
+    is_relisted = must_save != before.must_save
+    kept_list =
+      tx.keeps_rule("only the leader changes the must-save list", is_leader or not is_relisted)
+    proved require kept_list
+
+    moves_nothing = not is_reordered
+      and finds.all_changes(before.finds, (_, _, _) => false)
+      and zones.all_changes(before.zones, (_, _, _) => false)
+
+    kept_still = tx.keeps_rule(
+      "a change to the list moves no work and no date",
+      not is_relisted or moves_nothing,
+    )
+    proved require kept_still
+
     // ## Requests
 
     is_asked = open_requests.all_changes(before.open_requests, (_, was, now) => match (was, now) {
@@ -211,6 +229,7 @@ pub State is saved_state.Stored {
     proved require kept_log
 
     is_plan_unchanged = not is_reordered
+      and not is_relisted
       and (site_name, time_zone) == (before.site_name, before.time_zone)
       and has_same_weeks
       and days_off.all_changes(before.days_off, (_, _, _) => false)
@@ -227,7 +246,7 @@ pub State is saved_state.Stored {
 
   // These are also tested on the saved rows when a new release starts.
   fn invariants(before: State, after: State, edit checks: saved_state.Checks) {
-    State { zones, finds, field_notes, open_requests, .. } = after
+    State { zones, finds, field_notes, open_requests, must_save, .. } = after
 
     has_zones = finds.all_new_values(before.finds, find => find.zone_id, id => zones.has(id))
       and zones.all_changes(before.zones, (id, _, _) => {
@@ -243,6 +262,12 @@ pub State is saved_state.Stored {
 
     kept_notes = checks.keeps_rule("field notes don't outlast their find", notes_have_finds)
     proved require kept_notes
+
+    are_recorded = must_save.all(id => before.must_save.has(id) or finds.has(id))
+      and finds.all_changes(before.finds, (id, _, _) => finds.has(id) or not must_save.has(id))
+
+    kept_listed = checks.keeps_rule("every listed find exists", are_recorded)
+    proved require kept_listed
 
     one_at_a_time = finds.all_new_values(
       before.finds,

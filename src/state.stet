@@ -8,7 +8,7 @@ import server/members
 import server/private_rows { Private }
 import server/saved_state
 import server/store
-import ../share/limits { max_extra_days }
+import ../share/limits { max_extra_days, max_listed }
 import ./planning/calendar { PastWeek }
 import ./roles { Role }
 
@@ -54,6 +54,9 @@ pub FindIndexes is store.Indexes<Text, Find> {
     @is_started.add(find.stage is :started(_))
   }
 }
+
+// The ids of the finds that must be saved, with the most important first.
+pub type MustSave = List<Text> where it.size <= max_listed and Set.of(it).size == it.size
 
 pub type ExtraDays = Int where 1 <= it <= max_extra_days, "Ask for 1 to 21 days."
 
@@ -105,6 +108,9 @@ pub type Event =
   | site_changed
   | calendar_changed
   | lift_recorded(find: Text, dates: Dates, replaced: Dates?)
+  | find_listed(find: Text)
+  | find_ranked(find: Text, place: Int)
+  | find_unlisted(find: Text)
 
 pub data Entry { at: Moment, user_id: Text, event: Event }
 
@@ -130,6 +136,7 @@ pub type State {
   // The ids of the finds, as the leader last ordered them. `Survey.queue` skips any that are no
   // longer waiting and puts newer ones last, so nobody else has to change this.
   pub order: List<Text> = [],
+  pub must_save: MustSave = [],
 }
 
 pub State is store.Tables

@@ -5,7 +5,7 @@ import ./zones { march }
 // It's March 5, and the machines reached the cut yesterday. The pit has a fern that's waiting and a
 // skull that's started, and the ramp is bare. The yard has a tooth with field notes, and a shell
 // that was lifted on the 2nd. The leader has withdrawn a request for two more days there, and then
-// asked again.
+// asked again. The yard's moss is on the must-save list.
 fn sample_state() -> State {
   var sample = State {}
   sample.zones.insert("cut", Zone { name: "Cut", arrival: march(4) })
@@ -16,6 +16,8 @@ fn sample_state() -> State {
   put_find(edit sample, "skull", "pit", :started(march(4)))
   put_find(edit sample, "shell", "yard", lifted(1, 2))
   put_find(edit sample, "tooth", "yard", :waiting)
+  put_find(edit sample, "moss", "yard", :waiting)
+  sample.must_save = ["moss"]
   sample.save_notes("tooth", "By the gate")
   sample.open_requests.insert("yard", request_for("yard", 20))
   sample.answers.insert("0", answer_to(request_for("yard", 20), :withdrawn))
@@ -113,6 +115,28 @@ test "a new order never stops, starts or changes a find" {
     db.order = ["fern", "skull"]
     put_find(edit db, "skull", "pit", :waiting)
   })
+}
+
+test "only the leader changes the must-save list" {
+  expect who_may(db => { db.must_save = ["moss", each("fern", "skull", "shell")] }) == [:leader]
+  expect who_may(db => { db.must_save = [] }) == [:leader]
+}
+
+test "a change to the list moves no work and no date" {
+  expect who_may(db => {
+    db.must_save = []
+    match each(0..4) {
+      0 => db.order.push("fern")
+      1 => put_find(edit db, "skull", "pit", :waiting)
+      2 => db.finds.remove("moss")
+      else => move_pit(edit db, 11)
+    }
+  }).is_empty()
+}
+
+test "every listed find exists" {
+  expect who_may(db => db.finds.remove("moss")).is_empty()
+  expect who_may(db => { db.must_save = ["moss", "nothing"] }).is_empty()
 }
 
 test "only the leader starts or stops work" {
@@ -307,6 +331,7 @@ test "a change to the plan is logged" {
   expect needs_logging(:manager, db => { db.time_zone = "Asia/Tokyo" })
   expect needs_logging(:manager, db => settle(edit db, request_for("yard", 20), :declined))
   expect needs_logging(:leader, db => db.order.push("fern"))
+  expect needs_logging(:leader, db => { db.must_save = [] })
   expect needs_logging(:leader, db => { db.workdays = [6, 7] })
   expect needs_logging(:leader, db => db.days_off.put(march(8), "Rain"))
   expect needs_logging(:leader, db => put_find(edit db, each("fern", "new"), "ramp", :waiting))

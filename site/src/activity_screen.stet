@@ -53,6 +53,9 @@ fn describe(event: Event, today: Date) -> Text {
     :find_removed(find) => "removed the find {find}"
     :find_reordered(find, place) => "moved {find} to place {place} in the order"
     :suggestion_adopted(gain) => "adopted the suggested order, to save {words.more_finds(gain)}"
+    :find_listed(find) => "added {find} to the must-save list"
+    :find_ranked(find, place) => "moved {find} to place {place} on the must-save list"
+    :find_unlisted(find) => "took {find} off the must-save list"
     :work_started(find, day) => "started the crew on {find}, from {words.date(day, today)}"
     :find_lifted(find, day) => "marked {find} as lifted on {words.date(day, today)}"
     :lift_recorded(find, dates, none) =>
