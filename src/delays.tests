@@ -286,8 +286,8 @@ test "a date that only helps in another order says that it does nothing in this 
 }
 
 test "the same finds are no cause for a warning, in whatever order they're listed" {
-  (jaw, rib) =
-    (Mention { id: "1", name: "Jaw", zone: "Ramp" }, Mention { id: "2", name: "Rib", zone: "Cut" })
+  jaw = Mention { id: "1", name: "Jaw", zone: "Ramp", is_listed: false }
+  rib = Mention { id: "2", name: "Rib", zone: "Cut", is_listed: false }
   loss = Difference { gained: [], given_up: [jaw, rib] }
   expect loss.names_same_finds(Difference { gained: [], given_up: [rib, jaw] })
   expect not loss.names_same_finds(Difference { gained: [], given_up: [rib] })

@@ -85,6 +85,7 @@ fn Case.survey(self) -> Survey {
     zones,
     finds,
     order: [],
+    must_save: [],
   }
 }
 

@@ -15,7 +15,7 @@ pub type Verdict =
 
 // `work` is none for a waiting find that wouldn't end in time. If it could still be begun at its
 // turn, `missed` has the days that it would have taken. `spare_days` are the working days that are
-// left between the end of its work and `arrival`.
+// left between the end of its work and `arrival`. A find `is_listed` if it's on the must-save list.
 pub data Outlook {
   key id: Text,
   name: Text,
@@ -29,6 +29,7 @@ pub data Outlook {
   missed: Dates?,
   verdict: Verdict,
   spare_days: Int,
+  is_listed: Bool,
 }
 
 // `lost` includes those that were lifted late.
@@ -47,7 +48,11 @@ pub fn Tally.new(finds: [Outlook]) -> Tally {
 }
 
 // A find as it's named in a sentence or a short list.
-pub data Mention { key id: Text, name: Text, zone: Text }
+pub data Mention { key id: Text, name: Text, zone: Text, is_listed: Bool }
+
+fn Mention.new(find: Outlook) -> Mention {
+  Mention { id: find.id, name: find.name, zone: find.zone, is_listed: find.is_listed }
+}
 
 // The finds that another plan saves and this one doesn't, and the reverse. One that has been lifted
 // is in neither list, even if its verdict would change, since no plan can help it or harm it.
@@ -92,7 +97,12 @@ spec fn names_only_on_course_in(named: [Mention], these: [Outlook], others: [Out
   named
     == these
       .filter(find => is_on_course(find) and not is_on_course_in(others, find.id))
-      .map(find => Mention { id: find.id, name: find.name, zone: find.zone })
+      .map(find => Mention {
+        id: find.id,
+        name: find.name,
+        zone: find.zone,
+        is_listed: find.is_listed,
+      })
 }
 
 fn only_on_course_in(these: [Outlook], others: [Outlook]) -> List<Mention> {
@@ -105,7 +115,7 @@ fn only_on_course_in(these: [Outlook], others: [Outlook]) -> List<Mention> {
   prove every find in these { also_saved.has(find.id) == is_on_course_in(others, find.id) }
   these
     .filter(find => is_on_course(find) and not also_saved.has(find.id))
-    .map(find => Mention { id: find.id, name: find.name, zone: find.zone })
+    .map(find => Mention(find))
 }
 
 // The finds that two plans both save are as many, whichever list they're counted in.
@@ -131,6 +141,7 @@ pub spec fn is_true_to(site: Survey, shown: Outlook) -> Bool {
   find = site.finds.get(shown.id) else return false
   (shown.name, shown.kind, shown.days) == (find.name, find.kind, find.days)
     and (shown.zone_id, shown.stage) == (find.zone_id, find.stage)
+    and shown.is_listed == site.must_save.has(shown.id)
     and site.zones.get(find.zone_id) is some(zone)
     and (shown.zone, shown.arrival) == (zone.name, zone.arrival)
     and has_true_verdict(shown, site.today)
@@ -288,6 +299,7 @@ fn outlook(site: Survey, id: Str, work: Dates?, missed: Dates? = none) -> Outloo
     } else {
       0
     },
+    is_listed: site.must_save.has(id),
   }
 }
 

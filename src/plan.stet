@@ -29,6 +29,7 @@ pub data Plan {
   is_overrunning: Bool,
   queue: List<Outlook>,
   lost: List<Outlook>,
+  must_save: List<Outlook>,
   suggestion: Suggestion?,
   suggested_queue: List<Outlook>,
   rest_days: List<Date>,
@@ -99,6 +100,9 @@ fn Plan.new(site: Survey, take settings: Site) -> Plan {
     is_overrunning: site.is_overrunning(),
     queue: finds.filter(is_queued),
     lost: finds.filter(find => find.verdict is :lost),
+    must_save: site.must_save.map(id => {
+      finds.first_where(find => find.id == id) else panic("every listed find exists")
+    }),
     suggestion: if best == queue { none } else { Suggestion(finds, suggested) },
     suggested_queue: if best == queue { [] } else { suggested.filter(is_queued) },
     rest_days: ahead.filter(day => not site.calendar.is_working(day.day_number())),

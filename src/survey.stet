@@ -5,7 +5,7 @@ import ./access
 import ./planning/calendar { Calendar, Day, Span }
 import ./planning/forecast { Crew }
 import ./planning/jobs { Task }
-import ./state { Find, State, Weekday, Zone }
+import ./state { Find, MustSave, State, Weekday, Zone }
 
 pub data Survey {
   today: Date,
@@ -13,6 +13,7 @@ pub data Survey {
   zones: Map<Text, Zone>,
   finds: Map<Text, Find>,
   order: List<Text>,
+  must_save: MustSave,
 }
 
 pub fn Survey.new(db: State, user: User, now: Moment) -> Survey {
@@ -24,6 +25,7 @@ pub fn Survey.new(db: State, user: User, now: Moment) -> Survey {
     }
   }
 
+  claim if succeeds { result.must_save == db.must_save }
   claim if succeeds { result.calendar.past_weeks == db.past_weeks }
   claim if succeeds {
     every weekday: Weekday {
@@ -48,6 +50,7 @@ pub fn Survey.new(db: State, user: User, now: Moment) -> Survey {
     zones: access.zones(db, user),
     finds: access.finds(db, user),
     order: db.order,
+    must_save: db.must_save,
   }
 }
 

@@ -10,16 +10,17 @@ pub view CrewCard(plan: Plan, me: Me) {
   ahead = plan.queue.filter(it => it.work is not none)
   find = (if plan.in_hand is none { ahead.first() } else { plan.in_hand }) else return
   is_free = plan.in_hand is none
+  name = words.find_name(find)
   work = words.dates(find.work, plan.today)
 
   <article class="card stack advice crew">
     <h2>
       <Icon name={icons.pickaxe}/>
-      if is_free { "Next for the crew: {find.name}" } else { "The crew is on {find.name}" }
+      if is_free { "Next for the crew: {name}" } else { "The crew is on {name}" }
     </h2>
     <p class="row">"{find.zone}, {work}" <VerdictBadge find={find}/></p>
     if ahead.get(if is_free { 1 } else { 0 }) is some(next) {
-      <p class="muted then">"Then {next.name}, in {next.zone}."</p>
+      <p class="muted then">"Then {words.find_name(next)}, in {next.zone}."</p>
     }
     if plan.is_overrunning {
       <p class="warning">

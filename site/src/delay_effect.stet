@@ -1,5 +1,4 @@
 // What a delay would rescue, as the leader sees it when asking and the manager when answering.
-import locale
 import ../../src/delays { Delay }
 import ../../src/outlook { Difference }
 import ./find_parts { DifferenceList }
@@ -8,8 +7,8 @@ import ./words
 pub view DelayEffect(delay: Delay) {
   <DifferenceList difference={delay.difference}/>
   if delay.as_ordered is some(change) {
-    gained = locale.list(change.gained.map(find => find.name))
-    given_up = locale.list(change.given_up.map(find => find.name))
+    gained = words.names(change.gained)
+    given_up = words.names(change.given_up)
     <p class="muted as-ordered">
       "That's with the crew in its best order. In its present order, the delay would rescue "
       if gained.is_empty() { "nothing" } else { {gained} }

@@ -5,6 +5,8 @@
 
 .kind { display: inline-grid; flex: none; place-items: center; width: 2.1rem; height: 2.1rem; border-radius: 50%; color: var(--primary-text); background: var(--selected) }
 .verdict { white-space: nowrap }
+.must-save-mark { color: var(--on-machine); background: var(--machine); font-family: var(--font-sans); white-space: nowrap }
+.must-save-mark :global(svg) { fill: currentColor }
 
 .difference { display: grid; gap: 0.5rem; margin: 0 }
 .difference > div { display: flex; flex-wrap: wrap; align-items: baseline; gap: 0.3rem }

@@ -20,11 +20,16 @@ pub view KindIcon(kind: Kind) {
   </span>
 }
 
+pub view MustSaveMark() {
+  <span class="badge must-save-mark"><Icon name={icons.star}/>"Must-save"</span>
+}
+
 pub view FindTitle(find: Outlook) {
   <div class="find-title">
     <KindIcon kind={find.kind}/>
     <div>
       <a class="find-name" href="/finds/{find.id}">{find.name}</a>
+      if find.is_listed { " " <MustSaveMark/> }
       <small>
         "{find.zone} · {words.days(find.days)}"
         if find.stage is :started(_) { " · " <strong>"Started"</strong> }
@@ -64,6 +69,11 @@ view Mentions(label: Str, finds: List<Mention>, ...div) {
   if finds.is_empty() { return }
   <div ...>
     <dt>{label}</dt>
-    for find in finds { <dd>"{find.name} " <small>"({find.zone})"</small></dd> }
+    for find in words.listed_first(finds) {
+      <dd>
+        "{find.name} " <small>"({find.zone})"</small>
+        if find.is_listed { " " <MustSaveMark/> }
+      </dd>
+    }
   </div>
 }

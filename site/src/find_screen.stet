@@ -7,10 +7,11 @@ import time { Date }
 import widgets/dialog
 import ../../src/account
 import ../../src/finds { FindRecord, ZoneChoice }
+import ../../src/must_save
 import ../../src/outlook { Outlook }
 import ../../src/state { Stage }
 import ./find_forms { FindEditor }
-import ./find_parts { KindIcon, VerdictBadge }
+import ./find_parts { KindIcon, MustSaveMark, VerdictBadge }
 import ./layout { Shell }
 import ./words
 import ./work_buttons { WorkButtons }
@@ -23,12 +24,16 @@ view FindScreen(id: Text) at "/finds/{id}" in Shell {
   <title>{@find.name}</title>
   <header>
     <hgroup>
-      <h1 class="row"><KindIcon kind={@find.kind}/>{@find.name}</h1>
+      <h1 class="row">
+        <KindIcon kind={@find.kind}/>{@find.name}
+        if @find.is_listed { " " <MustSaveMark/> }
+      </h1>
       <p>"Recorded by {@page.recorded_by} on {locale.moment_date(@page.recorded_at)}"</p>
     </hgroup>
     if @page.record is some(record) {
       <div class="row">
         <WorkButtons find={@find} today={@page.today} me={@me} is_crew_free={@page.is_crew_free}/>
+        if @me.allowed.has(:lead_crew) { <ListButton find={@find}/> }
         <RecordButtons record={record} zones={@page.zones} stage={@find.stage}/>
       </div>
     }
@@ -71,6 +76,16 @@ view Facts(find: Outlook, today: Date) {
       <dd>{words.countdown(find.arrival, today)}</dd>
     </div>
   </dl>
+}
+
+view ListButton(find: Outlook) {
+  if find.is_listed {
+    <button on.click={await Server.must_save.remove(find.id)}>"Take off the must-save list"</button>
+  } else {
+    <button on.click={await Server.must_save.add(find.id)}>
+      <Icon name={icons.star}/>"Add to the must-save list"
+    </button>
+  }
 }
 
 view RecordButtons(record: FindRecord, zones: List<ZoneChoice>, stage: Stage) {

@@ -7,7 +7,7 @@ import ../../src/account
 import ../../src/finds
 import ../../src/outlook { Outlook, Verdict }
 import ./find_forms { NewFindDialog }
-import ./find_parts { KindIcon, VerdictBadge }
+import ./find_parts { KindIcon, MustSaveMark, VerdictBadge }
 import ./layout { Shell }
 import ./words
 
@@ -78,6 +78,7 @@ view FindsTable(all: List<Outlook>, today: Date) {
         "name" => <span class="named">
           <KindIcon kind={find.kind}/>
           <a class="row-link" href="/finds/{row.id}">{row.name}</a>
+          if find.is_listed { <MustSaveMark/> }
         </span>
         "ends" => if row.ends is some(day) { {words.date(day, today)} } else { "—" }
         "arrival" => "{words.date(row.arrival, today)}"

@@ -66,7 +66,7 @@ view SortableQueue(queue: List<Outlook>, scale: Scale) {
   </Sortable>
 }
 
-fn place(edit rows: List<Outlook>, id: Str, before: Text?) {
+pub fn place(edit rows: List<Outlook>, id: Str, before: Text?) {
   from = rows.find_where(row => row.id == id) else return
   row = rows.remove(from)
   rows.insert(rows.find_where(other => other.id == before) else rows.size, row)

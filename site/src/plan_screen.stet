@@ -8,6 +8,7 @@ import ../../src/plan
 import ./crew_card { CrewCard }
 import ./find_parts { FindTitle }
 import ./layout { Shell }
+import ./must_save_list { MustSaveList }
 import ./order_chart { OrderChart }
 import ./suggestion_card { SuggestionCard }
 import ./tips_card { TipsCard }
@@ -75,6 +76,7 @@ view PlanScreen() at "/" in Shell {
     }
     if not @tips.is_empty() { <TipsCard tips={@tips}/> }
   </div>
+  <MustSaveList plan={@current} may_change={@is_leader}/>
   if @current.queue.is_empty() and @current.in_hand is none {
     <div class="empty">
       <Icon name={icons.bone}/>

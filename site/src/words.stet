@@ -1,7 +1,7 @@
 // How the page words dates, counts and names.
 import locale
 import time { Date }
-import ../../src/outlook { Difference, Verdict }
+import ../../src/outlook { Difference, Mention, Outlook, Verdict }
 import ../../src/roles { Role }
 import ../../src/state { Dates, Kind }
 
@@ -40,6 +40,21 @@ pub fn more_days(count: Int) -> Text { count.with_noun("more day", "more days") 
 pub fn more_finds(count: Int) -> Text {
   if count < 0 { return (-count).with_noun("fewer find", "fewer finds") }
   if count == 0 { "no more finds" } else { count.with_noun("more find", "more finds") }
+}
+
+// A find's name in a sentence, where there's no room for a badge.
+pub fn marked(name: Str, is_listed: Bool) -> Text {
+  if is_listed { "{name} (must-save)" } else { name }
+}
+
+pub fn find_name(find: Outlook) -> Text { marked(find.name, find.is_listed) }
+
+pub fn names(finds: [Mention]) -> Text {
+  locale.list(listed_first(finds).map(find => marked(find.name, find.is_listed)))
+}
+
+pub fn listed_first(finds: [Mention]) -> List<Mention> {
+  finds.sorted_by(find => not find.is_listed)
 }
 
 pub fn gain(difference: Difference) -> Int { difference.gained.size - difference.given_up.size }

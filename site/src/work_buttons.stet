@@ -67,7 +67,7 @@ pub view WorkButtons(find: Outlook, today: Date, me: Me, is_crew_free: Bool) {
 }
 
 view StartDialog(find: Outlook, today: Date, seen: Seen<Progress>, on.close) {
-  <FormDialog title="Start on {find.name}" on.close={on.close()}>
+  <FormDialog title="Start on {words.find_name(find)}" on.close={on.close()}>
     <form
       on.submit={
         await Server.work.start(seen, form)
@@ -84,7 +84,7 @@ view StartDialog(find: Outlook, today: Date, seen: Seen<Progress>, on.close) {
 }
 
 view FinishDialog(find: Outlook, today: Date, seen: Seen<Progress>, on.close) {
-  <FormDialog title="{find.name} is lifted" on.close={on.close()}>
+  <FormDialog title="{words.find_name(find)} is lifted" on.close={on.close()}>
     <form
       on.submit={
         await Server.work.finish(seen, form)
@@ -101,7 +101,7 @@ view FinishDialog(find: Outlook, today: Date, seen: Seen<Progress>, on.close) {
 view LiftDialog(find: Outlook, today: Date, seen: Seen<Progress>, on.close) {
   live recorded = if find.stage is :lifted(dates) { some(dates) } else { none }
 
-  <FormDialog title="When {find.name} was lifted" on.close={on.close()}>
+  <FormDialog title="When {words.find_name(find)} was lifted" on.close={on.close()}>
     <form
       on.submit={
         await Server.work.record_lift(seen, form)
@@ -120,7 +120,7 @@ view LiftDialog(find: Outlook, today: Date, seen: Seen<Progress>, on.close) {
 }
 
 view PutBackDialog(find: Outlook, seen: Seen<Progress>, on.close) {
-  <FormDialog title="Put {find.name} back in the order" on.close={on.close()}>
+  <FormDialog title="Put {words.find_name(find)} back in the order" on.close={on.close()}>
     <form
       on.submit={
         await Server.work.put_back(seen, form)
