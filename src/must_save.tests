@@ -16,6 +16,12 @@ pub fn list_finds(leader: TestClient, ids: [Text]) {
 
 pub fn shown_list(tab: BrowserTab) -> List<Text> { tab.texts(css(".must-save .find-name")) }
 
+pub fn standings(tab: BrowserTab) -> List<Text> { tab.texts(css(".must-save .standing")) }
+
+pub const is_kept = "The best order saves it"
+pub const gives_way = "Gives way to finds above it"
+pub const is_hopeless = "No order can save it"
+
 test "each change to the list is logged with its find, and moves no work" {
   play(() => {
     dig = small_dig()
@@ -130,6 +136,7 @@ test "the leader adds finds, moves one up and takes one off" {
     expect shown_list(tab) == ["Jaw", "Fish", "Skull"]
     expect tab.texts(css(".must-save .verdict"))
       == ["Too late to start", "No days to spare", "No days to spare"]
+    expect standings(tab) == [is_kept, is_kept, gives_way]
 
     tab.press_in(css(".must-save li:last-child button:not(.take-off)"), "space")
     tab.press("up")
@@ -193,6 +200,7 @@ test "a find stays listed when it's started, lifted or lost, and can be listed t
     tab = site.leader.open_tab("/")
     expect shown_list(tab) == ["Jaw", "Rib", "Log"]
     expect tab.texts(css(".must-save .verdict")) == ["Lifted late", "Lost", "5 days to spare"]
+    expect standings(tab) == [is_hopeless]
     expect tab.is_visible("The crew is on Log (must-save)")
   })
 }

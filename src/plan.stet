@@ -10,13 +10,21 @@ import ./outlook {
   is_true_to, outlooks, shows_all, shows_order,
 }
 import ./planning/forecast { Crew }
-import ./planning/jobs { Task }
+import ./planning/jobs { Job, Task }
 import ./planning/suggestion { suggest }
 import ./site_settings { Site, site_of }
 import ./state { State }
 import ./survey { Survey }
 
 pub data Suggestion { order: List<Text>, difference: Difference }
+
+pub type Standing =
+  | kept       // The best order saves it.
+  | gives_way  // Some order would, but none that saves those kept above it.
+  | hopeless   // No order can.
+
+// `standing` is none once its work has begun, since no order can then help it or harm it.
+pub data ListedFind { find: Outlook, standing: Standing? }
 
 // `suggestion` is none if no order saves more than the present one. `rest_days` are those ahead on
 // which the crew doesn't work.
@@ -29,7 +37,7 @@ pub data Plan {
   is_overrunning: Bool,
   queue: List<Outlook>,
   lost: List<Outlook>,
-  must_save: List<Outlook>,
+  must_save: List<ListedFind>,
   suggestion: Suggestion?,
   suggested_queue: List<Outlook>,
   rest_days: List<Date>,
@@ -100,13 +108,24 @@ fn Plan.new(site: Survey, take settings: Site) -> Plan {
     is_overrunning: site.is_overrunning(),
     queue: finds.filter(is_queued),
     lost: finds.filter(find => find.verdict is :lost),
-    must_save: site.must_save.map(id => {
-      finds.first_where(find => find.id == id) else panic("every listed find exists")
-    }),
+    must_save: listed_finds(site, finds),
     suggestion: if best == queue { none } else { Suggestion(finds, suggested) },
     suggested_queue: if best == queue { [] } else { suggested.filter(is_queued) },
     rest_days: ahead.filter(day => not site.calendar.is_working(day.day_number())),
   }
+}
+
+fn listed_finds(site: Survey, finds: [Outlook]) -> List<ListedFind> {
+  (listed, kept) = (site.crew().jobs(site.listed()), site.kept())
+  site.must_save.map(id => ListedFind {
+    find: finds.first_where(find => find.id == id) else panic("every listed find exists"),
+    standing: listed.first_where(job => job.task.id == id).map(job => standing(job, kept)),
+  })
+}
+
+fn standing(job: Job, kept: [Job]) -> Standing {
+  if kept.has(job) { return :kept }
+  if job.task.days <= job.room { :gives_way } else { :hopeless }
 }
 
 proof fn sorting_out_loses_nothing(site: Survey, finds: [Outlook]) {

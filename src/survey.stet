@@ -4,7 +4,8 @@ import server/backend { User }
 import ./access
 import ./planning/calendar { Calendar, Day, Span }
 import ./planning/forecast { Crew }
-import ./planning/jobs { Task }
+import ./planning/jobs { Job, Task }
+import ./planning/kept { keep }
 import ./state { Find, MustSave, State, Weekday, Zone }
 
 pub data Survey {
@@ -121,6 +122,23 @@ fn Survey.places(self) -> Map<Text, Int> {
 
   places
 }
+
+// The listed finds that are waiting, from the top down. Any that the machines have reached are
+// among them, and have no room.
+pub fn Survey.listed(self) -> List<Task> {
+  var tasks = List<Task>()
+  for id in @must_save {
+    find = @finds.get(id) else panic("every listed find exists")
+    if find.stage is :waiting {
+      tasks.push(Task { id, days: find.days, deadline: @zone_of(find).arrival.day_number() })
+    }
+  }
+
+  tasks
+}
+
+// Those of them that the best order saves.
+pub fn Survey.kept(self) -> List<Job> { keep(@crew().jobs(@listed())) }
 
 // The crew, and the first day that an order may use.
 pub fn Survey.crew(self) -> Crew {

@@ -7,7 +7,7 @@ import ../../share/limits { max_listed }
 import ../../src/finds
 import ../../src/must_save
 import ../../src/outlook { Outlook }
-import ../../src/plan { Plan }
+import ../../src/plan { ListedFind, Plan }
 import ./find_parts { FindTitle, VerdictBadge }
 import ./layout { FormDialog }
 import ./order_chart { place }
@@ -19,7 +19,10 @@ pub view MustSaveList(plan: Plan, may_change: Bool) {
   // A row stays where it was dropped, until the server has replied.
   live rows = {
     var moved = copy plan.must_save
-    for call in Server.must_save.move.pending { place(edit moved, call.args.id, call.args.before) }
+    for call in Server.must_save.move.pending {
+      place(edit moved, call.args.id, call.args.before, it => it.find.id)
+    }
+
     moved
   }
 
@@ -47,25 +50,37 @@ pub view MustSaveList(plan: Plan, may_change: Bool) {
         class="ranked"
         label="Must-save list"
         items={@rows}
-        id={find => find.id}
-        name={find => find.name}
+        id={it => it.find.id}
+        name={it => it.find.name}
         on.move={Server.must_save.move(value.id, value.before)}
       >
-        view row(find) { <ListedRow find={find} may_take_off={true}/> }
+        view row(listed) { <ListedRow listed={listed} may_take_off={true}/> }
       </Sortable>
     } else if not @rows.is_empty() {
       <ol class="ranked">
-        for find in @rows { <li><ListedRow find={find} may_take_off={false}/></li> }
+        for listed in @rows key listed.find.id {
+          <li><ListedRow listed={listed} may_take_off={false}/></li>
+        }
       </ol>
     }
   </section>
   if @is_adding { <AddDialog on.close={@is_adding = false}/> }
 }
 
-view ListedRow(find: Outlook, may_take_off: Bool) {
+view ListedRow(listed: ListedFind, may_take_off: Bool) {
+  find = listed.find
+
   <div class="listed">
     <FindTitle find={find}/>
-    <div class="outlook"><VerdictBadge find={find}/></div>
+    <div class="outlook">
+      <VerdictBadge find={find}/>
+      match listed.standing {
+        some(:kept) => <small class="muted standing">"The best order saves it"</small>
+        some(:gives_way) => <small class="danger standing">"Gives way to finds above it"</small>
+        some(:hopeless) => <small class="danger standing">"No order can save it"</small>
+        none => {}
+      }
+    </div>
     if may_take_off {
       <button
         class="ghost icon small take-off"

@@ -50,7 +50,10 @@ view SortableQueue(queue: List<Outlook>, scale: Scale) {
   // A row stays where it was dropped, and gets its new dates when the server has replied.
   live rows = {
     var moved = copy queue
-    for call in Server.plan.move.pending { place(edit moved, call.args.id, call.args.before) }
+    for call in Server.plan.move.pending {
+      place(edit moved, call.args.id, call.args.before, find => find.id)
+    }
+
     moved
   }
 
@@ -66,10 +69,10 @@ view SortableQueue(queue: List<Outlook>, scale: Scale) {
   </Sortable>
 }
 
-pub fn place(edit rows: List<Outlook>, id: Str, before: Text?) {
-  from = rows.find_where(row => row.id == id) else return
+pub fn place<T>(edit rows: List<T>, id: Str, before: Text?, id_of: fn(T) -> Text) {
+  from = rows.find_where(row => id_of(row) == id) else return
   row = rows.remove(from)
-  rows.insert(rows.find_where(other => other.id == before) else rows.size, row)
+  rows.insert(rows.find_where(other => id_of(other) == before) else rows.size, row)
 }
 
 view WorkRow(find: Outlook, scale: Scale) {

@@ -10,6 +10,22 @@ pub data Job { task: Task, room: Int } where room >= 0
 
 pub spec fn total_days(jobs: [Job]) -> Int { jobs.sum(job => job.task.days) }
 
+pub spec fn days_due_within(jobs: [Job], room: Int) -> Int {
+  jobs.sum(job => if job.room <= room { job.task.days } else { 0 })
+}
+
+// Whether no deadline has more work due than there's room for. optimality.stet proves that this is
+// just when some order saves them all.
+pub spec fn fits(jobs: [Job]) -> Bool {
+  every room: Int {
+    if room >= 0 { days_due_within(jobs, room) <= room }
+  }
+}
+
+pub spec fn is_among(chosen: [Job], all: [Job]) -> Bool {
+  every job: Job { chosen.count_of(job) <= all.count_of(job) }
+}
+
 // The jobs that would end in time, if even those that can't were done in turn.
 // It's simpler than `saved_in`, and best_order.stet proves that the two have the same maximum.
 pub spec fn on_time(order: [Job]) -> [Job] {

@@ -5,21 +5,13 @@
 // keeps its jobs such that, whatever the reward, no selection earns more than the paying ones among
 // them do. So when the kept jobs overrun, any selection that fits takes fewer days and must have
 // fewer jobs.
-import ./jobs { Job, days_spent, on_time, saved_in, total_days }
+import ./jobs { Job, days_due_within, days_spent, fits, is_among, on_time, saved_in, total_days }
 
 pub spec fn is_all_on_time(order: [Job]) -> Bool {
   every i in 0..order.size { total_days(order[..i + 1]) <= order[i].room }
 }
 
-spec fn days_due_within(some_jobs: [Job], room: Int) -> Int {
-  some_jobs.sum(job => if job.room <= room { job.task.days } else { 0 })
-}
-
-spec fn is_selection(chosen: [Job], all: [Job]) -> Bool {
-  (every job: Job { chosen.count_of(job) <= all.count_of(job) }) and every room: Int {
-    if room >= 0 { days_due_within(chosen, room) <= room }
-  }
-}
+spec fn is_selection(chosen: [Job], all: [Job]) -> Bool { is_among(chosen, all) and fits(chosen) }
 
 spec fn earnings(chosen: [Job], reward: Int) -> Int { reward * chosen.size - total_days(chosen) }
 
