@@ -202,7 +202,7 @@ export mutation adopt(user: User, edit db: State, edit tx: Tx, seen: Seen<Sugges
   // The crew then follows it, and no order saves more.
   claim if succeeds and Survey(db, user, (old tx).now) returns site and site.crew() returns crew {
     if site.queue() returns queue {
-      queue.map(task => task.id) == db.order and crew.is_best(queue)
+      queue.map(task => task.id) == db.order and crew.is_best(queue, [])
     }
   }
 
@@ -215,7 +215,7 @@ export mutation adopt(user: User, edit db: State, edit tx: Tx, seen: Seen<Sugges
   spec was = Survey(db, user, tx.now)
   spec best = suggest(was.crew(), was.queue())
   proof survey.reordering_loses_nothing(was, was.queue(), best)
-  prove was.crew().is_best(best)
+  prove was.crew().is_best(best, [])
   db.order = latest.order
   activity.log(edit db, edit tx, :suggestion_adopted(gain))
   proof adopting_is_best(was, Survey(db, user, (old tx).now), best)

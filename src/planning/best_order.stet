@@ -1,72 +1,59 @@
-// Finds an order that saves as many finds as any order can. optimality.stet has the proof.
-import ./jobs { Job, saved_in, total_days }
+// Finds an order that saves the kept finds, and as many others as any such order can.
+// optimality.stet has the proof.
+import ./jobs { Job, fits, is_best, saved_in, total_days }
+import ./kept { is_by_deadline, room_beside }
 import ./most_saved { most_on_time }
-import ./optimality { is_all_on_time, is_unbeaten }
+import ./optimality { is_unbeaten }
 
 // The jobs that can be saved come first, by their deadlines, and then the rest.
-pub fn best_order(all: [Job]) -> List<Job> {
-  claim is_permutation(result, all)
-  claim every rival: [Job] {
-    if is_permutation(rival, all) { saved_in(rival).size <= saved_in(result).size }
-  }
+pub fn best_order(others: [Job], kept: [Job] = []) -> List<Job> {
+  proved require fits(kept)
+  claim is_permutation(result, kept + others) and is_best(result, kept)
+  claim if kept.is_empty() { saved_in(result).size == most_on_time(others) }
 
-  claim saved_in(result).size == most_on_time(all)
-
-  by_deadline = all.sorted_by(job => job.room)
-  (kept, dropped) = keep_the_most(by_deadline)
-  proof optimality.all_are_saved(kept, dropped)
-  prove every rival: [Job] {
-    if is_permutation(rival, all) { saved_in(rival).size <= kept.size }
-  } by {
-    optimality.no_order_beats(kept, by_deadline, rival)
-  }
-
-  proof most_saved.best_saves_the_most(all, kept + dropped)
-  kept + dropped
+  (chosen, dropped) =
+    choose_the_most(others.sorted_by(job => job.room), kept.sorted_by(job => job.room))
+  (kept + chosen).sorted_by(job => job.room) + dropped
 }
 
-// This is Moore and Hodgson's method. It takes the jobs by deadline, and whenever one would be
-// late, it drops the longest so far, which leaves the most time for those to come.
-fn keep_the_most(by_deadline: [Job]) -> (List<Job>, List<Job>) {
-  proved require every i in 0..by_deadline.size {
-    every j in 0..i { by_deadline[j].room <= by_deadline[i].room }
-  }
+// This is Moore and Hodgson's method, in the time that the kept jobs leave. It takes the others by
+// deadline, and whenever one would be late, it drops the longest so far, which leaves the most time
+// for those to come.
+fn choose_the_most(others: [Job], kept: [Job]) -> (List<Job>, List<Job>) {
+  proved require is_by_deadline(others) and is_by_deadline(kept) and fits(kept)
+  claim is_permutation(result.0 + result.1, others)
+  claim fits(kept + result.0) and is_unbeaten(result.0, others, kept)
 
-  claim is_permutation(result.0 + result.1, by_deadline)
-  claim is_all_on_time(result.0) and is_unbeaten(result.0, by_deadline)
+  var chosen = List<Job>(), dropped = List<Job>(), elapsed = 0
+  for at, job in others {
+    invariant is_permutation(chosen + dropped, others[..at])
+    invariant elapsed == total_days(chosen)
 
-  var kept = List<Job>(), dropped = List<Job>(), elapsed = 0
-  for at, job in by_deadline {
-    invariant is_permutation(kept + dropped, by_deadline[..at])
-    invariant elapsed == total_days(kept)
+    // This is why the method works: what it has chosen is the best choice among the jobs so far.
+    invariant fits(kept + chosen) and is_unbeaten(chosen, others[..at], kept)
 
-    // This is why the method works: what it keeps is the best choice among the jobs so far.
-    invariant is_all_on_time(kept) and is_unbeaten(kept, by_deadline[..at])
-
-    spec earlier = kept
-    proof optimality.unbeaten_after_adding(kept, by_deadline[..at], job)
-    kept.push(job)
+    proof optimality.unbeaten_after_adding(chosen, others[..at], kept, job)
+    chosen.push(job)
     elapsed += job.task.days
-    if elapsed > job.room {
-      longest = last_longest(kept)
-      proof optimality.unbeaten_after_dropping(kept, by_deadline[..at + 1], job.room, longest)
-      proof optimality.on_time_after_dropping(earlier, job, longest)
-      elapsed -= kept[longest].task.days
-      dropped.push(kept.remove(longest))
+    if elapsed > room_beside(kept, job.room) {
+      longest = last_longest(chosen)
+      proof optimality.unbeaten_after_dropping(chosen, others[..at + 1], kept, job.room, longest)
+      elapsed -= chosen[longest].task.days
+      dropped.push(chosen.remove(longest))
     }
   }
 
-  (kept, dropped)
+  (chosen, dropped)
 }
 
 // The sort is stable, so of two finds that are alike, this gives the one that the leader put later.
-fn last_longest(kept: [Job]) -> Size {
-  require not kept.is_empty()
-  claim result < kept.size and every job in kept { job.task.days <= kept[result].task.days }
+fn last_longest(chosen: [Job]) -> Size {
+  require not chosen.is_empty()
+  claim result < chosen.size and every job in chosen { job.task.days <= chosen[result].task.days }
 
   var longest = 0
-  for at, job in kept {
-    if job.task.days >= kept[longest].task.days { longest = at }
+  for at, job in chosen {
+    if job.task.days >= chosen[longest].task.days { longest = at }
   }
 
   longest

@@ -1,4 +1,5 @@
-import ./jobs { Task, saved_by }
+import ./jobs { Task, others_than, saved_by }
+import ./kept { keep }
 
 // Small numbers make ties and tight fits common.
 pub type Small = Int where 0 <= it <= 11
@@ -32,6 +33,19 @@ pub fn every_order(all: [Job]) -> List<List<Job>> {
 test "it saves as many as trying every order does" (drawn: FewJobs) {
   all = drawn_jobs(drawn)
   expect saved_by(best_order(all)).size == every_order(all).map(it => saved_by(it).size).max()
+}
+
+test "it saves the kept finds, and as many as any order that does" (drawn: FewJobs, listed: Small) {
+  all = drawn_jobs(drawn)
+  kept = keep(all[..listed % (all.size + 1)])
+  saved = saved_by(best_order(others_than(all, kept), kept))
+  rivals = every_order(all).map(it => saved_by(it)).filter(it => kept.all(job => it.has(job)))
+  expect kept.all(job => saved.has(job)) and saved.size == rivals.map(it => it.size).max()
+}
+
+test "a kept find needn't go first" {
+  all = jobs_of([(6, 8), (2, 3), (1, 3), (1, 3)])
+  expect ids(best_order(all[1..], kept: all[..1])) == "2 3 0 1"
 }
 
 test "it gives up one long find for two short ones, where the earliest date first would not" {

@@ -1,6 +1,6 @@
 // When the crew would work on each find, if it followed an order.
 import ./calendar { Calendar, Day, Span }
-import ./jobs { Job, Task, days_spent, saved_in }
+import ./jobs { Job, Task, days_spent, is_among, saved_in }
 
 // `free_from` is the first day that isn't taken by work that has already begun.
 pub data Crew { calendar: Calendar, free_from: Day }
@@ -27,10 +27,14 @@ pub spec fn Crew.saves(self, order: [Task]) -> Int {
   saved_in(order.map(task => @job_for(task))).size
 }
 
-// Whether no other order of the same tasks saves more.
-pub spec fn Crew.is_best(self, order: [Task]) -> Bool {
-  every rival: [Task] {
-    if is_permutation(rival, order) { @saves(rival) <= @saves(order) }
+pub spec fn Crew.saves_all(self, order: [Task], kept: [Job]) -> Bool {
+  is_among(kept, saved_in(order.map(task => @job_for(task))))
+}
+
+// Whether it saves every kept job, and no other order of the same tasks that does so saves more.
+pub spec fn Crew.is_best(self, order: [Task], kept: [Job]) -> Bool {
+  @saves_all(order, kept) and every rival: [Task] {
+    if is_permutation(rival, order) and @saves_all(rival, kept) { @saves(rival) <= @saves(order) }
   }
 }
 

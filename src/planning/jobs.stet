@@ -26,6 +26,27 @@ pub spec fn is_among(chosen: [Job], all: [Job]) -> Bool {
   every job: Job { chosen.count_of(job) <= all.count_of(job) }
 }
 
+pub spec fn apart_from(all: [Job], chosen: [Job]) -> [Job] {
+  claim if is_among(chosen, all) { is_permutation(chosen + result, all) }
+
+  last = chosen.last() else return all
+  rest = apart_from(all, chosen[..chosen.size - 1])
+  if rest.find(last) is some(at) { rest.without(at) } else { rest }
+}
+
+pub fn others_than(all: [Job], chosen: [Job]) -> List<Job> {
+  claim result == apart_from(all, chosen)
+
+  var rest: List<Job> = all
+  for done, job in chosen {
+    invariant rest == apart_from(all, chosen[..done])
+
+    if rest.find(job) is some(at) { _ = rest.remove(at) }
+  }
+
+  rest
+}
+
 // The jobs that would end in time, if even those that can't were done in turn.
 // It's simpler than `saved_in`, and best_order.stet proves that the two have the same maximum.
 pub spec fn on_time(order: [Job]) -> [Job] {
@@ -53,6 +74,15 @@ pub spec fn saved_in(order: [Job]) -> [Job] {
   earlier = order[..order.size - 1]
   is_in_time = days_spent(earlier) + last.task.days <= last.room
   if is_in_time { saved_in(earlier) + [last] } else { saved_in(earlier) }
+}
+
+// Whether this order saves every kept job, and no other that does so saves more.
+pub spec fn is_best(order: [Job], kept: [Job]) -> Bool {
+  is_among(kept, saved_in(order)) and every rival: [Job] {
+    if is_permutation(rival, order) and is_among(kept, saved_in(rival)) {
+      saved_in(rival).size <= saved_in(order).size
+    }
+  }
 }
 
 pub fn saved_by(order: [Job]) -> List<Job> {

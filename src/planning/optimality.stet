@@ -1,82 +1,98 @@
 // The proof that best_order.stet saves as many finds as any order can. Nothing here is built.
 //
-// Whatever an order saves is a *selection*: some of the jobs, which fit before each deadline.
+// Whatever an order saves beside the kept jobs is a *selection*: some of the others, which fit with
+// them before each deadline.
 // Imagine that each saved job earns the same reward, and that each day of work costs 1. The method
-// keeps its jobs such that, whatever the reward, no selection earns more than the paying ones among
-// them do. So when the kept jobs overrun, any selection that fits takes fewer days and must have
-// fewer jobs.
+// chooses its jobs such that, whatever the reward, no selection earns more than the paying ones
+// among them do. So when the chosen jobs overrun, any selection that fits takes fewer days and must
+// have fewer jobs.
 import ./jobs { Job, days_due_within, days_spent, fits, is_among, on_time, saved_in, total_days }
+import ./kept { leaves_time }
 
 pub spec fn is_all_on_time(order: [Job]) -> Bool {
   every i in 0..order.size { total_days(order[..i + 1]) <= order[i].room }
 }
 
-spec fn is_selection(chosen: [Job], all: [Job]) -> Bool { is_among(chosen, all) and fits(chosen) }
-
-spec fn earnings(chosen: [Job], reward: Int) -> Int { reward * chosen.size - total_days(chosen) }
-
-spec fn best_earnings(kept: [Job], reward: Int) -> Int {
-  kept.sum(job => max(0, reward - job.task.days))
+spec fn is_selection(rival: [Job], all: [Job], kept: [Job]) -> Bool {
+  is_among(rival, all) and fits(kept + rival)
 }
 
-spec fn is_as_good(kept: [Job], rival: [Job]) -> Bool {
-  rival.size <= kept.size
-    and every reward: Int { earnings(rival, reward) <= best_earnings(kept, reward) }
+spec fn earnings(some_jobs: [Job], reward: Int) -> Int {
+  reward * some_jobs.size - total_days(some_jobs)
 }
 
-pub spec fn is_unbeaten(kept: [Job], all: [Job]) -> Bool {
+spec fn best_earnings(chosen: [Job], reward: Int) -> Int {
+  chosen.sum(job => max(0, reward - job.task.days))
+}
+
+spec fn is_as_good(chosen: [Job], rival: [Job]) -> Bool {
+  rival.size <= chosen.size
+    and every reward: Int { earnings(rival, reward) <= best_earnings(chosen, reward) }
+}
+
+pub spec fn is_unbeaten(chosen: [Job], all: [Job], kept: [Job]) -> Bool {
   every rival: [Job] {
-    if is_selection(rival, all) { is_as_good(kept, rival) }
+    if is_selection(rival, all, kept) { is_as_good(chosen, rival) }
   }
 }
 
 // ## The method's steps
 
-pub proof fn unbeaten_after_adding(kept: [Job], all: [Job], job: Job) {
-  require is_unbeaten(kept, all)
-  claim is_unbeaten(kept + [job], all + [job])
+pub proof fn unbeaten_after_adding(chosen: [Job], all: [Job], kept: [Job], job: Job) {
+  require is_unbeaten(chosen, all, kept)
+  claim is_unbeaten(chosen + [job], all + [job], kept)
 
   prove every rival: [Job] {
-    if is_selection(rival, all + [job]) { is_as_good(kept + [job], rival) }
+    if is_selection(rival, all + [job], kept) { is_as_good(chosen + [job], rival) }
   } by {
-    as_good_after_adding(kept, all, job, rival)
+    as_good_after_adding(chosen, all, kept, job, rival)
   }
 }
 
-proof fn as_good_after_adding(kept: [Job], all: [Job], job: Job, rival: [Job]) {
-  require is_unbeaten(kept, all) and is_selection(rival, all + [job])
-  claim is_as_good(kept + [job], rival)
+proof fn as_good_after_adding(chosen: [Job], all: [Job], kept: [Job], job: Job, rival: [Job]) {
+  require is_unbeaten(chosen, all, kept) and is_selection(rival, all + [job], kept)
+  claim is_as_good(chosen + [job], rival)
 
-  if rival.find(job) is some(at) { prove is_as_good(kept, rival.without(at)) }
+  if rival.find(job) is some(at) { prove is_as_good(chosen, rival.without(at)) }
 }
 
-pub proof fn unbeaten_after_dropping(kept: [Job], all: [Job], room: Int, longest: Size) {
-  require is_unbeaten(kept, all) and 0 <= room < total_days(kept)
+pub proof fn unbeaten_after_dropping(
+  chosen: [Job],
+  all: [Job],
+  kept: [Job],
+  room: Int,
+  longest: Size,
+) {
+  require is_unbeaten(chosen, all, kept)
+    and room >= 0
+    and not leaves_time(kept, room, total_days(chosen))
   require every job in all { job.room <= room }
-  require longest < kept.size and every job in kept { job.task.days <= kept[longest].task.days }
-  claim is_unbeaten(kept.without(longest), all)
+  require longest < chosen.size
+    and every job in chosen { job.task.days <= chosen[longest].task.days }
+  claim is_unbeaten(chosen.without(longest), all, kept)
 
   prove every rival: [Job] {
-    if is_selection(rival, all) { is_as_good(kept.without(longest), rival) }
+    if is_selection(rival, all, kept) { is_as_good(chosen.without(longest), rival) }
   } by {
-    prove total_days(rival) == days_due_within(rival, room)
-    as_good_after_dropping(kept, rival, longest)
+    prove leaves_time(kept, room, total_days(rival))
+    as_good_after_dropping(chosen, rival, longest)
   }
 }
 
-proof fn as_good_after_dropping(kept: [Job], rival: [Job], longest: Size) {
-  require is_as_good(kept, rival) and total_days(rival) < total_days(kept)
-  require longest < kept.size and every job in kept { job.task.days <= kept[longest].task.days }
-  claim is_as_good(kept.without(longest), rival)
+proof fn as_good_after_dropping(chosen: [Job], rival: [Job], longest: Size) {
+  require is_as_good(chosen, rival) and total_days(rival) < total_days(chosen)
+  require longest < chosen.size
+    and every job in chosen { job.task.days <= chosen[longest].task.days }
+  claim is_as_good(chosen.without(longest), rival)
 
-  spec most = kept[longest].task.days
-  spec rest = kept.without(longest)
+  spec most = chosen[longest].task.days
+  spec rest = chosen.without(longest)
 
-  // At this reward every kept job pays.
-  prove earnings(rival, most) <= earnings(kept, most)
+  // At this reward every chosen job pays.
+  prove earnings(rival, most) <= earnings(chosen, most)
 
   // The rival takes fewer days and earns no more, so it's smaller.
-  prove rival.size < kept.size
+  prove rival.size < chosen.size
   prove every reward: Int { earnings(rival, reward) <= best_earnings(rest, reward) } by {
     // With a smaller reward, the dropped job wasn't paying anyway.
     if reward > most {
@@ -86,17 +102,17 @@ proof fn as_good_after_dropping(kept: [Job], rival: [Job], longest: Size) {
   }
 }
 
-proof fn every_job_pays(kept: [Job], reward: Int) {
-  require every job in kept { job.task.days <= reward }
-  claim best_earnings(kept, reward) == earnings(kept, reward)
+proof fn every_job_pays(chosen: [Job], reward: Int) {
+  require every job in chosen { job.task.days <= reward }
+  claim best_earnings(chosen, reward) == earnings(chosen, reward)
 
-  if not kept.is_empty() { every_job_pays(kept[..kept.size - 1], reward) }
+  if not chosen.is_empty() { every_job_pays(chosen[..chosen.size - 1], reward) }
 }
 
-pub proof fn on_time_after_dropping(kept: [Job], job: Job, longest: Size) {
-  require is_all_on_time(kept) and total_days(kept) <= job.room
-  require longest <= kept.size and job.task.days <= (kept + [job])[longest].task.days
-  claim is_all_on_time((kept + [job]).without(longest))
+pub proof fn on_time_after_dropping(chosen: [Job], job: Job, longest: Size) {
+  require is_all_on_time(chosen) and total_days(chosen) <= job.room
+  require longest <= chosen.size and job.task.days <= (chosen + [job])[longest].task.days
+  claim is_all_on_time((chosen + [job]).without(longest))
 }
 
 // ## From selections to orders
@@ -114,14 +130,14 @@ pub proof fn all_are_saved(kept: [Job], dropped: [Job]) {
 }
 
 pub proof fn no_order_beats(kept: [Job], all: [Job], order: [Job]) {
-  require is_unbeaten(kept, all) and is_permutation(order, all)
+  require is_unbeaten(kept, all, []) and is_permutation(order, all)
   claim saved_in(order).size <= kept.size
 
   saved_is_a_selection(order)
 }
 
 proof fn saved_is_a_selection(order: [Job]) {
-  claim is_selection(saved_in(order), order)
+  claim is_selection(saved_in(order), order, [])
   claim every room: Int { days_due_within(saved_in(order), room) <= days_spent(order) }
 
   if not order.is_empty() { saved_is_a_selection(order[..order.size - 1]) }

@@ -1,61 +1,74 @@
-// The order that the app proposes. Several orders often save the most, and this picks one that
+// The order that the app proposes. Several orders are often as good, and this picks one that
 // overrules the leader as little as it can.
 import ./best_order { best_order }
 import ./forecast { Crew }
-import ./jobs { Job, Task, saved_in, saved_by }
+import ./jobs { Job, Task, fits, is_among, is_best, others_than, saved_by, saved_in }
 import ./most_saved { most_on_time }
 
-// Only finds that are waiting are passed in, so a suggestion can't touch work that has begun.
-pub fn suggest(crew: Crew, order: [Task]) -> List<Task> {
-  claim is_permutation(result, order)
-  claim every rival: [Task] {
-    if is_permutation(rival, order) { crew.saves(rival) <= crew.saves(result) }
-  }
+// Only finds that are waiting are passed in, so a suggestion can't touch work that has begun. With
+// none that are `kept`, it saves the greatest number.
+pub fn suggest(crew: Crew, order: [Task], kept: [Job] = []) -> List<Task> {
+  spec jobs = order.map(task => crew.job_for(task))
+  proved require fits(kept) and is_among(kept, jobs)
+  claim is_permutation(result, order) and crew.is_best(result, kept)
+  claim if kept.is_empty() { crew.saves(result) == most_on_time(jobs) }
 
-  claim crew.saves(result) == most_on_time(order.map(task => crew.job_for(task)))
-
-  // The leader is only overruled to save more.
-  claim result == order or crew.saves(result) > crew.saves(order)
+  // The leader is only overruled to save a kept find, or to save more.
+  claim result == order or not crew.saves_all(order, kept) or crew.saves(result) > crew.saves(order)
 
   all = crew.jobs(order)
-  chosen = gentlest_best_order(all)
+  chosen = gentlest_best_order(all, kept)
   prove all.map(job => job.task) == order
   prove chosen.map(job => job.task).map(task => crew.job_for(task)) == chosen
-  prove every rival: [Task] {
-    if is_permutation(rival, order) { crew.saves(rival) <= saved_in(chosen).size }
-  }
-
   chosen.map(job => job.task)
 }
 
-fn gentlest_best_order(order: [Job]) -> List<Job> {
-  claim is_permutation(result, order)
-  claim every rival: [Job] {
-    if is_permutation(rival, order) { saved_in(rival).size <= saved_in(result).size }
-  }
+fn gentlest_best_order(order: [Job], kept: [Job] = []) -> List<Job> {
+  proved require fits(kept) and is_among(kept, order)
+  claim is_permutation(result, order) and is_best(result, kept)
+  claim if kept.is_empty() { saved_in(result).size == most_on_time(order) }
+  claim result == order
+    or not is_among(kept, saved_in(order))
+    or saved_in(result).size > saved_in(order).size
 
-  claim saved_in(result).size == most_on_time(order)
-  claim result == order or saved_in(result).size > saved_in(order).size
-
-  best = best_order(order)
+  best = best_order(others_than(order, kept), kept)
   most = saved_by(best).size
-  if saved_by(order).size == most { return order }
+  if is_as_good(order, kept, most) { return order }
 
-  gentle = with_first(order, saved_and_what_else_fits(order))
-  if saved_by(gentle).size == most { gentle } else { best }
+  gentle = with_first(order, what_fits_beside(order, kept))
+  if is_as_good(gentle, kept, most) { gentle } else { best }
 }
 
-// The ids of the jobs that this order saves, and of as many others as fit beside them.
-fn saved_and_what_else_fits(order: [Job]) -> Set<Text> {
-  var kept = saved_by(order).sorted_by(job => job.room)
-  saved = Set.of(kept.map(job => job.task.id))
-  for job in order.filter(it => not saved.has(it.task.id)).sorted_by(it => it.task.days) {
-    at = kept.partition_point(other => other.room <= job.room)
-    kept.insert(at, job)
-    if saved_by(kept).size < kept.size { _ = kept.remove(at) }
+fn is_as_good(order: [Job], kept: [Job], most: Int) -> Bool {
+  claim result == (saved_in(order).size == most and is_among(kept, saved_in(order)))
+
+  saved = saved_by(order)
+  saved.size == most
+    and kept.all(job => kept.count(it => it == job) <= saved.count(it => it == job))
+}
+
+// The ids of the kept jobs, and of as many others as fit beside them. Those that this order saves
+// are tried first.
+fn what_fits_beside(order: [Job], kept: [Job]) -> Set<Text> {
+  var chosen = kept.sorted_by(job => job.room)
+  saved = Set.of(saved_by(order).map(job => job.task.id))
+  for job in others_than(order, kept).sorted_by(it => (not saved.has(it.task.id), it.task.days)) {
+    at = chosen.partition_point(other => other.room <= job.room)
+    chosen.insert(at, job)
+    if not are_in_time(chosen) { _ = chosen.remove(at) }
   }
 
-  Set.of(kept.map(job => job.task.id))
+  Set.of(chosen.map(job => job.task.id))
+}
+
+fn are_in_time(order: [Job]) -> Bool {
+  var elapsed = 0
+  for job in order {
+    elapsed += job.task.days
+    if elapsed > job.room { return false }
+  }
+
+  true
 }
 
 // Puts the chosen jobs first, by their deadlines.

@@ -1,5 +1,6 @@
-import ./best_order { FewJobs, drawn_jobs, every_order, ids, jobs_of }
+import ./best_order { FewJobs, Small, drawn_jobs, every_order, ids, jobs_of }
 import ./forecast { crew_free_on, task }
+import ./kept { keep }
 
 test "an order that already saves the most is left as it is" {
   expect ids(gentlest_best_order(jobs_of([(2, 9), (1, 5), (3, 2)]))) == "0 1 2"
@@ -17,6 +18,20 @@ test "a saved find is only given up if no best order keeps them all" (drawn: Few
   could_keep_all = every_order(order)
     .map(rival => saved_by(rival))
     .any(rival => rival.size >= suggested.size and saved.all(job => rival.has(job)))
+  expect saved.all(job => suggested.has(job)) == could_keep_all
+}
+
+test "with a list too, a saved find is only given up if no best order keeps them all" (
+  drawn: FewJobs,
+  listed: Small,
+) {
+  order = drawn_jobs(drawn)
+  kept = keep(order.reversed()[..listed % (order.size + 1)])
+  (saved, suggested) = (saved_by(order), saved_by(gentlest_best_order(order, kept)))
+  rivals = every_order(order).map(it => saved_by(it)).filter(it => kept.all(job => it.has(job)))
+  expect kept.all(job => suggested.has(job)) and suggested.size == rivals.map(it => it.size).max()
+
+  could_keep_all = rivals.any(it => it.size == suggested.size and saved.all(job => it.has(job)))
   expect saved.all(job => suggested.has(job)) == could_keep_all
 }
 
