@@ -1,11 +1,13 @@
 import tasks
 import test_tabs { BrowserTab, css }
-import server/scenarios { TestClient }
+import server/scenarios { TestClient, wait }
 import ./account { signed_in }
 import ./finds { add_find, remove_find }
 import ./main { play }
 import ./people { as_role }
-import ./plan { on_march_10, order_of, shown_order, small_dig }
+import ./plan {
+  Cutting, add_finds, on_march_10, order_of, shown_dates, shown_order, small_dig, suggestion_for,
+}
 import ./work { finish_find, start_find }
 
 with scenarios, test_tabs
@@ -202,5 +204,134 @@ test "a find stays listed when it's started, lifted or lost, and can be listed t
     expect tab.texts(css(".must-save .verdict")) == ["Lifted late", "Lost", "5 days to spare"]
     expect standings(tab) == [is_hopeless]
     expect tab.is_visible("The crew is on Log (must-save)")
+  })
+}
+
+// ## The suggestion and the second choice
+
+// The names that a card gives as rescued, and as given up.
+pub fn named_on(tab: BrowserTab, card: Str) -> (List<Text>, List<Text>) {
+  (tab.texts(css("{card} .gained dd")), tab.texts(css("{card} .given-up dd")))
+}
+
+fn offers(tab: BrowserTab) -> List<Text> { tab.texts(css(".suggestion h2, .second-choice h2")) }
+
+fn on_course(member: TestClient) -> List<Text> {
+  queue = member.send(Server.plan.current()).queue
+  queue.filter(find => find.verdict is :in_time).map(find => find.name).sorted()
+}
+
+// The ramp has six days left, which the first three finds use. Gives the skeleton's id too.
+fn skeleton_last() -> (Cutting, Text) {
+  site = on_march_10(16, 20)
+  ids = add_finds(site, site.ramp, [("Rib", 2), ("Jaw", 2), ("Tooth", 1), ("Skeleton", 5)])
+  (site, ids[3])
+}
+
+test "a listed find is rescued though fewer are saved, and the most are then the second choice" {
+  play(() => {
+    (site, skeleton) = skeleton_last()
+    tab = site.leader.open_tab("/")
+    expect offers(tab).is_empty()
+
+    list_finds(site.leader, [skeleton])
+    tab.reload()
+    expect shown_order(tab) == ["Rib", "Jaw", "Tooth", "Skeleton"]
+    expect offers(tab) == ["Another order would rescue Skeleton, a must-save find"]
+    expect tab.is_visible("It saves 1 fewer find overall.")
+    expect named_on(tab, ".suggestion")
+      == (["Skeleton (Ramp) Must-save"], ["Rib (Ramp)", "Jaw (Ramp)"])
+
+    tab.click("Use this order")
+    expect on_course(site.leader) == ["Skeleton", "Tooth"]
+    expect offers(tab) == ["A second choice saves 1 more find"]
+    expect named_on(tab, ".second-choice")
+      == (["Rib (Ramp)", "Jaw (Ramp)"], ["Skeleton (Ramp) Must-save"])
+
+    tab.click("Use the second choice")
+    expect on_course(site.leader) == ["Jaw", "Rib", "Tooth"] and shown_list(tab) == ["Skeleton"]
+    tab.visit("/activity")
+    expect tab.texts(css(".sentence"))[..2] == [
+      "leader adopted the suggested order, to save 1 more find.",
+      "leader adopted the suggested order for the must-save list, which saves 1 fewer find overall.",
+    ]
+  })
+}
+
+test "lower finds give way to those above them, until the leader ranks them higher" {
+  play(() => {
+    site = on_march_10(16, 20)
+    ids = add_finds(site, site.ramp, [("Skeleton", 5), ("Skull", 3), ("Jaw", 2), ("Tooth", 1)])
+    list_finds(site.leader, ids[..3])
+    tab = site.leader.open_tab("/")
+    expect standings(tab) == [is_kept, gives_way, gives_way]
+    expect offers(tab) == ["A second choice saves 1 more find"]
+    tab.click("Preview the second choice")
+    expect shown_order(tab) == ["Skull", "Jaw", "Tooth", "Skeleton"]
+    expect shown_dates(tab) == ["Mar 10 – Mar 12", "Mar 13 – Mar 14", "Mar 15", ""]
+
+    site.leader.send(Server.must_save.move(ids[1], ids[0]))
+    wait(5s)
+    expect shown_list(tab) == ["Skull", "Skeleton", "Jaw"] and tab.is_visible("Order of work")
+    expect standings(tab) == [is_kept, gives_way, is_kept]
+    expect offers(tab) == [
+      "Another order would rescue Skull and Jaw and give up Skeleton, which are must-save finds",
+    ]
+    expect named_on(tab, ".suggestion")
+      == (["Skull (Ramp) Must-save", "Jaw (Ramp) Must-save"], ["Skeleton (Ramp) Must-save"])
+  })
+}
+
+test "a kept find waits for others, if there's time" {
+  play(() => {
+    site = on_march_10(13, 18)
+    list_finds(site.leader, add_finds(site, site.cut, [("Skeleton", 6)]))
+    _ = add_finds(site, site.ramp, [("Rib", 2), ("Tooth", 1), ("Scale", 1)])
+    tab = site.leader.open_tab("/")
+    expect offers(tab) == ["Another order saves 2 more finds"]
+    expect named_on(tab, ".suggestion") == (["Tooth (Ramp)", "Scale (Ramp)"], [])
+    tab.click("Preview it")
+    expect shown_order(tab) == ["Tooth", "Scale", "Skeleton", "Rib"]
+    expect shown_dates(tab) == ["Mar 10", "Mar 11", "Mar 12 – Mar 17", ""]
+  })
+}
+
+test "both choices can be on offer, and each is previewed and adopted by itself" {
+  play(() => {
+    site = on_march_10(16, 20)
+    ids = add_finds(site, site.ramp, [("Log", 6), ("Skeleton", 6), ("Rib", 3), ("Jaw", 3)])
+    list_finds(site.leader, [ids[1]])
+    tab = site.leader.open_tab("/")
+    expect offers(tab).size == 2 and tab.is_visible("It saves as many finds overall.")
+    tab.click("Preview it")
+    expect shown_order(tab) == ["Skeleton", "Log", "Rib", "Jaw"]
+    tab.click("Preview the second choice")
+    expect shown_order(tab) == ["Rib", "Jaw", "Skeleton", "Log"]
+    tab.click("Show the present order")
+    expect shown_order(tab) == ["Log", "Skeleton", "Rib", "Jaw"]
+
+    is_second = each(true, false)
+    tab.click(if is_second { "Use the second choice" } else { "Use this order" })
+    expect on_course(site.leader).join(" ") == if is_second { "Jaw Rib" } else { "Skeleton" }
+  })
+}
+
+test "neither choice is adopted once the list has changed what it says" {
+  play(() => {
+    (site, skeleton) = skeleton_last()
+    list_finds(site.leader, [skeleton])
+    first = suggestion_for(site.leader)
+    site.leader.send(Server.must_save.remove(skeleton))
+    expect site.leader.send(Server.plan.adopt(first)) fails e
+      and e.message == "The present order now saves as many as any other."
+    expect order_of(site.leader) == ["Rib", "Jaw", "Tooth", "Skeleton"]
+
+    list_finds(site.leader, [skeleton])
+    site.leader.send(Server.plan.adopt(first))
+    second = site.leader.send(Server.plan.current()).second_choice else panic("it saves more")
+    site.leader.send(Server.must_save.remove(skeleton))
+    expect site.leader.send(Server.plan.adopt(calls.Seen.of(second))) fails e
+      and e.code == "changed_elsewhere"
+    expect on_course(site.leader) == ["Skeleton", "Tooth"]
   })
 }

@@ -26,8 +26,9 @@ pub type Standing =
 // `standing` is none once its work has begun, since no order can then help it or harm it.
 pub data ListedFind { find: Outlook, standing: Standing? }
 
-// `suggestion` is none if no order saves more than the present one. `rest_days` are those ahead on
-// which the crew doesn't work.
+// `suggestion` is the best order, or none if the present one is as good. `second_choice` saves the
+// greatest number, and is none unless that's more than both. `rest_days` are those ahead on which
+// the crew doesn't work.
 pub data Plan {
   today: Date,
   site: Site,
@@ -40,12 +41,15 @@ pub data Plan {
   must_save: List<ListedFind>,
   suggestion: Suggestion?,
   suggested_queue: List<Outlook>,
+  second_choice: Suggestion?,
+  second_queue: List<Outlook>,
   rest_days: List<Date>,
 }
 
 export query current(user: User, db: State, now: Now) -> Plan {
   claim if succeeds { shows_present_order(Survey(db, user, now), result) }
   claim if succeeds { shows_best_order(Survey(db, user, now), result) }
+  claim if succeeds { offers_the_most(Survey(db, user, now), result) }
 
   Plan(Survey(db, user, now), site_of(db))
 }
@@ -72,30 +76,54 @@ spec fn shows_in_hand(site: Survey, shown: Outlook?) -> Bool {
   is_true_to(site, find) and find.stage is :started(_)
 }
 
-// No order saves more than the one that's suggested, or than the present one if none is.
+// The order that's suggested, or the present one if none is, saves every kept find, and no order
+// that does so saves more.
 spec fn shows_best_order(site: Survey, plan: Plan) -> Bool {
-  (crew, queue) = (site.crew(), site.queue())
-  best = suggest(crew, queue)
+  (crew, queue, kept) = (site.crew(), site.queue(), site.kept())
+  best = suggest(crew, queue, kept)
   shown = if plan.suggestion is none { plan.queue } else { plan.suggested_queue }
   shows_order(crew, best, shown)
     and (every find in shown { is_true_to(site, find) })
-    and (every rival: [Task] {
-      if is_permutation(rival, queue) { crew.saves(rival) <= shown.count(is_safe) }
-    })
-    and if plan.suggestion is some(suggestion) {
-      suggestion.order == best.map(task => task.id)
-        and 0 < suggestion.difference.gain() == shown.count(is_safe) - plan.queue.count(is_safe)
-    }
+    and crew.is_best(best, kept)
+    and shown.count(is_safe) == crew.saves(best)
+    and (plan.suggestion is none) == crew.is_best(queue, kept)
+    and if plan.suggestion is some(suggestion) { is_offered(suggestion, best, shown, plan.queue) }
+}
+
+// No order saves more than the fullest of the present one and those on offer.
+spec fn offers_the_most(site: Survey, plan: Plan) -> Bool {
+  (crew, queue) = (site.crew(), site.queue())
+  fullest = suggest(crew, queue)
+  first = max(plan.queue.count(is_safe), plan.suggested_queue.count(is_safe))
+  second = plan.second_choice else return crew.is_best(fullest, []) and first == crew.saves(fullest)
+  shows_order(crew, fullest, plan.second_queue)
+    and (every find in plan.second_queue { is_true_to(site, find) })
+    and crew.is_best(fullest, [])
+    and first < plan.second_queue.count(is_safe) == crew.saves(fullest)
+    and is_offered(second, fullest, plan.second_queue, plan.queue)
+}
+
+// Whether a suggestion is for this order, and changes the total by as many as it says.
+spec fn is_offered(offer: Suggestion, order: [Task], shown: [Outlook], present: [Outlook]) -> Bool {
+  offer.order == order.map(task => task.id)
+    and offer.difference.gain() == shown.count(is_safe) - present.count(is_safe)
 }
 
 fn Plan.new(site: Survey, take settings: Site) -> Plan {
   claim shows_present_order(site, result)
   claim shows_best_order(site, result)
+  claim offers_the_most(site, result)
 
   queue = site.queue()
-  best = suggest(site.crew(), queue)
+  kept = site.kept()
+  best = suggest(site.crew(), queue, kept)
+  fullest = if kept.is_empty() { copy best } else { suggest(site.crew(), queue) }
   proof survey.reordering_loses_nothing(site, queue, best)
+  proof survey.reordering_loses_nothing(site, queue, fullest)
   (finds, suggested) = (outlooks(site, queue), outlooks(site, best))
+  second = if fullest == best { copy suggested } else { outlooks(site, fullest) }
+  has_second =
+    second.count(is_on_course) > max(finds.count(is_on_course), suggested.count(is_on_course))
   proof sorting_out_loses_nothing(site, finds)
   proof queue_is_as_ordered(site, site.crew(), best, suggested)
   ahead = site.today.through(site.today.plus_days(days_to_shade) else site.today)
@@ -111,6 +139,8 @@ fn Plan.new(site: Survey, take settings: Site) -> Plan {
     must_save: listed_finds(site, finds),
     suggestion: if best == queue { none } else { Suggestion(finds, suggested) },
     suggested_queue: if best == queue { [] } else { suggested.filter(is_queued) },
+    second_choice: if has_second { Suggestion(finds, second) } else { none },
+    second_queue: if has_second { second.filter(is_queued) } else { [] },
     rest_days: ahead.filter(day => not site.calendar.is_working(day.day_number())),
   }
 }
@@ -193,29 +223,42 @@ pub fn move_before(edit order: List<Text>, id: Str, before: Text?) -> Size {
   to
 }
 
-// The server works the suggestion out again, and the one that the leader saw is only compared.
+// The server works both choices out again, and the one that the leader saw is only compared.
 export mutation adopt(user: User, edit db: State, edit tx: Tx, seen: Seen<Suggestion>) {
-  // What's adopted is what the leader saw, and is still the suggestion.
-  claim if succeeds { current(user, old db, (old tx).now).suggestion == seen.value }
+  // What's adopted is what the leader saw, and is still on offer.
+  claim if succeeds and current(user, old db, (old tx).now) returns shown {
+    shown.suggestion == seen.value or shown.second_choice == seen.value
+  }
+
   claim if succeeds { db.order == seen.value.order }
 
-  // The crew then follows it, and no order saves more.
+  // The crew then follows it. It's the best order, or for the second choice, no order saves more.
+  spec is_second = current(user, old db, (old tx).now).second_choice == seen.value
   claim if succeeds and Survey(db, user, (old tx).now) returns site and site.crew() returns crew {
-    if site.queue() returns queue {
-      queue.map(task => task.id) == db.order and crew.is_best(queue, [])
+    if site.queue() returns queue and site.kept() returns kept {
+      queue.map(task => task.id) == db.order
+        and crew.is_best(queue, if is_second { [] } else { kept })
     }
   }
 
   access.permit(user, :lead_crew)
-  latest = current(user, db, tx.now).suggestion
-    else fail calls.invalid("The present order now saves as many as any other.")
+  Plan { suggestion, second_choice, .. } = current(user, db, tx.now)
+  latest = (if suggestion is none or second_choice == seen.value {
+    second_choice
+  } else {
+    suggestion
+  }) else fail calls.invalid("The present order now saves as many as any other.")
 
   seen.check_unchanged(latest, message: "The suggestion has changed since you saw it. Look again.")
   gain = latest.difference.gain()
   spec was = Survey(db, user, tx.now)
-  spec best = suggest(was.crew(), was.queue())
+  spec best = if is_second {
+    suggest(was.crew(), was.queue())
+  } else {
+    suggest(was.crew(), was.queue(), was.kept())
+  }
+
   proof survey.reordering_loses_nothing(was, was.queue(), best)
-  prove was.crew().is_best(best, [])
   db.order = latest.order
   activity.log(edit db, edit tx, :suggestion_adopted(gain))
   proof adopting_is_best(was, Survey(db, user, (old tx).now), best)

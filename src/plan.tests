@@ -5,6 +5,7 @@ import ./finds { add_find, change_find, remove_find }
 import ./main { play }
 import ./people { as_role }
 import ./site_settings { set_week }
+import ./state { Name, WorkDays }
 import ./work { pass_days, start_find }
 import ./zones { add_zone, move_date }
 
@@ -45,6 +46,11 @@ pub fn on_march_10(ramp: Int, cut: Int) -> Cutting {
   (ramp_id, cut_id) = (add_zone(manager, "Ramp", ramp), add_zone(manager, "Cut", cut))
   pass_days(9)
   Cutting { manager, leader, ramp: ramp_id, cut: cut_id }
+}
+
+// Records finds in one zone, in this order, and gives their ids.
+pub fn add_finds(site: Cutting, zone_id: Str, finds: [(Name, WorkDays)]) -> List<Text> {
+  finds.map(((name, days)) => add_find(site.leader, name, zone_id, days))
 }
 
 pub fn shown_order(tab: BrowserTab) -> List<Text> { tab.texts(css(".queue .find-name")) }

@@ -52,6 +52,8 @@ fn describe(event: Event, today: Date) -> Text {
     :find_corrected(find, zone, days) => "corrected {find}, to {words.days(days)} in {zone}"
     :find_removed(find) => "removed the find {find}"
     :find_reordered(find, place) => "moved {find} to place {place} in the order"
+    :suggestion_adopted(gain) if gain <= 0 =>
+      "adopted the suggested order for the must-save list, which saves {words.overall(gain)}"
     :suggestion_adopted(gain) => "adopted the suggested order, to save {words.more_finds(gain)}"
     :find_listed(find) => "added {find} to the must-save list"
     :find_ranked(find, place) => "moved {find} to place {place} on the must-save list"

@@ -3,25 +3,36 @@ import extra/sortable { Sortable }
 import ../../src/outlook { Outlook }
 import ../../src/plan { Plan }
 import ./find_parts { FindTitle, VerdictBadge }
+import ./suggestion_card { Choice }
 import ./timeline { Axis, Legend, Scale, Track }
 import ./words
 
-pub view OrderChart(plan: Plan, may_reorder: Bool, is_previewing: Bool) {
+pub view OrderChart(plan: Plan, may_reorder: Bool, previewed: Choice?) {
+  live is_previewing = previewed is not none
   live started: List<Outlook> = if plan.in_hand is some(find) { [find] } else { [] }
-  live is_sortable = may_reorder and not is_previewing
-  live queue = if is_previewing { plan.suggested_queue } else { plan.queue }
+  live is_sortable = may_reorder and not @is_previewing
+  live queue = match previewed {
+    some(:best) => plan.suggested_queue
+    some(:second) => plan.second_queue
+    none => plan.queue
+  }
+
   live scale = Scale(plan.today, @started + @queue, plan.rest_days)
 
-  <section class="chart" class.previewing={is_previewing} class.with-handles={@is_sortable}>
+  <section class="chart" class.previewing={@is_previewing} class.with-handles={@is_sortable}>
     <header>
       <h2>
-        if is_previewing { "Suggested order" } else { "Order of work" }
+        match previewed {
+          some(:best) => "Suggested order"
+          some(:second) => "Second choice"
+          none => "Order of work"
+        }
       </h2>
       <Legend/>
     </header>
     <div class="heading">
       <small class="muted">
-        if is_previewing {
+        if @is_previewing {
           "A preview. The crew isn't following this."
         } else if may_reorder {
           "Drag a find to change its place."

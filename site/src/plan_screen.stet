@@ -10,7 +10,7 @@ import ./find_parts { FindTitle }
 import ./layout { Shell }
 import ./must_save_list { MustSaveList }
 import ./order_chart { OrderChart }
-import ./suggestion_card { SuggestionCard }
+import ./suggestion_card { Choice, SecondChoiceCard, SuggestionCard }
 import ./tips_card { TipsCard }
 
 view PlanScreen() at "/" in Shell {
@@ -18,13 +18,17 @@ view PlanScreen() at "/" in Shell {
   live tips = await Server.delays.tips()
   live me = await Server.account.me()
   live is_leader = @me.allowed.has(:lead_crew)
-  var is_previewing = false
+  var previewed: Choice? = none
 
   // A preview ends with its suggestion, so that a later one doesn't take over the chart.
   task end_preview {
-    run while @current.suggestion is none
+    run while match @previewed {
+      some(:best) => @current.suggestion is none
+      some(:second) => @current.second_choice is none
+      none => false
+    }
 
-    @is_previewing = false
+    @previewed = none
   }
 
   <title>"Rescue plan"</title>
@@ -68,11 +72,10 @@ view PlanScreen() at "/" in Shell {
   <div class="columns cards">
     <CrewCard plan={@current} me={@me}/>
     if @current.suggestion is some(suggestion) {
-      <SuggestionCard
-        suggestion={suggestion}
-        may_adopt={@is_leader}
-        is_previewing={edit @is_previewing}
-      />
+      <SuggestionCard suggestion={suggestion} may_adopt={@is_leader} previewed={edit @previewed}/>
+    }
+    if @current.second_choice is some(second) {
+      <SecondChoiceCard suggestion={second} may_adopt={@is_leader} previewed={edit @previewed}/>
     }
     if not @tips.is_empty() { <TipsCard tips={@tips}/> }
   </div>
@@ -85,7 +88,7 @@ view PlanScreen() at "/" in Shell {
       <a class="button" href="/finds">"Go to the finds"</a>
     </div>
   } else {
-    <OrderChart plan={@current} may_reorder={@is_leader} is_previewing={@is_previewing}/>
+    <OrderChart plan={@current} may_reorder={@is_leader} previewed={@previewed}/>
   }
   if not @current.lost.is_empty() { <LostFinds finds={@current.lost}/> }
 }

@@ -59,6 +59,25 @@ pub fn listed_first(finds: [Mention]) -> List<Mention> {
 
 pub fn gain(difference: Difference) -> Int { difference.gained.size - difference.given_up.size }
 
+// What a change would do to listed finds, as in "rescue Skull, a must-save find". It's none if it
+// leaves them as they are.
+pub fn listed_effect(difference: Difference) -> Text? {
+  gained = difference.gained.filter(find => find.is_listed).map(find => find.name)
+  given_up = difference.given_up.filter(find => find.is_listed).map(find => find.name)
+  var effects = List<Text>()
+  if not gained.is_empty() { effects.push("rescue {locale.list(gained)}") }
+  if not given_up.is_empty() { effects.push("give up {locale.list(given_up)}") }
+  match gained.size + given_up.size {
+    0 => none
+    1 => "{effects[0]}, a must-save find"
+    else => "{effects.join(" and ")}, which are must-save finds"
+  }
+}
+
+pub fn overall(gain: Int) -> Text {
+  "{if gain == 0 { "as many finds" } else { more_finds(gain) }} overall"
+}
+
 pub fn delay_saves(delay: Int, finds: Int) -> Text {
   "{more_days(delay)} would save {more_finds(finds)}"
 }
