@@ -1,46 +1,54 @@
-// How many more finds a delay would save. This gives the counts that what_if.stet's lists add up
-// to, but is quick enough to try every length of delay for every zone.
+// How many more finds a delay would save, and whether it rescues a listed one. This agrees with
+// what_if.stet's lists, but is quick enough to try every length of delay for every zone.
 import time { Date }
-import ./planning/best_order { best_order }
+import ./planning/best_order { best_count }
 import ./planning/calendar { Day }
 import ./planning/forecast { Crew }
-import ./planning/jobs { Job, Task, saved_by }
-import ./planning/most_saved { most_on_time }
+import ./planning/jobs { Job, Task }
+import ./planning/kept { keep }
 import ./state { ExtraDays, Find }
 import ./survey { Survey }
 import ./true_gain {
-  NewDate, are_true_gains, deadline, delay_gain, is_shortest_delay, most_at, started_in_time,
-  waiting_jobs,
+  NewDate, are_rescuing_delays, are_true_gains, deadline, delay_gain, delay_rescues,
+  is_shortest_delay, kept_at, most_at, rescues_listed, started_in_time,
 }
 import ./what_if { later }
 
-// Only the count matters, so the jobs go without ids, which makes them quick to copy.
+// Unlisted finds are only counted, so their jobs go without ids, which makes them quick to copy.
 data Pending { zone_id: Text, job: Job }
 
 // A find that the crew is on, and the last day of its work.
-data Underway { zone_id: Text, last: Day, deadline: Day }
+data Underway { zone_id: Text, last: Day, deadline: Day, is_listed: Bool }
 
-// What doesn't depend on the delay. `waiting` includes the finds that the machines have reached,
-// which have no room until their date is moved.
+// What doesn't depend on the delay. `listed` and `unlisted` are the waiting finds, including those
+// that the machines have reached, which have no room until their date is moved.
 pub type Gains {
   pub readonly site: ProofOnly<Survey>,
   pub readonly crew: Crew,
-  waiting: List<Pending>,
+  listed: List<Pending>,
+  unlisted: List<Pending>,
   started: List<Underway>,
+  kept: List<Job>,
   baseline: Int,
 }
-  claim are_waiting(@waiting, @site, @crew) and are_started(@started, @site)
-  claim @baseline == most_at(@site, @crew, none)
+  claim are_listed(@listed, @site, @crew) and are_unlisted(@unlisted, @site, @crew)
+  claim are_started(@started, @site)
+  claim @kept == kept_at(@site, @crew, none) and @baseline == most_at(@site, @crew, none)
 
-spec fn are_waiting(waiting: [Pending], site: Survey, crew: Crew) -> Bool {
-  waiting == site.finds.entry_list().filter(it => it.value.stage is :waiting).map(it => Pending {
-    zone_id: it.value.zone_id,
-    job: crew.job_for(Task {
-      id: "",
-      days: it.value.days,
-      deadline: deadline(site, it.value, none),
-    }),
-  })
+spec fn are_listed(listed: [Pending], site: Survey, crew: Crew) -> Bool {
+  listed == site.listed_finds().map(it => as_pending(site, crew, it.0, it.1))
+}
+
+spec fn are_unlisted(unlisted: [Pending], site: Survey, crew: Crew) -> Bool {
+  unlisted
+    == site.finds.entry_list()
+      .filter(it => it.value.stage is :waiting and not site.must_save.has(it.key))
+      .map(it => as_pending(site, crew, "", it.value))
+}
+
+spec fn as_pending(site: Survey, crew: Crew, id: Text, find: Find) -> Pending {
+  job = crew.job_for(Task { id, days: find.days, deadline: deadline(site, find, none) })
+  Pending { zone_id: find.zone_id, job }
 }
 
 spec fn are_started(started: [Underway], site: Survey) -> Bool {
@@ -57,43 +65,60 @@ pub fn Gains.new(site: Survey) -> Gains {
   claim identical(result.site, site) and identical(result.crew, site.crew())
 
   crew = site.crew()
-  (waiting, started) = (pending(site, crew), underway(site))
-  jobs = waiting.map(find => find.job)
-  proof ids_are_ignored(jobs, waiting_jobs(site, crew, none))
-  baseline = saved_by(best_order(jobs)).size + started.count(find => find.is_in_time(none))
-  Gains { site: proof_only(site), crew, waiting, started, baseline }
+  (listed, unlisted, started) = (listed_in(site, crew), unlisted_in(site, crew), underway(site))
+  kept = keep(listed.map(find => find.job))
+  jobs = unlisted.map(find => find.job)
+  baseline = best_count(jobs, kept) + started.count(find => find.is_in_time(none))
+  Gains { site: proof_only(site), crew, listed, unlisted, started, kept, baseline }
 }
 
-fn pending(site: Survey, crew: Crew) -> List<Pending> {
-  claim are_waiting(result, site, crew)
+fn listed_in(site: Survey, crew: Crew) -> List<Pending> {
+  claim are_listed(result, site, crew)
 
-  var waiting = List<Pending>()
-  for _, find in site.finds {
-    if find.stage is not :waiting { continue }
-    task = Task { id: "", days: find.days, deadline: site.zone_of(find).arrival.day_number() }
-    room = crew.calendar.count_working_days(crew.free_from, task.deadline)
-    waiting.push(Pending { zone_id: find.zone_id, job: Job { task, room } })
+  var listed = List<Pending>()
+  for id in site.must_save {
+    find = site.finds.get(id) else panic("every listed find exists")
+    if find.stage is :waiting { listed.push(pending(site, crew, id, find)) }
   }
 
-  waiting
+  listed
+}
+
+fn unlisted_in(site: Survey, crew: Crew) -> List<Pending> {
+  claim are_unlisted(result, site, crew)
+
+  var unlisted = List<Pending>()
+  for id, find in site.finds {
+    if find.stage is :waiting and not site.must_save.has(id) {
+      unlisted.push(pending(site, crew, "", find))
+    }
+  }
+
+  unlisted
+}
+
+fn pending(site: Survey, crew: Crew, id: Text, find: Find) -> Pending {
+  claim result == as_pending(site, crew, id, find)
+
+  task = Task { id, days: find.days, deadline: site.zone_of(find).arrival.day_number() }
+  room = crew.calendar.count_working_days(crew.free_from, task.deadline)
+  Pending { zone_id: find.zone_id, job: Job { task, room } }
 }
 
 fn underway(site: Survey) -> List<Underway> {
   claim are_started(result, site)
 
   var started = List<Underway>()
-  finds = site.finds.values()
-  for at, find in finds {
-    invariant every moved: NewDate? {
-      started.count(it => it.is_in_time(moved)) == finds[..at].count(it => {
-        it.stage is :started(_) and site.ends_before(it, deadline(site, it, moved))
-      })
-    }
-
+  for id, find in site.finds {
     :started(since) = find.stage else continue
     last = site.work_in_hand(since, find.days).last
     arrival = site.zone_of(find).arrival
-    started.push(Underway { zone_id: find.zone_id, last, deadline: arrival.day_number() })
+    started.push(Underway {
+      zone_id: find.zone_id,
+      last,
+      deadline: arrival.day_number(),
+      is_listed: site.must_save.has(id),
+    })
   }
 
   started
@@ -106,23 +131,28 @@ pub fn Gains.of_each_delay(self, zone_id: Str, arrival: Date, max_days: ExtraDay
   List.filled_by(max_days, i => @of_delay(zone_id, arrival, i + 1))
 }
 
-// The fewest days that save anything more, and how many more they save.
+// The fewest days that save anything more, and how many more they save. It's only for a zone where
+// no delay rescues a listed find, since one that does may cost others.
 pub fn Gains.of_shortest_delay(
   self,
   zone_id: Str,
   arrival: Date,
   max_days: ExtraDays,
 ) -> (Int, Int)? {
+  proved require every days in 1..=max_days {
+    not delay_rescues(@site, @crew, zone_id, arrival, days)
+  }
+
   claim (result is none)
     == every days in 1..=max_days { delay_gain(@site, @crew, zone_id, arrival, days) <= 0 }
   claim if result is some((days, gain)) {
     days <= max_days and is_shortest_delay(@site, @crew, zone_id, arrival, days, gain)
   }
 
-  proof true_gain.longer_gains_no_less(@site, @crew, zone_id, arrival)
   if @of_delay(zone_id, arrival, max_days) <= 0 { return none }
 
-  // A longer delay never saves fewer, so this can search by halves.
+  // The same finds are kept throughout, so a longer delay never saves fewer, and this can search by
+  // halves.
   days = Int(max_days).partition_point(i => @of_delay(zone_id, arrival, i + 1) <= 0) + 1
   (days, @of_delay(zone_id, arrival, days))
 }
@@ -132,18 +162,41 @@ fn Gains.of_delay(self, zone_id: Str, arrival: Date, days: ExtraDays) -> Int {
 
   moved = NewDate { zone_id, day: later(arrival, days).day_number() }
   room = @crew.calendar.count_working_days(@crew.free_from, moved.day)
-  jobs = @waiting.map(it => if it.zone_id == zone_id { Job { ..it.job, room } } else { it.job })
-  proof ids_are_ignored(jobs, waiting_jobs(@site, @crew, moved))
-  saved_by(best_order(jobs)).size + @started.count(find => find.is_in_time(moved)) - @baseline
+  kept = keep(after_move(@listed, moved, room))
+  best_count(after_move(@unlisted, moved, room), kept)
+    + @started.count(find => find.is_in_time(moved))
+    - @baseline
 }
 
-proof fn ids_are_ignored(jobs: [Job], others: [Job]) {
-  require jobs.size == others.size and every i, job in jobs {
-    job.task.days == others[i].task.days and job.room == others[i].room
+// The delays of up to `max_days` that rescue a listed find, with the shortest first.
+pub fn Gains.rescuing_delays(self, zone_id: Str, arrival: Date, max_days: ExtraDays) -> List<Int> {
+  claim are_rescuing_delays(@site, @crew, zone_id, arrival, max_days, result)
+
+  var delays = List<Int>()
+  for days in 1..=max_days {
+    if @rescues(NewDate { zone_id, day: later(arrival, days).day_number() }) { delays.push(days) }
   }
 
-  claim most_on_time(jobs) == most_on_time(others)
+  delays
+}
 
-  most_saved.more_room_saves_no_fewer(jobs, others)
-  most_saved.more_room_saves_no_fewer(others, jobs)
+fn Gains.rescues(self, moved: NewDate) -> Bool {
+  claim result == rescues_listed(@site, @crew, moved)
+
+  if @started.any(find => find.is_listed and find.is_in_time(moved) and not find.is_in_time(none)) {
+    return true
+  }
+
+  // Most zones have no listed find, and their dates can't change which are kept.
+  if not @listed.any(find => find.zone_id == moved.zone_id) { return false }
+  room = @crew.calendar.count_working_days(@crew.free_from, moved.day)
+  keep(after_move(@listed, moved, room)).any(job => not @kept.any(it => it.task.id == job.task.id))
+}
+
+fn after_move(finds: [Pending], moved: NewDate, room: Size) -> List<Job> {
+  finds.map(it => if it.zone_id == moved.zone_id {
+    Job { task: Task { ..it.job.task, deadline: moved.day }, room }
+  } else {
+    it.job
+  })
 }

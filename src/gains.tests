@@ -4,22 +4,36 @@ import ./planning/calendar { Calendar }
 import ./planning/suggestion { suggest }
 import ./state { Dates, Find, Stage, Zone }
 import ./zones { march }
-import ./outlook { outlooks }
+import ./outlook { Mention, outlooks }
+import ./plan { Plan }
+import ./site_settings { Site }
 
 type Small = Int where 0 <= it <= 11
 type Which = Int where 0 <= it <= 1
 type Effort = Int where 1 <= it <= 4
 type Waiting = List<(Which, Effort)> where it.size <= 4
+type Picks = List<Small> where it.size <= 4
 type Begun = nothing | started(days_ago: Small, days: Effort) | lifted(days_ago: Small)
 
 // Today is Wednesday the 17th. Each of two zones has a date from yesterday on, and any find that
-// has been begun is in the first.
-data Case { dates: (Small, Small), waiting: Waiting, begun: Begun, day_off: Small }
+// has been begun is in the first. `picks` says which finds are listed.
+data Case { dates: (Small, Small), waiting: Waiting, begun: Begun, day_off: Small, picks: Picks }
 
 const today = 17
 
 fn Case.arrival(self, zone: Int) -> Int {
   today - 1 + if zone == 0 { @dates.0 } else { @dates.1 }
+}
+
+// The ids of the listed finds, from the top down.
+fn Case.listed(self) -> List<Text> {
+  var ids = List.filled_by(@waiting.size, i => "{i}"), listed = List<Text>()
+  if @begun is not :nothing { ids.push("begun") }
+  for pick in @picks {
+    if not ids.is_empty() { listed.push(ids.remove(pick % ids.size)) }
+  }
+
+  listed
 }
 
 fn Case.works_on(self, day: Int) -> Bool { day % 7 != 6 and day % 7 != 0 and day != 14 + @day_off }
@@ -34,9 +48,9 @@ fn Case.last_day(self, from: Int, days: Int) -> Int {
   day
 }
 
-// How many of the finds that are still in the ground this order saves, if the first zone's date is
-// `delay` days later.
-fn Case.saves(self, order: [(Which, Effort)], delay: Int) -> Int {
+// The ids of the finds that are still in the ground and that this order saves, if the first zone's
+// date is `delay` days later.
+fn Case.saves(self, order: [Int], delay: Int) -> List<Text> {
   arrivals = [@arrival(0) + delay, @arrival(1)]
   var last: Int = match @begun {
     :nothing => 0
@@ -44,24 +58,53 @@ fn Case.saves(self, order: [(Which, Effort)], delay: Int) -> Int {
     :lifted(ago) => today - ago
   }
 
-  var saved = if @begun is :started(_, _) and last < arrivals[0] { 1 } else { 0 }
-  for (zone, days) in order {
+  var saved: List<Text> = if @begun is :started(_, _) and last < arrivals[0] {
+    ["begun"]
+  } else {
+    []
+  }
+
+  for at in order {
+    (zone, days) = @waiting[at]
     would_end = @last_day(max(today, last + 1), days)
     if would_end >= arrivals[zone] { continue }
     last = would_end
-    saved += 1
+    saved.push("{at}")
   }
 
   saved
 }
 
-fn Case.most_saved(self, first: [(Which, Effort)], rest: [(Which, Effort)], delay: Int) -> Int {
-  var most = @saves(first + rest, delay)
+fn Case.as_recorded(self) -> List<Int> { List.filled_by(@waiting.size, i => Int(i)) }
+
+// What each order saves, of those that begin with `first`.
+fn Case.outcomes(self, first: [Int], rest: [Int], delay: Int) -> List<List<Text>> {
+  if rest.is_empty() { return [@saves(first, delay)] }
+  var all = List<List<Text>>()
   for at in 0..rest.size {
-    most = max(most, @most_saved(first + rest[at..at + 1], rest[..at] + rest[at + 1..], delay))
+    all.append(@outcomes(first + rest[at..at + 1], rest[..at] + rest[at + 1..], delay))
   }
 
-  most
+  all
+}
+
+// The listed finds that the best order saves and its total, and the greatest total of any order.
+data Best { listed: List<Text>, total: Int, greatest: Int }
+
+fn Best.is_met_by(self, saved: [Text]) -> Bool {
+  @listed.all(id => saved.has(id)) and saved.size >= @total
+}
+
+fn Case.best(self, delay: Int) -> Best {
+  var outcomes = @outcomes([], @as_recorded(), delay), listed = List<Text>()
+  greatest = outcomes.map(saved => saved.size).max() else 0
+  for id in @listed() {
+    if not outcomes.any(saved => saved.has(id)) { continue }
+    outcomes.retain(saved => saved.has(id))
+    listed.push(id)
+  }
+
+  Best { listed, total: outcomes.map(saved => saved.size).max() else 0, greatest }
 }
 
 fn Case.survey(self) -> Survey {
@@ -85,7 +128,7 @@ fn Case.survey(self) -> Survey {
     zones,
     finds,
     order: [],
-    must_save: [],
+    must_save: @listed(),
   }
 }
 
@@ -101,29 +144,90 @@ fn find_in(zone: Int, days: Effort, stage: Stage) -> Find {
   }
 }
 
+fn only_in(these: [Text], others: [Text]) -> List<Text> {
+  these.filter(id => not others.has(id)).sorted()
+}
+
+fn listed_ids(finds: [Mention]) -> List<Text> {
+  finds.filter(find => find.is_listed).map(find => find.id).sorted()
+}
+
 test "the present order and the suggested one save what the model says" (case: Case) {
   site = case.survey()
   lifted_in_time = Int(case.begun is :lifted(ago) and today - ago < case.arrival(0))
   expect outlooks(site, site.queue()).count(outlook.is_safe)
-    == lifted_in_time + case.saves(case.waiting, 0)
-  suggested = outlooks(site, suggest(site.crew(), site.queue()))
-  expect suggested.count(outlook.is_safe) == lifted_in_time + case.most_saved([], case.waiting, 0)
+    == lifted_in_time + case.saves(case.as_recorded(), 0).size
+  suggested = outlooks(site, suggest(site.crew(), site.queue(), site.kept()))
+  expect suggested.count(outlook.is_safe) == lifted_in_time + case.best(0).total
+}
+
+fn Case.follow(self, order: [Text]) -> List<Text> {
+  @saves(order.map(id => id.to_int() else panic("only waiting finds are ordered")), 0)
+}
+
+test "the plan offers the orders that the model says, and says why a find isn't kept" (case: Case) {
+  plan = Plan(case.survey(), Site { name: none, time_zone: none })
+  (best, present) = (case.best(0), case.saves(case.as_recorded(), 0))
+  expect (plan.suggestion is none) == best.is_met_by(present)
+  if plan.suggestion is some(offer) { expect best.is_met_by(case.follow(offer.order)) }
+
+  expect (plan.second_choice is not none) == (best.greatest > max(present.size, best.total))
+  if plan.second_choice is some(offer) { expect case.follow(offer.order).size == best.greatest }
+
+  for offer in [plan.suggestion, plan.second_choice].filter_map(it => it) {
+    saved = case.follow(offer.order)
+    expect offer.difference.gained.map(find => find.id).sorted() == only_in(saved, present)
+    expect offer.difference.given_up.map(find => find.id).sorted() == only_in(present, saved)
+  }
+
+  outcomes = case.outcomes([], case.as_recorded(), 0)
+  expect plan.must_save.map(it => it.find.id) == case.listed()
+  for it in plan.must_save {
+    expect it.standing == match it.find.id {
+      "begun" => none
+      id if best.listed.has(id) => some(:kept)
+      id if outcomes.any(saved => saved.has(id)) => some(:gives_way)
+      else => some(:hopeless)
+    }
+  }
 }
 
 test "each delay gains what the model says, in the counts and in the lists of names" (case: Case) {
-  (site, arrival) = (case.survey(), march(case.arrival(0)))
-  baseline = case.most_saved([], case.waiting, 0)
-  expected = List.filled_by(8, i => case.most_saved([], case.waiting, i + 1) - baseline)
+  (site, arrival, baseline) = (case.survey(), march(case.arrival(0)), case.best(0))
+  bests = List.filled_by(8, i => case.best(i + 1))
+  expected = bests.map(best => best.total - baseline.total)
   expect Gains(site).of_each_delay("0", arrival, 8) == expected
-  expect Gains(site).of_shortest_delay("0", arrival, 8)
-    == expected.find_where(gain => gain > 0).map(at => (at + 1, expected[at]))
+
+  rescuing = List.filled_by(8, i => i + 1).filter(days => {
+    not only_in(bests[days - 1].listed, baseline.listed).is_empty()
+  })
+
+  expect Gains(site).rescuing_delays("0", arrival, 8) == rescuing
+  if rescuing.is_empty() {
+    expect Gains(site).of_shortest_delay("0", arrival, 8)
+      == expected.find_where(gain => gain > 0).map(at => (at + 1, expected[at]))
+  }
 
   for i, gain in expected {
     at_best = what_if.difference(site, "0", later(arrival, i + 1))
     expect at_best.gained.size - at_best.given_up.size == gain
     as_ordered = what_if.difference_as_ordered(site, "0", later(arrival, i + 1))
     expect as_ordered.gained.size - as_ordered.given_up.size
-      == case.saves(case.waiting, i + 1) - case.saves(case.waiting, 0)
+      == case.saves(case.as_recorded(), i + 1).size - case.saves(case.as_recorded(), 0).size
+  }
+}
+
+test "any date names just the listed finds that it changes, and no other trade" (
+  case: Case,
+  days_ahead: Small,
+) {
+  (before, after) = (case.best(0), case.best(today + days_ahead - case.arrival(0)))
+  change = what_if.difference(case.survey(), "0", march(today + days_ahead))
+  expect listed_ids(change.gained) == only_in(after.listed, before.listed)
+  expect listed_ids(change.given_up) == only_in(before.listed, after.listed)
+  expect change.gain() == after.total - before.total
+  if after.listed == before.listed and after.total == before.total {
+    expect change.gained.is_empty()
   }
 }
 

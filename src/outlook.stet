@@ -61,6 +61,10 @@ pub data Difference { gained: List<Mention>, given_up: List<Mention> }
 // How many more finds the other plan saves.
 pub fn Difference.gain(self) -> Int { @gained.size - @given_up.size }
 
+pub fn Difference.names_listed_find(self) -> Bool {
+  @gained.any(find => find.is_listed) or @given_up.any(find => find.is_listed)
+}
+
 // Each plan lists the finds in its own order, which says nothing about what it saves.
 pub fn Difference.names_same_finds(self, other: Difference) -> Bool {
   claim if result {

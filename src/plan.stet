@@ -109,7 +109,7 @@ spec fn is_offered(offer: Suggestion, order: [Task], shown: [Outlook], present: 
     and offer.difference.gain() == shown.count(is_safe) - present.count(is_safe)
 }
 
-fn Plan.new(site: Survey, take settings: Site) -> Plan {
+pub fn Plan.new(site: Survey, take settings: Site) -> Plan {
   claim shows_present_order(site, result)
   claim shows_best_order(site, result)
   claim offers_the_most(site, result)

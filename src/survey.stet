@@ -123,9 +123,23 @@ fn Survey.places(self) -> Map<Text, Int> {
   places
 }
 
-// The listed finds that are waiting, from the top down. Any that the machines have reached are
-// among them, and have no room.
+// The listed finds that are waiting, from the top down, with their ids.
+pub spec fn Survey.listed_finds(self) -> [(Text, Find)] {
+  @must_save.filter_map(id => {
+    if @finds.get(id) is some(find) and find.stage is :waiting { some((id, find)) } else { none }
+  })
+}
+
+spec fn Survey.deadline_of(self, find: Find) -> Day {
+  zone = @zones.get(find.zone_id) else return 0
+  zone.arrival.day_number()
+}
+
+// Their tasks. Any that the machines have reached are among them, and have no room.
 pub fn Survey.listed(self) -> List<Task> {
+  claim result
+    == @listed_finds().map(it => Task { id: it.0, days: it.1.days, deadline: @deadline_of(it.1) })
+
   var tasks = List<Task>()
   for id in @must_save {
     find = @finds.get(id) else panic("every listed find exists")

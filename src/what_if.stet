@@ -6,7 +6,7 @@ import ./planning/forecast { Crew }
 import ./planning/suggestion { suggest }
 import ./state { Zone }
 import ./survey { Survey }
-import ./true_gain { NewDate, deadline, gain_of, most_at, waiting_jobs }
+import ./true_gain { NewDate, deadline, gain_of, is_saved_at, most_at, rescues_listed }
 
 // What a date would rescue and give up in the best order. If it would do something else in the
 // present order, `as_ordered` says what.
@@ -40,27 +40,33 @@ pub fn difference(site: Survey, zone_id: Str, arrival: Date) -> Difference {
   claim names_no_lifted_find(site, result)
 
   // The finds that it names are those that one best plan saves and the other doesn't.
-  claim if result.gain() == 0 {
+  claim if result.gain() == 0 and not result.names_listed_find() {
     result.gained.is_empty()
   } else {
     result.is_between(at_best(site), at_best(with_arrival(site, zone_id, arrival)))
   }
 
-  // Nobody is told that waiting would cost more finds than it saves.
-  claim if site.zones.get(zone_id) is some(zone) and zone.arrival <= arrival { result.gain() >= 0 }
+  // What a date does to a listed find is never left unsaid, whatever becomes of the total.
+  claim every id in site.must_save {
+    (was, now) =
+      (is_saved_at(site, site.crew(), none, id), is_saved_at(site, site.crew(), moved, id))
+    result.gained.any(find => find.id == id and find.is_listed) == (now and not was)
+      and result.given_up.any(find => find.id == id and find.is_listed) == (was and not now)
+  }
+
+  // Nobody is told that waiting would cost more finds than it saves, unless it rescues a listed
+  // one.
+  claim if site.zones.get(zone_id) is some(zone) and zone.arrival <= arrival {
+    result.gain() >= 0 or rescues_listed(site, site.crew(), moved)
+  }
 
   changed = with_arrival(site, zone_id, arrival)
   change = Difference(at_best(site), at_best(changed))
   prove identical(changed.crew(), site.crew())
   proof moving_is_as_defined(site, changed, site.crew(), moved)
-  prove if site.zones.get(zone_id) is some(zone) and zone.arrival <= arrival {
-    change.gain() >= 0
-  } by {
-    true_gain.later_saves_no_fewer(site, site.crew(), none, moved)
-  }
 
-  // Trading one find for another is no rescue.
-  if change.gained.size == change.given_up.size {
+  // Trading one find for another is no rescue, unless either is listed.
+  if change.gain() == 0 and not change.names_listed_find() {
     Difference { gained: [], given_up: [] }
   } else {
     change
@@ -101,9 +107,8 @@ fn at_best(site: Survey) -> List<Outlook> {
   claim shows_all(site, result) and result.count(is_on_course) == most_at(site, site.crew(), none)
 
   (crew, queue) = (site.crew(), site.queue())
-  best = suggest(crew, queue)
+  best = suggest(crew, queue, site.kept())
   proof survey.reordering_loses_nothing(site, queue, best)
-  proof true_gain.queue_is_enough(site, crew, queue)
   outlooks(site, best)
 }
 
@@ -126,6 +131,4 @@ proof fn moving_is_as_defined(site: Survey, changed: Survey, crew: Crew, moved: 
   }
 
   claim most_at(changed, crew, none) == most_at(site, crew, moved)
-
-  prove waiting_jobs(changed, crew, none) == waiting_jobs(site, crew, moved)
 }

@@ -2,18 +2,27 @@
 // optimality.stet has the proof.
 import ./jobs { Job, fits, is_best, saved_in, total_days }
 import ./kept { is_by_deadline, room_beside }
-import ./most_saved { most_on_time }
+import ./most_saved { most_with }
 import ./optimality { is_unbeaten }
 
 // The jobs that can be saved come first, by their deadlines, and then the rest.
 pub fn best_order(others: [Job], kept: [Job] = []) -> List<Job> {
   proved require fits(kept)
   claim is_permutation(result, kept + others) and is_best(result, kept)
-  claim if kept.is_empty() { saved_in(result).size == most_on_time(others) }
+  claim saved_in(result).size == most_with(kept, others)
 
   (chosen, dropped) =
     choose_the_most(others.sorted_by(job => job.room), kept.sorted_by(job => job.room))
   (kept + chosen).sorted_by(job => job.room) + dropped
+}
+
+// How many that order saves.
+pub fn best_count(others: [Job], kept: [Job]) -> Int {
+  proved require fits(kept)
+  claim result == most_with(kept, others)
+
+  (chosen, _) = choose_the_most(others.sorted_by(job => job.room), kept.sorted_by(job => job.room))
+  kept.size + chosen.size
 }
 
 // This is Moore and Hodgson's method, in the time that the kept jobs leave. It takes the others by

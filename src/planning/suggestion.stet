@@ -2,8 +2,8 @@
 // overrules the leader as little as it can.
 import ./best_order { best_order }
 import ./forecast { Crew }
-import ./jobs { Job, Task, fits, is_among, is_best, others_than, saved_by, saved_in }
-import ./most_saved { most_on_time }
+import ./jobs { Job, Task, apart_from, fits, is_among, is_best, others_than, saved_by, saved_in }
+import ./most_saved { most_with }
 
 // Only finds that are waiting are passed in, so a suggestion can't touch work that has begun. With
 // none that are `kept`, it saves the greatest number.
@@ -11,7 +11,7 @@ pub fn suggest(crew: Crew, order: [Task], kept: [Job] = []) -> List<Task> {
   spec jobs = order.map(task => crew.job_for(task))
   proved require fits(kept) and is_among(kept, jobs)
   claim is_permutation(result, order) and crew.is_best(result, kept)
-  claim if kept.is_empty() { crew.saves(result) == most_on_time(jobs) }
+  claim crew.saves(result) == most_with(kept, apart_from(jobs, kept))
 
   // The leader is only overruled to save a kept find, or to save more.
   claim result == order or not crew.saves_all(order, kept) or crew.saves(result) > crew.saves(order)
@@ -26,7 +26,7 @@ pub fn suggest(crew: Crew, order: [Task], kept: [Job] = []) -> List<Task> {
 fn gentlest_best_order(order: [Job], kept: [Job] = []) -> List<Job> {
   proved require fits(kept) and is_among(kept, order)
   claim is_permutation(result, order) and is_best(result, kept)
-  claim if kept.is_empty() { saved_in(result).size == most_on_time(order) }
+  claim saved_in(result).size == most_with(kept, apart_from(order, kept))
   claim result == order
     or not is_among(kept, saved_in(order))
     or saved_in(result).size > saved_in(order).size
