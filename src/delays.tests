@@ -3,11 +3,12 @@ import server/scenarios { TestClient }
 
 import ./finds { add_find, change_find }
 import ./main { play }
+import ./must_save { is_hopeless, is_kept, list_finds, named_on, shown_list, standings }
 import ./outlook { Mention }
 import ./people { as_role }
-import ./plan { Cutting, on_march_10, small_dig }
+import ./plan { Cutting, add_finds, on_march_10, small_dig }
 import ./requests { ask_for, first_open }
-import ./work { finish_find, pass_days, start_find }
+import ./work { finish_find, pass_days, start_find, stop_find }
 import ./zones { march, move_date, zone_as_seen }
 
 with scenarios, test_tabs
@@ -341,5 +342,142 @@ test "whichever way the manager moves a date, the form has named just the finds 
     after = on_course(site.manager)
     expect zone_as_seen(site.manager, site.ramp).details.arrival == march(chosen)
     expect said == (after.filter(it => not before.has(it)), before.filter(it => not after.has(it)))
+  })
+}
+
+// ## Listed finds
+
+fn tips_for(member: TestClient) -> List<Text> {
+  member.send(Server.delays.tips()).map(tip => "{tip.zone} {tip.days}")
+}
+
+// The ramp has four days left, so no order can save the skeleton, whose id is given too.
+pub fn skeleton_a_day_short() -> (Cutting, Text) {
+  site = on_march_10(14, 20)
+  ids = add_finds(site, site.ramp, [("Rib", 2), ("Jaw", 2), ("Skeleton", 5)])
+  (site, ids[2])
+}
+
+test "the tip is for the shortest delay that rescues a listed find, though the total falls" {
+  play(() => {
+    (site, skeleton) = skeleton_a_day_short()
+    expect tips_for(site.leader) == ["Ramp 5"]
+    list_finds(site.leader, [skeleton])
+    tab = site.leader.open_tab("/")
+    expect standings(tab) == [is_hopeless]
+    expect tab.texts(css(".tips a")) == ["Ramp, 1 day later"] and tab.is_visible("-1 find")
+    expect named_on(tab, ".tips") == (["Skeleton (Ramp) Must-save"], ["Rib (Ramp)", "Jaw (Ramp)"])
+
+    one_day = "1 more day would rescue Skeleton, a must-save find, and save 1 fewer find overall"
+    tab.visit("/zones")
+    expect tab.texts(css(".zone .tip")) == [one_day]
+    tab.click(css(".zone .tip"))
+    expect tab.texts(css(".gains .gain"))[..5] == ["-1", "-1", "0", "0", "+1"]
+    expect tab.count(css(".gains .rescuing")) == 21 and tab.count(css(".gains .falling")) == 2
+    expect tab.is_visible(one_day)
+    expect named_on(tab, ".delay") == (["Skeleton (Ramp) Must-save"], ["Rib (Ramp)", "Jaw (Ramp)"])
+
+    tab.click("3 more days: rescues a must-save find, as many finds overall")
+    expect named_on(tab, ".delay") == (["Skeleton (Ramp) Must-save"], ["Jaw (Ramp)"])
+  })
+}
+
+test "a tip that rescues a listed find comes first, and passes over shorter delays that save more" {
+  play(() => {
+    site = on_march_10(11, 12)
+    _ = add_finds(site, site.ramp, [("Tooth", 1), ("Scale", 1), ("Claw", 1)])
+    ids = add_finds(site, site.cut, [("Shell", 1), ("Fern", 1), ("Skeleton", 9)])
+    expect tips_for(site.leader) == ["Cut 1", "Ramp 2"]
+    list_finds(site.leader, [ids[2]])
+    expect tips_for(site.leader) == ["Cut 7", "Ramp 2"]
+
+    tab = site.leader.open_tab("/zones/{site.cut}")
+    expect tab.is_visible("Ask for 7 more days")
+    expect tab.texts(css(".gains button:not(:has(.rescuing)) .day")).join(" ") == "1 2 3 4 5 6"
+  })
+}
+
+test "a delay that trades a lower listed find for a higher one names both" {
+  play(() => {
+    site = on_march_10(14, 20)
+    list_finds(site.leader, add_finds(site, site.ramp, [("Skeleton", 5), ("Skull", 4)]))
+    tab = site.leader.open_tab("/")
+    expect tab.is_visible("Same total")
+    tab.click(css(".tips a"))
+    expect tab.texts(css(".delay h3")) == [
+      "1 more day would rescue Skeleton and give up Skull, which are must-save finds, and save as many finds overall",
+    ]
+  })
+}
+
+test "a listed find doesn't interrupt the started one, until the leader stops that" {
+  play(() => {
+    site = on_march_10(15, 20)
+    log = add_find(site.leader, "Log", site.cut, 4)
+    list_finds(site.leader, add_finds(site, site.ramp, [("Skull", 3)]))
+    start_find(site.leader, log, 10)
+    tab = site.leader.open_tab("/")
+    expect standings(tab) == [is_hopeless] and tab.count(css(".suggestion, .second-choice")) == 0
+    expect tips_for(site.leader) == ["Ramp 2"]
+    expect named_on(tab, ".tips") == (["Skull (Ramp) Must-save"], [])
+
+    stop_find(site.leader, log, 4)
+    tab.reload()
+    expect standings(tab) == [is_kept] and tips_for(site.leader).is_empty()
+    tab.click("Use this order")
+    expect on_course(site.leader) == ["Log (Cut)", "Skull (Ramp)"]
+  })
+}
+
+test "the date form says first that a listed find is given up, though the total is the same" {
+  play(() => {
+    site = on_march_10(16, 20)
+    ids = add_finds(site, site.ramp, [("Tooth", 1), ("Skeleton", 5), ("Rib", 2), ("Jaw", 2)])
+    list_finds(site.leader, [ids[1]])
+    tab = site.manager.open_tab("/zones")
+    tab.click("Edit Ramp")
+    tab.type("Machines arrive", "2027-03-14")
+    expect tab.texts(css("dialog .at-best p")) == [
+      "At best, this would give up Skeleton, a must-save find. The crew could then save as many finds overall.",
+    ]
+    expect named_in(tab, "") == (["Rib (Ramp)"], ["Skeleton (Ramp) Must-save"])
+
+    tab.type("Machines arrive", "2027-03-15")
+    expect named_in(tab, ".at-best") == ([], ["Tooth (Ramp)"])
+    expect named_in(tab, ".as-ordered")
+      == (["Jaw (Ramp)", "Rib (Ramp)"], ["Skeleton (Ramp) Must-save"])
+
+    day = each(14, 15)
+    tab.type("Machines arrive", "2027-03-{day}")
+    tab.click("Save")
+    expect zone_as_seen(site.manager, site.ramp).details.arrival == march(day)
+  })
+}
+
+test "no delay is marked for a listed find that has been lifted" {
+  play(() => {
+    site = on_march_10(10, 20)
+    list_finds(site.leader, [lift_jaw(site)])
+    tab = site.leader.open_tab("/")
+    expect shown_list(tab) == ["Jaw"] and tab.texts(css(".must-save .verdict")) == ["Lifted late"]
+    expect tips_for(site.leader).is_empty()
+    for days in 1..=21 {
+      page = site.leader.send(Server.delays.explore(site.ramp, ExtraDays.of(days)))
+      delay = page.delay else panic("it's ahead")
+      expect page.rescuing.is_empty()
+        and delay.difference.gained.is_empty()
+        and delay.as_ordered is none
+    }
+  })
+}
+
+test "a tip can rescue a listed find that the crew is on" {
+  play(() => {
+    site = on_march_10(12, 20)
+    skull = add_find(site.leader, "Skull", site.ramp, 4)
+    list_finds(site.leader, [skull])
+    start_find(site.leader, skull, 10)
+    expect tips_for(site.leader) == ["Ramp 2"]
+    expect named_on(site.leader.open_tab("/"), ".tips") == (["Skull (Ramp) Must-save"], [])
   })
 }

@@ -25,6 +25,10 @@ pub fn finish_find(member: TestClient, id: Str, day: Int) {
   member.send(Server.work.finish(progress(member, id), march(day)))
 }
 
+pub fn stop_find(member: TestClient, id: Str, days_left: WorkDays) {
+  member.send(Server.work.put_back(progress(member, id), days_left))
+}
+
 // The server is down meanwhile, which makes the wait quick and tests a restart too.
 pub fn pass_days(count: Int) {
   kill()

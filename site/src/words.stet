@@ -82,6 +82,21 @@ pub fn delay_saves(delay: Int, finds: Int) -> Text {
   "{more_days(delay)} would save {more_finds(finds)}"
 }
 
+// What a delay would do, beginning with any listed finds.
+pub fn delay_does(delay: Int, difference: Difference) -> Text {
+  effect = listed_effect(difference) else return delay_saves(delay, gain(difference))
+  "{more_days(delay)} would {effect}, and save {overall(gain(difference))}"
+}
+
+// The same where the finds aren't known by name.
+pub fn in_brief(gain: Int, rescues_listed: Bool) -> Text {
+  if rescues_listed { "rescues a must-save find, {overall(gain)}" } else { more_finds(gain) }
+}
+
+pub fn signed(gain: Int) -> Text {
+  if gain > 0 { "+{gain}" } else { "{gain}" }
+}
+
 // Leaves out the year if it's this one.
 pub fn date(day: Date, today: Date) -> Text {
   locale.date(day, if day.year == today.year { :month_and_day } else { :medium })

@@ -7,9 +7,13 @@ h1 { overflow-wrap: anywhere }
 
 /* A delay that saves no more than the one before it is drawn paler, so the steps stand out. */
 .gain { color: var(--success); font-weight: 700 }
-.same .gain { color: var(--muted-foreground); font-weight: 400 }
-.column { height: calc(2px + var(--height) * var(--share)); border-radius: 3px 3px 0 0; background: var(--success-mark) }
+.column { height: calc(2px + var(--height) * var(--share)); margin-bottom: calc(var(--height) * var(--depth)); border-radius: 3px 3px 0 0; background: var(--success-mark) }
+.falling .gain { color: var(--destructive) }
+.falling .column { margin-bottom: calc(var(--height) * (var(--depth) - var(--share))); border-radius: 0 0 3px 3px; background: var(--destructive-fill) }
 .same .column { opacity: 0.35 }
+.same .gain { color: var(--muted-foreground); font-weight: 400 }
+.gains.marked button { height: calc(var(--height) + 5.5rem) }
+.rescuing :global(svg) { color: var(--primary-text); fill: var(--machine) }
 .day { font-size: 0.8rem }
 [aria-pressed=true] .day { font-weight: 700 }
 .caption { display: block; margin-top: 0.25rem; text-align: center }
@@ -19,4 +23,4 @@ h1 { overflow-wrap: anywhere }
   .gains { --height: 1.5rem; grid-auto-flow: row; grid-template-columns: repeat(7, 1fr) }
 }
 
-.delay h3 { font-size: 1.2rem }
+.delay h3 { font-size: 1.2rem; overflow-wrap: anywhere }

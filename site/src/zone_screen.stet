@@ -1,5 +1,6 @@
 // One zone, with what a delay of each length would save.
 import calls
+import icons { Icon }
 import router
 import time { Date }
 import ../../share/limits { max_extra_days }
@@ -39,13 +40,20 @@ view ZoneScreen(id: Text, edit days: ExtraDays? = none) at "/zones/{id}" in Shel
     <section>
       <h2>"What would a delay save?"</h2>
       <p class="muted">
-        if @page.gains.any(gain => gain > 0) {
+        if not @page.rescuing.is_empty() {
+          "The change in the site's total for each length of delay, with the crew in its best order either way. Rescuing a must-save find may cost others."
+        } else if @page.gains.any(gain => gain > 0) {
           "Extra finds across the site for each length of delay, with the crew in its best order either way."
         } else {
           "No delay of up to {max_extra_days} days would save more finds."
         }
       </p>
-      <GainsChart gains={@page.gains} chosen={delay.days} on.choose={@days = value}/>
+      <GainsChart
+        gains={@page.gains}
+        rescuing={@page.rescuing}
+        chosen={delay.days}
+        on.choose={@days = value}
+      />
       may_ask = @me.allowed.has(:lead_crew) and not @page.zone.has_request
       <DelayCard delay={delay} today={@page.today} may_ask={may_ask} is_chosen={@days is not none}/>
     </section>
@@ -57,11 +65,15 @@ view ZoneScreen(id: Text, edit days: ExtraDays? = none) at "/zones/{id}" in Shel
   <ZoneFinds finds={@page.finds} today={@page.today}/>
 }
 
-view GainsChart(gains: List<Int>, chosen: Int, on.choose: ExtraDays) {
-  live most = max(1, gains.max() else 0)
+// A gain stands on the line, and a fall hangs from it.
+view GainsChart(gains: List<Int>, rescuing: List<Int>, chosen: Int, on.choose: ExtraDays) {
+  live depth = max(0, -(gains.min() else 0))
+  live range = max(1, max(0, gains.max() else 0) + @depth)
 
   <div
     class="gains"
+    style.--depth="{F64(@depth) / F64(@range)}"
+    class.marked={not rescuing.is_empty()}
     class.flat={gains.all(gain => gain == 0)}
     role="group"
     aria-label="Days of delay"
@@ -71,19 +83,24 @@ view GainsChart(gains: List<Int>, chosen: Int, on.choose: ExtraDays) {
       <button
         class="plain"
         class.same={gain == if i == 0 { 0 } else { gains[i - 1] }}
+        class.falling={gain < 0}
         aria-pressed={days == chosen}
-        aria-label="{words.more_days(days)}: {words.more_finds(gain)}"
+        aria-label="{words.more_days(days)}: {words.in_brief(gain, rescuing.has(days))}"
         on.click={on.choose(days)}
       >
-        <span class="gain">
-          if gain > 0 { "+{gain}" } else { "0" }
-        </span>
-        <span class="column" style.--share="{F64(gain) / F64(@most)}"></span>
+        if rescuing.has(days) { <span class="rescuing"><Icon name={icons.star}/></span> }
+        <span class="gain">{words.signed(gain)}</span>
+        <span class="column" style.--share="{F64(gain.abs()) / F64(@range)}"></span>
         <span class="day">{days}</span>
       </button>
     }
   </div>
-  <small class="caption muted">"Calendar days of delay"</small>
+  <small class="caption muted">
+    "Calendar days of delay"
+    if not rescuing.is_empty() {
+      " · " <span class="rescuing"><Icon name={icons.star}/></span> " rescues a must-save find"
+    }
+  </small>
 }
 
 // Until a length `is_chosen`, the server picks one, which other people's changes can alter.
@@ -92,7 +109,7 @@ view DelayCard(delay: Delay, today: Date, may_ask: Bool, is_chosen: Bool) {
 
   <div class="card columns delay">
     <div class="stack">
-      <h3>{words.delay_saves(delay.days, words.gain(delay.difference))}</h3>
+      <h3>{words.delay_does(delay.days, delay.difference)}</h3>
       <p>{words.moved_date(delay.from, delay.until, today)}</p>
       <DelayEffect delay={delay}/>
     </div>

@@ -8,7 +8,8 @@
 .arrival { display: flex; align-items: center; gap: 0.5rem; font-weight: 600 }
 .zone h2 a { color: inherit; text-decoration: none }
 .zone h2 a:hover { text-decoration: underline }
-.tip { display: flex; align-items: center; gap: 0.4rem; margin-top: auto }
+.tip { display: flex; align-items: center; gap: 0.4rem; margin-top: auto; overflow-wrap: anywhere }
+.tip :global(svg) { flex: none }
 
 .shares { display: flex; height: 0.5rem; overflow: hidden; border-radius: 1rem }
 .shares span { background: var(--input) }

@@ -5,6 +5,7 @@ import ../../src/account { Me }
 import ../../src/delays { Tip }
 import ../../src/outlook { Tally }
 import ../../src/zones { ListedZone }
+import ./find_parts { DifferenceList }
 import ./layout { Shell }
 import ./words
 import ./zone_forms { NewZoneDialog, ZoneButtons }
@@ -34,8 +35,12 @@ view ZonesScreen() at "/zones" in Shell {
   }
   <div class="zones">
     for listed in @list.zones key listed.zone.id {
-      tip = @tips.first_where(it => it.zone_id == listed.zone.id)
-      <ZoneCard listed={listed} tip={tip} today={@list.today} me={@me}/>
+      <ZoneCard
+        listed={listed}
+        tip={@tips.first_where(it => it.zone_id == listed.zone.id)}
+        today={@list.today}
+        me={@me}
+      />
     }
   </div>
   if @is_adding { <NewZoneDialog on.close={@is_adding = false}/> }
@@ -69,8 +74,13 @@ view ZoneCard(listed: ListedZone, tip: Tip?, today: Date, me: Me) {
     } else if tip is some(delay) {
       <a class="tip" href="/zones/{delay.zone_id}">
         <Icon name={icons.hourglass}/>
-        {words.delay_saves(delay.days, delay.gain)}
+        if delay.rescue is some(rescue) {
+          {words.delay_does(delay.days, rescue)}
+        } else {
+          {words.delay_saves(delay.days, delay.gain)}
+        }
       </a>
+      if delay.rescue is some(rescue) { <DifferenceList difference={rescue}/> }
     } else if listed.tally.too_late > 0 and today <= @details.arrival {
       <a class="tip" href="/zones/{listed.zone.id}"><Icon name={icons.hourglass}/>"Try a delay"</a>
     }
