@@ -7,14 +7,16 @@ import ./account
 import ./activity
 import ./delays { Delay }
 import ./gains { Gains }
+import ./outlook { Mention }
 import ./planning/forecast { Crew }
 import ./state { Answer, ExtraDays, Note, Outcome, Request, State, Zone }
 import ./survey { Survey }
-import ./true_gain { are_true_gains }
+import ./true_gain { are_rescuing_delays, are_true_gains }
 import ./what_if
 
 // `delay` is what it would rescue today, which may not be what it would have when it was asked for.
-// `gains` has how many more finds each number of days would save, from 1 up to all that were asked.
+// `gains` has how many more finds each number of days would save, from 1 up to all that were asked,
+// and `rescuing` has the numbers that rescue a listed find.
 pub data OpenRequest {
   zone: Text,
   asked_by: Text,
@@ -22,9 +24,10 @@ pub data OpenRequest {
   reason: Text,
   delay: Delay,
   gains: List<Int>,
+  rescuing: List<Int>,
 }
 
-// `rescues` and `gives_up` are as the leader saw them.
+// The names are as the leader saw them, with those that were marked as must-save kept apart.
 pub data SettledRequest {
   key id: Text,
   zone: Text,
@@ -34,6 +37,8 @@ pub data SettledRequest {
   asked_by: Text,
   rescues: List<Text>,
   gives_up: List<Text>,
+  rescues_listed: List<Text>,
+  gives_up_listed: List<Text>,
   outcome: Outcome,
   note: Text,
   settled_by: Text,
@@ -70,6 +75,9 @@ spec fn is_true_request(site: Survey, crew: Crew, request: Request, shown: OpenR
     and shown.delay.is_true(site, crew, request.zone_id, zone)
     and shown.gains.size == shown.delay.days == time.days_between(request.from, request.until)
     and are_true_gains(site, crew, request.zone_id, request.from, shown.gains)
+    and are_rescuing_delays(
+      site, crew, request.zone_id, request.from, shown.delay.days, shown.rescuing,
+    )
 }
 
 fn shown_open(db: State, site: Survey, request: Request) -> OpenRequest {
@@ -77,13 +85,15 @@ fn shown_open(db: State, site: Survey, request: Request) -> OpenRequest {
 
   zone = site.zones.get(request.zone_id) else panic("an open request's zone exists")
   days = ExtraDays.of(time.days_between(request.from, request.until)) else panic("ask checks that")
+  all_gains = Gains(site)
   OpenRequest {
     zone: zone.name,
     asked_by: account.name_of(db, request.asked_by),
     asked_at: request.asked_at,
     reason: request.reason,
     delay: Delay(site, request.zone_id, zone, days),
-    gains: Gains(site).of_each_delay(request.zone_id, request.from, days),
+    gains: all_gains.of_each_delay(request.zone_id, request.from, days),
+    rescuing: all_gains.rescuing_delays(request.zone_id, request.from, days),
   }
 }
 
@@ -98,6 +108,8 @@ fn shown_settled(db: State, id: Str, answer: Answer) -> SettledRequest {
     asked_by: account.name_of(db, asked_by),
     rescues,
     gives_up,
+    rescues_listed: answer.request.rescues_listed,
+    gives_up_listed: answer.request.gives_up_listed,
     outcome: answer.outcome,
     note: answer.note,
     settled_by: account.name_of(db, answer.settled_by),
@@ -117,8 +129,8 @@ export mutation ask(user: User, edit db: State, edit tx: Tx, seen: Seen<Delay>, 
   claim if succeeds {
     db.open_requests.row(shown.zone_id) is some(saved)
       and (saved.from, saved.until) == (shown.from, shown.until)
-      and saved.rescues == shown.difference.gained.map(find => find.name)
-      and saved.gives_up == shown.difference.given_up.map(find => find.name)
+      and are_names_of(shown.difference.gained, saved.rescues_listed, saved.rescues)
+      and are_names_of(shown.difference.given_up, saved.gives_up_listed, saved.gives_up)
   }
 
   zone_id = seen.value.zone_id
@@ -140,14 +152,25 @@ export mutation ask(user: User, edit db: State, edit tx: Tx, seen: Seen<Delay>, 
     from: zone.arrival,
     until: delay.until,
     reason,
-    rescues: delay.difference.gained.map(find => find.name),
-    gives_up: delay.difference.given_up.map(find => find.name),
+    rescues: names(delay.difference.gained, is_listed: false),
+    gives_up: names(delay.difference.given_up, is_listed: false),
+    rescues_listed: names(delay.difference.gained, is_listed: true),
+    gives_up_listed: names(delay.difference.given_up, is_listed: true),
     asked_by: user.id,
     asked_at: tx.now,
   }
 
   db.open_requests.insert(zone_id, request)
   activity.log(edit db, edit tx, :days_asked(zone.name, delay.days))
+}
+
+spec fn are_names_of(finds: [Mention], listed: [Text], others: [Text]) -> Bool {
+  listed == finds.filter(find => find.is_listed).map(find => find.name)
+    and others == finds.filter(find => not find.is_listed).map(find => find.name)
+}
+
+fn names(finds: [Mention], is_listed: Bool) -> List<Text> {
+  finds.filter(find => find.is_listed == is_listed).map(find => find.name)
 }
 
 // The manager may give fewer days than were asked for. `given` is what they were shown of those.

@@ -2,10 +2,12 @@ import calls { Edit }
 import tasks
 import test_tabs { css }
 import server/scenarios { TestClient, becomes_true, wait }
+import ./delays { skeleton_a_day_short }
 import ./finds { add_find, change_find }
 import ./main { play }
+import ./must_save { list_finds, named_on }
 import ./people { as_role }
-import ./plan { on_march_10, shown_tally, small_dig }
+import ./plan { add_finds, on_march_10, shown_order, shown_tally, small_dig }
 import ./work { pass_days }
 import ./zones { ZoneDetails, add_zone, march, move_date, zone_as_seen }
 
@@ -351,5 +353,59 @@ test "no button decides on figures that someone else has just changed" with test
     for button in after { tab.click(button) }
     expect tab.has_text(css("body"), "has changed since")
     expect ann.send(Server.activity.list(none)) == logged
+  })
+}
+
+// ## Listed finds
+
+test "the manager sees the listed find that the leader saw, and the request keeps its mark"
+    with test_tabs {
+  play(() => {
+    (site, skeleton) = skeleton_a_day_short()
+    list_finds(site.leader, [skeleton])
+    leader = site.leader.open_tab("/zones/{site.ramp}?days=3")
+    leader.click("Ask for 3 more days")
+
+    trade: (List<Text>, List<Text>) = (["Skeleton (Ramp) Must-save"], ["Jaw (Ramp)"])
+    manager = site.manager.open_tab("/requests")
+    expect manager.texts(css(".request h2"))
+      == ["3 more days would rescue Skeleton, a must-save find, and save as many finds overall"]
+    expect named_on(manager, ".request") == trade
+    manager.click("Grant…")
+    expect manager.texts(css("option"))[1..] == [
+      "2 days, to Mar 16: rescues a must-save find, 1 fewer find overall",
+      "3 days, to Mar 17: rescues a must-save find, as many finds overall",
+    ]
+    expect manager.is_visible("At best, this would rescue Skeleton, a must-save find.")
+    expect named_on(manager, "dialog .at-best") == trade
+    manager.click("Move the date")
+
+    leader.visit("/")
+    expect shown_order(leader) == ["Rib", "Jaw", "Skeleton"]
+      and named_on(leader, ".suggestion") == trade
+    leader.click("Take Skeleton off the list")
+    expect leader.count(css(".suggestion")) == 0
+    leader.visit("/requests")
+    expect leader.is_visible("leader asked, to rescue Skeleton (must-save) and give up Jaw.")
+  })
+}
+
+test "a settled request has the marks from when it was asked, even for finds of one name"
+    with test_tabs {
+  play(() => {
+    site = on_march_10(14, 20)
+    ids = add_finds(site, site.ramp, [("Jaw", 1), ("Jaw", 3), ("Skeleton", 5)])
+    list_finds(site.leader, [ids[2], ids[1]])
+    ask_for(site.leader, site.ramp, 1)
+    stale = first_open(site.manager)
+
+    list_finds(site.leader, [ids[0]])
+    expect site.manager.send(Server.requests.decline(stale, "")) fails e
+      and e.code == "changed_elsewhere"
+    site.manager.send(Server.requests.decline(first_open(site.manager), ""))
+    expect site.manager.open_tab("/requests").has_text(
+      css(".settled"),
+      "to rescue Skeleton (must-save) and give up Jaw (must-save) and Jaw.",
+    )
   })
 }

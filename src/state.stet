@@ -63,7 +63,8 @@ pub type ExtraDays = Int where 1 <= it <= max_extra_days, "Ask for 1 to 21 days.
 pub type Note = Text where it.char_count() <= 500, "Keep it to 500 characters."
 
 // A request to move a zone's date. It keeps the names that the leader saw, so that it still makes
-// sense once the zone or its finds have changed.
+// sense once the zone or its finds have changed. Finds that were then on the must-save list are in
+// `rescues_listed` and `gives_up_listed`, and the others in `rescues` and `gives_up`.
 pub data Request {
   zone_id: Text,
   zone: Text,
@@ -74,6 +75,8 @@ pub data Request {
   gives_up: List<Text>,
   asked_by: Text,
   asked_at: Moment,
+  rescues_listed: List<Text> = [],
+  gives_up_listed: List<Text> = [],
 }
 
 // A request is overtaken if the manager moves or removes its zone without answering it.

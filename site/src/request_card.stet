@@ -28,7 +28,7 @@ pub view RequestCard(request: OpenRequest, today: Date, me: Me) {
   <article class="card stack request">
     <hgroup>
       <a href="/zones/{@delay.zone_id}">{request.zone}</a>
-      <h2>{words.delay_saves(@delay.days, words.gain(@delay.difference))}</h2>
+      <h2>{words.delay_does(@delay.days, @delay.difference)}</h2>
       <p>{words.moved_date(@delay.from, @delay.until, today)}</p>
     </hgroup>
     <DelayEffect delay={@delay}/>
@@ -71,7 +71,7 @@ view GrantDialog(seen: Seen<OpenRequest>, today: Date, on.close) {
           for i, gain in @request.gains key i {
             until = words.date(@request.delay.from.plus_days(i + 1) else continue, today)
             <option value={i + 1}>
-              "{words.days(i + 1)}, to {until}: {words.more_finds(gain)}"
+              "{words.days(i + 1)}, to {until}: {words.in_brief(gain, @request.rescuing.has(i + 1))}"
             </option>
           }
         </select>

@@ -49,14 +49,16 @@ view RequestsScreen() at "/requests" in Shell {
 
 view SettledRow(request: SettledRequest, today: Date) {
   asked = time.days_between(request.from, request.until)
+  rescues = names(request.rescues_listed, request.rescues)
+  gives_up = names(request.gives_up_listed, request.gives_up)
 
   <li>
     <div>
       <strong>"{request.zone}: {words.more_days(asked)}"</strong>
       <small>
         "{request.asked_by} asked"
-        if not request.rescues.is_empty() { ", to rescue {locale.list(request.rescues)}" }
-        if not request.gives_up.is_empty() { " and give up {locale.list(request.gives_up)}" }
+        if not rescues.is_empty() { ", to rescue {rescues}" }
+        if not gives_up.is_empty() { " and give up {gives_up}" }
         "."
         if not request.reason.is_blank() { " “{request.reason}”" }
       </small>
@@ -75,4 +77,8 @@ view SettledRow(request: SettledRequest, today: Date) {
       :overtaken => <span class="badge">"The zone changed"</span>
     }
   </li>
+}
+
+fn names(listed: [Text], others: [Text]) -> Text {
+  locale.list(listed.map(name => words.marked(name, true)) + others)
 }
