@@ -6,7 +6,7 @@ import ./main { play }
 import ./must_save { is_hopeless, is_kept, list_finds, named_on, shown_list, standings }
 import ./outlook { Mention }
 import ./people { as_role }
-import ./plan { Cutting, add_finds, on_march_10, small_dig }
+import ./plan { Cutting, add_finds, on_march_10, small_dig, suggestion_for }
 import ./requests { ask_for, first_open }
 import ./work { finish_find, pass_days, start_find, stop_find }
 import ./zones { march, move_date, zone_as_seen }
@@ -40,6 +40,25 @@ test "a zone's screen shows what each delay would save, beyond what reordering w
 
     tab.visit("/zones/{dig.ramp}")
     expect tab.is_visible("No delay of up to 21 days would save more finds.")
+  })
+}
+
+test "a zone's screen explains how a delay rescues a find that it shows as on course" {
+  play(() => {
+    dig = small_dig()
+    tab = dig.leader.open_tab("/zones/{dig.pit}")
+    expect tab.texts(css(".already-on-course")) == [
+      "Skull is on course in the present order, but without this delay the best order would give it up.",
+    ]
+
+    tab.click("10 more days: no more finds")
+    expect tab.count(css(".already-on-course")) == 0
+
+    // In the best order the skull is too late, so its rescue needs no explaining.
+    dig.leader.send(Server.plan.adopt(suggestion_for(dig.leader)))
+    tab.visit("/zones/{dig.pit}")
+    expect tab.texts(css(".gained dd")) == ["Skull (Pit)"]
+      and tab.count(css(".already-on-course")) == 0
   })
 }
 

@@ -188,6 +188,29 @@ test "a suggestion tells apart finds of the same name, with no need to hover"
   })
 }
 
+test "names that take several lines all begin beside their label" with scenarios, test_tabs {
+  play(() => {
+    site = on_march_10(14, 20)
+    _ = add_find(site.leader, "Skeleton", site.ramp, 4)
+    for name in [
+      "Plesiosaur paddle and shoulder girdle",
+      "Ammonite bed",
+      "Theropod trackway",
+      "Rib",
+    ] {
+      _ = add_find(site.leader, name, site.ramp, 1)
+    }
+
+    tab = site.leader.open_tab("/")
+    tab.resize(390, 800)
+    (label, names) =
+      (tab.bounding_box(css(".gained dt")), tab.bounding_boxes(css(".difference dd")))
+    expect names.all(name => name.x >= label.x + label.width)
+      and names[0].y < label.y + label.height
+    expect names[1].y > names[0].y and names[1].x == names[0].x and names[4].x == names[0].x
+  })
+}
+
 test "the leader moves a find by the keys, and it goes back if that can't be saved"
     with scenarios, test_tabs {
   play(() => {

@@ -9,8 +9,12 @@
 .must-save-mark :global(svg) { fill: currentColor }
 
 .difference { display: grid; gap: 0.5rem; margin: 0 }
-.difference > div { display: flex; flex-wrap: wrap; align-items: baseline; gap: 0.3rem }
-.difference dt { min-width: 4.2rem; color: var(--muted-foreground); font-size: 0.85rem; font-weight: 400 }
-.difference dd { margin: 0; padding: 0.1rem 0.55rem; border-radius: var(--radius); font-size: 0.85rem; font-weight: 500; overflow-wrap: anywhere }
+
+/* The label hangs in the margin, so that each line of names begins at the same place. */
+.difference > div { display: flex; flex-wrap: wrap; align-items: baseline; gap: 0.25rem; padding-inline-start: 4.5rem }
+.difference dt { width: 4.25rem; margin-inline-start: -4.5rem; color: var(--muted-foreground); font-size: 0.85rem; font-weight: 400 }
+.difference dd { max-width: 100%; margin: 0; padding: 0.1rem 0.55rem; border-radius: var(--radius); font-size: 0.85rem; font-weight: 500; overflow-wrap: anywhere }
+.difference dd small { display: inline }
+.difference .must-save-mark { padding-block: 0; line-height: inherit }
 .gained dd { color: var(--success); background: var(--success-soft) }
 .given-up dd { color: var(--destructive); background: var(--destructive-soft) }

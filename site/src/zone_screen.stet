@@ -6,7 +6,7 @@ import time { Date }
 import ../../share/limits { max_extra_days }
 import ../../src/account
 import ../../src/delays { Delay }
-import ../../src/outlook { Outlook }
+import ../../src/outlook { Mention, Outlook }
 import ../../src/requests
 import ../../src/state { ExtraDays }
 import ./delay_effect { DelayEffect }
@@ -55,7 +55,13 @@ view ZoneScreen(id: Text, edit days: ExtraDays? = none) at "/zones/{id}" in Shel
         on.choose={@days = value}
       />
       may_ask = @me.allowed.has(:lead_crew) and not @page.zone.has_request
-      <DelayCard delay={delay} today={@page.today} may_ask={may_ask} is_chosen={@days is not none}/>
+      <DelayCard
+        delay={delay}
+        finds={@page.finds}
+        today={@page.today}
+        may_ask={may_ask}
+        is_chosen={@days is not none}
+      />
     </section>
   } else {
     <p class="alert">
@@ -104,7 +110,7 @@ view GainsChart(gains: List<Int>, rescuing: List<Int>, chosen: Int, on.choose: E
 }
 
 // Until a length `is_chosen`, the server picks one, which other people's changes can alter.
-view DelayCard(delay: Delay, today: Date, may_ask: Bool, is_chosen: Bool) {
+view DelayCard(delay: Delay, finds: List<Outlook>, today: Date, may_ask: Bool, is_chosen: Bool) {
   var reason = ""
 
   <div class="card columns delay">
@@ -112,6 +118,7 @@ view DelayCard(delay: Delay, today: Date, may_ask: Bool, is_chosen: Bool) {
       <h3>{words.delay_does(delay.days, delay.difference)}</h3>
       <p>{words.moved_date(delay.from, delay.until, today)}</p>
       <DelayEffect delay={delay}/>
+      <AlreadyOnCourse rescued={delay.difference.gained} finds={finds}/>
     </div>
     if may_ask {
       <AskForm
@@ -121,6 +128,21 @@ view DelayCard(delay: Delay, today: Date, may_ask: Bool, is_chosen: Bool) {
       />
     }
   </div>
+}
+
+// A delay is judged in the best order, while the screen lists its finds in the present one.
+view AlreadyOnCourse(rescued: List<Mention>, finds: List<Outlook>) {
+  on_course = rescued.filter(it => finds.any(find => find.id == it.id and find.verdict is :in_time))
+
+  if on_course.is_empty() { return }
+  <p class="muted already-on-course">
+    {words.names(on_course)}
+    if on_course.size == 1 {
+      " is on course in the present order, but without this delay the best order would give it up."
+    } else {
+      " are on course in the present order, but without this delay the best order would give them up."
+    }
+  </p>
 }
 
 // This starts over for each length that the leader tries, so that only other people's changes stop
