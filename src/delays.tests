@@ -396,7 +396,7 @@ test "the tip is for the shortest delay that rescues a listed find, though the t
     expect tab.is_visible(one_day)
     expect named_on(tab, ".delay") == (["Skeleton (Ramp) Must-save"], ["Rib (Ramp)", "Jaw (Ramp)"])
 
-    tab.click("3 more days: rescues a must-save find, as many finds overall")
+    tab.click("3 more days: rescues a must-save find, same total")
     expect named_on(tab, ".delay") == (["Skeleton (Ramp) Must-save"], ["Jaw (Ramp)"])
   })
 }

@@ -2,6 +2,7 @@
 import test_tabs { css }
 import server/scenarios { TestClient }
 import ./finds { FindDetails }
+import ./must_save { list_finds }
 import ./people { invited }
 import ./state { Kind, Name, WorkDays }
 import ./work { finish_find, pass_days, start_find }
@@ -37,7 +38,8 @@ const busy_finds: List<(Name, Kind, Int, WorkDays)> = [
   ("Driftwood log", :plant, 3, 3),
 ]
 
-// A site on its fourth day, with one find saved, one lost and one under way. It suits screenshots.
+// A site on its fourth day, with one find saved, one lost, one under way and four listed. It suits
+// screenshots.
 pub fn busy_site() -> Team {
   (manager, _) = invited("Marta", :manager)
   ((leader, _), (paleontologist, _)) = (invited("Idris", :leader), invited("Noor", :paleontologist))
@@ -64,6 +66,7 @@ pub fn busy_site() -> Team {
   start_find(leader, ids[0], 1)
   finish_find(paleontologist, ids[0], 2)
   start_find(leader, ids[2], 3)
+  list_finds(leader, [ids[3], ids[2], ids[7], ids[1]])
   Team { manager, leader, paleontologist }
 }
 

@@ -303,6 +303,8 @@ test "both choices can be on offer, and each is previewed and adopted by itself"
     list_finds(site.leader, [ids[1]])
     tab = site.leader.open_tab("/")
     expect offers(tab).size == 2 and tab.is_visible("It saves as many finds overall.")
+    expect tab.is_visible("It saves the greatest number, but not Skeleton (must-save).")
+    expect named_on(tab, ".second-choice") == (["Rib (Ramp)", "Jaw (Ramp)"], ["Log (Ramp)"])
     tab.click("Preview it")
     expect shown_order(tab) == ["Skeleton", "Log", "Rib", "Jaw"]
     tab.click("Preview the second choice")

@@ -373,8 +373,8 @@ test "the manager sees the listed find that the leader saw, and the request keep
     expect named_on(manager, ".request") == trade
     manager.click("Grant…")
     expect manager.texts(css("option"))[1..] == [
-      "2 days, to Mar 16: rescues a must-save find, 1 fewer find overall",
-      "3 days, to Mar 17: rescues a must-save find, as many finds overall",
+      "2 days, to Mar 16: rescues a must-save find, total -1",
+      "3 days, to Mar 17: rescues a must-save find, same total",
     ]
     expect manager.is_visible("At best, this would rescue Skeleton, a must-save find.")
     expect named_on(manager, "dialog .at-best") == trade

@@ -8,3 +8,9 @@
 .outlook { display: grid; justify-items: end; gap: 0.1rem; text-align: end }
 
 .picker :global([role=listbox]) { max-height: 18rem; overflow-y: auto; overflow-wrap: anywhere }
+
+/* On a phone, each outlook goes under its find. */
+@media (width < 48rem) {
+  .listed { display: grid; grid-template-columns: auto 1fr auto; gap: 0.25rem 0.5rem; padding-block: 0.5rem }
+  .outlook { display: flex; flex-wrap: wrap; grid-area: 2 / 2 / auto / -1; align-items: baseline; gap: 0.1rem 0.5rem; text-align: start }
+}

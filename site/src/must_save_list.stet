@@ -34,8 +34,8 @@ pub view MustSaveList(plan: Plan, may_change: Bool) {
           if @rows.is_empty() {
             "No find is listed, so the best order counts each as one."
           } else {
-            "The best order saves these before any other, from the top down."
-            if may_change { " Drag a find up or down to change its rank." }
+            "The higher a find is, the greater its claim on the crew."
+            if may_change { " Drag one up or down." }
           }
         </p>
       </hgroup>

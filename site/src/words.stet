@@ -90,7 +90,8 @@ pub fn delay_does(delay: Int, difference: Difference) -> Text {
 
 // The same where the finds aren't known by name.
 pub fn in_brief(gain: Int, rescues_listed: Bool) -> Text {
-  if rescues_listed { "rescues a must-save find, {overall(gain)}" } else { more_finds(gain) }
+  if not rescues_listed { return more_finds(gain) }
+  "rescues a must-save find, {if gain == 0 { "same total" } else { "total {signed(gain)}" }}"
 }
 
 pub fn signed(gain: Int) -> Text {
