@@ -12,7 +12,7 @@ import uuid
 
 URL = os.environ["URL"]
 PASSWORD = "a-long-test-password"
-ZONES, FINDS, DAYS_AHEAD = 100, 1000, 5 * 365
+ZONES, FINDS, LISTED, DAYS_AHEAD = 100, 1000, 20, 5 * 365
 SECONDS_ALLOWED = 5  # Each takes a small part of this, which leaves room for a busy machine.
 
 
@@ -120,6 +120,47 @@ def check(manager, leader, zone_ids):
     assert leader.call("plan/current")["tally"]["saved"] == 1
 
 
+def list_finds(leader, zone_ids, estimates):
+    """Fills the list with new finds, one in each of these zones, in place of the last in the queue."""
+    for listed in leader.call("plan/current")["must_save"]:
+        leader.call("must_save/remove", id=listed["find"]["id"])
+    for find in leader.call("plan/current")["queue"][-LISTED:]:
+        leader.call("finds/remove", seen=leader.call("finds/one", id=find["id"])["record"])
+
+    ids = []
+    for number, days in enumerate(estimates):
+        details = {"name": f"Skeleton {number}", "kind": "bone", "zone_id": zone_ids[number], "notes": ""}
+        ids.append(leader.call("finds/add", details=details | {"days": days}))
+        leader.call("must_save/add", id=ids[-1])
+    leader.timed("must_save/move", id=ids[-1], before=ids[0])
+
+
+def check_list(manager, leader, zone_ids):
+    """The zones are about 13 working days apart."""
+    print("With 20 kept finds:")
+    list_finds(leader, zone_ids, [10] * LISTED)
+    plan = leader.timed("plan/current")
+    assert [listed["standing"] for listed in plan["must_save"]] == ["kept"] * LISTED
+    leader.timed("plan/adopt", seen=plan["suggestion"])
+    plan = leader.timed("plan/current")
+    assert [listed["find"]["verdict"] for listed in plan["must_save"]] == ["in_time"] * LISTED
+    leader.timed("plan/adopt", seen=plan["second_choice"])
+    assert leader.timed("delays/tips")
+    leader.timed("delays/explore", zone_id=zone_ids[LISTED - 1], days=21)
+
+    print("With 20 finds that no order can save, but a delay would:")
+    list_finds(leader, zone_ids[:1] + zone_ids, [16] + [min(250, 13 * number + 16) for number in range(LISTED - 1)])
+    tips = leader.timed("delays/tips")
+    assert all(tip["rescue"] for tip in tips[: LISTED - 2])
+    delay = leader.timed("delays/explore", zone_id=tips[0]["zone_id"], days=21)["delay"]
+    assert manager.timed("delays/impact", zone_id=delay["zone_id"], arrival=delay["until"])
+    leader.timed("requests/ask", seen=delay, reason="")
+    [request] = manager.timed("requests/list")["open"]
+    given = manager.timed("delays/preview", zone_id=delay["zone_id"], days=21)
+    manager.timed("requests/grant", seen=request, given=given, note="")
+    assert manager.call("requests/list")["settled"][0]["rescues_listed"]
+
+
 def main():
     settings = {"ADMIN_EMAIL": "admin@example.com", "ADMIN_PASSWORD": PASSWORD, "SMTP": "log"}
     with open("server.log", "w") as log:
@@ -128,7 +169,9 @@ def main():
         wait_for(lambda: Client().opener.open(f"{URL}/healthz"))
         admin = signed_in("admin")
         manager, leader = invited(admin, "manager"), invited(admin, "leader")
-        check(manager, leader, fill(manager, leader))
+        zone_ids = fill(manager, leader)
+        check(manager, leader, zone_ids)
+        check_list(manager, leader, zone_ids)
     finally:
         server.terminate()
         server.wait()

@@ -19,7 +19,17 @@ pub spec fn Crew.job_for(self, task: Task) -> Job {
 pub fn Crew.jobs(self, order: [Task]) -> List<Job> {
   claim result == order.map(task => @job_for(task))
 
-  order.map(task => Job { task, room: @calendar.count_working_days(@free_from, task.deadline) })
+  // The finds of a zone share a deadline, so its days are only counted once.
+  var all = List<Job>(), rooms = Map<Day, Int>()
+  for task in order {
+    invariant every day, room in rooms { room == @calendar.working_days(@free_from, day) }
+
+    room = rooms.get(task.deadline) else @calendar.count_working_days(@free_from, task.deadline)
+    rooms[task.deadline] = room
+    all.push(Job { task, room })
+  }
+
+  all
 }
 
 // How many finds an order saves. `schedule` shows that this is what its dates say.
