@@ -1,7 +1,7 @@
 // What has become of each find, or will if the crew follows an order.
 import time { Date }
 import ./planning/calendar { Span }
-import ./planning/forecast { Crew }
+import ./planning/forecast { Crew, Slot }
 import ./planning/jobs { Task }
 import ./state { Dates, Find, Kind, Stage }
 import ./survey { Survey }
@@ -88,7 +88,7 @@ pub fn Difference.new(before: [Outlook], after: [Outlook]) -> Difference {
   }
 }
 
-spec fn is_on_course_in(finds: [Outlook], id: Str) -> Bool {
+pub spec fn is_on_course_in(finds: [Outlook], id: Str) -> Bool {
   any find in finds { find.id == id and is_on_course(find) }
 }
 
@@ -120,6 +120,34 @@ fn only_on_course_in(these: [Outlook], others: [Outlook]) -> List<Mention> {
   these
     .filter(find => is_on_course(find) and not also_saved.has(find.id))
     .map(find => Mention(find))
+}
+
+pub proof fn listed_are_named(
+  site: Survey,
+  changed: Survey,
+  before: [Outlook],
+  after: [Outlook],
+  change: Difference,
+) {
+  require shows_all(site, before)
+    and shows_all(changed, after)
+    and changed.must_save == site.must_save
+  require change.is_between(before, after)
+  claim every id in site.must_save {
+    (was, now) = (is_on_course_in(before, id), is_on_course_in(after, id))
+    change.gained.any(find => find.id == id and find.is_listed) == (now and not was)
+      and change.given_up.any(find => find.id == id and find.is_listed) == (was and not now)
+  } by {
+    is_named(change.gained, after, before, id)
+    is_named(change.given_up, before, after, id)
+  }
+}
+
+proof fn is_named(named: [Mention], these: [Outlook], others: [Outlook], id: Text) {
+  require names_only_on_course_in(named, these, others)
+  require every find in these { find.id != id or find.is_listed }
+  claim named.any(find => find.id == id and find.is_listed)
+    == (is_on_course_in(these, id) and not is_on_course_in(others, id))
 }
 
 // The finds that two plans both save are as many, whichever list they're counted in.
@@ -209,6 +237,24 @@ pub spec fn shows_order(crew: Crew, order: [Task], shown: [Outlook]) -> Bool {
   }
 }
 
+pub spec fn shows_who_is_on_course(
+  site: Survey,
+  crew: Crew,
+  order: [Task],
+  shown: [Outlook],
+) -> Bool {
+  every find in shown {
+    is_on_course(find)
+      == if find.stage is :waiting {
+        crew.saved_ids(order).has(find.id)
+      } else {
+        find.stage is :started(_)
+          and site.finds.get(find.id) is some(it)
+          and site.is_begun_in_time(it)
+      }
+  }
+}
+
 // Every find, with those in `order` first.
 pub fn outlooks(site: Survey, order: [Task]) -> List<Outlook> {
   proved require site.is_workable(order) and site.is_complete(order)
@@ -218,11 +264,34 @@ pub fn outlooks(site: Survey, order: [Task]) -> List<Outlook> {
   claim result.filter(is_queued).count(is_safe) == site.crew().saves(order)
   claim result.count(is_safe) == site.crew().saves(order) + site.begun_in_time()
   claim result.count(is_on_course) == site.crew().saves(order) + site.started_in_time()
+  claim shows_who_is_on_course(site, site.crew(), order, result)
 
   queued = in_order(site, order)
   others = outside(site, order)
   prove (queued + others).filter(is_queued) == queued
+  proof on_course_is_shown(site, site.crew(), order, queued, others)
   queued + others
+}
+
+proof fn on_course_is_shown(
+  site: Survey,
+  crew: Crew,
+  order: [Task],
+  queued: [Outlook],
+  others: [Outlook],
+) {
+  require (queued + others).all_distinct(find => find.id)
+  require every find in queued { is_queued(find) }
+  require queued.filter(is_on_course).map(find => find.id) == crew.saved_ids(order)
+  require every find in others { is_true_to(site, find) and not is_queued(find) }
+  require every find in others {
+    site.finds.get(find.id) is some(it) and is_safe(find) == site.is_begun_in_time(it)
+  }
+
+  claim shows_who_is_on_course(site, crew, order, queued + others)
+
+  prove every find in queued { is_on_course(find) == crew.saved_ids(order).has(find.id) }
+  prove every find in others { not crew.saved_ids(order).has(find.id) }
 }
 
 fn in_order(site: Survey, order: [Task]) -> List<Outlook> {
@@ -230,10 +299,28 @@ fn in_order(site: Survey, order: [Task]) -> List<Outlook> {
   claim shows_order(site.crew(), order, result)
   claim every find in result { is_true_to(site, find) and is_queued(find) }
   claim result.count(is_safe) == result.count(is_on_course) == site.crew().saves(order)
+  claim result.filter(is_on_course).map(find => find.id) == site.crew().saved_ids(order)
 
-  site.crew().schedule(order).map(slot => {
+  slots = site.crew().schedule(order)
+  queued = slots.map(slot => {
     outlook(site, slot.task.id, slot.span.map(dates_of), missed: slot.missed.map(dates_of))
   })
+
+  proof same_are_saved(slots, queued)
+  queued
+}
+
+proof fn same_are_saved(slots: [Slot], queued: [Outlook]) {
+  require slots.size == queued.size and every i, slot in slots {
+    queued[i].id == slot.task.id and is_on_course(queued[i]) == slot.is_saved()
+  }
+
+  claim queued.filter(is_on_course).map(find => find.id)
+    == slots.filter(slot => slot.is_saved()).map(slot => slot.task.id)
+
+  if slots.size > 0 {
+    same_are_saved(slots[..slots.size - 1], queued[..slots.size - 1])
+  }
 }
 
 // The finds that have been begun, and the waiting ones that `order` leaves out.
@@ -248,6 +335,9 @@ fn outside(site: Survey, order: [Task]) -> List<Outlook> {
 
   claim result.count(is_safe) == site.begun_in_time()
   claim result.count(is_on_course) == site.started_in_time()
+  claim every find in result {
+    site.finds.get(find.id) is some(it) and is_safe(find) == site.is_begun_in_time(it)
+  }
 
   var all = List<Outlook>()
   ordered = Set.of(order.map(task => task.id))

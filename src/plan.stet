@@ -10,7 +10,8 @@ import ./outlook {
   is_true_to, outlooks, shows_all, shows_order,
 }
 import ./planning/forecast { Crew }
-import ./planning/jobs { Job, Task }
+import ./planning/jobs { Job, Task, fits }
+import ./planning/kept { keeping_respects_list, kept_of, respects_list }
 import ./planning/suggestion { suggest }
 import ./site_settings { Site, site_of }
 import ./state { State }
@@ -50,6 +51,7 @@ export query current(user: User, db: State, now: Now) -> Plan {
   claim if succeeds { shows_present_order(Survey(db, user, now), result) }
   claim if succeeds { shows_best_order(Survey(db, user, now), result) }
   claim if succeeds { offers_the_most(Survey(db, user, now), result) }
+  claim if succeeds { shows_list(Survey(db, user, now), result.must_save) }
 
   Plan(Survey(db, user, now), site_of(db))
 }
@@ -77,7 +79,7 @@ spec fn shows_in_hand(site: Survey, shown: Outlook?) -> Bool {
 }
 
 // The order that's suggested, or the present one if none is, saves every kept find, and no order
-// that does so saves more.
+// that does so saves more. It only gives up a listed find for one that's above it.
 spec fn shows_best_order(site: Survey, plan: Plan) -> Bool {
   (crew, queue, kept) = (site.crew(), site.queue(), site.kept())
   best = suggest(crew, queue, kept)
@@ -85,22 +87,46 @@ spec fn shows_best_order(site: Survey, plan: Plan) -> Bool {
   shows_order(crew, best, shown)
     and (every find in shown { is_true_to(site, find) })
     and crew.is_best(best, kept)
+    and respects_list(best.map(task => crew.job_for(task)), site.listed_jobs(crew))
     and shown.count(is_safe) == crew.saves(best)
     and (plan.suggestion is none) == crew.is_best(queue, kept)
     and if plan.suggestion is some(suggestion) { is_offered(suggestion, best, shown, plan.queue) }
 }
 
-// No order saves more than the fullest of the present one and those on offer.
+// No order saves more than the second choice, which is only offered if it beats both the present
+// order and the suggested one.
 spec fn offers_the_most(site: Survey, plan: Plan) -> Bool {
   (crew, queue) = (site.crew(), site.queue())
+  to_beat = max(plan.queue.count(is_safe), plan.suggested_queue.count(is_safe))
+  second = plan.second_choice else return none_saves_more(crew, queue, to_beat)
   fullest = suggest(crew, queue)
-  first = max(plan.queue.count(is_safe), plan.suggested_queue.count(is_safe))
-  second = plan.second_choice else return crew.is_best(fullest, []) and first == crew.saves(fullest)
   shows_order(crew, fullest, plan.second_queue)
     and (every find in plan.second_queue { is_true_to(site, find) })
-    and crew.is_best(fullest, [])
-    and first < plan.second_queue.count(is_safe) == crew.saves(fullest)
+    and to_beat < plan.second_queue.count(is_safe)
+    and none_saves_more(crew, queue, plan.second_queue.count(is_safe))
     and is_offered(second, fullest, plan.second_queue, plan.queue)
+}
+
+spec fn none_saves_more(crew: Crew, queue: [Task], most: Int) -> Bool {
+  every rival: [Task] {
+    if is_permutation(rival, queue) { crew.saves(rival) <= most }
+  }
+}
+
+// The list is shown in its order, and each waiting find with its true standing.
+spec fn shows_list(site: Survey, shown: [ListedFind]) -> Bool {
+  listed = site.listed_jobs(site.crew())
+  shown.map(it => it.find.id) == site.must_save
+    and every it in shown { is_true_to(site, it.find) and has_true_standing(it, listed) }
+}
+
+spec fn has_true_standing(shown: ListedFind, listed: [Job]) -> Bool {
+  (shown.standing is not none) == (shown.find.stage is :waiting) and every job in listed {
+    if job.task.id == shown.find.id {
+      (shown.standing == :kept) == kept_of(listed).has(job)
+        and (shown.standing == :hopeless) == (not fits([job]))
+    }
+  }
 }
 
 // Whether a suggestion is for this order, and changes the total by as many as it says.
@@ -113,21 +139,22 @@ pub fn Plan.new(site: Survey, take settings: Site) -> Plan {
   claim shows_present_order(site, result)
   claim shows_best_order(site, result)
   claim offers_the_most(site, result)
+  claim shows_list(site, result.must_save)
 
   queue = site.queue()
   kept = site.kept()
+  proof survey.kept_are_queued(site, site.crew(), queue)
   best = suggest(site.crew(), queue, kept)
-  fullest = if kept.is_empty() { copy best } else { suggest(site.crew(), queue) }
   proof survey.reordering_loses_nothing(site, queue, best)
-  proof survey.reordering_loses_nothing(site, queue, fullest)
   (finds, suggested) = (outlooks(site, queue), outlooks(site, best))
-  second = if fullest == best { copy suggested } else { outlooks(site, fullest) }
-  has_second =
-    second.count(is_on_course) > max(finds.count(is_on_course), suggested.count(is_on_course))
   proof sorting_out_loses_nothing(site, finds)
   proof queue_is_as_ordered(site, site.crew(), best, suggested)
+  proof keeping_respects_list(
+    best.map(task => site.crew().job_for(task)),
+    site.listed_jobs(site.crew()),
+  )
   ahead = site.today.through(site.today.plus_days(days_to_shade) else site.today)
-  Plan {
+  var plan = Plan {
     today: site.today,
     site: settings,
     zone_count: site.zones.size,
@@ -139,21 +166,82 @@ pub fn Plan.new(site: Survey, take settings: Site) -> Plan {
     must_save: listed_finds(site, finds),
     suggestion: if best == queue { none } else { Suggestion(finds, suggested) },
     suggested_queue: if best == queue { [] } else { suggested.filter(is_queued) },
-    second_choice: if has_second { Suggestion(finds, second) } else { none },
-    second_queue: if has_second { second.filter(is_queued) } else { [] },
+    second_choice: none,
+    second_queue: [],
     rest_days: ahead.filter(day => not site.calendar.is_working(day.day_number())),
+  }
+
+  // With nothing kept, the best order already saves the greatest number.
+  prove if kept.is_empty() { none_saves_more(site.crew(), queue, site.crew().saves(best)) } by {
+    best_of_all_saves_the_most(site.crew(), queue, best, kept)
+  }
+
+  if not kept.is_empty() { plan.offer_the_most(site, finds) }
+  plan
+}
+
+// Adds the second choice to a plan, if it needs one. `finds` are in the present order.
+fn Plan.offer_the_most(edit self, site: Survey, finds: [Outlook]) {
+  proved require shows_all(site, finds) and @second_choice is none
+  proved require finds.count(is_on_course) == @queue.count(is_safe) + site.started_in_time()
+  claim identical(self, Plan {
+    ..old self,
+    second_choice: @second_choice,
+    second_queue: @second_queue,
+  })
+
+  claim offers_the_most(site, self)
+
+  queue = site.queue()
+  fullest = suggest(site.crew(), queue)
+  proof survey.reordering_loses_nothing(site, queue, fullest)
+  second = outlooks(site, fullest)
+  proof queue_is_as_ordered(site, site.crew(), fullest, second)
+  second_queue = second.filter(is_queued)
+  proof best_of_all_saves_the_most(site.crew(), queue, fullest, [])
+  if second_queue.count(is_safe) > max(@queue.count(is_safe), @suggested_queue.count(is_safe)) {
+    @second_choice = Suggestion(finds, second)
+    @second_queue = second_queue
   }
 }
 
+proof fn best_of_all_saves_the_most(crew: Crew, queue: [Task], best: [Task], kept: [Job]) {
+  require is_permutation(best, queue) and crew.is_best(best, kept) and kept.is_empty()
+  claim none_saves_more(crew, queue, crew.saves(best))
+
+  prove every rival: [Task] { crew.saves_all(rival, kept) }
+}
+
 fn listed_finds(site: Survey, finds: [Outlook]) -> List<ListedFind> {
+  proved require shows_all(site, finds)
+  claim shows_list(site, result)
+
+  proof survey.listed_once_each(site)
   (listed, kept) = (site.crew().jobs(site.listed()), site.kept())
-  site.must_save.map(id => ListedFind {
-    find: finds.first_where(find => find.id == id) else panic("every listed find exists"),
-    standing: listed.first_where(job => job.task.id == id).map(job => standing(job, kept)),
-  })
+  prove listed == site.listed_jobs(site.crew())
+  var shown = List<ListedFind>()
+  for at, id in site.must_save {
+    invariant shown.map(it => it.find.id) == site.must_save[..at]
+    invariant every it in shown { is_true_to(site, it.find) and has_true_standing(it, listed) }
+
+    find = finds.first_where(it => it.id == id) else panic("every listed find exists")
+    job = listed.first_where(it => it.task.id == id)
+    prove (job is not none) == (find.stage is :waiting)
+    shown.push(ListedFind { find, standing: job.map(it => standing(it, kept)) })
+  }
+
+  shown
 }
 
 fn standing(job: Job, kept: [Job]) -> Standing {
+  proved require fits(kept)
+  claim (result is :kept) == kept.has(job) and (result is :hopeless) == (not fits([job]))
+
+  prove fits([job]) == (job.task.days <= job.room) by {
+    if fits([job]) { jobs.fitting_job_has_room([job], job) }
+  }
+
+  prove if kept.has(job) { job.task.days <= job.room } by { jobs.fitting_job_has_room(kept, job) }
   if kept.has(job) { return :kept }
   if job.task.days <= job.room { :gives_way } else { :hopeless }
 }
@@ -242,26 +330,37 @@ export mutation adopt(user: User, edit db: State, edit tx: Tx, seen: Seen<Sugges
   }
 
   access.permit(user, :lead_crew)
-  Plan { suggestion, second_choice, .. } = current(user, db, tx.now)
-  latest = (if suggestion is none or second_choice == seen.value {
-    second_choice
-  } else {
-    suggestion
-  }) else fail calls.invalid("The present order now saves as many as any other.")
-
-  seen.check_unchanged(latest, message: "The suggestion has changed since you saw it. Look again.")
+  latest = still_on_offer(current(user, db, tx.now), seen)
   gain = latest.difference.gain()
   spec was = Survey(db, user, tx.now)
-  spec best = if is_second {
-    suggest(was.crew(), was.queue())
-  } else {
-    suggest(was.crew(), was.queue(), was.kept())
-  }
-
+  spec best = offered_order(was, is_second)
+  prove latest.order == best.map(task => task.id)
   proof survey.reordering_loses_nothing(was, was.queue(), best)
+  prove was.crew().is_best(best, if is_second { [] } else { was.kept() })
   db.order = latest.order
   activity.log(edit db, edit tx, :suggestion_adopted(gain))
   proof adopting_is_best(was, Survey(db, user, (old tx).now), best)
+}
+
+fn still_on_offer(shown: Plan, seen: Seen<Suggestion>) -> Suggestion {
+  claim if succeeds {
+    result == seen.value and (shown.suggestion == result or shown.second_choice == result)
+  }
+
+  is_second = shown.suggestion is none or shown.second_choice == seen.value
+  latest = (if is_second { shown.second_choice } else { shown.suggestion })
+    else fail calls.invalid("The present order now saves as many as any other.")
+
+  seen.check_unchanged(latest, message: "The suggestion has changed since you saw it. Look again.")
+  latest
+}
+
+spec fn offered_order(site: Survey, is_second: Bool) -> [Task] {
+  if is_second {
+    suggest(site.crew(), site.queue())
+  } else {
+    suggest(site.crew(), site.queue(), site.kept())
+  }
 }
 
 proof fn adopting_is_best(was: Survey, site: Survey, best: [Task]) {

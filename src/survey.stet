@@ -4,8 +4,8 @@ import server/backend { User }
 import ./access
 import ./planning/calendar { Calendar, Day, Span }
 import ./planning/forecast { Crew }
-import ./planning/jobs { Job, Task }
-import ./planning/kept { keep }
+import ./planning/jobs { Job, Task, is_among }
+import ./planning/kept { keep, kept_of }
 import ./state { Find, MustSave, State, Weekday, Zone }
 
 pub data Survey {
@@ -124,15 +124,26 @@ fn Survey.places(self) -> Map<Text, Int> {
 }
 
 // The listed finds that are waiting, from the top down, with their ids.
-pub spec fn Survey.listed_finds(self) -> [(Text, Find)] {
-  @must_save.filter_map(id => {
-    if @finds.get(id) is some(find) and find.stage is :waiting { some((id, find)) } else { none }
-  })
+pub spec fn Survey.listed_finds(self) -> [(Text, Find)] { waiting_among(@finds, @must_save) }
+
+pub spec fn waiting_among(finds: Map<Text, Find>, ids: [Text]) -> [(Text, Find)] {
+  id = ids.last() else return []
+  earlier = waiting_among(finds, ids[..ids.size - 1])
+  if finds.get(id) is some(find) and find.stage is :waiting {
+    earlier + [(id, find)]
+  } else {
+    earlier
+  }
 }
 
 spec fn Survey.deadline_of(self, find: Find) -> Day {
   zone = @zones.get(find.zone_id) else return 0
   zone.arrival.day_number()
+}
+
+pub spec fn Survey.listed_jobs(self, crew: Crew) -> [Job] {
+  @listed_finds()
+    .map(it => crew.job_for(Task { id: it.0, days: it.1.days, deadline: @deadline_of(it.1) }))
 }
 
 // Their tasks. Any that the machines have reached are among them, and have no room.
@@ -141,7 +152,10 @@ pub fn Survey.listed(self) -> List<Task> {
     == @listed_finds().map(it => Task { id: it.0, days: it.1.days, deadline: @deadline_of(it.1) })
 
   var tasks = List<Task>()
-  for id in @must_save {
+  for at, id in @must_save {
+    invariant tasks == waiting_among(@finds, @must_save[..at])
+      .map(it => Task { id: it.0, days: it.1.days, deadline: @deadline_of(it.1) })
+
     find = @finds.get(id) else panic("every listed find exists")
     if find.stage is :waiting {
       tasks.push(Task { id, days: find.days, deadline: @zone_of(find).arrival.day_number() })
@@ -152,7 +166,11 @@ pub fn Survey.listed(self) -> List<Task> {
 }
 
 // Those of them that the best order saves.
-pub fn Survey.kept(self) -> List<Job> { keep(@crew().jobs(@listed())) }
+pub fn Survey.kept(self) -> List<Job> {
+  claim result == kept_of(@listed_jobs(@crew()))
+
+  keep(@crew().jobs(@listed()))
+}
 
 // The crew, and the first day that an order may use.
 pub fn Survey.crew(self) -> Crew {
@@ -294,4 +312,57 @@ pub proof fn follows_saved_order(site: Survey, saved: [Task], queue: [Task]) {
 
   has_same_tasks(site, queue, saved)
   prove every i, task in saved { site.place_of(task.id) == i }
+}
+
+// ## The must-save list
+
+pub proof fn listed_once_each(site: Survey) {
+  claim site.listed_finds().all_distinct(it => it.0)
+  claim every it in site.listed_finds() {
+    site.must_save.has(it.0) and site.finds.get(it.0) == it.1 and it.1.stage is :waiting
+  }
+
+  claim every id in site.must_save {
+    if site.finds.get(id) is some(find) and find.stage is :waiting {
+      site.listed_finds().has((id, find))
+    }
+  }
+
+  waiting_once_each(site.finds, site.must_save)
+}
+
+proof fn waiting_once_each(finds: Map<Text, Find>, ids: [Text]) {
+  require ids.all_distinct(id => id)
+
+  spec waiting = waiting_among(finds, ids)
+  claim waiting.all_distinct(it => it.0)
+  claim every it in waiting {
+    ids.has(it.0) and finds.get(it.0) == it.1 and it.1.stage is :waiting
+  }
+
+  claim every id in ids {
+    if finds.get(id) is some(find) and find.stage is :waiting { waiting.has((id, find)) }
+  }
+
+  if not ids.is_empty() { waiting_once_each(finds, ids[..ids.size - 1]) }
+}
+
+// A kept find has room, so the machines haven't reached it.
+pub proof fn kept_are_queued(site: Survey, crew: Crew, queue: [Task]) {
+  require site.is_workable(queue) and site.is_complete(queue)
+  require crew.free_from >= site.today.day_number()
+  require every _, find in site.finds { site.zones.has(find.zone_id) }
+
+  spec (listed, queued) = (site.listed_jobs(crew), queue.map(task => crew.job_for(task)))
+  claim listed.all_distinct(job => job.task.id)
+  claim every job in listed { job.room == 0 or queued.has(job) }
+  claim is_among(kept_of(listed), queued)
+
+  listed_once_each(site)
+  prove every job in listed { job.room == 0 or queue.has(job.task) }
+  prove every job in kept_of(listed) { listed.has(job) and job.room > 0 } by {
+    jobs.fitting_job_has_room(kept_of(listed), job)
+  }
+
+  kept.distinct_are_among(kept_of(listed), listed, queued)
 }

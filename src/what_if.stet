@@ -1,12 +1,18 @@
 // What another date for a zone would save. Both sides of each comparison are in their best order,
 // so a delay gets no credit for a find that reordering alone would save.
 import time { Date }
-import ./outlook { Difference, Outlook, is_on_course, outlooks, shows_all }
+import ./outlook {
+  Difference, Outlook, is_on_course, is_on_course_in, outlooks, shows_all, shows_who_is_on_course,
+}
 import ./planning/forecast { Crew }
+import ./planning/jobs { Task }
 import ./planning/suggestion { suggest }
 import ./state { Zone }
 import ./survey { Survey }
-import ./true_gain { NewDate, deadline, gain_of, is_saved_at, most_at, rescues_listed }
+import ./true_gain {
+  NewDate, deadline, gain_of, is_saved_at, kept_at, listed_jobs, unlisted_jobs, most_at,
+  rescues_listed,
+}
 
 // What a date would rescue and give up in the best order. If it would do something else in the
 // present order, `as_ordered` says what.
@@ -61,9 +67,18 @@ pub fn difference(site: Survey, zone_id: Str, arrival: Date) -> Difference {
   }
 
   changed = with_arrival(site, zone_id, arrival)
-  change = Difference(at_best(site), at_best(changed))
+  (before, after) = (at_best(site), at_best(changed))
+  change = Difference(before, after)
   prove identical(changed.crew(), site.crew())
   proof moving_is_as_defined(site, changed, site.crew(), moved)
+  proof outlook.listed_are_named(site, changed, before, after, change)
+  prove if site.zones.get(zone_id) is some(zone)
+      and zone.arrival <= arrival
+      and not rescues_listed(site, site.crew(), moved) {
+    change.gain() >= 0
+  } by {
+    true_gain.only_a_rescue_costs(site, site.crew(), moved)
+  }
 
   // Trading one find for another is no rescue, unless either is listed.
   if change.gain() == 0 and not change.names_listed_find() {
@@ -105,11 +120,30 @@ pub fn later(day: Date, days: Int) -> Date {
 
 fn at_best(site: Survey) -> List<Outlook> {
   claim shows_all(site, result) and result.count(is_on_course) == most_at(site, site.crew(), none)
+  claim every id in site.must_save {
+    is_on_course_in(result, id) == is_saved_at(site, site.crew(), none, id)
+  }
 
   (crew, queue) = (site.crew(), site.queue())
+  proof survey.kept_are_queued(site, crew, queue)
   best = suggest(crew, queue, site.kept())
   proof survey.reordering_loses_nothing(site, queue, best)
-  outlooks(site, best)
+  proof true_gain.queue_is_enough(site, crew, queue)
+  finds = outlooks(site, best)
+  proof listed_are_as_defined(site, crew, best, finds)
+  finds
+}
+
+proof fn listed_are_as_defined(site: Survey, crew: Crew, best: [Task], finds: [Outlook]) {
+  require site.is_workable(best) and crew.saves_all(best, kept_at(site, crew, none))
+  require every _, find in site.finds { site.zones.has(find.zone_id) }
+  require shows_all(site, finds) and shows_who_is_on_course(site, crew, best, finds)
+  claim every id in site.must_save {
+    is_on_course_in(finds, id) == is_saved_at(site, crew, none, id)
+  } by {
+    true_gain.saves_listed_if_kept(site, crew, best, id)
+    true_gain.kept_are_waiting(site, crew, none)
+  }
 }
 
 fn with_arrival(site: Survey, zone_id: Str, arrival: Date) -> Survey {
@@ -131,4 +165,12 @@ proof fn moving_is_as_defined(site: Survey, changed: Survey, crew: Crew, moved: 
   }
 
   claim most_at(changed, crew, none) == most_at(site, crew, moved)
+  claim every id in site.must_save {
+    is_saved_at(changed, crew, none, id) == is_saved_at(site, crew, moved, id)
+  }
+
+  survey.listed_once_each(site)
+  prove changed.listed_finds() == site.listed_finds()
+  prove listed_jobs(changed, crew, none) == listed_jobs(site, crew, moved)
+  prove unlisted_jobs(changed, crew, none) == unlisted_jobs(site, crew, moved)
 }

@@ -37,6 +37,10 @@ pub spec fn Crew.saves(self, order: [Task]) -> Int {
   saved_in(order.map(task => @job_for(task))).size
 }
 
+pub spec fn Crew.saved_ids(self, order: [Task]) -> [Text] {
+  saved_in(order.map(task => @job_for(task))).map(job => job.task.id)
+}
+
 pub spec fn Crew.saves_all(self, order: [Task], kept: [Job]) -> Bool {
   is_among(kept, saved_in(order.map(task => @job_for(task))))
 }
@@ -74,6 +78,7 @@ pub spec fn Crew.is_turn(self, order: [Task], first: Int, last: Int) -> Bool {
 pub fn Crew.schedule(self, order: [Task]) -> List<Slot> {
   claim result.map(slot => slot.task) == order
   claim result.count(slot => slot.is_saved()) == @saves(order)
+  claim result.filter(slot => slot.is_saved()).map(slot => slot.task.id) == @saved_ids(order)
   claim every i, slot in result {
     match slot.span else slot.missed {
       some(turn) => @is_turn(order[..i + 1], turn.first, turn.last)
@@ -116,6 +121,8 @@ pub fn Crew.schedule(self, order: [Task]) -> List<Slot> {
 
     invariant @calendar.working_days(@free_from, next_day) == days_spent(all_jobs[..at])
     invariant slots.count(slot => slot.is_saved()) == saved_in(all_jobs[..at]).size
+    invariant slots.filter(slot => slot.is_saved()).map(slot => slot.task.id)
+      == saved_in(all_jobs[..at]).map(job => job.task.id)
 
     first = @calendar.next_working_day(next_day)
     prove @days_before_turn(order[..at + 1]) == days_spent(all_jobs[..at])

@@ -14,7 +14,7 @@ pub spec fn days_due_within(jobs: [Job], room: Int) -> Int {
   jobs.sum(job => if job.room <= room { job.task.days } else { 0 })
 }
 
-// Whether no deadline has more work due than there's room for. optimality.stet proves that this is
+// Whether no deadline has more work due than there's room for. The lemmas below prove that this is
 // just when some order saves them all.
 pub spec fn fits(jobs: [Job]) -> Bool {
   every room: Int {
@@ -47,16 +47,6 @@ pub fn others_than(all: [Job], chosen: [Job]) -> List<Job> {
   rest
 }
 
-// The jobs that would end in time, if even those that can't were done in turn.
-// It's simpler than `saved_in`, and best_order.stet proves that the two have the same maximum.
-pub spec fn on_time(order: [Job]) -> [Job] {
-  claim result.size <= order.size
-
-  last = order.last() else return []
-  earlier = on_time(order[..order.size - 1])
-  if total_days(order) <= last.room { earlier + [last] } else { earlier }
-}
-
 // The days that the crew spends on an order. It passes over a job that wouldn't end in time.
 pub spec fn days_spent(order: [Job]) -> Int {
   claim 0 <= result <= total_days(order)
@@ -68,7 +58,7 @@ pub spec fn days_spent(order: [Job]) -> Int {
 
 // The jobs that end in time, if the crew follows this order.
 pub spec fn saved_in(order: [Job]) -> [Job] {
-  claim on_time(order).size <= result.size <= order.size
+  claim result.size <= order.size
 
   last = order.last() else return []
   earlier = order[..order.size - 1]
@@ -98,4 +88,55 @@ pub fn saved_by(order: [Job]) -> List<Job> {
   }
 
   saved
+}
+
+// ## What fits is just what some order saves
+
+pub spec fn is_by_deadline(order: [Job]) -> Bool {
+  every i in 0..order.size {
+    every j in 0..i { order[j].room <= order[i].room }
+  }
+}
+
+pub proof fn what_is_saved_fits(order: [Job]) {
+  claim is_among(saved_in(order), order) and fits(saved_in(order))
+  claim every room: Int { days_due_within(saved_in(order), room) <= days_spent(order) }
+
+  if not order.is_empty() { what_is_saved_fits(order[..order.size - 1]) }
+}
+
+pub proof fn what_fits_is_saved(first: [Job], rest: [Job]) {
+  require is_by_deadline(first) and fits(first)
+  claim is_among(first, saved_in(first + rest)) and saved_in(first + rest).size >= first.size
+  decreases rest.size
+
+  if rest.is_empty() {
+    all_are_in_time(first)
+  } else {
+    what_fits_is_saved(first, rest[..rest.size - 1])
+  }
+}
+
+proof fn all_are_in_time(order: [Job]) {
+  require is_by_deadline(order) and fits(order)
+  claim saved_in(order) == order and days_spent(order) == total_days(order)
+
+  if order.last() is some(last) {
+    all_are_in_time(order[..order.size - 1])
+    prove total_days(order) == days_due_within(order, last.room)
+  }
+}
+
+pub proof fn fewer_jobs_fit(chosen: [Job], all: [Job]) {
+  require is_among(chosen, all) and fits(all)
+  claim fits(chosen)
+
+  prove fits(chosen + apart_from(all, chosen))
+}
+
+pub proof fn fitting_job_has_room(all: [Job], job: Job) {
+  require fits(all) and all.has(job)
+  claim job.task.days <= job.room
+
+  prove job.task.days <= days_due_within(all, job.room)
 }

@@ -6,12 +6,9 @@
 // chooses its jobs such that, whatever the reward, no selection earns more than the paying ones
 // among them do. So when the chosen jobs overrun, any selection that fits takes fewer days and must
 // have fewer jobs.
-import ./jobs { Job, days_due_within, days_spent, fits, is_among, on_time, saved_in, total_days }
+import ./jobs { Job, days_due_within, fits, is_among, total_days }
 import ./kept { leaves_time }
-
-pub spec fn is_all_on_time(order: [Job]) -> Bool {
-  every i in 0..order.size { total_days(order[..i + 1]) <= order[i].room }
-}
+import ./most_saved { best_choice }
 
 spec fn is_selection(rival: [Job], all: [Job], kept: [Job]) -> Bool {
   is_among(rival, all) and fits(kept + rival)
@@ -74,8 +71,18 @@ pub proof fn unbeaten_after_dropping(
   prove every rival: [Job] {
     if is_selection(rival, all, kept) { is_as_good(chosen.without(longest), rival) }
   } by {
-    prove leaves_time(kept, room, total_days(rival))
+    selection_leaves_time(rival, all, kept, room)
     as_good_after_dropping(chosen, rival, longest)
+  }
+}
+
+proof fn selection_leaves_time(rival: [Job], all: [Job], kept: [Job], room: Int) {
+  require is_selection(rival, all, kept) and room >= 0 and every job in all { job.room <= room }
+  claim leaves_time(kept, room, total_days(rival))
+
+  prove every job in rival { all.has(job) }
+  prove every later: Int {
+    if later >= room { days_due_within(rival, later) == total_days(rival) }
   }
 }
 
@@ -109,36 +116,45 @@ proof fn every_job_pays(chosen: [Job], reward: Int) {
   if not chosen.is_empty() { every_job_pays(chosen[..chosen.size - 1], reward) }
 }
 
-pub proof fn on_time_after_dropping(chosen: [Job], job: Job, longest: Size) {
-  require is_all_on_time(chosen) and total_days(chosen) <= job.room
-  require longest <= chosen.size and job.task.days <= (chosen + [job])[longest].task.days
-  claim is_all_on_time((chosen + [job]).without(longest))
+pub proof fn fits_after_adding(chosen: [Job], kept: [Job], job: Job) {
+  require fits(kept + chosen) and leaves_time(kept, job.room, total_days(chosen) + job.task.days)
+  claim fits(kept + (chosen + [job]))
 }
 
-// ## From selections to orders
+pub proof fn fits_after_dropping(chosen: [Job], kept: [Job], job: Job, longest: Size) {
+  require fits(kept + chosen) and every other in chosen { other.room <= job.room }
+  require longest <= chosen.size and job.task.days <= (chosen + [job])[longest].task.days
+  claim fits(kept + (chosen + [job]).without(longest))
 
-pub proof fn all_are_saved(kept: [Job], dropped: [Job]) {
-  require is_all_on_time(kept)
-  claim on_time(kept + dropped).size >= kept.size
-  decreases kept.size + dropped.size
-
-  if not dropped.is_empty() {
-    all_are_saved(kept, dropped[..dropped.size - 1])
-  } else if not kept.is_empty() {
-    all_are_saved(kept[..kept.size - 1], [])
+  spec rest = (chosen + [job]).without(longest)
+  prove every room: Int { days_due_within(rest, room) <= days_due_within(chosen, room) } by {
+    cases room >= job.room
   }
 }
 
-pub proof fn no_order_beats(kept: [Job], all: [Job], order: [Job]) {
-  require is_unbeaten(kept, all, []) and is_permutation(order, all)
-  claim saved_in(order).size <= kept.size
+// ## Its result
 
-  saved_is_a_selection(order)
+pub proof fn unbeaten_is_the_most(chosen: [Job], all: [Job], kept: [Job]) {
+  require is_among(chosen, all) and fits(kept + chosen) and is_unbeaten(chosen, all, kept)
+  claim chosen.size == best_choice(kept, all).size
+
+  most_saved.no_choice_is_larger(kept, all, chosen)
+  prove is_selection(best_choice(kept, all), all, kept)
 }
 
-proof fn saved_is_a_selection(order: [Job]) {
-  claim is_selection(saved_in(order), order, [])
-  claim every room: Int { days_due_within(saved_in(order), room) <= days_spent(order) }
+pub proof fn listing_is_ignored(
+  chosen: [Job],
+  all: [Job],
+  kept: [Job],
+  same_all: [Job],
+  same_kept: [Job],
+) {
+  require is_unbeaten(chosen, all, kept)
+    and is_permutation(all, same_all)
+    and is_permutation(kept, same_kept)
+  claim is_unbeaten(chosen, same_all, same_kept)
 
-  if not order.is_empty() { saved_is_a_selection(order[..order.size - 1]) }
+  prove every rival: [Job] {
+    if is_selection(rival, same_all, same_kept) { is_selection(rival, all, kept) }
+  }
 }

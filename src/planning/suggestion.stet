@@ -20,6 +20,14 @@ pub fn suggest(crew: Crew, order: [Task], kept: [Job] = []) -> List<Task> {
   chosen = gentlest_best_order(all, kept)
   prove all.map(job => job.task) == order
   prove chosen.map(job => job.task).map(task => crew.job_for(task)) == chosen
+  prove every rival: [Task] {
+    if is_permutation(rival, order) and crew.saves_all(rival, kept) {
+      crew.saves(rival) <= saved_in(chosen).size
+    }
+  } by {
+    prove is_permutation(rival.map(task => crew.job_for(task)), chosen)
+  }
+
   chosen.map(job => job.task)
 }
 
