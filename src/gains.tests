@@ -176,6 +176,7 @@ test "the plan offers the orders that the model says, and says why a find isn't 
 
   for offer in [plan.suggestion, plan.second_choice].filter_map(it => it) {
     saved = case.follow(offer.order)
+    expect listed_ids(offer.misses) == only_in(best.listed, saved)
     expect offer.difference.gained.map(find => find.id).sorted() == only_in(saved, present)
     expect offer.difference.given_up.map(find => find.id).sorted() == only_in(present, saved)
   }

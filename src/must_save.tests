@@ -337,3 +337,17 @@ test "neither choice is adopted once the list has changed what it says" {
     expect on_course(site.leader) == ["Skeleton", "Tooth"]
   })
 }
+
+test "the second choice isn't adopted if it now misses another kept find" {
+  play(() => {
+    site = on_march_10(16, 20)
+    ids = add_finds(site, site.ramp, [
+      ("Log", 6), ("Skeleton", 6), ("Skull", 6), ("Rib", 3), ("Jaw", 3),
+    ])
+    list_finds(site.leader, ids[1..3])
+    stale = site.leader.send(Server.plan.current()).second_choice else panic("it saves more")
+    site.leader.send(Server.must_save.move(ids[2], ids[1]))
+    expect site.leader.send(Server.plan.adopt(calls.Seen.of(stale))) fails e
+      and e.code == "changed_elsewhere"
+  })
+}

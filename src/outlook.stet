@@ -50,7 +50,7 @@ pub fn Tally.new(finds: [Outlook]) -> Tally {
 // A find as it's named in a sentence or a short list.
 pub data Mention { key id: Text, name: Text, zone: Text, is_listed: Bool }
 
-fn Mention.new(find: Outlook) -> Mention {
+pub fn Mention.new(find: Outlook) -> Mention {
   Mention { id: find.id, name: find.name, zone: find.zone, is_listed: find.is_listed }
 }
 

@@ -6,7 +6,7 @@ import ../share/limits { days_to_shade }
 import ./access
 import ./activity
 import ./outlook {
-  Difference, Outlook, Tally, are_only_lost_if_reached, is_on_course, is_queued, is_safe,
+  Difference, Mention, Outlook, Tally, are_only_lost_if_reached, is_on_course, is_queued, is_safe,
   is_true_to, outlooks, shows_all, shows_order,
 }
 import ./planning/forecast { Crew }
@@ -17,7 +17,9 @@ import ./site_settings { Site, site_of }
 import ./state { State }
 import ./survey { Survey }
 
-pub data Suggestion { order: List<Text>, difference: Difference }
+// `difference` is from the present order, which may miss kept finds too. So `misses` names all the
+// kept finds that this order doesn't save.
+pub data Suggestion { order: List<Text>, difference: Difference, misses: List<Mention> }
 
 pub type Standing =
   | kept       // The best order saves it.
@@ -164,7 +166,7 @@ pub fn Plan.new(site: Survey, take settings: Site) -> Plan {
     queue: finds.filter(is_queued),
     lost: finds.filter(find => find.verdict is :lost),
     must_save: listed_finds(site, finds),
-    suggestion: if best == queue { none } else { Suggestion(finds, suggested) },
+    suggestion: if best == queue { none } else { Suggestion(finds, suggested, kept) },
     suggested_queue: if best == queue { [] } else { suggested.filter(is_queued) },
     second_choice: none,
     second_queue: [],
@@ -176,12 +178,12 @@ pub fn Plan.new(site: Survey, take settings: Site) -> Plan {
     best_of_all_saves_the_most(site.crew(), queue, best, kept)
   }
 
-  if not kept.is_empty() { plan.offer_the_most(site, finds) }
+  if not kept.is_empty() { plan.offer_the_most(site, finds, kept) }
   plan
 }
 
 // Adds the second choice to a plan, if it needs one. `finds` are in the present order.
-fn Plan.offer_the_most(edit self, site: Survey, finds: [Outlook]) {
+fn Plan.offer_the_most(edit self, site: Survey, finds: [Outlook], kept: [Job]) {
   proved require shows_all(site, finds) and @second_choice is none
   proved require finds.count(is_on_course) == @queue.count(is_safe) + site.started_in_time()
   claim identical(self, Plan {
@@ -200,7 +202,7 @@ fn Plan.offer_the_most(edit self, site: Survey, finds: [Outlook]) {
   second_queue = second.filter(is_queued)
   proof best_of_all_saves_the_most(site.crew(), queue, fullest, [])
   if second_queue.count(is_safe) > max(@queue.count(is_safe), @suggested_queue.count(is_safe)) {
-    @second_choice = Suggestion(finds, second)
+    @second_choice = Suggestion(finds, second, kept)
     @second_queue = second_queue
   }
 }
@@ -267,14 +269,20 @@ proof fn queue_is_as_ordered(site: Survey, crew: Crew, order: [Task], finds: [Ou
   claim queue.map(find => find.id) == order.map(task => task.id)
 }
 
-fn Suggestion.new(present: [Outlook], suggested: [Outlook]) -> Suggestion {
+fn Suggestion.new(present: [Outlook], suggested: [Outlook], kept: [Job]) -> Suggestion {
   proved require present.all_distinct(find => find.id) and suggested.all_distinct(find => find.id)
   claim result.order == suggested.filter(is_queued).map(find => find.id)
   claim result.difference.is_between(present, suggested)
   claim result.difference.gain() == suggested.count(is_on_course) - present.count(is_on_course)
 
   order = suggested.filter(is_queued).map(find => find.id)
-  Suggestion { order, difference: Difference(present, suggested) }
+  misses =
+    suggested.filter(find => not is_on_course(find) and kept.any(job => job.task.id == find.id))
+  Suggestion {
+    order,
+    difference: Difference(present, suggested),
+    misses: misses.map(find => Mention(find)),
+  }
 }
 
 // Puts a find just before another, or else last. It goes by ids and not by places, so it does what

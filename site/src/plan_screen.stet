@@ -74,8 +74,8 @@ view PlanScreen() at "/" in Shell {
     if @current.suggestion is some(suggestion) {
       <SuggestionCard suggestion={suggestion} may_adopt={@is_leader} previewed={edit @previewed}/>
     }
-    if @current.second_choice is not none {
-      <SecondChoiceCard plan={@current} may_adopt={@is_leader} previewed={edit @previewed}/>
+    if @current.second_choice is some(second) {
+      <SecondChoiceCard suggestion={second} may_adopt={@is_leader} previewed={edit @previewed}/>
     }
     if not @tips.is_empty() { <TipsCard tips={@tips}/> }
   </div>

@@ -1,9 +1,8 @@
 // Offers the best order, and as a second choice, one that saves more by setting the list aside.
 import calls
 import icons { Icon }
-import locale
 import widgets/toasts
-import ../../src/plan { Plan, Suggestion }
+import ../../src/plan { Suggestion }
 import ./find_parts { DifferenceList }
 import ./words
 
@@ -32,18 +31,10 @@ pub view SuggestionCard(suggestion: Suggestion, may_adopt: Bool, edit previewed:
   </article>
 }
 
-// The difference is from the present order, which may miss kept finds too, so those are named
-// apart.
-pub view SecondChoiceCard(plan: Plan, may_adopt: Bool, edit previewed: Choice?) {
-  suggestion = plan.second_choice else return
-  kept = plan.must_save.filter(it => it.standing == :kept).map(it => it.find.id)
-  missed = plan.second_queue.filter(find => kept.has(find.id) and find.verdict is not :in_time)
-
+pub view SecondChoiceCard(suggestion: Suggestion, may_adopt: Bool, edit previewed: Choice?) {
   <article class="card stack advice second-choice">
     <h2>"A second choice saves {words.more_finds(words.gain(suggestion.difference))}"</h2>
-    <p class="muted">
-      "It saves the greatest number, but not {locale.list(missed.map(words.find_name))}."
-    </p>
+    <p class="muted">"It saves the greatest number, but not {words.names(suggestion.misses)}."</p>
     <DifferenceList difference={suggestion.difference}/>
     <Buttons
       choice={:second}
