@@ -43,7 +43,7 @@ There are none.
 - A new find goes last in the order. One that returns to it goes behind all that the leader has placed, if the order has been changed since it left.
 - A find can be put on the must-save list at any stage, and goes last. The plan shows the list with each find's outlook in the present order. For a waiting or lost one that isn't kept, it says that no order can save it, or else that it gives way to finds above it. A listed find is marked wherever the plan, a delay or a request names it.
 - The best order is suggested when the present one misses a kept find or saves fewer. It says what it rescues and gives up, and how the total changes, which may be a fall. Between unlisted finds that are alike, it keeps the one that the leader put first. The leader is free to ignore it.
-- If some order saves more than both the present and the best one, an order that saves the greatest number is the second choice. It's chosen as if nothing were listed, and compared with the present order.
+- If some order saves more than both the present and the best one, an order that saves the greatest number is the second choice. It's chosen as if nothing were listed. It names what it rescues and gives up against the present order, and every kept find that it misses.
 - A delay or a new date is judged by the best order with it and without it. If it rescues or gives up a listed find, that's said first, and all that it rescues and gives up is named. Otherwise trading one find for another counts as nothing. What it would do in the present order is shown too, if that differs.
 - A zone's chart gives each delay's change in the total, which may be negative, and marks the delays that rescue a listed find. If a delay rescues a find that the same screen shows as on course, it explains that the best order would otherwise give that find up.
 - A zone's tip is for the shortest delay that rescues a listed find, or if there's none, for the shortest that saves more. Tips of the first kind come first, and within each kind the shortest do. The zone's screen opens on its tip's delay.

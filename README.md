@@ -1,6 +1,6 @@
 # Ahead of the Excavators
 
-A fossil rescue plan that builders and paleontologists share. The construction manager enters the date when machines reach each zone. Paleontologists record the finds, and their leader orders the crew's work. The app marks what would be reached too late, suggests an order that saves the most, and shows what a delay of up to three weeks would rescue, which the leader can then ask for.
+A fossil rescue plan that builders and paleontologists share. The construction manager enters the date when machines reach each zone. Paleontologists record the finds, and their leader orders the crew's work. The leader also ranks up to 20 finds that must be saved. The app marks what would be reached too late, suggests the best order for that list, offers one that saves the greatest number, and shows what a delay of up to three weeks would rescue, which the leader can then ask for.
 
 NOTES.md says who may do what, and what was decided where SPEC.md is silent.
 
@@ -20,6 +20,7 @@ An admin can't move a date, or change their own role. But they could give any ro
 For every mutation, including any that's added later (src/rules.stet):
 - Only the construction manager changes a zone or its date, and never to a day that has passed.
 - Only the crew changes finds. Only its leader orders the work, starts or stops it, changes a lift's days, or changes the calendar.
+- Only the leader changes the must-save list, and that changes no find, zone or order. A listed find isn't removed.
 - A change of order never stops, starts or changes a find. One find is worked on at a time, and one that's started or lifted isn't moved or removed, unless the leader first stops or reopens it.
 - Work starts by today, before its zone's date, and not before an earlier lift ended. A lift ends by today. A started find keeps its first day when it's lifted, and any other days that are entered begin before the zone's date.
 - Recorded work never overlaps, apart from a day on which one piece ends and another begins.
@@ -27,13 +28,16 @@ For every mutation, including any that's added later (src/rules.stet):
 - Every change to the plan adds to the activity log, which is only added to. What an entry says is only tested, for the main ones.
 - Field notes are removed with their find.
 
-For what the server sends, whatever the finds, dates and calendar (src/plan.stet, delays.stet and requests.stet):
+For what the server sends, whatever the finds, dates and calendar (src/plan.stet, must_save.stet, delays.stet and requests.stet):
 - The plan lists each waiting find once, with its own days and date, and shows the one that's started. The list of finds has every find once. A find is only called lost if the machines have reached it.
 - The queue is in the leader's order, with finds that they haven't placed last. A find is passed over just when, begun at its turn, it wouldn't end before its zone's date, so none is given a day on or after that. If it could still be begun, it's sent with the days that it would have taken. Each of the others gets just its working days, from the first day that the crew is free, with no idle day. A started find is in no order, and keeps the days that it still needs.
 - A find is called saved or on course just when its last day is before its zone's date, and the plan's total of the two is right.
-- No order saves more than the suggested one, or than the present one if there's no suggestion. A suggestion saves more, by as many as it says. Once it's adopted, it's the queue.
-- What a delay or a new date is said to save at best is the most that any order saves with it, less the most without it, of the finds that haven't been lifted. The finds that it's said to rescue, less those that it gives up, come to the same number, and at best a longer delay never saves fewer. A zone whose date hasn't passed gets a tip just when a delay of up to 21 days would help, and the tip is for the shortest.
-- The function that works out a delay, or what the manager's forms show, names just the finds that it rescues and gives up in the present order, and in the suggested one if that saves more or fewer. It never names a lifted find. A request keeps the names that the leader saw for the suggested one.
+- A find that's added to the must-save list goes last, and moving one or taking it off leaves the rest in their order. The plan sends the list in that order. It calls a waiting find kept just when it can be saved with all those kept above it, and hopeless just when it can't be saved even alone.
+- The suggested order, or the present one if there's no suggestion, saves every kept find, and no order that does so saves more. If it gives up a listed find that another order saves, it saves a higher one that the other doesn't. There's a suggestion just when the present order falls short of the best.
+- No order saves more than the fullest of the present one and those on offer. A second choice saves more than both of the others. Each offer changes the total by as many as it says, and once it's adopted, it's the queue.
+- What a delay or a new date is said to save at best is what the best order saves with it, less what the best order saves without it, of the finds that haven't been lifted. The finds that it's said to rescue, less those that it gives up, come to the same number. At best, a delay only costs finds if it rescues a listed one, and a zone's screen and a request are sent just the delays that do.
+- A zone whose date hasn't passed gets a tip just when a delay of up to 21 days would rescue a listed find or save more. It's for the shortest that rescues one, or if none does, the shortest that saves more.
+- The function that works out a delay, or what the manager's forms show, names just the finds that it rescues and gives up in the present order, and in the best one if that changes the total or any listed find. It marks the listed ones, and never names a lifted find. A request keeps the names and marks that the leader saw for the best one.
 - Adopting, asking, answering and withdrawing only go through if the figures that were seen are still the server's. For a grant, that includes what the days that are given would do. Starting, finishing, stopping and entering a lift's days only do if the find still has the zone, estimate, stage and recorded days that were seen. Entering them changes no other find, nor that one's zone or estimate.
 
 For the field notes (src/privacy.stet):
@@ -44,15 +48,17 @@ For the field notes (src/privacy.stet):
 Where the proofs stop:
 - They say nothing of a call that panics, or of how long a call takes. They take Stet's store and sign-in on trust, including that a caller has the role that they were given.
 - A server that refused every call would pass them. That valid calls are accepted is tested.
-- The rules about changes don't cover rows that an earlier release saved, and the proof that work never overlaps takes it that those don't. A new release only checks that each find has its zone, each note its find and each open request its zone's date, and that at most one find is started.
+- The rules about changes don't cover rows that an earlier release saved, and the proof that work never overlaps takes it that those don't. A new release only checks that each find has its zone, each note and each place on the list its find, and each open request its zone's date, and that at most one find is started.
 - What a crew member copies out of a note, say into a find's name, isn't covered. Nor is a later mutation in src/finds.stet itself that calls one of those exports and saves what it's given.
 
 ## What's checked as it runs
 - Only an admin sets someone else's name. A change that broke that rule wouldn't be saved.
+- The must-save list has up to 20 finds, each once. Its type can hold no other.
 
 ## What's only tested
 - Working out the site's date from its time zone, and that a new working week leaves earlier days as they were.
 - That the suggestion gives up none of the finds that the leader's order saves, if it can, and that finds which the leader hasn't placed are in the order that they were recorded.
+- That tips which rescue a listed find come first, and which kept finds the second choice is said to miss.
 - How the counts divide between saved, on course, too late and lost, each zone's counts, and which finds a zone's or a find's own screen picks out.
 - That the present order is only mentioned if it names other finds than the best one does, and that the date form gets an answer for every date that can be saved.
 - The mark on a find that has overrun, the shading of days off, which requests are listed, and which delay a zone's screen opens on.
@@ -60,18 +66,18 @@ Where the proofs stop:
 - Who can read what, apart from field notes. That includes email addresses not leaking by some other route.
 - That an edit on an old screen is refused, and what happens with calls at the same moment, lost replies and crashes.
 - Everything on the page, including which find is named as next, how many days too late one is said to be, and that a press is stopped once if its figures have changed on the screen.
-- The largest site, of 100 zones and 1,000 finds, on the built server, with one open request. With 100 open at once, listing them takes about 3 seconds, which was measured by hand.
+- The largest site, of 100 zones and 1,000 finds, on the built server, with one open request, and with an empty and a full list. With 100 open at once, listing them takes under 2 seconds, which was measured by hand.
 
-The forecast, the suggestion and each delay are also compared with a slow model that shares no code with them or their claims. Another test follows each forecast a find at a time, and checks that it comes true.
+The forecast, both offers, the list's standings and each delay are also compared with a slow model that shares no code with them or their claims. Another test follows each forecast a find at a time, and checks that it comes true.
 
 ## Finding your way
 - src/state.stet has the saved data, src/rules.stet its rules, and src/access.stet who may see and do what.
-- src/planning/ is the scheduling, with no server in it. best_order.stet is Moore and Hodgson's method, and optimality.stet is its proof.
+- src/planning/ is the scheduling, with no server in it. kept.stet goes down the must-save list, best_order.stet is Moore and Hodgson's method in the time that's left, and optimality.stet is its proof.
 - src/survey.stet, outlook.stet, what_if.stet and gains.stet apply that to the site. Most other files in src/ export what a screen in site/src/ calls.
 - src/planning/most_saved.stet, src/true_gain.stet and src/privacy.stet are only for proofs. The first two define what a delay truly saves.
 - `busy_site` in src/main.tests fills a site for screenshots.
 
-The page uses Stet's look, data table, sortable list, dialogs, menus, toasts and combobox. The order of work isn't a data table, since its rows are dragged, and people, requests and activity are plain lists. The tooltips widget was left out, since nothing that matters is shown only on hover. Stet has no part for charts, so both are drawn here.
+The page uses Stet's look, data table, sortable list, dialogs, menus, toasts and combobox. The order of work and the must-save list aren't data tables, since their rows are dragged, and people, requests and activity are plain lists. The tooltips widget was left out, since nothing that matters is shown only on hover. Stet has no part for charts, so both are drawn here.
 
 ## Putting it online
 Stet's pages are experimental, and `stet doc KNOWN.pages` lists their known bugs.

@@ -121,7 +121,7 @@ def check(manager, leader, zone_ids):
 
 
 def list_finds(leader, zone_ids, estimates):
-    """Fills the list with new finds, one in each of these zones, in place of the last in the queue."""
+    """Fills the list with new finds, in these zones, in place of the last in the queue."""
     for listed in leader.call("plan/current")["must_save"]:
         leader.call("must_save/remove", id=listed["find"]["id"])
     for find in leader.call("plan/current")["queue"][-LISTED:]:
@@ -149,7 +149,8 @@ def check_list(manager, leader, zone_ids):
     leader.timed("delays/explore", zone_id=zone_ids[LISTED - 1], days=21)
 
     print("With 20 finds that no order can save, but a delay would:")
-    list_finds(leader, zone_ids[:1] + zone_ids, [16] + [min(250, 13 * number + 16) for number in range(LISTED - 1)])
+    too_long = [min(250, 13 * number + 16) for number in range(LISTED - 1)]  # No find takes over 250.
+    list_finds(leader, zone_ids[:1] + zone_ids, too_long[:1] + too_long)
     tips = leader.timed("delays/tips")
     assert all(tip["rescue"] for tip in tips[: LISTED - 2])
     delay = leader.timed("delays/explore", zone_id=tips[0]["zone_id"], days=21)["delay"]

@@ -1,7 +1,9 @@
-// The proof that best_order.stet saves as many finds as any order can. Nothing here is built.
+// The proof that best_order.stet saves as many finds as any order that saves the kept ones.
+// Nothing here is built.
 //
 // Whatever an order saves beside the kept jobs is a *selection*: some of the others, which fit with
 // them before each deadline.
+//
 // Imagine that each saved job earns the same reward, and that each day of work costs 1. The method
 // chooses its jobs such that, whatever the reward, no selection earns more than the paying ones
 // among them do. So when the chosen jobs overrun, any selection that fits takes fewer days and must
