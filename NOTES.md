@@ -1,7 +1,7 @@
 # Notes
 
 ## Open questions
-There are none.
+- Should people outside the crew get the field notes in the spreadsheet? The ticket gives the file, with its Field notes column, to everyone who can see the Finds screen, but rule 9 keeps the notes to the crew. Rule 9 is kept, so a builder, the manager and the admin get that column with empty cells. The crew's own file has the notes, so it isn't the one to hand round at a meeting.
 
 ## Rules that always hold
 | Who | Sees | Does |
@@ -21,11 +21,13 @@ There are none.
 6. While a find is started or lifted, it stays in its zone and can't be removed. A zone that has finds can't be removed.
 7. Only the leader asks for days or withdraws a request, and only the manager answers. A request is settled once, and never vanishes without an outcome. A grant gives at least a day, and no more than was asked for.
 8. Nobody adopts an order, starts, finishes or stops a find, enters a lift's days, asks for days or answers a request on figures that have changed since they saw them.
-9. Field notes, which say exactly where a fossil lies, are only for paleontologists and their leader. They're removed with their find.
+9. Field notes, which say exactly where a fossil lies, are only for paleontologists and their leader. They're removed with their find. In anyone else's spreadsheet, their cells are empty.
 10. Every change to the plan is in the activity log, and nothing there is ever changed or removed.
 11. No delay or new date is credited or blamed for a find that has been lifted. A started find still counts.
 12. Only the leader changes the must-save list, and that moves no work and no date. It has up to 20 finds, each once. A listed find stays listed when it's started, lifted or lost, and can't be removed.
 13. Going down the list, a waiting find is *kept* if some order saves it together with all those kept above it. The *best order* saves every kept find, and no order that does so saves more. So it never gives up a listed find for the sake of unlisted or lower ones.
+14. The spreadsheet of finds has every find once, with the days and outlook that the plan gives it at that moment.
+15. Downloading the spreadsheet changes nothing, not even the activity log, and none of its cells runs as a formula.
 
 ## Other rules
 - A server has one site and one crew.
@@ -47,9 +49,12 @@ There are none.
 - A delay or a new date is judged by the best order with it and without it. If it rescues or gives up a listed find, that's said first, and all that it rescues and gives up is named. Otherwise trading one find for another counts as nothing. What it would do in the present order is shown too, if that differs.
 - A zone's chart gives each delay's change in the total, which may be negative, and marks the delays that rescue a listed find. If a delay rescues a find that the same screen shows as on course, it explains that the best order would otherwise give that find up.
 - A zone's tip is for the shortest delay that rescues a listed find, or if there's none, for the shortest that saves more. Tips of the first kind come first, and within each kind the shortest do. The zone's screen opens on its tip's delay.
-- While the manager chooses a date, or how many days to grant, the form names the finds that this rescues and gives up at best, and in the present order if those aren't the same finds. Each has its zone. No choice is refused for what it costs, but by rule 8 a grant is stopped once if that has changed since it was shown.
+- While the manager chooses a date, or how many days to grant, the form names the finds that this rescues and gives up at best, and in the present order if those aren't the same finds. Each has its zone. If the total and the listed finds would stay as they are, it says "At best, the crew would save the same number of finds." It says nothing of the date that the zone already has. No choice is refused for what it costs, but by rule 8 a grant is stopped once if that has changed since it was shown.
 - The leader can ask for 1 to 21 days, up to and including the zone's date, even if they'd rescue nothing. A zone has one open request at a time.
 - The manager may grant fewer days than were asked for. A grant doesn't reorder the work. Moving or removing a zone closes its open request unanswered.
 - The requests screen shows the latest 100 that were settled. Each keeps the names and the must-save marks that the leader saw when asking, even of finds that have since been lifted or taken off the list.
 - Zones have different names, and dates up to five years ahead. A find takes 1 to 250 days.
 - Days off can be added for up to 31 days at a time, from 30 days ago to five years ahead.
+- Everyone who sees the Finds screen can download its spreadsheet, a CSV file that's named for the site's date, as in finds-2027-03-10.csv. After the headings it has a row for each find, in the order that they were recorded, whatever the table shows.
+- Its columns are Find, Kind, Zone, Machines arrive, Days (the estimate), Stage, First day, Last day, Outlook, Must-save rank (from 1), Recorded by and Field notes (in full). A lost find's stage is Waiting. The days are its work as done, under way or planned in the present order. Dates look like 2027-03-10, and a cell with nothing to show is empty.
+- Text that a spreadsheet program would run as a formula gets an apostrophe in front, and so does most that it would change as a number or a date, such as 007 or 3/4. That also goes for such a formula after a line break, comma, semicolon or tab inside a cell, as in a list of "- clay" and "- sand", since a program that's set to another separator would start a cell there.
