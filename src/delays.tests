@@ -167,6 +167,24 @@ test "the manager sees what a new date would cost before saving it" {
   })
 }
 
+const as_many_at_best = "At best, the crew would save the same number of finds."
+
+fn said_in_form(tab: BrowserTab) -> List<Text> { tab.texts(css("dialog [role=status]")) }
+
+test "the date form says so if a new date would save as many, and nothing of the present date" {
+  play(() => {
+    site = on_march_10(16, 20)
+    _ = add_find(site.leader, "Tooth", site.ramp, 1)
+    tab = site.manager.open_tab("/zones")
+    tab.click("Edit Ramp")
+    expect said_in_form(tab).is_empty()
+    tab.type("Machines arrive", "2027-03-20")
+    expect said_in_form(tab) == [as_many_at_best]
+    tab.type("Machines arrive", "2027-03-16")
+    expect said_in_form(tab).is_empty()
+  })
+}
+
 // ## Finds that are out of the ground
 
 // The jaw is started on the 8th, and lifted today.
@@ -193,7 +211,7 @@ test "no delay rescues a find that was lifted late, though its verdict follows t
     tab = site.manager.open_tab("/zones")
     tab.click("Edit Ramp")
     tab.type("Machines arrive", "2027-03-11")
-    expect tab.count(css("dialog [role=status]")) == 0 and not tab.has_text(css("dialog"), "Jaw")
+    expect said_in_form(tab) == [as_many_at_best] and not tab.has_text(css("dialog"), "Jaw")
     tab.click("Save")
     expect site.leader.send(Server.finds.one(jaw)).find.verdict is :saved
   })
@@ -218,7 +236,7 @@ test "an earlier date isn't blamed for a find that has been lifted" {
     tab = site.manager.open_tab("/zones")
     tab.click("Edit Ramp")
     tab.type("Machines arrive", "2027-03-10")
-    expect tab.count(css("dialog [role=status]")) == 0 and not tab.has_text(css("dialog"), "Jaw")
+    expect said_in_form(tab) == [as_many_at_best] and not tab.has_text(css("dialog"), "Jaw")
   })
 }
 
@@ -240,9 +258,6 @@ test "an open request stops naming a find once it's lifted, and a settled one ke
 
 // ## What the manager's choice does in the present order
 
-const as_many_at_best =
-  "At best, the crew could then save no more finds, and would lose nothing overall."
-
 test "the date form warns of a find that only the present order would give up" {
   play(() => {
     site = on_march_10(20, 20)
@@ -255,7 +270,7 @@ test "the date form warns of a find that only the present order would give up" {
     expect tab.is_visible(as_many_at_best) and tab.count(css("dialog dd")) == 1
 
     tab.type("Machines arrive", "2027-03-16")
-    expect not tab.is_visible(as_many_at_best) and tab.count(css("dialog .as-ordered")) == 0
+    expect said_in_form(tab) == [as_many_at_best] and tab.count(css("dialog .as-ordered")) == 0
 
     day = each(15, 16)
     tab.type("Machines arrive", "2027-03-{day}")
@@ -281,6 +296,7 @@ test "granting fewer days warns of a trade in the present order" {
 
     tab.type("Days to give", "2")
     expect tab.count(css("dialog .as-ordered")) == 0 and tab.count(css("dialog dd")) == 0
+    expect said_in_form(tab) == [as_many_at_best]
 
     tab.type("Days to give", "3")
     tab.click("Move the date")

@@ -18,23 +18,20 @@ pub view DelayEffect(delay: Delay) {
   }
 }
 
-// What the date that the manager is choosing would do, if it would do anything in either order.
+// What the date that the manager is choosing would do.
 pub view ChoiceEffect(at_best: Difference, as_ordered: Difference?) {
   gain = words.gain(at_best)
-  listed = words.listed_effect(at_best)
-
-  if gain == 0 and listed is none and as_ordered is none { return }
 
   <div class="stack choice-effect" role="status">
     <div class="stack at-best">
       <p>
-        if listed is some(effect) {
+        if words.listed_effect(at_best) is some(effect) {
           <strong>"At best, this would {effect}."</strong>
           " The crew could then save {words.overall(gain)}."
+        } else if gain == 0 {
+          "At best, the crew would save the same number of finds."
         } else {
-          "At best, the crew could then save {words.more_finds(gain)}"
-          if gain == 0 { ", and would lose nothing overall" }
-          "."
+          "At best, the crew could then save {words.more_finds(gain)}."
         }
       </p>
       <DifferenceList difference={at_best}/>

@@ -68,7 +68,7 @@ view ZoneEditor(zone: ShownZone, on.close) {
           "A new date closes the leader's request for this zone, unanswered."
         </p>
       }
-      if @impact is some(some(effect)) {
+      if @impact is some(some(effect)) and @draft.arrival.value() != zone.details.arrival {
         <ChoiceEffect at_best={effect.difference} as_ordered={effect.as_ordered}/>
       }
       <FormButtons submit="Save" on.cancel={on.close()}/>
