@@ -92,7 +92,7 @@ const for_anyone = "/_calls/account/* /_calls/reset/* /_calls/session /_calls/si
 const for_builders = """
   {for_anyone} /_calls/plan/current /_calls/zones/list /_calls/finds/list /_calls/finds/one
   /_calls/delays/explore /_calls/delays/tips /_calls/requests/list /_calls/site_settings/current
-  /_calls/activity/list
+  /_calls/activity/list /_calls/spreadsheet/of_finds
   """
 
 const for_managers = """

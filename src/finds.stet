@@ -2,11 +2,12 @@
 import calls { Edit, Seen }
 import time { Date }
 import server/backend { Now, Tx, User }
+import ../share/labels { Kind }
 import ./access
 import ./account
 import ./activity
 import ./outlook { Outlook, is_queued, outlooks, shows_all, shows_order }
-import ./state { FieldNotes, Find, Kind, Name, State, WorkDays, Zone }
+import ./state { FieldNotes, Find, Name, State, WorkDays, Zone }
 import ./survey { Survey }
 
 // This keeps the forecast quick.

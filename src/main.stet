@@ -17,18 +17,27 @@ import ./finds
 import ./people
 import ./privacy
 import ./routes
+import ./spreadsheet
 import ./state { database }
 
 // Only access.field_notes can look inside a saved note, or tell that there is one. What it reads
-// only reaches these three exports, and privacy.stet proves that they don't give it away.
+// only reaches these four exports, and privacy.stet proves that they don't give it away.
 claim never uses private_rows.read_as except [access.field_notes]
 claim never uses state.State.notes_on except [access.field_notes]
-claim never uses access.field_notes except [finds.one, finds.update, finds.remove]
+
+claim never uses access.field_notes except [
+  finds.one,
+  finds.update,
+  finds.remove,
+  spreadsheet.of_finds,
+]
+
 claim never uses state.State.save_notes except [finds.add, finds.update]
 
-// Nor can other code get a note by calling one of the two that return it.
+// Nor can other code get a note by calling one of the three that return it.
 claim never uses finds.one except [finds.add_routes]
 claim never uses finds.update except [finds.add_routes]
+claim never uses spreadsheet.of_finds except [spreadsheet.add_routes]
 
 fn main() {
   system.private_file_modes()  // so that this machine's other users can't read what it saves

@@ -1,10 +1,11 @@
 // Scenes run the real main on a simulated network, disk and clock. Each feature has its own.
 import test_tabs { css }
 import server/scenarios { TestClient }
+import ../share/labels { Kind }
 import ./finds { FindDetails }
 import ./must_save { list_finds }
 import ./people { invited }
-import ./state { Kind, Name, WorkDays }
+import ./state { Name, WorkDays }
 import ./work { finish_find, pass_days, start_find }
 import ./zones { add_zone }
 

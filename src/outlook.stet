@@ -1,17 +1,11 @@
 // What has become of each find, or will if the crew follows an order.
 import time { Date }
+import ../share/labels { Kind, Verdict }
 import ./planning/calendar { Span }
 import ./planning/forecast { Crew, Slot }
 import ./planning/jobs { Task }
-import ./state { Dates, Find, Kind, Stage }
+import ./state { Dates, Find, Stage }
 import ./survey { Survey }
-
-pub type Verdict =
-  | saved        // It was lifted before its zone's date.
-  | in_time      // It will be.
-  | too_late     // It won't be, unless something changes.
-  | lifted_late  // It was lifted on its zone's date, or after.
-  | lost         // The machines have reached it, and the crew hasn't.
 
 // `work` is none for a waiting find that wouldn't end in time. If it could still be begun at its
 // turn, `missed` has the days that it would have taken. `spare_days` are the working days that are

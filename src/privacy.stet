@@ -13,6 +13,7 @@ import ./plan { Plan, Suggestion }
 import ./requests { OpenRequest, RequestList }
 import ./roles { Role }
 import ./site_settings { Settings, Site, Workweek }
+import ./spreadsheet { Spreadsheet }
 import ./state { ExtraDays, FieldNotes, Name, Note, State, WorkDays }
 import ./what_if { Impact }
 import ./work { Progress }
@@ -45,6 +46,7 @@ pub type Query =
   | plan
   | requests
   | settings
+  | spreadsheet
   | zones
 
 type Reply =
@@ -59,6 +61,7 @@ type Reply =
   | plan(Plan)
   | requests(RequestList)
   | settings(Settings)
+  | spreadsheet(Spreadsheet)
   | zones(ZoneList)
 
 fn reply_to(query: Query, user: User, db: State, now: Now) -> Reply {
@@ -74,6 +77,7 @@ fn reply_to(query: Query, user: User, db: State, now: Now) -> Reply {
     :plan => :plan(plan.current(user, db, now))
     :requests => :requests(requests.list(user, db, now))
     :settings => :settings(site_settings.current(user, db, now))
+    :spreadsheet => :spreadsheet(spreadsheet.of_finds(user, db, now))
     :zones => :zones(zones.list(user, db, now))
   }
 }

@@ -12,6 +12,7 @@ import ./plan
 import ./requests
 import ./reset
 import ./site_settings
+import ./spreadsheet
 import ./state { database }
 import ./work
 import ./zones
@@ -35,6 +36,7 @@ pub fn add(edit router: backend.Router) {
   requests.add_routes(edit router)
   reset.add_routes(edit router)
   site_settings.add_routes(edit router)
+  spreadsheet.add_routes(edit router)
   work.add_routes(edit router)
   zones.add_routes(edit router)
   backend.add_sign_out(edit router, database)

@@ -8,6 +8,7 @@ import server/members
 import server/private_rows { Private }
 import server/saved_state
 import server/store
+import ../share/labels { Kind }
 import ../share/limits { max_extra_days, max_listed }
 import ./planning/calendar { PastWeek }
 import ./roles { Role }
@@ -27,7 +28,6 @@ pub data Zone { name: Name, arrival: Date }
 
 pub type WorkDays = Int where 1 <= it <= 250, "Enter a whole number of days, from 1 to 250."
 pub type FieldNotes = Text where it.char_count() <= 4_000, "Keep the notes to 4,000 characters."
-pub type Kind = bone | skull | shell | plant | fish | insect | track | other
 
 // The first and last day of some work.
 pub data Dates { first: Date, last: Date } where first <= last

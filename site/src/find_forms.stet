@@ -1,10 +1,9 @@
 // The paleontologists' forms, which record a find and correct one.
 import editing { Draft }
 import widgets/toasts
+import ../../share/labels { Kind }
 import ../../src/finds { FindDetails, FindRecord, ZoneChoice }
-import ../../src/state { Kind }
 import ./layout { Field, FormButtons, FormDialog }
-import ./words
 
 pub view NewFindDialog(zones: List<ZoneChoice>, on.close) {
   var draft = Draft<FindDetails>.blank().preset((edit new) => new.kind.set(:bone))
@@ -62,7 +61,7 @@ view FindFields(edit draft: Draft<FindDetails>, zones: List<ZoneChoice>) {
       <label>
         "Kind"
         <select value={edit @draft.kind}>
-          for kind in Kind.all key kind { <option value={kind}>{words.kind(kind)}</option> }
+          for kind in Kind.all key kind { <option value={kind}>{kind.label()}</option> }
         </select>
       </label>
     </div>

@@ -1,12 +1,12 @@
 // The pieces that show a find, wherever it's listed.
 import icons { Icon }
 import time
+import ../../share/labels { Kind }
 import ../../src/outlook { Difference, Mention, Outlook }
-import ../../src/state { Kind }
 import ./words
 
 pub view KindIcon(kind: Kind) {
-  <span class="kind kind-{kind.name}" role="img" aria-label={words.kind(kind)}>
+  <span class="kind kind-{kind.name}" role="img" aria-label={kind.label()}>
     match kind {
       :bone => <Icon name={icons.bone}/>
       :skull => <Icon name={icons.skull}/>

@@ -54,7 +54,7 @@ view Facts(find: Outlook, today: Date) {
   <dl class="stats">
     <div>
       <dt>"Outlook"</dt>
-      <dd>{words.verdict(find.verdict)}</dd>
+      <dd>{find.verdict.label()}</dd>
       if find.verdict is :in_time | :too_late { <dd><VerdictBadge find={find}/></dd> }
     </div>
     <div>

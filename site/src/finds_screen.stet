@@ -3,9 +3,10 @@ import fields
 import icons { Icon }
 import time { Date }
 import extra/data_table { DataTable, FilterOption }
+import ../../share/labels { Verdict }
 import ../../src/account
 import ../../src/finds
-import ../../src/outlook { Outlook, Verdict }
+import ../../src/outlook { Outlook }
 import ./find_forms { NewFindDialog }
 import ./find_parts { KindIcon, MustSaveMark, VerdictBadge }
 import ./layout { Shell }
@@ -58,7 +59,7 @@ view FindsScreen() at "/finds" in Shell {
 }
 
 view FindsTable(all: List<Outlook>, today: Date) {
-  live verdicts = Verdict.all.map(it => FilterOption { value: it.name, label: words.verdict(it) })
+  live verdicts = Verdict.all.map(it => FilterOption { value: it.name, label: it.label() })
   live columns = [
     data_table.column("name", "Find", cell_class: "wrap"),
     data_table.column("zone", "Zone", filter: true, cell_class: "wrap"),

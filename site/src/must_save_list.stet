@@ -120,7 +120,7 @@ view AddDialog(on.close) {
           <span>
             "{find.name} "
             <small class="muted">
-              "{find.zone} · {words.days(find.days)} · {words.verdict(find.verdict)}"
+              "{find.zone} · {words.days(find.days)} · {find.verdict.label()}"
             </small>
           </span>
         }

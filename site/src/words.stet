@@ -1,9 +1,9 @@
 // How the page words dates, counts and names.
 import locale
 import time { Date }
-import ../../src/outlook { Difference, Mention, Outlook, Verdict }
+import ../../src/outlook { Difference, Mention, Outlook }
 import ../../src/roles { Role }
-import ../../src/state { Dates, Kind }
+import ../../src/state { Dates }
 
 pub table role(of: Role) -> Str {
   :waiting        => "Waiting for a role"
@@ -12,25 +12,6 @@ pub table role(of: Role) -> Str {
   :leader         => "Crew leader"
   :manager        => "Construction manager"
   :admin          => "Admin"
-}
-
-pub table kind(of: Kind) -> Str {
-  :bone   => "Bones"
-  :skull  => "Skull or teeth"
-  :shell  => "Shells"
-  :plant  => "Plants"
-  :fish   => "Fish"
-  :insect => "Insects"
-  :track  => "Tracks"
-  :other  => "Other"
-}
-
-pub table verdict(of: Verdict) -> Str {
-  :saved       => "Saved"
-  :in_time     => "On course"
-  :too_late    => "Too late"
-  :lifted_late => "Lifted late"
-  :lost        => "Lost"
 }
 
 pub fn days(count: Int) -> Text { count.with_noun("day", "days") }

@@ -1,0 +1,115 @@
+import test_tabs
+import server/scenarios { TestClient, anonymous }
+import ../share/labels { Kind }
+import ./account { joined, signed_in }
+import ./finds { FindDetails, add_find, change_find }
+import ./main { play }
+import ./must_save { list_finds }
+import ./people { as_role, invited }
+import ./plan { Cutting, on_march_10 }
+import ./state { FieldNotes, Name, WorkDays }
+import ./work { finish_find, start_find }
+
+with scenarios, test_tabs
+
+const headings = "Find,Kind,Zone,Machines arrive,Days,Stage,First day,Last day,Outlook,Must-save rank,Recorded by,Field notes"
+
+fn download(member: TestClient) -> Text { member.send(Server.spreadsheet.of_finds()).text }
+
+fn cells_in(file: Str) -> List<List<Text>> { csv.rows(file, ',') }
+
+// Each row's cells, with commas between them and no quotes.
+fn lines_in(file: Str) -> List<Text> { cells_in(file).map(cells => cells.join(",")) }
+
+fn record(
+  noor: TestClient,
+  name: Name,
+  kind: Kind,
+  zone_id: Str,
+  days: WorkDays,
+  notes: FieldNotes,
+) -> Text {
+  noor.send(Server.finds.add(FindDetails { name, kind, zone_id, days, notes }))
+}
+
+data FiveFinds { site: Cutting, noor: TestClient, skeleton: Text, fern: Text }
+
+fn five_finds() -> FiveFinds {
+  (site, (noor, _)) = (on_march_10(16, 10), invited("Noor", :paleontologist))
+  rib = record(noor, "Rib", :bone, site.ramp, 2, "Grid E14")
+  skull = record(noor, "Skull", :skull, site.ramp, 3, "Needs a jacket")
+  skeleton = record(noor, "Skeleton", :bone, site.ramp, 5, "")
+  fern = record(noor, "Fern", :plant, site.ramp, 2, "")
+  _ = record(noor, "Clam", :shell, site.cut, 1, "")
+  start_find(site.leader, rib, 7)
+  finish_find(site.leader, rib, 8)
+  start_find(site.leader, skull, 9)
+  list_finds(site.leader, [skeleton, rib])
+  FiveFinds { site, noor, skeleton, fern }
+}
+
+test "the file has a row for each find, in the order that they were recorded" {
+  play(() => {
+    file = five_finds().noor.send(Server.spreadsheet.of_finds())
+    expect file.file_name == "finds-2027-03-10.csv"
+    expect lines_in(file.text) == [
+      headings,
+      "Rib,Bones,Ramp,2027-03-16,2,Lifted,2027-03-07,2027-03-08,Saved,2,Noor,Grid E14",
+      "Skull,Skull or teeth,Ramp,2027-03-16,3,Started,2027-03-09,2027-03-11,On course,,Noor,Needs a jacket",
+      "Skeleton,Bones,Ramp,2027-03-16,5,Waiting,,,Too late,1,Noor,",
+      "Fern,Plants,Ramp,2027-03-16,2,Waiting,2027-03-12,2027-03-13,On course,,Noor,",
+      "Clam,Shells,Cut,2027-03-10,1,Waiting,,,Lost,,Noor,",
+    ]
+  })
+}
+
+test "work that has begun keeps its days, however late it ends" {
+  play(() => {
+    site = on_march_10(10, 20)
+    jaw = add_find(site.leader, "Jaw", site.ramp, 5)
+    start_find(site.leader, jaw, 8)
+    expect lines_in(download(site.leader))[1]
+      == "Jaw,Bones,Ramp,2027-03-10,5,Started,2027-03-08,2027-03-12,Too late,,leader,"
+
+    finish_find(site.leader, jaw, 10)
+    expect lines_in(download(site.leader))[1]
+      == "Jaw,Bones,Ramp,2027-03-10,5,Lifted,2027-03-08,2027-03-10,Lifted late,,leader,"
+  })
+}
+
+test "commas, quotes, line breaks and accents are intact, and formulas are made harmless" {
+  play(() => {
+    (site, (noor, _)) = (on_march_10(16, 20), invited("Noor", :paleontologist))
+    _ = record(noor, `Jaw, "big"`, :bone, site.ramp, 1, "Ø 30 cm\nprès du fossé")
+    _ = record(noor, "=1+1", :bone, site.ramp, 1, "@SUM(A1)")
+    _ = record(noor, "007", :bone, site.ramp, 1, "Layers:\n- clay")
+    file = download(noor)
+    expect file.starts_with("\u{feff}Find,")
+    expect cells_in(file).map(cells => cells.size) == [12, 12, 12, 12]
+    expect cells_in(file)[1..].map(cells => (cells[0], cells[11])) == [
+      (`Jaw, "big"`, "Ø 30 cm\nprès du fossé"),
+      ("'=1+1", "'@SUM(A1)"),
+      ("'007", "Layers:\n'- clay"),
+    ]
+  })
+}
+
+test "everyone with a role gets the file, and only the crew's has the field notes" {
+  play(() => {
+    (site, (noor, _)) = (on_march_10(16, 20), invited("Noor", :paleontologist))
+    expect lines_in(download(noor)) == [headings]
+
+    tooth = record(noor, "Tooth", :skull, site.ramp, 1, "")
+    row = "Tooth,Skull or teeth,Ramp,2027-03-16,1,Waiting,2027-03-10,2027-03-10,On course,,Noor,"
+    outsiders = [copy site.manager, as_role(:builder), signed_in("admin")]
+    for member in outsiders { expect lines_in(download(member)) == [headings, row] }
+    expect download(anonymous()) fails e and e.kind is :signed_out
+    expect download(joined("mal")) fails e and e.kind is :forbidden
+
+    change_find(noor, tooth, find => { find.notes = "Under the oak" })
+    for member in outsiders { expect lines_in(download(member)) == [headings, row] }
+    for member in [noor, site.leader] {
+      expect lines_in(download(member)) == [headings, "{row}Under the oak"]
+    }
+  })
+}
