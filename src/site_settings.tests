@@ -9,7 +9,7 @@ import ./zones { add_zone, march, move_date }
 
 with scenarios, test_tabs
 
-fn set_time_zone(manager: TestClient, time_zone: Text) {
+pub fn set_time_zone(manager: TestClient, time_zone: Text) {
   was = manager.send(Server.site_settings.current()).site
   _ = manager.send(Server.site_settings.update_site(Edit.of(was, Site { ..was, time_zone })))
 }

@@ -1,4 +1,4 @@
-import test_tabs
+import test_tabs { BrowserTab, css }
 import server/scenarios { TestClient, anonymous }
 import ../share/labels { Kind }
 import ./account { joined, signed_in }
@@ -7,8 +7,10 @@ import ./main { play }
 import ./must_save { list_finds }
 import ./people { as_role, invited }
 import ./plan { Cutting, on_march_10 }
+import ./site_settings { set_time_zone }
 import ./state { FieldNotes, Name, WorkDays }
 import ./work { finish_find, start_find }
+import ./zones { move_date }
 
 with scenarios, test_tabs
 
@@ -111,5 +113,86 @@ test "everyone with a role gets the file, and only the crew's has the field note
     for member in [noor, site.leader] {
       expect lines_in(download(member)) == [headings, "{row}Under the oak"]
     }
+  })
+}
+
+// ## Through the page
+
+// Presses the button, and gives the name and the text of the one file that this saves.
+fn press_download(tab: BrowserTab) -> (Text, Text) {
+  earlier = tab.downloads().size
+  tab.click("Download")
+  [file] = tab.downloads()[earlier..] else panic("a press saves one file")
+  (file.name, file.text())
+}
+
+test "the button saves the server's file, for each role and even if there are no finds" {
+  play(() => {
+    site = on_march_10(16, 20)
+    if each(false, true) {
+      _ = record(site.leader, `Jaw, "big"`, :bone, site.ramp, 1, "Ø\nprès")
+    }
+
+    members = [
+      site.leader,
+      site.manager,
+      as_role(:paleontologist),
+      as_role(:builder),
+      signed_in("admin"),
+    ]
+    for i, member in members {
+      tab = member.open_tab("/finds", browser: "computer {i}")
+      expect press_download(tab) == ("finds-2027-03-10.csv", download(member))
+    }
+  })
+}
+
+// Each find's name, its first and last day, and its outlook.
+fn plan_in(file: Str) -> List<Text> {
+  cells_in(file)[1..].map(cells => "{cells[0]},{cells[6..9].join(",")}")
+}
+
+test "each download follows the plan and not the table, and leaves nothing in the log" {
+  play(() => {
+    FiveFinds { site, skeleton, fern, .. } = five_finds()
+    log = site.leader.open_tab("/activity")
+    earlier = log.texts(css(".sentence"))
+    move_date(site.manager, site.ramp, 17)
+    tab = site.leader.open_tab("/finds")
+    tab.click("Filter by Zone")
+    tab.click("Cut")
+    tab.press("escape")
+    expect tab.texts(css("tbody .row-link")) == ["Clam"]
+    expect plan_in(press_download(tab).1) == [
+      "Rib,2027-03-07,2027-03-08,Saved",
+      "Skull,2027-03-09,2027-03-11,On course",
+      "Skeleton,2027-03-12,2027-03-16,On course",
+      "Fern,,,Too late",
+      "Clam,,,Lost",
+    ]
+
+    site.leader.send(Server.plan.move(fern, skeleton))
+    expect plan_in(press_download(tab).1) == [
+      "Rib,2027-03-07,2027-03-08,Saved",
+      "Skull,2027-03-09,2027-03-11,On course",
+      "Skeleton,,,Too late",
+      "Fern,2027-03-12,2027-03-13,On course",
+      "Clam,,,Lost",
+    ]
+
+    log.reload()
+    expect log.texts(css(".sentence"))[2..] == earlier
+    expect log.texts(css(".sentence"))[..2] == [
+      "leader moved Fern to place 1 in the order.",
+      "manager moved the date for Ramp from Mar 16 to Mar 17.",
+    ]
+  })
+}
+
+test "the file is named for the site's date, and not for the server's" {
+  play(() => {
+    site = on_march_10(16, 20)
+    set_time_zone(site.manager, "Pacific/Honolulu")  // It's not yet midnight there.
+    expect press_download(site.leader.open_tab("/finds")).0 == "finds-2027-03-09.csv"
   })
 }

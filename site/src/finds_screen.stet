@@ -1,4 +1,5 @@
 // Every find, in a table to search, filter and sort.
+import browser
 import fields
 import icons { Icon }
 import time { Date }
@@ -7,6 +8,7 @@ import ../../share/labels { Verdict }
 import ../../src/account
 import ../../src/finds
 import ../../src/outlook { Outlook }
+import ../../src/spreadsheet
 import ./find_forms { NewFindDialog }
 import ./find_parts { KindIcon, MustSaveMark, VerdictBadge }
 import ./layout { Shell }
@@ -37,12 +39,15 @@ view FindsScreen() at "/finds" in Shell {
   <title>"Finds"</title>
   <header>
     <hgroup><h1>"Finds"</h1><p>"Everything that has been found on the site."</p></hgroup>
-    if @me.allowed.has(:record_finds) and not @list.zones.is_empty() {
-      <button class="primary" on.click={@is_adding = true}>
-        <Icon name={icons.plus}/>
-        "Record a find"
-      </button>
-    }
+    <div class="row">
+      <button on.click={await download()}><Icon name={icons.download}/>"Download"</button>
+      if @me.allowed.has(:record_finds) and not @list.zones.is_empty() {
+        <button class="primary" on.click={@is_adding = true}>
+          <Icon name={icons.plus}/>
+          "Record a find"
+        </button>
+      }
+    </div>
   </header>
   if @list.finds.is_empty() {
     <div class="empty">
@@ -56,6 +61,11 @@ view FindsScreen() at "/finds" in Shell {
   if @is_adding {
     <NewFindDialog zones={@list.zones} on.close={@is_adding = false}/>
   }
+}
+
+fn download() {
+  sheet = await Server.spreadsheet.of_finds()
+  Files.download(File([sheet.text], sheet.file_name))
 }
 
 view FindsTable(all: List<Outlook>, today: Date) {
