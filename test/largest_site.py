@@ -1,6 +1,8 @@
 #!/usr/bin/env python3
 """Fills the built server with the largest site that it allows, and opens each screen's queries."""
+import csv
 import datetime
+import io
 import json
 import os
 import re
@@ -12,7 +14,7 @@ import uuid
 
 URL = os.environ["URL"]
 PASSWORD = "a-long-test-password"
-ZONES, FINDS, LISTED, DAYS_AHEAD = 100, 1000, 20, 5 * 365
+ZONES, FINDS, LISTED, NOTES, DAYS_AHEAD = 100, 1000, 20, 4000, 5 * 365
 SECONDS_ALLOWED = 5  # Each takes a small part of this, which leaves room for a busy machine.
 
 
@@ -73,6 +75,11 @@ def invited(admin, role):
     return signed_in(role)
 
 
+def notes_of(number):
+    """As long as they may be, and mostly of characters that take four bytes."""
+    return f'Find {number}, the "big" one\r\nprès du fossé\n'.ljust(NOTES, "🦴")
+
+
 def fill(manager, leader):
     """The dates go as far ahead as they may, and there's about half as much time as work."""
     today = datetime.date.fromisoformat(leader.call("plan/current")["today"])
@@ -87,7 +94,7 @@ def fill(manager, leader):
     def find(number):
         zone_id = zone_ids[number * 37 % ZONES]
         days = 1 + number % 7 // 2
-        return {"name": f"Find {number}", "kind": "bone", "zone_id": zone_id, "days": days, "notes": ""}
+        return {"name": f"Find {number}", "kind": "bone", "zone_id": zone_id, "days": days, "notes": notes_of(number)}
 
     for number in range(FINDS):
         leader.call("finds/add", details=find(number))
@@ -118,6 +125,23 @@ def check(manager, leader, zone_ids):
     seen = {field: plan["queue"][0][field] for field in ("id", "zone_id", "days", "stage")}
     leader.timed("work/record_lift", seen=seen, first=plan["today"], last=plan["today"])
     assert leader.call("plan/current")["tally"]["saved"] == 1
+
+
+def spreadsheet_rows(member):
+    text = member.timed("spreadsheet/of_finds")["text"].encode().decode("utf-8-sig")
+    return list(csv.DictReader(io.StringIO(text, newline=""), strict=True))
+
+
+def check_spreadsheet(manager, leader):
+    rows = spreadsheet_rows(leader)
+    assert [(row["Find"], row["Field notes"]) for row in rows] == [(f"Find {n}", notes_of(n)) for n in range(FINDS)]
+    assert spreadsheet_rows(manager) == [row | {"Field notes": ""} for row in rows]
+
+    by_name = {row["Find"]: row for row in rows}
+    for find in leader.call("plan/current")["queue"]:
+        row, work = by_name[find["name"]], find.get("work")
+        planned = (work["first"], work["last"], "On course") if work else ("", "", "Too late")
+        assert (row["First day"], row["Last day"], row["Outlook"]) == planned
 
 
 def list_finds(leader, zone_ids, estimates):
@@ -172,6 +196,7 @@ def main():
         manager, leader = invited(admin, "manager"), invited(admin, "leader")
         zone_ids = fill(manager, leader)
         check(manager, leader, zone_ids)
+        check_spreadsheet(manager, leader)
         check_list(manager, leader, zone_ids)
     finally:
         server.terminate()
