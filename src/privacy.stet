@@ -95,6 +95,7 @@ pub fn no_query_depends_on_notes(
   if is_in_crew(user) { return proof_only(true) }
   first = outcome(() => reply_to(query, user, db, now))
   second = outcome(() => reply_to(query, user, other_db, now))
+  prove identical(first, second) by { cases query }
   proof_only(identical(first, second))
 }
 

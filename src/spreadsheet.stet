@@ -2,9 +2,10 @@
 import csv
 import server/backend { Now, User }
 import ./access
-import ./account
-import ./outlook { Outlook, outlooks }
-import ./state { Stage, State }
+import ./outlook { Outlook, is_true_to, outlooks }
+import ./plan { Plan }
+import ./site_settings { Site }
+import ./state { Stage, State, UserName }
 import ./survey { Survey }
 
 pub data Spreadsheet { file_name: Text, text: Text }
@@ -32,22 +33,65 @@ data Row { find: Outlook, rank: Int?, recorded_by: Text, notes: Text }
 const byte_order_mark = "\u{feff}"
 
 export query of_finds(user: User, db: State, now: Now) -> Spreadsheet {
+  claim if succeeds { csv.is_formula_free(result.text[byte_order_mark.size..]) }
+  claim if succeeds { result.text.starts_with(byte_order_mark) }
+
   site = Survey(db, user, now)
-  var sheet = csv.Writer.for_people(',', Column.all.map(column => column.format))
-  sheet.write_row(Column.all.map(column => Text(column.heading)))
-  for row in rows(site, db, user) { sheet.write_row(Column.all.map(column => cell(row, column))) }
-  Spreadsheet { file_name: "finds-{site.today}.csv", text: byte_order_mark + sheet.take_text() }
+  names = db.names.all().to_map()
+  notes = if access.allowed(user).has(:record_finds) { all_notes(site, db, user) } else { Map() }
+  Spreadsheet { file_name: "finds-{site.today}.csv", text: file_text(site, names, notes) }
 }
 
-// In the order that the finds were recorded.
-fn rows(site: Survey, db: State, user: User) -> List<Row> {
-  planned = Map.of(outlooks(site, site.queue()), find => (find.id, find))
-  site.finds.map((id, saved) => Row {
-    find: planned.get(id) else panic("every find has an outlook"),
-    rank: site.must_save.find(id).map(place => place + 1),
-    recorded_by: account.name_of(db, saved.recorded_by),
-    notes: access.field_notes(db, user, id) else "",
-  })
+fn all_notes(site: Survey, db: State, user: User) -> Map<Text, Text> {
+  Map.of(site.finds.keys(), id => (id, access.field_notes(db, user, id) else ""))
+}
+
+// `names` are by user id, and `notes` by the find's. This isn't given the saved data, so it can't
+// show any other notes.
+fn file_text(site: Survey, names: Map<Text, UserName>, notes: Map<Text, Text>) -> Text {
+  var sheet = csv.Writer.for_people(',', Column.all.map(column => column.format))
+  sheet.write_row(Column.all.map(column => Text(column.heading)))
+  for find in in_recorded_order(site) {
+    row = Row(find, site, names, notes)
+    sheet.write_row(Column.all.map(column => cell(row, column)))
+  }
+
+  byte_order_mark + sheet.take_text()
+}
+
+// Every find once, with just the days and the verdict that the plan shows.
+fn in_recorded_order(site: Survey) -> List<Outlook> {
+  claim result.map(find => find.id) == site.finds.keys()
+  claim every find in result { is_true_to(site, find) }
+  claim every settings: Site {
+    if Plan(site, settings) returns plan { has_all_that_plan_shows(result, plan) }
+  }
+
+  planned = outlooks(site, site.queue())
+  by_id = Map.of(planned, find => (find.id, find))
+  finds = site.finds.keys().map(id => by_id.get(id) else panic("every find has an outlook"))
+  prove every find in planned { finds.has(find) }
+  finds
+}
+
+spec fn has_all_that_plan_shows(finds: [Outlook], plan: Plan) -> Bool {
+  (every find in plan.queue + plan.lost { finds.has(find) })
+    and if plan.in_hand is some(find) { finds.has(find) }
+}
+
+fn Row.new(find: Outlook, site: Survey, names: Map<Text, UserName>, notes: Map<Text, Text>) -> Row {
+  claim result.find == find and match result.rank {
+    some(rank) => site.must_save.get(rank - 1) == find.id
+    none => not site.must_save.has(find.id)
+  }
+
+  saved = site.finds.get(find.id) else panic("it came from this survey")
+  Row {
+    find,
+    rank: site.must_save.find(find.id).map(place => place + 1),
+    recorded_by: names.get(saved.recorded_by) else "",
+    notes: notes.get(find.id) else "",
+  }
 }
 
 fn cell(row: Row, column: Column) -> Text {
