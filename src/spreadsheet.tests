@@ -1,3 +1,4 @@
+import tasks
 import test_tabs { BrowserTab, css }
 import server/scenarios { TestClient, anonymous }
 import ../share/labels { Kind }
@@ -113,6 +114,22 @@ test "everyone with a role gets the file, and only the crew's has the field note
     for member in [noor, site.leader] {
       expect lines_in(download(member)) == [headings, "{row}Under the oak"]
     }
+  })
+}
+
+test "a download that meets a change of order has the plan from before it or from after it" {
+  play(() => {
+    FiveFinds { site, noor, skeleton, fern } = five_finds()
+    move_date(site.manager, site.ramp, 17)
+    before = download(noor)
+    files = tasks.map_index(4, i => {
+      if i == 1 { site.leader.send(Server.plan.move(fern, skeleton)) }
+      download(noor)
+    })
+
+    after = download(noor)
+    expect after != before and files[1] == after
+    expect files.all(file => file == before or file == after)
   })
 }
 
