@@ -1,6 +1,6 @@
 # Ahead of the Excavators
 
-A fossil rescue plan that builders and paleontologists share. The construction manager enters the date when machines reach each zone. Paleontologists record the finds, and their leader orders the crew's work. The leader also ranks up to 20 finds that must be saved. The app marks what would be reached too late, suggests the best order for that list, offers one that saves the greatest number, and shows what a delay of up to three weeks would rescue, which the leader can then ask for.
+A fossil rescue plan that builders and paleontologists share. The construction manager enters the date when machines reach each zone. Paleontologists record the finds, and their leader orders the crew's work. The leader also ranks up to 20 finds that must be saved. The app marks what would be reached too late, suggests the best order for that list, offers one that saves the greatest number, and shows what a delay of up to three weeks would rescue, which the leader can then ask for. Everyone with a role can download the finds as a spreadsheet, which has the field notes only for the crew.
 
 NOTES.md says who may do what, and what was decided where SPEC.md is silent.
 
@@ -40,16 +40,21 @@ For what the server sends, whatever the finds, dates and calendar (src/plan.stet
 - The function that works out a delay, or what the manager's forms show, names just the finds that it rescues and gives up in the present order, and in the best one if that changes the total or any listed find. It marks the listed ones, and never names a lifted find. A request keeps the names and marks that the leader saw for the best one.
 - Adopting, asking, answering and withdrawing only go through if the figures that were seen are still the server's. For a grant, that includes what the days that are given would do. Starting, finishing, stopping and entering a lift's days only do if the find still has the zone, estimate, stage and recorded days that were seen. Entering them changes no other find, nor that one's zone or estimate.
 
+For the spreadsheet (src/spreadsheet.stet):
+- The list that it's written from has every find once. Each waiting, lost or started find has just the days and verdict that the plan shows, and a lifted one has its recorded days and its true verdict. A find's rank is its place on the must-save list. Turning that list into rows and cells is only tested.
+- No cell begins a formula, as Stet's CSV library defines one, whichever of the usual separators the file is read with. It hasn't been opened in a spreadsheet program.
+- The compiler checks that downloading can't change the saved data, since it's a query.
+
 For the field notes (src/privacy.stet):
-- For anyone outside the crew, no reply or refusal depends on them. That covers each query and mutation about the site.
+- For anyone outside the crew, no reply or refusal depends on them. That covers each query and mutation about the site, including the spreadsheet.
 - Recording, correcting or removing a find saves nothing about its notes anywhere else, such as in the log.
-- The compiler checks that notes are only read through the exports that show, correct and remove a find. No code outside src/finds.stet can call the two that return them.
+- The compiler checks that notes are only read through the exports that show, correct and remove a find, and the one that makes the spreadsheet. No code outside their own files can call the three that return them.
 
 Where the proofs stop:
 - They say nothing of a call that panics, or of how long a call takes. They take Stet's store and sign-in on trust, including that a caller has the role that they were given.
 - A server that refused every call would pass them. That valid calls are accepted is tested.
 - The rules about changes don't cover rows that an earlier release saved, and the proof that work never overlaps takes it that those don't. A new release only checks that each find has its zone, each note and each place on the list its find, and each open request its zone's date, and that at most one find is started.
-- What a crew member copies out of a note, say into a find's name, isn't covered. Nor is a later mutation in src/finds.stet itself that calls one of those exports and saves what it's given.
+- What a crew member copies out of a note, say into a find's name, isn't covered, and nor is who they give their spreadsheet to. Nor is a later mutation in src/finds.stet or src/spreadsheet.stet itself that calls one of those exports and saves what it's given.
 
 ## What's checked as it runs
 - Only an admin sets someone else's name. A change that broke that rule wouldn't be saved.
@@ -62,11 +67,12 @@ Where the proofs stop:
 - How the counts divide between saved, on course, too late and lost, each zone's counts, and which finds a zone's or a find's own screen picks out.
 - That the present order is only mentioned if it names other finds than the best one does, and that the date form gets an answer for every date that can be saved.
 - The mark on a find that has overrun, the shading of days off, which requests are listed, and which delay a zone's screen opens on.
+- The spreadsheet's name, headings and wording, that its rows are in the order that the finds were recorded, who recorded each, and that the crew's notes come through in full.
 - The limits in NOTES.md on names, numbers of zones and finds, and how far off a day may be.
 - Who can read what, apart from field notes. That includes email addresses not leaking by some other route.
 - That an edit on an old screen is refused, and what happens with calls at the same moment, lost replies and crashes.
 - Everything on the page, including which find is named as next, how many days too late one is said to be, and that a press is stopped once if its figures have changed on the screen.
-- The largest site, of 100 zones and 1,000 finds, on the built server, with one open request, and with an empty and a full list. With 100 open at once, listing them takes under 2 seconds, which was measured by hand.
+- The largest site, of 100 zones and 1,000 finds with 4,000 characters of notes each, on the built server, with one open request, and with an empty and a full list. With 100 open at once, listing them takes under 2 seconds, and Chromium saves the spreadsheet in under a second. Both were measured by hand.
 
 The forecast, both offers, the list's standings and each delay are also compared with a slow model that shares no code with them or their claims. Another test follows each forecast a find at a time, and checks that it comes true.
 
@@ -74,6 +80,7 @@ The forecast, both offers, the list's standings and each delay are also compared
 - src/state.stet has the saved data, src/rules.stet its rules, and src/access.stet who may see and do what.
 - src/planning/ is the scheduling, with no server in it. kept.stet goes down the must-save list, best_order.stet is Moore and Hodgson's method in the time that's left, and optimality.stet is its proof.
 - src/survey.stet, outlook.stet, what_if.stet and gains.stet apply that to the site. Most other files in src/ export what a screen in site/src/ calls.
+- share/ has what both the server and the page use, such as the words for a find's kind and verdict.
 - src/planning/most_saved.stet, src/true_gain.stet and src/privacy.stet are only for proofs. The first two define what a delay truly saves.
 - `busy_site` in src/main.tests fills a site for screenshots.
 
