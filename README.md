@@ -26,35 +26,37 @@ For every mutation, including any that's added later (src/rules.stet):
 - Recorded work never overlaps, apart from a day on which one piece ends and another begins.
 - Only the leader asks, and for 1 to 21 days. A request only closes with one answer, which never changes. Only the manager grants or declines, and a grant moves the date by at least a day and no more than was asked.
 - Every change to the plan adds to the activity log, which is only added to. What an entry says is only tested, for the main ones.
-- Field notes are removed with their find.
+- Field notes are removed with their find. They aren't wiped from the server's disk or from backups.
 
 For what the server sends, whatever the finds, dates and calendar (src/plan.stet, must_save.stet, delays.stet and requests.stet):
 - The plan lists each waiting find once, with its own days and date, and shows the one that's started. The list of finds has every find once. A find is only called lost if the machines have reached it.
 - The queue is in the leader's order, with finds that they haven't placed last. A find is passed over just when, begun at its turn, it wouldn't end before its zone's date, so none is given a day on or after that. If it could still be begun, it's sent with the days that it would have taken. Each of the others gets just its working days, from the first day that the crew is free, with no idle day. A started find is in no order, and keeps the days that it still needs.
 - A find is called saved or on course just when its last day is before its zone's date, and the plan's total of the two is right.
-- A find that's added to the must-save list goes last, and moving one or taking it off leaves the rest in their order. The plan sends the list in that order. It calls a waiting find kept just when it can be saved with all those kept above it, and hopeless just when it can't be saved even alone.
-- The suggested order, or the present one if there's no suggestion, saves every kept find, and no order that does so saves more. If it gives up a listed find that another order saves, it saves a higher one that the other doesn't. There's a suggestion just when the present order falls short of the best.
-- No order saves more than the fullest of the present one and those on offer. A second choice saves more than both of the others. Each offer changes the total by as many as it says, and once it's adopted, it's the queue.
-- What a delay or a new date is said to save at best is what the best order saves with it, less what the best order saves without it, of the finds that haven't been lifted. The finds that it's said to rescue, less those that it gives up, come to the same number. At best, a delay only costs finds if it rescues a listed one, and a zone's screen and a request are sent just the delays that do.
+- A find that's added to the must-save list goes last, and moving one or taking it off leaves the rest in their order. The plan sends the list in that order. Going down it, a waiting find is *kept* just when it can be saved with all those kept above it. The plan says that no order can save a find just when it can't be saved even alone.
+- The *best order* saves every kept find, and no order that does so saves more. It only gives up a listed find for a higher one. It's suggested just when the present order falls short of it.
+- An order that saves the greatest number is always either the present one or on offer. A second choice saves more than both the present and the best one. Each offer changes the total by as many as it says, and once it's adopted, it's the queue.
+- A delay or a new date is judged by the best order with it and without it. The change in the total is right, and equals the finds that it's said to rescue less those that it gives up. Lifted finds aren't counted, though a new date can turn one from Saved to Lifted late, or back.
+- In the best order, a delay only lowers the total if it rescues a listed find. The delays that are marked as rescuing one are just those that do.
 - A zone whose date hasn't passed gets a tip just when a delay of up to 21 days would rescue a listed find or save more. It's for the shortest that rescues one, or if none does, the shortest that saves more.
-- The function that works out a delay, or what the manager's forms show, names just the finds that it rescues and gives up in the present order, and in the best one if that changes the total or any listed find. It marks the listed ones, and never names a lifted find. A request keeps the names and marks that the leader saw for the best one.
-- Adopting, asking, answering and withdrawing only go through if the figures that were seen are still the server's. For a grant, that includes what the days that are given would do. Starting, finishing, stopping and entering a lift's days only do if the find still has the zone, estimate, stage and recorded days that were seen. Entering them changes no other find, nor that one's zone or estimate.
+- The manager's forms name just the finds that a date rescues and gives up in the present order. They do so for the best order too, if its total or any listed find changes. Listed finds are marked, and a lifted one is never named. A request is saved with the names and marks that the leader saw for the best order. That a zone's screen and the list of requests are sent those names is only tested.
+- An offer is only adopted if its order, and the finds that it rescues, gives up and misses, are as the leader saw them. Asking, answering and withdrawing only go through if the dates, and what the days would rescue, are as they were seen. For a grant, that includes the days that are given.
+- Starting, finishing, stopping and entering a lift's days only go through if the find's zone, estimate, stage and recorded days are as they were seen. They don't check whether the zone's date has moved meanwhile. None of them changes another find or this one's zone, and only stopping or reopening changes its estimate.
 
 For the spreadsheet (src/spreadsheet.stet):
-- The list that it's written from has every find once. Each waiting, lost or started find has just the days and verdict that the plan shows, and a lifted one has its recorded days and its true verdict. A find's rank is its place on the must-save list. Turning that list into rows and cells is only tested.
-- No cell begins a formula, as Stet's CSV library defines one, whichever of the usual separators the file is read with. It hasn't been opened in a spreadsheet program.
+- It's written from a list that has every find once, with the days and outlook that the plan gives it. A lifted find has its recorded days. A find's rank is its place on the must-save list. Turning that list into rows and cells is only tested.
+- No cell begins a formula, whichever of the usual separators the file is read with. That goes by Stet's CSV library, which doesn't count one that follows a space. The file hasn't been opened in a spreadsheet program.
 - The compiler checks that downloading can't change the saved data, since it's a query.
 
 For the field notes (src/privacy.stet):
 - For anyone outside the crew, no reply or refusal depends on them. That covers each query and mutation about the site, including the spreadsheet.
 - Recording, correcting or removing a find saves nothing about its notes anywhere else, such as in the log.
-- The compiler checks that notes are only read through the exports that show, correct and remove a find, and the one that makes the spreadsheet. No code outside their own files can call the three that return them.
+- The compiler checks that notes are only read to show, correct or remove a find, or to make the spreadsheet, and that no other file's code can get them that way.
 
 Where the proofs stop:
 - They say nothing of a call that panics, or of how long a call takes. They take Stet's store and sign-in on trust, including that a caller has the role that they were given.
 - A server that refused every call would pass them. That valid calls are accepted is tested.
 - The rules about changes don't cover rows that an earlier release saved, and the proof that work never overlaps takes it that those don't. A new release only checks that each find has its zone, each note and each place on the list its find, and each open request its zone's date, and that at most one find is started.
-- What a crew member copies out of a note, say into a find's name, isn't covered, and nor is who they give their spreadsheet to. Nor is a later mutation in src/finds.stet or src/spreadsheet.stet itself that calls one of those exports and saves what it's given.
+- What a crew member copies out of a note, say into a find's name, isn't covered, and nor is who they give their spreadsheet to. Nor is new code in src/finds.stet or src/spreadsheet.stet that copies a note elsewhere.
 
 ## What's checked as it runs
 - Only an admin sets someone else's name. A change that broke that rule wouldn't be saved.
@@ -63,7 +65,7 @@ Where the proofs stop:
 ## What's only tested
 - Working out the site's date from its time zone, and that a new working week leaves earlier days as they were.
 - That the suggestion gives up none of the finds that the leader's order saves, if it can, and that finds which the leader hasn't placed are in the order that they were recorded.
-- That tips which rescue a listed find come first, and which kept finds the second choice is said to miss.
+- That tips which rescue a listed find come first, and which finds an offer is said to rescue, give up or miss.
 - How the counts divide between saved, on course, too late and lost, each zone's counts, and which finds a zone's or a find's own screen picks out.
 - That the present order is only mentioned if it names other finds than the best one does, and that the date form gets an answer for every date that can be saved.
 - The mark on a find that has overrun, the shading of days off, which requests are listed, and which delay a zone's screen opens on.
