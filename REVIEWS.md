@@ -34,3 +34,34 @@ Each of these was seen, and may well be meant.
 - 28 odd names and notes went through the spreadsheet. It was the same after 200 finds from eight callers at once and a kill.
 - The largest site was filled with 80-letter names, 250-day finds, days off, a one-day week, a full list and 100 open requests. The slowest call took 1.1 s. The plan with 1,000 finds also opens in Chromium.
 - On the page: double presses, lost and repeated calls, going offline in the manager's forms and for a download, two edits of one find, a restart with a form open, midnight in Kathmandu, searching and filtering, bad addresses and numbers, and joining or inviting with an address that's taken.
+
+## 9 January 2027, a second review, of commit 265ce6d
+This one looked where the first didn't, and found one more bug. The code hasn't changed, so the three above are still open. As there, the crew has always worked seven days a week, and the dates are in March 2027.
+
+### The bug
+**4. A lift that's tried again the next day is recorded for the wrong day, so a saved find counts as lost.**
+- Input: Ramp's date is 12 March, and Skull (2 days) was started on 10 March. On 11 March a paleontologist with no signal presses Mark as lifted. The form has 11 March, and they press Save. It says "The server can't be reached. Please try again." They put the phone away, and press Save again the next morning, when there's a signal.
+- Right answer: Skull is lifted on 11 March and Saved, since that's the form that they sent and were asked to send again. Or else the press is stopped once, as rule 8 has it for other figures. It is Saved if they type that same date by hand.
+- What it did: the date in the open form turned into 12 March by itself, with no mark, and with "Please try again" still under it. The press went through, Skull became Lifted late, and the log says "marked Skull as lifted on Mar 12". Only the leader can correct the days, and nobody can correct the log.
+- Start work does the same on a find's own screen. With Ramp's date at 13 March, a 3-day find whose start on 10 March was tried again the next morning was started from 11 March, and went from on course to too late.
+- Both were seen in scenes. The lift was also seen in Chromium on the built server, where a change of time zone moved the day on.
+
+### For the owner to decide
+Each of these was seen, and may well be meant.
+- **A screen that's out of date offers an old day as today.** Ramp's date is 13 March, and Skull takes 3 days. The leader's phone last had the plan on 10 March, and wakes on 11 March with no signal. It says that it couldn't be brought up to date, and Start work offers 10 March. If the signal returns just after the press, that's saved, and the plan calls Skull on course though it can't end in time. Mark as lifted likewise recorded a lift of 12 March as 10 March, and Saved.
+- **The second choice is called "the suggested order" once it's adopted.** The page says "The crew now follows the suggested order", while its card suggests another. The log says "adopted the suggested order, to save 3 more finds", just as it would for the best order, so it doesn't show that a must-save find was given up. A test expects those words in the log.
+- **Searching the time zones for "GMT+10" gives only Etc/GMT+10, which is ten hours behind UTC.** A manager in Brisbane who chooses it has yesterday's date for 20 hours of each day, and so a day too many to spare. The form doesn't show what time it is there.
+- **Days off are only logged as "changed the crew's calendar",** with no days or reason, even when they make a find too late.
+- **A paleontologist can remove a lost find,** which takes it out of the plan's Lost count and the report. That's logged, but not that it had been lost.
+- **The browser's Back button throws away typed field notes** in Chromium without asking, as Escape does.
+- **An 80-letter name with no spaces** makes the plan, and that find's or zone's screen, up to 670 pixels wide on a phone of 360.
+
+### What was tried, and was right
+- Data from the first release (d8337a3) opened in this one with its sessions, finds, notes, requests and log, and its open request could be granted. The server refused to start on a journal that was cut short, missing or in use. A full or failing disk gave an error and saved nothing.
+- Two admins demoted each other at the same moment 150 times, and one was always left. A restart didn't give a demoted or disabled first admin their rights back, or make a member an admin by their address.
+- 6,000 random steps on the built server, with dates from year 0 to 9999 and control characters in names, gave no server error. Each of 145 adopted offers rescued and gave up just the finds that it named. The log's 2,073 entries paged in order with no repeats.
+- With 100 zones, 1,000 finds and 100 open requests, 23 Chromium tabs followed the plan and the requests at once. The plan still came in under 0.2 s.
+- After a crew member signed out or was disabled, neither Back nor a builder's sign-in in the same tab showed any saved or typed notes.
+- On the page: dragging while someone else reorders, a zone's card moving while its form is open, a session ending with a form filled in, sending a new find again after lost replies, removing or stopping a find that has just changed, and browsers in four other languages and two far time zones.
+
+`stet release` passed. `stet deploy docker` doesn't run in this copy of Stet, so backing up and restoring weren't tried.
