@@ -3,6 +3,7 @@ import test_tabs { BrowserTab, css }
 import server/scenarios { TestClient, kill, wait }
 import ./finds { add_find, change_find, remove_find }
 import ./main { play }
+import ./outlook { Outlook }
 import ./people { as_role }
 import ./plan {
   Dig, on_march_10, order_of, shown_dates, shown_order, shown_tally, shown_verdicts, small_dig,
@@ -549,5 +550,59 @@ test "a find can be given any days that could be true, and no others" with scena
           was
         }
     }
+  })
+}
+
+// ## A zone's date that moves
+
+fn outlook_of(member: TestClient, id: Str) -> Outlook { member.send(Server.finds.one(id)).find }
+
+test "a start is stopped once if its zone's date has been brought forward, and not for another's"
+    with scenarios, test_tabs {
+  play(() => {
+    site = on_march_10(20, 30)
+    skull = add_find(site.leader, "Skull", site.ramp, 5)
+    rib = add_find(site.leader, "Rib", site.cut, 18)
+    tab = site.leader.open_tab("/finds/{skull}")
+    expect tab.is_visible("5 days to spare")
+    tab.click("Start work")
+    is_own = each(true, false)
+    if is_own {
+      move_date(site.manager, site.ramp, 12)
+    } else {
+      move_date(site.manager, site.cut, 31)
+    }
+
+    wait(5s)
+    tab.click("Start")
+    if is_own {
+      expect outlook_of(site.leader, skull).stage is :waiting
+      expect outlook_of(site.leader, rib).verdict is :in_time
+      expect tab.has_text(css("dialog"), "has changed since")
+      tab.click("Start")
+    }
+
+    expect outlook_of(site.leader, skull).stage == :started(march(10))
+    expect tab.is_visible(if is_own { "3 days too late" } else { "5 days to spare" })
+  })
+}
+
+test "a stop is stopped once if a later date has just put the find on course"
+    with scenarios, test_tabs {
+  play(() => {
+    site = on_march_10(12, 30)
+    _ = add_find(site.leader, "Rib", site.cut, 10)
+    skull = add_find(site.leader, "Skull", site.ramp, 5)
+    start_find(site.leader, skull, 10)
+    tab = site.leader.open_tab("/")
+    tab.click("Stop work")
+    move_date(site.manager, site.ramp, 20)
+    wait(5s)
+    tab.click("Put it back")
+    expect outlook_of(site.leader, skull).stage == :started(march(10))
+    expect tab.has_text(css("dialog"), "has changed since") and shown_tally(tab) == "0 2 0 0"
+
+    tab.click("Put it back")
+    expect order_of(site.leader) == ["Rib", "Skull"]
   })
 }
