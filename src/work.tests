@@ -6,8 +6,8 @@ import ./main { play }
 import ./outlook { Outlook }
 import ./people { as_role }
 import ./plan {
-  Dig, on_march_10, order_of, shown_dates, shown_order, shown_tally, shown_verdicts, small_dig,
-  suggestion_for,
+  Cutting, Dig, on_march_10, order_of, shown_dates, shown_order, shown_tally, shown_verdicts,
+  small_dig, suggestion_for,
 }
 import ./state { Name }
 import ./what_if { later }
@@ -604,5 +604,84 @@ test "a stop is stopped once if a later date has just put the find on course"
 
     tab.click("Put it back")
     expect order_of(site.leader) == ["Rib", "Skull"]
+  })
+}
+
+// Every form that records work, with the button that opens it and the one that sends it.
+table Form | opener: Str        | sender: Str {
+  start    | "Start work"       | "Start"
+  finish   | "Mark as lifted"   | "Save"
+  stop     | "Stop work"        | "Put it back"
+  reopen   | "Reopen"           | "Put it back"
+  record   | "Record a lift"    | "Save"
+  correct  | "Correct its days" | "Save"
+}
+
+// Gives the leader's screen for a find in the ramp, at the stage that the form is for.
+fn screen_for(site: Cutting, form: Form) -> BrowserTab {
+  skull = add_find(site.leader, "Skull", site.ramp, 5)
+  if form is not :start | :record { start_find(site.leader, skull, 8) }
+  if form is :reopen | :correct { finish_find(site.leader, skull, 9) }
+  site.leader.open_tab("/finds/{skull}")
+}
+
+fn open_form(tab: BrowserTab, form: Form) {
+  tab.click(form.opener)
+  if form is :record {
+    tab.type("First day of work", "2027-03-08")
+    tab.type("Last day of work", "2027-03-09")
+  }
+}
+
+// What the phone's signal does around a change.
+type Signal =
+  | good
+  | back_before_the_press
+  | back_just_after_the_press
+  | gone_for_an_earlier_press
+  | loses_an_earlier_press  // The change reaches the screen while that's still being tried.
+
+// Makes a change behind an open form, and then presses its button.
+fn press_after(tab: BrowserTab, form: Form, signal: Signal, change: fn()) {
+  match signal {
+    :good => {}
+    :loses_an_earlier_press => tab.set_network(:lost_request(1_000))
+    else => tab.set_network(:offline)
+  }
+
+  has_failed = signal is :gone_for_an_earlier_press | :loses_an_earlier_press
+  if has_failed { tab.click(form.sender) }
+  if signal is :gone_for_an_earlier_press { wait(1m) }
+  change()
+  wait(2m)
+  expect (tab.count(css(".form-error")) > 0) == has_failed
+  if signal is not :back_just_after_the_press {
+    tab.set_network(:ok)
+    wait(1m)
+  }
+
+  tab.click(form.sender)
+  tab.set_network(:ok)
+  wait(1m)
+}
+
+fn log_size(member: TestClient) -> Int { member.send(Server.activity.list(none)).entries.size }
+
+test "every form is stopped once for its own zone's date and no other, whatever the signal"
+    with scenarios, test_tabs {
+  set_time_limit(120s)
+  play(() => {
+    (site, form) = (on_march_10(20, 30), each(Form.all))
+    tab = screen_for(site, form)
+    open_form(tab, form)
+    (zone, day) = each((site.ramp, 12), (site.ramp, 25), (site.cut, 12))
+    logged = log_size(site.leader) + 1
+    press_after(tab, form, each(Signal.all), () => move_date(site.manager, zone, day))
+    if zone == site.ramp {
+      expect log_size(site.leader) == logged and tab.has_text(css("dialog"), "has changed since")
+      tab.click(form.sender)
+    }
+
+    expect log_size(site.leader) == logged + 1 and tab.count(css("dialog")) == 0
   })
 }
