@@ -40,7 +40,7 @@ For what the server sends, whatever the finds, dates and calendar (src/plan.stet
 - A zone whose date hasn't passed gets a tip just when a delay of up to 21 days would rescue a listed find or save more. It's for the shortest that rescues one, or if none does, the shortest that saves more.
 - The manager's forms name just the finds that a date rescues and gives up in the present order. They do so for the best order too, if its total or any listed find changes. Listed finds are marked, and a lifted one is never named. A request is saved with the names and marks that the leader saw for the best order. That a zone's screen and the list of requests are sent those names is only tested.
 - An offer is only adopted if its order, and the finds that it rescues, gives up and misses, are as the leader saw them. Asking, answering and withdrawing only go through if the dates, and what the days would rescue, are as they were seen. For a grant, that includes the days that are given.
-- Starting, finishing, stopping and entering a lift's days only go through if the find's zone, estimate, stage and recorded days are as they were seen. They don't check whether the zone's date has moved meanwhile. None of them changes another find or this one's zone, and only stopping or reopening changes its estimate.
+- Starting, finishing, stopping and entering a lift's days only go through if the find's zone, that zone's date, and the find's estimate, stage and recorded days are as they were seen. None of them changes another find or this one's zone, and only stopping or reopening changes its estimate.
 
 For the spreadsheet (src/spreadsheet.stet):
 - It's written from a list that has every find once, with the days and outlook that the plan gives it. A lifted find has its recorded days. A find's rank is its place on the must-save list. Turning that list into rows and cells is only tested.

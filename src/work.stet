@@ -11,13 +11,14 @@ import ./survey { Survey }
 // This catches a mistyped year.
 const max_days_ago = 365
 
-// What a find's work was, and how far it had got, when someone pressed its button.
-pub data Progress { id: Text, zone_id: Text, days: Int, stage: Stage }
+// What a find's work was, how far it had got and its zone's date, when someone pressed its button.
+pub data Progress { id: Text, zone_id: Text, arrival: Date, days: Int, stage: Stage }
 
 // Whether the find was still as it was seen, and is the only one that has gone on to a new stage.
 spec fn goes_on_from(seen: Progress, before: State, after: State, stage: Stage, days: Int) -> Bool {
   before.finds.row(seen.id) is some(was)
     and (was.zone_id, Int(was.days), was.stage) == (seen.zone_id, seen.days, seen.stage)
+    and before.zones.row(was.zone_id)?.arrival == seen.arrival
     and after.finds.row(seen.id) is some(now)
     and (now.zone_id, Int(now.days), now.stage) == (seen.zone_id, days, stage)
     and after.finds.differs_only_at(before.finds, seen.id)
@@ -112,7 +113,9 @@ export mutation record_lift(
 fn find_as_seen(db: State, user: User, seen: Seen<Progress>, action: Action) -> Find {
   id = seen.value.id
   find = access.find(db, user, id, action)
-  seen.check_unchanged(Progress { id, zone_id: find.zone_id, days: find.days, stage: find.stage })
+  Find { zone_id, days, stage, .. } = find
+  arrival = access.zone(db, user, zone_id, action).arrival
+  seen.check_unchanged(Progress { id, zone_id, arrival, days, stage })
   find
 }
 

@@ -13,9 +13,11 @@ import ./state { Name }
 import ./what_if { later }
 import ./zones { add_zone, march, move_date }
 
+fn outlook_of(member: TestClient, id: Str) -> Outlook { member.send(Server.finds.one(id)).find }
+
 fn progress(member: TestClient, id: Str) -> Seen<Progress> {
-  find = member.send(Server.finds.one(id)).find
-  Seen.of(Progress { id, zone_id: find.zone_id, days: find.days, stage: find.stage })
+  Outlook { zone_id, arrival, days, stage, .. } = outlook_of(member, id)
+  Seen.of(Progress { id, zone_id, arrival, days, stage })
 }
 
 pub fn start_find(member: TestClient, id: Str, day: Int) {
@@ -554,8 +556,6 @@ test "a find can be given any days that could be true, and no others" with scena
 }
 
 // ## A zone's date that moves
-
-fn outlook_of(member: TestClient, id: Str) -> Outlook { member.send(Server.finds.one(id)).find }
 
 test "a start is stopped once if its zone's date has been brought forward, and not for another's"
     with scenarios, test_tabs {

@@ -122,7 +122,7 @@ def check(manager, leader, zone_ids):
     manager.timed("requests/grant", seen=request, given=given, note="")
     assert manager.call("requests/list")["settled"][0]["until"] == delay["until"]
 
-    seen = {field: plan["queue"][0][field] for field in ("id", "zone_id", "days", "stage")}
+    seen = {field: plan["queue"][0][field] for field in ("id", "zone_id", "arrival", "days", "stage")}
     leader.timed("work/record_lift", seen=seen, first=plan["today"], last=plan["today"])
     assert leader.call("plan/current")["tally"]["saved"] == 1
 

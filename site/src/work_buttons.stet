@@ -1,10 +1,11 @@
 // The buttons that start work on a find, finish it, put it back and enter its days, and what each
 // asks.
-import calls { Seen }
+import calls { CallError, Seen }
 import icons { Icon }
 import time { Date }
 import ../../src/account { Me }
 import ../../src/outlook { Outlook }
+import ../../src/state { WorkDays }
 import ../../src/work { Progress }
 import ./layout { Field, FormButtons, FormDialog }
 import ./words
@@ -15,6 +16,7 @@ pub view WorkButtons(find: Outlook, today: Date, me: Me, is_crew_free: Bool) {
   live decision = calls.deciding_on(Progress {
     id: find.id,
     zone_id: find.zone_id,
+    arrival: find.arrival,
     days: find.days,
     stage: find.stage,
   })
@@ -66,14 +68,31 @@ pub view WorkButtons(find: Outlook, today: Date, me: Me, is_crew_free: Bool) {
   }
 }
 
+// Sends a form's presses, each with what the person has seen.
+helper presses(seen: Seen<Progress>) {
+  // `deciding_on` takes a change that comes during a press for the person's own, even if the press
+  // fails. So the next goes by what that one did, until they've been told.
+  var retried: Seen<Progress>? = none
+
+  pub fn send(save: fn(Seen<Progress>) fails CallError) {
+    sent = @retried else seen
+    await save(sent) catch error {
+      @retried = if error.code == "changed_elsewhere" { none } else { sent }
+      fail error
+    }
+  }
+}
+
 view StartDialog(find: Outlook, today: Date, seen: Seen<Progress>, on.close) {
+  live press = presses(seen)
+
+  fn save(day: Date) {
+    await @press.send(sent => await Server.work.start(sent, day))
+    on.close()
+  }
+
   <FormDialog title="Start on {words.find_name(find)}" on.close={on.close()}>
-    <form
-      on.submit={
-        await Server.work.start(seen, form)
-        on.close()
-      }
-    >
+    <form on.submit={await save(form)}>
       <Field label="First day of work" name="day" type="date" value={today} required/>
       <p class="muted">
         "From then on it stays at the top of every order, until it's lifted or you stop it."
@@ -84,13 +103,15 @@ view StartDialog(find: Outlook, today: Date, seen: Seen<Progress>, on.close) {
 }
 
 view FinishDialog(find: Outlook, today: Date, seen: Seen<Progress>, on.close) {
+  live press = presses(seen)
+
+  fn save(day: Date) {
+    await @press.send(sent => await Server.work.finish(sent, day))
+    on.close()
+  }
+
   <FormDialog title="{words.find_name(find)} is lifted" on.close={on.close()}>
-    <form
-      on.submit={
-        await Server.work.finish(seen, form)
-        on.close()
-      }
-    >
+    <form on.submit={await save(form)}>
       <Field label="Last day of work" name="day" type="date" value={today} required/>
       <p class="muted">"It counts as saved if that's before the machines reach {find.zone}."</p>
       <FormButtons submit="Save" on.cancel={on.close()}/>
@@ -99,15 +120,16 @@ view FinishDialog(find: Outlook, today: Date, seen: Seen<Progress>, on.close) {
 }
 
 view LiftDialog(find: Outlook, today: Date, seen: Seen<Progress>, on.close) {
+  live press = presses(seen)
   live recorded = if find.stage is :lifted(dates) { some(dates) } else { none }
 
+  fn save(first: Date, last: Date) {
+    await @press.send(sent => await Server.work.record_lift(sent, first, last))
+    on.close()
+  }
+
   <FormDialog title="When {words.find_name(find)} was lifted" on.close={on.close()}>
-    <form
-      on.submit={
-        await Server.work.record_lift(seen, form)
-        on.close()
-      }
-    >
+    <form on.submit={await save(form)}>
       <Field label="First day of work" name="first" type="date" value={@recorded?.first} required/>
       <Field label="Last day of work" name="last" type="date" value={@recorded?.last} required/>
       <p class="muted">
@@ -120,13 +142,15 @@ view LiftDialog(find: Outlook, today: Date, seen: Seen<Progress>, on.close) {
 }
 
 view PutBackDialog(find: Outlook, seen: Seen<Progress>, on.close) {
+  live press = presses(seen)
+
+  fn save(days: WorkDays) {
+    await @press.send(sent => await Server.work.put_back(sent, days))
+    on.close()
+  }
+
   <FormDialog title="Put {words.find_name(find)} back in the order" on.close={on.close()}>
-    <form
-      on.submit={
-        await Server.work.put_back(seen, form)
-        on.close()
-      }
-    >
+    <form on.submit={await save(form)}>
       <Field
         label="Working days still needed"
         name="days"
