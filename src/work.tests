@@ -685,3 +685,93 @@ test "every form is stopped once for its own zone's date and no other, whatever 
     expect log_size(site.leader) == logged + 1 and tab.count(css("dialog")) == 0
   })
 }
+
+// ## A day that changes behind a form
+
+fn press_with_no_signal(tab: BrowserTab, opener: Str, sender: Str) {
+  tab.set_network(:offline)
+  tab.click(opener)
+  tab.click(sender)
+  wait(1m)
+  expect tab.has_text(css("dialog"), "try again")
+}
+
+fn put_away(tab: BrowserTab, days: Int) {
+  tab.hide()
+  pass_days(days)
+  tab.show()
+}
+
+fn wake_next_day(tab: BrowserTab) {
+  put_away(tab, 1)
+  tab.set_network(:ok)
+  wait(1m)
+}
+
+test "a lift that's tried again the next day keeps its day, and is stopped once"
+    with scenarios, test_tabs {
+  play(() => {
+    site = on_march_10(12, 30)
+    skull = add_find(site.leader, "Skull", site.ramp, 2)
+    start_find(site.leader, skull, 10)
+    pass_days(1)
+    tab = as_role(:paleontologist).open_tab(each("/", "/finds/{skull}"))
+    press_with_no_signal(tab, "Mark as lifted", "Save")
+    wake_next_day(tab)
+    expect tab.value("Last day of work") == "2027-03-11"
+    tab.click("Save")
+    expect outlook_of(site.leader, skull).stage == :started(march(10))
+    expect tab.has_text(css("dialog"), "Today is Fri, Mar 12.")
+
+    tab.click("Save")
+    lifted = outlook_of(site.leader, skull)
+    expect lifted.work == Dates { first: march(10), last: march(11) } and lifted.verdict is :saved
+  })
+}
+
+test "a start that's tried again the next day keeps its day, and is stopped once"
+    with scenarios, test_tabs {
+  play(() => {
+    site = on_march_10(13, 30)
+    skull = add_find(site.leader, "Skull", site.ramp, 3)
+
+    // By the next day the skull is too late, so the plan names the rib as next, or else nothing.
+    if each(false, true) { _ = add_find(site.leader, "Rib", site.cut, 2) }
+    tab = site.leader.open_tab(each("/finds/{skull}", "/"))
+    press_with_no_signal(tab, "Start work", "Start")
+    wake_next_day(tab)
+    expect tab.value("First day of work") == "2027-03-10"
+    tab.click("Start")
+    expect outlook_of(site.leader, skull).stage is :waiting
+    expect tab.has_text(css("dialog"), "Today is Thu, Mar 11.")
+
+    tab.click("Start")
+    started = outlook_of(site.leader, skull)
+    expect started.stage == :started(march(10)) and started.verdict is :in_time
+  })
+}
+
+test "a phone that's two days behind doesn't record a lift for the day that it offers"
+    with scenarios, test_tabs {
+  play(() => {
+    site = on_march_10(12, 30)
+    skull = add_find(site.leader, "Skull", site.ramp, 2)
+    start_find(site.leader, skull, 10)
+    tab = as_role(:paleontologist).open_tab("/")
+    tab.set_network(:offline)
+    put_away(tab, 2)
+    logged = log_size(site.leader)
+    tab.click("Mark as lifted")
+    expect tab.value("Last day of work") == "2027-03-10"
+    tab.click("Save")
+    tab.set_network(:ok)
+    wait(1m)
+    expect outlook_of(site.leader, skull).stage == :started(march(10))
+    expect log_size(site.leader) == logged
+    expect tab.has_text(css("dialog"), "Today is Fri, Mar 12.")
+
+    tab.type("Last day of work", "2027-03-12")
+    tab.click("Save")
+    expect outlook_of(site.leader, skull).verdict is :lifted_late
+  })
+}
