@@ -9,6 +9,7 @@ import ./plan {
   Cutting, Dig, on_march_10, order_of, shown_dates, shown_order, shown_tally, shown_verdicts,
   small_dig, suggestion_for,
 }
+import ./site_settings { set_time_zone }
 import ./state { Name }
 import ./what_if { later }
 import ./zones { add_zone, march, move_date }
@@ -773,5 +774,92 @@ test "a phone that's two days behind doesn't record a lift for the day that it o
     tab.type("Last day of work", "2027-03-12")
     tab.click("Save")
     expect outlook_of(site.leader, skull).verdict is :lifted_late
+  })
+}
+
+fn days_in(tab: BrowserTab, form: Form) -> List<Text> {
+  match form {
+    :start => [tab.value("First day of work")]
+    :finish => [tab.value("Last day of work")]
+    :stop | :reopen => []
+    :record | :correct => [tab.value("First day of work"), tab.value("Last day of work")]
+  }
+}
+
+// What each form saves if it's opened on the 10th.
+fn stage_after(form: Form) -> Stage {
+  match form {
+    :start => :started(march(10))
+    :finish => :lifted(Dates { first: march(8), last: march(10) })
+    :stop | :reopen => :waiting
+    :record | :correct => :lifted(Dates { first: march(8), last: march(9) })
+  }
+}
+
+test "every form keeps its days and is stopped once by a new day, whatever the signal"
+    with scenarios, test_tabs {
+  set_time_limit(120s)
+  play(() => {
+    (site, form) = (on_march_10(20, 30), each(Form.all))
+    tab = screen_for(site, form)
+    open_form(tab, form)
+    (offered, is_date_moved) = (days_in(tab, form), each(false, true))
+    logged = log_size(site.leader) + Int(is_date_moved)
+    press_after(tab, form, each(Signal.all), () => {
+      put_away(tab, 1)
+      if is_date_moved { move_date(site.manager, site.ramp, 12) }
+    })
+
+    expect log_size(site.leader) == logged and days_in(tab, form) == offered
+    expect tab.has_text(css("dialog"), "Today is Thu, Mar 11.")
+    tab.click(form.sender)
+    expect log_size(site.leader) == logged + 1
+    expect site.leader.send(Server.finds.list()).finds[0].stage == stage_after(form)
+  })
+}
+
+test "a form is stopped for each new day since it opened, and for none before"
+    with scenarios, test_tabs {
+  play(() => {
+    (site, form) = (on_march_10(20, 30), each(Form.all))
+    tab = screen_for(site, form)
+    wake_next_day(tab)
+    open_form(tab, form)
+    logged = log_size(site.leader)
+    for day in 12..12 + each(0, 2) {
+      wake_next_day(tab)
+      tab.click(form.sender)
+      expect log_size(site.leader) == logged and tab.has_text(css("dialog"), "Mar {day}.")
+    }
+
+    tab.click(form.sender)
+    expect log_size(site.leader) == logged + 1
+  })
+}
+
+test "a time zone that puts the date back stops a form too, whose day then hasn't come"
+    with scenarios, test_tabs {
+  play(() => {
+    (site, form) = (on_march_10(20, 30), each(Form.start, Form.finish))
+    tab = screen_for(site, form)
+    open_form(tab, form)
+    press_after(tab, form, each(Signal.all), () => set_time_zone(site.manager, "Pacific/Honolulu"))
+    expect tab.has_text(css("dialog"), "Today is Tue, Mar 9.")
+    expect days_in(tab, form) == ["2027-03-10"]
+    tab.click(form.sender)
+    expect tab.is_visible("That day hasn't come yet.")
+  })
+}
+
+test "a lift's days stay in an open form when someone else corrects them"
+    with scenarios, test_tabs {
+  play(() => {
+    site = on_march_10(20, 30)
+    tab = screen_for(site, :correct)
+    open_form(tab, :correct)
+    record_days(site.leader, site.leader.send(Server.finds.list()).finds[0].id, 6, 7)
+    wait(5s)
+    expect tab.has_text(css("dialog"), "It's recorded as Mar 6 – Mar 7.")
+    expect days_in(tab, :correct) == ["2027-03-08", "2027-03-09"]
   })
 }
