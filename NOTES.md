@@ -20,7 +20,7 @@
 5. The crew works on one find at a time. Two pieces of work share only a day on which one ends and the other begins, and none is recorded for a day that hasn't come. Marking a find as lifted keeps the day on which it was started, and only the leader changes a lift's days.
 6. While a find is started or lifted, it stays in its zone and can't be removed. A zone that has finds can't be removed.
 7. Only the leader asks for days or withdraws a request, and only the manager answers. A request is settled once, and never vanishes without an outcome. A grant gives at least a day, and no more than was asked for.
-8. Nobody adopts an order, starts, finishes or stops a find, enters a lift's days, asks for days or answers a request on figures that have changed since they saw them. For work on a find, those include its own zone's date, and no other zone's.
+8. Nobody adopts an order, starts, finishes or stops a find, enters a lift's days, asks for days or answers a request on figures that have changed since they saw them. For work on a find, those include its own zone's date, and no other zone's, and the day that the form took for today. The day in an open form never changes by itself.
 9. Field notes, which say exactly where a fossil lies, are only for paleontologists and their leader. They're removed with their find. In anyone else's spreadsheet, their cells are empty.
 10. Every change to the plan is in the activity log, and nothing there is ever changed or removed.
 11. No delay or new date is credited or blamed for a find that has been lifted. A started find still counts.
@@ -39,6 +39,7 @@
 - The day on which a find is lifted is spent. If the next is started that day, its estimate counts from the following one.
 - A started find's end is counted from its first day, skipping any day off, even one that was added afterward. Once that has passed, it's taken to end on the next working day, which may be today.
 - A start or a finish can be recorded late, with its real day. That can't be in the future or overlap an earlier lift by more than its last day, and a start has to be before the zone's date and within the last year.
+- If a new day makes the plan's next find too late while its form is open, the form stays open, and the card behind it says that the find is no longer next.
 - The leader can enter both days of a lift, for a find that's lifted, waiting or lost, but not for the started one. The first has to be before the zone's date and within the last 365 days, and the started find has every day from its own first on. The estimate and zone stay as they are. The activity log gives the days, and any that they replace.
 - The leader can start any waiting find before its zone's date, in or out of turn, and it then keeps all its days, however late. Stopping one, or reopening one that was lifted, asks how many days it still needs.
 - A waiting find gets days only if, begun at its turn, it would end before its zone's date. Otherwise it keeps its place, takes none of the crew's time and is never named as next. It says how many days too late it would be, or "too late to start" if its turn would come on or after that date.

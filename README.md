@@ -2,6 +2,8 @@
 
 A fossil rescue plan that builders and paleontologists share. The construction manager enters the date when machines reach each zone. Paleontologists record the finds, and their leader orders the crew's work. The leader also ranks up to 20 finds that must be saved. The app marks what would be reached too late, suggests the best order for that list, offers one that saves the greatest number, and shows what a delay of up to three weeks would rescue, which the leader can then ask for. Everyone with a role can download the finds as a spreadsheet, which has the field notes only for the crew.
 
+The app can't know which day was meant when a press is held up by a poor signal, so it has one rule. **The day in an open form never changes by itself.** If the site's date is no longer the one that the form opened with as today, the press is stopped once, nothing is saved, and the form says what today is. The next press saves the day that's in the form, under the usual limits. That goes for starting, stopping, reopening, marking as lifted and entering a lift's days.
+
 NOTES.md says who may do what, and what was decided where SPEC.md is silent.
 
 ## Starting it
@@ -40,7 +42,7 @@ For what the server sends, whatever the finds, dates and calendar (src/plan.stet
 - A zone whose date hasn't passed gets a tip just when a delay of up to 21 days would rescue a listed find or save more. It's for the shortest that rescues one, or if none does, the shortest that saves more.
 - The manager's forms name just the finds that a date rescues and gives up in the present order. They do so for the best order too, if its total or any listed find changes. Listed finds are marked, and a lifted one is never named. A request is saved with the names and marks that the leader saw for the best order. That a zone's screen and the list of requests are sent those names is only tested.
 - An offer is only adopted if its order, and the finds that it rescues, gives up and misses, are as the leader saw them. Asking, answering and withdrawing only go through if the dates, and what the days would rescue, are as they were seen. For a grant, that includes the days that are given.
-- Starting, finishing, stopping and entering a lift's days only go through if the find's zone, that zone's date, and the find's estimate, stage and recorded days are as they were seen. None of them changes another find or this one's zone, and only stopping or reopening changes its estimate.
+- Starting, finishing, stopping and entering a lift's days only go through if the find's zone, that zone's date, and the find's estimate, stage and recorded days are as they were seen, and the site's date is the one that the form took for today. None of them changes another find or this one's zone, and only stopping or reopening changes its estimate.
 
 For the spreadsheet (src/spreadsheet.stet):
 - It's written from a list that has every find once, with the days and outlook that the plan gives it. A lifted find has its recorded days. A find's rank is its place on the must-save list. Turning that list into rows and cells is only tested.
@@ -73,7 +75,7 @@ Where the proofs stop:
 - The limits in NOTES.md on names, numbers of zones and finds, and how far off a day may be.
 - Who can read what, apart from field notes. That includes email addresses not leaking by some other route.
 - That an edit on an old screen is refused, and what happens with calls at the same moment, lost replies and crashes.
-- Everything on the page, including which find is named as next, how many days too late one is said to be, and that a press is stopped once if its figures have changed on the screen.
+- Everything on the page, including which find is named as next, how many days too late one is said to be, that a form sends what the person saw and keeps its days, and that a press is stopped once if its figures or the site's date have changed.
 - The largest site, of 100 zones and 1,000 finds with 4,000 characters of notes each, on the built server, with one open request, and with an empty and a full list. With 100 open at once, listing them takes under 2 seconds, and Chromium saves the spreadsheet in under a second. Both were measured by hand.
 
 The forecast, both offers, the list's standings and each delay are also compared with a slow model that shares no code with them or their claims. Another test follows each forecast a find at a time, and checks that it comes true.

@@ -119,10 +119,10 @@ pub type Mutation =
   | update_workweek(Edit<Workweek>)
   | add_days_off(first: Date, last: Date?, reason: Name)
   | remove_day_off(Date)
-  | start(seen: Seen<Progress>, day: Date)
-  | finish(seen: Seen<Progress>, day: Date)
-  | put_back(seen: Seen<Progress>, days: WorkDays)
-  | record_lift(seen: Seen<Progress>, first: Date, last: Date)
+  | start(seen: Seen<Progress>, today: Seen<Date>, day: Date)
+  | finish(seen: Seen<Progress>, today: Seen<Date>, day: Date)
+  | put_back(seen: Seen<Progress>, today: Seen<Date>, days: WorkDays)
+  | record_lift(seen: Seen<Progress>, today: Seen<Date>, first: Date, last: Date)
   | add_zone(ZoneDetails)
   | update_zone(id: Text, change: Edit<ZoneDetails>)
   | remove_zone(Seen<ShownZone>)
@@ -149,10 +149,11 @@ fn make(mutation: Mutation, user: User, edit db: State, edit tx: Tx) -> Receipt?
     :add_days_off(first, last, reason) =>
       site_settings.add_days_off(user, edit db, edit tx, first, last, reason)
     :remove_day_off(day) => site_settings.remove_day_off(user, edit db, edit tx, day)
-    :start(seen, day) => work.start(user, edit db, edit tx, seen, day)
-    :finish(seen, day) => work.finish(user, edit db, edit tx, seen, day)
-    :put_back(seen, days) => work.put_back(user, edit db, edit tx, seen, days)
-    :record_lift(seen, first, last) => work.record_lift(user, edit db, edit tx, seen, first, last)
+    :start(seen, today, day) => work.start(user, edit db, edit tx, seen, today, day)
+    :finish(seen, today, day) => work.finish(user, edit db, edit tx, seen, today, day)
+    :put_back(seen, today, days) => work.put_back(user, edit db, edit tx, seen, today, days)
+    :record_lift(seen, today, first, last) =>
+      work.record_lift(user, edit db, edit tx, seen, today, first, last)
     :add_zone(details) => return :id(zones.add(user, edit db, edit tx, details))
     :update_zone(id, change) => return :zone(zones.update(user, edit db, edit tx, id, change))
     :remove_zone(seen) => zones.remove(user, edit db, edit tx, seen)

@@ -1,5 +1,6 @@
 // Starting work on a find, finishing it, putting it back, and entering both days of a lift. Each
-// can be recorded after the day, since a crew in a trench doesn't always have a signal.
+// can be recorded after the day, since a crew in a trench doesn't always have a signal. So each
+// also takes the day that its form took for `today`, which may be long past when the press arrives.
 import calls { Seen }
 import time { Date }
 import server/backend { Tx, User }
@@ -24,12 +25,20 @@ spec fn goes_on_from(seen: Progress, before: State, after: State, stage: Stage, 
     and after.finds.differs_only_at(before.finds, seen.id)
 }
 
-export mutation start(user: User, edit db: State, edit tx: Tx, seen: Seen<Progress>, day: Date) {
+export mutation start(
+  user: User,
+  edit db: State,
+  edit tx: Tx,
+  seen: Seen<Progress>,
+  today: Seen<Date>,
+  day: Date,
+) {
+  claim if succeeds { today.value == (old db).today((old tx).now) }
   claim if succeeds {
     goes_on_from(seen.value, old db, db, :started(day), seen.value.days)
   }
 
-  find = find_as_seen(db, user, seen, :lead_crew)
+  find = find_as_seen(db, user, tx.now, seen, today, :lead_crew)
   if find.stage is not :waiting { fail calls.invalid("Work on {find.name} has already begun.") }
   if db.finds.count_by(it => it.is_started, true) > 0 {
     fail calls.invalid("The crew is on another find. Mark that one as lifted, or stop it, first.")
@@ -45,14 +54,22 @@ export mutation start(user: User, edit db: State, edit tx: Tx, seen: Seen<Progre
   activity.log(edit db, edit tx, :work_started(find.name, day))
 }
 
-export mutation finish(user: User, edit db: State, edit tx: Tx, seen: Seen<Progress>, day: Date) {
+export mutation finish(
+  user: User,
+  edit db: State,
+  edit tx: Tx,
+  seen: Seen<Progress>,
+  today: Seen<Date>,
+  day: Date,
+) {
+  claim if succeeds { today.value == (old db).today((old tx).now) }
   claim if succeeds {
     seen.value.stage is :started(first)
       and first <= day
       and goes_on_from(seen.value, old db, db, :lifted(Dates { first, last: day }), seen.value.days)
   }
 
-  find = find_as_seen(db, user, seen, :record_finds)
+  find = find_as_seen(db, user, tx.now, seen, today, :record_finds)
   :started(since) = find.stage else fail calls.invalid("The crew isn't working on {find.name}.")
   if day > db.today(tx.now) { fail wrong_day("That day hasn't come yet.") }
   if day < since { fail wrong_day("That's before the work began.") }
@@ -66,11 +83,13 @@ export mutation put_back(
   edit db: State,
   edit tx: Tx,
   seen: Seen<Progress>,
+  today: Seen<Date>,
   days: WorkDays,
 ) {
+  claim if succeeds { today.value == (old db).today((old tx).now) }
   claim if succeeds { goes_on_from(seen.value, old db, db, :waiting, days) }
 
-  find = find_as_seen(db, user, seen, :lead_crew)
+  find = find_as_seen(db, user, tx.now, seen, today, :lead_crew)
   if find.stage is :waiting { fail calls.invalid("{find.name} is already waiting.") }
   db.finds.put(seen.value.id, Find { ..find, days, stage: :waiting })
   activity.log(edit db, edit tx, :find_put_back(find.name, days))
@@ -82,15 +101,17 @@ export mutation record_lift(
   edit db: State,
   edit tx: Tx,
   seen: Seen<Progress>,
+  today: Seen<Date>,
   first: Date,
   last: Date,
 ) {
+  claim if succeeds { today.value == (old db).today((old tx).now) }
   claim if succeeds {
     first <= last
       and goes_on_from(seen.value, old db, db, :lifted(Dates { first, last }), seen.value.days)
   }
 
-  find = find_as_seen(db, user, seen, :lead_crew)
+  find = find_as_seen(db, user, tx.now, seen, today, :lead_crew)
   replaced: Dates? = match find.stage {
     :waiting => none
     :started(_) => fail calls.invalid("The crew is on {find.name}. Mark it as lifted, or stop it.")
@@ -110,12 +131,23 @@ export mutation record_lift(
   activity.log(edit db, edit tx, :lift_recorded(find.name, dates, replaced))
 }
 
-fn find_as_seen(db: State, user: User, seen: Seen<Progress>, action: Action) -> Find {
+fn find_as_seen(
+  db: State,
+  user: User,
+  now: Moment,
+  seen: Seen<Progress>,
+  today: Seen<Date>,
+  action: Action,
+) -> Find {
   id = seen.value.id
   find = access.find(db, user, id, action)
   Find { zone_id, days, stage, .. } = find
   arrival = access.zone(db, user, zone_id, action).arrival
   seen.check_unchanged(Progress { id, zone_id, arrival, days, stage })
+  today.check_unchanged(
+    db.today(now),
+    message: "The day has changed, so nothing was saved. Check the form, and press again.",
+  )
   find
 }
 

@@ -6,8 +6,8 @@ import ./main { play }
 import ./outlook { Outlook }
 import ./people { as_role }
 import ./plan {
-  Cutting, Dig, on_march_10, order_of, shown_dates, shown_order, shown_tally, shown_verdicts,
-  small_dig, suggestion_for,
+  Cutting, Dig, add_finds, on_march_10, order_of, shown_dates, shown_order, shown_tally,
+  shown_verdicts, small_dig, suggestion_for,
 }
 import ./site_settings { set_time_zone }
 import ./state { Name }
@@ -21,22 +21,28 @@ fn progress(member: TestClient, id: Str) -> Seen<Progress> {
   Seen.of(Progress { id, zone_id, arrival, days, stage })
 }
 
+fn today_for(member: TestClient) -> Seen<Date> {
+  Seen.of(member.send(Server.site_settings.current()).today)
+}
+
 pub fn start_find(member: TestClient, id: Str, day: Int) {
-  member.send(Server.work.start(progress(member, id), march(day)))
+  member.send(Server.work.start(progress(member, id), today_for(member), march(day)))
 }
 
 pub fn finish_find(member: TestClient, id: Str, day: Int) {
-  member.send(Server.work.finish(progress(member, id), march(day)))
+  member.send(Server.work.finish(progress(member, id), today_for(member), march(day)))
 }
 
 pub fn stop_find(member: TestClient, id: Str, days_left: WorkDays) {
-  member.send(Server.work.put_back(progress(member, id), days_left))
+  member.send(Server.work.put_back(progress(member, id), today_for(member), days_left))
 }
 
 // The server is down meanwhile, which makes the wait quick and tests a restart too.
-pub fn pass_days(count: Int) {
+pub fn pass_days(count: Int) { pass_time(24h * count) }
+
+fn pass_time(duration: Duration) {
   kill()
-  wait(24h * count)
+  wait(duration)
   scenarios.start([])
 }
 
@@ -206,16 +212,19 @@ test "a start can be recorded up to 365 days late" with scenarios {
   play(() => {
     dig = small_dig()
     seen = progress(dig.leader, dig.fern)
-    expect dig.leader.send(Server.work.start(seen, later(march(1), -366))) fails e
-      and e.message == "That's over a year ago. Check the year."
-    expect dig.leader.send(Server.work.start(seen, later(march(1), -365))) succeeds
+    expect dig.leader.send(
+      Server.work.start(seen, Seen.of(march(1)), later(march(1), -366))
+    ) fails e and e.message == "That's over a year ago. Check the year."
+    expect dig.leader.send(
+      Server.work.start(seen, Seen.of(march(1)), later(march(1), -365))
+    ) succeeds
   })
 }
 
 test "a start and an adopted order at the same moment leave the find started" with scenarios {
   play(() => {
     dig = dig_with_urgent_fish()
-    starting = Server.work.start(progress(dig.leader, dig.skull), march(1))
+    starting = Server.work.start(progress(dig.leader, dig.skull), today_for(dig.leader), march(1))
     adopting = Server.plan.adopt(suggestion_for(dig.leader))
     simulate(only: [], () => {
       replies = tasks.map_index(2, i => {
@@ -241,7 +250,7 @@ test "of four finds that are started at the same moment, just one is" with scena
   play(() => {
     dig = small_dig()
     starts = [dig.skull, dig.fern, dig.jaw, dig.fish].map(
-      id => Server.work.start(progress(dig.leader, id), march(1))
+      id => Server.work.start(progress(dig.leader, id), today_for(dig.leader), march(1))
     )
     simulate(only: [], () => {
       replies = tasks.map_index(starts.size, i => dig.leader.post_call(starts[i]))
@@ -265,7 +274,7 @@ test "a stop that arrives after the find was lifted doesn't undo that" with scen
   play(() => {
     dig = small_dig()
     start_find(dig.leader, dig.skull, 1)
-    stopping = Server.work.put_back(progress(dig.leader, dig.skull), 2)
+    stopping = Server.work.put_back(progress(dig.leader, dig.skull), today_for(dig.leader), 2)
     finish_find(as_role(:paleontologist), dig.skull, 1)
     expect dig.leader.send(stopping) fails e and e.code == "changed_elsewhere"
   })
@@ -290,11 +299,11 @@ test "each step of the work is refused just if the find's days or zone have chan
     })
 
     reply = match step {
-      "start" => dig.leader.post_call(Server.work.start(seen, march(1)))
-      "finish" => dig.leader.post_call(Server.work.finish(seen, march(1)))
+      "start" => dig.leader.post_call(Server.work.start(seen, Seen.of(march(1)), march(1)))
+      "finish" => dig.leader.post_call(Server.work.finish(seen, Seen.of(march(1)), march(1)))
       "record" | "correct" =>
-        dig.leader.post_call(Server.work.record_lift(seen, march(1), march(1)))
-      else => dig.leader.post_call(Server.work.put_back(seen, 3))
+        dig.leader.post_call(Server.work.record_lift(seen, Seen.of(march(1)), march(1), march(1)))
+      else => dig.leader.post_call(Server.work.put_back(seen, Seen.of(march(1)), 3))
     }
 
     expect if part == "notes" { reply.status() == 200 } else { reply.contains("changed_elsewhere") }
@@ -412,7 +421,9 @@ test "a mistyped day is put right, and the forecast and the log follow" with sce
 }
 
 fn record_days(member: TestClient, id: Str, first: Int, last: Int) {
-  member.send(Server.work.record_lift(progress(member, id), march(first), march(last)))
+  member.send(
+    Server.work.record_lift(progress(member, id), today_for(member), march(first), march(last))
+  )
 }
 
 test "nobody but the leader is offered the form, or can enter a lift's days"
@@ -459,11 +470,14 @@ test "a lift's days can be from 365 days ago up to today" with scenarios {
   play(() => {
     dig = small_dig()
     (seen, today) = (progress(dig.leader, dig.fern), march(1))
-    expect dig.leader.send(Server.work.record_lift(seen, later(today, -366), today)) fails e
-      and (e.field, e.message) == ("first", "That's over a year ago. Check the year.")
-    expect dig.leader.send(Server.work.record_lift(seen, today, march(2))) fails e
+    expect dig.leader.send(
+      Server.work.record_lift(seen, Seen.of(today), later(today, -366), today)
+    ) fails e and (e.field, e.message) == ("first", "That's over a year ago. Check the year.")
+    expect dig.leader.send(Server.work.record_lift(seen, Seen.of(today), today, march(2))) fails e
       and (e.field, e.message) == ("last", "That day hasn't come yet.")
-    expect dig.leader.send(Server.work.record_lift(seen, later(today, -365), today)) succeeds
+    expect dig.leader.send(
+      Server.work.record_lift(seen, Seen.of(today), later(today, -365), today)
+    ) succeeds
   })
 }
 
@@ -471,11 +485,16 @@ test "a lift's days aren't entered over a stage or days that weren't seen" with 
   play(() => {
     site = on_march_10(20, 20)
     jaw = add_lifted(site.leader, "Jaw", site.ramp, 8, 10)
-    stale = Server.work.record_lift(progress(site.leader, jaw), march(7), march(10))
+    stale = Server.work.record_lift(
+      progress(site.leader, jaw),
+      today_for(site.leader),
+      march(7),
+      march(10),
+    )
     if each(true, false) {
       record_days(site.leader, jaw, 8, 9)
     } else {
-      site.leader.send(Server.work.put_back(progress(site.leader, jaw), 2))
+      site.leader.send(Server.work.put_back(progress(site.leader, jaw), today_for(site.leader), 2))
     }
 
     expect site.leader.send(stale) fails e and e.code == "changed_elsewhere"
@@ -488,10 +507,10 @@ test "of two lifts and a start on the same days at the same moment, just one is 
     dig = small_dig()
     pass_days(3)
     lifts = [dig.fern, dig.jaw].map(id => {
-      Server.work.record_lift(progress(dig.leader, id), march(1), march(3))
+      Server.work.record_lift(progress(dig.leader, id), today_for(dig.leader), march(1), march(3))
     })
 
-    starting = Server.work.start(progress(dig.leader, dig.skull), march(2))
+    starting = Server.work.start(progress(dig.leader, dig.skull), today_for(dig.leader), march(2))
     simulate(only: [], () => {
       replies = tasks.map_index(3, i => {
         if i < 2 { dig.leader.post_call(lifts[i]) } else { dig.leader.post_call(starting) }
@@ -801,13 +820,14 @@ test "every form keeps its days and is stopped once by a new day, whatever the s
   set_time_limit(120s)
   play(() => {
     (site, form) = (on_march_10(20, 30), each(Form.all))
+    pass_time(14h + 55m)  // Five minutes to midnight.
     tab = screen_for(site, form)
     open_form(tab, form)
     (offered, is_date_moved) = (days_in(tab, form), each(false, true))
     logged = log_size(site.leader) + Int(is_date_moved)
     press_after(tab, form, each(Signal.all), () => {
-      put_away(tab, 1)
       if is_date_moved { move_date(site.manager, site.ramp, 12) }
+      wait(6m)
     })
 
     expect log_size(site.leader) == logged and days_in(tab, form) == offered
@@ -818,8 +838,35 @@ test "every form keeps its days and is stopped once by a new day, whatever the s
   })
 }
 
+test "a press that was lost a day ago hides neither the new day nor a moved date"
+    with scenarios, test_tabs {
+  play(() => {
+    site = on_march_10(20, 30)
+    tab = screen_for(site, :start)
+    open_form(tab, :start)
+    is_date_moved = each(false, true)
+    logged = log_size(site.leader) + Int(is_date_moved)
+    press_after(tab, :start, :loses_an_earlier_press, () => {
+      if is_date_moved { move_date(site.manager, site.ramp, 12) }
+      put_away(tab, 1)
+    })
+
+    // After 23 hours, Stet stops a press by itself if the last one got no answer.
+    expect tab.has_text(css("dialog"), "Today is Thu, Mar 11. Your earlier try may have been saved")
+    if is_date_moved {
+      tab.click("Start")
+      expect tab.has_text(css("dialog"), "has changed since")
+    }
+
+    expect log_size(site.leader) == logged
+    tab.click("Start")
+    expect site.leader.send(Server.finds.list()).finds[0].stage == :started(march(10))
+  })
+}
+
 test "a form is stopped for each new day since it opened, and for none before"
     with scenarios, test_tabs {
+  set_time_limit(120s)
   play(() => {
     (site, form) = (on_march_10(20, 30), each(Form.all))
     tab = screen_for(site, form)
@@ -861,5 +908,19 @@ test "a lift's days stay in an open form when someone else corrects them"
     wait(5s)
     expect tab.has_text(css("dialog"), "It's recorded as Mar 6 – Mar 7.")
     expect days_in(tab, :correct) == ["2027-03-08", "2027-03-09"]
+  })
+}
+
+test "a form that a new order has closed doesn't come back with a new day"
+    with scenarios, test_tabs {
+  play(() => {
+    site = on_march_10(20, 30)
+    ids = add_finds(site, site.ramp, [("Skull", 2), ("Rib", 2)])
+    tab = site.leader.open_tab("/")
+    tab.click("Start work")
+    site.leader.send(Server.plan.move(ids[0], none))
+    wait(5s)
+    wake_next_day(tab)
+    expect tab.count(css("dialog")) == 0 and tab.is_visible("Next for the crew: Rib")
   })
 }

@@ -123,7 +123,7 @@ def check(manager, leader, zone_ids):
     assert manager.call("requests/list")["settled"][0]["until"] == delay["until"]
 
     seen = {field: plan["queue"][0][field] for field in ("id", "zone_id", "arrival", "days", "stage")}
-    leader.timed("work/record_lift", seen=seen, first=plan["today"], last=plan["today"])
+    leader.timed("work/record_lift", seen=seen, today=plan["today"], first=plan["today"], last=plan["today"])
     assert leader.call("plan/current")["tally"]["saved"] == 1
 
 

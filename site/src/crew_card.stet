@@ -1,25 +1,51 @@
 // What the crew is doing now, or should do next.
 import icons { Icon }
+import time { Date }
 import ../../src/account { Me }
 import ../../src/plan { Plan }
 import ./find_parts { VerdictBadge }
 import ./words
 import ./work_buttons { WorkButtons }
 
+data OpenForm { find_id: Text, opened_on: Date }
+
 pub view CrewCard(plan: Plan, me: Me) {
-  ahead = plan.queue.filter(it => it.work is not none)
-  find = (if plan.in_hand is none { ahead.first() } else { plan.in_hand }) else return
+  var open_form: OpenForm? = none
+  live ahead = plan.queue.filter(it => it.work is not none)
+
+  // A new day can make the next find too late. Its form stays, since it may be for the day before.
+  live held = if @open_form is some(open) and open.opened_on != plan.today {
+    (plan.queue + plan.lost).first_where(it => it.id == open.find_id)
+  } else {
+    none
+  }
+
+  live shown = plan.in_hand else @held else @ahead.first()
+
+  task forget_form {
+    run while @open_form is some(open) and @shown?.id != open.find_id
+
+    @open_form = none
+  }
+
+  find = @shown else return
   is_free = plan.in_hand is none
   name = words.find_name(find)
-  work = words.dates(find.work, plan.today)
+  work = if find.work is none { "" } else { ", {words.dates(find.work, plan.today)}" }
 
   <article class="card stack advice crew">
     <h2>
       <Icon name={icons.pickaxe}/>
-      if is_free { "Next for the crew: {name}" } else { "The crew is on {name}" }
+      if not is_free {
+        "The crew is on {name}"
+      } else if @ahead.first()?.id == find.id {
+        "Next for the crew: {name}"
+      } else {
+        "No longer next: {name}"
+      }
     </h2>
-    <p class="row">"{find.zone}, {work}" <VerdictBadge find={find}/></p>
-    if ahead.get(if is_free { 1 } else { 0 }) is some(next) {
+    <p class="row">"{find.zone}{work}" <VerdictBadge find={find}/></p>
+    if @ahead.first_where(it => it.id != find.id) is some(next) {
       <p class="muted then">"Then {words.find_name(next)}, in {next.zone}."</p>
     }
     if plan.is_overrunning {
@@ -29,7 +55,20 @@ pub view CrewCard(plan: Plan, me: Me) {
       </p>
     }
     <footer class="row">
-      <WorkButtons key={find.id} find={find} today={plan.today} me={me} is_crew_free={is_free}/>
+      <WorkButtons
+        key={find.id}
+        find={find}
+        today={plan.today}
+        me={me}
+        is_crew_free={is_free}
+        on.toggle={
+          @open_form = if value {
+            OpenForm { find_id: find.id, opened_on: plan.today }
+          } else {
+            none
+          }
+        }
+      />
     </footer>
   </article>
 }

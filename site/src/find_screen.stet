@@ -32,7 +32,13 @@ view FindScreen(id: Text) at "/finds/{id}" in Shell {
     </hgroup>
     if @page.record is some(record) {
       <div class="row">
-        <WorkButtons find={@find} today={@page.today} me={@me} is_crew_free={@page.is_crew_free}/>
+        <WorkButtons
+          key={@find.id}
+          find={@find}
+          today={@page.today}
+          me={@me}
+          is_crew_free={@page.is_crew_free}
+        />
         if @me.allowed.has(:lead_crew) { <ListButton find={@find}/> }
         <RecordButtons record={record} zones={@page.zones} stage={@find.stage}/>
       </div>
