@@ -8,6 +8,7 @@ import ./people { as_role }
 import ./plan {
   Cutting, add_finds, on_march_10, order_of, shown_dates, shown_order, small_dig, suggestion_for,
 }
+import ./state { Name, WorkDays }
 import ./work { finish_find, start_find }
 
 with scenarios, test_tabs
@@ -349,5 +350,45 @@ test "the second choice isn't adopted if it now misses another kept find" {
     site.leader.send(Server.must_save.move(ids[2], ids[1]))
     expect site.leader.send(Server.plan.adopt(calls.Seen.of(stale))) fails e
       and e.code == "changed_elsewhere"
+  })
+}
+
+// The ramp has eight days left, and the skeleton and the skull use them all.
+const crowded_ramp: List<(Name, WorkDays)> = [
+  ("Skeleton", 5), ("Skull", 3), ("Rib", 2), ("Jaw", 2), ("Fern", 2), ("Tooth", 1),
+]
+
+test "the second choice keeps a listed find if it can save as many with it" {
+  play(() => {
+    site = on_march_10(18, 30)
+    list_finds(site.leader, add_finds(site, site.ramp, crowded_ramp)[..2])
+    tab = site.leader.open_tab("/")
+    expect offers(tab) == ["A second choice saves 2 more finds"]
+    expect named_on(tab, ".second-choice")
+      == (["Rib (Ramp)", "Jaw (Ramp)", "Tooth (Ramp)"], ["Skeleton (Ramp) Must-save"])
+
+    tab.click("Use the second choice")
+    expect on_course(site.leader) == ["Jaw", "Rib", "Skull", "Tooth"]
+  })
+}
+
+test "of two listed finds that it could keep, the second choice keeps the higher" {
+  play(() => {
+    site = on_march_10(18, 30)
+    ids = add_finds(site, site.ramp, crowded_ramp)
+    list_finds(site.leader, [ids[0], add_find(site.leader, "Paddle", site.ramp, 3), ids[1]])
+    tab = site.leader.open_tab("/")
+    expect standings(tab) == [is_kept, is_kept, gives_way]
+    expect named_on(tab, ".second-choice")
+      == (
+        ["Paddle (Ramp) Must-save", "Rib (Ramp)", "Jaw (Ramp)", "Tooth (Ramp)"],
+        ["Skeleton (Ramp) Must-save", "Skull (Ramp) Must-save"],
+      )
+    expect tab.is_visible("It saves the greatest number, but not Skeleton (must-save).")
+
+    is_second = each(true, false)
+    tab.click(if is_second { "Use the second choice" } else { "Use this order" })
+    expect on_course(site.leader).join(" ")
+      == if is_second { "Jaw Paddle Rib Tooth" } else { "Paddle Skeleton" }
   })
 }
