@@ -172,7 +172,11 @@ test "the plan offers the orders that the model says, and says why a find isn't 
   if plan.suggestion is some(offer) { expect best.is_met_by(case.follow(offer.order)) }
 
   expect (plan.second_choice is not none) == (best.greatest > max(present.size, best.total))
-  if plan.second_choice is some(offer) { expect case.follow(offer.order).size == best.greatest }
+  if plan.second_choice is some(offer) {
+    saved = case.follow(offer.order)
+    expect saved.size == best.greatest
+    expect case.listed().filter(id => saved.has(id)) == case.listed_in_fullest()
+  }
 
   for offer in [plan.suggestion, plan.second_choice].filter_map(it => it) {
     saved = case.follow(offer.order)
@@ -189,6 +193,42 @@ test "the plan offers the orders that the model says, and says why a find isn't 
       id if best.listed.has(id) => some(:kept)
       id if outcomes.any(saved => saved.has(id)) => some(:gives_way)
       else => some(:hopeless)
+    }
+  }
+}
+
+// The listed finds that the second choice saves. Going down the list, that's each one which some
+// order of the greatest number saves with those above it.
+fn Case.listed_in_fullest(self) -> List<Text> {
+  var outcomes = @outcomes([], @as_recorded(), 0)
+  greatest = outcomes.map(saved => saved.size).max()
+  outcomes.retain(saved => saved.size == greatest)
+  for id in @listed() {
+    if outcomes.any(saved => saved.has(id)) { outcomes.retain(saved => saved.has(id)) }
+  }
+
+  @listed().filter(id => outcomes[0].has(id))
+}
+
+// Few drawn cases have a second choice, so this puts a listed find that takes all of the first
+// zone's four working days in front of three that are drawn.
+test "the second choice saves the listed finds that the model says, and the first of those alike" (
+  days: (Effort, Effort, Effort),
+  last_zone: Which,
+  picks: (Small, Small, Small),
+) {
+  for listed in 0..=3 {
+    waiting: Waiting = [(0, 4), (0, days.0), (0, days.1), (last_zone, days.2)]
+    all_picks: Picks = [0, picks.0, picks.1, picks.2]
+    case = Case { dates: (7, 4), waiting, begun: :nothing, day_off: 0, picks: all_picks[..=listed] }
+    offer = Plan(case.survey(), Site { name: none, time_zone: none }).second_choice else continue
+    saved = case.follow(offer.order)
+    expect saved.size == case.best(0).greatest
+    expect case.listed().filter(id => saved.has(id)) == case.listed_in_fullest()
+
+    unlisted = case.as_recorded().filter(at => not case.listed().has("{at}"))
+    for at in unlisted.filter(it => saved.has("{it}")) {
+      expect unlisted.all(it => it >= at or waiting[it] != waiting[at] or saved.has("{it}"))
     }
   }
 }

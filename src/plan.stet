@@ -11,7 +11,9 @@ import ./outlook {
 }
 import ./planning/forecast { Crew }
 import ./planning/jobs { Job, Task, fits }
-import ./planning/kept { keeping_respects_list, kept_of, respects_list }
+import ./planning/kept {
+  keeping_respects_list, kept_of, respects_list, respects_list_for_its_total,
+}
 import ./planning/suggestion { suggest }
 import ./site_settings { Site, site_of }
 import ./state { State }
@@ -96,7 +98,7 @@ spec fn shows_best_order(site: Survey, plan: Plan) -> Bool {
 }
 
 // No order saves more than the second choice, which is only offered if it beats both the present
-// order and the suggested one.
+// order and the suggested one. It only gives up a listed find for that total, or for one above it.
 spec fn offers_the_most(site: Survey, plan: Plan) -> Bool {
   (crew, queue) = (site.crew(), site.queue())
   to_beat = max(plan.queue.count(is_safe), plan.suggested_queue.count(is_safe))
@@ -106,6 +108,7 @@ spec fn offers_the_most(site: Survey, plan: Plan) -> Bool {
     and (every find in plan.second_queue { is_true_to(site, find) })
     and to_beat < plan.second_queue.count(is_safe)
     and none_saves_more(crew, queue, plan.second_queue.count(is_safe))
+    and respects_list_for_its_total(fullest.map(task => crew.job_for(task)), site.listed_jobs(crew))
     and is_offered(second, fullest, plan.second_queue, plan.queue)
 }
 

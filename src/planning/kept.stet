@@ -102,6 +102,17 @@ pub spec fn respects_list(order: [Job], listed: [Job]) -> Bool {
   }
 }
 
+// The same, but only against the orders that save as many as this one.
+pub spec fn respects_list_for_its_total(order: [Job], listed: [Job]) -> Bool {
+  every rival: [Job] {
+    if is_permutation(rival, order) and saved_in(rival).size >= saved_in(order).size {
+      every i in 0..listed.size {
+        gives_way_fairly(saved_in(order), saved_in(rival), listed, i)
+      }
+    }
+  }
+}
+
 spec fn gives_way_fairly(saved: [Job], rival: [Job], listed: [Job], at: Int) -> Bool {
   require 0 <= at < listed.size
 
