@@ -25,7 +25,7 @@
 10. Every change to the plan is in the activity log, and nothing there is ever changed or removed.
 11. No delay or new date is credited or blamed for a find that has been lifted. A started find still counts.
 12. Only the leader changes the must-save list, and that moves no work and no date. It has up to 20 finds, each once. A listed find stays listed when it's started, lifted or lost, and can't be removed.
-13. Going down the list, a waiting find is *kept* if some order saves it together with all those kept above it. The *best order* saves every kept find, and no order that does so saves more. So it never gives up a listed find for the sake of unlisted or lower ones.
+13. Going down the list, a waiting find is *kept* if some order saves it together with all those kept above it. The *best order* saves every kept find, and no order that does so saves more. So it never gives up a listed find for the sake of unlisted or lower ones. The *second choice* saves the greatest number. Going down the list, it saves each waiting find that some order of that number saves together with the listed finds that it saves above.
 14. The spreadsheet of finds has every find once, with the days and outlook that the plan gives it at that moment.
 15. Downloading the spreadsheet changes nothing, not even the activity log, and none of its cells runs as a formula.
 
@@ -46,7 +46,7 @@
 - A new find goes last in the order. One that returns to it goes behind all that the leader has placed, if the order has been changed since it left.
 - A find can be put on the must-save list at any stage, and goes last. The plan shows the list with each find's outlook in the present order. For a waiting or lost one that isn't kept, it says that no order can save it, or else that it gives way to finds above it. A listed find is marked wherever the plan, a delay or a request names it.
 - The best order is suggested when the present one misses a kept find or saves fewer. It says what it rescues and gives up, and how the total changes, which may be a fall. Between unlisted finds that are alike, it keeps the one that the leader put first. The leader is free to ignore it.
-- If some order saves more than both the present and the best one, an order that saves the greatest number is the second choice. It's chosen as if nothing were listed. It names what it rescues and gives up against the present order, and every kept find that it misses.
+- If some order saves more than both the present and the best one, an order that saves the greatest number is the second choice. Between unlisted finds that are alike, it too keeps the one that the leader put first. It names what it rescues and gives up against the present order, and every kept find that it misses.
 - A delay or a new date is judged by the best order with it and without it. If it rescues or gives up a listed find, that's said first, and all that it rescues and gives up is named. Otherwise trading one find for another counts as nothing. What it would do in the present order is shown too, if that differs.
 - A zone's chart gives each delay's change in the total, which may be negative, and marks the delays that rescue a listed find. If a delay rescues a find that the same screen shows as on course, it explains that the best order would otherwise give that find up.
 - A zone's tip is for the shortest delay that rescues a listed find, or if there's none, for the shortest that saves more. Tips of the first kind come first, and within each kind the shortest do. The zone's screen opens on its tip's delay.

@@ -1,6 +1,6 @@
 # Ahead of the Excavators
 
-A fossil rescue plan that builders and paleontologists share. The construction manager enters the date when machines reach each zone. Paleontologists record the finds, and their leader orders the crew's work. The leader also ranks up to 20 finds that must be saved. The app marks what would be reached too late, suggests the best order for that list, offers one that saves the greatest number, and shows what a delay of up to three weeks would rescue, which the leader can then ask for. Everyone with a role can download the finds as a spreadsheet, which has the field notes only for the crew.
+A fossil rescue plan that builders and paleontologists share. The construction manager enters the date when machines reach each zone. Paleontologists record the finds, and their leader orders the crew's work. The leader also ranks up to 20 finds that must be saved. The app marks what would be reached too late, suggests the best order for that list, offers one that saves the greatest number and follows the list as far as that allows, and shows what a delay of up to three weeks would rescue, which the leader can then ask for. Everyone with a role can download the finds as a spreadsheet, which has the field notes only for the crew.
 
 The app can't know which day was meant when a press is held up by a poor signal, so it has one rule. **The day in an open form never changes by itself.** If the site's date is no longer the one that the form opened with as today, the press is stopped once, nothing is saved, and the form says what today is. The next press saves the day that's in the form, under the usual limits. That goes for starting, stopping, reopening, marking as lifted and entering a lift's days.
 
@@ -36,7 +36,7 @@ For what the server sends, whatever the finds, dates and calendar (src/plan.stet
 - A find is called saved or on course just when its last day is before its zone's date, and the plan's total of the two is right.
 - A find that's added to the must-save list goes last, and moving one or taking it off leaves the rest in their order. The plan sends the list in that order. Going down it, a waiting find is *kept* just when it can be saved with all those kept above it. The plan says that no order can save a find just when it can't be saved even alone.
 - The *best order* saves every kept find, and no order that does so saves more. It only gives up a listed find for a higher one. It's suggested just when the present order falls short of it.
-- An order that saves the greatest number is always either the present one or on offer. A second choice saves more than both the present and the best one. Each offer changes the total by as many as it says, and once it's adopted, it's the queue.
+- An order that saves the greatest number is always either the present one or on offer. A second choice saves more than both the present and the best one. It only gives up a listed find if no order that saves as many could save it together with the listed finds that the second choice saves above it. Each offer changes the total by as many as it says, and once it's adopted, it's the queue.
 - A delay or a new date is judged by the best order with it and without it. The change in the total is right, and equals the finds that it's said to rescue less those that it gives up. Lifted finds aren't counted, though a new date can turn one from Saved to Lifted late, or back.
 - In the best order, a delay only lowers the total if it rescues a listed find. The delays that are marked as rescuing one are just those that do.
 - A zone whose date hasn't passed gets a tip just when a delay of up to 21 days would rescue a listed find or save more. It's for the shortest that rescues one, or if none does, the shortest that saves more.
@@ -66,7 +66,7 @@ Where the proofs stop:
 
 ## What's only tested
 - Working out the site's date from its time zone, and that a new working week leaves earlier days as they were.
-- That the suggestion gives up none of the finds that the leader's order saves, if it can, and that finds which the leader hasn't placed are in the order that they were recorded.
+- That the suggestion gives up none of the finds that the leader's order saves, if it can, that of two unlisted finds which are alike an offer keeps the first, and that finds which the leader hasn't placed are in the order that they were recorded.
 - That tips which rescue a listed find come first, and which finds an offer is said to rescue, give up or miss.
 - How the counts divide between saved, on course, too late and lost, each zone's counts, and which finds a zone's or a find's own screen picks out.
 - That the present order is only mentioned if it names other finds than the best one does, and that the date form gets an answer for every date that can be saved.
@@ -82,7 +82,7 @@ The forecast, both offers, the list's standings and each delay are also compared
 
 ## Finding your way
 - src/state.stet has the saved data, src/rules.stet its rules, and src/access.stet who may see and do what.
-- src/planning/ is the scheduling, with no server in it. kept.stet goes down the must-save list, best_order.stet is Moore and Hodgson's method in the time that's left, and optimality.stet is its proof.
+- src/planning/ is the scheduling, with no server in it. kept.stet goes down the must-save list, best_order.stet is Moore and Hodgson's method in the time that's left, and optimality.stet is its proof. fullest.stet is the second choice.
 - src/survey.stet, outlook.stet, what_if.stet and gains.stet apply that to the site. Most other files in src/ export what a screen in site/src/ calls.
 - share/ has what both the server and the page use, such as the words for a find's kind and verdict.
 - src/planning/most_saved.stet, src/true_gain.stet and src/privacy.stet are only for proofs. The first two define what a delay truly saves.

@@ -10,6 +10,7 @@ import ./outlook {
   is_true_to, outlooks, shows_all, shows_order,
 }
 import ./planning/forecast { Crew }
+import ./planning/fullest { suggest_fullest }
 import ./planning/jobs { Job, Task, fits }
 import ./planning/kept {
   keeping_respects_list, kept_of, respects_list, respects_list_for_its_total,
@@ -103,7 +104,7 @@ spec fn offers_the_most(site: Survey, plan: Plan) -> Bool {
   (crew, queue) = (site.crew(), site.queue())
   to_beat = max(plan.queue.count(is_safe), plan.suggested_queue.count(is_safe))
   second = plan.second_choice else return none_saves_more(crew, queue, to_beat)
-  fullest = suggest(crew, queue)
+  fullest = suggest_fullest(crew, queue, site.listed_jobs(crew))
   shows_order(crew, fullest, plan.second_queue)
     and (every find in plan.second_queue { is_true_to(site, find) })
     and to_beat < plan.second_queue.count(is_safe)
@@ -198,7 +199,10 @@ fn Plan.offer_the_most(edit self, site: Survey, finds: [Outlook], kept: [Job]) {
   claim offers_the_most(site, self)
 
   queue = site.queue()
-  fullest = suggest(site.crew(), queue)
+  listed = site.crew().jobs(site.listed())
+  prove listed == site.listed_jobs(site.crew())
+  proof survey.kept_are_queued(site, site.crew(), queue)
+  fullest = suggest_fullest(site.crew(), queue, listed)
   proof survey.reordering_loses_nothing(site, queue, fullest)
   second = outlooks(site, fullest)
   proof queue_is_as_ordered(site, site.crew(), fullest, second)
@@ -344,6 +348,7 @@ export mutation adopt(user: User, edit db: State, edit tx: Tx, seen: Seen<Sugges
   latest = still_on_offer(current(user, db, tx.now), seen)
   gain = latest.difference.gain()
   spec was = Survey(db, user, tx.now)
+  proof survey.kept_are_queued(was, was.crew(), was.queue())
   spec best = offered_order(was, is_second)
   prove latest.order == best.map(task => task.id)
   proof survey.reordering_loses_nothing(was, was.queue(), best)
@@ -368,7 +373,7 @@ fn still_on_offer(shown: Plan, seen: Seen<Suggestion>) -> Suggestion {
 
 spec fn offered_order(site: Survey, is_second: Bool) -> [Task] {
   if is_second {
-    suggest(site.crew(), site.queue())
+    suggest_fullest(site.crew(), site.queue(), site.listed_jobs(site.crew()))
   } else {
     suggest(site.crew(), site.queue(), site.kept())
   }

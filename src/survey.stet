@@ -127,6 +127,8 @@ fn Survey.places(self) -> Map<Text, Int> {
 pub spec fn Survey.listed_finds(self) -> [(Text, Find)] { waiting_among(@finds, @must_save) }
 
 pub spec fn waiting_among(finds: Map<Text, Find>, ids: [Text]) -> [(Text, Find)] {
+  claim result.size <= ids.size
+
   id = ids.last() else return []
   earlier = waiting_among(finds, ids[..ids.size - 1])
   if finds.get(id) is some(find) and find.stage is :waiting {

@@ -1,4 +1,4 @@
-// Offers the best order, and as a second choice, one that saves more by setting the list aside.
+// Offers the best order, and as a second choice, one that saves more by missing a kept find.
 import calls
 import icons { Icon }
 import widgets/toasts

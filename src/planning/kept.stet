@@ -29,6 +29,16 @@ pub fn keep(listed: [Job]) -> List<Job> {
   kept
 }
 
+pub fn fits_beside(kept: [Job], job: Job) -> Bool {
+  proved require fits(kept)
+  claim result == fits(kept + [job])
+
+  by_deadline = kept.sorted_by(it => it.room)
+  proof fits_if_time_is_left(by_deadline, job)
+  prove fits(kept + [job]) == fits(by_deadline + [job])
+  job.task.days <= room_beside(by_deadline, job.room)
+}
+
 // Whether this many more days of work can be due within `room`, with no kept job made late.
 pub spec fn leaves_time(kept: [Job], room: Int, days: Int) -> Bool {
   every later: Int {
@@ -113,7 +123,7 @@ pub spec fn respects_list_for_its_total(order: [Job], listed: [Job]) -> Bool {
   }
 }
 
-spec fn gives_way_fairly(saved: [Job], rival: [Job], listed: [Job], at: Int) -> Bool {
+pub spec fn gives_way_fairly(saved: [Job], rival: [Job], listed: [Job], at: Int) -> Bool {
   require 0 <= at < listed.size
 
   saved.has(listed[at])
