@@ -91,6 +91,8 @@ helper presses(seen: Seen<Progress>, today: Date) {
 
   pub fn send(save: fn(Seen<Progress>, Seen<Date>) fails CallError) {
     sent = @retried else seen
+
+    // allow(unchecked-edit): No refresh changes `known_today`.
     await save(sent, Seen.of(@known_today)) catch error {
       @retried = if error.code == "changed_elsewhere" { none } else { sent }
       if error.kind is not :invalid { fail error }
@@ -115,6 +117,7 @@ view StartDialog(find: Outlook, today: Date, seen: Seen<Progress>, on.close) {
   }
 
   <FormDialog title="Start on {words.find_name(find)}" on.close={on.close()}>
+    // allow(unchecked-edit): `presses` sends it with what was seen.
     <form on.submit={await save(form)}>
       <Field label="First day of work" name="day" type="date" value={@offered} required/>
       <p class="muted">
@@ -135,6 +138,7 @@ view FinishDialog(find: Outlook, today: Date, seen: Seen<Progress>, on.close) {
   }
 
   <FormDialog title="{words.find_name(find)} is lifted" on.close={on.close()}>
+    // allow(unchecked-edit): `presses` sends it with what was seen.
     <form on.submit={await save(form)}>
       <Field label="Last day of work" name="day" type="date" value={@offered} required/>
       <p class="muted">"It counts as saved if that's before the machines reach {find.zone}."</p>
@@ -154,6 +158,7 @@ view LiftDialog(find: Outlook, today: Date, seen: Seen<Progress>, on.close) {
   }
 
   <FormDialog title="When {words.find_name(find)} was lifted" on.close={on.close()}>
+    // allow(unchecked-edit): `presses` sends it with what was seen.
     <form on.submit={await save(form)}>
       <Field label="First day of work" name="first" type="date" value={@offered?.first} required/>
       <Field label="Last day of work" name="last" type="date" value={@offered?.last} required/>
@@ -175,6 +180,7 @@ view PutBackDialog(find: Outlook, today: Date, seen: Seen<Progress>, on.close) {
   }
 
   <FormDialog title="Put {words.find_name(find)} back in the order" on.close={on.close()}>
+    // allow(unchecked-edit): `presses` sends it with what was seen.
     <form on.submit={await save(form)}>
       <Field
         label="Working days still needed"
