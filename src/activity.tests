@@ -2,10 +2,10 @@ import test_tabs { css }
 import server/scenarios
 import ./finds { change_find, remove_find }
 import ./main { play }
-import ./plan { small_dig, suggestion_for }
-import ./requests { ask_for, grant_first }
+import ./plan { on_march_10, small_dig, suggestion_for }
+import ./requests { ask_for, first_open, grant_first }
 import ./work { finish_find, start_find }
-import ./zones { move_date }
+import ./zones { move_date, rename_zone }
 
 with scenarios, test_tabs
 
@@ -44,5 +44,27 @@ test "the older page starts where the first one ends" {
     expect tab.count(css(".sentence")) == 50
     tab.click("Older")
     expect tab.texts(css(".sentence")) == ["manager added Pit, which the machines reach on Mar 5."]
+  })
+}
+
+test "a request that's declined or withdrawn is logged under the name that its zone has then" {
+  play(() => {
+    site = on_march_10(20, 30)
+    ask_for(site.leader, site.ramp, 5)
+    rename_zone(site.manager, site.ramp, "Old ramp")
+    rename_zone(site.manager, site.cut, "Ramp")
+    is_declined = each(true, false)
+    if is_declined {
+      site.manager.send(Server.requests.decline(first_open(site.manager), ""))
+    } else {
+      site.leader.send(Server.requests.withdraw(first_open(site.leader)))
+    }
+
+    expect site.manager.open_tab("/activity").texts(css(".sentence"))[..4] == [
+      "{if is_declined { "manager declined" } else { "leader withdrew" }} the request for Old ramp.",
+      "manager renamed Cut to Ramp.",
+      "manager renamed Ramp to Old ramp.",
+      "leader asked for 5 more days for Ramp.",
+    ]
   })
 }

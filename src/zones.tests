@@ -21,6 +21,11 @@ pub fn move_date(member: TestClient, id: Str, day: Int) {
   _ = member.send(Server.zones.update(id, Edit.of(was, ZoneDetails { ..was, arrival: march(day) })))
 }
 
+pub fn rename_zone(manager: TestClient, id: Str, name: Name) {
+  was = zone_as_seen(manager, id).details
+  _ = manager.send(Server.zones.update(id, Edit.of(was, ZoneDetails { ..was, name })))
+}
+
 test "the manager adds zones, moves a date and removes a zone" with scenarios, test_tabs {
   play(() => {
     tab = as_role(:manager).open_tab("/zones")
