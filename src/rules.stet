@@ -228,6 +228,15 @@ pub State is saved_state.Stored {
     kept_log = tx.keeps_rule("the log is only added to, in one's own name", only_grows)
     proved require kept_log
 
+    names_zones_truly = activity.all_changes(before.activity, (_, _, now) => {
+      entry = now else return true
+      name = zone_named_in(entry.event) else return true
+      is_about_zone(before, after, name)
+    })
+
+    kept_names = tx.keeps_rule("a new entry calls its zone by its present name", names_zones_truly)
+    proved require kept_names
+
     is_plan_unchanged = not is_reordered
       and not is_relisted
       and (site_name, time_zone) == (before.site_name, before.time_zone)
@@ -349,4 +358,34 @@ fn is_true_answer(before: State, after: State, answer: Answer) -> Bool {
     :overtaken => now != was
     :granted(until) => now == until
   }
+}
+
+// This has no `else`, so that a new kind of entry has to be listed.
+fn zone_named_in(event: Event) -> Text? {
+  match event {
+    :zone_added(zone, _) | :zone_renamed(_, zone) | :date_moved(zone, _, _) | :zone_removed(zone) =>
+      zone
+    :find_recorded(_, zone, _) | :find_corrected(_, zone, _) => zone
+    :days_asked(zone, _) | :request_declined(zone) | :request_withdrawn(zone) => zone
+    :find_renamed(_, _) | :find_removed(_) | :find_reordered(_, _) | :suggestion_adopted(_) => none
+    :work_started(_, _) | :find_lifted(_, _) | :find_put_back(_, _) | :lift_recorded(_, _, _) =>
+      none
+    :find_listed(_) | :find_ranked(_, _) | :find_unlisted(_) => none
+    :site_changed | :calendar_changed => none
+  }
+}
+
+// Whether a change is to the zone that now has this name, to its request or to one of its finds. A
+// zone that's removed goes by its last name.
+fn is_about_zone(before: State, after: State, name: Text) -> Bool {
+  State { zones, open_requests, finds, .. } = after
+  not zones.all_changes(before.zones, (_, was, now) => (now else was)?.name != name)
+    or not open_requests.all_changes(
+      before.open_requests,
+      (id, _, _) => zones.get(id)?.name != name,
+    )
+    or not finds.all_changes(before.finds, (_, _, now) => {
+      find = now else return true
+      zones.get(find.zone_id)?.name != name
+    })
 }

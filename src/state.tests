@@ -322,6 +322,29 @@ test "the log is only added to, in one's own name" {
   expect who_may(db => db.activity.put("1", reworded)).is_empty()
 }
 
+fn may_log(role: Role, event: Event, make_edit: fn(edit State)) -> Bool {
+  is_allowed(role, db => {
+    db.activity.put("2", Entry { ..entry_by("ann"), event })
+    make_edit(edit db)
+  })
+}
+
+test "a new entry calls its zone by its present name" {
+  name = each("Pit", "Ramp", "Yard", "Old pit")
+  expect may_log(:manager, :request_declined(name), db => {
+    settle(edit db, request_for("yard", 20), :declined)
+  }) == (name == "Yard")
+
+  expect may_log(:manager, :date_moved(name, march(10), march(11)), db => {
+    db.zones.put("pit", Zone { name: "Old pit", arrival: march(11) })
+  }) == (name == "Old pit")
+
+  expect may_log(:manager, :zone_removed(name), db => db.zones.remove("ramp")) == (name == "Ramp")
+  expect may_log(:leader, :find_corrected("fern", name, 2), db => {
+    put_find(edit db, "fern", "ramp", :waiting)
+  }) == (name == "Ramp")
+}
+
 fn needs_logging(role: Role, make_edit: fn(edit State)) -> Bool {
   is_allowed(role, make_edit) and not is_allowed_unlogged(role, make_edit)
 }
