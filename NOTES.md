@@ -22,7 +22,7 @@
 7. Only the leader asks for days or withdraws a request, and only the manager answers. A request is settled once, and never vanishes without an outcome. A grant gives at least a day, and no more than was asked for.
 8. Nobody adopts an order, starts, finishes or stops a find, enters a lift's days, asks for days or answers a request on figures that have changed since they saw them. For work on a find, those include its own zone's date, and no other zone's, and the day that the form took for today. The day in an open form never changes by itself.
 9. Field notes, which say exactly where a fossil lies, are only for paleontologists and their leader. They're removed with their find. In anyone else's spreadsheet, their cells are empty.
-10. Every change to the plan is in the activity log, and nothing there is ever changed or removed.
+10. Every change to the plan is in the activity log, and nothing there is ever changed or removed. A new entry calls a zone by the name that it has at that moment.
 11. No delay or new date is credited or blamed for a find that has been lifted. A started find still counts.
 12. Only the leader changes the must-save list, and that moves no work and no date. It has up to 20 finds, each once. A listed find stays listed when it's started, lifted or lost, and can't be removed.
 13. Going down the list, a waiting find is *kept* if some order saves it together with all those kept above it. The *best order* saves every kept find, and no order that does so saves more. So it never gives up a listed find for the sake of unlisted or lower ones. The *second choice* saves the greatest number. Going down the list, it saves each waiting find that some order of that number saves together with the listed finds that it saves above.

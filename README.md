@@ -27,7 +27,7 @@ For every mutation, including any that's added later (src/rules.stet):
 - Work starts by today, before its zone's date, and not before an earlier lift ended. A lift ends by today. A started find keeps its first day when it's lifted, and any other days that are entered begin before the zone's date.
 - Recorded work never overlaps, apart from a day on which one piece ends and another begins.
 - Only the leader asks, and for 1 to 21 days. A request only closes with one answer, which never changes. Only the manager grants or declines, and a grant moves the date by at least a day and no more than was asked.
-- Every change to the plan adds to the activity log, which is only added to. What an entry says is only tested, for the main ones.
+- Every change to the plan adds to the activity log, which is only added to. If a new entry names a zone, that's the present name of a zone that the change was about. The rest of what an entry says is only tested, for the main ones.
 - Field notes are removed with their find. They aren't wiped from the server's disk or from backups.
 
 For what the server sends, whatever the finds, dates and calendar (src/plan.stet, must_save.stet, delays.stet and requests.stet):

@@ -233,8 +233,9 @@ export mutation decline(
   }
 
   request = request_as_seen(db, user, tx.now, seen, :manage_site)
+  zone = access.zone(db, user, request.zone_id, :manage_site)
   settle(edit db, edit tx, request.zone_id, :declined, note)
-  activity.log(edit db, edit tx, :request_declined(request.zone))
+  activity.log(edit db, edit tx, :request_declined(zone.name))
 }
 
 export mutation withdraw(user: User, edit db: State, edit tx: Tx, seen: Seen<OpenRequest>) {
@@ -243,8 +244,9 @@ export mutation withdraw(user: User, edit db: State, edit tx: Tx, seen: Seen<Ope
   }
 
   request = request_as_seen(db, user, tx.now, seen, :lead_crew)
+  zone = access.zone(db, user, request.zone_id, :lead_crew)
   settle(edit db, edit tx, request.zone_id, :withdrawn, "")
-  activity.log(edit db, edit tx, :request_withdrawn(request.zone))
+  activity.log(edit db, edit tx, :request_withdrawn(zone.name))
 }
 
 // Whether a request is open, and would be shown just like this now.
