@@ -1,8 +1,8 @@
 import test_tabs { css }
 import server/scenarios { TestClient, wait }
-import ./finds { change_find }
+import ./finds { add_find, change_find }
 import ./main { play }
-import ./plan { shown_dates, small_dig }
+import ./plan { on_march_10, shown_dates, small_dig }
 import ./what_if { later }
 import ./work { pass_days, start_find }
 import ./zones { add_zone, march, move_date }
@@ -57,6 +57,21 @@ test "working weekends from now on doesn't count last weekend as worked" {
     set_week(dig.leader, [1, 2, 3, 4, 5, 6, 7])
     skull = dig.leader.send(Server.finds.one(dig.skull)).find
     expect skull.work?.last == march(10) and skull.verdict is :too_late
+  })
+}
+
+test "a new week applies on the day it's saved, even if a time zone has just put the date back" {
+  play(() => {
+    site = on_march_10(20, 30)
+    _ = add_find(site.leader, "Skull", site.ramp, 2)
+    set_week(site.leader, [1, 2, 3, 4, 5])
+    set_time_zone(site.manager, "Pacific/Honolulu")
+    tab = site.leader.open_tab("/settings")
+    tab.click("Tuesday")
+    tab.click("Save the week")
+    tab.click("Plan")
+    expect tab.has_text(css("hgroup"), "Tuesday, March 9, 2027")
+    expect shown_dates(tab) == ["Mar 10 – Mar 11"]
   })
 }
 
