@@ -55,6 +55,17 @@ export mutation update_workweek(
   edit tx: Tx,
   change: Edit<Workweek>,
 ) -> Workweek {
+  // The new week applies from the site's date on, and earlier days keep theirs.
+  spec today = (old db).today((old tx).now).day_number()
+  claim if succeeds {
+    every day: Int {
+      db.week_on(day)
+        == if day < today { (old db).week_on(day) } else { result.days.map(it => Int(it)) }
+    }
+  }
+
+  claim if (old db).has_latest_week_last() { db.has_latest_week_last() }
+
   access.permit(user, :lead_crew)
   workweek = change.over(Workweek { days: copy db.workdays })
   db.change_week(db.today(tx.now), workweek.days)

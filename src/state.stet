@@ -157,6 +157,18 @@ pub spec fn State.differs_only_in_notes(self, other: State) -> Bool {
   identical(self, State { ..other, field_notes: @field_notes })
 }
 
+// The crew's week on a day, as `calendar.works_on_its_weekdays` has it.
+pub spec fn State.week_on(self, day: Int) -> [Int] {
+  @past_weeks.first_where(week => day < week.until)?.weekdays else @workdays.map(it => Int(it))
+}
+
+// The calendar relies on this.
+pub spec fn State.has_latest_week_last(self) -> Bool {
+  every week in @past_weeks {
+    @past_weeks.last() is some(latest) and week.until <= latest.until
+  }
+}
+
 // The only way to change the crew's week. Earlier days keep theirs, or else a started find would be
 // credited with days that nobody worked.
 pub fn State.change_week(edit self, today: Date, days: Weekdays) {

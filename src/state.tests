@@ -1,5 +1,6 @@
 // These tests break each rule in rules.stet on purpose. The mutations never do, so nothing else
 // would notice if a rule were weakened or removed.
+import ./planning/calendar { Calendar }
 import ./zones { march }
 
 // It's March 5, and the machines reached the cut yesterday. The pit has a fern that's waiting and a
@@ -360,4 +361,23 @@ test "a change to the plan is logged" {
   expect needs_logging(:leader, db => put_find(edit db, each("fern", "new"), "ramp", :waiting))
   expect needs_logging(:leader, db => put_find(edit db, "skull", "pit", lifted(4, 5)))
   expect is_allowed_unlogged(:leader, db => db.save_notes("tooth", "By the oak"))
+}
+
+// ## The crew's week
+
+// Each is saved on a day of March, which a new time zone may have put back.
+type SavedOn = Int where 8 <= it <= 12
+type SavedWeeks = List<(SavedOn, Weekdays)> where it.size <= 5
+
+test "a week applies from the day it's saved, in whatever order the days come" (saves: SavedWeeks) {
+  var db = State {}, diary = List.filled(20, db.workdays)
+  for (today, week) in saves {
+    db.change_week(march(today), week)
+    for day in today..diary.size { diary[day] = week }
+
+    calendar = Calendar { weekdays: db.workdays.map(it => Int(it)), past_weeks: db.past_weeks }
+    for day in 1..diary.size {
+      expect calendar.is_working(march(day).day_number()) == diary[day].has(march(day).weekday())
+    }
+  }
 }
