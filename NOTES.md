@@ -32,7 +32,7 @@
 ## Other rules
 - A server has one site and one crew.
 - The admin is trusted. They can give any role to a second account of their own, and changes of role aren't in the activity log.
-- Work is counted in whole working days, Monday to Friday unless the leader changes that. A new week applies from the day it's saved, and earlier days keep the week that they had. Days to spare are working days, while lateness and delays are calendar days.
+- Work is counted in whole working days, Monday to Friday unless the leader changes that. A new week applies from the site's date when it's saved, even if a new time zone has put that back, and earlier days keep the week that they had. Days to spare are working days, while lateness and delays are calendar days.
 - Today is the date in the site's time zone, which is UTC until the manager chooses one. It counts as a whole day until midnight, so in the evening a find with no days to spare is still on course.
 - The manager may move a date that has passed, since only they know whether the machines really came. The zone's waiting finds then return to the order.
 - A lifted find's verdict follows its zone's date, so one that was lifted late counts as saved if that's moved past its last day.

@@ -44,6 +44,9 @@ For what the server sends, whatever the finds, dates and calendar (src/plan.stet
 - An offer is only adopted if its order, and the finds that it rescues, gives up and misses, are as the leader saw them. Asking, answering and withdrawing only go through if the dates, and what the days would rescue, are as they were seen. For a grant, that includes the days that are given.
 - Starting, finishing, stopping and entering a lift's days only go through if the find's zone, that zone's date, and the find's estimate, stage and recorded days are as they were seen, and the site's date is the one that the form took for today. None of them changes another find or this one's zone, and only stopping or reopening changes its estimate.
 
+For the crew's week (src/site_settings.stet):
+- A week that's saved applies to every day from the site's date on, and each earlier day keeps the week that it had.
+
 For the spreadsheet (src/spreadsheet.stet):
 - It's written from a list that has every find once, with the days and outlook that the plan gives it. A lifted find has its recorded days. A find's rank is its place on the must-save list. Turning that list into rows and cells is only tested.
 - No cell begins a formula, whichever of the usual separators the file is read with. That goes by Stet's CSV library, which doesn't count one that follows a space. The file hasn't been opened in a spreadsheet program.
@@ -65,7 +68,7 @@ Where the proofs stop:
 - The must-save list has up to 20 finds, each once. Its type can hold no other.
 
 ## What's only tested
-- Working out the site's date from its time zone, and that a new working week leaves earlier days as they were.
+- Working out the site's date from its time zone.
 - That the suggestion gives up none of the finds that the leader's order saves, if it can, that of two unlisted finds which are alike an offer keeps the first, and that finds which the leader hasn't placed are in the order that they were recorded.
 - That tips which rescue a listed find come first, and which finds an offer is said to rescue, give up or miss.
 - How the counts divide between saved, on course, too late and lost, each zone's counts, and which finds a zone's or a find's own screen picks out.

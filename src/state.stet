@@ -175,7 +175,11 @@ pub fn State.change_week(edit self, today: Date, days: Weekdays) {
   claim @workdays == days
 
   until = today.day_number()
-  if days != @workdays and @past_weeks.all(week => week.until < until) {
+  if @past_weeks.find_where(week => week.until >= until) is some(at) {
+    // This replaces any change from today on. A new time zone may have put one in the future.
+    @past_weeks.truncate(at + 1)
+    @past_weeks[at].until = until
+  } else if days != @workdays {
     @past_weeks.push(PastWeek { weekdays: @workdays.map(day => Int(day)), until })
   }
 
