@@ -1,7 +1,7 @@
 # Notes
 
 ## Open questions
-- Should people outside the crew get the field notes in the spreadsheet? The ticket gives the file, with its Field notes column, to everyone who can see the Finds screen, but rule 9 keeps the notes to the crew. Rule 9 is kept, so a builder, the manager and the admin get that column with empty cells. The crew's own file has the notes, so it isn't the one to hand round at a meeting.
+There are none.
 
 ## Rules that always hold
 | Who | Sees | Does |

@@ -1,4 +1,5 @@
 # Reviews
+Each review is of the commit that it names. Bugs 1 to 4 have since been fixed, and so has the old day that an out-of-date screen offered. The question about the spreadsheet's field notes is settled.
 
 ## 9 January 2027, of commit 582d5e6
 Three bugs were found, and only the first is likely to cost a find. In each case below, today is Wednesday 10 March 2027 and the crew has always worked seven days a week.
