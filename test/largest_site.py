@@ -122,8 +122,16 @@ def check(manager, leader, zone_ids):
     manager.timed("requests/grant", seen=request, given=given, note="")
     assert manager.call("requests/list")["settled"][0]["until"] == delay["until"]
 
-    seen = {field: plan["queue"][0][field] for field in ("id", "zone_id", "arrival", "days", "stage")}
-    leader.timed("work/record_lift", seen=seen, today=plan["today"], first=plan["today"], last=plan["today"])
+    for member, export, arguments in [(manager, "decline", {"note": ""}), (leader, "withdraw", {})]:
+        leader.call("requests/ask", seen=leader.call("delays/explore", zone_id=zone_ids[0], days=21)["delay"], reason="")
+        member.timed(f"requests/{export}", seen=member.call("requests/list")["open"][0], **arguments)
+
+    today = plan["today"]
+    steps = {"start": {"day": today}, "finish": {"day": today}, "put_back": {"days": 1}}
+    for step, arguments in (steps | {"record_lift": {"first": today, "last": today}}).items():
+        find = leader.call("finds/one", id=plan["queue"][0]["id"])["find"]
+        seen = {field: find[field] for field in ("id", "zone_id", "arrival", "days", "stage")}
+        leader.timed(f"work/{step}", seen=seen, today=today, **arguments)
     assert leader.call("plan/current")["tally"]["saved"] == 1
 
 
