@@ -869,16 +869,22 @@ test "a form is stopped for each new day since it opened, and for none before"
   set_time_limit(120s)
   play(() => {
     (site, form) = (on_march_10(20, 30), each(Form.all))
+    pass_time(14h + 55m)
     tab = screen_for(site, form)
-    wake_next_day(tab)
+    wait(10m)
     open_form(tab, form)
-    logged = log_size(site.leader)
-    for day in 12..12 + each(0, 2) {
-      wake_next_day(tab)
+
+    // It's now just after midnight on the 11th. Time zones change the day faster than waiting does.
+    changes: List<(Text, Int)> = [("Pacific/Honolulu", 10), ("Asia/Tokyo", 11)]
+    for (time_zone, day) in changes[..each(0, 2)] {
+      set_time_zone(site.manager, time_zone)
+      wait(5s)
+      was = log_size(site.leader)
       tab.click(form.sender)
-      expect log_size(site.leader) == logged and tab.has_text(css("dialog"), "Mar {day}.")
+      expect log_size(site.leader) == was and tab.has_text(css("dialog"), "Mar {day}.")
     }
 
+    logged = log_size(site.leader)
     tab.click(form.sender)
     expect log_size(site.leader) == logged + 1
   })
