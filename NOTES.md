@@ -20,7 +20,7 @@ There are none.
 5. The crew works on one find at a time. Two pieces of work share only a day on which one ends and the other begins, and none is recorded for a day that hasn't come. Marking a find as lifted keeps the day on which it was started, and only the leader changes a lift's days.
 6. While a find is started or lifted, it stays in its zone and can't be removed. A zone that has finds can't be removed.
 7. Only the leader asks for days or withdraws a request, and only the manager answers. A request is settled once, and never vanishes without an outcome. A grant gives at least a day, and no more than was asked for.
-8. Nobody adopts an order, starts, finishes or stops a find, enters a lift's days, asks for days or answers a request on figures that have changed since they saw them. For work on a find, those include its own zone's date, and no other zone's, and the day that the form took for today. The day in an open form never changes by itself.
+8. Nobody adopts an order, starts, finishes or stops a find, enters a lift's days, asks for days or answers a request on figures that have changed since they saw them. For work on a find, those include its own zone's date and the day that the form took for today, but no other zone's date. The day in an open form never changes by itself.
 9. Field notes, which say exactly where a fossil lies, are only for paleontologists and their leader. They're removed with their find. In anyone else's spreadsheet, their cells are empty.
 10. Every change to the plan is in the activity log, and nothing there is ever changed or removed. A new entry calls a zone by the name that it has at that moment.
 11. No delay or new date is credited or blamed for a find that has been lifted. A started find still counts.
