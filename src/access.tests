@@ -3,14 +3,14 @@ import test_tabs
 import server/access_test { Customer }
 import server/scenarios { TestClient, anonymous, wait }
 import server/two_worlds
-import ./account { joined, signed_in }
 import ./finds { FindDetails, add_find, change_find, details }
 import ./main { play }
 import ./must_save { list_finds }
-import ./people { as_role, invited }
+import ./people
 import ./requests { ask_for, first_open, grant_first }
-import ./zones { add_zone }
 import ./site_settings
+import ./testing/accounts { as_role, invited, joined, signed_in }
+import ./zones { add_zone }
 
 // Everyone works on the same plan, so this checks that each role is refused all that isn't listed
 // for it below. It finds each export by itself, including any that's added later.

@@ -1,15 +1,15 @@
 import test_tabs { BrowserTab, css }
 import server/scenarios { TestClient }
-
 import ./finds { add_find, change_find }
 import ./main { play }
 import ./must_save { is_hopeless, is_kept, list_finds, named_on, shown_list, standings }
 import ./outlook { Mention }
-import ./people { as_role }
 import ./plan { Cutting, add_finds, on_march_10, small_dig, suggestion_for }
 import ./requests { ask_for, first_open }
-import ./work { finish_find, pass_days, start_find, stop_find }
-import ./zones { march, move_date, zone_as_seen }
+import ./testing/accounts { as_role }
+import ./testing/days { march, pass_days }
+import ./work { finish_find, start_find, stop_find }
+import ./zones { move_date, zone_as_seen }
 
 with scenarios, test_tabs
 

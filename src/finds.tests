@@ -1,8 +1,8 @@
 import test_tabs { css }
 import server/scenarios { TestClient, kill, start }
 import ./main { play }
-import ./people { as_role }
 import ./plan { small_dig }
+import ./testing/accounts { as_role }
 import ./zones { add_zone, zone_as_seen }
 
 pub fn details(name: Name, zone_id: Str, days: WorkDays) -> FindDetails {

@@ -1,12 +1,12 @@
 // Compares the forecast, the suggestion and what a delay saves with a slow model, which walks the
 // calendar a day at a time and tries every order. It shares no code with them.
-import ./planning/calendar { Calendar }
-import ./planning/suggestion { suggest }
-import ./state { Dates, Find, Stage, Zone }
-import ./zones { march }
 import ./outlook { Mention, outlooks }
 import ./plan { Plan }
+import ./planning/calendar { Calendar }
+import ./planning/suggestion { suggest }
 import ./site_settings { Site }
+import ./state { Dates, Find, Stage, Zone }
+import ./testing/days { march }
 
 type Small = Int where 0 <= it <= 11
 type Which = Int where 0 <= it <= 1

@@ -4,9 +4,10 @@ import server/scenarios { TestClient }
 import ../share/labels { Kind }
 import ./finds { FindDetails }
 import ./must_save { list_finds }
-import ./people { invited }
 import ./state { Name, WorkDays }
-import ./work { finish_find, pass_days, start_find }
+import ./testing/accounts { invited }
+import ./testing/days { pass_days }
+import ./work { finish_find, start_find }
 import ./zones { add_zone }
 
 // Starts the server and runs a scene. Put any settings that the server needs here, as in "LIMIT=5".

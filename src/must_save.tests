@@ -1,14 +1,13 @@
 import tasks
 import test_tabs { BrowserTab, css }
 import server/scenarios { TestClient, wait }
-import ./account { signed_in }
 import ./finds { add_find, remove_find }
 import ./main { play }
-import ./people { as_role }
 import ./plan {
   Cutting, add_finds, on_march_10, order_of, shown_dates, shown_order, small_dig, suggestion_for,
 }
 import ./state { Name, WorkDays }
+import ./testing/accounts { as_role, signed_in }
 import ./work { finish_find, start_find }
 
 with scenarios, test_tabs

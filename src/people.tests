@@ -1,26 +1,9 @@
 import test_tabs { open_tab }
-import server/scenarios { TestClient, anonymous, becomes_true, checkpoint }
-import ./account { join_by_form, mailed_code, signed_in }
+import server/scenarios { anonymous, becomes_true, checkpoint }
 import ./main { play }
 import ./people
 import ./reset
-import ./roles { Role }
-
-// Returns someone whom the admin has invited, and their account's id.
-pub fn invited(name: Str, role: Role = :waiting) -> (TestClient, Text) {
-  (admin, since) = (signed_in("admin"), checkpoint())
-  admin.send(Server.people.invite(name, "{name.lower_ascii()}@example.com", role))
-  anonymous().send(Server.reset.set_password(mailed_code(name, since), "a-password"))
-  (signed_in(name.lower_ascii()), id_of(admin, name.lower_ascii()))
-}
-
-fn id_of(staff: TestClient, name: Str) -> Text {
-  everyone = staff.send(Server.people.list())
-  copy (everyone.first_where(it => it.email == "{name}@example.com") else panic("not listed")).id
-}
-
-// Invites someone whose name is their role's.
-pub fn as_role(role: Role) -> TestClient { invited(role.name, role).0 }
+import ./testing/accounts { id_of, invited, join_by_form, mailed_code, signed_in }
 
 test "an admin invites a leader, makes them a builder, and disables them"
     with scenarios, test_tabs {

@@ -3,10 +3,11 @@ import test_tabs { BrowserTab, css }
 import server/scenarios { TestClient, becomes_true, wait }
 import ./finds { add_find, change_find, remove_find }
 import ./main { play }
-import ./people { as_role }
 import ./site_settings { set_week }
 import ./state { Name, WorkDays }
-import ./work { pass_days, start_find }
+import ./testing/accounts { as_role }
+import ./testing/days { pass_days }
+import ./work { start_find }
 import ./zones { add_zone, move_date }
 
 // Today is Monday the 1st. The pit has 4 working days left, and the ramp has 7.

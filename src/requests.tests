@@ -6,10 +6,10 @@ import ./delays { skeleton_a_day_short }
 import ./finds { add_find, change_find }
 import ./main { play }
 import ./must_save { list_finds, named_on }
-import ./people { as_role }
 import ./plan { add_finds, on_march_10, shown_order, shown_tally, small_dig }
-import ./work { pass_days }
-import ./zones { ZoneDetails, add_zone, march, move_date, zone_as_seen }
+import ./testing/accounts { as_role }
+import ./testing/days { march, pass_days }
+import ./zones { ZoneDetails, add_zone, move_date, zone_as_seen }
 
 with scenarios
 

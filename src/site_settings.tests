@@ -3,9 +3,10 @@ import server/scenarios { TestClient, wait }
 import ./finds { add_find, change_find }
 import ./main { play }
 import ./plan { on_march_10, shown_dates, small_dig }
+import ./testing/days { march, pass_days }
 import ./what_if { later }
-import ./work { pass_days, start_find }
-import ./zones { add_zone, march, move_date }
+import ./work { start_find }
+import ./zones { add_zone, move_date }
 
 with scenarios, test_tabs
 

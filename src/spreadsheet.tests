@@ -2,14 +2,13 @@ import tasks
 import test_tabs { BrowserTab, css }
 import server/scenarios { TestClient, anonymous }
 import ../share/labels { Kind }
-import ./account { joined, signed_in }
 import ./finds { FindDetails, add_find, change_find }
 import ./main { play }
 import ./must_save { list_finds }
-import ./people { as_role, invited }
 import ./plan { Cutting, on_march_10 }
 import ./site_settings { set_time_zone }
 import ./state { FieldNotes, Name, WorkDays }
+import ./testing/accounts { as_role, invited, joined, signed_in }
 import ./work { finish_find, start_find }
 import ./zones { move_date }
 

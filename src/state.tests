@@ -1,7 +1,7 @@
 // These tests break each rule in rules.stet on purpose. The mutations never do, so nothing else
 // would notice if a rule were weakened or removed.
 import ./planning/calendar { Calendar }
-import ./zones { march }
+import ./testing/days { march }
 
 // It's March 5, and the machines reached the cut yesterday. The pit has a fern that's waiting and a
 // skull that's started, and the ramp is bare. The yard has a tooth with field notes, and a shell

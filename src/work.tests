@@ -1,18 +1,19 @@
 import tasks
 import test_tabs { BrowserTab, css }
-import server/scenarios { TestClient, kill, wait }
+import server/scenarios { TestClient, wait }
 import ./finds { add_find, change_find, remove_find }
 import ./main { play }
 import ./outlook { Outlook }
-import ./people { as_role }
 import ./plan {
   Cutting, Dig, add_finds, on_march_10, order_of, shown_dates, shown_order, shown_tally,
   shown_verdicts, small_dig, suggestion_for,
 }
 import ./site_settings { set_time_zone }
 import ./state { Name }
+import ./testing/accounts { as_role }
+import ./testing/days { march, pass_days, pass_time }
 import ./what_if { later }
-import ./zones { add_zone, march, move_date }
+import ./zones { add_zone, move_date }
 
 fn outlook_of(member: TestClient, id: Str) -> Outlook { member.send(Server.finds.one(id)).find }
 
@@ -35,15 +36,6 @@ pub fn finish_find(member: TestClient, id: Str, day: Int) {
 
 pub fn stop_find(member: TestClient, id: Str, days_left: WorkDays) {
   member.send(Server.work.put_back(progress(member, id), today_for(member), days_left))
-}
-
-// The server is down meanwhile, which makes the wait quick and tests a restart too.
-pub fn pass_days(count: Int) { pass_time(24h * count) }
-
-fn pass_time(duration: Duration) {
-  kill()
-  wait(duration)
-  scenarios.start([])
 }
 
 test "the leader starts the next find, and a paleontologist marks it as lifted"

@@ -1,11 +1,9 @@
 import test_tabs { css }
 import server/scenarios { TestClient, kill, start, wait }
 import ./main { play }
-import ./people { as_role }
+import ./testing/accounts { as_role }
+import ./testing/days { march }
 import ./what_if { later }
-
-// Scenes begin on Monday, March 1.
-pub fn march(day: Int) -> Date { Date.of(2027, 3, day) else panic("March has no such day") }
 
 pub fn add_zone(manager: TestClient, name: Name, day: Int) -> Text {
   manager.send(Server.zones.add(ZoneDetails { name, arrival: march(day) }))
