@@ -3,14 +3,16 @@ import test_tabs
 import server/access_test { Customer }
 import server/scenarios { TestClient, anonymous, wait }
 import server/two_worlds
-import ./finds { FindDetails, add_find, change_find, details }
+import ./finds { FindDetails }
 import ./main { play }
-import ./must_save { list_finds }
+import ./must_save
 import ./people
-import ./requests { ask_for, first_open, grant_first }
+import ./requests
 import ./site_settings
 import ./testing/accounts { as_role, invited, joined, signed_in }
-import ./zones { add_zone }
+import ./testing/steps {
+  add_find, add_zone, ask_for, change_find, details, first_open, grant_first, list_finds,
+}
 
 // Everyone works on the same plan, so this checks that each role is refused all that isn't listed
 // for it below. It finds each export by itself, including any that's added later.

@@ -1,11 +1,13 @@
 import test_tabs { css }
 import server/scenarios
-import ./finds { change_find, remove_find }
 import ./main { play }
-import ./plan { on_march_10, small_dig, suggestion_for }
-import ./requests { ask_for, first_open, grant_first }
-import ./work { finish_find, start_find }
-import ./zones { move_date, rename_zone }
+import ./plan
+import ./requests
+import ./testing/sites { on_march_10, small_dig }
+import ./testing/steps {
+  ask_for, change_find, finish_find, first_open, grant_first, move_date, remove_find, rename_zone,
+  start_find, suggestion_for,
+}
 
 with scenarios, test_tabs
 

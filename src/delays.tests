@@ -1,15 +1,18 @@
 import test_tabs { BrowserTab, css }
 import server/scenarios { TestClient }
-import ./finds { add_find, change_find }
+import ./finds
 import ./main { play }
-import ./must_save { is_hopeless, is_kept, list_finds, named_on, shown_list, standings }
 import ./outlook { Mention }
-import ./plan { Cutting, add_finds, on_march_10, small_dig, suggestion_for }
-import ./requests { ask_for, first_open }
+import ./plan
+import ./requests
 import ./testing/accounts { as_role }
 import ./testing/days { march, pass_days }
-import ./work { finish_find, start_find, stop_find }
-import ./zones { move_date, zone_as_seen }
+import ./testing/screens { is_hopeless, is_kept, named_on, shown_list, standings }
+import ./testing/sites { Cutting, add_finds, on_march_10, skeleton_a_day_short, small_dig }
+import ./testing/steps {
+  add_find, ask_for, change_find, finish_find, first_open, list_finds, move_date, start_find,
+  stop_find, suggestion_for, zone_as_seen,
+}
 
 with scenarios, test_tabs
 
@@ -384,13 +387,6 @@ test "whichever way the manager moves a date, the form has named just the finds 
 
 fn tips_for(member: TestClient) -> List<Text> {
   member.send(Server.delays.tips()).map(tip => "{tip.zone} {tip.days}")
-}
-
-// The ramp has four days left, so no order can save the skeleton, whose id is given too.
-pub fn skeleton_a_day_short() -> (Cutting, Text) {
-  site = on_march_10(14, 20)
-  ids = add_finds(site, site.ramp, [("Rib", 2), ("Jaw", 2), ("Skeleton", 5)])
-  (site, ids[2])
 }
 
 test "the tip is for the shortest delay that rescues a listed find, though the total falls" {

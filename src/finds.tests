@@ -1,32 +1,12 @@
 import test_tabs { css }
-import server/scenarios { TestClient, kill, start }
+import server/scenarios { kill, start }
 import ./main { play }
-import ./plan { small_dig }
 import ./testing/accounts { as_role }
-import ./zones { add_zone, zone_as_seen }
-
-pub fn details(name: Name, zone_id: Str, days: WorkDays) -> FindDetails {
-  FindDetails { name, kind: :bone, zone_id, days, notes: "" }
+import ./testing/sites { small_dig }
+import ./testing/steps {
+  add_find, add_zone, change_find, details, record_of, remove_find, zone_as_seen,
 }
-
-pub fn add_find(member: TestClient, name: Name, zone_id: Str, days: WorkDays) -> Text {
-  member.send(Server.finds.add(details(name, zone_id, days)))
-}
-
-fn record_of(member: TestClient, id: Str) -> FindRecord {
-  member.send(Server.finds.one(id)).record else panic("they aren't in the crew")
-}
-
-pub fn change_find(member: TestClient, id: Str, change: fn(edit FindDetails)) {
-  was = record_of(member, id).details
-  var changed = copy was
-  change(edit changed)
-  _ = member.send(Server.finds.update(id, Edit.of(was, changed)))
-}
-
-pub fn remove_find(member: TestClient, id: Str) {
-  member.send(Server.finds.remove(Seen.of(record_of(member, id))))
-}
+import ./zones
 
 test "a find is recorded once, even if it's sent again after the server is killed" with scenarios {
   play(() => {

@@ -1,28 +1,19 @@
 import tasks
 import test_tabs { BrowserTab, css }
 import server/scenarios { TestClient, wait }
-import ./finds { add_find, remove_find }
+import ./finds
 import ./main { play }
-import ./plan {
-  Cutting, add_finds, on_march_10, order_of, shown_dates, shown_order, small_dig, suggestion_for,
-}
 import ./state { Name, WorkDays }
 import ./testing/accounts { as_role, signed_in }
-import ./work { finish_find, start_find }
-
-with scenarios, test_tabs
-
-pub fn list_finds(leader: TestClient, ids: [Text]) {
-  for id in ids { leader.send(Server.must_save.add(id)) }
+import ./testing/screens {
+  gives_way, is_hopeless, is_kept, named_on, shown_dates, shown_list, shown_order, standings,
+}
+import ./testing/sites { Cutting, add_finds, on_march_10, small_dig }
+import ./testing/steps {
+  add_find, finish_find, list_finds, order_of, remove_find, start_find, suggestion_for,
 }
 
-pub fn shown_list(tab: BrowserTab) -> List<Text> { tab.texts(css(".must-save .find-name")) }
-
-pub fn standings(tab: BrowserTab) -> List<Text> { tab.texts(css(".must-save .standing")) }
-
-pub const is_kept = "The best order saves it"
-pub const gives_way = "Gives way to finds above it"
-pub const is_hopeless = "No order can save it"
+with scenarios, test_tabs
 
 test "each change to the list is logged with its find, and moves no work" {
   play(() => {
@@ -208,11 +199,6 @@ test "a find stays listed when it's started, lifted or lost, and can be listed t
 }
 
 // ## The suggestion and the second choice
-
-// The names that a card gives as rescued, and as given up.
-pub fn named_on(tab: BrowserTab, card: Str) -> (List<Text>, List<Text>) {
-  (tab.texts(css("{card} .gained dd")), tab.texts(css("{card} .given-up dd")))
-}
 
 fn offers(tab: BrowserTab) -> List<Text> { tab.texts(css(".suggestion h2, .second-choice h2")) }
 

@@ -1,65 +1,13 @@
 import tasks
 import test_tabs { BrowserTab, css }
-import server/scenarios { TestClient, becomes_true, wait }
-import ./finds { add_find, change_find, remove_find }
+import server/scenarios { becomes_true, wait }
 import ./main { play }
-import ./site_settings { set_week }
-import ./state { Name, WorkDays }
 import ./testing/accounts { as_role }
-import ./testing/days { pass_days }
-import ./work { start_find }
-import ./zones { add_zone, move_date }
-
-// Today is Monday the 1st. The pit has 4 working days left, and the ramp has 7.
-//
-//     Skull  pit   4 days  1st to 4th    in time, with none to spare
-//     Fern   pit   2 days                too late to start
-//     Jaw    pit   2 days                too late to start
-//     Fish   ramp  3 days  5th to 9th    in time, with none to spare
-//
-// The best order gives up the skull for the other three.
-pub data Dig {
-  manager: TestClient,
-  leader: TestClient,
-  pit: Text,
-  ramp: Text,
-  skull: Text,
-  fern: Text,
-  jaw: Text,
-  fish: Text,
+import ./testing/screens { shown_dates, shown_order, shown_tally, shown_verdicts }
+import ./testing/sites { on_march_10, small_dig }
+import ./testing/steps {
+  add_find, add_zone, change_find, move_date, order_of, remove_find, start_find, suggestion_for,
 }
-
-pub fn small_dig() -> Dig {
-  (manager, leader) = (as_role(:manager), as_role(:leader))
-  (pit, ramp) = (add_zone(manager, "Pit", 5), add_zone(manager, "Ramp", 10))
-  (skull, fern) = (add_find(leader, "Skull", pit, 4), add_find(leader, "Fern", pit, 2))
-  (jaw, fish) = (add_find(leader, "Jaw", pit, 2), add_find(leader, "Fish", ramp, 3))
-  Dig { manager, leader, pit, ramp, skull, fern, jaw, fish }
-}
-
-// A site with two zones and no finds yet, whose crew has always worked seven days a week.
-pub data Cutting { manager: TestClient, leader: TestClient, ramp: Text, cut: Text }
-
-// Takes each zone's date, as a day of March.
-pub fn on_march_10(ramp: Int, cut: Int) -> Cutting {
-  (manager, leader) = (as_role(:manager), as_role(:leader))
-  set_week(leader, [1, 2, 3, 4, 5, 6, 7])
-  (ramp_id, cut_id) = (add_zone(manager, "Ramp", ramp), add_zone(manager, "Cut", cut))
-  pass_days(9)
-  Cutting { manager, leader, ramp: ramp_id, cut: cut_id }
-}
-
-// Records finds in one zone, in this order, and gives their ids.
-pub fn add_finds(site: Cutting, zone_id: Str, finds: [(Name, WorkDays)]) -> List<Text> {
-  finds.map(((name, days)) => add_find(site.leader, name, zone_id, days))
-}
-
-pub fn shown_order(tab: BrowserTab) -> List<Text> { tab.texts(css(".queue .find-name")) }
-pub fn shown_verdicts(tab: BrowserTab) -> List<Text> { tab.texts(css(".chart .verdict")) }
-pub fn shown_dates(tab: BrowserTab) -> List<Text> { tab.texts(css(".chart .dates")) }
-
-// Saved, on course, too late and lost.
-pub fn shown_tally(tab: BrowserTab) -> Text { tab.texts(css(".stats .figure")).join(" ") }
 
 test "the plan shows when each find is reached, and marks those that are too late"
     with scenarios, test_tabs {
@@ -147,14 +95,6 @@ test "an empty plan says what to do first" with scenarios, test_tabs {
 }
 
 // ## Changing the order
-
-pub fn order_of(member: TestClient) -> List<Text> {
-  member.send(Server.plan.current()).queue.map(find => find.name)
-}
-
-pub fn suggestion_for(member: TestClient) -> Seen<Suggestion> {
-  Seen.of(member.send(Server.plan.current()).suggestion else panic("there's no suggestion"))
-}
 
 test "the leader previews the suggestion, sees what it gives up, and adopts it"
     with scenarios, test_tabs {

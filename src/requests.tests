@@ -2,40 +2,19 @@ import calls { Edit }
 import tasks
 import test_tabs { css }
 import server/scenarios { TestClient, becomes_true, wait }
-import ./delays { skeleton_a_day_short }
-import ./finds { add_find, change_find }
 import ./main { play }
-import ./must_save { list_finds, named_on }
-import ./plan { add_finds, on_march_10, shown_order, shown_tally, small_dig }
+import ./plan
 import ./testing/accounts { as_role }
 import ./testing/days { march, pass_days }
-import ./zones { ZoneDetails, add_zone, move_date, zone_as_seen }
+import ./testing/screens { named_on, shown_order, shown_tally }
+import ./testing/sites { add_finds, on_march_10, skeleton_a_day_short, small_dig }
+import ./testing/steps {
+  add_find, add_zone, ask_for, change_find, delay_as_seen, first_open, grant_first, list_finds,
+  move_date, preview, zone_as_seen,
+}
+import ./zones { ZoneDetails }
 
 with scenarios
-
-fn delay_as_seen(member: TestClient, zone_id: Str, days: ExtraDays) -> Seen<Delay> {
-  Seen.of(member.send(Server.delays.explore(zone_id, days)).delay else panic("its date has passed"))
-}
-
-pub fn ask_for(member: TestClient, zone_id: Str, days: ExtraDays) {
-  member.send(Server.requests.ask(delay_as_seen(member, zone_id, days), "For the skull"))
-}
-
-pub fn first_open(member: TestClient) -> Seen<OpenRequest> {
-  Seen.of(member.send(Server.requests.list()).open[0])
-}
-
-// What the manager's form shows for that many days.
-pub fn preview(manager: TestClient, zone_id: Str, days: ExtraDays) -> Seen<Delay> {
-  Seen.of(manager.send(Server.delays.preview(zone_id, days)))
-}
-
-pub fn grant_first(manager: TestClient, days: ExtraDays) {
-  request = first_open(manager)
-  manager.send(
-    Server.requests.grant(request, preview(manager, request.value.delay.zone_id, days), "")
-  )
-}
 
 fn outcomes(member: TestClient) -> List<Outcome> {
   member.send(Server.requests.list()).settled.map(request => request.outcome)

@@ -1,19 +1,16 @@
 import test_tabs { css }
-import server/scenarios { TestClient, wait }
-import ./finds { add_find, change_find }
+import server/scenarios { wait }
+import ./finds
 import ./main { play }
-import ./plan { on_march_10, shown_dates, small_dig }
 import ./testing/days { march, pass_days }
+import ./testing/screens { shown_dates }
+import ./testing/sites { on_march_10, small_dig }
+import ./testing/steps {
+  add_find, add_zone, change_find, move_date, set_time_zone, set_week, start_find,
+}
 import ./what_if { later }
-import ./work { start_find }
-import ./zones { add_zone, move_date }
 
 with scenarios, test_tabs
-
-pub fn set_time_zone(manager: TestClient, time_zone: Text) {
-  was = manager.send(Server.site_settings.current()).site
-  _ = manager.send(Server.site_settings.update_site(Edit.of(was, Site { ..was, time_zone })))
-}
 
 test "the forecast follows the crew's week and its days off" {
   play(() => {
@@ -38,11 +35,6 @@ test "the forecast follows the crew's week and its days off" {
     tab.click("Plan")
     expect shown_dates(tab) == ["Mar 1 – Mar 5", "", "", "Mar 6 – Mar 9"]
   })
-}
-
-pub fn set_week(leader: TestClient, days: Weekdays) {
-  was = leader.send(Server.site_settings.current()).workweek
-  _ = leader.send(Server.site_settings.update_workweek(Edit.of(was, Workweek { days })))
 }
 
 test "working weekends from now on doesn't count last weekend as worked" {

@@ -2,15 +2,14 @@ import tasks
 import test_tabs { BrowserTab, css }
 import server/scenarios { TestClient, anonymous }
 import ../share/labels { Kind }
-import ./finds { FindDetails, add_find, change_find }
+import ./finds { FindDetails }
 import ./main { play }
-import ./must_save { list_finds }
-import ./plan { Cutting, on_march_10 }
-import ./site_settings { set_time_zone }
 import ./state { FieldNotes, Name, WorkDays }
 import ./testing/accounts { as_role, invited, joined, signed_in }
-import ./work { finish_find, start_find }
-import ./zones { move_date }
+import ./testing/sites { Cutting, on_march_10 }
+import ./testing/steps {
+  add_find, change_find, finish_find, list_finds, move_date, set_time_zone, start_find,
+}
 
 with scenarios, test_tabs
 

@@ -1,42 +1,19 @@
 import tasks
 import test_tabs { BrowserTab, css }
 import server/scenarios { TestClient, wait }
-import ./finds { add_find, change_find, remove_find }
+import ./finds
 import ./main { play }
-import ./outlook { Outlook }
-import ./plan {
-  Cutting, Dig, add_finds, on_march_10, order_of, shown_dates, shown_order, shown_tally,
-  shown_verdicts, small_dig, suggestion_for,
-}
-import ./site_settings { set_time_zone }
+import ./plan
 import ./state { Name }
 import ./testing/accounts { as_role }
 import ./testing/days { march, pass_days, pass_time }
+import ./testing/screens { shown_dates, shown_order, shown_tally, shown_verdicts }
+import ./testing/sites { Cutting, Dig, add_finds, on_march_10, small_dig }
+import ./testing/steps {
+  add_find, add_zone, change_find, finish_find, move_date, order_of, outlook_of, progress,
+  record_days, remove_find, set_time_zone, start_find, suggestion_for, today_for,
+}
 import ./what_if { later }
-import ./zones { add_zone, move_date }
-
-fn outlook_of(member: TestClient, id: Str) -> Outlook { member.send(Server.finds.one(id)).find }
-
-fn progress(member: TestClient, id: Str) -> Seen<Progress> {
-  Outlook { zone_id, arrival, days, stage, .. } = outlook_of(member, id)
-  Seen.of(Progress { id, zone_id, arrival, days, stage })
-}
-
-fn today_for(member: TestClient) -> Seen<Date> {
-  Seen.of(member.send(Server.site_settings.current()).today)
-}
-
-pub fn start_find(member: TestClient, id: Str, day: Int) {
-  member.send(Server.work.start(progress(member, id), today_for(member), march(day)))
-}
-
-pub fn finish_find(member: TestClient, id: Str, day: Int) {
-  member.send(Server.work.finish(progress(member, id), today_for(member), march(day)))
-}
-
-pub fn stop_find(member: TestClient, id: Str, days_left: WorkDays) {
-  member.send(Server.work.put_back(progress(member, id), today_for(member), days_left))
-}
 
 test "the leader starts the next find, and a paleontologist marks it as lifted"
     with scenarios, test_tabs {
@@ -410,12 +387,6 @@ test "a mistyped day is put right, and the forecast and the log follow" with sce
     expect plan.texts(css(".sentence"))[0]
       == "leader corrected the lift of Jaw to Mar 8 – Mar 9, in place of Mar 8 – Mar 10."
   })
-}
-
-fn record_days(member: TestClient, id: Str, first: Int, last: Int) {
-  member.send(
-    Server.work.record_lift(progress(member, id), today_for(member), march(first), march(last))
-  )
 }
 
 test "nobody but the leader is offered the form, or can enter a lift's days"

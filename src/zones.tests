@@ -1,28 +1,10 @@
 import test_tabs { css }
-import server/scenarios { TestClient, kill, start, wait }
+import server/scenarios { kill, start, wait }
 import ./main { play }
 import ./testing/accounts { as_role }
 import ./testing/days { march }
+import ./testing/steps { add_zone, move_date, zone_as_seen }
 import ./what_if { later }
-
-pub fn add_zone(manager: TestClient, name: Name, day: Int) -> Text {
-  manager.send(Server.zones.add(ZoneDetails { name, arrival: march(day) }))
-}
-
-pub fn zone_as_seen(member: TestClient, id: Str) -> ShownZone {
-  zones = member.send(Server.zones.list()).zones.map(listed => listed.zone)
-  zones.first_where(zone => zone.id == id) else panic("not listed")
-}
-
-pub fn move_date(member: TestClient, id: Str, day: Int) {
-  was = zone_as_seen(member, id).details
-  _ = member.send(Server.zones.update(id, Edit.of(was, ZoneDetails { ..was, arrival: march(day) })))
-}
-
-pub fn rename_zone(manager: TestClient, id: Str, name: Name) {
-  was = zone_as_seen(manager, id).details
-  _ = manager.send(Server.zones.update(id, Edit.of(was, ZoneDetails { ..was, name })))
-}
 
 test "the manager adds zones, moves a date and removes a zone" with scenarios, test_tabs {
   play(() => {
