@@ -10,8 +10,8 @@ import ./testing/days { march, pass_days }
 import ./testing/screens { is_hopeless, is_kept, named_on, shown_list, standings }
 import ./testing/sites { Cutting, add_finds, on_march_10, skeleton_a_day_short, small_dig }
 import ./testing/steps {
-  add_find, ask_for, change_find, finish_find, first_open, list_finds, move_date, start_find,
-  stop_find, suggestion_for, zone_as_seen,
+  add_find, ask_for, change_find, finish_find, first_open, list_finds, move_date, outlook_of,
+  start_find, stop_find, suggestion_for, zone_as_seen,
 }
 
 with scenarios, test_tabs
@@ -163,8 +163,8 @@ test "the manager sees what a new date would cost before saving it" {
     tab.click("Edit Pit")
     tab.type("Machines arrive", "2027-03-03")
     expect tab.is_visible("At best, the crew could then save 1 fewer find.")
-    expect named_in(tab, ".at-best") == ([], ["Jaw (Pit)"])
-    expect named_in(tab, ".as-ordered") == (["Fern (Pit)"], ["Skull (Pit)"])
+    expect named_on(tab, "dialog .at-best") == ([], ["Jaw (Pit)"])
+    expect named_on(tab, "dialog .as-ordered") == (["Fern (Pit)"], ["Skull (Pit)"])
     tab.type("Machines arrive", "9999-03-03")
     expect tab.count(css("dialog .given-up")) == 0
   })
@@ -216,7 +216,7 @@ test "no delay rescues a find that was lifted late, though its verdict follows t
     tab.type("Machines arrive", "2027-03-11")
     expect said_in_form(tab) == [as_many_at_best] and not tab.has_text(css("dialog"), "Jaw")
     tab.click("Save")
-    expect site.leader.send(Server.finds.one(jaw)).find.verdict is :saved
+    expect outlook_of(site.leader, jaw).verdict is :saved
   })
 }
 
@@ -319,7 +319,7 @@ test "a date that only helps in another order says that it does nothing in this 
     tab = site.manager.open_tab("/requests")
     tab.click("Grant…")
     tab.type("Days to give", "3")
-    expect named_in(tab, ".at-best") == (["Rib (Ramp)"], [])
+    expect named_on(tab, "dialog .at-best") == (["Rib (Ramp)"], [])
     expect tab.is_visible("In the crew's present order, it rescues nothing and gives up nothing.")
   })
 }
@@ -337,15 +337,14 @@ type DayOfMarch = Int where 10 <= it <= 20
 type Effort = Int where 1 <= it <= 5
 type FewFinds = List<(Bool, Effort)> where 2 <= it.size <= 4
 
-fn on_course(member: TestClient) -> List<Text> {
+// This includes a find that has been started.
+fn on_course_with_zones(member: TestClient) -> List<Text> {
   finds = member.send(Server.finds.list()).finds.filter(find => find.verdict is :in_time)
   finds.map(find => "{find.name} ({find.zone})").sorted()
 }
 
-// The names that the open form gives as rescued, and as given up.
-fn named_in(tab: BrowserTab, part: Str) -> (List<Text>, List<Text>) {
-  (gained, given_up) = (css("dialog {part} .gained dd"), css("dialog {part} .given-up dd"))
-  (tab.texts(gained).sorted(), tab.texts(given_up).sorted())
+fn in_any_order(named: (List<Text>, List<Text>)) -> (List<Text>, List<Text>) {
+  (named.0.sorted(), named.1.sorted())
 }
 
 test "whichever way the manager moves a date, the form has named just the finds that it changes" (
@@ -372,12 +371,12 @@ test "whichever way the manager moves a date, the form has named just the finds 
     }
 
     is_warned = tab.count(css("dialog .as-ordered")) > 0
-    said = named_in(tab, if is_warned { ".as-ordered" } else { "" })
-    expect not is_warned or said != named_in(tab, ".at-best")
+    said = in_any_order(named_on(tab, if is_warned { "dialog .as-ordered" } else { "dialog" }))
+    expect not is_warned or said != in_any_order(named_on(tab, "dialog .at-best"))
 
-    before = on_course(site.manager)
+    before = on_course_with_zones(site.manager)
     tab.click(if is_grant { "Move the date" } else { "Save" })
-    after = on_course(site.manager)
+    after = on_course_with_zones(site.manager)
     expect zone_as_seen(site.manager, site.ramp).details.arrival == march(chosen)
     expect said == (after.filter(it => not before.has(it)), before.filter(it => not after.has(it)))
   })
@@ -456,7 +455,7 @@ test "a listed find doesn't interrupt the started one, until the leader stops th
     tab.reload()
     expect standings(tab) == [is_kept] and tips_for(site.leader).is_empty()
     tab.click("Use this order")
-    expect on_course(site.leader) == ["Log (Cut)", "Skull (Ramp)"]
+    expect on_course_with_zones(site.leader) == ["Log (Cut)", "Skull (Ramp)"]
   })
 }
 
@@ -471,12 +470,12 @@ test "the date form says first that a listed find is given up, though the total 
     expect tab.texts(css("dialog .at-best p")) == [
       "At best, this would give up Skeleton, a must-save find. The crew could then save as many finds overall.",
     ]
-    expect named_in(tab, "") == (["Rib (Ramp)"], ["Skeleton (Ramp) Must-save"])
+    expect named_on(tab, "dialog") == (["Rib (Ramp)"], ["Skeleton (Ramp) Must-save"])
 
     tab.type("Machines arrive", "2027-03-15")
-    expect named_in(tab, ".at-best") == ([], ["Tooth (Ramp)"])
-    expect named_in(tab, ".as-ordered")
-      == (["Jaw (Ramp)", "Rib (Ramp)"], ["Skeleton (Ramp) Must-save"])
+    expect named_on(tab, "dialog .at-best") == ([], ["Tooth (Ramp)"])
+    expect named_on(tab, "dialog .as-ordered")
+      == (["Rib (Ramp)", "Jaw (Ramp)"], ["Skeleton (Ramp) Must-save"])
 
     day = each(14, 15)
     tab.type("Machines arrive", "2027-03-{day}")

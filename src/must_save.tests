@@ -10,7 +10,7 @@ import ./testing/screens {
 }
 import ./testing/sites { Cutting, add_finds, on_march_10, small_dig }
 import ./testing/steps {
-  add_find, finish_find, list_finds, order_of, remove_find, start_find, suggestion_for,
+  add_find, finish_find, list_finds, order_of, record_of, remove_find, start_find, suggestion_for,
 }
 
 with scenarios, test_tabs
@@ -97,7 +97,7 @@ test "a listed find can't be removed until it's off the list" {
 test "of listing a find twice and removing it at the same moment, just one counts" {
   play(() => {
     (dig, ann) = (small_dig(), as_role(:paleontologist))
-    record = ann.send(Server.finds.one(dig.jaw)).record else panic("she's in the crew")
+    record = record_of(ann, dig.jaw)
     simulate(only: [], () => {
       replies = tasks.map_index(3, i => match i {
         0 => ann.post_call(Server.finds.remove(calls.Seen.of(record)))
@@ -202,7 +202,7 @@ test "a find stays listed when it's started, lifted or lost, and can be listed t
 
 fn offers(tab: BrowserTab) -> List<Text> { tab.texts(css(".suggestion h2, .second-choice h2")) }
 
-fn on_course(member: TestClient) -> List<Text> {
+fn waiting_on_course(member: TestClient) -> List<Text> {
   queue = member.send(Server.plan.current()).queue
   queue.filter(find => find.verdict is :in_time).map(find => find.name).sorted()
 }
@@ -229,13 +229,14 @@ test "a listed find is rescued though fewer are saved, and the most are then the
       == (["Skeleton (Ramp) Must-save"], ["Rib (Ramp)", "Jaw (Ramp)"])
 
     tab.click("Use this order")
-    expect on_course(site.leader) == ["Skeleton", "Tooth"]
+    expect waiting_on_course(site.leader) == ["Skeleton", "Tooth"]
     expect offers(tab) == ["A second choice saves 1 more find"]
     expect named_on(tab, ".second-choice")
       == (["Rib (Ramp)", "Jaw (Ramp)"], ["Skeleton (Ramp) Must-save"])
 
     tab.click("Use the second choice")
-    expect on_course(site.leader) == ["Jaw", "Rib", "Tooth"] and shown_list(tab) == ["Skeleton"]
+    expect waiting_on_course(site.leader) == ["Jaw", "Rib", "Tooth"]
+      and shown_list(tab) == ["Skeleton"]
     tab.visit("/activity")
     expect tab.texts(css(".sentence"))[..2] == [
       "leader adopted the suggested order, to save 1 more find.",
@@ -300,7 +301,8 @@ test "both choices can be on offer, and each is previewed and adopted by itself"
 
     is_second = each(true, false)
     tab.click(if is_second { "Use the second choice" } else { "Use this order" })
-    expect on_course(site.leader).join(" ") == if is_second { "Jaw Rib" } else { "Skeleton" }
+    expect waiting_on_course(site.leader).join(" ")
+      == if is_second { "Jaw Rib" } else { "Skeleton" }
   })
 }
 
@@ -320,7 +322,7 @@ test "neither choice is adopted once the list has changed what it says" {
     site.leader.send(Server.must_save.remove(skeleton))
     expect site.leader.send(Server.plan.adopt(calls.Seen.of(second))) fails e
       and e.code == "changed_elsewhere"
-    expect on_course(site.leader) == ["Skeleton", "Tooth"]
+    expect waiting_on_course(site.leader) == ["Skeleton", "Tooth"]
   })
 }
 
@@ -353,7 +355,7 @@ test "the second choice keeps a listed find if it can save as many with it" {
       == (["Rib (Ramp)", "Jaw (Ramp)", "Tooth (Ramp)"], ["Skeleton (Ramp) Must-save"])
 
     tab.click("Use the second choice")
-    expect on_course(site.leader) == ["Jaw", "Rib", "Skull", "Tooth"]
+    expect waiting_on_course(site.leader) == ["Jaw", "Rib", "Skull", "Tooth"]
   })
 }
 
@@ -373,7 +375,7 @@ test "of two listed finds that it could keep, the second choice keeps the higher
 
     is_second = each(true, false)
     tab.click(if is_second { "Use the second choice" } else { "Use this order" })
-    expect on_course(site.leader).join(" ")
+    expect waiting_on_course(site.leader).join(" ")
       == if is_second { "Jaw Paddle Rib Tooth" } else { "Paddle Skeleton" }
   })
 }

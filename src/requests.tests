@@ -1,4 +1,3 @@
-import calls { Edit }
 import tasks
 import test_tabs { css }
 import server/scenarios { TestClient, becomes_true, wait }
@@ -10,9 +9,9 @@ import ./testing/screens { named_on, shown_order, shown_tally }
 import ./testing/sites { add_finds, on_march_10, skeleton_a_day_short, small_dig }
 import ./testing/steps {
   add_find, add_zone, ask_for, change_find, delay_as_seen, first_open, grant_first, list_finds,
-  move_date, preview, zone_as_seen,
+  move_date, preview, rename_zone, zone_as_seen,
 }
-import ./zones { ZoneDetails }
+import ./zones
 
 with scenarios
 
@@ -106,12 +105,7 @@ test "a request is closed if its zone's date is moved or the zone is removed, bu
     dig = small_dig()
     bare = add_zone(dig.manager, "Bare", 20)
     for zone_id in [copy dig.pit, copy bare] { ask_for(dig.leader, zone_id, 2) }
-    was = zone_as_seen(dig.manager, dig.pit).details
-    _ = dig.manager.send(Server.zones.update(dig.pit, Edit.of(was, ZoneDetails {
-      ..was,
-      name: "Hole",
-    })))
-
+    rename_zone(dig.manager, dig.pit, "Hole")
     stale = first_open(dig.manager)
     expect stale.value.zone == "Hole"
 

@@ -1,12 +1,11 @@
 import test_tabs { css }
 import server/scenarios { wait }
-import ./finds
 import ./main { play }
 import ./testing/days { march, pass_days }
 import ./testing/screens { shown_dates }
 import ./testing/sites { on_march_10, small_dig }
 import ./testing/steps {
-  add_find, add_zone, change_find, move_date, set_time_zone, set_week, start_find,
+  add_find, add_zone, change_find, move_date, outlook_of, set_time_zone, set_week, start_find,
 }
 import ./what_if { later }
 
@@ -48,7 +47,7 @@ test "working weekends from now on doesn't count last weekend as worked" {
     pass_days(7)
     if each(false, true) { set_week(dig.leader, [1, 2, 3, 4, 5, 6]) }
     set_week(dig.leader, [1, 2, 3, 4, 5, 6, 7])
-    skull = dig.leader.send(Server.finds.one(dig.skull)).find
+    skull = outlook_of(dig.leader, dig.skull)
     expect skull.work?.last == march(10) and skull.verdict is :too_late
   })
 }
@@ -98,7 +97,7 @@ test "each day of a started find goes by the week that the crew had then" (chang
       day += 1
     }
 
-    expect dig.leader.send(Server.finds.one(dig.skull)).find.work?.last == later(march(1), day - 1)
+    expect outlook_of(dig.leader, dig.skull).work?.last == later(march(1), day - 1)
   })
 }
 

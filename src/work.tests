@@ -11,7 +11,7 @@ import ./testing/screens { shown_dates, shown_order, shown_tally, shown_verdicts
 import ./testing/sites { Cutting, Dig, add_finds, on_march_10, small_dig }
 import ./testing/steps {
   add_find, add_zone, change_find, finish_find, move_date, order_of, outlook_of, progress,
-  record_days, remove_find, set_time_zone, start_find, suggestion_for, today_for,
+  record_days, remove_find, set_time_zone, start_find, stop_find, suggestion_for, today_for,
 }
 import ./what_if { later }
 
@@ -290,13 +290,13 @@ test "stopping work doesn't overwrite an estimate that has just been corrected"
     change_find(as_role(:paleontologist), dig.skull, find => { find.days = 20 })
     wait(5s)
     tab.click("Put it back")
-    expect dig.leader.send(Server.finds.one(dig.skull)).find.days == 20
+    expect outlook_of(dig.leader, dig.skull).days == 20
     expect tab.has_text(css("dialog"), "has changed since")
     expect tab.is_visible("Its whole estimate is 20 days.")
 
     tab.type("Working days still needed", "19")
     tab.click("Put it back")
-    expect dig.leader.send(Server.finds.one(dig.skull)).find.days == 19
+    expect outlook_of(dig.leader, dig.skull).days == 19
   })
 }
 
@@ -421,7 +421,7 @@ test "a lift may end on the day that the started find began, which then loses th
     expect leader.send(Server.plan.current()).in_hand?.work?.last == march(12)
 
     record_days(leader, jaw, 7, 8)
-    expect leader.send(Server.finds.one(jaw)).find.verdict is :saved
+    expect outlook_of(leader, jaw).verdict is :saved
     expect leader.send(Server.plan.current()).in_hand?.work
       == Dates { first: march(8), last: march(13) }
     expect leader.open_tab("/activity").texts(css(".sentence"))[0]
@@ -457,7 +457,7 @@ test "a lift's days aren't entered over a stage or days that weren't seen" with 
     if each(true, false) {
       record_days(site.leader, jaw, 8, 9)
     } else {
-      site.leader.send(Server.work.put_back(progress(site.leader, jaw), today_for(site.leader), 2))
+      stop_find(site.leader, jaw, 2)
     }
 
     expect site.leader.send(stale) fails e and e.code == "changed_elsewhere"

@@ -3,7 +3,7 @@ import server/scenarios { kill, start, wait }
 import ./main { play }
 import ./testing/accounts { as_role }
 import ./testing/days { march }
-import ./testing/steps { add_zone, move_date, zone_as_seen }
+import ./testing/steps { add_zone, move_date, rename_zone, zone_as_seen }
 import ./what_if { later }
 
 test "the manager adds zones, moves a date and removes a zone" with scenarios, test_tabs {
@@ -71,8 +71,7 @@ test "a zone whose date has passed can be renamed, and outlasts a restart" with 
     manager = as_role(:manager)
     pit = add_zone(manager, "Pit", 1)
     wait(25h)
-    was = zone_as_seen(manager, pit).details
-    _ = manager.send(Server.zones.update(pit, Edit.of(was, ZoneDetails { ..was, name: "Old pit" })))
+    rename_zone(manager, pit, "Old pit")
     kill()
     start([])
     expect zone_as_seen(manager, pit).details == ZoneDetails { name: "Old pit", arrival: march(1) }

@@ -1,34 +1,6 @@
-import ./jobs { Task, others_than, saved_by }
+import ./jobs { others_than, saved_by }
 import ./kept { keep }
-
-// Small numbers make ties and tight fits common.
-pub type Small = Int where 0 <= it <= 11
-pub type FewJobs = List<(Small, Small)> where it.size <= 6
-
-pub fn jobs_of(days_and_room: [(Int, Int)]) -> List<Job> {
-  List.filled_by(days_and_room.size, i => {
-    (days, room) = days_and_room[i]
-    Job { task: Task { id: "{i}", days, deadline: room }, room }
-  })
-}
-
-pub fn drawn_jobs(drawn: FewJobs) -> List<Job> {
-  jobs_of(drawn.map(((days, room)) => (days % 5 + 1, Int(room))))
-}
-
-pub fn ids(order: [Job]) -> Text { order.map(job => job.task.id).join(" ") }
-
-pub fn every_order(all: [Job]) -> List<List<Job>> {
-  if all.is_empty() { return [[]] }
-  var orders = List<List<Job>>()
-  for at in 0..all.size {
-    var rest: List<Job> = all
-    first: List<Job> = [rest.remove(at)]
-    for tail in every_order(rest) { orders.push(first + tail) }
-  }
-
-  orders
-}
+import ./samples { FewJobs, Small, drawn_jobs, every_order, ids, jobs_of }
 
 test "it saves as many as trying every order does" (drawn: FewJobs) {
   all = drawn_jobs(drawn)

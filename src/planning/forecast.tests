@@ -1,10 +1,4 @@
-import ./calendar { march, weekdays_only }
-
-pub fn task(id: Str, days: Int, deadline: Int) -> Task {
-  Task { id, days, deadline: march(deadline) }
-}
-
-pub fn crew_free_on(day: Int) -> Crew { Crew { calendar: weekdays_only(), free_from: march(day) } }
+import ./samples { crew_free_on, day_of_march, task }
 
 test "work that ends on the zone's date is too late, and on the day before is in time" {
   expect not crew_free_on(1).schedule([task("skull", 3, 3)])[0].is_saved()
@@ -13,8 +7,10 @@ test "work that ends on the zone's date is too late, and on the day before is in
 
 test "a find that's too late holds up nothing, and has the days that it missed if it could start" {
   slots = crew_free_on(4).schedule([task("skull", 3, 5), task("jaw", 2, 12), task("fern", 1, 8)])
-  expect slots.map(slot => slot.span) == [none, Span { first: march(4), last: march(5) }, none]
-  expect slots.map(slot => slot.missed) == [Span { first: march(4), last: march(8) }, none, none]
+  expect slots.map(slot => slot.span)
+    == [none, Span { first: day_of_march(4), last: day_of_march(5) }, none]
+  expect slots.map(slot => slot.missed)
+    == [Span { first: day_of_march(4), last: day_of_march(8) }, none, none]
   expect slots.map(slot => slot.is_saved()) == [false, true, false]
 }
 

@@ -1,6 +1,6 @@
-import ./best_order { FewJobs, Small, every_order, ids, jobs_of }
 import ./calendar { Calendar }
 import ./jobs { saved_by }
+import ./samples { FewJobs, Small, every_order, ids, jobs_of }
 
 test "a listed find that costs another is passed over, and doesn't hold back those below it" {
   all = jobs_of([(5, 8), (3, 8), (3, 8), (2, 8), (2, 8), (2, 8), (1, 8)])

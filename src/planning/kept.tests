@@ -1,5 +1,5 @@
-import ./best_order { FewJobs, drawn_jobs, every_order, ids, jobs_of }
 import ./jobs { saved_by }
+import ./samples { FewJobs, drawn_jobs, every_order, ids, jobs_of }
 
 test "a find is kept just when some order saves it with all those kept above it" (drawn: FewJobs) {
   listed = drawn_jobs(drawn)

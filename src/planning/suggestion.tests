@@ -1,6 +1,5 @@
-import ./best_order { FewJobs, Small, drawn_jobs, every_order, ids, jobs_of }
-import ./forecast { crew_free_on, task }
 import ./kept { keep }
+import ./samples { FewJobs, Small, crew_free_on, drawn_jobs, every_order, ids, jobs_of, task }
 
 test "an order that already saves the most is left as it is" {
   expect ids(gentlest_best_order(jobs_of([(2, 9), (1, 5), (3, 2)]))) == "0 1 2"

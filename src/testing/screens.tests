@@ -16,7 +16,7 @@ pub const is_kept = "The best order saves it"
 pub const gives_way = "Gives way to finds above it"
 pub const is_hopeless = "No order can save it"
 
-// The names that a card gives as rescued, and as given up.
-pub fn named_on(tab: BrowserTab, card: Str) -> (List<Text>, List<Text>) {
-  (tab.texts(css("{card} .gained dd")), tab.texts(css("{card} .given-up dd")))
+// The names that a card or a form gives as rescued, and as given up. `part` is its CSS selector.
+pub fn named_on(tab: BrowserTab, part: Str) -> (List<Text>, List<Text>) {
+  (tab.texts(css("{part} .gained dd")), tab.texts(css("{part} .given-up dd")))
 }
