@@ -4,10 +4,7 @@ import ./main { play }
 import ./plan
 import ./requests
 import ./testing/sites { on_march_10, small_dig }
-import ./testing/steps {
-  ask_for, change_find, finish_find, first_open, grant_first, move_date, remove_find, rename_zone,
-  start_find, suggestion_for,
-}
+import ./testing/steps { ask_for, change_find, finish_find, first_open, grant_first, move_date, remove_find, rename_zone, start_find, suggestion_for }
 
 with scenarios, test_tabs
 

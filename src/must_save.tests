@@ -5,13 +5,9 @@ import ./finds
 import ./main { play }
 import ./state { Name, WorkDays }
 import ./testing/accounts { as_role, signed_in }
-import ./testing/screens {
-  gives_way, is_hopeless, is_kept, named_on, shown_dates, shown_list, shown_order, standings,
-}
+import ./testing/screens { gives_way, is_hopeless, is_kept, named_on, shown_dates, shown_list, shown_order, standings }
 import ./testing/sites { Cutting, add_finds, on_march_10, small_dig }
-import ./testing/steps {
-  add_find, finish_find, list_finds, order_of, record_of, remove_find, start_find, suggestion_for,
-}
+import ./testing/steps { add_find, finish_find, list_finds, order_of, record_of, remove_find, start_find, suggestion_for }
 
 with scenarios, test_tabs
 

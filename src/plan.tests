@@ -5,9 +5,7 @@ import ./main { play }
 import ./testing/accounts { as_role }
 import ./testing/screens { shown_dates, shown_order, shown_tally, shown_verdicts }
 import ./testing/sites { on_march_10, small_dig }
-import ./testing/steps {
-  add_find, add_zone, change_find, move_date, order_of, remove_find, start_find, suggestion_for,
-}
+import ./testing/steps { add_find, add_zone, change_find, move_date, order_of, remove_find, start_find, suggestion_for }
 
 test "the plan shows when each find is reached, and marks those that are too late"
     with scenarios, test_tabs {
