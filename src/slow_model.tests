@@ -1,12 +1,19 @@
-// Compares the forecast, the suggestion and what a delay saves with a slow model, which walks the
-// calendar a day at a time and tries every order. It shares no code with them.
+// A slow model of the whole plan, which walks the calendar a day at a time and tries every order.
+// The forecast, both offers, the list's standings and each delay are compared with it. It shares no
+// code with them or with their claims, and has to stay that way.
+import time { Date }
+import ./gains { Gains }
 import ./outlook { Mention, outlooks }
 import ./plan { Plan }
 import ./planning/calendar { Calendar }
 import ./planning/suggestion { suggest }
 import ./site_settings { Site }
 import ./state { Dates, Find, Stage, Zone }
+import ./survey { Survey }
 import ./testing/days { march }
+import ./what_if { later }
+
+// ## The model
 
 type Small = Int where 0 <= it <= 11
 type Which = Int where 0 <= it <= 1
@@ -107,6 +114,25 @@ fn Case.best(self, delay: Int) -> Best {
   Best { listed, total: outcomes.map(saved => saved.size).max() else 0, greatest }
 }
 
+// The listed finds that the second choice saves. Going down the list, that's each one which some
+// order of the greatest number saves with those above it.
+fn Case.listed_in_fullest(self) -> List<Text> {
+  var outcomes = @outcomes([], @as_recorded(), 0)
+  greatest = outcomes.map(saved => saved.size).max()
+  outcomes.retain(saved => saved.size == greatest)
+  for id in @listed() {
+    if outcomes.any(saved => saved.has(id)) { outcomes.retain(saved => saved.has(id)) }
+  }
+
+  @listed().filter(id => outcomes[0].has(id))
+}
+
+fn Case.follow(self, order: [Text]) -> List<Text> {
+  @saves(order.map(id => id.to_int() else panic("only waiting finds are ordered")), 0)
+}
+
+// ## The program, against the model
+
 fn Case.survey(self) -> Survey {
   var finds = Map<Text, Find>(), zones = Map<Text, Zone>()
   for zone in 0..2 {
@@ -161,10 +187,6 @@ test "the present order and the suggested one save what the model says" (case: C
   expect suggested.count(outlook.is_safe) == lifted_in_time + case.best(0).total
 }
 
-fn Case.follow(self, order: [Text]) -> List<Text> {
-  @saves(order.map(id => id.to_int() else panic("only waiting finds are ordered")), 0)
-}
-
 test "the plan offers the orders that the model says, and says why a find isn't kept" (case: Case) {
   plan = Plan(case.survey(), Site { name: none, time_zone: none })
   (best, present) = (case.best(0), case.saves(case.as_recorded(), 0))
@@ -195,19 +217,6 @@ test "the plan offers the orders that the model says, and says why a find isn't 
       else => some(:hopeless)
     }
   }
-}
-
-// The listed finds that the second choice saves. Going down the list, that's each one which some
-// order of the greatest number saves with those above it.
-fn Case.listed_in_fullest(self) -> List<Text> {
-  var outcomes = @outcomes([], @as_recorded(), 0)
-  greatest = outcomes.map(saved => saved.size).max()
-  outcomes.retain(saved => saved.size == greatest)
-  for id in @listed() {
-    if outcomes.any(saved => saved.has(id)) { outcomes.retain(saved => saved.has(id)) }
-  }
-
-  @listed().filter(id => outcomes[0].has(id))
 }
 
 // Few drawn cases have a second choice, so this puts a listed find that takes all of the first
