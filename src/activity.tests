@@ -1,10 +1,18 @@
+import calls { Seen }
 import test_tabs { css }
 import server/scenarios
 import ./main { play }
 import ./plan
 import ./requests
+import ./site_settings
+import ./testing/days { march }
+import ./testing/screens { shown_dates, shown_order }
 import ./testing/sites { on_march_10, small_dig }
-import ./testing/steps { ask_for, change_find, finish_find, first_open, grant_first, move_date, remove_find, rename_zone, start_find, suggestion_for }
+import ./testing/steps {
+  add_find, ask_for, change_find, finish_find, first_open, grant_first, move_date, remove_find,
+  rename_zone, set_time_zone, start_find, stop_find, suggestion_for, zone_as_seen,
+}
+import ./zones
 
 with scenarios, test_tabs
 
@@ -32,6 +40,36 @@ test "the log says who did what, newest first, and leaves out field notes" {
       "leader adopted the suggested order, to save 1 more find.",
       "leader recorded Fish in Ramp, at 3 days.",
     ]
+  })
+}
+
+test "the log tells of a stop, a new name, a removed zone, the time zone and a day off" {
+  play(() => {
+    site = on_march_10(20, 30)
+    skull = add_find(site.leader, "Skull", site.ramp, 5)
+    start_find(site.leader, skull, 10)
+    stop_find(site.leader, skull, 3)
+    change_find(site.leader, skull, find => { find.name = "Jaw" })
+    site.manager.send(Server.zones.remove(Seen.of(zone_as_seen(site.manager, site.cut))))
+    set_time_zone(site.manager, "Europe/London")
+    site.leader.send(Server.site_settings.add_days_off(march(11), none, "Rain"))
+
+    tab = site.leader.open_tab("/activity")
+    expect tab.texts(css(".sentence"))[..5] == [
+      "leader changed the crew's calendar.",
+      "manager changed the site's name or time zone.",
+      "manager removed the zone Cut.",
+      "leader renamed Skull to Jaw.",
+      "leader put Skull back in the order, with 3 days to go.",
+    ]
+
+    tab.click("Plan")
+    expect shown_order(tab) == ["Jaw"] and shown_dates(tab) == ["Mar 10 – Mar 13"]
+    tab.visit("/settings")
+    expect tab.texts(css(".days-off button")) == ["Work after all"]
+    tab.click("Work on Thu, Mar 11")
+    tab.click("Plan")
+    expect shown_dates(tab) == ["Mar 10 – Mar 12"]
   })
 }
 

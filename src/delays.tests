@@ -9,7 +9,10 @@ import ./testing/accounts { as_role }
 import ./testing/days { march, pass_days }
 import ./testing/screens { is_hopeless, is_kept, named_on, shown_list, standings }
 import ./testing/sites { Cutting, add_finds, on_march_10, skeleton_a_day_short, small_dig }
-import ./testing/steps { add_find, ask_for, change_find, finish_find, first_open, list_finds, move_date, outlook_of, start_find, stop_find, suggestion_for, zone_as_seen }
+import ./testing/steps {
+  add_find, add_zone, ask_for, change_find, finish_find, first_open, list_finds, move_date,
+  outlook_of, start_find, stop_find, suggestion_for, zone_as_seen,
+}
 
 with scenarios, test_tabs
 
@@ -70,6 +73,34 @@ test "the shortest delay that helps is offered first" {
     change_find(dig.leader, dig.fish, find => { find.days = 4 })
     expect dig.leader.open_tab("/").texts(css(".tips li"))
       == ["Ramp, 1 day later +1 find", "Pit, 6 days later +1 find"]
+  })
+}
+
+test "the plan shows the first four tips, and the zones have them all" {
+  play(() => {
+    site = on_march_10(11, 11)
+    others = ["Pit", "Yard", "Bank"].map(name => add_zone(site.manager, name, 11))
+    for i, zone_id in [copy site.ramp, copy site.cut] + others {
+      _ = add_find(site.leader, "Find {i}", zone_id, 6 - i)
+    }
+
+    tab = site.leader.open_tab("/")
+    expect tab.texts(css(".tips li")) == [
+      "Bank, 1 day later +1 find",
+      "Yard, 2 days later +1 find",
+      "Pit, 3 days later +1 find",
+      "Cut, 4 days later +1 find",
+    ]
+
+    tab.click("Zones")
+    expect tab.texts(css(".zone h2")) == ["Ramp", "Cut", "Pit", "Yard", "Bank"]
+    expect tab.texts(css(".zone .tip")) == [
+      "5 more days would save 1 more find",
+      "4 more days would save 1 more find",
+      "3 more days would save 1 more find",
+      "2 more days would save 1 more find",
+      "1 more day would save 1 more find",
+    ]
   })
 }
 

@@ -5,9 +5,14 @@ import ./finds
 import ./main { play }
 import ./state { Name, WorkDays }
 import ./testing/accounts { as_role, signed_in }
-import ./testing/screens { gives_way, is_hopeless, is_kept, named_on, shown_dates, shown_list, shown_order, standings }
+import ./testing/screens {
+  gives_way, is_hopeless, is_kept, named_on, shown_dates, shown_list, shown_order, shown_tally,
+  standings,
+}
 import ./testing/sites { Cutting, add_finds, on_march_10, small_dig }
-import ./testing/steps { add_find, finish_find, list_finds, order_of, record_of, remove_find, start_find, suggestion_for }
+import ./testing/steps {
+  add_find, finish_find, list_finds, order_of, record_of, remove_find, start_find, suggestion_for,
+}
 
 with scenarios, test_tabs
 
@@ -352,6 +357,25 @@ test "the second choice keeps a listed find if it can save as many with it" {
 
     tab.click("Use the second choice")
     expect waiting_on_course(site.leader) == ["Jaw", "Rib", "Skull", "Tooth"]
+  })
+}
+
+test "the second choice leaves the crew on the find that it has started" {
+  play(() => {
+    site = on_march_10(20, 30)
+    start_find(site.leader, add_find(site.leader, "Log", site.cut, 2), 10)
+    list_finds(site.leader, add_finds(site, site.ramp, crowded_ramp)[..2])
+    tab = site.leader.open_tab("/")
+    expect offers(tab) == ["A second choice saves 2 more finds"]
+    expect named_on(tab, ".second-choice")
+      == (["Rib (Ramp)", "Jaw (Ramp)", "Tooth (Ramp)"], ["Skeleton (Ramp) Must-save"])
+
+    tab.click("Use the second choice")
+    expect tab.is_visible("The crew is on Log") and shown_tally(tab) == "0 5 2 0"
+    expect shown_order(tab)[..4] == ["Skull", "Rib", "Jaw", "Tooth"]
+    expect shown_dates(tab) == [
+      "Mar 10 – Mar 11", "Mar 12 – Mar 14", "Mar 15 – Mar 16", "Mar 17 – Mar 18", "Mar 19", "", "",
+    ]
   })
 }
 

@@ -3,9 +3,11 @@ import test_tabs { BrowserTab, css }
 import server/scenarios { becomes_true, wait }
 import ./main { play }
 import ./testing/accounts { as_role }
-import ./testing/screens { shown_dates, shown_order, shown_tally, shown_verdicts }
-import ./testing/sites { on_march_10, small_dig }
-import ./testing/steps { add_find, add_zone, change_find, move_date, order_of, remove_find, start_find, suggestion_for }
+import ./testing/screens { named_on, shown_dates, shown_order, shown_tally, shown_verdicts }
+import ./testing/sites { add_finds, on_march_10, small_dig }
+import ./testing/steps {
+  add_find, add_zone, change_find, move_date, order_of, remove_find, start_find, suggestion_for,
+}
 
 test "the plan shows when each find is reached, and marks those that are too late"
     with scenarios, test_tabs {
@@ -82,6 +84,29 @@ test "a screen that's left open moves on at midnight, and drops what the machine
   })
 }
 
+test "a lost find returns to its place when the manager moves a date that has passed"
+    with scenarios, test_tabs {
+  play(() => {
+    site = on_march_10(9, 30)
+    _ = add_find(site.leader, "Skull", site.ramp, 2)
+    _ = add_find(site.leader, "Rib", site.cut, 3)
+    tab = site.leader.open_tab("/")
+    expect tab.is_visible("Reached by the machines")
+    expect tab.texts(css(".lost .find-name")) == ["Skull"]
+    expect shown_order(tab) == ["Rib"] and shown_dates(tab) == ["Mar 10 – Mar 12"]
+    tab.visit("/zones/{site.ramp}")
+    expect tab.is_visible(
+      "The machines have reached this zone. Only the construction manager can reopen it."
+    )
+
+    move_date(site.manager, site.ramp, 13)
+    tab.visit("/")
+    expect shown_order(tab) == ["Skull", "Rib"] and shown_verdicts(tab)[0] == "1 day to spare"
+    expect shown_dates(tab) == ["Mar 10 – Mar 11", "Mar 12 – Mar 14"]
+    expect shown_tally(tab) == "0 2 0 0" and not tab.is_visible("Reached by the machines")
+  })
+}
+
 test "an empty plan says what to do first" with scenarios, test_tabs {
   play(() => {
     manager = as_role(:manager)
@@ -111,6 +136,21 @@ test "the leader previews the suggestion, sees what it gives up, and adopts it"
     tab.click("Use this order")
     expect shown_order(tab) == ["Fern", "Jaw", "Fish", "Skull"] and shown_tally(tab) == "0 3 1 0"
     expect tab.count(css(".suggestion")) == 0 and tab.is_visible("Order of work")
+  })
+}
+
+// The tooth, the skull and the jaw would be as many, and would give up only the rib.
+test "a suggestion may give up more of the leader's finds than it has to"
+    with scenarios, test_tabs {
+  play(() => {
+    site = on_march_10(14, 12)
+    _ = add_finds(site, site.ramp, [("Skull", 2), ("Rib", 2)])
+    _ = add_find(site.leader, "Tooth", site.cut, 1)
+    _ = add_finds(site, site.ramp, [("Jaw", 1), ("Fern", 1)])
+    tab = site.leader.open_tab("/")
+    expect tab.is_visible("Another order saves 1 more find")
+    expect named_on(tab, ".suggestion")
+      == (["Tooth (Cut)", "Jaw (Ramp)", "Fern (Ramp)"], ["Skull (Ramp)", "Rib (Ramp)"])
   })
 }
 

@@ -7,7 +7,10 @@ import ./testing/accounts { as_role }
 import ./testing/days { march, pass_days }
 import ./testing/screens { named_on, shown_order, shown_tally }
 import ./testing/sites { add_finds, on_march_10, skeleton_a_day_short, small_dig }
-import ./testing/steps { add_find, add_zone, ask_for, change_find, delay_as_seen, first_open, grant_first, list_finds, move_date, preview, rename_zone, zone_as_seen }
+import ./testing/steps {
+  add_find, add_zone, ask_for, change_find, delay_as_seen, first_open, grant_first, list_finds,
+  move_date, preview, rename_zone, zone_as_seen,
+}
 import ./zones
 
 with scenarios
@@ -208,6 +211,27 @@ test "a request is declined with a note, and another is withdrawn" with test_tab
     expect leader.texts(css(".settled .badge")) == ["Withdrawn", "Declined"]
     expect leader.is_visible("manager, Mar 1, 2027: “The crane is booked.”")
     expect arrival(dig.leader, dig.pit) == march(5)
+  })
+}
+
+test "the soonest zone's request is listed first, and a new date closes just that one"
+    with test_tabs {
+  play(() => {
+    site = on_march_10(20, 30)
+    ask_for(site.leader, site.cut, 2)
+    ask_for(site.leader, site.ramp, 5)
+    tab = site.manager.open_tab("/requests")
+    expect tab.texts(css(".request hgroup a")) == ["Ramp", "Cut"]
+
+    tab.click("Zones")
+    tab.click("Edit Ramp")
+    expect tab.is_visible("A new date closes the leader's request for this zone, unanswered.")
+    tab.type("Machines arrive", "2027-03-22")
+    tab.click("Save")
+    tab.visit("/requests")
+    expect tab.texts(css(".request hgroup a")) == ["Cut"]
+    expect tab.texts(css(".settled strong")) == ["Ramp: 5 more days"]
+    expect tab.texts(css(".settled .badge")) == ["The zone changed"]
   })
 }
 

@@ -4,7 +4,9 @@ import ./main { play }
 import ./testing/days { march, pass_days }
 import ./testing/screens { shown_dates }
 import ./testing/sites { on_march_10, small_dig }
-import ./testing/steps { add_find, add_zone, change_find, move_date, outlook_of, set_time_zone, set_week, start_find }
+import ./testing/steps {
+  add_find, add_zone, change_find, move_date, outlook_of, set_time_zone, set_week, start_find,
+}
 import ./what_if { later }
 
 with scenarios, test_tabs

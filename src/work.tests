@@ -7,10 +7,10 @@ import ./plan
 import ./testing/accounts { as_role }
 import ./testing/days { march, pass_days }
 import ./testing/screens { shown_dates, shown_order, shown_tally, shown_verdicts }
-import ./testing/sites { Dig, small_dig }
+import ./testing/sites { Dig, add_finds, on_march_10, small_dig }
 import ./testing/steps {
   add_zone, change_find, finish_find, move_date, order_of, progress, remove_find, start_find,
-  suggestion_for, today_for,
+  stop_find, suggestion_for, today_for,
 }
 import ./what_if { later }
 
@@ -91,6 +91,23 @@ test "no suggestion interrupts a started find, even one that's too late, but the
     move_date(dig.manager, dig.pit, 20)
     tab.reload()
     expect shown_dates(tab)[3] == "Mar 10 – Mar 15"
+  })
+}
+
+test "a find that's stopped keeps its place, unless the order has been changed meanwhile" {
+  play(() => {
+    site = on_march_10(20, 30)
+    [skull, rib, jaw] =
+      add_finds(site, site.ramp, [("Skull", 2), ("Rib", 2), ("Jaw", 2)]) else never
+    site.leader.send(Server.plan.move(jaw, skull))
+    start_find(site.leader, jaw, 10)
+    stop_find(site.leader, jaw, 2)
+    expect order_of(site.leader) == ["Jaw", "Skull", "Rib"]
+
+    start_find(site.leader, jaw, 10)
+    site.leader.send(Server.plan.move(rib, skull))
+    stop_find(site.leader, jaw, 2)
+    expect order_of(site.leader) == ["Rib", "Skull", "Jaw"]
   })
 }
 

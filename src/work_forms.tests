@@ -402,6 +402,37 @@ test "a time zone that puts the date back stops a form too, whose day then hasn'
 
 // ## A form on the plan, when its find is no longer next
 
+// The skull only ends in time if it's started today. Gives the plan, with its Start form open.
+fn starting_skull(site: Cutting) -> BrowserTab {
+  _ = add_find(site.leader, "Skull", site.ramp, 3)
+  _ = add_find(site.leader, "Rib", site.cut, 2)
+  tab = site.leader.open_tab("/")
+  open_form(tab, :start)
+  tab
+}
+
+test "a form stays open when a new day makes its find too late, until it's canceled" {
+  play(() => {
+    tab = starting_skull(on_march_10(13, 30))
+    wake_next_day(tab)
+    expect days_in(tab, :start) == ["2027-03-10"]
+    expect tab.texts(css(".crew > h2")) == ["No longer next: Skull"]
+    tab.click("Cancel")
+    expect tab.texts(css(".crew > h2")) == ["Next for the crew: Rib"]
+  })
+}
+
+test "a form closes when a moved date makes its find too late on the same day" {
+  play(() => {
+    site = on_march_10(13, 30)
+    tab = starting_skull(site)
+    move_date(site.manager, site.ramp, 12)
+    wait(5s)
+    expect tab.count(css("dialog")) == 0 and tab.is_visible("Next for the crew: Rib")
+    expect order_of(site.leader) == ["Skull", "Rib"]
+  })
+}
+
 test "a form that a new order has closed doesn't come back with a new day" {
   play(() => {
     site = on_march_10(20, 30)
