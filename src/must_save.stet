@@ -4,7 +4,7 @@ import server/backend { Tx, User }
 import ../share/limits { max_listed }
 import ./access
 import ./activity
-import ./plan { is_moved, move_before }
+import ./reordering { is_moved, move_before }
 import ./state { State }
 
 export mutation add(user: User, edit db: State, edit tx: Tx, id: Text) {

@@ -13,6 +13,7 @@ import ./testing/sites { Cutting, add_finds, on_march_10, small_dig }
 import ./testing/steps {
   add_find, finish_find, list_finds, order_of, record_of, remove_find, start_find, suggestion_for,
 }
+import ./plan
 
 with scenarios, test_tabs
 

@@ -16,6 +16,7 @@ import ./planning/kept {
   keeping_respects_list, kept_of, respects_list, respects_list_for_its_total,
 }
 import ./planning/suggestion { suggest }
+import ./reordering { is_moved, move_before }
 import ./site_settings { Site, site_of }
 import ./state { State }
 import ./survey { Survey }
@@ -304,26 +305,6 @@ export mutation move(user: User, edit db: State, edit tx: Tx, id: Text, before: 
   to = move_before(edit order, id, before)
   db.order = order
   activity.log(edit db, edit tx, :find_reordered(find.name, to + 1))
-}
-
-pub spec fn is_moved(was: [Text], now: [Text], id: Str, before: Text?) -> Bool {
-  from = was.find(id) else return false
-  any to in 0..now.size {
-    now[to] == id and now.get(to + 1) == before and now.without(to) == was.without(from)
-  }
-}
-
-// Returns its new place.
-pub fn move_before(edit order: List<Text>, id: Str, before: Text?) -> Size {
-  claim if succeeds { is_moved(old order, order, id, before) }
-
-  from = order.find(id) else fail calls.invalid("That find is no longer waiting.")
-  _ = order.remove(from)
-  to = (if before is some(other) { order.find(other) } else { order.size })
-    else fail calls.invalid("The order has just changed. Try again.")
-
-  order.insert(to, id)
-  to
 }
 
 // The server works both choices out again, and the one that the leader saw is only compared.
