@@ -9,8 +9,8 @@ import ./testing/days { march }
 import ./testing/screens { shown_dates, shown_order }
 import ./testing/sites { on_march_10, small_dig }
 import ./testing/steps {
-  add_find, ask_for, change_find, finish_find, first_open, grant_first, move_date, remove_find,
-  rename_zone, set_time_zone, start_find, stop_find, suggestion_for, zone_as_seen,
+  add_find, ask_for, change_find, finish_find, first_open, grant_first, move_date, offer_for,
+  remove_find, rename_zone, set_time_zone, start_find, stop_find, zone_as_seen,
 }
 import ./zones
 
@@ -19,7 +19,7 @@ with scenarios, test_tabs
 test "the log says who did what, newest first, and leaves out field notes" {
   play(() => {
     dig = small_dig()
-    dig.leader.send(Server.plan.adopt(suggestion_for(dig.leader)))
+    dig.leader.send(Server.plan.adopt(offer_for(dig.leader, :best)))
     dig.leader.send(Server.plan.move(dig.skull, dig.jaw))
     change_find(dig.leader, dig.jaw, find => { find.days = 1 })
     change_find(dig.leader, dig.jaw, find => { find.notes = "Under the oak" })

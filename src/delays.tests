@@ -11,7 +11,7 @@ import ./testing/screens { is_hopeless, is_kept, named_on, shown_list, standings
 import ./testing/sites { Cutting, add_finds, on_march_10, skeleton_a_day_short, small_dig }
 import ./testing/steps {
   add_find, add_zone, ask_for, change_find, finish_find, first_open, list_finds, move_date,
-  outlook_of, start_find, stop_find, suggestion_for, zone_as_seen,
+  offer_for, outlook_of, start_find, stop_find, zone_as_seen,
 }
 
 with scenarios, test_tabs
@@ -58,7 +58,7 @@ test "a zone's screen explains how a delay rescues a find that it shows as on co
     expect tab.count(css(".already-on-course")) == 0
 
     // In the best order the skull is too late, so its rescue needs no explaining.
-    dig.leader.send(Server.plan.adopt(suggestion_for(dig.leader)))
+    dig.leader.send(Server.plan.adopt(offer_for(dig.leader, :best)))
     tab.visit("/zones/{dig.pit}")
     expect tab.texts(css(".gained dd")) == ["Skull (Pit)"]
       and tab.count(css(".already-on-course")) == 0

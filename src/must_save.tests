@@ -3,6 +3,7 @@ import test_tabs { BrowserTab, css }
 import server/scenarios { TestClient, wait }
 import ./finds
 import ./main { play }
+import ./plan
 import ./state { Name, WorkDays }
 import ./testing/accounts { as_role, signed_in }
 import ./testing/screens {
@@ -11,9 +12,8 @@ import ./testing/screens {
 }
 import ./testing/sites { Cutting, add_finds, on_march_10, small_dig }
 import ./testing/steps {
-  add_find, finish_find, list_finds, order_of, record_of, remove_find, start_find, suggestion_for,
+  add_find, finish_find, list_finds, offer_for, order_of, record_of, remove_find, start_find,
 }
-import ./plan
 
 with scenarios, test_tabs
 
@@ -291,7 +291,11 @@ test "both choices can be on offer, and each is previewed and adopted by itself"
     ids = add_finds(site, site.ramp, [("Log", 6), ("Skeleton", 6), ("Rib", 3), ("Jaw", 3)])
     list_finds(site.leader, [ids[1]])
     tab = site.leader.open_tab("/")
-    expect offers(tab).size == 2 and tab.is_visible("It saves as many finds overall.")
+    expect offers(tab) == [
+      "Another order would rescue Skeleton, a must-save find",
+      "A second choice saves 1 more find",
+    ]
+    expect tab.is_visible("It saves as many finds overall.")
     expect tab.is_visible("It saves the greatest number, but not Skeleton (must-save).")
     expect named_on(tab, ".second-choice") == (["Rib (Ramp)", "Jaw (Ramp)"], ["Log (Ramp)"])
     tab.click("Preview it")
@@ -312,7 +316,7 @@ test "neither choice is adopted once the list has changed what it says" {
   play(() => {
     (site, skeleton) = skeleton_last()
     list_finds(site.leader, [skeleton])
-    first = suggestion_for(site.leader)
+    first = offer_for(site.leader, :best)
     site.leader.send(Server.must_save.remove(skeleton))
     expect site.leader.send(Server.plan.adopt(first)) fails e
       and e.message == "The present order now saves as many as any other."
@@ -320,10 +324,9 @@ test "neither choice is adopted once the list has changed what it says" {
 
     list_finds(site.leader, [skeleton])
     site.leader.send(Server.plan.adopt(first))
-    second = site.leader.send(Server.plan.current()).second_choice else panic("it saves more")
+    second = offer_for(site.leader, :second)
     site.leader.send(Server.must_save.remove(skeleton))
-    expect site.leader.send(Server.plan.adopt(calls.Seen.of(second))) fails e
-      and e.code == "changed_elsewhere"
+    expect site.leader.send(Server.plan.adopt(second)) fails e and e.code == "changed_elsewhere"
     expect waiting_on_course(site.leader) == ["Skeleton", "Tooth"]
   })
 }
@@ -335,10 +338,9 @@ test "the second choice isn't adopted if it now misses another kept find" {
       ("Log", 6), ("Skeleton", 6), ("Skull", 6), ("Rib", 3), ("Jaw", 3),
     ])
     list_finds(site.leader, ids[1..3])
-    stale = site.leader.send(Server.plan.current()).second_choice else panic("it saves more")
+    stale = offer_for(site.leader, :second)
     site.leader.send(Server.must_save.move(ids[2], ids[1]))
-    expect site.leader.send(Server.plan.adopt(calls.Seen.of(stale))) fails e
-      and e.code == "changed_elsewhere"
+    expect site.leader.send(Server.plan.adopt(stale)) fails e and e.code == "changed_elsewhere"
   })
 }
 

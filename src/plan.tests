@@ -6,7 +6,7 @@ import ./testing/accounts { as_role }
 import ./testing/screens { named_on, shown_dates, shown_order, shown_tally, shown_verdicts }
 import ./testing/sites { add_finds, on_march_10, small_dig }
 import ./testing/steps {
-  add_find, add_zone, change_find, move_date, order_of, remove_find, start_find, suggestion_for,
+  add_find, add_zone, change_find, move_date, offer_for, order_of, remove_find, start_find,
 }
 
 test "the plan shows when each find is reached, and marks those that are too late"
@@ -229,10 +229,20 @@ test "a new find goes last, and a move beside one that has gone is refused" with
 test "a suggestion isn't adopted if what it would rescue has changed" with scenarios {
   play(() => {
     dig = small_dig()
-    stale = suggestion_for(dig.leader)
+    stale = offer_for(dig.leader, :best)
     change_find(dig.leader, dig.fish, find => { find.days = 4 })
     expect dig.leader.send(Server.plan.adopt(stale)) fails e and e.code == "changed_elsewhere"
     expect order_of(dig.leader) == ["Skull", "Fern", "Jaw", "Fish"]
+  })
+}
+
+test "a suggestion is still adopted if only the days in its preview have changed" with scenarios {
+  play(() => {
+    dig = small_dig()
+    seen = offer_for(dig.leader, :best)
+    change_find(dig.leader, dig.fish, find => { find.days = 2 })
+    dig.leader.send(Server.plan.adopt(seen))
+    expect order_of(dig.leader) == ["Fern", "Jaw", "Fish", "Skull"]
   })
 }
 
@@ -245,7 +255,8 @@ test "nobody else is offered a way to change the order, or can change it"
     expect tab.is_visible("Preview it") and not tab.is_visible("Use this order")
     expect tab.count(css(".queue button")) == 0
     for member in [other, copy dig.manager] {
-      expect member.send(Server.plan.adopt(suggestion_for(member))) fails e and e.kind is :forbidden
+      expect member.send(Server.plan.adopt(offer_for(member, :best))) fails e
+        and e.kind is :forbidden
       expect member.send(Server.plan.move(dig.fish, dig.skull)) fails e and e.kind is :forbidden
     }
   })

@@ -9,7 +9,8 @@ import ./activity { ActivityPage }
 import ./delays { Delay, Tip, ZonePage }
 import ./finds { FindDetails, FindList, FindPage, FindRecord }
 import ./must_save
-import ./plan { Plan, Suggestion }
+import ./offers { Terms }
+import ./plan { Plan }
 import ./requests { OpenRequest, RequestList }
 import ./roles { Role }
 import ./site_settings { Settings, Site, Workweek }
@@ -107,7 +108,7 @@ pub type Mutation =
   | update_find(id: Text, change: Edit<FindDetails>)
   | remove_find(Seen<FindRecord>)
   | move(id: Text, before: Text?)
-  | adopt(Seen<Suggestion>)
+  | adopt(Seen<Terms>)
   | list_find(Text)
   | rank_find(id: Text, before: Text?)
   | unlist_find(Text)

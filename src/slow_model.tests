@@ -3,6 +3,7 @@
 // code with them or with their claims, and has to stay that way.
 import time { Date }
 import ./gains { Gains }
+import ./offers { Choice, Terms }
 import ./outlook { Mention, outlooks }
 import ./plan { Plan }
 import ./planning/calendar { Calendar }
@@ -116,7 +117,7 @@ fn Case.best(self, delay: Int) -> Best {
 
 // The listed finds that the second choice saves. Going down the list, that's each one which some
 // order of the greatest number saves with those above it.
-fn Case.listed_in_fullest(self) -> List<Text> {
+fn Case.listed_in_second_choice(self) -> List<Text> {
   var outcomes = @outcomes([], @as_recorded(), 0)
   greatest = outcomes.map(saved => saved.size).max()
   outcomes.retain(saved => saved.size == greatest)
@@ -170,6 +171,10 @@ fn find_in(zone: Int, days: Effort, stage: Stage) -> Find {
   }
 }
 
+fn offered(plan: Plan, choice: Choice) -> Terms? {
+  plan.offers.first_where(offer => offer.terms.choice == choice)?.terms
+}
+
 fn only_in(these: [Text], others: [Text]) -> List<Text> {
   these.filter(id => not others.has(id)).sorted()
 }
@@ -190,17 +195,17 @@ test "the present order and the suggested one save what the model says" (case: C
 test "the plan offers the orders that the model says, and says why a find isn't kept" (case: Case) {
   plan = Plan(case.survey(), Site { name: none, time_zone: none })
   (best, present) = (case.best(0), case.saves(case.as_recorded(), 0))
-  expect (plan.suggestion is none) == best.is_met_by(present)
-  if plan.suggestion is some(offer) { expect best.is_met_by(case.follow(offer.order)) }
+  expect (offered(plan, :best) is none) == best.is_met_by(present)
+  if offered(plan, :best) is some(offer) { expect best.is_met_by(case.follow(offer.order)) }
 
-  expect (plan.second_choice is not none) == (best.greatest > max(present.size, best.total))
-  if plan.second_choice is some(offer) {
+  expect (offered(plan, :second) is not none) == (best.greatest > max(present.size, best.total))
+  if offered(plan, :second) is some(offer) {
     saved = case.follow(offer.order)
     expect saved.size == best.greatest
-    expect case.listed().filter(id => saved.has(id)) == case.listed_in_fullest()
+    expect case.listed().filter(id => saved.has(id)) == case.listed_in_second_choice()
   }
 
-  for offer in [plan.suggestion, plan.second_choice].filter_map(it => it) {
+  for offer in plan.offers.map(it => it.terms) {
     saved = case.follow(offer.order)
     expect listed_ids(offer.misses) == only_in(best.listed, saved)
     expect offer.difference.gained.map(find => find.id).sorted() == only_in(saved, present)
@@ -230,10 +235,11 @@ test "the second choice saves the listed finds that the model says, and the firs
     waiting: Waiting = [(0, 4), (0, days.0), (0, days.1), (last_zone, days.2)]
     all_picks: Picks = [0, picks.0, picks.1, picks.2]
     case = Case { dates: (7, 4), waiting, begun: :nothing, day_off: 0, picks: all_picks[..=listed] }
-    offer = Plan(case.survey(), Site { name: none, time_zone: none }).second_choice else continue
+    plan = Plan(case.survey(), Site { name: none, time_zone: none })
+    offer = offered(plan, :second) else continue
     saved = case.follow(offer.order)
     expect saved.size == case.best(0).greatest
-    expect case.listed().filter(id => saved.has(id)) == case.listed_in_fullest()
+    expect case.listed().filter(id => saved.has(id)) == case.listed_in_second_choice()
 
     unlisted = case.as_recorded().filter(at => not case.listed().has("{at}"))
     for at in unlisted.filter(it => saved.has("{it}")) {

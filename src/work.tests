@@ -9,8 +9,8 @@ import ./testing/days { march, pass_days }
 import ./testing/screens { shown_dates, shown_order, shown_tally, shown_verdicts }
 import ./testing/sites { Dig, add_finds, on_march_10, small_dig }
 import ./testing/steps {
-  add_zone, change_find, finish_find, move_date, order_of, progress, remove_find, start_find,
-  stop_find, suggestion_for, today_for,
+  add_zone, change_find, finish_find, move_date, offer_for, order_of, progress, remove_find,
+  start_find, stop_find, today_for,
 }
 import ./what_if { later }
 
@@ -238,7 +238,7 @@ fn dig_with_urgent_fish() -> Dig {
 test "a suggestion from before a find was started can't be adopted" {
   play(() => {
     dig = dig_with_urgent_fish()
-    stale = suggestion_for(dig.leader)
+    stale = offer_for(dig.leader, :best)
     start_find(dig.leader, dig.skull, 1)
     expect dig.leader.send(Server.plan.adopt(stale)) fails e and e.code == "changed_elsewhere"
   })
@@ -248,7 +248,7 @@ test "a start and an adopted order at the same moment leave the find started" {
   play(() => {
     dig = dig_with_urgent_fish()
     starting = Server.work.start(progress(dig.leader, dig.skull), today_for(dig.leader), march(1))
-    adopting = Server.plan.adopt(suggestion_for(dig.leader))
+    adopting = Server.plan.adopt(offer_for(dig.leader, :best))
     simulate(only: [], () => {
       replies = tasks.map_index(2, i => {
         if i == 0 { dig.leader.post_call(starting) } else { dig.leader.post_call(adopting) }

@@ -102,12 +102,17 @@ def fill(manager, leader):
     return zone_ids
 
 
+def offered(plan, choice):
+    [terms] = [offer["terms"] for offer in plan["offers"] if offer["terms"]["choice"] == choice]
+    return terms
+
+
 def check(manager, leader, zone_ids):
     plan = leader.timed("plan/current")
     assert len(plan["queue"]) == FINDS
-    difference = plan["suggestion"]["difference"]
+    difference = offered(plan, "best")["difference"]
     promised = plan["tally"]["in_time"] + len(difference["gained"]) - len(difference["given_up"])
-    leader.timed("plan/adopt", seen=plan["suggestion"])
+    leader.timed("plan/adopt", seen=offered(plan, "best"))
     assert leader.timed("plan/current")["tally"]["in_time"] == promised
 
     assert len(leader.timed("finds/list")["finds"]) == FINDS
@@ -173,10 +178,10 @@ def check_list(manager, leader, zone_ids):
     list_finds(leader, zone_ids, [10] * LISTED)
     plan = leader.timed("plan/current")
     assert [listed["standing"] for listed in plan["must_save"]] == ["kept"] * LISTED
-    leader.timed("plan/adopt", seen=plan["suggestion"])
+    leader.timed("plan/adopt", seen=offered(plan, "best"))
     plan = leader.timed("plan/current")
     assert [listed["find"]["verdict"] for listed in plan["must_save"]] == ["in_time"] * LISTED
-    leader.timed("plan/adopt", seen=plan["second_choice"])
+    leader.timed("plan/adopt", seen=offered(plan, "second"))
     assert leader.timed("delays/tips")
     leader.timed("delays/explore", zone_id=zone_ids[LISTED - 1], days=21)
 

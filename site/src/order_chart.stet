@@ -1,28 +1,23 @@
 // The crew's work from top to bottom, with the chart beside it.
 import extra/sortable { Sortable }
+import ../../src/offers { Offer }
 import ../../src/outlook { Outlook }
 import ../../src/plan { Plan }
 import ./find_parts { FindTitle, VerdictBadge }
-import ./suggestion_card { Choice }
 import ./timeline { Axis, Legend, Scale, Track }
 import ./words
 
-pub view OrderChart(plan: Plan, may_reorder: Bool, previewed: Choice?) {
-  live is_previewing = previewed is not none
+pub view OrderChart(plan: Plan, may_reorder: Bool, preview: Offer?) {
+  live is_previewing = preview is not none
   live started: List<Outlook> = if plan.in_hand is some(find) { [find] } else { [] }
   live is_sortable = may_reorder and not @is_previewing
-  live queue = match previewed {
-    some(:best) => plan.suggested_queue
-    some(:second) => plan.second_queue
-    none => plan.queue
-  }
-
+  live queue = preview?.queue else plan.queue
   live scale = Scale(plan.today, @started + @queue, plan.rest_days)
 
   <section class="chart" class.previewing={@is_previewing} class.with-handles={@is_sortable}>
     <header>
       <h2>
-        match previewed {
+        match preview?.terms.choice {
           some(:best) => "Suggested order"
           some(:second) => "Second choice"
           none => "Order of work"

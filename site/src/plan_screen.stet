@@ -3,14 +3,15 @@ import icons { Icon }
 import locale
 import ../../src/account
 import ../../src/delays
+import ../../src/offers { Choice }
 import ../../src/outlook { Outlook, Tally }
 import ../../src/plan
 import ./crew_card { CrewCard }
 import ./find_parts { FindTitle }
 import ./layout { Shell }
 import ./must_save_list { MustSaveList }
+import ./offer_card { OfferCard }
 import ./order_chart { OrderChart }
-import ./suggestion_card { Choice, SecondChoiceCard, SuggestionCard }
 import ./tips_card { TipsCard }
 
 view PlanScreen() at "/" in Shell {
@@ -19,14 +20,11 @@ view PlanScreen() at "/" in Shell {
   live me = await Server.account.me()
   live is_leader = @me.allowed.has(:lead_crew)
   var previewed: Choice? = none
+  live preview = @current.offers.first_where(offer => offer.terms.choice == @previewed)
 
-  // A preview ends with its suggestion, so that a later one doesn't take over the chart.
+  // A preview ends with its offer, so that a later one doesn't take over the chart.
   task end_preview {
-    run while match @previewed {
-      some(:best) => @current.suggestion is none
-      some(:second) => @current.second_choice is none
-      none => false
-    }
+    run while @previewed is not none and @preview is none
 
     @previewed = none
   }
@@ -71,11 +69,8 @@ view PlanScreen() at "/" in Shell {
   <Figures tally={@current.tally}/>
   <div class="columns cards">
     <CrewCard plan={@current} me={@me}/>
-    if @current.suggestion is some(suggestion) {
-      <SuggestionCard suggestion={suggestion} may_adopt={@is_leader} previewed={edit @previewed}/>
-    }
-    if @current.second_choice is some(second) {
-      <SecondChoiceCard suggestion={second} may_adopt={@is_leader} previewed={edit @previewed}/>
+    for offer in @current.offers key offer.terms.choice {
+      <OfferCard terms={offer.terms} may_adopt={@is_leader} previewed={edit @previewed}/>
     }
     if not @tips.is_empty() { <TipsCard tips={@tips}/> }
   </div>
@@ -88,7 +83,7 @@ view PlanScreen() at "/" in Shell {
       <a class="button" href="/finds">"Go to the finds"</a>
     </div>
   } else {
-    <OrderChart plan={@current} may_reorder={@is_leader} previewed={@previewed}/>
+    <OrderChart plan={@current} may_reorder={@is_leader} preview={@preview}/>
   }
   if not @current.lost.is_empty() { <LostFinds finds={@current.lost}/> }
 }

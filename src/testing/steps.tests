@@ -6,8 +6,9 @@ import server/scenarios { TestClient }
 import ../delays { Delay }
 import ../finds { FindDetails, FindRecord }
 import ../must_save
+import ../offers { Choice, Terms }
 import ../outlook { Outlook }
-import ../plan { Suggestion }
+import ../plan
 import ../requests { OpenRequest }
 import ../site_settings { Site, Workweek }
 import ../state { ExtraDays, Name, Weekdays, WorkDays }
@@ -79,8 +80,9 @@ pub fn order_of(member: TestClient) -> List<Text> {
   member.send(Server.plan.current()).queue.map(find => find.name)
 }
 
-pub fn suggestion_for(member: TestClient) -> Seen<Suggestion> {
-  Seen.of(member.send(Server.plan.current()).suggestion else panic("there's no suggestion"))
+pub fn offer_for(member: TestClient, choice: Choice) -> Seen<Terms> {
+  offered = member.send(Server.plan.current()).offers.map(offer => offer.terms)
+  Seen.of(offered.first_where(terms => terms.choice == choice) else panic("that isn't on offer"))
 }
 
 pub fn list_finds(leader: TestClient, ids: [Text]) {

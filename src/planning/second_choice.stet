@@ -7,7 +7,7 @@ import ./most_saved { most_with }
 import ./suggestion { suggest }
 
 // A listed job that the machines have reached has no room, and isn't in the order.
-pub fn suggest_fullest(crew: Crew, order: [Task], listed: [Job]) -> List<Task> {
+pub fn second_choice_order(crew: Crew, order: [Task], listed: [Job]) -> List<Task> {
   spec all = order.map(task => crew.job_for(task))
   proved require listed.all_distinct(job => job.task.id)
   proved require every job in listed { job.room == 0 or all.has(job) }
@@ -15,15 +15,15 @@ pub fn suggest_fullest(crew: Crew, order: [Task], listed: [Job]) -> List<Task> {
   claim respects_list_for_its_total(result.map(task => crew.job_for(task)), listed)
 
   chosen = affordable(crew.jobs(order), listed)
-  fullest = suggest(crew, order, chosen)
+  second = suggest(crew, order, chosen)
   prove every rival: [Task] {
-    if is_permutation(rival, fullest) { crew.saves(rival) <= crew.saves(fullest) }
+    if is_permutation(rival, second) { crew.saves(rival) <= crew.saves(second) }
   } by {
     most_saved.no_order_saves_more([], all, rival.map(task => crew.job_for(task)))
   }
 
-  proof saving_them_is_fair(chosen, all, listed, fullest.map(task => crew.job_for(task)))
-  fullest
+  proof saving_them_is_fair(chosen, all, listed, second.map(task => crew.job_for(task)))
+  second
 }
 
 // Going down the list, each job that an order of the greatest number saves with those above it.

@@ -27,7 +27,7 @@ test "it saves the greatest number, the listed finds that it can, and the first 
   }
 
   crew = Crew { calendar: Calendar { weekdays: [1, 2, 3, 4, 5, 6, 7] }, free_from: 0 }
-  saved = saved_by(crew.jobs(suggest_fullest(crew, all.map(job => job.task), listed)))
+  saved = saved_by(crew.jobs(second_choice_order(crew, all.map(job => job.task), listed)))
   expect saved.size == greatest and listed.all(job => saved.has(job) == choices[0].has(job))
   for at, job in all[..all.size - listed.size] {
     alike = all[..at].filter(it => (it.task.days, it.room) == (job.task.days, job.room))
