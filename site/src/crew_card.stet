@@ -1,34 +1,17 @@
 // What the crew is doing now, or should do next.
 import icons { Icon }
-import time { Date }
 import ../../src/account { Me }
 import ../../src/plan { Plan }
 import ./find_parts { VerdictBadge }
+import ./held_find { holding }
 import ./words
 import ./work_buttons { WorkButtons }
 
-data OpenForm { find_id: Text, opened_on: Date }
-
 pub view CrewCard(plan: Plan, me: Me) {
-  var open_form: OpenForm? = none
   live ahead = plan.queue.filter(it => it.work is not none)
+  live shown = holding(plan, @ahead.first())
 
-  // A new day can make the next find too late. Its form stays, since it may be for the day before.
-  live held = if @open_form is some(open) and open.opened_on != plan.today {
-    (plan.queue + plan.lost).first_where(it => it.id == open.find_id)
-  } else {
-    none
-  }
-
-  live shown = plan.in_hand else @held else @ahead.first()
-
-  task forget_form {
-    run while @open_form is some(open) and @shown?.id != open.find_id
-
-    @open_form = none
-  }
-
-  find = @shown else return
+  find = @shown.find else return
   is_free = plan.in_hand is none
   name = words.find_name(find)
   work = if find.work is none { "" } else { ", {words.dates(find.work, plan.today)}" }
@@ -61,13 +44,7 @@ pub view CrewCard(plan: Plan, me: Me) {
         today={plan.today}
         me={me}
         is_crew_free={is_free}
-        on.toggle={
-          @open_form = if value {
-            OpenForm { find_id: find.id, opened_on: plan.today }
-          } else {
-            none
-          }
-        }
+        on.toggle={@shown.set_form_open(value)}
       />
     </footer>
   </article>
