@@ -9,6 +9,7 @@ data OpenForm { find_id: Text, opened_on: Date }
 // `find` is the one to show: the started one, or else one that's held, or else `next`.
 pub helper holding(plan: Plan, next: Outlook?) {
   var open_form: OpenForm? = none
+
   live held = if @open_form is some(open) and open.opened_on != plan.today {
     (plan.queue + plan.lost).first_where(it => it.id == open.find_id)
   } else {
@@ -25,7 +26,7 @@ pub helper holding(plan: Plan, next: Outlook?) {
     }
   }
 
-  // A form that went with its find can't say that it has closed, and mustn't hold it on a later day.
+  // A form that left with its find can't say that it has closed, so this forgets it.
   task forget_form {
     run while @open_form is some(open) and @find?.id != open.find_id
 
