@@ -4,6 +4,7 @@ import server/backend { Now, User }
 import ./access
 import ./gains { Gains }
 import ./outlook { Difference, Outlook, outlooks }
+import ./planning/calendar { later }
 import ./planning/forecast { Crew }
 import ./state { ExtraDays, State, Zone }
 import ./survey { Survey }
@@ -15,33 +16,22 @@ import ./what_if { Impact }
 import ./zones { ShownZone }
 import ../share/limits { max_extra_days }
 
-// Moving a zone's date from `from` to `until`, and what that would rescue in the best order. If
-// it would do something else in the present order, `as_ordered` says what.
-pub data Delay {
-  zone_id: Text,
-  from: Date,
-  days: ExtraDays,
-  until: Date,
-  difference: Difference,
-  as_ordered: Difference?,
-}
+// Moving a zone's date from `from` to `until`, and what that would do.
+pub data Delay { zone_id: Text, from: Date, days: ExtraDays, until: Date, impact: Impact }
 
 // Whether its dates are the zone's, and its lists add up to what it would really save.
 pub spec fn Delay.is_true(self, site: Survey, crew: Crew, zone_id: Str, zone: Zone) -> Bool {
   (@zone_id, @from) == (zone_id, zone.arrival)
     and time.days_between(@from, @until) == @days
-    and @difference.gain() == delay_gain(site, crew, zone_id, zone.arrival, @days)
+    and @impact.at_best.gain() == delay_gain(site, crew, zone_id, zone.arrival, @days)
 }
 
 pub fn Delay.new(site: Survey, zone_id: Str, zone: Zone, days: ExtraDays) -> Delay {
   claim result.is_true(site, site.crew(), zone_id, zone) and result.days == days
-  claim Impact { difference: result.difference, as_ordered: result.as_ordered }.is_true(
-    site, zone_id, result.until,
-  )
+  claim result.impact.is_true(site, zone_id, result.until)
 
-  until = what_if.later(zone.arrival, days)
-  Impact { difference, as_ordered } = Impact(site, zone_id, until)
-  Delay { zone_id, from: zone.arrival, days, until, difference, as_ordered }
+  until = later(zone.arrival, days)
+  Delay { zone_id, from: zone.arrival, days, until, impact: Impact(site, zone_id, until) }
 }
 
 // `gains` has how many more finds each delay would save, from 1 day on, and `rescuing` has the
@@ -131,7 +121,7 @@ fn tip_for(site: Survey, all_gains: Gains, zone_id: Str, zone: Zone) -> Tip? {
   }
 
   if all_gains.rescuing_delays(zone_id, zone.arrival, max_extra_days).first() is some(days) {
-    rescue = what_if.difference(site, zone_id, what_if.later(zone.arrival, days))
+    rescue = what_if.difference(site, zone_id, later(zone.arrival, days))
     return Tip { zone_id, zone: zone.name, days, gain: rescue.gain(), rescue }
   }
 
@@ -147,7 +137,7 @@ spec fn is_true_tip(site: Survey, crew: Crew, tip: Tip) -> Bool {
       1 <= tip.days <= max_extra_days
         and delay_rescues(site, crew, tip.zone_id, zone.arrival, tip.days)
         and none_rescues(site, crew, tip.zone_id, zone, tip.days - 1)
-        and rescue == what_if.difference(site, tip.zone_id, what_if.later(zone.arrival, tip.days))
+        and rescue == what_if.difference(site, tip.zone_id, later(zone.arrival, tip.days))
         and tip.gain == delay_gain(site, crew, tip.zone_id, zone.arrival, tip.days)
     } else {
       none_rescues(site, crew, tip.zone_id, zone, max_extra_days)
@@ -184,7 +174,7 @@ export query impact(user: User, db: State, now: Now, zone_id: Text, arrival: Dat
   claim if succeeds and result is some(change) and Survey(db, user, now) returns site {
     arrival is some(date)
       and change.is_true(site, zone_id, date)
-      and change.difference.gain()
+      and change.at_best.gain()
         == gain_of(site, site.crew(), NewDate { zone_id, day: date.day_number() })
   }
 

@@ -110,11 +110,11 @@ test "a delay can rescue the find that the crew is on" {
     move_date(dig.manager, dig.pit, 4)
     start_find(dig.leader, dig.skull, 1)
     delay = dig.leader.send(Server.delays.explore(dig.pit, none)).delay else panic("it's ahead")
-    expect delay.days == 1 and delay.difference.gained.map(it => it.name) == ["Skull"]
+    expect delay.days == 1 and delay.impact.at_best.gained.map(it => it.name) == ["Skull"]
 
     // The fish takes until the 9th, and the other two until the 15th.
     longer = dig.leader.send(Server.delays.explore(dig.pit, 12)).delay else panic("it's ahead")
-    expect longer.difference.gained.map(it => it.name).sorted() == ["Fern", "Jaw", "Skull"]
+    expect longer.impact.at_best.gained.map(it => it.name).sorted() == ["Fern", "Jaw", "Skull"]
   })
 }
 
@@ -124,18 +124,18 @@ test "what a delay does in the present order is only given if that differs" {
     move_date(dig.manager, dig.pit, 4)
     start_find(dig.leader, dig.skull, 1)
     same = dig.leader.send(Server.delays.explore(dig.pit, 1)).delay else panic("it's ahead")
-    expect same.difference.gain() == 1 and same.as_ordered is none
+    expect same.impact.at_best.gain() == 1 and same.impact.as_ordered is none
 
     // There's now time for everything, but in the present order the fish's turn comes too late.
     other = dig.leader.send(Server.delays.explore(dig.pit, 12)).delay else panic("it's ahead")
-    expect other.difference.gain() == 3
-    expect other.as_ordered?.gained.map(it => it.name) == ["Fern", "Jaw", "Skull"]
-    expect other.as_ordered?.given_up.map(it => it.name) == ["Fish"]
+    expect other.impact.at_best.gain() == 3
+    expect other.impact.as_ordered?.gained.map(it => it.name) == ["Fern", "Jaw", "Skull"]
+    expect other.impact.as_ordered?.given_up.map(it => it.name) == ["Fish"]
 
     // With five days it saves the fern in the fish's place, and no order does better.
     traded = dig.leader.send(Server.delays.explore(dig.pit, 5)).delay else panic("it's ahead")
-    expect traded.difference.gain() == 1 and traded.as_ordered is none
-    expect traded.difference.gained.map(it => it.name) == ["Fern", "Skull"]
+    expect traded.impact.at_best.gain() == 1 and traded.impact.as_ordered is none
+    expect traded.impact.at_best.gained.map(it => it.name) == ["Fern", "Skull"]
   })
 }
 
@@ -236,7 +236,7 @@ test "no delay rescues a find that was lifted late, though its verdict follows t
       page = site.leader.send(Server.delays.explore(site.ramp, ExtraDays.of(days)))
       delay = page.delay else panic("it's ahead")
       expect page.gains[days - 1] == 0
-      expect delay.difference.gained.is_empty() and delay.as_ordered is none
+      expect delay.impact.at_best.gained.is_empty() and delay.impact.as_ordered is none
     }
 
     tab = site.manager.open_tab("/zones")
@@ -277,11 +277,11 @@ test "an open request stops naming a find once it's lifted, and a settled one ke
     jaw = add_find(site.leader, "Jaw", site.ramp, 2)
     start_find(site.leader, jaw, 8)
     ask_for(site.leader, site.ramp, 1)
-    expect first_open(site.manager).value.delay.difference.gained.map(it => it.name) == ["Jaw"]
+    expect first_open(site.manager).value.delay.impact.at_best.gained.map(it => it.name) == ["Jaw"]
 
     finish_find(site.leader, jaw, 10)
     open = first_open(site.manager)
-    expect open.value.delay.difference.gained.is_empty() and open.value.gains == [0]
+    expect open.value.delay.impact.at_best.gained.is_empty() and open.value.gains == [0]
     site.manager.send(Server.requests.decline(open, ""))
     expect site.manager.send(Server.requests.list()).settled[0].rescues == ["Jaw"]
   })
@@ -523,8 +523,8 @@ test "no delay is marked for a listed find that has been lifted" {
       page = site.leader.send(Server.delays.explore(site.ramp, ExtraDays.of(days)))
       delay = page.delay else panic("it's ahead")
       expect page.rescuing.is_empty()
-        and delay.difference.gained.is_empty()
-        and delay.as_ordered is none
+        and delay.impact.at_best.gained.is_empty()
+        and delay.impact.as_ordered is none
     }
   })
 }

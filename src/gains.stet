@@ -2,7 +2,7 @@
 // what_if.stet's lists, but is quick enough to try every length of delay for every zone.
 import time { Date }
 import ./planning/best_order { best_count }
-import ./planning/calendar { Day }
+import ./planning/calendar { Day, later }
 import ./planning/forecast { Crew }
 import ./planning/jobs { Job, Task }
 import ./planning/kept { keep }
@@ -14,7 +14,6 @@ import ./true_gain {
   is_shortest_delay, is_saved_at, kept_at, listed_jobs, unlisted_jobs, most_at, rescues_listed,
   started_in_time,
 }
-import ./what_if { later }
 
 // Unlisted finds are only counted, so their jobs go without ids, which makes them quick to copy.
 data Pending { zone_id: Text, job: Job }

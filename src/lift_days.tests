@@ -5,6 +5,7 @@ import test_tabs { BrowserTab, css }
 import server/scenarios { TestClient, wait }
 import ./main { play }
 import ./plan
+import ./planning/calendar { later }
 import ./state { Dates, Name }
 import ./testing/accounts { as_role }
 import ./testing/days { march, pass_days }
@@ -14,7 +15,6 @@ import ./testing/steps {
   add_find, finish_find, order_of, outlook_of, progress, record_days, start_find, stop_find,
   today_for,
 }
-import ./what_if { later }
 import ./work { Progress }
 
 with scenarios, test_tabs

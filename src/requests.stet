@@ -8,11 +8,11 @@ import ./activity
 import ./delays { Delay }
 import ./gains { Gains }
 import ./outlook { Mention }
+import ./planning/calendar { later }
 import ./planning/forecast { Crew }
 import ./state { Answer, ExtraDays, Note, Outcome, Request, State, Zone }
 import ./survey { Survey }
 import ./true_gain { are_rescuing_delays, are_true_gains }
-import ./what_if
 
 // `delay` is what it would rescue today, which may not be what it would have when it was asked for.
 // `gains` has how many more finds each number of days would save, from 1 up to all that were asked,
@@ -129,8 +129,8 @@ export mutation ask(user: User, edit db: State, edit tx: Tx, seen: Seen<Delay>, 
   claim if succeeds {
     db.open_requests.row(shown.zone_id) is some(saved)
       and (saved.from, saved.until) == (shown.from, shown.until)
-      and are_names_of(shown.difference.gained, saved.rescues_listed, saved.rescues)
-      and are_names_of(shown.difference.given_up, saved.gives_up_listed, saved.gives_up)
+      and are_names_of(shown.impact.at_best.gained, saved.rescues_listed, saved.rescues)
+      and are_names_of(shown.impact.at_best.given_up, saved.gives_up_listed, saved.gives_up)
   }
 
   zone_id = seen.value.zone_id
@@ -152,10 +152,10 @@ export mutation ask(user: User, edit db: State, edit tx: Tx, seen: Seen<Delay>, 
     from: zone.arrival,
     until: delay.until,
     reason,
-    rescues: names(delay.difference.gained, is_listed: false),
-    gives_up: names(delay.difference.given_up, is_listed: false),
-    rescues_listed: names(delay.difference.gained, is_listed: true),
-    gives_up_listed: names(delay.difference.given_up, is_listed: true),
+    rescues: names(delay.impact.at_best.gained, is_listed: false),
+    gives_up: names(delay.impact.at_best.given_up, is_listed: false),
+    rescues_listed: names(delay.impact.at_best.gained, is_listed: true),
+    gives_up_listed: names(delay.impact.at_best.given_up, is_listed: true),
     asked_by: user.id,
     asked_at: tx.now,
   }
@@ -202,7 +202,7 @@ export mutation grant(
 
   request = request_as_seen(db, user, tx.now, seen, :manage_site)
   zone = access.zone(db, user, request.zone_id, :manage_site)
-  until = what_if.later(request.from, given.value.days)
+  until = later(request.from, given.value.days)
   if until > request.until {
     fail calls.invalid("That's more than was asked for.", field: "days")
   }

@@ -65,7 +65,7 @@ test "the manager can't answer on figures that have changed" {
     expect dig.manager.send(
       Server.requests.grant(stale, preview(dig.manager, dig.pit, 11), "")
     ) fails e and e.code == "changed_elsewhere"
-    expect first_open(dig.manager).value.delay.difference.gained.is_empty()
+    expect first_open(dig.manager).value.delay.impact.at_best.gained.is_empty()
   })
 }
 

@@ -6,13 +6,13 @@ import ./gains { Gains }
 import ./offers { Choice, Terms }
 import ./outlook { Mention, outlooks }
 import ./plan { Plan }
-import ./planning/calendar { Calendar }
+import ./planning/calendar { Calendar, later }
 import ./planning/suggestion { suggest }
 import ./site_settings { Site }
 import ./state { Dates, Find, Stage, Zone }
 import ./survey { Survey }
 import ./testing/days { march }
-import ./what_if { later }
+import ./what_if
 
 // ## The model
 

@@ -14,9 +14,9 @@ import ./true_gain {
   rescues_listed,
 }
 
-// What a date would rescue and give up in the best order. If it would do something else in the
-// present order, `as_ordered` says what.
-pub data Impact { difference: Difference, as_ordered: Difference? }
+// What a date would rescue and give up with the crew in its best order. If it would do something
+// else in the present order, `as_ordered` says what.
+pub data Impact { at_best: Difference, as_ordered: Difference? }
 
 pub fn Impact.new(site: Survey, zone_id: Str, arrival: Date) -> Impact {
   require site.zones.has(zone_id)
@@ -24,17 +24,14 @@ pub fn Impact.new(site: Survey, zone_id: Str, arrival: Date) -> Impact {
 
   best = difference(site, zone_id, arrival)
   present = difference_as_ordered(site, zone_id, arrival)
-  Impact {
-    difference: best,
-    as_ordered: if present.names_same_finds(best) { none } else { present },
-  }
+  Impact { at_best: best, as_ordered: if present.names_same_finds(best) { none } else { present } }
 }
 
 // A find that the date would cost in the present order is never left unsaid.
 pub spec fn Impact.is_true(self, site: Survey, zone_id: Str, arrival: Date) -> Bool {
-  (said, present) = (@as_ordered else @difference, difference_as_ordered(site, zone_id, arrival))
+  (said, present) = (@as_ordered else @at_best, difference_as_ordered(site, zone_id, arrival))
   site.zones.has(zone_id)
-    and @difference == difference(site, zone_id, arrival)
+    and @at_best == difference(site, zone_id, arrival)
     and is_permutation(said.gained, present.gained)
     and is_permutation(said.given_up, present.given_up)
 }
@@ -49,7 +46,7 @@ pub fn difference(site: Survey, zone_id: Str, arrival: Date) -> Difference {
   claim if result.gain() == 0 and not result.names_listed_find() {
     result.gained.is_empty()
   } else {
-    result.is_between(at_best(site), at_best(with_arrival(site, zone_id, arrival)))
+    result.is_between(best_outlooks(site), best_outlooks(with_arrival(site, zone_id, arrival)))
   }
 
   // What a date does to a listed find is never left unsaid, whatever becomes of the total.
@@ -67,7 +64,7 @@ pub fn difference(site: Survey, zone_id: Str, arrival: Date) -> Difference {
   }
 
   changed = with_arrival(site, zone_id, arrival)
-  (before, after) = (at_best(site), at_best(changed))
+  (before, after) = (best_outlooks(site), best_outlooks(changed))
   change = Difference(before, after)
   prove identical(changed.crew(), site.crew())
   proof moving_is_as_defined(site, changed, site.crew(), moved)
@@ -112,13 +109,7 @@ spec fn saved_as_ordered(site: Survey) -> Int {
   site.started_in_time() + site.crew().saves(site.queue())
 }
 
-pub fn later(day: Date, days: Int) -> Date {
-  claim result.day_number() == day.day_number() + days
-
-  day.plus_days(days) else panic("a zone's date is within five years")
-}
-
-fn at_best(site: Survey) -> List<Outlook> {
+fn best_outlooks(site: Survey) -> List<Outlook> {
   claim shows_all(site, result) and result.count(is_on_course) == most_at(site, site.crew(), none)
   claim every id in site.must_save {
     is_on_course_in(result, id) == is_saved_at(site, site.crew(), none, id)

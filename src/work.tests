@@ -4,6 +4,7 @@ import test_tabs { css }
 import server/scenarios
 import ./main { play }
 import ./plan
+import ./planning/calendar { later }
 import ./testing/accounts { as_role }
 import ./testing/days { march, pass_days }
 import ./testing/screens { shown_dates, shown_order, shown_tally, shown_verdicts }
@@ -12,7 +13,6 @@ import ./testing/steps {
   add_zone, change_find, finish_find, move_date, offer_for, order_of, progress, remove_find,
   start_find, stop_find, today_for,
 }
-import ./what_if { later }
 
 with scenarios, test_tabs
 

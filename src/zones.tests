@@ -1,10 +1,10 @@
 import test_tabs { css }
 import server/scenarios { kill, start, wait }
 import ./main { play }
+import ./planning/calendar { later }
 import ./testing/accounts { as_role }
 import ./testing/days { march }
 import ./testing/steps { add_zone, move_date, rename_zone, zone_as_seen }
-import ./what_if { later }
 
 test "the manager adds zones, moves a date and removes a zone" with scenarios, test_tabs {
   play(() => {

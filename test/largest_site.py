@@ -120,7 +120,7 @@ def check(manager, leader, zone_ids):
     assert leader.timed("delays/tips")
 
     delay = leader.timed("delays/explore", zone_id=zone_ids[-1], days=21)["delay"]
-    assert manager.timed("delays/impact", zone_id=zone_ids[-1], arrival=plan["today"])["difference"]["given_up"]
+    assert manager.timed("delays/impact", zone_id=zone_ids[-1], arrival=plan["today"])["at_best"]["given_up"]
     leader.timed("requests/ask", seen=delay, reason="")
     [request] = manager.timed("requests/list")["open"]
     given = manager.timed("delays/preview", zone_id=zone_ids[-1], days=21)

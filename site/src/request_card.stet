@@ -8,7 +8,7 @@ import widgets/toasts
 import ../../src/account { Me }
 import ../../src/delays { Delay }
 import ../../src/requests { OpenRequest }
-import ./delay_effect { ChoiceEffect, DelayEffect }
+import ./impact_parts { DateImpact, DelayImpact }
 import ./layout { FormButtons, FormDialog }
 import ./words
 
@@ -28,10 +28,10 @@ pub view RequestCard(request: OpenRequest, today: Date, me: Me) {
   <article class="card stack request">
     <hgroup>
       <a href="/zones/{@delay.zone_id}">{request.zone}</a>
-      <h2>{words.delay_does(@delay.days, @delay.difference)}</h2>
+      <h2>{words.delay_does(@delay.days, @delay.impact.at_best)}</h2>
       <p>{words.moved_date(@delay.from, @delay.until, today)}</p>
     </hgroup>
-    <DelayEffect delay={@delay}/>
+    <DelayImpact impact={@delay.impact}/>
     if not request.reason.is_blank() { <blockquote>{request.reason}</blockquote> }
     if @delay.from < today {
       <p class="alert warning">
@@ -106,7 +106,7 @@ view GrantForm(seen: Seen<OpenRequest>, delay: Delay, edit note: Text, on.close)
       on.close()
     }
   >
-    <ChoiceEffect at_best={delay.difference} as_ordered={delay.as_ordered}/>
+    <DateImpact impact={delay.impact}/>
     <NoteField value={edit @note}/>
     <FormButtons submit="Move the date" on.cancel={on.close()}/>
   </form>

@@ -5,7 +5,7 @@ import icons { Icon }
 import widgets/dialog
 import ../../src/delays
 import ../../src/zones { ShownZone }
-import ./delay_effect { ChoiceEffect }
+import ./impact_parts { DateImpact }
 import ./layout { Field, FormButtons, FormDialog }
 
 pub view NewZoneDialog(on.close) {
@@ -68,8 +68,8 @@ view ZoneEditor(zone: ShownZone, on.close) {
           "A new date closes the leader's request for this zone, unanswered."
         </p>
       }
-      if @impact is some(some(effect)) and @draft.arrival.value() != zone.details.arrival {
-        <ChoiceEffect at_best={effect.difference} as_ordered={effect.as_ordered}/>
+      if @impact is some(some(impact)) and @draft.arrival.value() != zone.details.arrival {
+        <DateImpact impact={impact}/>
       }
       <FormButtons submit="Save" on.cancel={on.close()}/>
     </form>

@@ -9,8 +9,8 @@ import ../../src/delays { Delay }
 import ../../src/outlook { Mention, Outlook }
 import ../../src/requests
 import ../../src/state { ExtraDays }
-import ./delay_effect { DelayEffect }
 import ./find_parts { FindTitle, VerdictBadge }
+import ./impact_parts { DelayImpact }
 import ./layout { Shell }
 import ./words
 import ./zone_forms { ZoneButtons }
@@ -115,10 +115,10 @@ view DelayCard(delay: Delay, finds: List<Outlook>, today: Date, may_ask: Bool, i
 
   <div class="card columns delay">
     <div class="stack">
-      <h3>{words.delay_does(delay.days, delay.difference)}</h3>
+      <h3>{words.delay_does(delay.days, delay.impact.at_best)}</h3>
       <p>{words.moved_date(delay.from, delay.until, today)}</p>
-      <DelayEffect delay={delay}/>
-      <AlreadyOnCourse rescued={delay.difference.gained} finds={finds}/>
+      <DelayImpact impact={delay.impact}/>
+      <AlreadyOnCourse rescued={delay.impact.at_best.gained} finds={finds}/>
     </div>
     if may_ask {
       <AskForm

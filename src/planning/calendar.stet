@@ -1,9 +1,16 @@
-// Which days the crew works.
+// Counting days, and which of them the crew works.
 import time { Date }
 
 // A count from January 1, 1970, as `Date.day_number` gives it. The range is far wider than a
 // Date's, and only keeps sums from overflowing.
 pub type Day = Int where -1_000_000_000 <= it <= 1_000_000_000
+
+// This counts calendar days, whether or not the crew works on them.
+pub fn later(day: Date, days: Int) -> Date {
+  claim result.day_number() == day.day_number() + days
+
+  day.plus_days(days) else panic("a zone's date is within five years")
+}
 
 // A week that the crew used to work, up to the day before `until`.
 pub data PastWeek { weekdays: List<Int>, until: Day }

@@ -1,12 +1,12 @@
-// What a delay would rescue, as the leader sees it when asking and the manager when answering.
-import ../../src/delays { Delay }
-import ../../src/outlook { Difference }
+// The two ways to show what another date for a zone would do.
+import ../../src/what_if { Impact }
 import ./find_parts { DifferenceList }
 import ./words
 
-pub view DelayEffect(delay: Delay) {
-  <DifferenceList difference={delay.difference}/>
-  if delay.as_ordered is some(change) {
+// For a delay that the leader is asking for, under a heading that has given its total.
+pub view DelayImpact(impact: Impact) {
+  <DifferenceList difference={impact.at_best}/>
+  if impact.as_ordered is some(change) {
     gained = words.names(change.gained)
     given_up = words.names(change.given_up)
     <p class="muted as-ordered">
@@ -18,14 +18,14 @@ pub view DelayEffect(delay: Delay) {
   }
 }
 
-// What the date that the manager is choosing would do.
-pub view ChoiceEffect(at_best: Difference, as_ordered: Difference?) {
-  gain = words.gain(at_best)
+// For a date that the manager is choosing in a form, which may be sooner or later.
+pub view DateImpact(impact: Impact) {
+  gain = words.gain(impact.at_best)
 
-  <div class="stack choice-effect" role="status">
+  <div class="stack date-impact" role="status">
     <div class="stack at-best">
       <p>
-        if words.listed_effect(at_best) is some(effect) {
+        if words.listed_effect(impact.at_best) is some(effect) {
           <strong>"At best, this would {effect}."</strong>
           " The crew could then save {words.overall(gain)}."
         } else if gain == 0 {
@@ -34,9 +34,9 @@ pub view ChoiceEffect(at_best: Difference, as_ordered: Difference?) {
           "At best, the crew could then save {words.more_finds(gain)}."
         }
       </p>
-      <DifferenceList difference={at_best}/>
+      <DifferenceList difference={impact.at_best}/>
     </div>
-    if as_ordered is some(change) {
+    if impact.as_ordered is some(change) {
       <div class="stack as-ordered">
         if change.gained.is_empty() and change.given_up.is_empty() {
           <p>"In the crew's present order, it rescues nothing and gives up nothing."</p>

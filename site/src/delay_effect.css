@@ -1,2 +1,0 @@
-.choice-effect > div { --gap: 0.4rem }
-.choice-effect p { margin-block: 0 }
