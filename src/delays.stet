@@ -1,9 +1,10 @@
 // Exploring what more days for a zone would save. Nothing here changes a date.
 import time { Date }
 import server/backend { Now, User }
+import ../share/differences { Difference }
 import ./access
 import ./gains { Gains }
-import ./outlook { Difference, Outlook, outlooks }
+import ./outlook { Outlook, outlooks }
 import ./planning/calendar { later }
 import ./planning/forecast { Crew }
 import ./state { ExtraDays, State, Zone }

@@ -1,8 +1,8 @@
 import test_tabs { BrowserTab, css }
 import server/scenarios { TestClient }
+import ../share/differences { Mention }
 import ./finds
 import ./main { play }
-import ./outlook { Mention }
 import ./plan
 import ./requests
 import ./testing/accounts { as_role }

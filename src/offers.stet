@@ -1,8 +1,9 @@
 // The two orders that the leader may be offered in place of the present one.
 import calls { Seen }
+import ../share/differences { Difference, Mention }
 import ./outlook {
-  Difference, Mention, Outlook, is_on_course, is_queued, is_safe, is_true_to, outlooks, shows_all,
-  shows_order,
+  Outlook, difference_between, is_between, is_on_course, is_queued, is_safe, is_true_to, mention_of,
+  outlooks, shows_all, shows_order,
 }
 import ./planning/forecast { Crew }
 import ./planning/jobs { Job, Task }
@@ -172,7 +173,7 @@ fn Offer.new(choice: Choice, present: [Outlook], offered: [Outlook], kept: [Job]
   proved require present.all_distinct(find => find.id) and offered.all_distinct(find => find.id)
   claim result.terms.choice == choice and result.queue == offered.filter(is_queued)
   claim result.terms.order == result.queue.map(find => find.id)
-  claim result.terms.difference.is_between(present, offered)
+  claim is_between(result.terms.difference, present, offered)
   claim result.terms.difference.gain() == offered.count(is_on_course) - present.count(is_on_course)
 
   queue = offered.filter(is_queued)
@@ -181,8 +182,8 @@ fn Offer.new(choice: Choice, present: [Outlook], offered: [Outlook], kept: [Job]
   terms = Terms {
     choice,
     order: queue.map(find => find.id),
-    difference: Difference(present, offered),
-    misses: misses.map(find => Mention(find)),
+    difference: difference_between(present, offered),
+    misses: misses.map(mention_of),
   }
 
   Offer { terms, queue }

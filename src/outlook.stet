@@ -1,5 +1,6 @@
 // What has become of each find, or will if the crew follows an order.
 import time { Date }
+import ../share/differences { Difference, Mention }
 import ../share/labels { Kind, Verdict }
 import ./planning/calendar { Span }
 import ./planning/forecast { Crew, Slot }
@@ -41,37 +42,13 @@ pub fn Tally.new(finds: [Outlook]) -> Tally {
   }
 }
 
-// A find as it's named in a sentence or a short list.
-pub data Mention { key id: Text, name: Text, zone: Text, is_listed: Bool }
-
-pub fn Mention.new(find: Outlook) -> Mention {
+pub fn mention_of(find: Outlook) -> Mention {
   Mention { id: find.id, name: find.name, zone: find.zone, is_listed: find.is_listed }
 }
 
-// The finds that another plan saves and this one doesn't, and the reverse. One that has been lifted
-// is in neither list, even if its verdict would change, since no plan can help it or harm it.
-pub data Difference { gained: List<Mention>, given_up: List<Mention> }
-
-// How many more finds the other plan saves.
-pub fn Difference.gain(self) -> Int { @gained.size - @given_up.size }
-
-pub fn Difference.names_listed_find(self) -> Bool {
-  @gained.any(find => find.is_listed) or @given_up.any(find => find.is_listed)
-}
-
-// Each plan lists the finds in its own order, which says nothing about what it saves.
-pub fn Difference.names_same_finds(self, other: Difference) -> Bool {
-  claim if result {
-    is_permutation(@gained, other.gained) and is_permutation(@given_up, other.given_up)
-  }
-
-  @gained.sorted_by(find => find.id[..]) == other.gained.sorted_by(find => find.id[..])
-    and @given_up.sorted_by(find => find.id[..]) == other.given_up.sorted_by(find => find.id[..])
-}
-
-pub fn Difference.new(before: [Outlook], after: [Outlook]) -> Difference {
+pub fn difference_between(before: [Outlook], after: [Outlook]) -> Difference {
   proved require before.all_distinct(find => find.id) and after.all_distinct(find => find.id)
-  claim result.is_between(before, after)
+  claim is_between(result, before, after)
   claim result.gain() == after.count(is_on_course) - before.count(is_on_course)
 
   proof on_course_in_both(before, after)
@@ -86,9 +63,9 @@ pub spec fn is_on_course_in(finds: [Outlook], id: Str) -> Bool {
   any find in finds { find.id == id and is_on_course(find) }
 }
 
-pub spec fn Difference.is_between(self, before: [Outlook], after: [Outlook]) -> Bool {
-  names_only_on_course_in(@gained, after, before)
-    and names_only_on_course_in(@given_up, before, after)
+pub spec fn is_between(change: Difference, before: [Outlook], after: [Outlook]) -> Bool {
+  names_only_on_course_in(change.gained, after, before)
+    and names_only_on_course_in(change.given_up, before, after)
 }
 
 spec fn names_only_on_course_in(named: [Mention], these: [Outlook], others: [Outlook]) -> Bool {
@@ -111,9 +88,7 @@ fn only_on_course_in(these: [Outlook], others: [Outlook]) -> List<Mention> {
 
   also_saved = Set.of(others.filter(is_on_course).map(find => find.id))
   prove every find in these { also_saved.has(find.id) == is_on_course_in(others, find.id) }
-  these
-    .filter(find => is_on_course(find) and not also_saved.has(find.id))
-    .map(find => Mention(find))
+  these.filter(find => is_on_course(find) and not also_saved.has(find.id)).map(mention_of)
 }
 
 pub proof fn listed_are_named(
@@ -126,7 +101,7 @@ pub proof fn listed_are_named(
   require shows_all(site, before)
     and shows_all(changed, after)
     and changed.must_save == site.must_save
-  require change.is_between(before, after)
+  require is_between(change, before, after)
   claim every id in site.must_save {
     (was, now) = (is_on_course_in(before, id), is_on_course_in(after, id))
     change.gained.any(find => find.id == id and find.is_listed) == (now and not was)

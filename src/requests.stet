@@ -2,12 +2,12 @@
 import calls { Seen }
 import time { Date }
 import server/backend { Now, Tx, User }
+import ../share/differences { Mention }
 import ./access { Action }
 import ./account
 import ./activity
 import ./delays { Delay }
 import ./gains { Gains }
-import ./outlook { Mention }
 import ./planning/calendar { later }
 import ./planning/forecast { Crew }
 import ./state { Answer, ExtraDays, Note, Outcome, Request, State, Zone }

@@ -2,9 +2,10 @@
 // The forecast, both offers, the list's standings and each delay are compared with it. It shares no
 // code with them or with their claims, and has to stay that way.
 import time { Date }
+import ../share/differences { Mention }
 import ./gains { Gains }
 import ./offers { Choice, Terms }
-import ./outlook { Mention, outlooks }
+import ./outlook { outlooks }
 import ./plan { Plan }
 import ./planning/calendar { Calendar, later }
 import ./planning/suggestion { suggest }

@@ -1,8 +1,10 @@
 // What another date for a zone would save. Both sides of each comparison are in their best order,
 // so a delay gets no credit for a find that reordering alone would save.
 import time { Date }
+import ../share/differences { Difference }
 import ./outlook {
-  Difference, Outlook, is_on_course, is_on_course_in, outlooks, shows_all, shows_who_is_on_course,
+  Outlook, difference_between, is_between, is_on_course, is_on_course_in, outlooks, shows_all,
+  shows_who_is_on_course,
 }
 import ./planning/forecast { Crew }
 import ./planning/jobs { Task }
@@ -46,7 +48,7 @@ pub fn difference(site: Survey, zone_id: Str, arrival: Date) -> Difference {
   claim if result.gain() == 0 and not result.names_listed_find() {
     result.gained.is_empty()
   } else {
-    result.is_between(best_outlooks(site), best_outlooks(with_arrival(site, zone_id, arrival)))
+    is_between(result, best_outlooks(site), best_outlooks(with_arrival(site, zone_id, arrival)))
   }
 
   // What a date does to a listed find is never left unsaid, whatever becomes of the total.
@@ -65,7 +67,7 @@ pub fn difference(site: Survey, zone_id: Str, arrival: Date) -> Difference {
 
   changed = with_arrival(site, zone_id, arrival)
   (before, after) = (best_outlooks(site), best_outlooks(changed))
-  change = Difference(before, after)
+  change = difference_between(before, after)
   prove identical(changed.crew(), site.crew())
   proof moving_is_as_defined(site, changed, site.crew(), moved)
   proof outlook.listed_are_named(site, changed, before, after, change)
@@ -91,11 +93,11 @@ pub fn difference_as_ordered(site: Survey, zone_id: Str, arrival: Date) -> Diffe
     == saved_as_ordered(with_arrival(site, zone_id, arrival)) - saved_as_ordered(site)
   claim names_no_lifted_find(site, result)
   claim if with_arrival(site, zone_id, arrival) returns after {
-    result.is_between(outlooks(site, site.queue()), outlooks(after, after.queue()))
+    is_between(result, outlooks(site, site.queue()), outlooks(after, after.queue()))
   }
 
   changed = with_arrival(site, zone_id, arrival)
-  Difference(outlooks(site, site.queue()), outlooks(changed, changed.queue()))
+  difference_between(outlooks(site, site.queue()), outlooks(changed, changed.queue()))
 }
 
 // The machines are never held, or hurried, for a find that's out of the ground.

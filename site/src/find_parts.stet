@@ -1,8 +1,9 @@
 // The pieces that show a find, wherever it's listed.
 import icons { Icon }
 import time
+import ../../share/differences { Difference, Mention }
 import ../../share/labels { Kind }
-import ../../src/outlook { Difference, Mention, Outlook }
+import ../../src/outlook { Outlook }
 import ./words
 
 pub view KindIcon(kind: Kind) {

@@ -20,7 +20,7 @@ pub view DelayImpact(impact: Impact) {
 
 // For a date that the manager is choosing in a form, which may be sooner or later.
 pub view DateImpact(impact: Impact) {
-  gain = words.gain(impact.at_best)
+  gain = impact.at_best.gain()
 
   <div class="stack date-impact" role="status">
     <div class="stack at-best">

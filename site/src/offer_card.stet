@@ -47,7 +47,7 @@ pub view OfferCard(terms: Terms, may_adopt: Bool, edit previewed: Choice?) {
 }
 
 view Headline(terms: Terms) {
-  gain = words.gain(terms.difference)
+  gain = terms.difference.gain()
 
   if terms.choice is :second {
     <h2>"A second choice saves {words.more_finds(gain)}"</h2>

@@ -1,7 +1,8 @@
 // How the page words dates, counts and names.
 import locale
 import time { Date }
-import ../../src/outlook { Difference, Mention, Outlook }
+import ../../share/differences { Difference, Mention }
+import ../../src/outlook { Outlook }
 import ../../src/roles { Role }
 import ../../src/state { Dates }
 
@@ -38,8 +39,6 @@ pub fn listed_first(finds: [Mention]) -> List<Mention> {
   finds.sorted_by(find => not find.is_listed)
 }
 
-pub fn gain(difference: Difference) -> Int { difference.gained.size - difference.given_up.size }
-
 // What a change would do to listed finds, as in "rescue Skull, a must-save find". It's none if it
 // leaves them as they are.
 pub fn listed_effect(difference: Difference) -> Text? {
@@ -65,8 +64,8 @@ pub fn delay_saves(delay: Int, finds: Int) -> Text {
 
 // What a delay would do, beginning with any listed finds.
 pub fn delay_does(delay: Int, difference: Difference) -> Text {
-  effect = listed_effect(difference) else return delay_saves(delay, gain(difference))
-  "{more_days(delay)} would {effect}, and save {overall(gain(difference))}"
+  effect = listed_effect(difference) else return delay_saves(delay, difference.gain())
+  "{more_days(delay)} would {effect}, and save {overall(difference.gain())}"
 }
 
 // The same where the finds aren't known by name.

@@ -3,10 +3,11 @@ import calls
 import icons { Icon }
 import router
 import time { Date }
+import ../../share/differences { Mention }
 import ../../share/limits { max_extra_days }
 import ../../src/account
 import ../../src/delays { Delay }
-import ../../src/outlook { Mention, Outlook }
+import ../../src/outlook { Outlook }
 import ../../src/requests
 import ../../src/state { ExtraDays }
 import ./find_parts { FindTitle, VerdictBadge }
