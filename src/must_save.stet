@@ -19,6 +19,7 @@ export mutation add(user: User, edit db: State, edit tx: Tx, id: Text) {
     fail calls.invalid("The must-save list can have up to {max_listed} finds.")
   }
 
+  // allow(slow-guard): `MustSave` checks at each change that it has no find twice. It has up to 20.
   db.must_save.push(id)
   activity.log(edit db, edit tx, :find_listed(find.name))
 }
@@ -30,6 +31,8 @@ export mutation move(user: User, edit db: State, edit tx: Tx, id: Text, before: 
   name = listed_name(db, user, id)
   var ranked: List<Text> = db.must_save
   to = move_before(edit ranked, id, before)
+
+  // allow(slow-guard): The same check, of up to 20 finds.
   db.must_save = ranked
   activity.log(edit db, edit tx, :find_ranked(name, to + 1))
 }
@@ -40,6 +43,8 @@ export mutation remove(user: User, edit db: State, edit tx: Tx, id: Text) {
   }
 
   name = listed_name(db, user, id)
+
+  // allow(slow-guard): The same check, of up to 20 finds.
   db.must_save = db.must_save.filter(other => other != id)
   activity.log(edit db, edit tx, :find_unlisted(name))
 }

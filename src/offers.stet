@@ -189,12 +189,12 @@ fn Offer.new(choice: Choice, present: [Outlook], offered: [Outlook], kept: [Job]
   Offer { terms, queue }
 }
 
-proof fn none_beats_the_best_of_all(crew: Crew, queue: [Task], best: [Task], kept: [Job]) {
-  require is_permutation(best, queue) and crew.is_best(best, kept)
-  claim if kept.is_empty() { none_saves_more(crew, queue, crew.saves(best)) }
+proof fn none_beats_the_best_of_all(crew: Crew, queue: [Task], best: [Task], required: [Job]) {
+  require is_permutation(best, queue) and crew.is_best(best, required)
+  claim if required.is_empty() { none_saves_more(crew, queue, crew.saves(best)) }
 
-  if kept.is_empty() {
-    prove every rival: [Task] { crew.saves_all(rival, kept) }
+  if required.is_empty() {
+    prove every rival: [Task] { crew.saves_all(rival, required) }
   }
 }
 

@@ -1,4 +1,4 @@
-// Finds an order that saves the kept finds, and as many others as any such order can.
+// Finds an order that saves the required finds, and as many others as any such order can.
 // optimality.stet has the proof.
 import ./jobs { Job, fits, is_among, is_best, is_by_deadline, saved_in, total_days }
 import ./kept { room_beside }
@@ -6,55 +6,55 @@ import ./most_saved { most_with }
 import ./optimality { is_unbeaten }
 
 // The jobs that can be saved come first, by their deadlines, and then the rest.
-pub fn best_order(others: [Job], kept: [Job] = []) -> List<Job> {
-  proved require fits(kept)
-  claim is_permutation(result, kept + others) and is_best(result, kept)
-  claim saved_in(result).size == most_with(kept, others)
+pub fn best_order(others: [Job], required: [Job] = []) -> List<Job> {
+  proved require fits(required)
+  claim is_permutation(result, required + others) and is_best(result, required)
+  claim saved_in(result).size == most_with(required, others)
 
-  (chosen, dropped) = choose(others, kept)
-  first = (kept + chosen).sorted_by(job => job.room)
+  (chosen, dropped) = choose(others, required)
+  first = (required + chosen).sorted_by(job => job.room)
   proof jobs.what_fits_is_saved(first, dropped)
-  prove is_permutation(first + dropped, kept + others)
+  prove is_permutation(first + dropped, required + others)
   prove every rival: [Job] {
-    if is_permutation(rival, kept + others) and is_among(kept, saved_in(rival)) {
-      saved_in(rival).size <= most_with(kept, others)
+    if is_permutation(rival, required + others) and is_among(required, saved_in(rival)) {
+      saved_in(rival).size <= most_with(required, others)
     }
   } by {
-    most_saved.no_order_saves_more(kept, others, rival)
+    most_saved.no_order_saves_more(required, others, rival)
   }
 
   first + dropped
 }
 
 // How many that order saves.
-pub fn best_count(others: [Job], kept: [Job]) -> Int {
-  proved require fits(kept)
-  claim result == most_with(kept, others)
+pub fn best_count(others: [Job], required: [Job]) -> Int {
+  proved require fits(required)
+  claim result == most_with(required, others)
 
-  kept.size + choose(others, kept).0.size
+  required.size + choose(others, required).0.size
 }
 
 // Splits the others into those that are saved and those that aren't.
-fn choose(others: [Job], kept: [Job]) -> (List<Job>, List<Job>) {
-  proved require fits(kept)
-  claim is_permutation(result.0 + result.1, others) and fits(kept + result.0)
-  claim kept.size + result.0.size == most_with(kept, others)
+fn choose(others: [Job], required: [Job]) -> (List<Job>, List<Job>) {
+  proved require fits(required)
+  claim is_permutation(result.0 + result.1, others) and fits(required + result.0)
+  claim required.size + result.0.size == most_with(required, others)
 
-  (sorted_others, sorted_kept) =
-    (others.sorted_by(job => job.room), kept.sorted_by(job => job.room))
-  (chosen, dropped) = choose_the_most(sorted_others, sorted_kept)
-  proof optimality.listing_is_ignored(chosen, sorted_others, sorted_kept, others, kept)
-  proof optimality.unbeaten_is_the_most(chosen, others, kept)
+  (sorted_others, sorted_required) =
+    (others.sorted_by(job => job.room), required.sorted_by(job => job.room))
+  (chosen, dropped) = choose_the_most(sorted_others, sorted_required)
+  proof optimality.listing_is_ignored(chosen, sorted_others, sorted_required, others, required)
+  proof optimality.unbeaten_is_the_most(chosen, others, required)
   (chosen, dropped)
 }
 
-// This is Moore and Hodgson's method, in the time that the kept jobs leave. It takes the others by
-// deadline, and whenever one would be late, it drops the longest so far, which leaves the most time
-// for those to come.
-fn choose_the_most(others: [Job], kept: [Job]) -> (List<Job>, List<Job>) {
-  proved require is_by_deadline(others) and is_by_deadline(kept) and fits(kept)
+// This is Moore and Hodgson's method, in the time that the required jobs leave. It takes the others
+// by deadline, and whenever one would be late, it drops the longest so far, which leaves the most
+// time for those to come.
+fn choose_the_most(others: [Job], required: [Job]) -> (List<Job>, List<Job>) {
+  proved require is_by_deadline(others) and is_by_deadline(required) and fits(required)
   claim is_permutation(result.0 + result.1, others)
-  claim fits(kept + result.0) and is_unbeaten(result.0, others, kept)
+  claim fits(required + result.0) and is_unbeaten(result.0, others, required)
 
   var chosen = List<Job>(), dropped = List<Job>(), elapsed = 0
   for at, job in others {
@@ -62,21 +62,27 @@ fn choose_the_most(others: [Job], kept: [Job]) -> (List<Job>, List<Job>) {
     invariant elapsed == total_days(chosen)
 
     // This is why the method works: what it has chosen is the best choice among the jobs so far.
-    invariant fits(kept + chosen) and is_unbeaten(chosen, others[..at], kept)
+    invariant fits(required + chosen) and is_unbeaten(chosen, others[..at], required)
 
     spec earlier = chosen
     prove every other in chosen { other.room <= job.room }
-    proof optimality.unbeaten_after_adding(chosen, others[..at], kept, job)
+    proof optimality.unbeaten_after_adding(chosen, others[..at], required, job)
     chosen.push(job)
     elapsed += job.task.days
-    if elapsed > room_beside(kept, job.room) {
+    if elapsed > room_beside(required, job.room) {
       longest = last_longest(chosen)
-      proof optimality.unbeaten_after_dropping(chosen, others[..at + 1], kept, job.room, longest)
-      proof optimality.fits_after_dropping(earlier, kept, job, longest)
+      proof optimality.unbeaten_after_dropping(
+        chosen,
+        others[..at + 1],
+        required,
+        job.room,
+        longest,
+      )
+      proof optimality.fits_after_dropping(earlier, required, job, longest)
       elapsed -= chosen[longest].task.days
       dropped.push(chosen.remove(longest))
     } else {
-      proof optimality.fits_after_adding(earlier, kept, job)
+      proof optimality.fits_after_adding(earlier, required, job)
     }
   }
 

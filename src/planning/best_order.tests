@@ -17,7 +17,7 @@ test "it saves the kept finds, and as many as any order that does" (drawn: FewJo
 
 test "a kept find needn't go first" {
   all = jobs_of([(6, 8), (2, 3), (1, 3), (1, 3)])
-  expect ids(best_order(all[1..], kept: all[..1])) == "2 3 0 1"
+  expect ids(best_order(all[1..], required: all[..1])) == "2 3 0 1"
 }
 
 test "it gives up one long find for two short ones, where the earliest date first would not" {

@@ -41,14 +41,17 @@ pub spec fn Crew.saved_ids(self, order: [Task]) -> [Text] {
   saved_in(order.map(task => @job_for(task))).map(job => job.task.id)
 }
 
-pub spec fn Crew.saves_all(self, order: [Task], kept: [Job]) -> Bool {
-  is_among(kept, saved_in(order.map(task => @job_for(task))))
+pub spec fn Crew.saves_all(self, order: [Task], required: [Job]) -> Bool {
+  is_among(required, saved_in(order.map(task => @job_for(task))))
 }
 
-// Whether it saves every kept job, and no other order of the same tasks that does so saves more.
-pub spec fn Crew.is_best(self, order: [Task], kept: [Job]) -> Bool {
-  @saves_all(order, kept) and every rival: [Task] {
-    if is_permutation(rival, order) and @saves_all(rival, kept) { @saves(rival) <= @saves(order) }
+// Whether it saves every required job, and no other order of the same tasks that does so saves
+// more.
+pub spec fn Crew.is_best(self, order: [Task], required: [Job]) -> Bool {
+  @saves_all(order, required) and every rival: [Task] {
+    if is_permutation(rival, order) and @saves_all(rival, required) {
+      @saves(rival) <= @saves(order)
+    }
   }
 }
 
@@ -100,10 +103,6 @@ pub fn Crew.schedule(self, order: [Task]) -> List<Slot> {
     if slot.span is some(work) {
       @calendar.working_days(work.first, work.last + 1) == slot.task.days
     }
-  }
-
-  claim every slot in result {
-    if slot.span is some(work) { @free_from <= work.first <= work.last }
   }
 
   claim every j, slot in result {

@@ -1,4 +1,5 @@
-// The scheduling problem with the calendar taken out, so that all of its numbers are working days.
+// The scheduling problem with the calendar taken out. It goes by `days` and `room`, which count
+// working days. A task's `deadline` is a date, from which forecast.stet works out its room.
 
 import ./calendar { Day }
 
@@ -66,10 +67,10 @@ pub spec fn saved_in(order: [Job]) -> [Job] {
   if is_in_time { saved_in(earlier) + [last] } else { saved_in(earlier) }
 }
 
-// Whether this order saves every kept job, and no other that does so saves more.
-pub spec fn is_best(order: [Job], kept: [Job]) -> Bool {
-  is_among(kept, saved_in(order)) and every rival: [Job] {
-    if is_permutation(rival, order) and is_among(kept, saved_in(rival)) {
+// Whether this order saves every required job, and no other that does so saves more.
+pub spec fn is_best(order: [Job], required: [Job]) -> Bool {
+  is_among(required, saved_in(order)) and every rival: [Job] {
+    if is_permutation(rival, order) and is_among(required, saved_in(rival)) {
       saved_in(rival).size <= saved_in(order).size
     }
   }

@@ -29,39 +29,39 @@ pub fn keep(listed: [Job]) -> List<Job> {
   kept
 }
 
-pub fn fits_beside(kept: [Job], job: Job) -> Bool {
-  proved require fits(kept)
-  claim result == fits(kept + [job])
+pub fn fits_beside(required: [Job], job: Job) -> Bool {
+  proved require fits(required)
+  claim result == fits(required + [job])
 
-  by_deadline = kept.sorted_by(it => it.room)
+  by_deadline = required.sorted_by(it => it.room)
   proof fits_if_time_is_left(by_deadline, job)
-  prove fits(kept + [job]) == fits(by_deadline + [job])
+  prove fits(required + [job]) == fits(by_deadline + [job])
   job.task.days <= room_beside(by_deadline, job.room)
 }
 
-// Whether this many more days of work can be due within `room`, with no kept job made late.
-pub spec fn leaves_time(kept: [Job], room: Int, days: Int) -> Bool {
+// Whether this many more days of work can be due within `room`, with no required job made late.
+pub spec fn leaves_time(required: [Job], room: Int, days: Int) -> Bool {
   every later: Int {
-    if later >= room { days + days_due_within(kept, later) <= later }
+    if later >= room { days + days_due_within(required, later) <= later }
   }
 }
 
-// The most days of other work that can be due within `room`. A kept job that's due later takes some
-// of them too, if it has to be begun by then.
-pub fn room_beside(kept: [Job], room: Int) -> Int {
-  proved require is_by_deadline(kept)
-  claim leaves_time(kept, room, result) and not leaves_time(kept, room, result + 1)
+// The most days of other work that can be due within `room`. A required job that's due later takes
+// some of them too, if it has to be begun by then.
+pub fn room_beside(required: [Job], room: Int) -> Int {
+  proved require is_by_deadline(required)
+  claim leaves_time(required, room, result) and not leaves_time(required, room, result + 1)
 
   var left = room, elapsed = 0
   spec var tightest = room
-  for at, job in kept {
-    invariant elapsed == total_days(kept[..at]) and leaves_time(kept[..at], room, left)
+  for at, job in required {
+    invariant elapsed == total_days(required[..at]) and leaves_time(required[..at], room, left)
     invariant room <= tightest <= Int.max_value()
-    invariant left + days_due_within(kept[..at], tightest) >= tightest
+    invariant left + days_due_within(required[..at], tightest) >= tightest
 
     elapsed += job.task.days
     prove every later: Int {
-      if later >= job.room { days_due_within(kept[..at + 1], later) == elapsed }
+      if later >= job.room { days_due_within(required[..at + 1], later) == elapsed }
     }
 
     spec tightest = if max(room, job.room) - elapsed < left {
@@ -76,9 +76,9 @@ pub fn room_beside(kept: [Job], room: Int) -> Int {
   left
 }
 
-proof fn fits_if_time_is_left(kept: [Job], job: Job) {
-  require fits(kept)
-  claim fits(kept + [job]) == leaves_time(kept, job.room, job.task.days)
+proof fn fits_if_time_is_left(required: [Job], job: Job) {
+  require fits(required)
+  claim fits(required + [job]) == leaves_time(required, job.room, job.task.days)
 }
 
 // ## What an order that saves the kept jobs does with the rest of the list

@@ -1,68 +1,68 @@
-// The most that can be saved along with the kept jobs, defined by trying every choice of the
+// The most that can be saved along with the required jobs, defined by trying every choice of the
 // others. Claims about delays are stated with this, so that they don't depend on how an order is
 // found. Nothing here is built.
 import ./jobs { Job, apart_from, days_due_within, fits, is_among, saved_in }
 import ./kept { kept_of }
 
-pub spec fn most_with(kept: [Job], others: [Job]) -> Int {
-  kept.size + best_choice(kept, others).size
+pub spec fn most_with(required: [Job], others: [Job]) -> Int {
+  required.size + best_choice(required, others).size
 }
 
-pub spec fn best_choice(kept: [Job], others: [Job]) -> [Job] {
+pub spec fn best_choice(required: [Job], others: [Job]) -> [Job] {
   claim result.size <= others.size
-  claim is_among(result, others) and if fits(kept) { fits(kept + result) }
+  claim is_among(result, others) and if fits(required) { fits(required + result) }
   decreases others.size
 
   last = others.last() else return []
   rest = others[..others.size - 1]
-  left_out = best_choice(kept, rest)
-  if not fits(kept + [last]) { return left_out }
-  taken = [last] + best_choice(kept + [last], rest)
+  left_out = best_choice(required, rest)
+  if not fits(required + [last]) { return left_out }
+  taken = [last] + best_choice(required + [last], rest)
   if taken.size > left_out.size { taken } else { left_out }
 }
 
-pub proof fn no_choice_is_larger(kept: [Job], others: [Job], rival: [Job]) {
-  require is_among(rival, others) and fits(kept + rival)
-  claim rival.size <= best_choice(kept, others).size
+pub proof fn no_choice_is_larger(required: [Job], others: [Job], rival: [Job]) {
+  require is_among(rival, others) and fits(required + rival)
+  claim rival.size <= best_choice(required, others).size
   decreases others.size
 
   if others.last() is some(last) {
     spec rest = others[..others.size - 1]
     if rival.find(last) is some(at) {
-      prove fits(kept + [last] + rival.without(at))
-      prove fits(kept + [last])
-      no_choice_is_larger(kept + [last], rest, rival.without(at))
+      prove fits(required + [last] + rival.without(at))
+      prove fits(required + [last])
+      no_choice_is_larger(required + [last], rest, rival.without(at))
     } else {
-      no_choice_is_larger(kept, rest, rival)
+      no_choice_is_larger(required, rest, rival)
     }
   } else if rival.first() is some(job) {
     prove rival.count_of(job) > 0
   }
 }
 
-pub proof fn no_order_saves_more(kept: [Job], others: [Job], order: [Job]) {
-  require is_permutation(order, kept + others) and is_among(kept, saved_in(order))
-  claim saved_in(order).size <= most_with(kept, others)
+pub proof fn no_order_saves_more(required: [Job], others: [Job], order: [Job]) {
+  require is_permutation(order, required + others) and is_among(required, saved_in(order))
+  claim saved_in(order).size <= most_with(required, others)
 
   jobs.what_is_saved_fits(order)
-  no_choice_is_larger(kept, others, apart_from(saved_in(order), kept))
+  no_choice_is_larger(required, others, apart_from(saved_in(order), required))
 }
 
 // It doesn't matter how the others are listed, or whether those that don't fit are left out.
-proof fn misfits_are_ignored(kept: [Job], these: [Job], those: [Job]) {
-  require fits(kept) and every job in these {
-    if fits(kept + [job]) { these.count_of(job) <= those.count_of(job) }
+proof fn misfits_are_ignored(required: [Job], these: [Job], those: [Job]) {
+  require fits(required) and every job in these {
+    if fits(required + [job]) { these.count_of(job) <= those.count_of(job) }
   }
 
-  claim most_with(kept, these) <= most_with(kept, those)
+  claim most_with(required, these) <= most_with(required, those)
 
-  spec best = best_choice(kept, these)
-  prove every job in best { fits(kept + [job]) } by {
-    jobs.fewer_jobs_fit(kept + [job], kept + best)
+  spec best = best_choice(required, these)
+  prove every job in best { fits(required + [job]) } by {
+    jobs.fewer_jobs_fit(required + [job], required + best)
   }
 
   prove every job: Job { best.count_of(job) <= those.count_of(job) } by { cases best.has(job) }
-  no_choice_is_larger(kept, those, best)
+  no_choice_is_larger(required, those, best)
 }
 
 // Beside the kept jobs, a queue can only save unlisted ones that have some room.
@@ -112,18 +112,23 @@ proof fn more_room_still_fits(eased: [Job], jobs: [Job]) {
   }
 }
 
-pub proof fn more_room_saves_no_fewer(eased_kept: [Job], kept: [Job], eased: [Job], others: [Job]) {
-  require has_as_much_room(eased_kept, kept) and has_as_much_room(eased, others)
-  claim most_with(eased_kept, eased) >= most_with(kept, others)
+pub proof fn more_room_saves_no_fewer(
+  eased_required: [Job],
+  required: [Job],
+  eased: [Job],
+  others: [Job],
+) {
+  require has_as_much_room(eased_required, required) and has_as_much_room(eased, others)
+  claim most_with(eased_required, eased) >= most_with(required, others)
   decreases others.size
 
   if others.size > 0 {
     spec last = others.size - 1
-    more_room_still_fits(eased_kept + [eased[last]], kept + [others[last]])
-    more_room_saves_no_fewer(eased_kept, kept, eased[..last], others[..last])
+    more_room_still_fits(eased_required + [eased[last]], required + [others[last]])
+    more_room_saves_no_fewer(eased_required, required, eased[..last], others[..last])
     more_room_saves_no_fewer(
-      eased_kept + [eased[last]],
-      kept + [others[last]],
+      eased_required + [eased[last]],
+      required + [others[last]],
       eased[..last],
       others[..last],
     )
