@@ -38,10 +38,10 @@ The app can't know which day was meant when a press is held up by a poor signal,
 Stet's prover has shown that the server does all of this, whatever the finds, dates and calendar.
 
 - **People keep to their jobs.** Only the manager moves a date or answers a request, and no date is set in the past. Only the crew changes finds. Only its leader orders, starts or stops the work, keeps the must-save list and the calendar, and asks for days.
-- **The record stays sound.** A new order never interrupts a find. Recorded work isn't in the future, doesn't begin once the machines have come, and only overlaps on a day when one find ends and another begins. A request gets just one answer, and a grant gives no more than was asked for. Every change to the plan adds to a log that can't be edited. Like the point above, this also covers any code that's added later.
+- **The record stays sound.** A new order never interrupts a find. No work is recorded for a day that hasn't come, or as beginning once the machines are there. Two finds only share a day when one ends and the other begins. A request gets just one answer, and a grant gives no more than was asked for. Every change to the plan adds to a log that can't be edited. Like the point above, this also covers any kind of change that's added later.
 - **The plan is true.** It shows each waiting find once, in the leader's order and on the crew's working days. A find is called saved or on course just when its last day is before its zone's date. A new working week leaves earlier days as they were.
 - **The suggested order can't be bettered.** It only gives up a must-save find for one that's ranked higher, and no order that saves the same must-save finds saves more. An order that saves the greatest number is always either the present one or on offer, and each offer changes the total by as many as it says.
-- **A delay saves what it's said to.** The change in the total is right, and a must-save find that it rescues or gives up is always named. A zone whose date hasn't passed gets a tip just when some delay of up to 21 days would help.
+- **A delay saves what it's said to.** Its change in the total is right, with the crew in its best order either way. The manager's forms are sent every must-save find that a new date would rescue or give up. A zone whose date hasn't passed gets a tip just when some delay of up to 21 days would help.
 - **Nobody decides on old figures.** The server refuses to adopt an order, record work, or make or answer a request if the figures that it's sent are no longer true. For work, those include today's date.
 - **Field notes stay with the crew.** Nothing that the server sends to anyone else depends on them, and recording or correcting a find copies them nowhere else.
 - **The spreadsheet follows the plan.** It's written from a list that has every find once, with the plan's days and outlook, and no cell begins a formula.
@@ -57,7 +57,7 @@ Two rules are checked on every change, and not proved. Only an admin sets someon
 
 ## What's only tested
 - Everything on the page is only tested, including the example above, which find is named as next, and that a form keeps its days and sends what the person saw.
-- So are the server's finer choices. These include which of several equally good orders it offers, which finds an offer is said to rescue or give up, the order of tips and requests, and how the counts divide between saved, on course, too late and lost.
+- So are the server's finer choices. These include which of several equally good orders it offers, which finds are named by an offer, a zone's screen or the list of requests, the order of tips and requests, and how the counts divide between saved, on course, too late and lost.
 - So are today's date in the site's time zone, the limits on names and days, the wording of the log, and the spreadsheet's rows and cells.
 - So is who can read what, apart from field notes, and what happens with an edit from an old screen, calls at the same moment, lost replies and crashes.
 - The plan, both offers and each delay are also compared with a slow model that tries every order, and shares no code with them.
