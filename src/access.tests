@@ -10,7 +10,9 @@ import ./people
 import ./requests
 import ./site_settings
 import ./testing/accounts { as_role, invited, joined, signed_in }
-import ./testing/steps { add_find, add_zone, ask_for, change_find, details, first_open, grant_first, list_finds }
+import ./testing/steps {
+  add_find, add_zone, ask_for, change_find, details, first_open, grant_first, list_finds,
+}
 
 // Everyone works on the same plan, so this checks that each role is refused all that isn't listed
 // for it below. It finds each export by itself, including any that's added later.

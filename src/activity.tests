@@ -8,7 +8,10 @@ import ./site_settings
 import ./testing/days { march }
 import ./testing/screens { shown_dates, shown_order }
 import ./testing/sites { on_march_10, small_dig }
-import ./testing/steps { add_find, ask_for, change_find, finish_find, first_open, grant_first, move_date, offer_for, remove_find, rename_zone, set_time_zone, start_find, stop_find, zone_as_seen }
+import ./testing/steps {
+  add_find, ask_for, change_find, finish_find, first_open, grant_first, move_date, offer_for,
+  remove_find, rename_zone, set_time_zone, start_find, stop_find, zone_as_seen,
+}
 import ./zones
 
 with scenarios, test_tabs

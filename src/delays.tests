@@ -9,7 +9,10 @@ import ./testing/accounts { as_role }
 import ./testing/days { march, pass_days }
 import ./testing/screens { is_hopeless, is_kept, named_on, shown_list, standings }
 import ./testing/sites { Cutting, add_finds, on_march_10, skeleton_a_day_short, small_dig }
-import ./testing/steps { add_find, add_zone, ask_for, change_find, finish_find, first_open, list_finds, move_date, offer_for, outlook_of, start_find, stop_find, zone_as_seen }
+import ./testing/steps {
+  add_find, add_zone, ask_for, change_find, finish_find, first_open, list_finds, move_date,
+  offer_for, outlook_of, start_find, stop_find, zone_as_seen,
+}
 
 with scenarios, test_tabs
 

@@ -3,7 +3,9 @@ import server/scenarios { kill, start }
 import ./main { play }
 import ./testing/accounts { as_role }
 import ./testing/sites { small_dig }
-import ./testing/steps { add_find, add_zone, change_find, details, record_of, remove_find, zone_as_seen }
+import ./testing/steps {
+  add_find, add_zone, change_find, details, record_of, remove_find, zone_as_seen,
+}
 import ./zones
 
 test "a find is recorded once, even if it's sent again after the server is killed" with scenarios {

@@ -11,7 +11,10 @@ import ./testing/accounts { as_role }
 import ./testing/days { march, pass_days }
 import ./testing/screens { shown_dates }
 import ./testing/sites { on_march_10, small_dig }
-import ./testing/steps { add_find, finish_find, order_of, outlook_of, progress, record_days, start_find, stop_find, today_for }
+import ./testing/steps {
+  add_find, finish_find, order_of, outlook_of, progress, record_days, start_find, stop_find,
+  today_for,
+}
 import ./work { Progress }
 
 with scenarios, test_tabs

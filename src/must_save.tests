@@ -6,9 +6,14 @@ import ./main { play }
 import ./plan
 import ./state { Name, WorkDays }
 import ./testing/accounts { as_role, signed_in }
-import ./testing/screens { gives_way, is_hopeless, is_kept, named_on, shown_dates, shown_list, shown_order, shown_tally, standings }
+import ./testing/screens {
+  gives_way, is_hopeless, is_kept, named_on, shown_dates, shown_list, shown_order, shown_tally,
+  standings,
+}
 import ./testing/sites { Cutting, add_finds, on_march_10, small_dig }
-import ./testing/steps { add_find, finish_find, list_finds, offer_for, order_of, record_of, remove_find, start_find }
+import ./testing/steps {
+  add_find, finish_find, list_finds, offer_for, order_of, record_of, remove_find, start_find,
+}
 
 with scenarios, test_tabs
 

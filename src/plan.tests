@@ -5,7 +5,9 @@ import ./main { play }
 import ./testing/accounts { as_role }
 import ./testing/screens { named_on, shown_dates, shown_order, shown_tally, shown_verdicts }
 import ./testing/sites { add_finds, on_march_10, small_dig }
-import ./testing/steps { add_find, add_zone, change_find, move_date, offer_for, order_of, remove_find, start_find }
+import ./testing/steps {
+  add_find, add_zone, change_find, move_date, offer_for, order_of, remove_find, start_find,
+}
 
 test "the plan shows when each find is reached, and marks those that are too late"
     with scenarios, test_tabs {

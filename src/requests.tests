@@ -7,7 +7,10 @@ import ./testing/accounts { as_role }
 import ./testing/days { march, pass_days }
 import ./testing/screens { named_on, shown_order, shown_tally }
 import ./testing/sites { add_finds, on_march_10, skeleton_a_day_short, small_dig }
-import ./testing/steps { add_find, add_zone, ask_for, change_find, delay_as_seen, first_open, grant_first, list_finds, move_date, preview, rename_zone, zone_as_seen }
+import ./testing/steps {
+  add_find, add_zone, ask_for, change_find, delay_as_seen, first_open, grant_first, list_finds,
+  move_date, preview, rename_zone, zone_as_seen,
+}
 import ./zones
 
 with scenarios

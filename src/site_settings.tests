@@ -5,7 +5,9 @@ import ./planning/calendar { later }
 import ./testing/days { march, pass_days }
 import ./testing/screens { shown_dates }
 import ./testing/sites { on_march_10, small_dig }
-import ./testing/steps { add_find, add_zone, change_find, move_date, outlook_of, set_time_zone, set_week, start_find }
+import ./testing/steps {
+  add_find, add_zone, change_find, move_date, outlook_of, set_time_zone, set_week, start_find,
+}
 
 with scenarios, test_tabs
 

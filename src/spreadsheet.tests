@@ -7,7 +7,9 @@ import ./main { play }
 import ./state { FieldNotes, Name, WorkDays }
 import ./testing/accounts { as_role, invited, joined, signed_in }
 import ./testing/sites { Cutting, on_march_10 }
-import ./testing/steps { add_find, change_find, finish_find, list_finds, move_date, set_time_zone, start_find }
+import ./testing/steps {
+  add_find, change_find, finish_find, list_finds, move_date, set_time_zone, start_find,
+}
 
 with scenarios, test_tabs
 

@@ -9,7 +9,10 @@ import ./testing/accounts { as_role }
 import ./testing/days { march, pass_days }
 import ./testing/screens { shown_dates, shown_order, shown_tally, shown_verdicts }
 import ./testing/sites { Dig, add_finds, on_march_10, small_dig }
-import ./testing/steps { add_zone, change_find, finish_find, move_date, offer_for, order_of, progress, remove_find, start_find, stop_find, today_for }
+import ./testing/steps {
+  add_zone, change_find, finish_find, move_date, offer_for, order_of, progress, remove_find,
+  start_find, stop_find, today_for,
+}
 
 with scenarios, test_tabs
 

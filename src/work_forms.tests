@@ -10,7 +10,10 @@ import ./testing/accounts { as_role }
 import ./testing/days { march, pass_days, pass_time }
 import ./testing/screens { shown_tally }
 import ./testing/sites { Cutting, add_finds, on_march_10, small_dig }
-import ./testing/steps { add_find, change_find, finish_find, move_date, order_of, outlook_of, progress, record_days, set_time_zone, start_find, today_for }
+import ./testing/steps {
+  add_find, change_find, finish_find, move_date, order_of, outlook_of, progress, record_days,
+  set_time_zone, start_find, today_for,
+}
 import ./work
 
 with scenarios, test_tabs

@@ -1,6 +1,8 @@
 // The people in a scene, each with a client that's signed in.
 import test_tabs { BrowserTab }
-import server/scenarios { Checkpoint, Reply, TestClient, anonymous, as_user, becomes_true, checkpoint, last_as_reply }
+import server/scenarios {
+  Checkpoint, Reply, TestClient, anonymous, as_user, becomes_true, checkpoint, last_as_reply,
+}
 import ../../share/joining { anyone_may_join }
 import ../account
 import ../people
